@@ -1,0 +1,61 @@
+// The stretch of time in which an item counts for one turn of a cadence.
+
+import ./cadence { Cadence }
+import ./timeline { Event }
+
+pub type Tolerance = Duration where it >= 0s
+
+// Both ends are included.
+pub data Slot { earliest: Moment, expected: Moment, latest: Moment }
+
+// A cadence's step from `start` gave `turn` a time that's no later than the turn before it.
+pub data StalledCadence { name: Text, start: Moment, turn: Int }
+
+StalledCadence is Shown {
+  fn text(self) -> Text {
+    "the cadence \"{@name}\" doesn't advance at turn {@turn} from {@start}"
+  }
+}
+
+// Returns the slot that's `turn` turns from `start`, or none if the cadence has no such turn.
+//
+// A slot ends halfway to its neighbors, however wide the tolerance. Otherwise a tolerance of a few
+// days, chosen with months in mind, would let an hour's burst of items pass for a daily series.
+pub fn Slot.at_turn(cadence: Cadence, start: Moment, turn: Int, tolerance: Tolerance) -> Slot? {
+  expected = try cadence.step(start, turn)
+  var early = tolerance, late = tolerance
+
+  if cadence.step(start, turn - 1) is some(previous) {
+    if previous >= expected { fail StalledCadence { name: cadence.name, start, turn } }
+
+    // The exact halfway point belongs to the earlier turn.
+    early = min(early, (expected - previous - 1us) / 2)
+  }
+
+  if cadence.step(start, turn + 1) is some(next) {
+    if next <= expected {
+      fail StalledCadence { name: cadence.name, start, turn: turn + 1 }
+    }
+
+    late = min(late, (next - expected) / 2)
+  }
+
+  Slot { earliest: expected - early, expected, latest: expected + late }
+}
+
+pub fn Slot.has(self, time: Moment) -> Bool { @earliest <= time <= @latest }
+
+// Returns the event in this slot that's nearest to the expected time, or the first of those that
+// tie. The events have to be in order of time.
+pub fn Slot.nearest(self, events: [Event]) -> Event? {
+  split = events.partition_point(event => event.time < @expected)
+  var nearest: Event? = none
+  if events.get(split) is some(late) and @has(late.time) { nearest = late }
+
+  if events.get(split - 1) is some(early) and @has(early.time) {
+    if nearest is some(late) and late.time - @expected < @expected - early.time { return late }
+    return events[events[..split - 1].partition_point(event => event.time < early.time)]
+  }
+
+  nearest
+}

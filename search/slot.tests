@@ -1,0 +1,45 @@
+import ./helpers { day }
+import ./timeline { timeline_of }
+
+fn weekly_slot(turn: Int, tolerance: Tolerance) -> Slot {
+  Slot.at_turn(Cadence.weeks(1), day(0), turn, tolerance) else panic("weeks don't run out here")
+}
+
+test "a slot reaches as far as the tolerance on both sides" {
+  expect weekly_slot(2, 48h) == Slot { earliest: day(12), expected: day(14), latest: day(16) }
+  expect weekly_slot(-1, 0s) == Slot { earliest: day(-7), expected: day(-7), latest: day(-7) }
+}
+
+test "under a wide tolerance, slots meet without overlapping" {
+  expect weekly_slot(0, 1000h).latest == day(3) + 12h
+  expect weekly_slot(1, 1000h).earliest == day(3) + 12h + 1us
+}
+
+fn nearest_to_day_7(days: [Int]) -> Size? {
+  weekly_slot(1, 48h).nearest(timeline_of(days).free)?.index
+}
+
+test "the nearest event in the slot is chosen" {
+  expect nearest_to_day_7([5, 8, 9]) == 1
+  expect nearest_to_day_7([5, 6, 9]) == 1
+  expect nearest_to_day_7([4, 9]) == 1
+  expect nearest_to_day_7([4, 10]) is none
+  expect nearest_to_day_7([]) is none
+}
+
+test "a tie goes to the earlier event, and then to the first in the list" {
+  expect nearest_to_day_7([8, 6]) == 1
+  expect nearest_to_day_7([1, 6, 6, 6]) == 1
+  expect nearest_to_day_7([1, 8, 8, 8]) == 1
+}
+
+fn stops_at_two(start: Moment, turns: Int) -> Moment? { start + 24h * min(turns, 2) }
+
+test "a step that doesn't advance is reported" {
+  cadence = Cadence { name: "stuck", step: stops_at_two }
+  expect Slot.at_turn(cadence, day(0), each(2, 3), 0s) fails StalledCadence {
+    name: "stuck",
+    turn: 3,
+    ..,
+  }
+}
