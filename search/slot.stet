@@ -1,9 +1,8 @@
 // The stretch of time in which an item counts for one turn of a cadence.
 
 import ./cadence { Cadence }
+import ./rules { Tolerance }
 import ./timeline { Event }
-
-pub type Tolerance = Duration where it >= 0s
 
 // Both ends are included.
 pub data Slot { earliest: Moment, expected: Moment, latest: Moment }

@@ -1,0 +1,62 @@
+// Grows a chain of events from one possible start.
+
+import ./cadence { Cadence }
+import ./rules { Rules }
+import ./slot { Slot }
+import ./timeline { Event }
+
+// An event that met a turn. Turns are counted from the chain's start, which is turn 0.
+pub data Hit { event: Event, turn: Int, expected: Moment }
+
+// The hits are in order of time.
+pub data Chain { start: Event, hits: List<Hit> }
+
+table Direction | sign: Int {
+  earlier       | -1
+  later         | 1
+}
+
+// Grows the chain that keeps to the schedule through `start`. It grows both ways, since the first
+// item of a series may be off schedule itself, or fall on a 28 February that stands for the 31st.
+// Returns none if `start` isn't on the cadence at all, as a Tuesday isn't on "first Mondays".
+pub fn Chain.grow(events: [Event], start: Event, cadence: Cadence, rules: Rules) -> Chain? {
+  slot = try Slot.at_turn(cadence, start.time, 0, rules.tolerance)
+  if not slot.has(start.time) { return none }
+
+  var chain = Chain { start, hits: [Hit { event: start, turn: 0, expected: slot.expected }] }
+  chain.extend(events, :earlier, cadence, rules)
+  chain.hits.reverse()
+  chain.extend(events, :later, cadence, rules)
+  chain
+}
+
+// Adds hits beyond the last one, for as long as there are any.
+fn Chain.extend(edit self, events: [Event], direction: Direction, cadence: Cadence, rules: Rules) {
+  var last = @hits[@hits.size - 1]
+  while next_hit(events, @start.time, last, direction, cadence, rules) is some(hit) {
+    @hits.push(hit)
+    last = hit
+  }
+}
+
+// Returns the hit at the first turn beyond `last` that has one, unless too many are missed first.
+fn next_hit(
+  events: [Event],
+  start: Moment,
+  last: Hit,
+  direction: Direction,
+  cadence: Cadence,
+  rules: Rules,
+) -> Hit? {
+  first_time = (try events.first()).time
+  last_time = (try events.last()).time
+
+  for steps in 1..=rules.max_missed_in_a_row + 1 {
+    turn = last.turn + direction.sign * steps
+    slot = try Slot.at_turn(cadence, start, turn, rules.tolerance)
+    if slot.latest < first_time or slot.earliest > last_time { return none }
+    if slot.nearest(events) is some(event) { return Hit { event, turn, expected: slot.expected } }
+  }
+
+  none
+}

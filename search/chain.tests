@@ -1,0 +1,39 @@
+import ./helpers { day, day_of }
+import ./timeline { timeline_of }
+
+const within_a_day = Rules { tolerance: 24h }
+
+// Returns the day and the turn of each hit in the weekly chain through the day `start`.
+fn weekly(days: [Int], start: Int, rules: Rules = within_a_day) -> List<(Int, Int)> {
+  events = timeline_of(days).free
+  event = events.first_where(event => event.time == day(start)) else panic("no such start")
+  chain = Chain.grow(events, event, Cadence.weeks(1), rules) else panic("weeks start anywhere")
+  chain.hits.map(hit => (day_of(hit.event.time), hit.turn))
+}
+
+test "a chain grows both ways, past items that don't belong" {
+  expect weekly([1, 3, 7, 10, 13, 22], 7) == [(1, -1), (7, 0), (13, 1), (22, 2)]
+}
+
+test "lateness doesn't add up" { expect weekly([0, 8, 16, 24], 0) == [(0, 0), (8, 1)] }
+
+test "a chain bridges as many missed turns as the rules allow" {
+  days = [0, 28, 49, 70, 98]
+  expect weekly(days, 49) == [(28, -3), (49, 0), (70, 3)]
+  expect weekly(days, 49, Rules { tolerance: 0s, max_missed_in_a_row: 1 }) == [(49, 0)]
+}
+
+test "with no limit on missed turns, a chain stops at the ends of the timeline" {
+  expect weekly([0, 700, 703], 700, Rules { tolerance: 0s, max_missed_in_a_row: 1 << 56 })
+    == [(0, -100), (700, 0)]
+}
+
+fn tenth_days(start: Moment, turns: Int) -> Moment? { day(((day_of(start) + 5) / 10 + turns) * 10) }
+
+test "a start has to be within tolerance of its own turn" {
+  events = timeline_of([3, 11, 20]).free
+  cadence = Cadence { name: "tenth days", step: tenth_days }
+  expect Chain.grow(events, events[0], cadence, within_a_day) is none
+  expect Chain.grow(events, events[1], cadence, within_a_day) is some(chain)
+    and chain.hits.map(hit => hit.expected) == [day(10), day(20)]
+}
