@@ -3,13 +3,14 @@
 import ./cadence { Cadence }
 import ./rules { Rules }
 import ./slot { Slot }
+import ./support { Support }
 import ./timeline { Event }
 
 // An event that met a turn. Turns are counted from the chain's start, which is turn 0.
 pub data Hit { event: Event, turn: Int, expected: Moment }
 
 // The hits are in order of time.
-pub data Chain { start: Event, hits: List<Hit> }
+pub data Chain { cadence: Cadence, start: Event, hits: List<Hit> }
 
 table Direction | sign: Int {
   earlier       | -1
@@ -23,17 +24,33 @@ pub fn Chain.grow(events: [Event], start: Event, cadence: Cadence, rules: Rules)
   slot = try Slot.at_turn(cadence, start.time, 0, rules.tolerance)
   if not slot.has(start.time) { return none }
 
-  var chain = Chain { start, hits: [Hit { event: start, turn: 0, expected: slot.expected }] }
-  chain.extend(events, :earlier, cadence, rules)
+  var chain = Chain {
+    cadence,
+    start,
+    hits: [Hit { event: start, turn: 0, expected: slot.expected }],
+  }
+
+  chain.extend(events, :earlier, rules)
   chain.hits.reverse()
-  chain.extend(events, :later, cadence, rules)
+  chain.extend(events, :later, rules)
   chain
 }
 
+pub fn Chain.support(self) -> Support {
+  var support = Support.of_one(@hits[0].distance())
+  for at in 1..@hits.size {
+    support = support.with_member(@hits[at].turn - @hits[at - 1].turn - 1, @hits[at].distance())
+  }
+
+  support
+}
+
+pub fn Hit.distance(self) -> Duration { (@event.time - @expected).abs() }
+
 // Adds hits beyond the last one, for as long as there are any.
-fn Chain.extend(edit self, events: [Event], direction: Direction, cadence: Cadence, rules: Rules) {
+fn Chain.extend(edit self, events: [Event], direction: Direction, rules: Rules) {
   var last = @hits[@hits.size - 1]
-  while next_hit(events, @start.time, last, direction, cadence, rules) is some(hit) {
+  while next_hit(events, @start.time, last, direction, @cadence, rules) is some(hit) {
     @hits.push(hit)
     last = hit
   }

@@ -4,7 +4,7 @@
 pub data Event { index: Size, time: Moment, order: Size }
 
 // The events that no series has taken yet are `free`.
-pub type Timeline { pub readonly free: List<Event> }
+pub type Timeline { pub readonly free: List<Event>, is_taken: List<Bool> }
 
 // Makes a timeline of the items at `indexes`. Those with the same time keep their order.
 pub fn Timeline.new(indexes: [Size], times: [Moment]) -> Timeline {
@@ -15,5 +15,13 @@ pub fn Timeline.new(indexes: [Size], times: [Moment]) -> Timeline {
       time: times[sorted[order]],
       order,
     }),
+    is_taken: List.filled(sorted.size, false),
   }
+}
+
+pub fn Timeline.is_free(self, event: Event) -> Bool { not @is_taken[event.order] }
+
+pub fn Timeline.remove(edit self, events: [Event]) {
+  for event in events { @is_taken[event.order] = true }
+  @free.retain(event => not @is_taken[event.order])
 }

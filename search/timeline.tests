@@ -7,3 +7,11 @@ pub fn timeline_of(days: [Int]) -> Timeline {
 test "events are in order of time, and then of the caller's list" {
   expect timeline_of([9, 2, 9, 0]).free.map(event => event.index) == [3, 1, 0, 2]
 }
+
+test "an event that's removed is no longer free" {
+  var timeline = timeline_of([5, 5, 7])
+  middle = timeline.free[1]
+  timeline.remove([middle])
+  expect timeline.free.map(event => event.index) == [0, 2]
+  expect not timeline.is_free(middle) and timeline.is_free(timeline.free[0])
+}

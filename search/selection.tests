@@ -1,0 +1,41 @@
+import ./helpers { day_of }
+import ./timeline { timeline_of }
+
+const within_a_day = Rules { tolerance: 24h }
+
+// Describes each chain by its cadence and its days.
+fn select(days: [Int], rules: Rules = within_a_day) -> List<Text> {
+  cadences = [Cadence.weeks(1), Cadence.weeks(2), Cadence.days(10)]
+  select_chains(timeline_of(days), cadences, rules)
+    .map(chain => "{chain.cadence.name} {chain.hits.map(hit => day_of(hit.event.time))}")
+}
+
+test "overlapping series are told apart" {
+  expect select([0, 3, 7, 10, 14, 17, 21]) == ["weekly [0, 7, 14, 21]", "weekly [3, 10, 17]"]
+  expect select([0, 0, 7, 7, 14, 14]) == ["weekly [0, 7, 14]", "weekly [0, 7, 14]"]
+}
+
+test "an item that two series want goes to the better supported" {
+  expect select([0, 4, 7, 14, 21, 24, 28, 34]) == ["weekly [0, 7, 14, 21, 28, 34]"]
+  expect select([0, 4, 7, 14, 21, 24, 28, 44])
+    == ["weekly [0, 7, 14, 21, 28]", "every 10 days [4, 24, 44]"]
+}
+
+test "a stray item doesn't make a fortnightly series weekly" {
+  expect select([0, 14, 21, 28, 42]) == ["every 2 weeks [0, 14, 28, 42]"]
+}
+
+test "a missed turn doesn't make a weekly series fortnightly" {
+  expect select([0, 7, 14, 28, 35, 42]) == ["weekly [0, 7, 14, 28, 35, 42]"]
+}
+
+test "a series is found whole when its first item is off schedule" {
+  expect select([1, 6, 14, 22, 27]) == ["weekly [1, 6, 14, 22, 27]"]
+}
+
+test "a chain that's too short is no series" {
+  expect select([]) == []
+  expect select([0, 7]) == []
+  expect select([0, 7], Rules { tolerance: 0s, min_members: 2 }) == ["weekly [0, 7]"]
+  expect select([0, 7, 14], Rules { tolerance: 0s, min_members: 4 }) == []
+}

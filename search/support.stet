@@ -1,0 +1,24 @@
+// How well the items bear a chain out.
+
+// A steady gap is one of exactly one step. `distance` adds up how early or late each member is.
+pub data Support { steady_gaps: Size, members: Size, missed: Size, distance: Duration }
+
+pub fn Support.of_one(distance: Duration) -> Support {
+  Support { steady_gaps: 0, members: 1, missed: 0, distance }
+}
+
+// Counts one more member, which `missed` turns separate from the others.
+pub fn Support.with_member(self, missed: Size, distance: Duration) -> Support {
+  Support {
+    steady_gaps: @steady_gaps + Int(missed == 0),
+    members: @members + 1,
+    missed: @missed + missed,
+    distance: @distance + distance,
+  }
+}
+
+// The best support has the lowest rank. Steady gaps come before members, or one stray item would
+// turn a fortnightly series into a weekly one that misses every other turn.
+pub fn Support.rank(self) -> (Int, Int, Int, Duration) {
+  (-@steady_gaps, -@members, @missed, @distance)
+}
