@@ -45,6 +45,18 @@ pub fn Chain.support(self) -> Support {
   support
 }
 
+// Returns when each turn was expected that was missed between two hits.
+pub fn Chain.missed_times(self) -> List<Moment> {
+  var times = List<Moment>()
+  for at in 1..@hits.size {
+    for turn in @hits[at - 1].turn + 1..@hits[at].turn {
+      times.push(@cadence.step(@start.time, turn) else panic("the chain grew past this turn"))
+    }
+  }
+
+  times
+}
+
 pub fn Hit.distance(self) -> Duration { (@event.time - @expected).abs() }
 
 // Adds hits beyond the last one, for as long as there are any.

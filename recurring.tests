@@ -1,0 +1,80 @@
+import time
+
+data Payment { payee: Text, paid: Moment }
+
+fn on(date: Str) -> Moment {
+  (time.Date.parse(date) else panic("not a date")).start_of_day()
+}
+
+// `days` are in 2026, as in "01-31 02-28".
+fn payments(payee: Str, days: Str) -> List<Payment> {
+  days.words().map(day => Payment { payee, paid: on("2026-{day}") })
+}
+
+const within_two_days = Rules { tolerance: 48h }
+
+fn find_in(items: [Payment], rules: Rules = within_two_days) -> List<Series<Text>> {
+  cadences = [Cadence.weeks(1), Cadence.weeks(2), Cadence.weeks(4), Cadence.months(1)]
+  find(items, item => item.payee, item => item.paid, cadences, rules)
+}
+
+fn summary(found: [Series<Text>]) -> List<Text> {
+  found.map(series => "{series.key} {series.cadence.name} {series.members.map(m => m.index)}")
+}
+
+test "a series reports its members and its missed turns" {
+  [rent] = find_in(payments("rent", "05-01 01-01 02-03 02-17 06-01")) else panic("one series")
+  expect rent.key == "rent" and rent.cadence == Cadence.months(1)
+  expect rent.members == [
+    Member { index: 1, time: on("2026-01-01"), expected: on("2026-01-01") },
+    Member { index: 2, time: on("2026-02-03"), expected: on("2026-02-01") },
+    Member { index: 0, time: on("2026-05-01"), expected: on("2026-05-01") },
+    Member { index: 4, time: on("2026-06-01"), expected: on("2026-06-01") },
+  ]
+
+  expect rent.missed == [on("2026-03-01"), on("2026-04-01")]
+}
+
+test "items with different keys never make one series" {
+  expect find_in(payments("a", "01-01 01-15") + payments("b", "01-08 01-22")).is_empty()
+}
+
+test "keys come in the list's order, each with its best series first" {
+  items = payments("phone", "01-20 02-20 03-20")
+    + payments("gym", "01-05 01-12 01-19")
+    + payments("phone", "01-09 02-09 03-09 04-09")
+  expect summary(find_in(items))
+    == ["phone monthly [6, 7, 8, 9]", "phone monthly [0, 1, 2]", "gym weekly [3, 4, 5]"]
+}
+
+test "month ends are one series with no tolerance, even from February" {
+  found = find_in(payments("pay", "02-28 03-31 04-30 05-31"), Rules { tolerance: 0s })
+  expect summary(found) == ["pay monthly [0, 1, 2, 3]"]
+}
+
+test "monthly and four-weekly are told apart when the tolerance allows both" {
+  rules = Rules { tolerance: 96h }
+  expect summary(find_in(payments("a", "01-10 02-10 03-10"), rules)) == ["a monthly [0, 1, 2]"]
+  expect summary(find_in(payments("a", "01-10 02-07 03-07"), rules))
+    == ["a every 4 weeks [0, 1, 2]"]
+}
+
+test "with no items or no cadences, there's no series" {
+  items = payments("gym", "01-05 01-12 01-19")
+  expect find_in([]).is_empty()
+  expect find(items, item => item.payee, item => item.paid, [], within_two_days).is_empty()
+}
+
+fn stand_still(start: Moment, _turns: Int) -> Moment? { start }
+
+test "a cadence that doesn't advance is refused" {
+  items = payments("gym", "01-05 01-12 01-19")
+  cadences = [Cadence { name: "never", step: stand_still }]
+  expect find(
+    items,
+    item => item.payee,
+    item => item.paid,
+    cadences,
+    within_two_days,
+  ) fails StalledCadence { name: "never", .. }
+}
