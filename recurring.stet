@@ -31,16 +31,23 @@ pub data Series<K> {
   members: List<Member>,
   // When each turn was expected that has no item, between the first member and the last.
   missed: List<Moment>,
+  // The turn after the last member, even if that's overdue. It's none if the cadence has run out.
+  next_expected: Moment?,
+  // Whether more turns in a row have gone by since the last member than the rules let it miss.
+  has_ended: Bool,
 }
 
 // Returns the series among `items`, which may be in any order. Keys come in the order in which they
 // first appear, and each key's best supported series comes first.
+//
+// `as_of` is the time up to which the list is complete. It only decides which series have ended.
 pub fn find<Item, K: Key + Copy>(
   items: [Item],
   key_of: fn(Item) -> K,
   time_of: fn(Item) -> Moment,
   cadences: [Cadence],
   rules: Rules,
+  as_of: Moment,
 ) -> List<Series<K>> fails StalledCadence {
   times = items.map(item => time_of(item))
   indexes: List<Size> = List.filled_by(items.size, index => index)
@@ -48,14 +55,14 @@ pub fn find<Item, K: Key + Copy>(
   var found = List<Series<K>>()
   for key, group in indexes.group_by(index => key_of(items[index])) {
     for chain in select_chains(Timeline.new(group, times), cadences, rules) {
-      found.push(series_of(key, chain))
+      found.push(series_of(key, chain, rules, as_of))
     }
   }
 
   found
 }
 
-fn series_of<K: Key + Copy>(key: K, chain: Chain) -> Series<K> {
+fn series_of<K: Key + Copy>(key: K, chain: Chain, rules: Rules, as_of: Moment) -> Series<K> {
   Series {
     key,
     cadence: chain.cadence,
@@ -65,5 +72,7 @@ fn series_of<K: Key + Copy>(key: K, chain: Chain) -> Series<K> {
       expected: hit.expected,
     }),
     missed: chain.missed_times(),
+    next_expected: chain.next_expected(),
+    has_ended: chain.has_ended(as_of, rules),
   }
 }

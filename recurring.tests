@@ -11,11 +11,16 @@ fn payments(payee: Str, days: Str) -> List<Payment> {
   days.words().map(day => Payment { payee, paid: on("2026-{day}") })
 }
 
+const year_end = on("2026-12-31")
 const within_two_days = Rules { tolerance: 48h }
 
-fn find_in(items: [Payment], rules: Rules = within_two_days) -> List<Series<Text>> {
+fn find_in(
+  items: [Payment],
+  rules: Rules = within_two_days,
+  as_of: Moment = year_end,
+) -> List<Series<Text>> {
   cadences = [Cadence.weeks(1), Cadence.weeks(2), Cadence.weeks(4), Cadence.months(1)]
-  find(items, item => item.payee, item => item.paid, cadences, rules)
+  find(items, item => item.payee, item => item.paid, cadences, rules, as_of)
 }
 
 fn summary(found: [Series<Text>]) -> List<Text> {
@@ -62,7 +67,8 @@ test "monthly and four-weekly are told apart when the tolerance allows both" {
 test "with no items or no cadences, there's no series" {
   items = payments("gym", "01-05 01-12 01-19")
   expect find_in([]).is_empty()
-  expect find(items, item => item.payee, item => item.paid, [], within_two_days).is_empty()
+  expect find(items, item => item.payee, item => item.paid, [], within_two_days, year_end)
+    .is_empty()
 }
 
 fn stand_still(start: Moment, _turns: Int) -> Moment? { start }
@@ -76,5 +82,35 @@ test "a cadence that doesn't advance is refused" {
     item => item.paid,
     cadences,
     within_two_days,
+    year_end,
   ) fails StalledCadence { name: "never", .. }
+}
+
+test "the next turn follows the schedule, and not a late payment or a short month" {
+  expect find_in(payments("a", "01-01 02-01 03-03"))[0].next_expected == on("2026-04-01")
+  expect find_in(payments("a", "01-31 03-31 04-30"), Rules { tolerance: 0s })[0].next_expected
+    == on("2026-05-31")
+}
+
+test "a series ends once the last turn that could continue it is out of tolerance" {
+  items = payments("gym", "01-05 01-12 01-19")
+  expect not find_in(items, as_of: on("2025-01-01"))[0].has_ended
+  expect not find_in(items, as_of: on("2026-02-11"))[0].has_ended
+  expect find_in(items, as_of: on("2026-02-11") + 1us)[0].has_ended
+
+  strict = Rules { tolerance: 0s, max_missed_in_a_row: 0 }
+  expect not find_in(items, strict, on("2026-01-26"))[0].has_ended
+  expect find_in(items, strict, on("2026-01-27"))[0].has_ended
+}
+
+test "a series that may miss any number of turns doesn't end" {
+  patient = Rules { tolerance: 0s, max_missed_in_a_row: 1 << 56 }
+  expect not find_in(payments("gym", "01-05 01-12 01-19"), patient)[0].has_ended
+}
+
+test "a series ends with its calendar" {
+  items =
+    ["9999-10-01", "9999-11-01", "9999-12-01"].map(date => Payment { payee: "a", paid: on(date) })
+  [series] = find_in(items) else panic("one series")
+  expect series.next_expected is none and series.has_ended
 }

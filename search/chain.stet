@@ -57,11 +57,27 @@ pub fn Chain.missed_times(self) -> List<Moment> {
   times
 }
 
+// Returns the time of the turn after the last hit, or none if the cadence has no such turn.
+pub fn Chain.next_expected(self) -> Moment? { @cadence.step(@start.time, @last_hit().turn + 1) }
+
+// Whether it's too late for any item at `as_of` or after it to continue the chain.
+pub fn Chain.has_ended(self, as_of: Moment, rules: Rules) -> Bool {
+  for steps in 1..=rules.max_missed_in_a_row + 1 {
+    slot = Slot.at_turn(@cadence, @start.time, @last_hit().turn + steps, rules.tolerance)
+      else return true
+    if slot.latest >= as_of { return false }
+  }
+
+  true
+}
+
+fn Chain.last_hit(self) -> Hit { @hits[@hits.size - 1] }
+
 pub fn Hit.distance(self) -> Duration { (@event.time - @expected).abs() }
 
 // Adds hits beyond the last one, for as long as there are any.
 fn Chain.extend(edit self, events: [Event], direction: Direction, rules: Rules) {
-  var last = @hits[@hits.size - 1]
+  var last = @last_hit()
   while next_hit(events, @start.time, last, direction, @cadence, rules) is some(hit) {
     @hits.push(hit)
     last = hit
