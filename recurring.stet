@@ -5,6 +5,7 @@ pub module
 import ./search/cadence
 import ./search/chain { Chain }
 import ./search/rules
+import ./search/schedule
 import ./search/selection { select_chains }
 import ./search/slot
 import ./search/timeline { Timeline }
@@ -15,6 +16,7 @@ pub type Gap = cadence.Gap
 pub type Rules = rules.Rules
 pub type Tolerance = rules.Tolerance
 pub type MemberCount = rules.MemberCount
+pub type Timing = schedule.Timing
 pub type StalledCadence = slot.StalledCadence
 
 pub data Member {
@@ -27,6 +29,7 @@ pub data Member {
 pub data Series<K> {
   key: K,
   cadence: Cadence,
+  timing: Timing,
   // In order of time.
   members: List<Member>,
   // When each turn was expected that has no item, between the first member and the last.
@@ -65,7 +68,8 @@ pub fn find<Item, K: Key + Copy>(
 fn series_of<K: Key + Copy>(key: K, chain: Chain, rules: Rules, as_of: Moment) -> Series<K> {
   Series {
     key,
-    cadence: chain.cadence,
+    cadence: chain.schedule.cadence,
+    timing: chain.schedule.timing,
     members: chain.hits.map(hit => Member {
       index: hit.event.index,
       time: hit.event.time,

@@ -114,3 +114,30 @@ test "a series ends with its calendar" {
   [series] = find_in(items) else panic("one series")
   expect series.next_expected is none and series.has_ended
 }
+
+test "a series that slips a little each time is followed" {
+  items = payments("boiler", "01-10 02-12 03-14 04-15 06-17 07-19")
+  [series] = find_in(items, as_of: on("2026-10-21")) else panic("one series")
+  expect series.timing == :drifting and series.members.size == 6
+  expect series.missed == [on("2026-05-15")]
+  expect series.next_expected == on("2026-08-19") and not series.has_ended
+}
+
+test "one late payment isn't drift" {
+  expect find_in(payments("rent", "01-01 02-03 03-01 04-01"))[0].timing == :fixed(on("2026-01-01"))
+}
+
+test "without drift, the 1st and the 15th can't pass for one fortnightly series" {
+  var items = List<Payment>()
+  for month in 1..=12 {
+    items += payments("pay", "{month.zero_pad(2)}-01 {month.zero_pad(2)}-15")
+  }
+
+  drifting = find_in(items, Rules { tolerance: 72h })
+  expect drifting.map(series => "{series.members.size} {series.cadence.name}")
+    == ["24 every 2 weeks"]
+
+  fixed = find_in(items, Rules { tolerance: 72h, allows_drift: false })
+  expect fixed.map(series => "{series.members.size} {series.cadence.name}")
+    == ["12 monthly", "12 monthly"]
+}

@@ -7,7 +7,7 @@ const within_a_day = Rules { tolerance: 24h }
 fn weekly(days: [Int], start: Int, rules: Rules = within_a_day) -> List<(Int, Int)> {
   events = timeline_of(days).free
   event = events.first_where(event => event.time == day(start)) else panic("no such start")
-  chain = Chain.grow(events, event, Cadence.weeks(1), rules) else panic("weeks start anywhere")
+  chain = Chain.fixed(events, event, Cadence.weeks(1), rules) else panic("weeks start anywhere")
   chain.hits.map(hit => (day_of(hit.event.time), hit.turn))
 }
 
@@ -33,7 +33,25 @@ fn tenth_days(start: Moment, turns: Int) -> Moment? { day(((day_of(start) + 5) /
 test "a start has to be within tolerance of its own turn" {
   events = timeline_of([3, 11, 20]).free
   cadence = Cadence { name: "tenth days", step: tenth_days }
-  expect Chain.grow(events, events[0], cadence, within_a_day) is none
-  expect Chain.grow(events, events[1], cadence, within_a_day) is some(chain)
+  expect Chain.fixed(events, events[0], cadence, within_a_day) is none
+  expect Chain.fixed(events, events[1], cadence, within_a_day) is some(chain)
     and chain.hits.map(hit => hit.expected) == [day(10), day(20)]
+}
+
+test "a drifting chain steps from its latest member" {
+  events = timeline_of([0, 8, 16, 31, 40]).free
+  chain = Chain.drifting(events, events[0], Cadence.weeks(1), within_a_day) else panic("no chain")
+  expect chain.hits.map(hit => day_of(hit.expected)) == [0, 7, 15, 30]
+  expect chain.missed_times() == [day(23)] and chain.next_expected() == day(38)
+}
+
+fn tenth_days_rounded_down(start: Moment, turns: Int) -> Moment? {
+  day((day_of(start) / 10 + turns) * 10)
+}
+
+test "a drifting member doesn't follow itself" {
+  events = timeline_of([0, 9, 20]).free
+  cadence = Cadence { name: "tenth days", step: tenth_days_rounded_down }
+  chain = Chain.drifting(events, events[0], cadence, within_a_day) else panic("no chain")
+  expect chain.hits.map(hit => day_of(hit.event.time)) == [0, 9, 20]
 }

@@ -11,4 +11,6 @@ pub data Rules {
   min_members: MemberCount = 3,
   // A longer silence ends the series.
   max_missed_in_a_row: Size = 2,
+  // Whether a series may count each turn from its latest member, as well as keep a fixed schedule.
+  allows_drift: Bool = true,
 }

@@ -7,7 +7,7 @@ const within_a_day = Rules { tolerance: 24h }
 fn select(days: [Int], rules: Rules = within_a_day) -> List<Text> {
   cadences = [Cadence.weeks(1), Cadence.weeks(2), Cadence.days(10)]
   select_chains(timeline_of(days), cadences, rules)
-    .map(chain => "{chain.cadence.name} {chain.hits.map(hit => day_of(hit.event.time))}")
+    .map(chain => "{chain.schedule.cadence.name} {chain.hits.map(hit => day_of(hit.event.time))}")
 }
 
 test "overlapping series are told apart" {

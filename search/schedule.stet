@@ -1,0 +1,80 @@
+// Says when a chain's further turns are due, and which events meet them.
+
+import ./cadence { Cadence }
+import ./rules { Rules, Tolerance }
+import ./slot { Slot }
+import ./timeline { Event }
+
+// On a fixed schedule every turn is stepped from one member's time, so lateness doesn't add up. On
+// a drifting one, each turn is stepped from the member before it.
+pub type Timing = fixed(Moment) | drifting
+
+pub data Schedule { cadence: Cadence, timing: Timing }
+
+// An event that met a turn. Turns are counted from the chain's start, which is turn 0.
+pub data Hit { event: Event, turn: Int, expected: Moment }
+
+pub table Direction | sign: Int {
+  earlier           | -1
+  later             | 1
+}
+
+pub fn Hit.distance(self) -> Duration { (@event.time - @expected).abs() }
+
+// Returns none if `start` isn't on the cadence at all, as a Tuesday isn't on "first Mondays".
+pub fn Hit.first(start: Event, cadence: Cadence, tolerance: Tolerance) -> Hit? {
+  slot = try Slot.at_turn(cadence, start.time, 0, tolerance)
+  if slot.has(start.time) { Hit { event: start, turn: 0, expected: slot.expected } } else { none }
+}
+
+// Returns the time that's `steps` turns beyond `hit`, or none if the cadence has no such turn.
+pub fn Schedule.time_beyond(self, hit: Hit, steps: Int) -> Moment? {
+  (start, turn) = @timing.origin(hit)
+  @cadence.step(start, turn + steps)
+}
+
+pub fn Schedule.slot_beyond(self, hit: Hit, steps: Int, tolerance: Tolerance) -> Slot? {
+  (start, turn) = @timing.origin(hit)
+  Slot.at_turn(@cadence, start, turn + steps, tolerance)
+}
+
+// Returns the hit at the first turn beyond `last` that has one, unless too many are missed first.
+pub fn Schedule.next_hit(
+  self,
+  events: [Event],
+  last: Hit,
+  direction: Direction,
+  rules: Rules,
+) -> Hit? {
+  first_time = (try events.first()).time
+  last_time = (try events.last()).time
+
+  for distance in 1..=rules.max_missed_in_a_row + 1 {
+    steps = direction.sign * distance
+    slot = try @slot_beyond(last, steps, rules.tolerance)
+    if slot.latest < first_time or slot.earliest > last_time { return none }
+    event = slot.nearest(events) else continue
+
+    // A step that rounds its start down can put a drifting member in its own next slot.
+    if direction.leads(last.event.time, event.time) {
+      return Hit { event, turn: last.turn + steps, expected: slot.expected }
+    }
+  }
+
+  none
+}
+
+fn Direction.leads(self, from: Moment, to: Moment) -> Bool {
+  match self {
+    :earlier => to < from
+    :later => to > from
+  }
+}
+
+// Returns the time that the turns beyond `hit` are stepped from, and how many steps lead to `hit`.
+fn Timing.origin(self, hit: Hit) -> (Moment, Int) {
+  match self {
+    :fixed(start) => (start, hit.turn)
+    :drifting => (hit.event.time, 0)
+  }
+}
