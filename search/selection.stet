@@ -2,6 +2,7 @@
 
 import ./cadence { Cadence }
 import ./chain { Chain }
+import ./refit { with_fewest_missed }
 import ./rules { Rules }
 import ./timeline { Event, Timeline }
 
@@ -9,7 +10,7 @@ pub fn select_chains(take timeline: Timeline, cadences: [Cadence], rules: Rules)
   var remaining = timeline, chains = List<Chain>()
   while best_chain(remaining.free, cadences, rules) is some(chain) {
     remaining.remove(chain.hits.map(hit => hit.event))
-    chains.push(chain)
+    chains.push(with_fewest_missed(chain, cadences, rules))
   }
 
   chains

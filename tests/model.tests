@@ -125,6 +125,11 @@ fn Model.rank(self) -> (Int, Int, Int, Int) {
   (-steady, -@members.size, @missed.size, @members.sum(member => (member.0.day - member.2).abs()))
 }
 
+// Returns the chains that hold all of `items`.
+fn Jumble.explanations(self, items: [Item]) -> List<Model> {
+  @chains(items).filter(chain => chain.members.size == items.size)
+}
+
 data Report {
   key: Int,
   cadence: Text,
@@ -161,7 +166,8 @@ fn Jumble.plain_find(self) -> List<Report> {
     var free = copy group
     while @chains(free).min_by(chain => chain.rank()) is some(best) {
       members = best.members.map(member => member.0)
-      reports.push(@report(best))
+      rivals = @explanations(members).filter(rival => rival.missed.size < best.missed.size)
+      reports.push(@report(rivals.min_by(rival => (rival.missed.size, rival.rank())) else best))
       free.retain(item => not members.has(item))
     }
   }
@@ -192,4 +198,30 @@ test "the items that are left over make no series" (seed: u64) {
   for _, group in case.items.filter(item => not taken.has(item.index)).group_by(item => item.key) {
     expect case.chains(group).is_empty()
   }
+}
+
+test "no cadence explains a series' items with fewer missed turns" (seed: u64) {
+  case = jumble(seed)
+  for series in case.find() {
+    members = series.members.map(member => case.items[member.index])
+    expect case.explanations(members).map(other => other.missed.size).min() == series.missed.size
+  }
+}
+
+// Returns the cadence and the missed days of the first series in `days`.
+fn first_series(days: [Int], tolerance: Int) -> (Text, List<Int>) {
+  items = List.filled_by(days.size, index => Item { index, key: 0, day: days[index] })
+  case = Jumble { items, tolerance, rules: Rules { tolerance: 24h * tolerance }, as_of: 0 }
+  reports = case.find().map(series => report_of(series))
+  expect reports == case.plain_find()
+  (reports[0].cadence, reports[0].missed)
+}
+
+// Only about one random jumble in 3,000 has such a case.
+test "the fewest missed turns win, even when another chain is better supported" {
+  // The uneven cadence has more steady gaps here, but misses four turns.
+  expect first_series([5, 16, 30, 40, 53, 59], 3) == ("seven", [11, 25, 46])
+
+  // A fixed schedule misses day 52, and day 11 leads the drifting chain astray.
+  expect first_series([4, 10, 11, 17, 18, 21, 31, 38, 47, 56], 4) == ("seven", [])
 }
