@@ -2,43 +2,40 @@
 
 import ./cadence { Cadence }
 import ./chain { Chain }
+import ./fixed_starts { FixedStarts }
 import ./refit { with_fewest_missed }
 import ./rules { Rules }
 import ./timeline { Event, Timeline }
 
 pub fn select_chains(take timeline: Timeline, cadences: [Cadence], rules: Rules) -> List<Chain> {
   var remaining = timeline, chains = List<Chain>()
-  while best_chain(remaining.free, cadences, rules) is some(chain) {
+  var fixed = FixedStarts.new(remaining, cadences, rules)
+  loop {
+    best_fixed = fixed.best(remaining, cadences, rules)
+    chain = better(best_fixed, best_drifting(remaining.free, cadences, rules)) else return chains
     remaining.remove(chain.hits.map(hit => hit.event))
     chains.push(with_fewest_missed(chain, cadences, rules))
   }
-
-  chains
 }
 
-// A tie goes to a fixed schedule, then to the cadence that's listed first, and then to the earliest
-// start.
-fn best_chain(events: [Event], cadences: [Cadence], rules: Rules) -> Chain? {
+fn best_drifting(events: [Event], cadences: [Cadence], rules: Rules) -> Chain? {
+  if not rules.allows_drift { return none }
   var best: Chain? = none
   for cadence in cadences {
     for start in events {
-      keep_better(edit best, Chain.fixed(events, start, cadence, rules), rules)
-    }
-  }
-
-  if not rules.allows_drift { return best }
-  for cadence in cadences {
-    for start in events {
-      keep_better(edit best, Chain.drifting(events, start, cadence, rules), rules)
+      chain = Chain.drifting(events, start, cadence, rules) else continue
+      if chain.hits.size >= rules.min_members { best = better(best, chain) }
     }
   }
 
   best
 }
 
-fn keep_better(edit best: Chain?, take candidate: Chain?, rules: Rules) {
-  chain = candidate else return
-  if chain.hits.size < rules.min_members { return }
-  if best is some(rival) and rival.support().rank() <= chain.support().rank() { return }
-  best = chain
+// A tie goes to the first.
+fn better(take first: Chain?, take second: Chain?) -> Chain? {
+  if first is some(a) and second is some(b) and b.support().rank() < a.support().rank() {
+    return second
+  }
+
+  first else second
 }

@@ -1,0 +1,69 @@
+// Times `find` on large lists, and fails if it doesn't find what was planted in them.
+
+import random
+import recurring { Cadence, Rules }
+
+data Item { key: Int, time: Moment }
+data TooFewSeries { found: Int, planted: Int }
+
+const new_year = Moment.from_seconds(1_767_225_600)
+const seconds_per_year = 365 * 24 * 3600
+
+// Each key has a weekly series, a monthly one and 36 stray items.
+fn many_keys(keys: Int) -> List<Item> {
+  var rng = random.new(1), items = List<Item>()
+  for key in 0..keys {
+    for week in 0..52 {
+      items.push(Item { key, time: new_year + 168h * week + 1h * rng.below(12) })
+    }
+
+    for month in 0..12 {
+      time = Cadence.months(1).step(new_year + 96h, month) else panic("2026 is in the calendar")
+      items.push(Item { key, time })
+    }
+
+    for _ in 0..36 {
+      items.push(Item { key, time: new_year + 1s * rng.below(seconds_per_year) })
+    }
+  }
+
+  items
+}
+
+// So many random items in a year that nearly every start grows a full chain.
+fn one_crowded_key(size: Size) -> List<Item> {
+  var rng = random.new(2)
+  List.filled_by(size, _ => Item { key: 0, time: new_year + 1s * rng.below(seconds_per_year) })
+}
+
+fn identical_series(count: Size) -> List<Item> {
+  List.filled_by(count * 52, at => Item { key: 0, time: new_year + 168h * (at % 52) })
+}
+
+fn one_long_series(days: Size) -> List<Item> {
+  List.filled_by(days, day => Item { key: 0, time: new_year + 24h * day })
+}
+
+fn measure(title: Str, items: [Item], planted: Int) {
+  cadences = [Cadence.days(1), Cadence.weeks(1), Cadence.weeks(2), Cadence.months(1)]
+  began = Clock.monotonic()
+  found = recurring.find(
+    items,
+    item => item.key,
+    item => item.time,
+    cadences,
+    Rules { tolerance: 24h },
+    as_of: new_year + 1s * seconds_per_year,
+  )
+
+  elapsed = Clock.monotonic() - began
+  Console.print("{title}: {items.size} items, {found.size} series, {elapsed.ms()} ms")
+  if found.size < planted { fail TooFewSeries { found: found.size, planted } }
+}
+
+fn main() {
+  measure("many keys", many_keys(1000), 2000)
+  measure("one crowded key", one_crowded_key(2000), 1)
+  measure("identical series", identical_series(50), 50)
+  measure("one long series", one_long_series(3650), 1)
+}
