@@ -63,7 +63,7 @@ fn measure(title: Str, items: [Item], planted: Int) {
 
 fn main() {
   measure("many keys", many_keys(1000), 2000)
-  measure("one crowded key", one_crowded_key(2000), 1)
-  measure("identical series", identical_series(50), 50)
+  measure("one crowded key", one_crowded_key(20_000), 1)
+  measure("identical series", identical_series(200), 200)
   measure("one long series", one_long_series(3650), 1)
 }

@@ -29,7 +29,7 @@ pub fn Chain.drifting(events: [Event], start: Event, cadence: Cadence, rules: Ru
 }
 
 pub fn Chain.support(self) -> Support {
-  var support = Support.of_one(@hits[0].distance())
+  var support = Support {}.with_first(@hits[0].distance())
   for at in 1..@hits.size {
     support = support.with_member(@hits[at].turn - @hits[at - 1].turn - 1, @hits[at].distance())
   }

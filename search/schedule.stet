@@ -53,21 +53,20 @@ pub fn Schedule.next_hit(
     steps = direction.sign * distance
     slot = try @slot_beyond(last, steps, rules.tolerance)
     if slot.latest < first_time or slot.earliest > last_time { return none }
-    event = slot.nearest(events) else continue
 
     // A step that rounds its start down can put a drifting member in its own next slot.
-    if direction.leads(last.event.time, event.time) {
-      return Hit { event, turn: last.turn + steps, expected: slot.expected }
-    }
+    if not direction.leads(last.event.time, slot) { continue }
+    event = slot.nearest(events) else continue
+    return Hit { event, turn: last.turn + steps, expected: slot.expected }
   }
 
   none
 }
 
-fn Direction.leads(self, from: Moment, to: Moment) -> Bool {
+fn Direction.leads(self, from: Moment, to: Slot) -> Bool {
   match self {
-    :earlier => to < from
-    :later => to > from
+    :earlier => to.latest < from
+    :later => to.earliest > from
   }
 }
 

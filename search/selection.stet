@@ -2,33 +2,25 @@
 
 import ./cadence { Cadence }
 import ./chain { Chain }
+import ./drifting_starts { DriftingStarts }
 import ./fixed_starts { FixedStarts }
 import ./refit { with_fewest_missed }
 import ./rules { Rules }
-import ./timeline { Event, Timeline }
+import ./timeline { Timeline }
 
 pub fn select_chains(take timeline: Timeline, cadences: [Cadence], rules: Rules) -> List<Chain> {
+  drifting_cadences: [Cadence] = if rules.allows_drift { cadences } else { [] }
   var remaining = timeline, chains = List<Chain>()
   var fixed = FixedStarts.new(remaining, cadences, rules)
+  var drifting = DriftingStarts.new(remaining, drifting_cadences, rules)
+
   loop {
     best_fixed = fixed.best(remaining, cadences, rules)
-    chain = better(best_fixed, best_drifting(remaining.free, cadences, rules)) else return chains
+    best_drifting = drifting.best(remaining, drifting_cadences, rules)
+    chain = better(best_fixed, best_drifting) else return chains
     remaining.remove(chain.hits.map(hit => hit.event))
     chains.push(with_fewest_missed(chain, cadences, rules))
   }
-}
-
-fn best_drifting(events: [Event], cadences: [Cadence], rules: Rules) -> Chain? {
-  if not rules.allows_drift { return none }
-  var best: Chain? = none
-  for cadence in cadences {
-    for start in events {
-      chain = Chain.drifting(events, start, cadence, rules) else continue
-      if chain.hits.size >= rules.min_members { best = better(best, chain) }
-    }
-  }
-
-  best
 }
 
 // A tie goes to the first.

@@ -1,13 +1,19 @@
 // How well the items bear a chain out.
 
 // A steady gap is one of exactly one step. `distance` adds up how early or late each member is.
-pub data Support { steady_gaps: Size, members: Size, missed: Size, distance: Duration }
-
-pub fn Support.of_one(distance: Duration) -> Support {
-  Support { steady_gaps: 0, members: 1, missed: 0, distance }
+pub data Support {
+  steady_gaps: Size = 0,
+  members: Size = 0,
+  missed: Size = 0,
+  distance: Duration = 0s,
 }
 
-// Counts one more member, which `missed` turns separate from the others.
+// Counts the first member, which has no gap before it.
+pub fn Support.with_first(self, distance: Duration) -> Support {
+  Support { ..self, members: @members + 1, distance: @distance + distance }
+}
+
+// Counts a member that comes after `missed` missed turns.
 pub fn Support.with_member(self, missed: Size, distance: Duration) -> Support {
   Support {
     steady_gaps: @steady_gaps + Int(missed == 0),
