@@ -9,9 +9,46 @@ import ./timeline { Event }
 // The hits are in order of time.
 pub data Chain { schedule: Schedule, hits: List<Hit> }
 
+pub spec fn Chain.is_series(self, events: [Event], cadences: [Cadence], rules: Rules) -> Bool {
+  @is_sound(events, rules)
+    and @hits.size >= rules.min_members
+    and cadences.any(cadence => identical(cadence, @schedule.cadence))
+}
+
+pub spec fn Chain.is_apart_from(self, other: Chain) -> Bool {
+  every ours in @hits {
+    every theirs in other.hits { ours.event != theirs.event }
+  }
+}
+
+// Whether the hits are some of `events`, in order of time, and each is within tolerance of the time
+// that the schedule gives it.
+pub spec fn Chain.is_sound(self, events: [Event], rules: Rules) -> Bool {
+  @is_sound_toward(:later, events, rules)
+}
+
+spec fn Chain.is_sound_toward(self, direction: Direction, events: [Event], rules: Rules) -> Bool {
+  @hits.size > 0
+    and (every hit in @hits { events.has(hit.event) and hit.is_within(rules.tolerance) })
+    and (every at, hit in @hits { @schedule.expects(hit, @hits[max(at - 1, 0)]) })
+    and every j in 0..@hits.size {
+      every i in 0..j {
+        if direction == :later {
+          @hits[i].event.time < @hits[j].event.time
+        } else {
+          @hits[i].event.time > @hits[j].event.time
+        }
+      }
+    }
+}
+
 // Grows the chain that keeps to the schedule through `start`. It grows both ways, since the first
 // item of a series may be off schedule itself, or fall on a 28 February that stands for the 31st.
 pub fn Chain.fixed(events: [Event], start: Event, cadence: Cadence, rules: Rules) -> Chain? {
+  claim if succeeds and result is some(chain) and events.has(start) {
+    chain.is_sound(events, rules) and identical(chain.schedule.cadence, cadence)
+  }
+
   first = try Hit.first(start, cadence, rules.tolerance)
   var chain = Chain { schedule: Schedule { cadence, timing: :fixed(start.time) }, hits: [first] }
   chain.extend(events, :earlier, rules)
@@ -22,6 +59,10 @@ pub fn Chain.fixed(events: [Event], start: Event, cadence: Cadence, rules: Rules
 
 // Grows the chain that begins at `start`, and expects each turn a step after the latest member.
 pub fn Chain.drifting(events: [Event], start: Event, cadence: Cadence, rules: Rules) -> Chain? {
+  claim if succeeds and result is some(chain) and events.has(start) {
+    chain.is_sound(events, rules) and identical(chain.schedule.cadence, cadence)
+  }
+
   first = try Hit.first(start, cadence, rules.tolerance)
   var chain = Chain { schedule: Schedule { cadence, timing: :drifting }, hits: [first] }
   chain.extend(events, :later, rules)
@@ -63,9 +104,22 @@ pub fn Chain.has_ended(self, as_of: Moment, rules: Rules) -> Bool {
   true
 }
 
+pub fn Chain.events(self) -> List<Event> { @hits.map(hit => hit.event) }
+
 fn Chain.last_hit(self) -> Hit { @hits[@hits.size - 1] }
 
 // Adds hits beyond the last one, for as long as there are any.
 fn Chain.extend(edit self, events: [Event], direction: Direction, rules: Rules) {
-  while @schedule.next_hit(events, @last_hit(), direction, rules) is some(hit) { @hits.push(hit) }
+  claim identical(@schedule, old @schedule)
+  claim if (old self).is_sound_toward(direction, events, rules) {
+    @is_sound_toward(direction, events, rules)
+  }
+
+  while @schedule.next_hit(events, @last_hit(), direction, rules) is some(hit) {
+    invariant if (old self).is_sound_toward(direction, events, rules) {
+      @is_sound_toward(direction, events, rules)
+    }
+
+    @hits.push(hit)
+  }
 }

@@ -35,15 +35,22 @@ pub fn DriftingStarts.best(
   cadences: [Cadence],
   rules: Rules,
 ) -> Chain? {
+  claim if succeeds and result is some(chain) { chain.is_series(timeline.free, cadences, rules) }
+
   var best: (Support, Size, Event)? = none
   for number, edit links in @links {
+    invariant if best is some((_, _, start)) { timeline.free.has(start) }
+
     (support, start) = best_start(edit links, timeline, cadences[number], rules) else continue
     if best is some((rival, _, _)) and rival.rank() <= support.rank() { continue }
     best = (support, number, start)
   }
 
   (_, number, start) = try best
-  Chain.drifting(timeline.free, start, cadences[number], rules)
+  chain = Chain.drifting(timeline.free, start, cadences[number], rules)
+    else panic("the links only offer starts that are on the cadence")
+  if chain.hits.size < rules.min_members { panic("a chain has as many members as its links") }
+  chain
 }
 
 fn best_start(
@@ -52,13 +59,15 @@ fn best_start(
   cadence: Cadence,
   rules: Rules,
 ) -> (Support, Event)? {
+  claim if succeeds and result is some((_, start)) { timeline.free.has(start) }
+
   // For each event, the support that the members after it give.
   var tails = List.filled(links.size, Support {})
   var best: (Support, Event)? = none
 
   for event in reverse timeline.free {
     edit link = links[event.order]
-    if link.next is some(hit) and not timeline.is_free(hit.event) {
+    if link.next is some(hit) and timeline.free_at(hit.event.order) is none {
       link.next = hit_after(event, timeline, cadence, rules)
     }
 

@@ -8,10 +8,14 @@ import ./rules { Rules }
 // nearly always does, but an uneven cadence can have both more steady gaps and more missed turns,
 // and a rival's chain may have been led astray by an event that isn't one of these.
 pub fn with_fewest_missed(take chain: Chain, cadences: [Cadence], rules: Rules) -> Chain {
+  claim if succeeds and (old chain).is_series((old chain).events(), cadences, rules) {
+    result.is_series((old chain).events(), cadences, rules)
+  }
+
   missed = chain.support().missed
   if missed == 0 { return chain }
 
-  events = chain.hits.map(hit => hit.event)
+  events = chain.events()
   var rival: Chain? = none
   for cadence in cadences {
     for start in events {

@@ -19,10 +19,32 @@ pub table Direction | sign: Int {
   later             | 1
 }
 
+pub spec fn Hit.is_within(self, tolerance: Tolerance) -> Bool {
+  -tolerance <= @event.time - @expected <= tolerance
+}
+
+// Whether `hit` is expected when this schedule says, given the hit that it was reached from.
+pub spec fn Schedule.expects(self, hit: Hit, from: Hit) -> Bool {
+  match @timing {
+    :fixed(start) => @cadence.step(start, hit.turn) == hit.expected
+    :drifting => {
+      steps = hit.turn - from.turn
+      steps.abs() <= Int.max_value() and @cadence.step(from.event.time, steps) == hit.expected
+    }
+  }
+}
+
 pub fn Hit.distance(self) -> Duration { (@event.time - @expected).abs() }
 
 // Returns none if `start` isn't on the cadence at all, as a Tuesday isn't on "first Mondays".
 pub fn Hit.first(start: Event, cadence: Cadence, tolerance: Tolerance) -> Hit? {
+  claim if succeeds and result is some(hit) {
+    hit.event == start
+      and hit.turn == 0
+      and hit.is_within(tolerance)
+      and cadence.step(start.time, 0) == hit.expected
+  }
+
   slot = try Slot.at_turn(cadence, start.time, 0, tolerance)
   if slot.has(start.time) { Hit { event: start, turn: 0, expected: slot.expected } } else { none }
 }
@@ -46,6 +68,17 @@ pub fn Schedule.next_hit(
   direction: Direction,
   rules: Rules,
 ) -> Hit? {
+  claim if succeeds and result is some(hit) {
+    events.has(hit.event)
+      and hit.is_within(rules.tolerance)
+      and @expects(hit, last)
+      and if direction == :later {
+        hit.event.time > last.event.time
+      } else {
+        hit.event.time < last.event.time
+      }
+  }
+
   first_time = (try events.first()).time
   last_time = (try events.last()).time
 

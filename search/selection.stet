@@ -9,17 +9,37 @@ import ./rules { Rules }
 import ./timeline { Timeline }
 
 pub fn select_chains(take timeline: Timeline, cadences: [Cadence], rules: Rules) -> List<Chain> {
+  claim if succeeds {
+    every chain in result { chain.is_series(old timeline.free, cadences, rules) }
+  }
+
+  claim if succeeds { are_apart(result) }
+
   drifting_cadences: [Cadence] = if rules.allows_drift { cadences } else { [] }
   var remaining = timeline, chains = List<Chain>()
   var fixed = FixedStarts.new(remaining, cadences, rules)
   var drifting = DriftingStarts.new(remaining, drifting_cadences, rules)
 
   loop {
+    invariant every event in remaining.free { (old timeline.free).has(event) }
+    invariant every chain in chains { chain.is_series(old timeline.free, cadences, rules) }
+    invariant every chain in chains {
+      every hit in chain.hits { not remaining.free.has(hit.event) }
+    }
+
+    invariant are_apart(chains)
+
     best_fixed = fixed.best(remaining, cadences, rules)
     best_drifting = drifting.best(remaining, drifting_cadences, rules)
     chain = better(best_fixed, best_drifting) else return chains
-    remaining.remove(chain.hits.map(hit => hit.event))
+    remaining.remove(chain.events())
     chains.push(with_fewest_missed(chain, cadences, rules))
+  }
+}
+
+pub spec fn are_apart(chains: [Chain]) -> Bool {
+  every j in 0..chains.size {
+    every i in 0..j { chains[i].is_apart_from(chains[j]) }
   }
 }
 

@@ -21,6 +21,10 @@ StalledCadence is Shown {
 // A slot ends halfway to its neighbors, however wide the tolerance. Otherwise a tolerance of a few
 // days, chosen with months in mind, would let an hour's burst of items pass for a daily series.
 pub fn Slot.at_turn(cadence: Cadence, start: Moment, turn: Int, tolerance: Tolerance) -> Slot? {
+  claim if succeeds and result is some(slot) {
+    cadence.step(start, turn) == slot.expected and slot.is_within(tolerance)
+  }
+
   expected = try cadence.step(start, turn)
   var early = tolerance, late = tolerance
 
@@ -42,18 +46,27 @@ pub fn Slot.at_turn(cadence: Cadence, start: Moment, turn: Int, tolerance: Toler
   Slot { earliest: expected - early, expected, latest: expected + late }
 }
 
+pub spec fn Slot.is_within(self, tolerance: Tolerance) -> Bool {
+  @expected - @earliest <= tolerance and @latest - @expected <= tolerance
+}
+
 pub fn Slot.has(self, time: Moment) -> Bool { @earliest <= time <= @latest }
 
 // Returns the event in this slot that's nearest to the expected time, or the first of those that
 // tie. The events have to be in order of time.
 pub fn Slot.nearest(self, events: [Event]) -> Event? {
+  claim if result is some(event) { events.has(event) and @has(event.time) }
+
   split = events.partition_point(event => event.time < @expected)
   var nearest: Event? = none
-  if events.get(split) is some(late) and @has(late.time) { nearest = late }
+  if events.get(split - 1) is some(before) and before.time >= @earliest {
+    early = events[events[..split - 1].partition_point(event => event.time < before.time)]
+    if @has(early.time) { nearest = early }
+  }
 
-  if events.get(split - 1) is some(early) and @has(early.time) {
-    if nearest is some(late) and late.time - @expected < @expected - early.time { return late }
-    return events[events[..split - 1].partition_point(event => event.time < early.time)]
+  if events.get(split) is some(late) and @has(late.time) {
+    if nearest is some(early) and @expected - early.time <= late.time - @expected { return early }
+    return late
   }
 
   nearest

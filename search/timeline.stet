@@ -3,25 +3,53 @@
 // `index` is the item's position in the caller's list, and `order` is its position in its timeline.
 pub data Event { index: Size, time: Moment, order: Size }
 
-// The events that no series has taken yet are `free`.
-pub type Timeline { pub readonly free: List<Event>, is_taken: List<Bool> }
+// The events that no series has taken yet are `free`. `by_order` has none for each of the others.
+pub type Timeline { pub readonly free: List<Event>, by_order: List<Event?> }
+  claim every event in @free { @by_order.get(event.order) == some(some(event)) }
+  claim every order, entry in @by_order {
+    if entry is some(event) { event.order == order and @free.has(event) }
+  }
 
 // Makes a timeline of the items at `indexes`. Those with the same time keep their order.
 pub fn Timeline.new(indexes: [Size], times: [Moment]) -> Timeline {
-  sorted = indexes.sorted_by(index => times[index])
-  Timeline {
-    free: List.filled_by(sorted.size, order => Event {
-      index: sorted[order],
-      time: times[sorted[order]],
-      order,
-    }),
-    is_taken: List.filled(sorted.size, false),
+  claim every event in result.free {
+    indexes.has(event.index) and times.get(event.index) == event.time
   }
+
+  claim if has_no_repeats(indexes) {
+    every a in result.free {
+      every b in result.free {
+        if a.index == b.index { a == b }
+      }
+    }
+  }
+
+  sorted = indexes.sorted_by(index => times[index])
+  free = List.filled_by(sorted.size, order => Event {
+    index: sorted[order],
+    time: times[sorted[order]],
+    order,
+  })
+
+  Timeline { by_order: free.map(event => some(event)), free }
 }
 
-pub fn Timeline.is_free(self, event: Event) -> Bool { not @is_taken[event.order] }
+// Returns the event at `order`, unless it has been taken.
+pub fn Timeline.free_at(self, order: Size) -> Event? {
+  claim if result is some(event) { @free.has(event) }
+
+  @by_order[order]
+}
 
 pub fn Timeline.remove(edit self, events: [Event]) {
-  for event in events { @is_taken[event.order] = true }
-  @free.retain(event => not @is_taken[event.order])
+  claim every event in @free { (old @free).has(event) and not events.has(event) }
+
+  for event in events { @by_order[event.order] = none }
+  @free.retain(event => @by_order[event.order] is not none)
+}
+
+pub spec fn has_no_repeats(indexes: [Size]) -> Bool {
+  every j in 0..indexes.size {
+    every i in 0..j { indexes[i] != indexes[j] }
+  }
 }

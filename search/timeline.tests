@@ -13,5 +13,5 @@ test "an event that's removed is no longer free" {
   middle = timeline.free[1]
   timeline.remove([middle])
   expect timeline.free.map(event => event.index) == [0, 2]
-  expect not timeline.is_free(middle) and timeline.is_free(timeline.free[0])
+  expect timeline.free_at(1) is none and timeline.free_at(2) == timeline.free[1]
 }
