@@ -31,10 +31,10 @@ test "a series reports its members and its missed turns" {
   [rent] = find_in(payments("rent", "05-01 01-01 02-03 02-17 06-01")) else panic("one series")
   expect rent.key == "rent" and rent.cadence == Cadence.months(1)
   expect rent.members == [
-    Member { index: 1, time: on("2026-01-01"), expected: on("2026-01-01") },
-    Member { index: 2, time: on("2026-02-03"), expected: on("2026-02-01") },
-    Member { index: 0, time: on("2026-05-01"), expected: on("2026-05-01") },
-    Member { index: 4, time: on("2026-06-01"), expected: on("2026-06-01") },
+    Member { index: 1, time: on("2026-01-01"), expected: on("2026-01-01"), turn: 0 },
+    Member { index: 2, time: on("2026-02-03"), expected: on("2026-02-01"), turn: 1 },
+    Member { index: 0, time: on("2026-05-01"), expected: on("2026-05-01"), turn: 4 },
+    Member { index: 4, time: on("2026-06-01"), expected: on("2026-06-01"), turn: 5 },
   ]
 
   expect rent.missed == [on("2026-03-01"), on("2026-04-01")]

@@ -1,7 +1,7 @@
 // Grows a chain of events from one possible start.
 
 import ./cadence { Cadence }
-import ./rules { Rules }
+import ./rules { Rules, Tolerance }
 import ./schedule { Direction, Hit, Schedule }
 import ./support { Support }
 import ./timeline { Event }
@@ -27,10 +27,16 @@ pub spec fn Chain.is_sound(self, events: [Event], rules: Rules) -> Bool {
   @is_sound_toward(:later, events, rules)
 }
 
+pub spec fn Chain.is_on_time(self, tolerance: Tolerance) -> Bool {
+  every at, hit in @hits {
+    hit.is_within(tolerance) and @schedule.expects(hit, @hits[max(at - 1, 0)])
+  }
+}
+
 spec fn Chain.is_sound_toward(self, direction: Direction, events: [Event], rules: Rules) -> Bool {
   @hits.size > 0
-    and (every hit in @hits { events.has(hit.event) and hit.is_within(rules.tolerance) })
-    and (every at, hit in @hits { @schedule.expects(hit, @hits[max(at - 1, 0)]) })
+    and @is_on_time(rules.tolerance)
+    and (every hit in @hits { events.has(hit.event) })
     and every j in 0..@hits.size {
       every i in 0..j {
         if direction == :later {

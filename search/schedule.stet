@@ -29,7 +29,8 @@ pub spec fn Schedule.expects(self, hit: Hit, from: Hit) -> Bool {
     :fixed(start) => @cadence.step(start, hit.turn) == hit.expected
     :drifting => {
       steps = hit.turn - from.turn
-      steps.abs() <= Int.max_value() and @cadence.step(from.event.time, steps) == hit.expected
+      Int.min_value() <= steps <= Int.max_value()
+        and @cadence.step(from.event.time, steps) == hit.expected
     }
   }
 }

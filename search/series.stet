@@ -1,0 +1,134 @@
+// The series that one key's items make, as callers see them.
+
+import ./cadence { Cadence }
+import ./chain { Chain }
+import ./rules { Rules, Tolerance }
+import ./schedule { Timing }
+import ./selection { select_chains }
+import ./timeline { Timeline, has_no_repeats }
+
+pub data Member {
+  // The item's position in the list that was passed to `find`.
+  index: Size,
+  time: Moment,
+  expected: Moment,
+  // Counts turns, including missed ones. Turn 0 is the member that a fixed schedule runs through,
+  // or the first member of a series that drifts.
+  turn: Int,
+}
+
+pub data Series<K> {
+  key: K,
+  cadence: Cadence,
+  timing: Timing,
+  // In order of time.
+  members: List<Member>,
+  // When each turn was expected that has no item, between the first member and the last.
+  missed: List<Moment>,
+  // The turn after the last member, even if that's overdue. It's none if the cadence has run out.
+  next_expected: Moment?,
+  // Whether more turns in a row have gone by since the last member than the rules let it miss.
+  has_ended: Bool,
+}
+
+// Returns the series among the items at `indexes`, which all have the same key.
+pub fn series_among<K: Key + Copy>(
+  key: K,
+  indexes: [Size],
+  times: [Moment],
+  cadences: [Cadence],
+  rules: Rules,
+  as_of: Moment,
+) -> List<Series<K>> {
+  claim if succeeds and has_no_repeats(indexes) { share_no_item(result) }
+  claim if succeeds {
+    every series in result {
+      series.key == key and series.follows(cadences, rules) and every member in series.members {
+        indexes.has(member.index) and times.get(member.index) == member.time
+      }
+    }
+  }
+
+  timeline = Timeline.new(indexes, times)
+  chains = select_chains(timeline, cadences, rules)
+
+  var found = List<Series<K>>()
+  for at, chain in chains {
+    invariant found.size == at
+      and every i, series in found { series.key == key and series.reports(chains[i]) }
+
+    invariant every series in found { series.is_on_time(rules.tolerance) }
+
+    found.push(series_of(key, chain, rules, as_of))
+  }
+
+  found
+}
+
+fn series_of<K: Key + Copy>(key: K, chain: Chain, rules: Rules, as_of: Moment) -> Series<K> {
+  claim if succeeds { result.key == key and result.reports(chain) }
+  claim if succeeds and chain.is_on_time(rules.tolerance) { result.is_on_time(rules.tolerance) }
+
+  Series {
+    key,
+    cadence: chain.schedule.cadence,
+    timing: chain.schedule.timing,
+    members: chain.hits.map(hit => Member {
+      index: hit.event.index,
+      time: hit.event.time,
+      expected: hit.expected,
+      turn: hit.turn,
+    }),
+    missed: chain.missed_times(),
+    next_expected: chain.next_expected(),
+    has_ended: chain.has_ended(as_of, rules),
+  }
+}
+
+spec fn Series.reports(self, chain: Chain) -> Bool {
+  identical(@cadence, chain.schedule.cadence)
+    and @timing == chain.schedule.timing
+    and @members.size == chain.hits.size
+    and every at, member in @members {
+      hit = chain.hits[at]
+      member.index == hit.event.index
+        and member.time == hit.event.time
+        and member.expected == hit.expected
+        and member.turn == hit.turn
+    }
+}
+
+// No item is in two series, or in one series twice.
+pub spec fn share_no_item<K>(found: [Series<K>]) -> Bool {
+  every i, first in found {
+    every j, second in found {
+      every m, a in first.members {
+        every n, b in second.members {
+          if a.index == b.index { i == j and m == n }
+        }
+      }
+    }
+  }
+}
+
+// The series has one of the cadences and enough members, and they're on time.
+pub spec fn Series.follows(self, cadences: [Cadence], rules: Rules) -> Bool {
+  cadences.any(cadence => identical(cadence, @cadence))
+    and @members.size >= rules.min_members
+    and @is_on_time(rules.tolerance)
+}
+
+// Each member is within tolerance of its expected time, and the cadence gives that time.
+spec fn Series.is_on_time(self, tolerance: Tolerance) -> Bool {
+  every at, member in @members {
+    before = @members[max(at - 1, 0)]
+    (start, steps) = match @timing {
+      :fixed(through) => (through, member.turn)
+      :drifting => (before.time, member.turn - before.turn)
+    }
+
+    -tolerance <= member.time - member.expected <= tolerance
+      and Int.min_value() <= steps <= Int.max_value()
+      and @cadence.step(start, steps) == member.expected
+  }
+}
