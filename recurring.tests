@@ -141,3 +141,52 @@ test "without drift, the 1st and the 15th can't pass for one fortnightly series"
   expect fixed.map(series => "{series.members.size} {series.cadence.name}")
     == ["12 monthly", "12 monthly"]
 }
+
+fn times_by_series(items: [Payment], rules: Rules) -> List<List<Moment>> {
+  find_in(items, rules).map(series => series.members.map(member => member.time))
+}
+
+test "the list's order doesn't change which times make a series" (days: List<u8>, hours: u8) {
+  items = days.map(day => Payment { payee: "a", paid: on("2026-01-01") + 24h * Int(day) })
+  rules = Rules { tolerance: 1h * Int(hours) }
+  expect times_by_series(items, rules) == times_by_series(items.reversed(), rules)
+}
+
+test "any times and any tolerance are accepted" (
+  times: List<Moment>,
+  tolerance: Tolerance,
+  as_of: Moment,
+) {
+  items = times.map(paid => Payment { payee: "a", paid })
+  for series in find_in(items, Rules { tolerance, min_members: 2 }, as_of) {
+    expect series.members.all(member => (member.time - member.expected).abs() <= tolerance)
+  }
+}
+
+test "a series is found at either end of time" {
+  end = Moment.checked_from_micros(each(-(1 << 59), (1 << 59) - (336h).micros()))
+    else panic("in range")
+  items = [0h, 168h, 336h].map(offset => Payment { payee: "a", paid: end + offset })
+  expect summary(find_in(items)) == ["a weekly [0, 1, 2]"]
+}
+
+test "a wide tolerance doesn't make a series of a burst" {
+  items = List.filled_by(9, hour => Payment { payee: "a", paid: on("2026-01-01") + 1h * hour })
+  expect find_in(items, Rules { tolerance: 1000h }).is_empty()
+}
+
+// A Saturday or a Sunday steps from the Friday before it.
+fn weekdays(start: Moment, turns: Int) -> Moment? {
+  date = time.date(start)
+  position = min(date.weekday() - 1, 4) + turns
+  (try date.monday().plus_days(position.floor_div(5) * 7 + position.floor_mod(5))).start_of_day()
+}
+
+test "a caller's own cadence can skip weekends" {
+  items = payments("lunch", "01-08 01-09 01-10 01-12 01-14 01-15 01-16")
+  cadences = [Cadence { name: "weekdays", step: weekdays }]
+  rules = Rules { tolerance: 0s }
+  found = find(items, item => item.payee, item => item.paid, cadences, rules, year_end)
+  expect summary(found) == ["lunch weekdays [0, 1, 3, 4, 5, 6]"]
+  expect found[0].missed == [on("2026-01-13")] and found[0].next_expected == on("2026-01-19")
+}
