@@ -39,3 +39,8 @@ test "a chain that's too short is no series" {
   expect select([0, 7], Rules { tolerance: 0s, min_members: 2 }) == ["weekly [0, 7]"]
   expect select([0, 7, 14], Rules { tolerance: 0s, min_members: 4 }) == []
 }
+
+test "of two drifting chains with equal support, the earlier comes first" {
+  expect select([0, 8, 16, 24, 100, 108, 116, 124])
+    == ["weekly [0, 8, 16, 24]", "weekly [100, 108, 116, 124]"]
+}
