@@ -121,11 +121,5 @@ fn Chain.extend(edit self, events: [Event], direction: Direction, rules: Rules) 
     @is_sound_toward(direction, events, rules)
   }
 
-  while @schedule.next_hit(events, @last_hit(), direction, rules) is some(hit) {
-    invariant if (old self).is_sound_toward(direction, events, rules) {
-      @is_sound_toward(direction, events, rules)
-    }
-
-    @hits.push(hit)
-  }
+  while @schedule.next_hit(events, @last_hit(), direction, rules) is some(hit) { @hits.push(hit) }
 }

@@ -27,6 +27,7 @@ pub fn select_chains(take timeline: Timeline, cadences: [Cadence], rules: Rules)
       every hit in chain.hits { not remaining.free.has(hit.event) }
     }
 
+    // Each new chain is made of free events, and no earlier chain has any of those.
     invariant are_apart(chains)
 
     best_fixed = fixed.best(remaining, cadences, rules)
