@@ -19,3 +19,17 @@
 5. A series holds only items that have its key.
 6. No series is overlooked: the items that are left over make no chain that's long enough.
 7. A series isn't said to have ended while an item could still arrive in time to continue it.
+
+## Other rules
+- An item only counts for the turn that it's nearest to, so the tolerance is never more than half a
+  step. The exact halfway point belongs to the earlier turn.
+- A turn takes the free item that's nearest to its expected time. A tie goes to the earlier item, and
+  then to the first in the list.
+- A fixed schedule runs through one of its members. If no item is on the true schedule, the tolerance
+  has to cover how far the others are from one that's nearly on it.
+- Between chains with equal support, a fixed one wins, then the cadence that's listed first, and then
+  the earliest start.
+- A series that's given another cadence, because that misses fewer turns, keeps the same members and
+  its place in the result.
+- Items later than `as_of` are searched like any others.
+- A series whose cadence has no more turns has ended. Calendar months run from the year 0 to 9999.
