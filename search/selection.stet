@@ -17,7 +17,7 @@ pub fn select_chains(take timeline: Timeline, cadences: [Cadence], rules: Rules)
 
   drifting_cadences: [Cadence] = if rules.allows_drift { cadences } else { [] }
   var remaining = timeline, chains = List<Chain>()
-  var fixed = FixedStarts.new(remaining, cadences, rules)
+  var fixed = cadences.map(cadence => FixedStarts.new(remaining, cadence, rules))
   var drifting = DriftingStarts.new(remaining, drifting_cadences, rules)
 
   loop {
@@ -30,7 +30,7 @@ pub fn select_chains(take timeline: Timeline, cadences: [Cadence], rules: Rules)
     // Each new chain is made of free events, and no earlier chain has any of those.
     invariant are_apart(chains)
 
-    best_fixed = fixed.best(remaining, cadences, rules)
+    best_fixed = best_fixed_chain(edit fixed, remaining, cadences, rules)
     best_drifting = drifting.best(remaining, drifting_cadences, rules)
     chain = better(best_fixed, best_drifting) else return chains
     remaining.remove(chain.events())
@@ -42,6 +42,23 @@ pub spec fn are_apart(chains: [Chain]) -> Bool {
   every j in 0..chains.size {
     every i in 0..j { chains[i].is_apart_from(chains[j]) }
   }
+}
+
+// A tie goes to the cadence that's listed first.
+fn best_fixed_chain(
+  edit fixed: [FixedStarts],
+  timeline: Timeline,
+  cadences: [Cadence],
+  rules: Rules,
+) -> Chain? {
+  claim if succeeds and result is some(chain) { chain.is_series(timeline.free, cadences, rules) }
+
+  var best: Chain? = none
+  for number, edit starts in fixed {
+    best = better(best, starts.best(timeline, cadences[number], rules))
+  }
+
+  best
 }
 
 // A tie goes to the first.
