@@ -1,0 +1,104 @@
+// Several subscriptions under one key, which can line up as if they were one more frequent series.
+
+import recurring { Cadence, Rules, Series }
+import time
+
+fn on(month: time.Month, day: time.Day) -> Moment {
+  time.Date { year: 2026, month, day }.start_of_day()
+}
+
+fn every_month(days: [time.Day]) -> List<Moment> {
+  var times = List<Moment>()
+  for month in 1..=12 { times += days.map(day => on(month, day)) }
+  times
+}
+
+fn every_days(gap: Int, first: Moment, last: Moment) -> List<Moment> {
+  List.filled_by((last - first) / (24h * gap) + 1, turn => first + 24h * (gap * turn))
+}
+
+fn moved(times: [Moment], from: Moment, to: Moment) -> List<Moment> {
+  times.map(paid => if paid == from { to } else { paid })
+}
+
+fn find_in(times: [Moment], rules: Rules = Rules { tolerance: 72h }) -> List<Series<Int>> {
+  cadences = [
+    Cadence.weeks(1),
+    Cadence.weeks(2),
+    Cadence.weeks(4),
+    Cadence.months(1),
+    Cadence.months(3),
+  ]
+  recurring.find(times, _ => 0, paid => paid, cadences, rules, as_of: on(12, 31))
+}
+
+fn summary(found: [Series<Int>]) -> List<Text> {
+  found.map(series => {
+    timing = if series.timing is :drifting { "drifting" } else { "fixed" }
+    missed = series.missed.map(turn => time.date(turn))
+    next = time.date(series.next_expected else panic("the calendar goes on"))
+    future: Text = if series.has_ended { "ended" } else { "next {next}" }
+    "{series.members.size} {timing} {series.cadence.name}, missed {missed}, {future}"
+  })
+}
+
+test "three billing days aren't one weekly series" {
+  expect summary(find_in(every_month([5, 12, 20]))) == [
+    "12 fixed monthly, missed [], next 2027-01-05",
+    "12 fixed monthly, missed [], next 2027-01-12",
+    "12 fixed monthly, missed [], next 2027-01-20",
+  ]
+}
+
+test "the 1st and the 15th aren't one fortnightly series" {
+  expect summary(find_in(every_month([1, 15]))) == [
+    "12 fixed monthly, missed [], next 2027-01-01",
+    "12 fixed monthly, missed [], next 2027-01-15",
+  ]
+}
+
+test "four billing days aren't weekly series that stop and start" {
+  expect summary(find_in(every_month([1, 8, 15, 22]), Rules { tolerance: 48h })) == [
+    "12 fixed monthly, missed [], next 2027-01-01",
+    "12 fixed monthly, missed [], next 2027-01-08",
+    "12 fixed monthly, missed [], next 2027-01-15",
+    "12 fixed monthly, missed [], next 2027-01-22",
+  ]
+}
+
+test "billing days are told apart when weekend charges move to Monday" {
+  times = every_month([5, 12, 20]).map(due => {
+    weekday = time.date(due).weekday()
+    if weekday >= 6 { due + 24h * (8 - weekday) } else { due }
+  })
+
+  expect summary(find_in(times)) == [
+    "12 fixed monthly, missed [], next 2027-01-20",
+    "12 fixed monthly, missed [], next 2027-01-05",
+    "12 fixed monthly, missed [], next 2027-01-12",
+  ]
+}
+
+test "billing days are told apart when one charge is missing" {
+  expect summary(find_in(every_month([5, 12, 20]).filter(paid => paid != on(6, 12)))) == [
+    "12 fixed monthly, missed [], next 2027-01-05",
+    "12 fixed monthly, missed [], next 2027-01-20",
+    "11 fixed monthly, missed [2026-06-12], next 2027-01-12",
+  ]
+}
+
+test "a fortnightly series with one early payment stays whole" {
+  times = moved(every_days(14, on(1, 2), on(12, 18)), on(3, 27), on(3, 26))
+  expect summary(find_in(times)) == ["26 fixed every 2 weeks, missed [], next 2027-01-01"]
+}
+
+test "a weekly series with a missed turn and a late payment stays whole" {
+  mondays = every_days(7, on(1, 5), on(3, 23)).filter(paid => paid != on(1, 12))
+  expect summary(find_in(moved(mondays, on(2, 2), on(2, 3))))
+    == ["11 fixed weekly, missed [2026-01-12], ended"]
+}
+
+test "a series that really drifts stays whole" {
+  expect summary(find_in(every_days(15, on(1, 5), on(6, 19))))
+    == ["12 drifting every 2 weeks, missed [], ended"]
+}
