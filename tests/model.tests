@@ -21,7 +21,14 @@ fn day_of(moment: Moment) -> Int { (moment - Moment.epoch()) / 24h }
 fn step(start: Moment, turns: Int, beat: Beat) -> Moment? { day(beat.due(day_of(start), turns)) }
 
 data Item { index: Int, key: Int, day: Int }
-data Jumble { items: List<Item>, tolerance: Int, rules: Rules, as_of: Int }
+
+data Jumble {
+  items: List<Item>,
+  tolerance: Int,
+  rules: Rules,
+  as_of: Int,
+  beats: List<Beat> = Beat.all.map(beat => beat),
+}
 
 // A few ragged series and some stray items, shuffled.
 fn jumble(seed: u64) -> Jumble {
@@ -37,6 +44,28 @@ fn jumble(seed: u64) -> Jumble {
   }
 
   for _ in 0..rng.below(6) { dated.push((rng.below(2), rng.below(70))) }
+  jumble_of(dated, edit rng)
+}
+
+// Several series of one beat under one key, mostly on time, so that they can pass for another beat.
+fn interleaved(seed: u64) -> Jumble {
+  var rng = random.new(seed), dated = List<(Int, Int)>()
+  beat = Beat.all[1 + rng.below(4)]
+  for _ in 0..2 + rng.below(3) {
+    start = rng.below(20)
+    for turn in 0..3 + rng.below(4) {
+      if rng.below(10) > 0 {
+        dated.push((0, beat.due(start, turn) + Int(rng.below(6) == 0)))
+      }
+    }
+  }
+
+  for _ in 0..rng.below(3) { dated.push((0, rng.below(70))) }
+  jumble_of(dated, edit rng)
+}
+
+// Shuffles some keys and days, and draws the rules.
+fn jumble_of(take dated: List<(Int, Int)>, edit rng: random.Rng) -> Jumble {
   rng.shuffle(edit dated)
 
   tolerance = rng.below(5)
@@ -58,7 +87,7 @@ fn jumble(seed: u64) -> Jumble {
 }
 
 fn Jumble.find(self) -> List<Series<Int>> {
-  cadences = Beat.all.map(beat => Cadence { name: beat.name, step: step(_, _, beat) })
+  cadences = @beats.map(beat => Cadence { name: beat.name, step: step(_, _, beat) })
   recurring.find(@items, item => item.key, item => day(item.day), cadences, @rules, day(@as_of))
 }
 
@@ -110,7 +139,7 @@ fn Jumble.chains(self, items: [Item]) -> List<Model> {
   var chains = List<Model>()
   for drifts in [false, true] {
     if drifts and not @rules.allows_drift { continue }
-    for beat in Beat.all {
+    for beat in @beats {
       for first in items.sorted_by(item => item.day) {
         chains.push(@grow(items, first, beat, drifts))
       }
@@ -128,6 +157,72 @@ fn Model.rank(self) -> (Int, Int, Int, Int) {
 // Returns the chains that hold all of `items`.
 fn Jumble.explanations(self, items: [Item]) -> List<Model> {
   @chains(items).filter(chain => chain.members.size == items.size)
+}
+
+fn Model.items(self) -> List<Item> { @members.map(member => member.0) }
+
+fn Jumble.refit(self, model: Model) -> Model {
+  rivals = @explanations(model.items()).filter(rival => rival.missed.size < model.missed.size)
+  rivals.min_by(rival => (rival.missed.size, rival.rank())) else model
+}
+
+// Adds up how far each of `items` is from its expected day in `models`.
+fn distance(items: [Item], models: [Model]) -> Int {
+  models
+    .flat_map(model => model.members.filter(member => items.has(member.0)))
+    .sum(member => (member.0.day - member.2).abs())
+}
+
+// Counts the turns of `parts` that have no member, from the first day of `whole` to its last.
+fn empty_turns(whole: Model, parts: [Model]) -> Int {
+  first = whole.members[0].0.day
+  last = whole.members[whole.members.size - 1].0.day
+  var count = 0
+  for part in parts {
+    anchor = part.anchor else panic("a part keeps a fixed schedule")
+    for turn in -60..60 {
+      is_met = part.members.any(member => member.1 == turn)
+      if first <= part.beat.due(anchor, turn) <= last and not is_met { count += 1 }
+    }
+  }
+
+  count
+}
+
+fn gives_way(whole: Model, parts: [Model]) -> Bool {
+  items = whole.items()
+  (before, after) = (distance(items, [whole]), distance(items, parts))
+  empty = empty_turns(whole, parts)
+  equal_will_do = after == 0 or (whole.anchor is none and after * 2 < before)
+  parts.size >= 2
+    and items.all(item => parts.any(part => part.items().has(item)))
+    and after < before
+    and (empty < whole.missed.size or (empty == whole.missed.size and equal_will_do))
+}
+
+// Returns the series that `whole` gives way to, if there are any.
+fn Jumble.split(self, whole: Model, free: [Item]) -> List<Model>? {
+  items = whole.items()
+  @beats
+    .filter(beat => beat != whole.beat)
+    .map(beat => {
+      alone = Jumble { ..self, beats: [beat], rules: Rules { ..@rules, allows_drift: false } }
+      alone.select(free).filter(part => part.items().any(item => items.has(item)))
+    })
+    .filter(parts => gives_way(whole, parts))
+    .min_by(parts => (empty_turns(whole, parts), parts.size, distance(items, parts)))
+}
+
+fn Jumble.select(self, items: [Item]) -> List<Model> {
+  var free = copy items, models = List<Model>()
+  while @chains(free).min_by(chain => chain.rank()) is some(best) {
+    whole = @refit(best)
+    taken: List<Model> = @split(whole, free)?.map(part => @refit(part)) else [whole]
+    free.retain(item => not taken.any(model => model.items().has(item)))
+    models.extend(taken)
+  }
+
+  models
 }
 
 data Report {
@@ -163,13 +258,7 @@ fn Jumble.report(self, model: Model) -> Report {
 fn Jumble.plain_find(self) -> List<Report> {
   var reports = List<Report>()
   for _, group in @items.group_by(item => item.key) {
-    var free = copy group
-    while @chains(free).min_by(chain => chain.rank()) is some(best) {
-      members = best.members.map(member => member.0)
-      rivals = @explanations(members).filter(rival => rival.missed.size < best.missed.size)
-      reports.push(@report(rivals.min_by(rival => (rival.missed.size, rival.rank())) else best))
-      free.retain(item => not members.has(item))
-    }
+    reports += @select(group).map(model => @report(model))
   }
 
   reports
@@ -188,12 +277,12 @@ fn report_of(series: Series<Int>) -> Report {
 }
 
 test "it finds just what the plain version finds" (seed: u64) {
-  case = jumble(seed)
+  case = each(jumble(seed), interleaved(seed))
   expect case.find().map(series => report_of(series)) == case.plain_find()
 }
 
 test "the items that are left over make no series" (seed: u64) {
-  case = jumble(seed)
+  case = each(jumble(seed), interleaved(seed))
   taken = case.find().flat_map(series => series.members.map(member => member.index))
   for _, group in case.items.filter(item => not taken.has(item.index)).group_by(item => item.key) {
     expect case.chains(group).is_empty()
@@ -201,7 +290,7 @@ test "the items that are left over make no series" (seed: u64) {
 }
 
 test "no cadence explains a series' items with fewer missed turns" (seed: u64) {
-  case = jumble(seed)
+  case = each(jumble(seed), interleaved(seed))
   for series in case.find() {
     members = series.members.map(member => case.items[member.index])
     expect case.explanations(members).map(other => other.missed.size).min() == series.missed.size

@@ -1,5 +1,6 @@
 // Several subscriptions under one key, which can line up as if they were one more frequent series.
 
+import random
 import recurring { Cadence, Rules, Series }
 import time
 
@@ -101,4 +102,12 @@ test "a weekly series with a missed turn and a late payment stays whole" {
 test "a series that really drifts stays whole" {
   expect summary(find_in(every_days(15, on(1, 5), on(6, 19))))
     == ["12 drifting every 2 weeks, missed [], ended"]
+}
+
+test "any three billing days are reported as three monthly series" (seed: u64) {
+  var rng = random.new(seed)
+  days = List.filled_by<time.Day>(3, _ => 1 + rng.below(28))
+  rules = Rules { tolerance: 24h * rng.below(4), allows_drift: rng.below(2) == 0 }
+  expect summary(find_in(every_month(days), rules)).sorted()
+    == days.sorted().map(day => "12 fixed monthly, missed [], next 2027-01-{day.zero_pad(2)}")
 }
