@@ -10,6 +10,10 @@
   its expected times.
 - **When has a series ended?** The package reads no clock, so the caller says up to when the list is
   complete. A series has ended if by then it has missed more turns in a row than a series may.
+- **Can a series that took another's place give way in its turn?** It doesn't: the ticket puts those
+  series in the result. Splitting them again mostly turned a right monthly series into quarterly ones.
+- **Should one subscription ever be split?** By the ticket's rule, a monthly one that's a day late in
+  just February, May, August and November is three exact quarterly series, if that's a candidate.
 
 ## Rules that must always hold
 1. No item belongs to two series, or to one series twice.
@@ -19,6 +23,7 @@
 5. A series holds only items that have its key.
 6. No series is overlooked: the items that are left over make no chain that's long enough.
 7. A series isn't said to have ended while an item could still arrive in time to continue it.
+8. Subscriptions that are better explained apart, by the rule in README.md, are reported apart.
 
 ## Other rules
 - An item only counts for the turn that it's nearest to, so the tolerance is never more than half a
@@ -31,5 +36,9 @@
   the earliest start.
 - A series that's given another cadence, because that misses fewer turns, keeps the same members and
   its place in the result.
+- A series is given the cadence that misses the fewest turns before it's asked to give way. So is
+  each series that takes its place, afterward, even if it then drifts.
+- For giving way, an item is untaken if no series earlier in the result has it. An empty turn counts
+  if it's expected at the time of the first member, at that of the last, or between them.
 - Items later than `as_of` are searched like any others.
 - A series whose cadence has no more turns has ended. Calendar months run from the year 0 to 9999.

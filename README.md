@@ -48,7 +48,7 @@ which series have ended.
 | `tolerance` | | How early or late a member may be. |
 | `min_members` | 3 | The fewest members that make a series, at least 2. Three items often line up by chance, so raise it for busy keys. |
 | `max_missed_in_a_row` | 2 | A longer silence ends a series. |
-| `allows_drift` | true | Whether to try counting each turn from the latest member, as well as a fixed schedule. With it, the 1st and the 15th of each month pass for fortnightly at a tolerance of three days. |
+| `allows_drift` | true | Whether to try counting each turn from the latest member, as well as a fixed schedule. |
 
 `Cadence.days(n)`, `Cadence.weeks(n)`, `Cadence.months(n)` and `Cadence.fixed_gap(name, gap)` all
 count in UTC. For anything else, such as weekdays or a local time zone, write
@@ -59,7 +59,8 @@ no later than the one before.
 
 ## What you get
 Keys come in the order in which they first appear, each with its best supported series first: the one
-with the most gaps of exactly one step.
+with the most gaps of exactly one step. Series that it gives way to, by the rule below, take its
+place.
 
 | Field | Meaning |
 |-|-|
@@ -69,6 +70,26 @@ with the most gaps of exactly one step.
 | `missed` | When each turn was expected that has no item, between the first member and the last. |
 | `next_expected` | The turn after the last member, even if that's overdue. It's none if the cadence has run out. |
 | `has_ended` | Whether it's too late, as of `as_of`, for a new item to continue the series. |
+
+## One series or several
+Charges on the 5th, 12th and 20th of each month also fit one drifting weekly series. They're reported
+as three monthly ones, because a series gives way to two or more series of one other cadence when all
+of this is true:
+- They keep fixed schedules, each has enough members, and between them they hold all of its members.
+  They may also hold other items that no series has taken.
+- Its members lie nearer to their expected times under them than under it, in total.
+- Between its first member and its last, their schedules have fewer turns without a member than it
+  misses. That counts turns before one of them begins or after it stops. Equally many will do if its
+  members are all exactly on time under them, or if it drifts and they bring the total distance to
+  less than half.
+
+Only the series that this cadence would find alone, without drift, among the untaken items are
+considered. If several cadences qualify, the one with the fewest such empty turns wins, then the
+fewest series, then the least distance, and then the one that's listed first. Its series take the
+place of the one that gave way, best supported first.
+
+The rule tries one cadence at a time, so series of different cadences under one key can still be
+mistaken for one. If you can tell them apart some other way, such as by amount, put that in the key.
 
 ## What's proved
 For any call that returns:
@@ -84,6 +105,7 @@ The proofs are checked for Int and Text keys, with key and time functions that h
 Only tested, by examples and against a slow, plain version on random lists:
 - The series that are there get found, the best supported first.
 - Among cadences that explain the same items, the one with the fewest missed turns wins.
+- A series gives way to several others just when the rule above says so.
 - `missed`, `next_expected` and `has_ended` are right.
 
 ## Speed

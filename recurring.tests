@@ -127,18 +127,14 @@ test "one late payment isn't drift" {
   expect find_in(payments("rent", "01-01 02-03 03-01 04-01"))[0].timing == :fixed(on("2026-01-01"))
 }
 
-test "without drift, the 1st and the 15th can't pass for one fortnightly series" {
+test "with drift or without, the 1st and the 15th can't pass for one fortnightly series" {
   var items = List<Payment>()
   for month in 1..=12 {
     items += payments("pay", "{month.zero_pad(2)}-01 {month.zero_pad(2)}-15")
   }
 
-  drifting = find_in(items, Rules { tolerance: 72h })
-  expect drifting.map(series => "{series.members.size} {series.cadence.name}")
-    == ["24 every 2 weeks"]
-
-  fixed = find_in(items, Rules { tolerance: 72h, allows_drift: false })
-  expect fixed.map(series => "{series.members.size} {series.cadence.name}")
+  found = find_in(items, Rules { tolerance: 72h, allows_drift: each(true, false) })
+  expect found.map(series => "{series.members.size} {series.cadence.name}")
     == ["12 monthly", "12 monthly"]
 }
 

@@ -21,6 +21,12 @@ pub spec fn Chain.is_apart_from(self, other: Chain) -> Bool {
   }
 }
 
+pub spec fn are_apart(chains: [Chain]) -> Bool {
+  every j in 0..chains.size {
+    every i in 0..j { chains[i].is_apart_from(chains[j]) }
+  }
+}
+
 // Whether the hits are some of `events`, in order of time, and each is within tolerance of the time
 // that the schedule gives it.
 pub spec fn Chain.is_sound(self, events: [Event], rules: Rules) -> Bool {
@@ -95,6 +101,23 @@ pub fn Chain.missed_times(self) -> List<Moment> {
   }
 
   times
+}
+
+// Counts the turns with no hit that fall from `other`'s first event to its last, including those
+// before this chain begins or after it stops. The two chains have to overlap. A short cadence can
+// have millions of such turns, so the count is only exact if it's below `enough`.
+pub fn Chain.empty_turns_during(self, other: Chain, enough: Size) -> Size {
+  (from, to) = (other.hits[0].event.time, other.last_hit().event.time)
+  var count = @missed_times().count(time => from <= time <= to)
+  for (edge, sign) in [(@hits[0], -1), (@last_hit(), 1)] {
+    for steps in 1..=enough {
+      time = @schedule.time_beyond(edge, sign * steps) else break
+      if time < from or time > to { break }
+      count += 1
+    }
+  }
+
+  count
 }
 
 // Returns the time of the turn after the last hit, or none if the cadence has no such turn.

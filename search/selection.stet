@@ -1,11 +1,12 @@
 // Shares one key's events out among chains, the best supported first.
 
 import ./cadence { Cadence }
-import ./chain { Chain }
+import ./chain { Chain, are_apart }
 import ./drifting_starts { DriftingStarts }
 import ./fixed_starts { FixedStarts }
 import ./refit { with_fewest_missed }
 import ./rules { Rules }
+import ./split { parts_of }
 import ./timeline { Timeline }
 
 pub fn select_chains(take timeline: Timeline, cadences: [Cadence], rules: Rules) -> List<Chain> {
@@ -33,14 +34,13 @@ pub fn select_chains(take timeline: Timeline, cadences: [Cadence], rules: Rules)
     best_fixed = best_fixed_chain(edit fixed, remaining, cadences, rules)
     best_drifting = drifting.best(remaining, drifting_cadences, rules)
     chain = better(best_fixed, best_drifting) else return chains
-    remaining.remove(chain.events())
-    chains.push(with_fewest_missed(chain, cadences, rules))
-  }
-}
+    whole = with_fewest_missed(chain, cadences, rules)
 
-pub spec fn are_apart(chains: [Chain]) -> Bool {
-  every j in 0..chains.size {
-    every i in 0..j { chains[i].is_apart_from(chains[j]) }
+    // The parts don't give way in their turn, or a monthly one with a few late members could end
+    // up as three quarterly ones.
+    taken: List<Chain> = parts_of(whole, remaining, fixed, cadences, rules) else [whole]
+    remaining.remove(taken.flat_map(part => part.events()))
+    chains.append(taken)
   }
 }
 

@@ -1,0 +1,83 @@
+// Settles whether a chain is better explained as several series of another cadence.
+
+import ./cadence { Cadence }
+import ./chain { Chain, are_apart }
+import ./fixed_starts { FixedStarts }
+import ./refit { with_fewest_missed }
+import ./rules { Rules }
+import ./timeline { Timeline }
+
+// The `parts` hold one chain's members between them. `empty_turns` counts their turns that have no
+// member, from its first member to its last, and `distance` is for its members alone.
+data Split { parts: List<Chain> = [], empty_turns: Size = 0, distance: Duration = 0s }
+
+// Returns the chains that `whole` gives way to, best supported first, or none if it stands. Its
+// events have to be free still, and `fixed` has the starts for each cadence.
+pub fn parts_of(
+  whole: Chain,
+  timeline: Timeline,
+  fixed: [FixedStarts],
+  cadences: [Cadence],
+  rules: Rules,
+) -> List<Chain>? {
+  claim if succeeds and result is some(parts) {
+    are_apart(parts) and every part in parts { part.is_series(timeline.free, cadences, rules) }
+  }
+
+  var best: Split? = none
+  for number, cadence in cadences {
+    if cadence == whole.schedule.cadence { continue }
+    split = split_under(whole, timeline, fixed[number], cadence, rules) else continue
+    if best is some(rival) and rival.rank() <= split.rank() { continue }
+    best = split
+  }
+
+  (try best).parts.map(part => with_fewest_missed(part, cadences, rules))
+}
+
+// Finds the chains that `cadence` would find alone, until they hold every member of `whole`.
+// Returns none unless `whole` gives way to them.
+fn split_under(
+  whole: Chain,
+  timeline: Timeline,
+  starts: FixedStarts,
+  cadence: Cadence,
+  rules: Rules,
+) -> Split? {
+  claim if succeeds and result is some(split) {
+    are_apart(split.parts)
+      and every part in split.parts { part.is_series(timeline.free, [cadence], rules) }
+  }
+
+  var remaining = copy timeline, trial = copy starts, split = Split {}
+  var unheld = Set.of(whole.hits.map(hit => hit.event.order))
+  while not unheld.is_empty() {
+    chain = try trial.best(remaining, cadence, rules)
+    remaining.remove(chain.events())
+    if not chain.hits.any(hit => unheld.has(hit.event.order)) { continue }
+
+    part = with_fewest_missed(chain, [cadence], Rules { ..rules, allows_drift: false })
+    for hit in part.hits.filter(hit => unheld.has(hit.event.order)) {
+      _ = unheld.swap_remove(hit.event.order)
+      split.distance += hit.distance()
+    }
+
+    split.empty_turns += part.empty_turns_during(whole, whole.support().missed + 1)
+    split.parts.push(part)
+
+    // Further parts can only add to the distance and the empty turns.
+    if not split.beats(whole) { return none }
+  }
+
+  if split.parts.size >= 2 { split } else { none }
+}
+
+fn Split.beats(self, whole: Chain) -> Bool {
+  own = whole.support()
+  if @distance >= own.distance { return false }
+  if @empty_turns != own.missed { return @empty_turns < own.missed }
+  @distance == 0s or (whole.schedule.timing is :drifting and @distance * 2 < own.distance)
+}
+
+// The best split has the lowest rank.
+fn Split.rank(self) -> (Int, Int, Duration) { (@empty_turns, @parts.size, @distance) }
