@@ -111,3 +111,15 @@ test "any three billing days are reported as three monthly series" (seed: u64) {
   expect summary(find_in(every_month(days), rules)).sorted()
     == days.sorted().map(day => "12 fixed monthly, missed [], next 2027-01-{day.zero_pad(2)}")
 }
+
+test "a series that takes another's place doesn't give way in its turn" {
+  // Three quarterly series would fit these twelve exactly.
+  slipping = List.filled_by(12, at => on(at + 1, if at % 3 == 1 { 13 } else { 12 }))
+  expect summary(find_in(every_month([5, 20]) + slipping)) == [
+    "12 fixed monthly, missed [], next 2027-01-05",
+    "12 fixed monthly, missed [], next 2027-01-20",
+    "12 fixed monthly, missed [], next 2027-01-12",
+  ]
+
+  expect find_in(slipping).map(series => series.cadence.name) == List.filled(3, "every 3 months")
+}
