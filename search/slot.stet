@@ -60,7 +60,11 @@ pub fn Slot.nearest(self, events: [Event]) -> Event? {
   split = events.partition_point(event => event.time < @expected)
   var nearest: Event? = none
   if events.get(split - 1) is some(before) and before.time >= @earliest {
-    early = events[events[..split - 1].partition_point(event => event.time < before.time)]
+    var early = before
+    if events.get(split - 2)?.time == before.time {
+      early = events[events[..split - 1].partition_point(event => event.time < before.time)]
+    }
+
     if @has(early.time) { nearest = early }
   }
 
