@@ -38,7 +38,7 @@ pub fn select_chains(take timeline: Timeline, cadences: [Cadence], rules: Rules)
 
     // The parts don't give way in their turn, or a monthly one with a few late members could end
     // up as three quarterly ones.
-    taken: List<Chain> = parts_of(whole, remaining, fixed, cadences, rules) else [whole]
+    taken: List<Chain> = parts_of(whole, remaining, edit fixed, cadences, rules) else [whole]
     remaining.remove(taken.flat_map(part => part.events()))
     chains.append(taken)
   }

@@ -16,7 +16,7 @@ data Split { parts: List<Chain> = [], empty_turns: Size = 0, distance: Duration 
 pub fn parts_of(
   whole: Chain,
   timeline: Timeline,
-  fixed: [FixedStarts],
+  edit fixed: [FixedStarts],
   cadences: [Cadence],
   rules: Rules,
 ) -> List<Chain>? {
@@ -27,7 +27,7 @@ pub fn parts_of(
   var best: Split? = none
   for number, cadence in cadences {
     if cadence == whole.schedule.cadence { continue }
-    split = split_under(whole, timeline, fixed[number], cadence, rules) else continue
+    split = split_under(whole, timeline, edit fixed[number], cadence, rules) else continue
     if best is some(rival) and rival.rank() <= split.rank() { continue }
     best = split
   }
@@ -40,7 +40,7 @@ pub fn parts_of(
 fn split_under(
   whole: Chain,
   timeline: Timeline,
-  starts: FixedStarts,
+  edit starts: FixedStarts,
   cadence: Cadence,
   rules: Rules,
 ) -> Split? {
@@ -49,10 +49,23 @@ fn split_under(
       and every part in split.parts { part.is_series(timeline.free, [cadence], rules) }
   }
 
+  // Running the cadence alone for every chain would be slow, and most are ruled out without it.
+  var at_best = Split {}
+  for hit in whole.hits {
+    at_best.distance += try starts.least_distance(hit.event.time, rules)
+  }
+
+  if not at_best.beats(whole) { return none }
+
   var remaining = copy timeline, trial = copy starts, split = Split {}
   var unheld = Set.of(whole.hits.map(hit => hit.event.order))
   while not unheld.is_empty() {
-    chain = try trial.best(remaining, cadence, rules)
+    chain = trial.best(remaining, cadence, rules) else {
+      // The bounds above were too hopeful. They weaken as events are taken, so renew them.
+      starts = FixedStarts.new(timeline, cadence, rules)
+      return none
+    }
+
     remaining.remove(chain.events())
     if not chain.hits.any(hit => unheld.has(hit.event.order)) { continue }
 

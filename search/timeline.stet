@@ -34,6 +34,9 @@ pub fn Timeline.new(indexes: [Size], times: [Moment]) -> Timeline {
   Timeline { by_order: free.map(event => some(event)), free }
 }
 
+// Counts the events, including those that have been taken.
+pub fn Timeline.size(self) -> Size { @by_order.size }
+
 // Returns the event at `order`, unless it has been taken.
 pub fn Timeline.free_at(self, order: Size) -> Event? {
   claim if result is some(event) { @free.has(event) }

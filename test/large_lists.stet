@@ -40,11 +40,25 @@ fn identical_series(count: Size) -> List<Item> {
   List.filled_by(count * 52, at => Item { key: 0, time: new_year + 168h * (at % 52) })
 }
 
+// Monthly series under one key, on random days, with a fifth of the items a day late.
+fn many_subscriptions(count: Size) -> List<Item> {
+  var rng = random.new(3), items = List<Item>()
+  for _ in 0..count {
+    start = new_year + 24h * rng.below(28)
+    for month in 0..12 {
+      due = Cadence.months(1).step(start, month) else panic("2026 is in the calendar")
+      items.push(Item { key: 0, time: due + 24h * Int(rng.below(5) == 0) })
+    }
+  }
+
+  items
+}
+
 fn one_long_series(days: Size) -> List<Item> {
   List.filled_by(days, day => Item { key: 0, time: new_year + 24h * day })
 }
 
-fn measure(title: Str, items: [Item], planted: Int) {
+fn measure(title: Str, items: [Item], planted: Int, tolerance: Duration = 24h) {
   cadences = [Cadence.days(1), Cadence.weeks(1), Cadence.weeks(2), Cadence.months(1)]
   began = Clock.monotonic()
   found = recurring.find(
@@ -52,7 +66,7 @@ fn measure(title: Str, items: [Item], planted: Int) {
     item => item.key,
     item => item.time,
     cadences,
-    Rules { tolerance: 24h },
+    Rules { tolerance },
     as_of: new_year + 1s * seconds_per_year,
   )
 
@@ -66,4 +80,8 @@ fn main() {
   measure("one crowded key", one_crowded_key(20_000), 1)
   measure("identical series", identical_series(200), 200)
   measure("one long series", one_long_series(3650), 1)
+  measure("many subscriptions", many_subscriptions(400), 1)
+
+  // These line up by chance in thousands of short series, and each is asked to give way.
+  measure("many short series", one_crowded_key(20_000), 1000, tolerance: 150s)
 }
