@@ -66,7 +66,7 @@ fn split_under(
       return none
     }
 
-    remaining.remove(chain.events())
+    for hit in chain.hits { remaining.remove_leaving_repeats(hit.event) }
     if not chain.hits.any(hit => unheld.has(hit.event.order)) { continue }
 
     part = with_fewest_missed(chain, [cadence], Rules { ..rules, allows_drift: false })

@@ -9,6 +9,9 @@ pub type Timeline { pub readonly free: List<Event>, by_order: List<Event?> }
   claim every order, entry in @by_order {
     if entry is some(event) { event.order == order and @free.has(event) }
   }
+  claim every j in 0..@free.size {
+    every i in 0..j { @free[i].order <= @free[j].order }
+  }
 
 // Makes a timeline of the items at `indexes`. Those with the same time keep their order.
 pub fn Timeline.new(indexes: [Size], times: [Moment]) -> Timeline {
@@ -49,6 +52,22 @@ pub fn Timeline.remove(edit self, events: [Event]) {
 
   for event in events { @by_order[event.order] = none }
   @free.retain(event => @by_order[event.order] is not none)
+}
+
+// Removes an event without closing the gap, which would take a pass over `free`. A neighbor fills
+// it, so `free` then has repeats, though a search for the nearest event isn't affected.
+pub fn Timeline.remove_leaving_repeats(edit self, removed: Event) {
+  claim every event in @free { (old @free).has(event) and event != removed }
+
+  from = @free.partition_point(event => event.order < removed.order)
+  to = @free.partition_point(event => event.order <= removed.order)
+  if (@free.get(from - 1) else @free.get(to)) is some(neighbor) {
+    for at in from..to { @free[at] = neighbor }
+  } else {
+    @free.clear()
+  }
+
+  @by_order[removed.order] = none
 }
 
 pub spec fn has_no_repeats(indexes: [Size]) -> Bool {

@@ -15,3 +15,17 @@ test "an event that's removed is no longer free" {
   expect timeline.free.map(event => event.index) == [0, 2]
   expect timeline.free_at(1) is none and timeline.free_at(2) == timeline.free[1]
 }
+
+test "leaving repeats keeps the same events, in the same order" (days: List<u8>, picks: List<u8>) {
+  var plain = timeline_of(days.map(number => Int(number))), quick = copy plain
+  for pick in picks {
+    if plain.free.is_empty() { break }
+    event = plain.free[Int(pick) % plain.free.size]
+    plain.remove([event])
+    quick.remove_leaving_repeats(event)
+
+    var distinct = copy quick.free
+    distinct.dedup()
+    expect distinct == plain.free and quick.free_at(event.order) is none
+  }
+}
