@@ -21,11 +21,13 @@ pub fn parts_of(
   rules: Rules,
 ) -> List<Chain>? {
   claim if succeeds and result is some(parts) {
-    are_apart(parts) and every part in parts { part.is_series(timeline.free, cadences, rules) }
+    are_separate_series(parts, timeline, cadences, rules)
   }
 
   var best: Split? = none
   for number, cadence in cadences {
+    invariant if best is some(split) { are_separate_series(split.parts, timeline, cadences, rules) }
+
     if cadence == whole.schedule.cadence { continue }
     split = split_under(whole, timeline, edit fixed[number], cadence, rules) else continue
     if best is some(rival) and rival.rank() <= split.rank() { continue }
@@ -45,8 +47,7 @@ fn split_under(
   rules: Rules,
 ) -> Split? {
   claim if succeeds and result is some(split) {
-    are_apart(split.parts)
-      and every part in split.parts { part.is_series(timeline.free, [cadence], rules) }
+    are_separate_series(split.parts, timeline, [cadence], rules)
   }
 
   // Running the cadence alone for every chain would be slow, and most are ruled out without it.
@@ -60,29 +61,54 @@ fn split_under(
   var remaining = copy timeline, trial = copy starts, split = Split {}
   var unheld = Set.of(whole.hits.map(hit => hit.event.order))
   while not unheld.is_empty() {
+    invariant every event in remaining.free { timeline.free.has(event) }
+    invariant every part in split.parts {
+      every hit in part.hits { not remaining.free.has(hit.event) }
+    }
+
+    invariant are_separate_series(split.parts, timeline, [cadence], rules)
+
     chain = trial.best(remaining, cadence, rules) else {
       // The bounds above were too hopeful. They weaken as events are taken, so renew them.
       starts = FixedStarts.new(timeline, cadence, rules)
       return none
     }
 
-    for hit in chain.hits { remaining.remove_leaving_repeats(hit.event) }
+    remaining.remove_leaving_repeats(chain.events())
     if not chain.hits.any(hit => unheld.has(hit.event.order)) { continue }
 
     part = with_fewest_missed(chain, [cadence], Rules { ..rules, allows_drift: false })
-    for hit in part.hits.filter(hit => unheld.has(hit.event.order)) {
-      _ = unheld.swap_remove(hit.event.order)
-      split.distance += hit.distance()
-    }
-
-    split.empty_turns += part.empty_turns_during(whole, whole.support().missed + 1)
-    split.parts.push(part)
+    prove part.is_series(timeline.free, [cadence], rules)
+    split.add(part, whole, edit unheld)
 
     // Further parts can only add to the distance and the empty turns.
     if not split.beats(whole) { return none }
   }
 
   if split.parts.size >= 2 { split } else { none }
+}
+
+spec fn are_separate_series(
+  chains: [Chain],
+  timeline: Timeline,
+  cadences: [Cadence],
+  rules: Rules,
+) -> Bool {
+  are_apart(chains) and every chain in chains { chain.is_series(timeline.free, cadences, rules) }
+}
+
+// `unheld` has the order of each of `whole`'s events that no part holds yet.
+fn Split.add(edit self, take part: Chain, whole: Chain, edit unheld: Set<Size>) {
+  claim if succeeds { identical(@parts, old @parts + [old part]) }
+
+  for hit in part.hits {
+    if not unheld.has(hit.event.order) { continue }
+    _ = unheld.swap_remove(hit.event.order)
+    @distance += hit.distance()
+  }
+
+  @empty_turns += part.empty_turns_during(whole, whole.support().missed + 1)
+  @parts.push(part)
 }
 
 fn Split.beats(self, whole: Chain) -> Bool {

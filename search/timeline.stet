@@ -54,9 +54,15 @@ pub fn Timeline.remove(edit self, events: [Event]) {
   @free.retain(event => @by_order[event.order] is not none)
 }
 
-// Removes an event without closing the gap, which would take a pass over `free`. A neighbor fills
-// it, so `free` then has repeats, though a search for the nearest event isn't affected.
-pub fn Timeline.remove_leaving_repeats(edit self, removed: Event) {
+// Removes events without closing the gaps, which would take a pass over `free`. A neighbor fills
+// each gap, so `free` then has repeats, though a search for the nearest event isn't affected.
+pub fn Timeline.remove_leaving_repeats(edit self, events: [Event]) {
+  claim every event in @free { (old @free).has(event) and not events.has(event) }
+
+  for event in events { @overwrite(event) }
+}
+
+fn Timeline.overwrite(edit self, removed: Event) {
   claim every event in @free { (old @free).has(event) and event != removed }
 
   from = @free.partition_point(event => event.order < removed.order)

@@ -22,7 +22,7 @@ test "leaving repeats keeps the same events, in the same order" (days: List<u8>,
     if plain.free.is_empty() { break }
     event = plain.free[Int(pick) % plain.free.size]
     plain.remove([event])
-    quick.remove_leaving_repeats(event)
+    quick.remove_leaving_repeats([event])
 
     var distinct = copy quick.free
     distinct.dedup()
