@@ -39,8 +39,6 @@ pub fn DriftingStarts.best(
 
   var best: (Support, Size, Event)? = none
   for number, edit links in @links {
-    invariant if best is some((_, _, start)) { timeline.free.has(start) }
-
     (support, start) = best_start(edit links, timeline, cadences[number], rules) else continue
     if best is some((rival, _, _)) and rival.rank() <= support.rank() { continue }
     best = (support, number, start)

@@ -7,7 +7,7 @@ import ./fixed_starts { FixedStarts }
 import ./refit { with_fewest_missed }
 import ./rules { Rules }
 import ./split { parts_of }
-import ./timeline { Timeline }
+import ./timeline { Event, Timeline }
 
 pub fn select_chains(take timeline: Timeline, cadences: [Cadence], rules: Rules) -> List<Chain> {
   claim if succeeds {
@@ -39,9 +39,17 @@ pub fn select_chains(take timeline: Timeline, cadences: [Cadence], rules: Rules)
     // The parts don't give way in their turn, or a monthly one with a few late members could end
     // up as three quarterly ones.
     taken: List<Chain> = parts_of(whole, remaining, edit fixed, cadences, rules) else [whole]
-    remaining.remove(taken.flat_map(part => part.events()))
+    remaining.remove(events_of(taken))
     chains.append(taken)
   }
+}
+
+fn events_of(chains: [Chain]) -> List<Event> {
+  claim every chain in chains {
+    every hit in chain.hits { result.has(hit.event) }
+  }
+
+  chains.flat_map(chain => chain.events())
 }
 
 // A tie goes to the cadence that's listed first.
