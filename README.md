@@ -59,8 +59,8 @@ no later than the one before.
 
 ## What you get
 Keys come in the order in which they first appear, each with its best supported series first: the one
-with the most gaps of exactly one step. Series that it gives way to, by the rule below, take its
-place.
+with the most gaps of exactly one step. If a series gives way to others, by the rule below, they take
+its place.
 
 | Field | Meaning |
 |-|-|
@@ -114,7 +114,12 @@ of one key's items. With four cadences, on one core:
 
 | List | Time |
 |-|-|
-| 1,000,000 items, 100 under each key | 6 s |
+| 1,000,000 items, 100 under each key | 7 s |
 | One daily series, ten years long | 1 s |
-| 20,000 random items in a year, under one key | 4 s |
-| 100,000 of those | 70 s |
+| 20,000 random items in a year, under one key | 5 s |
+| 100,000 of those | 45 s |
+| 400 monthly subscriptions for a year, under one key | 1 s |
+| 40,000 random items in a year, under one key, within 5 minutes | 30 s |
+
+The tolerance is a day, except in the last row. That one is slow because its items line up by chance
+in thousands of short series, and each is checked for whether it gives way.
