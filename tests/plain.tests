@@ -1,0 +1,252 @@
+// A slow, plain version of the package, which shares none of its code, and takes no shortcuts.
+
+import recurring { Cadence, Rules, Series }
+import time
+
+// The uneven cadence alternates gaps of 8 and 4 days, as months differ in length.
+pub type Beat = days(Int) | uneven | months(Int)
+
+pub fn Beat.due(self, start: Moment, turns: Int) -> Moment {
+  match self {
+    :days(count) => start + 24h * (count * turns)
+    :uneven => start + 24h * (6 * turns + 2 * Int(turns % 2 != 0))
+    :months(count) => months_after(start, count * turns)
+  }
+}
+
+fn months_after(start: Moment, months: Int) -> Moment {
+  date = time.date(start)
+  number = date.year * 12 + date.month - 1 + months
+  (year, month) = (number / 12, number % 12 + 1)
+  is_leap = year % 4 == 0 and (year % 100 != 0 or year % 400 == 0)
+  length = [31, 28 + Int(is_leap), 31, 30, 31, 30, 31, 31, 30, 31, 30, 31][month - 1]
+  time.Date { year, month, day: min(date.day, length) }.start_of_day()
+    + (start - date.start_of_day())
+}
+
+fn uneven_step(start: Moment, turns: Int) -> Moment? { Beat.uneven.due(start, turns) }
+
+// The package is given its own cadences, so that their steps are compared too.
+fn Beat.cadence(self) -> Cadence {
+  match self {
+    :days(count) => Cadence.days(count)
+    :uneven => Cadence { name: "uneven", step: uneven_step }
+    :months(count) => Cadence.months(count)
+  }
+}
+
+pub data Item { index: Int, key: Int, time: Moment }
+pub data Jumble { items: List<Item>, beats: List<Beat>, rules: Rules, as_of: Moment }
+
+// Numbers some keys and times.
+pub fn items_of(dated: [(Int, Moment)]) -> List<Item> {
+  List.filled_by(dated.size, index => Item { index, key: dated[index].0, time: dated[index].1 })
+}
+
+pub fn Jumble.find(self) -> List<Series<Int>> {
+  cadences = @beats.map(beat => beat.cadence())
+  recurring.find(@items, item => item.key, item => item.time, cadences, @rules, @as_of)
+}
+
+// When a turn is due, and when its neighbors are.
+data Turn { previous: Moment, due: Moment, next: Moment }
+
+fn Beat.turn(self, start: Moment, turn: Int) -> Turn {
+  Turn { previous: @due(start, turn - 1), due: @due(start, turn), next: @due(start, turn + 1) }
+}
+
+// A time counts for a turn if it's within tolerance, and no other turn is nearer.
+fn Jumble.counts(self, on: Moment, turn: Turn) -> Bool {
+  distance = (on - turn.due).abs()
+  distance <= @rules.tolerance
+    and distance < (on - turn.previous).abs()
+    and distance <= (on - turn.next).abs()
+}
+
+// `anchor` is none if the chain drifts. Each member is an item, its turn and its expected time.
+pub data Model {
+  beat: Beat,
+  anchor: Moment?,
+  members: List<(Item, Int, Moment)>,
+  missed: List<Moment>,
+}
+
+// Returns the start and the turn from which the turns beyond a member are counted.
+fn Model.origin(self, member: (Item, Int, Moment)) -> (Moment, Int) {
+  if @anchor is some(start) { (start, member.1) } else { (member.0.time, 0) }
+}
+
+fn Jumble.grow(self, items: [Item], first: Item, beat: Beat, drifts: Bool) -> Model {
+  anchor: Moment? = if drifts { none } else { first.time }
+  var model = Model { beat, anchor, members: [(first, 0, first.time)], missed: [] }
+  for sign in [1, -1] {
+    if drifts and sign < 0 { continue }
+    var last = (first, 0, first.time), skipped = List<Moment>()
+    while skipped.size <= @rules.max_missed_in_a_row {
+      (start, base) = model.origin(last)
+      steps = sign * (skipped.size + 1)
+      turn = beat.turn(start, base + steps)
+      fitting = items.filter(item => @counts(item.time, turn))
+      nearest = fitting.min_by(item => ((item.time - turn.due).abs(), item.time, item.index))
+      if nearest is some(item) {
+        last = (item, last.1 + steps, turn.due)
+        model.members.push(last)
+        model.missed.extend(skipped)
+        skipped.clear()
+      } else {
+        skipped.push(turn.due)
+      }
+    }
+  }
+
+  model.members.sort_by(member => member.1)
+  model.missed.sort()
+  model
+}
+
+// Returns every chain that's long enough, in the order that settles ties.
+pub fn Jumble.chains(self, items: [Item]) -> List<Model> {
+  var chains = List<Model>()
+  for drifts in [false, true] {
+    if drifts and not @rules.allows_drift { continue }
+    for beat in @beats {
+      for first in items.sorted_by(item => item.time) {
+        chains.push(@grow(items, first, beat, drifts))
+      }
+    }
+  }
+
+  chains.filter(chain => chain.members.size >= @rules.min_members)
+}
+
+fn Model.rank(self) -> (Int, Int, Int, Int) {
+  steady = @members.count(member => @members.any(other => other.1 == member.1 + 1))
+  (-steady, -@members.size, @missed.size, distance(@items(), [self]))
+}
+
+// Returns the chains that hold all of `items`.
+pub fn Jumble.explanations(self, items: [Item]) -> List<Model> {
+  @chains(items).filter(chain => chain.members.size == items.size)
+}
+
+fn Model.items(self) -> List<Item> { @members.map(member => member.0) }
+
+fn Jumble.refit(self, model: Model) -> Model {
+  rivals = @explanations(model.items()).filter(rival => rival.missed.size < model.missed.size)
+  rivals.min_by(rival => (rival.missed.size, rival.rank())) else model
+}
+
+// Adds up how many microseconds each of `items` is from its expected time in `models`.
+fn distance(items: [Item], models: [Model]) -> Int {
+  models
+    .flat_map(model => model.members.filter(member => items.has(member.0)))
+    .sum(member => (member.0.time - member.2).abs().micros())
+}
+
+// Counts the turns of `parts` that have no member, from the first time of `whole` to its last.
+fn empty_turns(whole: Model, parts: [Model]) -> Int {
+  first = whole.members[0].0.time
+  last = whole.members[whole.members.size - 1].0.time
+  var count = 0
+  for part in parts {
+    anchor = part.anchor else panic("a part keeps a fixed schedule")
+    var turn = 0
+    while part.beat.due(anchor, turn) >= first { turn -= 1 }
+    while part.beat.due(anchor, turn) <= last {
+      is_met = part.members.any(member => member.1 == turn)
+      if part.beat.due(anchor, turn) >= first and not is_met { count += 1 }
+      turn += 1
+    }
+  }
+
+  count
+}
+
+fn gives_way(whole: Model, parts: [Model]) -> Bool {
+  items = whole.items()
+  (before, after) = (distance(items, [whole]), distance(items, parts))
+  empty = empty_turns(whole, parts)
+  equal_will_do = after == 0 or (whole.anchor is none and after * 2 < before)
+  parts.size >= 2
+    and items.all(item => parts.any(part => part.items().has(item)))
+    and after < before
+    and (empty < whole.missed.size or (empty == whole.missed.size and equal_will_do))
+}
+
+// Returns the series that `whole` gives way to, if there are any.
+fn Jumble.split(self, whole: Model, free: [Item]) -> List<Model>? {
+  items = whole.items()
+  @beats
+    .filter(beat => beat != whole.beat)
+    .map(beat => {
+      alone = Jumble { ..self, beats: [beat], rules: Rules { ..@rules, allows_drift: false } }
+      alone.select(free).filter(part => part.items().any(item => items.has(item)))
+    })
+    .filter(parts => gives_way(whole, parts))
+    .min_by(parts => (empty_turns(whole, parts), parts.size, distance(items, parts)))
+}
+
+fn Jumble.select(self, items: [Item]) -> List<Model> {
+  var free = copy items, models = List<Model>()
+  while @chains(free).min_by(chain => chain.rank()) is some(best) {
+    whole = @refit(best)
+    taken: List<Model> = @split(whole, free)?.map(part => @refit(part)) else [whole]
+    free.retain(item => not taken.any(model => model.items().has(item)))
+    models.extend(taken)
+  }
+
+  models
+}
+
+// A series, with its cadence's name. Each member is an index, a turn and an expected time.
+pub data Report {
+  key: Int,
+  cadence: Text,
+  anchor: Moment?,
+  members: List<(Int, Int, Moment)>,
+  missed: List<Moment>,
+  next: Moment?,
+  has_ended: Bool,
+}
+
+fn Jumble.report(self, model: Model) -> Report {
+  (start, base) = model.origin(model.members[model.members.size - 1])
+  var can_continue = false
+  for steps in 1..=@rules.max_missed_in_a_row + 1 {
+    // Of the times that are still to come, this is the nearest to the turn.
+    turn = model.beat.turn(start, base + steps)
+    if @counts(max(@as_of, turn.due), turn) { can_continue = true }
+  }
+
+  Report {
+    key: model.members[0].0.key,
+    cadence: model.beat.cadence().name,
+    anchor: model.anchor,
+    members: model.members.map(member => (member.0.index, member.1, member.2)),
+    missed: model.missed,
+    next: model.beat.due(start, base + 1),
+    has_ended: not can_continue,
+  }
+}
+
+pub fn Jumble.plain_reports(self) -> List<Report> {
+  var reports = List<Report>()
+  for _, group in @items.group_by(item => item.key) {
+    reports += @select(group).map(model => @report(model))
+  }
+
+  reports
+}
+
+// Returns what the package finds, in the same form.
+pub fn Jumble.reports(self) -> List<Report> {
+  @find().map(series => Report {
+    key: series.key,
+    cadence: series.cadence.name,
+    anchor: if series.timing is :fixed(start) { start } else { none },
+    members: series.members.map(member => (member.index, member.turn, member.expected)),
+    missed: series.missed,
+    next: series.next_expected,
+    has_ended: series.has_ended,
+  })
+}
