@@ -55,3 +55,21 @@ test "a drifting member doesn't follow itself" {
   chain = Chain.drifting(events, events[0], cadence, within_a_day) else panic("no chain")
   expect chain.hits.map(hit => day_of(hit.event.time)) == [0, 9, 20]
 }
+
+// Counts the empty turns of the weekly chain through days 14, 28 and 35, during another chain.
+fn empty_turns_between(first: Int, last: Int, enough: Size = 9) -> Size {
+  events = timeline_of([14, 28, 35]).free
+  chain = Chain.fixed(events, events[0], Cadence.weeks(1), within_a_day) else panic("no chain")
+  ends = timeline_of([first, last]).free
+  other =
+    Chain.fixed(ends, ends[0], Cadence.days(last - first), within_a_day) else panic("no chain")
+  chain.empty_turns_during(other, enough)
+}
+
+test "an empty turn counts even at the very time of the other chain's first or last event" {
+  expect empty_turns_between(7, 42) == 3
+  expect empty_turns_between(8, 41) == 1
+  expect empty_turns_between(14, 21) == 1 and empty_turns_between(14, 20) == 0
+  expect empty_turns_between(21, 28) == 1 and empty_turns_between(22, 28) == 0
+  expect empty_turns_between(28, 700, enough: 4) == 4
+}
