@@ -2,6 +2,7 @@
 
 import ./cadence { Cadence }
 import ./rules { Rules, Tolerance }
+import ./run { Run }
 import ./schedule { Direction, Hit, Schedule }
 import ./support { Support }
 import ./timeline { Event }
@@ -10,9 +11,15 @@ import ./timeline { Event }
 pub data Chain { schedule: Schedule, hits: List<Hit> }
 
 pub spec fn Chain.is_series(self, events: [Event], cadences: [Cadence], rules: Rules) -> Bool {
-  @is_sound(events, rules)
+  @is_among(events)
+    and @is_sound(rules)
     and @hits.size >= rules.min_members
     and cadences.any(cadence => identical(cadence, @schedule.cadence))
+    and (rules.allows_drift or @schedule.timing is :fixed(_))
+}
+
+pub spec fn Chain.run(self) -> Run {
+  Run { cadence: @schedule.cadence, timing: @schedule.timing, marks: @hits.map(hit => hit.mark()) }
 }
 
 pub spec fn Chain.is_apart_from(self, other: Chain) -> Bool {
@@ -27,10 +34,28 @@ pub spec fn are_apart(chains: [Chain]) -> Bool {
   }
 }
 
-// Whether the hits are some of `events`, in order of time, and each is within tolerance of the time
-// that the schedule gives it.
-pub spec fn Chain.is_sound(self, events: [Event], rules: Rules) -> Bool {
-  @is_sound_toward(:later, events, rules)
+pub spec fn Chain.is_among(self, events: [Event]) -> Bool {
+  every hit in @hits { events.has(hit.event) }
+}
+
+// Whether the hits fit the schedule, and each is within tolerance of the time that it gives.
+pub spec fn Chain.is_sound(self, rules: Rules) -> Bool {
+  opaque
+  @hits.size > 0 and @run().fits(rules) and @is_on_time(rules.tolerance)
+}
+
+pub proof fn hits_are_in_order(chain: Chain, rules: Rules) {
+  require chain.is_sound(rules)
+
+  claim every j in 0..chain.hits.size {
+    every i in 0..j {
+      chain.hits[i].event.time < chain.hits[j].event.time
+        and chain.hits[i].turn < chain.hits[j].turn
+    }
+  }
+
+  prove chain.run().is_in_order()
+  prove every at, hit in chain.hits { chain.run().marks[at] == hit.mark() }
 }
 
 pub spec fn Chain.is_on_time(self, tolerance: Tolerance) -> Bool {
@@ -39,16 +64,22 @@ pub spec fn Chain.is_on_time(self, tolerance: Tolerance) -> Bool {
   }
 }
 
+// What holds of a chain while it grows, with its hits in the order of `direction`.
 spec fn Chain.is_sound_toward(self, direction: Direction, events: [Event], rules: Rules) -> Bool {
   @hits.size > 0
     and @is_on_time(rules.tolerance)
-    and (every hit in @hits { events.has(hit.event) })
+    and @is_among(events)
+    and (every at, hit in @hits {
+      before = @hits[max(at - 1, 0)]
+      @schedule.is_met_by(hit, before, rules.tolerance)
+        and direction.sign * (hit.turn - before.turn) - 1 <= rules.max_missed_in_a_row
+    })
     and every j in 0..@hits.size {
       every i in 0..j {
         if direction == :later {
-          @hits[i].event.time < @hits[j].event.time
+          @hits[i].event.time < @hits[j].event.time and @hits[i].turn < @hits[j].turn
         } else {
-          @hits[i].event.time > @hits[j].event.time
+          @hits[i].event.time > @hits[j].event.time and @hits[i].turn > @hits[j].turn
         }
       }
     }
@@ -57,22 +88,34 @@ spec fn Chain.is_sound_toward(self, direction: Direction, events: [Event], rules
 // Grows the chain that keeps to the schedule through `start`. It grows both ways, since the first
 // item of a series may be off schedule itself, or fall on a 28 February that stands for the 31st.
 pub fn Chain.fixed(events: [Event], start: Event, cadence: Cadence, rules: Rules) -> Chain? {
-  claim if succeeds and result is some(chain) and events.has(start) {
-    chain.is_sound(events, rules) and identical(chain.schedule.cadence, cadence)
+  proved require events.has(start)
+
+  claim if succeeds and result is some(chain) {
+    chain.is_among(events)
+      and chain.is_sound(rules)
+      and identical(chain.schedule.cadence, cadence)
+      and chain.schedule.timing == :fixed(start.time)
   }
 
   first = try Hit.first(start, cadence, rules.tolerance)
   var chain = Chain { schedule: Schedule { cadence, timing: :fixed(start.time) }, hits: [first] }
   chain.extend(events, :earlier, rules)
   chain.hits.reverse()
+  spec anchor = chain.hits.size - 1
   chain.extend(events, :later, rules)
+  prove chain.run().marks[anchor] == first.mark()
   chain
 }
 
 // Grows the chain that begins at `start`, and expects each turn a step after the latest member.
 pub fn Chain.drifting(events: [Event], start: Event, cadence: Cadence, rules: Rules) -> Chain? {
-  claim if succeeds and result is some(chain) and events.has(start) {
-    chain.is_sound(events, rules) and identical(chain.schedule.cadence, cadence)
+  proved require events.has(start)
+
+  claim if succeeds and result is some(chain) {
+    chain.is_among(events)
+      and chain.is_sound(rules)
+      and identical(chain.schedule.cadence, cadence)
+      and chain.schedule.timing == :drifting
   }
 
   first = try Hit.first(start, cadence, rules.tolerance)
@@ -139,10 +182,14 @@ fn Chain.last_hit(self) -> Hit { @hits[@hits.size - 1] }
 
 // Adds hits beyond the last one, for as long as there are any.
 fn Chain.extend(edit self, events: [Event], direction: Direction, rules: Rules) {
-  claim identical(@schedule, old @schedule)
-  claim if (old self).is_sound_toward(direction, events, rules) {
-    @is_sound_toward(direction, events, rules)
-  }
+  proved require @is_sound_toward(direction, events, rules)
 
-  while @schedule.next_hit(events, @last_hit(), direction, rules) is some(hit) { @hits.push(hit) }
+  claim identical(@schedule, old @schedule) and (old @hits).is_prefix_of(@hits)
+  claim @is_sound_toward(direction, events, rules)
+
+  while @schedule.next_hit(events, @last_hit(), direction, rules) is some(hit) {
+    invariant @is_sound_toward(direction, events, rules) and (old @hits).is_prefix_of(@hits)
+
+    @hits.push(hit)
+  }
 }

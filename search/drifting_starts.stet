@@ -35,6 +35,8 @@ pub fn DriftingStarts.best(
   cadences: [Cadence],
   rules: Rules,
 ) -> Chain? {
+  proved require rules.allows_drift or cadences.is_empty()
+
   claim if succeeds and result is some(chain) { chain.is_series(timeline.free, cadences, rules) }
 
   var best: (Support, Size, Event)? = none

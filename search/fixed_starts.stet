@@ -41,7 +41,9 @@ pub fn FixedStarts.least_distance(self, time: Moment, rules: Rules) -> Duration?
 
 // Returns the best supported chain that has enough members.
 pub fn FixedStarts.best(edit self, timeline: Timeline, cadence: Cadence, rules: Rules) -> Chain? {
-  claim if succeeds and result is some(chain) { chain.is_series(timeline.free, [cadence], rules) }
+  claim if succeeds and result is some(chain) {
+    chain.is_series(timeline.free, [cadence], rules) and chain.schedule.timing is :fixed(_)
+  }
 
   while @queue.pop(comes_first) is some(start) {
     event = timeline.free_at(start.order) else continue

@@ -8,7 +8,9 @@ import ./rules { Rules }
 // nearly always does, but an uneven cadence can have both more steady gaps and more missed turns,
 // and a rival's chain may have been led astray by an event that isn't one of these.
 pub fn with_fewest_missed(chain: Chain, cadences: [Cadence], rules: Rules) -> Chain {
-  claim if succeeds and chain.is_series(chain.events(), cadences, rules) {
+  proved require chain.is_series(chain.events(), cadences, rules)
+
+  claim if succeeds {
     result.is_series(chain.events(), cadences, rules) and result.hits.size == chain.hits.size
   }
 

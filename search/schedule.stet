@@ -2,8 +2,10 @@
 
 import ./cadence { Cadence }
 import ./rules { Rules, Tolerance }
+import ./run { Mark, meets_turn }
 import ./slot { Slot }
 import ./timeline { Event }
+import ./turns { reaches, reaches_neighbor, counts }
 
 // On a fixed schedule every turn is stepped from one member's time, so lateness doesn't add up. On
 // a drifting one, each turn is stepped from the member before it.
@@ -35,6 +37,18 @@ pub spec fn Schedule.expects(self, hit: Hit, from: Hit) -> Bool {
   }
 }
 
+pub spec fn Hit.mark(self) -> Mark { Mark { time: @event.time, turn: @turn } }
+
+// Whether `hit` counts for its turn, given the hit that it was reached from.
+pub spec fn Schedule.is_met_by(self, hit: Hit, from: Hit, tolerance: Tolerance) -> Bool {
+  meets_turn(hit.mark(), from.mark(), @cadence, @timing, tolerance)
+}
+
+// Whether the cadence has got as far as `hit`, so that further turns can be counted from it.
+pub spec fn Schedule.has_reached(self, hit: Hit) -> Bool {
+  if @timing is :fixed(start) { reaches(@cadence, start, hit.turn) }
+}
+
 pub fn Hit.distance(self) -> Duration { (@event.time - @expected).abs() }
 
 // Returns none if `start` isn't on the cadence at all, as a Tuesday isn't on "first Mondays".
@@ -44,6 +58,10 @@ pub fn Hit.first(start: Event, cadence: Cadence, tolerance: Tolerance) -> Hit? {
       and hit.turn == 0
       and hit.is_within(tolerance)
       and cadence.step(start.time, 0) == hit.expected
+  }
+
+  claim if succeeds {
+    (result is not none) == counts(start.time, cadence, start.time, 0, tolerance)
   }
 
   slot = try Slot.at_turn(cadence, start.time, 0, tolerance)
@@ -69,6 +87,13 @@ pub fn Schedule.next_hit(
   direction: Direction,
   rules: Rules,
 ) -> Hit? {
+  proved require @has_reached(last)
+
+  claim if succeeds and result is some(hit) {
+    @is_met_by(hit, last, rules.tolerance)
+      and 1 <= direction.sign * (hit.turn - last.turn) <= rules.max_missed_in_a_row + 1
+  }
+
   claim if succeeds and result is some(hit) {
     events.has(hit.event)
       and hit.is_within(rules.tolerance)
@@ -83,9 +108,15 @@ pub fn Schedule.next_hit(
   first_time = (try events.first()).time
   last_time = (try events.last()).time
 
+  spec (start, base) = @timing.origin(last)
   for distance in 1..=rules.max_missed_in_a_row + 1 {
+    spec passed = base + direction.sign * (distance - 1)
+
+    invariant passed == 0 or reaches(@cadence, start, passed)
+
     steps = direction.sign * distance
     slot = try @slot_beyond(last, steps, rules.tolerance)
+    proof reaches_neighbor(@cadence, start, passed, base + steps)
     if slot.latest < first_time or slot.earliest > last_time { return none }
 
     // A step that rounds its start down can put a drifting member in its own next slot.

@@ -1,8 +1,9 @@
 // The series that one key's items make, as callers see them.
 
 import ./cadence { Cadence }
-import ./chain { Chain }
+import ./chain { Chain, hits_are_in_order }
 import ./rules { Rules, Tolerance }
+import ./run { Mark, Run }
 import ./schedule { Timing }
 import ./selection { select_chains }
 import ./timeline { Timeline, has_no_repeats }
@@ -52,6 +53,14 @@ pub fn series_among<K: Key + Copy>(
   timeline = Timeline.new(indexes, times)
   chains = select_chains(timeline, cadences, rules)
 
+  prove every chain in chains {
+    every j in 0..chain.hits.size {
+      every i in 0..j { chain.hits[i].event.index != chain.hits[j].event.index }
+    }
+  } by {
+    hits_are_in_order(chain, rules)
+  }
+
   var found = List<Series<K>>()
   for at, chain in chains {
     invariant found.size == at
@@ -88,6 +97,7 @@ fn series_of<K: Key + Copy>(key: K, chain: Chain, rules: Rules, as_of: Moment) -
 spec fn Series.reports(self, chain: Chain) -> Bool {
   identical(@cadence, chain.schedule.cadence)
     and @timing == chain.schedule.timing
+    and identical(@run(), chain.run())
     and @members.size == chain.hits.size
     and every at, member in @members {
       hit = chain.hits[at]
@@ -111,11 +121,19 @@ pub spec fn share_no_item<K>(found: [Series<K>]) -> Bool {
   }
 }
 
-// The series has one of the cadences and enough members, and they're on time.
+spec fn Series.run(self) -> Run {
+  marks = @members.map(member => Mark { time: member.time, turn: member.turn })
+  Run { cadence: @cadence, timing: @timing, marks }
+}
+
+// The series has one of the cadences and enough members, which fit it and are on time. It only
+// drifts if that's allowed.
 pub spec fn Series.follows(self, cadences: [Cadence], rules: Rules) -> Bool {
   cadences.any(cadence => identical(cadence, @cadence))
     and @members.size >= rules.min_members
     and @is_on_time(rules.tolerance)
+    and @run().fits(rules)
+    and (rules.allows_drift or @timing is :fixed(_))
 }
 
 // Each member is within tolerance of its expected time, and the cadence gives that time.

@@ -3,6 +3,7 @@
 import ./cadence { Cadence }
 import ./rules { Tolerance }
 import ./timeline { Event }
+import ./turns { advances, due, is_near }
 
 // Both ends are included.
 pub data Slot { earliest: Moment, expected: Moment, latest: Moment }
@@ -23,6 +24,13 @@ StalledCadence is Shown {
 pub fn Slot.at_turn(cadence: Cadence, start: Moment, turn: Int, tolerance: Tolerance) -> Slot? {
   claim if succeeds and result is some(slot) {
     cadence.step(start, turn) == slot.expected and slot.is_within(tolerance)
+  }
+
+  claim if succeeds { (result is none) == (due(cadence, start, turn) is none) }
+  claim if succeeds and result is some(slot) {
+    advances(cadence, start, turn) and slot.has(slot.expected) and every time: Moment {
+      slot.has(time) == is_near(time, cadence, start, turn, tolerance)
+    }
   }
 
   expected = try cadence.step(start, turn)

@@ -78,6 +78,10 @@ fn split_under(
     if not chain.hits.any(hit => unheld.has(hit.event.order)) { continue }
 
     part = with_fewest_missed(chain, [cadence], Rules { ..rules, allows_drift: false })
+    prove every hit in part.hits {
+      any own in chain.hits { own.event == hit.event }
+    }
+
     prove part.is_series(timeline.free, [cadence], rules)
     split.add(part, whole, edit unheld)
 

@@ -1,0 +1,53 @@
+// Says, for claims, what it takes for some times to recur. It shares no code with the search.
+
+import ./cadence { Cadence }
+import ./rules { Rules, Tolerance }
+import ./schedule { Timing }
+import ./turns { counts }
+
+// A time, and the turn that it's meant to meet.
+pub spec data Mark { time: Moment, turn: Int }
+
+// One way of reading some times as turns of a cadence. It may be a series that the search found, or
+// one that it might have.
+pub spec data Run { cadence: Cadence, timing: Timing, marks: List<Mark> }
+
+// Whether `mark` counts for its turn. If the timing drifts, that's stepped from the mark `before`.
+pub spec fn meets_turn(
+  mark: Mark,
+  before: Mark,
+  cadence: Cadence,
+  timing: Timing,
+  tolerance: Tolerance,
+) -> Bool {
+  match timing {
+    :fixed(start) => counts(mark.time, cadence, start, mark.turn, tolerance)
+    :drifting => counts(mark.time, cadence, before.time, mark.turn - before.turn, tolerance)
+  }
+}
+
+// The marks are in order of time, with one to a turn.
+pub spec fn Run.is_in_order(self) -> Bool {
+  every j in 0..@marks.size {
+    every i in 0..j {
+      @marks[i].time < @marks[j].time and @marks[i].turn < @marks[j].turn
+    }
+  }
+}
+
+// The marks are in order, each counts for its turn, and not too many turns in a row are missed.
+// Turn 0 is the mark that a fixed schedule runs through, or the first of a run that drifts.
+pub spec fn Run.fits(self, rules: Rules) -> Bool {
+  opaque
+  @marks.size > 0
+    and @is_in_order()
+    and (every at, mark in @marks {
+      before = @marks[max(at - 1, 0)]
+      meets_turn(mark, before, @cadence, @timing, rules.tolerance)
+        and mark.turn - before.turn - 1 <= rules.max_missed_in_a_row
+    })
+    and match @timing {
+      :fixed(start) => any mark in @marks { mark.turn == 0 and mark.time == start }
+      :drifting => @marks[0].turn == 0
+    }
+}
