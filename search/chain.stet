@@ -2,10 +2,11 @@
 
 import ./cadence { Cadence }
 import ./rules { Rules, Tolerance }
-import ./run { Run }
+import ./run { Mark, Run, due_after, meets_turn }
 import ./schedule { Direction, Hit, Schedule }
 import ./support { Support }
 import ./timeline { Event }
+import ./turns { reaches, reaches_neighbor }
 
 // The hits are in order of time.
 pub data Chain { schedule: Schedule, hits: List<Hit> }
@@ -47,6 +48,7 @@ pub spec fn Chain.is_sound(self, rules: Rules) -> Bool {
 pub proof fn hits_are_in_order(chain: Chain, rules: Rules) {
   require chain.is_sound(rules)
 
+  claim chain.hits.size > 0 and chain.run().is_in_order()
   claim every j in 0..chain.hits.size {
     every i in 0..j {
       chain.hits[i].event.time < chain.hits[j].event.time
@@ -135,10 +137,27 @@ pub fn Chain.support(self) -> Support {
 
 // Returns when each turn was expected that was missed between two hits.
 pub fn Chain.missed_times(self) -> List<Moment> {
+  proved require @hits.size > 0 and @run().is_in_order()
+
+  claim @run().misses(result)
+
   var times = List<Moment>()
   for at in 1..@hits.size {
+    invariant @misses_up_to(at, times) and times.size == @hits[at - 1].turn - @hits[0].turn + 1 - at
+
     before = @hits[at - 1]
+    spec earlier = times
     for steps in 1..@hits[at].turn - before.turn {
+      invariant earlier.is_prefix_of(times) and times.size == earlier.size + steps - 1
+      invariant every position in earlier.size..times.size {
+        times[position] == due_after(
+          before.mark(),
+          before.turn + 1 + position - earlier.size,
+          @schedule.cadence,
+          @schedule.timing,
+        )
+      }
+
       times.push(@schedule.time_beyond(before, steps) else panic("the chain grew past this turn"))
     }
   }
@@ -146,10 +165,23 @@ pub fn Chain.missed_times(self) -> List<Moment> {
   times
 }
 
+spec fn Chain.misses_up_to(self, end: Int, times: [Moment]) -> Bool {
+  every at in 1..min(end, @hits.size) {
+    every turn in @hits[at - 1].turn + 1..@hits[at].turn {
+      position = turn - @hits[0].turn - at
+      0 <= position < times.size
+        and times[position]
+          == due_after(@hits[at - 1].mark(), turn, @schedule.cadence, @schedule.timing)
+    }
+  }
+}
+
 // Counts the turns with no hit that fall from `other`'s first event to its last, including those
 // before this chain begins or after it stops. The two chains have to overlap. A short cadence can
 // have millions of such turns, so the count is only exact if it's below `enough`.
 pub fn Chain.empty_turns_during(self, other: Chain, enough: Size) -> Size {
+  proved require @hits.size > 0 and @run().is_in_order()
+
   (from, to) = (other.hits[0].event.time, other.last_hit().event.time)
   var count = @missed_times().count(time => from <= time <= to)
   for (edge, sign) in [(@hits[0], -1), (@last_hit(), 1)] {
@@ -164,12 +196,34 @@ pub fn Chain.empty_turns_during(self, other: Chain, enough: Size) -> Size {
 }
 
 // Returns the time of the turn after the last hit, or none if the cadence has no such turn.
-pub fn Chain.next_expected(self) -> Moment? { @schedule.time_beyond(@last_hit(), 1) }
+pub fn Chain.next_expected(self) -> Moment? {
+  claim result == @run().next_due()
+
+  @schedule.time_beyond(@last_hit(), 1)
+}
 
 // Whether it's too late for any item at `as_of` or after it to continue the chain.
 pub fn Chain.has_ended(self, as_of: Moment, rules: Rules) -> Bool {
+  proved require @is_sound(rules)
+
+  claim if succeeds { result == not @run().can_continue(as_of, rules) }
+
+  spec last = @last_hit().mark()
+  spec (start, base) = @schedule.origin(@last_hit())
+  prove @run().fits(rules) and @run().marks.last() == some(last)
+  prove base >= 0 and (base == 0 or reaches(@schedule.cadence, start, base))
   for steps in 1..=rules.max_missed_in_a_row + 1 {
+    invariant base + steps == 1 or reaches(@schedule.cadence, start, base + steps - 1)
+    invariant every next: Mark {
+      if next.time >= as_of and 1 <= next.turn - last.turn < steps {
+        not meets_turn(next, last, @schedule.cadence, @schedule.timing, rules.tolerance)
+      }
+    }
+
     slot = @schedule.slot_beyond(@last_hit(), steps, rules.tolerance) else return true
+    proof reaches_neighbor(@schedule.cadence, start, base + steps - 1, base + steps)
+    spec latest = Mark { time: slot.latest, turn: last.turn + steps }
+    prove meets_turn(latest, last, @schedule.cadence, @schedule.timing, rules.tolerance)
     if slot.latest >= as_of { return false }
   }
 

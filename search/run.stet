@@ -3,7 +3,7 @@
 import ./cadence { Cadence }
 import ./rules { Rules, Tolerance }
 import ./schedule { Timing }
-import ./turns { counts }
+import ./turns { counts, due }
 
 // A time, and the turn that it's meant to meet.
 pub spec data Mark { time: Moment, turn: Int }
@@ -50,4 +50,50 @@ pub spec fn Run.fits(self, rules: Rules) -> Bool {
       :fixed(start) => any mark in @marks { mark.turn == 0 and mark.time == start }
       :drifting => @marks[0].turn == 0
     }
+}
+
+// Counts the turns between the first mark and the last that have none.
+pub spec fn Run.missed_count(self) -> Int {
+  if @marks.size == 0 {
+    0
+  } else {
+    @marks[@marks.size - 1].turn - @marks[0].turn + 1 - @marks.size
+  }
+}
+
+// When `turn` is due, if the latest mark before it is `before`.
+pub spec fn due_after(before: Mark, turn: Int, cadence: Cadence, timing: Timing) -> Moment? {
+  match timing {
+    :fixed(start) => due(cadence, start, turn)
+    :drifting => due(cadence, before.time, turn - before.turn)
+  }
+}
+
+// `missed` has the time of each turn that falls between two marks, in order, and nothing else.
+pub spec fn Run.misses(self, missed: [Moment]) -> Bool {
+  opaque
+  missed.size == @missed_count() and every at in 1..@marks.size {
+    every turn in @marks[at - 1].turn + 1..@marks[at].turn {
+      // Of the turns before this one, `at` were met and the rest were missed.
+      position = turn - @marks[0].turn - at
+      0 <= position < missed.size
+        and missed[position] == due_after(@marks[at - 1], turn, @cadence, @timing)
+    }
+  }
+}
+
+pub spec fn Run.next_due(self) -> Moment? {
+  last = try @marks.last()
+  due_after(last, last.turn + 1, @cadence, @timing)
+}
+
+// Whether an item at `as_of` or later could meet a further turn, before too many are missed.
+pub spec fn Run.can_continue(self, as_of: Moment, rules: Rules) -> Bool {
+  opaque
+  last = @marks.last() else return false
+  any next: Mark {
+    next.time >= as_of
+      and 1 <= next.turn - last.turn <= rules.max_missed_in_a_row + 1
+      and meets_turn(next, last, @cadence, @timing, rules.tolerance)
+  }
 }

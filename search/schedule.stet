@@ -2,7 +2,7 @@
 
 import ./cadence { Cadence }
 import ./rules { Rules, Tolerance }
-import ./run { Mark, meets_turn }
+import ./run { Mark, due_after, meets_turn }
 import ./slot { Slot }
 import ./timeline { Event }
 import ./turns { reaches, reaches_neighbor, counts }
@@ -70,12 +70,14 @@ pub fn Hit.first(start: Event, cadence: Cadence, tolerance: Tolerance) -> Hit? {
 
 // Returns the time that's `steps` turns beyond `hit`, or none if the cadence has no such turn.
 pub fn Schedule.time_beyond(self, hit: Hit, steps: Int) -> Moment? {
-  (start, turn) = @timing.origin(hit)
+  claim result == due_after(hit.mark(), hit.turn + steps, @cadence, @timing)
+
+  (start, turn) = @origin(hit)
   @cadence.step(start, turn + steps)
 }
 
 pub fn Schedule.slot_beyond(self, hit: Hit, steps: Int, tolerance: Tolerance) -> Slot? {
-  (start, turn) = @timing.origin(hit)
+  (start, turn) = @origin(hit)
   Slot.at_turn(@cadence, start, turn + steps, tolerance)
 }
 
@@ -108,7 +110,7 @@ pub fn Schedule.next_hit(
   first_time = (try events.first()).time
   last_time = (try events.last()).time
 
-  spec (start, base) = @timing.origin(last)
+  spec (start, base) = @origin(last)
   for distance in 1..=rules.max_missed_in_a_row + 1 {
     spec passed = base + direction.sign * (distance - 1)
 
@@ -136,8 +138,8 @@ fn Direction.leads(self, from: Moment, to: Slot) -> Bool {
 }
 
 // Returns the time that the turns beyond `hit` are stepped from, and how many steps lead to `hit`.
-fn Timing.origin(self, hit: Hit) -> (Moment, Int) {
-  match self {
+pub fn Schedule.origin(self, hit: Hit) -> (Moment, Int) {
+  match @timing {
     :fixed(start) => (start, hit.turn)
     :drifting => (hit.event.time, 0)
   }

@@ -50,6 +50,10 @@ pub fn series_among<K: Key + Copy>(
     }
   }
 
+  claim if succeeds {
+    every series in result { series.has_true_outlook(as_of, rules) }
+  }
+
   timeline = Timeline.new(indexes, times)
   chains = select_chains(timeline, cadences, rules)
 
@@ -66,7 +70,9 @@ pub fn series_among<K: Key + Copy>(
     invariant found.size == at
       and every i, series in found { series.key == key and series.reports(chains[i]) }
 
-    invariant every series in found { series.is_on_time(rules.tolerance) }
+    invariant every series in found {
+      series.follows(cadences, rules) and series.has_true_outlook(as_of, rules)
+    }
 
     found.push(series_of(key, chain, rules, as_of))
   }
@@ -75,8 +81,17 @@ pub fn series_among<K: Key + Copy>(
 }
 
 fn series_of<K: Key + Copy>(key: K, chain: Chain, rules: Rules, as_of: Moment) -> Series<K> {
+  proved require chain.is_sound(rules)
+
   claim if succeeds { result.key == key and result.reports(chain) }
-  claim if succeeds and chain.is_on_time(rules.tolerance) { result.is_on_time(rules.tolerance) }
+  claim if succeeds {
+    result.is_on_time(rules.tolerance) and result.run().fits(rules)
+  }
+
+  claim if succeeds { result.has_true_outlook(as_of, rules) }
+
+  proof hits_are_in_order(chain, rules)
+  prove chain.run().is_in_order()
 
   Series {
     key,
@@ -129,6 +144,7 @@ spec fn Series.run(self) -> Run {
 // The series has one of the cadences and enough members, which fit it and are on time. It only
 // drifts if that's allowed.
 pub spec fn Series.follows(self, cadences: [Cadence], rules: Rules) -> Bool {
+  opaque
   cadences.any(cadence => identical(cadence, @cadence))
     and @members.size >= rules.min_members
     and @is_on_time(rules.tolerance)
@@ -136,8 +152,17 @@ pub spec fn Series.follows(self, cadences: [Cadence], rules: Rules) -> Bool {
     and (rules.allows_drift or @timing is :fixed(_))
 }
 
+// What the series says of its missed turns, its next turn and its end follows from its members.
+pub spec fn Series.has_true_outlook(self, as_of: Moment, rules: Rules) -> Bool {
+  opaque
+  @run().misses(@missed)
+    and @next_expected == @run().next_due()
+    and @has_ended == not @run().can_continue(as_of, rules)
+}
+
 // Each member is within tolerance of its expected time, and the cadence gives that time.
 spec fn Series.is_on_time(self, tolerance: Tolerance) -> Bool {
+  opaque
   every at, member in @members {
     before = @members[max(at - 1, 0)]
     (start, steps) = match @timing {

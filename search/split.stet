@@ -1,7 +1,7 @@
 // Settles whether a chain is better explained as several series of another cadence.
 
 import ./cadence { Cadence }
-import ./chain { Chain, are_apart }
+import ./chain { Chain, are_apart, hits_are_in_order }
 import ./fixed_starts { FixedStarts }
 import ./refit { with_fewest_missed }
 import ./rules { Rules }
@@ -83,6 +83,7 @@ fn split_under(
     }
 
     prove part.is_series(timeline.free, [cadence], rules)
+    proof hits_are_in_order(part, rules)
     split.add(part, whole, edit unheld)
 
     // Further parts can only add to the distance and the empty turns.
@@ -103,6 +104,8 @@ spec fn are_separate_series(
 
 // `unheld` has the order of each of `whole`'s events that no part holds yet.
 fn Split.add(edit self, take part: Chain, whole: Chain, edit unheld: Set<Size>) {
+  proved require part.hits.size > 0 and part.run().is_in_order()
+
   claim if succeeds { identical(@parts, old @parts + [old part]) }
 
   for hit in part.hits {
