@@ -1,12 +1,13 @@
 // Grows a chain of events from one possible start.
 
 import ./cadence { Cadence }
+import ./growth { covers, full_fixed_covers, has_turn, is_full_drifting, is_full_fixed }
 import ./rules { Rules, Tolerance }
 import ./run { Mark, Run, due_after, meets_turn }
 import ./schedule { Direction, Hit, Schedule }
 import ./support { Support }
-import ./timeline { Event }
-import ./turns { reaches, reaches_neighbor }
+import ./timeline { Event, is_by_time, times_of }
+import ./turns { counts, is_dead_end, comes_next, is_met, reaches, reaches_neighbor }
 
 // The hits are in order of time.
 pub data Chain { schedule: Schedule, hits: List<Hit> }
@@ -90,13 +91,22 @@ spec fn Chain.is_sound_toward(self, direction: Direction, events: [Event], rules
 // Grows the chain that keeps to the schedule through `start`. It grows both ways, since the first
 // item of a series may be off schedule itself, or fall on a 28 February that stands for the 31st.
 pub fn Chain.fixed(events: [Event], start: Event, cadence: Cadence, rules: Rules) -> Chain? {
-  proved require events.has(start)
+  proved require is_by_time(events) and events.has(start)
 
   claim if succeeds and result is some(chain) {
     chain.is_among(events)
       and chain.is_sound(rules)
       and identical(chain.schedule.cadence, cadence)
       and chain.schedule.timing == :fixed(start.time)
+  }
+
+  claim every run: Run {
+    if succeeds
+        and run.is_among(times_of(events), rules)
+        and identical(run.cadence, cadence)
+        and run.timing == :fixed(start.time) {
+      result is some(chain) and covers(chain.run(), run)
+    }
   }
 
   first = try Hit.first(start, cadence, rules.tolerance)
@@ -106,18 +116,37 @@ pub fn Chain.fixed(events: [Event], start: Event, cadence: Cadence, rules: Rules
   spec anchor = chain.hits.size - 1
   chain.extend(events, :later, rules)
   prove chain.run().marks[anchor] == first.mark()
+  prove chain.run().fits(rules)
+  prove every hit in chain.hits { has_turn(chain.run(), hit.turn) }
+  prove is_full_fixed(chain.run(), times_of(events), rules)
+  prove every run: Run {
+    if run.is_among(times_of(events), rules)
+        and identical(run.cadence, cadence)
+        and run.timing == :fixed(start.time) {
+      covers(chain.run(), run)
+    }
+  } by {
+    full_fixed_covers(chain.run(), run, times_of(events), rules)
+  }
+
   chain
 }
 
 // Grows the chain that begins at `start`, and expects each turn a step after the latest member.
 pub fn Chain.drifting(events: [Event], start: Event, cadence: Cadence, rules: Rules) -> Chain? {
-  proved require events.has(start)
+  proved require is_by_time(events) and events.has(start)
 
   claim if succeeds and result is some(chain) {
     chain.is_among(events)
       and chain.is_sound(rules)
       and identical(chain.schedule.cadence, cadence)
       and chain.schedule.timing == :drifting
+      and chain.hits[0].event == start
+      and is_full_drifting(chain.run(), times_of(events), rules)
+  }
+
+  claim if succeeds {
+    (result is not none) == counts(start.time, cadence, start.time, 0, rules.tolerance)
   }
 
   first = try Hit.first(start, cadence, rules.tolerance)
@@ -236,14 +265,63 @@ fn Chain.last_hit(self) -> Hit { @hits[@hits.size - 1] }
 
 // Adds hits beyond the last one, for as long as there are any.
 fn Chain.extend(edit self, events: [Event], direction: Direction, rules: Rules) {
-  proved require @is_sound_toward(direction, events, rules)
+  proved require is_by_time(events) and @is_sound_toward(direction, events, rules)
+  proved require @schedule.can_go_on(@last_hit(), direction, rules.tolerance)
 
   claim identical(@schedule, old @schedule) and (old @hits).is_prefix_of(@hits)
   claim @is_sound_toward(direction, events, rules)
 
+  spec from = old @hits.size - 1
+  claim if succeeds {
+    @skips_nothing(from, direction, rules.max_missed_in_a_row + 1, times_of(events), rules)
+  }
+
+  claim if succeeds and @schedule.timing is :drifting {
+    is_dead_end(@last_hit().event.time, times_of(events), @schedule.cadence, rules)
+  }
+
   while @schedule.next_hit(events, @last_hit(), direction, rules) is some(hit) {
     invariant @is_sound_toward(direction, events, rules) and (old @hits).is_prefix_of(@hits)
+    invariant @schedule.can_go_on(@last_hit(), direction, rules.tolerance)
+    invariant @skips_nothing(from, direction, 0, times_of(events), rules)
 
     @hits.push(hit)
+  }
+}
+
+// Since the hit at `from`, the chain has passed over nothing in `times` that it should have taken.
+// On a fixed schedule, that goes for `ahead` turns beyond its last hit too.
+spec fn Chain.skips_nothing(
+  self,
+  from: Int,
+  direction: Direction,
+  ahead: Int,
+  times: [Moment],
+  rules: Rules,
+) -> Bool {
+  0 <= from < @hits.size and match @schedule.timing {
+    :fixed(start) => every turn: Int {
+      (first, last) = (@hits[from].turn, @hits[@hits.size - 1].turn)
+      is_passed = if direction == :later {
+        first < turn <= last + ahead
+      } else {
+        last - ahead <= turn < first
+      }
+
+      if is_passed and is_met(times, @schedule.cadence, start, turn, rules) {
+        any hit in @hits { hit.turn == turn }
+      }
+    }
+    :drifting => every at in from + 1..@hits.size {
+      (before, hit) = (@hits[at - 1], @hits[at])
+      comes_next(
+        before.event.time,
+        hit.turn - before.turn,
+        hit.event.time,
+        times,
+        @schedule.cadence,
+        rules,
+      )
+    }
   }
 }

@@ -1,7 +1,7 @@
 // Settles which cadence a chain's events are reported under.
 
 import ./cadence { Cadence }
-import ./chain { Chain }
+import ./chain { Chain, hits_are_in_order }
 import ./rules { Rules }
 
 // Returns the chain of the same events that misses the fewest turns. The best supported chain
@@ -14,6 +14,7 @@ pub fn with_fewest_missed(chain: Chain, cadences: [Cadence], rules: Rules) -> Ch
     result.is_series(chain.events(), cadences, rules) and result.hits.size == chain.hits.size
   }
 
+  proof hits_are_in_order(chain, rules)
   to_beat = chain.support().missed
   if to_beat == 0 { return chain }
 

@@ -3,7 +3,7 @@
 import ./cadence { Cadence }
 import ./rules { Rules, Tolerance }
 import ./schedule { Timing }
-import ./turns { counts, due }
+import ./turns { comes_next, counts, due }
 
 // A time, and the turn that it's meant to meet.
 pub spec data Mark { time: Moment, turn: Int }
@@ -50,6 +50,22 @@ pub spec fn Run.fits(self, rules: Rules) -> Bool {
       :fixed(start) => any mark in @marks { mark.turn == 0 and mark.time == start }
       :drifting => @marks[0].turn == 0
     }
+}
+
+// The run is one that `times` offer. If it drifts, that's allowed, and each mark is the one of
+// `times` that comes next.
+pub spec fn Run.is_among(self, times: [Moment], rules: Rules) -> Bool {
+  opaque
+  @fits(rules)
+    and (every mark in @marks { times.has(mark.time) })
+    and if @timing is :drifting { rules.allows_drift and @takes_each_next(times, rules) }
+}
+
+pub spec fn Run.takes_each_next(self, times: [Moment], rules: Rules) -> Bool {
+  every at in 1..@marks.size {
+    (before, mark) = (@marks[at - 1], @marks[at])
+    comes_next(before.time, mark.turn - before.turn, mark.time, times, @cadence, rules)
+  }
 }
 
 // Counts the turns between the first mark and the last that have none.

@@ -4,8 +4,8 @@ import ./cadence { Cadence }
 import ./rules { Rules, Tolerance }
 import ./run { Mark, due_after, meets_turn }
 import ./slot { Slot }
-import ./timeline { Event }
-import ./turns { reaches, reaches_neighbor, counts }
+import ./timeline { Event, is_by_time, times_of }
+import ./turns { can_follow, comes_next, is_dead_end, is_met, reaches, reaches_neighbor, counts }
 
 // On a fixed schedule every turn is stepped from one member's time, so lateness doesn't add up. On
 // a drifting one, each turn is stepped from the member before it.
@@ -44,9 +44,17 @@ pub spec fn Schedule.is_met_by(self, hit: Hit, from: Hit, tolerance: Tolerance) 
   meets_turn(hit.mark(), from.mark(), @cadence, @timing, tolerance)
 }
 
-// Whether the cadence has got as far as `hit`, so that further turns can be counted from it.
-pub spec fn Schedule.has_reached(self, hit: Hit) -> Bool {
-  if @timing is :fixed(start) { reaches(@cadence, start, hit.turn) }
+// A fixed schedule is followed outward from a hit that meets it, and a drifting one only forward.
+pub spec fn Schedule.can_go_on(
+  self,
+  from: Hit,
+  direction: Direction,
+  tolerance: Tolerance,
+) -> Bool {
+  match @timing {
+    :fixed(_) => @is_met_by(from, from, tolerance) and direction.sign * from.turn >= 0
+    :drifting => direction == :later
+  }
 }
 
 pub fn Hit.distance(self) -> Duration { (@event.time - @expected).abs() }
@@ -89,7 +97,33 @@ pub fn Schedule.next_hit(
   direction: Direction,
   rules: Rules,
 ) -> Hit? {
-  proved require @has_reached(last)
+  proved require is_by_time(events) and @can_go_on(last, direction, rules.tolerance)
+
+  // No turn is passed over that an event could meet.
+  claim if succeeds and @timing is :fixed(start) {
+    every turn: Int {
+      distance = direction.sign * (turn - last.turn)
+      if 1 <= distance <= rules.max_missed_in_a_row + 1
+          and is_met(times_of(events), @cadence, start, turn, rules) {
+        result is some(hit) and direction.sign * (hit.turn - last.turn) <= distance
+      }
+    }
+  }
+
+  claim if succeeds and @timing is :drifting {
+    if result is some(hit) {
+      comes_next(
+        last.event.time,
+        hit.turn - last.turn,
+        hit.event.time,
+        times_of(events),
+        @cadence,
+        rules,
+      )
+    } else {
+      is_dead_end(last.event.time, times_of(events), @cadence, rules)
+    }
+  }
 
   claim if succeeds and result is some(hit) {
     @is_met_by(hit, last, rules.tolerance)
@@ -107,19 +141,29 @@ pub fn Schedule.next_hit(
       }
   }
 
-  first_time = (try events.first()).time
-  last_time = (try events.last()).time
+  farthest = (try if direction == :later { events.last() } else { events.first() }).time
 
   spec (start, base) = @origin(last)
   for distance in 1..=rules.max_missed_in_a_row + 1 {
     spec passed = base + direction.sign * (distance - 1)
 
     invariant passed == 0 or reaches(@cadence, start, passed)
+    invariant every event in events {
+      if @timing is :drifting {
+        every steps in 1..distance { not can_follow(start, steps, event.time, @cadence, rules) }
+      } else {
+        every turn in min(base, passed)..=max(base, passed) {
+          turn == base or not counts(event.time, @cadence, start, turn, rules.tolerance)
+        }
+      }
+    }
 
     steps = direction.sign * distance
     slot = try @slot_beyond(last, steps, rules.tolerance)
     proof reaches_neighbor(@cadence, start, passed, base + steps)
-    if slot.latest < first_time or slot.earliest > last_time { return none }
+    prove counts(slot.earliest, @cadence, start, base + steps, rules.tolerance)
+    prove counts(slot.latest, @cadence, start, base + steps, rules.tolerance)
+    if direction.leads(farthest, slot) { return none }
 
     // A step that rounds its start down can put a drifting member in its own next slot.
     if not direction.leads(last.event.time, slot) { continue }

@@ -2,8 +2,8 @@
 
 import ./cadence { Cadence }
 import ./rules { Tolerance }
-import ./timeline { Event }
-import ./turns { advances, due, is_near }
+import ./timeline { Event, is_by_time }
+import ./turns { advances, due, is_near, is_no_further }
 
 // Both ends are included.
 pub data Slot { earliest: Moment, expected: Moment, latest: Moment }
@@ -61,9 +61,16 @@ pub spec fn Slot.is_within(self, tolerance: Tolerance) -> Bool {
 pub fn Slot.has(self, time: Moment) -> Bool { @earliest <= time <= @latest }
 
 // Returns the event in this slot that's nearest to the expected time, or the first of those that
-// tie. The events have to be in order of time.
+// tie.
 pub fn Slot.nearest(self, events: [Event]) -> Event? {
+  proved require is_by_time(events) and @has(@expected)
+
   claim if result is some(event) { events.has(event) and @has(event.time) }
+  claim every other in events {
+    if @has(other.time) {
+      result is some(event) and is_no_further(event.time, other.time, @expected)
+    }
+  }
 
   split = events.partition_point(event => event.time < @expected)
   var nearest: Event? = none

@@ -12,6 +12,7 @@ pub type Timeline { pub readonly free: List<Event>, by_order: List<Event?> }
   claim every j in 0..@free.size {
     every i in 0..j { @free[i].order <= @free[j].order }
   }
+  claim is_by_time(@free)
 
 // Makes a timeline of the items at `indexes`. Those with the same time keep their order.
 pub fn Timeline.new(indexes: [Size], times: [Moment]) -> Timeline {
@@ -81,3 +82,11 @@ pub spec fn has_no_repeats(indexes: [Size]) -> Bool {
     every i in 0..j { indexes[i] != indexes[j] }
   }
 }
+
+pub spec fn is_by_time(events: [Event]) -> Bool {
+  every j in 0..events.size {
+    every i in 0..j { events[i].time <= events[j].time }
+  }
+}
+
+pub spec fn times_of(events: [Event]) -> [Moment] { events.map(event => event.time) }

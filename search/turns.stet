@@ -1,7 +1,7 @@
 // Says, for claims, which times count for a turn of a cadence. It shares no code with the search.
 
 import ./cadence { Cadence }
-import ./rules { Tolerance }
+import ./rules { Rules, Tolerance }
 
 // When the turn is due that's `turn` turns from `start`.
 pub spec fn due(cadence: Cadence, start: Moment, turn: Int) -> Moment? {
@@ -50,10 +50,109 @@ pub spec fn counts(
   reaches(cadence, start, turn) and is_near(time, cadence, start, turn, tolerance)
 }
 
+// One of `times` can meet this turn.
+pub spec fn is_met(
+  times: [Moment],
+  cadence: Cadence,
+  start: Moment,
+  turn: Int,
+  rules: Rules,
+) -> Bool {
+  opaque
+  any time in times { counts(time, cadence, start, turn, rules.tolerance) }
+}
+
+// With drift, an item at `time` could come `steps` turns after one at `from`. The turn has to lie
+// wholly after `from`, which it may not if the cadence rounds its start down.
+pub spec fn can_follow(
+  from: Moment,
+  steps: Int,
+  time: Moment,
+  cadence: Cadence,
+  rules: Rules,
+) -> Bool {
+  opaque
+  1 <= steps <= rules.max_missed_in_a_row + 1
+    and counts(time, cadence, from, steps, rules.tolerance)
+    and due(cadence, from, steps) is some(expected)
+    and expected > from
+    and not is_near(from, cadence, from, steps, rules.tolerance)
+}
+
+// With drift, `time` comes next after `from`: none of `times` could follow at an earlier turn, or
+// is nearer to this one. A tie goes to the earlier time.
+pub spec fn comes_next(
+  from: Moment,
+  steps: Int,
+  time: Moment,
+  times: [Moment],
+  cadence: Cadence,
+  rules: Rules,
+) -> Bool {
+  opaque
+  expected = due(cadence, from, steps) else return false
+  can_follow(from, steps, time, cadence, rules) and every other in times {
+    every other_steps in 1..=steps {
+      if can_follow(from, other_steps, other, cadence, rules) {
+        other_steps == steps and is_no_further(time, other, expected)
+      }
+    }
+  }
+}
+
+// `time` is nearer to `expected` than `other` is, or as near and no later.
+pub spec fn is_no_further(time: Moment, other: Moment, expected: Moment) -> Bool {
+  (ours, theirs) = ((time - expected).abs(), (other - expected).abs())
+  ours < theirs or (ours == theirs and time <= other)
+}
+
+// With drift, none of `times` could follow `from`.
+pub spec fn is_dead_end(from: Moment, times: [Moment], cadence: Cadence, rules: Rules) -> Bool {
+  opaque
+  every time in times {
+    every steps in 1..=rules.max_missed_in_a_row + 1 {
+      not can_follow(from, steps, time, cadence, rules)
+    }
+  }
+}
+
 // A cadence that has got to one turn gets to the next, either way, if it advances there.
 pub proof fn reaches_neighbor(cadence: Cadence, start: Moment, from: Int, to: Int) {
   require -1 <= to - from <= 1, from == 0 or reaches(cadence, start, from)
   require advances(cadence, start, to)
 
   claim reaches(cadence, start, to)
+}
+
+// On one side of the start, whatever counts for a later turn is later.
+pub proof fn later_turn_is_later(
+  early: Moment,
+  late: Moment,
+  cadence: Cadence,
+  start: Moment,
+  a: Int,
+  b: Int,
+  tolerance: Tolerance,
+) {
+  require a < b, a >= 0 or b <= 0
+  require counts(early, cadence, start, a, tolerance), counts(late, cadence, start, b, tolerance)
+
+  about counts(early, cadence, start, a, tolerance), counts(late, cadence, start, b, tolerance)
+  claim early < late
+
+  prove every turn in a..=b { advances(cadence, start, turn) }
+  if a + 1 < b { turns_are_in_order(cadence, start, a + 1, b - 1) }
+}
+
+proof fn turns_are_in_order(cadence: Cadence, start: Moment, a: Int, b: Int) {
+  require a <= b, every turn in a..=b { advances(cadence, start, turn) }
+  decreases b - a
+
+  claim due(cadence, start, a) is some(first)
+    and due(cadence, start, b) is some(last)
+    and first <= last
+
+  prove advances(cadence, start, b)
+
+  if a < b { turns_are_in_order(cadence, start, a, b - 1) }
 }
