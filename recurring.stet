@@ -48,12 +48,17 @@ pub fn find<Item, K: Key + Copy>(
     every series in result { series.has_true_outlook(as_of, rules) }
   }
 
+  claim if succeeds {
+    every series in result { series.misses_fewest(cadences, rules) }
+  }
+
   times = items.map(item => time_of(item))
   groups = indexes_by_key(items, key_of)
 
   var found = List<Series<K>>()
   for key, group in groups {
     invariant share_no_item(found)
+    invariant every series in found { series.misses_fewest(cadences, rules) }
     invariant every series in found { series.has_true_outlook(as_of, rules) }
     invariant every series in found {
       not _rest.has(series.key)

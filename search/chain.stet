@@ -1,7 +1,10 @@
 // Grows a chain of events from one possible start.
 
 import ./cadence { Cadence }
-import ./growth { covers, full_fixed_covers, has_turn, is_full_drifting, is_full_fixed }
+import ./growth {
+  full_drifting_covers, rising_subset, covers, full_fixed_covers, has_turn, is_full_drifting,
+  is_full_fixed,
+}
 import ./rules { Rules, Tolerance }
 import ./run { Mark, Run, due_after, meets_turn }
 import ./schedule { Direction, Hit, Schedule }
@@ -59,6 +62,27 @@ pub proof fn hits_are_in_order(chain: Chain, rules: Rules) {
 
   prove chain.run().is_in_order()
   prove every at, hit in chain.hits { chain.run().marks[at] == hit.mark() }
+}
+
+// A chain that's made of another's events is no longer, and if it's as long, it has them all.
+pub proof fn chain_within(chain: Chain, other: Chain, rules: Rules) {
+  require chain.is_sound(rules), other.is_sound(rules), chain.is_among(other.events())
+
+  claim chain.hits.size <= other.hits.size
+  claim if chain.hits.size == other.hits.size {
+    chain.events() == other.events() and chain.run().times() == other.run().times()
+  }
+
+  hits_are_in_order(chain, rules)
+  hits_are_in_order(other, rules)
+  ours = chain.hits.map(hit => hit.event.time.micros())
+  theirs = other.hits.map(hit => hit.event.time.micros())
+  rising_subset(ours, theirs)
+  if chain.hits.size == other.hits.size {
+    prove every at, hit in chain.hits {
+      ours[at] == theirs[at] and hit.event == other.hits[at].event
+    }
+  }
 }
 
 pub spec fn Chain.is_on_time(self, tolerance: Tolerance) -> Bool {
@@ -149,15 +173,41 @@ pub fn Chain.drifting(events: [Event], start: Event, cadence: Cadence, rules: Ru
     (result is not none) == counts(start.time, cadence, start.time, 0, rules.tolerance)
   }
 
+  claim every run: Run {
+    if succeeds
+        and run.is_among(times_of(events), rules)
+        and identical(run.cadence, cadence)
+        and run.timing is :drifting
+        and run.marks.first()?.time == start.time {
+      result is some(chain) and covers(chain.run(), run)
+    }
+  }
+
   first = try Hit.first(start, cadence, rules.tolerance)
   var chain = Chain { schedule: Schedule { cadence, timing: :drifting }, hits: [first] }
   chain.extend(events, :later, rules)
+  prove chain.run().fits(rules) and is_full_drifting(chain.run(), times_of(events), rules)
+  prove every run: Run {
+    if run.is_among(times_of(events), rules)
+        and identical(run.cadence, cadence)
+        and run.timing is :drifting
+        and run.marks.first()?.time == start.time {
+      covers(chain.run(), run)
+    }
+  } by {
+    full_drifting_covers(chain.run(), run, times_of(events), rules)
+  }
+
   chain
 }
 
 pub fn Chain.support(self) -> Support {
+  claim result.missed == @run().missed_count()
+
   var support = Support {}.with_first(@hits[0].distance())
   for at in 1..@hits.size {
+    invariant support.missed == @hits[at - 1].turn - @hits[0].turn + 1 - at
+
     support = support.with_member(@hits[at].turn - @hits[at - 1].turn - 1, @hits[at].distance())
   }
 

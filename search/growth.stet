@@ -156,3 +156,12 @@ pub proof fn rising_subset(part: [Int], whole: [Int]) {
     rising_subset(rest, whole[..whole.size - 1])
   }
 }
+
+pub proof fn missed_count_is_not_negative(run: Run, rules: Rules) {
+  require run.fits(rules)
+
+  claim run.missed_count() >= 0
+
+  prove run.is_in_order()
+  prove every at in 0..run.marks.size { run.marks[at].turn >= run.marks[0].turn + at }
+}

@@ -1,8 +1,11 @@
 // Settles which cadence a chain's events are reported under.
 
 import ./cadence { Cadence }
-import ./chain { Chain, hits_are_in_order }
+import ./chain { Chain, chain_within, hits_are_in_order }
+import ./growth { missed_count_is_not_negative }
 import ./rules { Rules }
+import ./run { Run }
+import ./timeline { times_of }
 
 // Returns the chain of the same events that misses the fewest turns. The best supported chain
 // nearly always does, but an uneven cadence can have both more steady gaps and more missed turns,
@@ -11,27 +14,84 @@ pub fn with_fewest_missed(chain: Chain, cadences: [Cadence], rules: Rules) -> Ch
   proved require chain.is_series(chain.events(), cadences, rules)
 
   claim if succeeds {
-    result.is_series(chain.events(), cadences, rules) and result.hits.size == chain.hits.size
+    result.is_series(chain.events(), cadences, rules) and result.events() == chain.events()
   }
 
+  claim if succeeds { result.run().missed_count() <= chain.run().missed_count() }
+  claim if succeeds { result.run().misses_fewest(cadences, rules) }
+
   proof hits_are_in_order(chain, rules)
+  spec own = chain.run()
+  prove every rival: Run {
+    if own.has_rival(rival, rules) {
+      rival.missed_count() >= 0 and rival.marks.size == chain.hits.size
+    }
+  } by {
+    missed_count_is_not_negative(rival, rules)
+  }
+
   to_beat = chain.support().missed
   if to_beat == 0 { return chain }
 
   events = chain.events()
+  prove times_of(events) == own.times()
+  prove every other: Chain {
+    if other.is_sound(rules) and other.is_among(events) {
+      other.hits.size < chain.hits.size
+        or (other.events() == events and other.run().times() == own.times())
+    }
+  } by {
+    chain_within(other, chain, rules)
+  }
+
   var best = chain
-  for cadence in cadences {
-    for start in events {
+  for number, cadence in cadences {
+    invariant is_refit(best, chain, cadences, rules)
+    invariant every rival: Run {
+      if own.has_rival(rival, rules)
+          and rival.timing is :fixed(_)
+          and rival.has_cadence_in(cadences[..number]) {
+        best.run().missed_count() <= rival.missed_count()
+      }
+    }
+
+    spec so_far = best.run().missed_count()
+    for at, start in events {
+      invariant is_refit(best, chain, cadences, rules) and best.run().missed_count() <= so_far
+      invariant every rival: Run {
+        if own.has_rival(rival, rules)
+            and identical(rival.cadence, cadence)
+            and events[..at].any(tried => rival.timing == :fixed(tried.time)) {
+          best.run().missed_count() <= rival.missed_count()
+        }
+      }
+
       keep_better(edit best, Chain.fixed(events, start, cadence, rules), to_beat)
     }
   }
 
+  spec of_fixed = best.run().missed_count()
   if not rules.allows_drift { return best }
-  for cadence in cadences {
+  for number, cadence in cadences {
+    invariant is_refit(best, chain, cadences, rules) and best.run().missed_count() <= of_fixed
+    invariant every rival: Run {
+      if own.has_rival(rival, rules)
+          and rival.timing is :drifting
+          and rival.has_cadence_in(cadences[..number]) {
+        best.run().missed_count() <= rival.missed_count()
+      }
+    }
+
     keep_better(edit best, Chain.drifting(events, events[0], cadence, rules), to_beat)
   }
 
   best
+}
+
+spec fn is_refit(best: Chain, chain: Chain, cadences: [Cadence], rules: Rules) -> Bool {
+  best.is_series(chain.events(), cadences, rules)
+    and best.hits.size == chain.hits.size
+    and best.run().missed_count() <= chain.run().missed_count()
 }
 
 // A rival has to hold all the events, and miss fewer turns than `to_beat`. Of those that miss

@@ -113,3 +113,24 @@ pub spec fn Run.can_continue(self, as_of: Moment, rules: Rules) -> Bool {
       and meets_turn(next, last, @cadence, @timing, rules.tolerance)
   }
 }
+
+pub spec fn Run.times(self) -> [Moment] { @marks.map(mark => mark.time) }
+
+// `rival` is a way to explain just the same times.
+pub spec fn Run.has_rival(self, rival: Run, rules: Rules) -> Bool {
+  rival.times() == @times() and rival.is_among(@times(), rules)
+}
+
+pub spec fn Run.has_cadence_in(self, cadences: [Cadence]) -> Bool {
+  cadences.any(cadence => identical(cadence, @cadence))
+}
+
+// None of `cadences` explains the same times with fewer missed turns.
+pub spec fn Run.misses_fewest(self, cadences: [Cadence], rules: Rules) -> Bool {
+  opaque
+  every rival: Run {
+    if @has_rival(rival, rules) and rival.has_cadence_in(cadences) {
+      @missed_count() <= rival.missed_count()
+    }
+  }
+}

@@ -15,6 +15,9 @@ pub fn select_chains(take timeline: Timeline, cadences: [Cadence], rules: Rules)
   }
 
   claim if succeeds { are_apart(result) }
+  claim if succeeds {
+    every chain in result { chain.run().misses_fewest(cadences, rules) }
+  }
 
   drifting_cadences: [Cadence] = if rules.allows_drift { cadences } else { [] }
   var remaining = timeline, chains = List<Chain>()
@@ -27,6 +30,8 @@ pub fn select_chains(take timeline: Timeline, cadences: [Cadence], rules: Rules)
     invariant every chain in chains {
       every hit in chain.hits { not remaining.free.has(hit.event) }
     }
+
+    invariant every chain in chains { chain.run().misses_fewest(cadences, rules) }
 
     // Each new chain is made of free events, and no earlier chain has any of those.
     invariant are_apart(chains)

@@ -51,7 +51,9 @@ pub fn series_among<K: Key + Copy>(
   }
 
   claim if succeeds {
-    every series in result { series.has_true_outlook(as_of, rules) }
+    every series in result {
+      series.has_true_outlook(as_of, rules) and series.misses_fewest(cadences, rules)
+    }
   }
 
   timeline = Timeline.new(indexes, times)
@@ -150,6 +152,11 @@ pub spec fn Series.follows(self, cadences: [Cadence], rules: Rules) -> Bool {
     and @is_on_time(rules.tolerance)
     and @run().fits(rules)
     and (rules.allows_drift or @timing is :fixed(_))
+}
+
+// None of `cadences` explains the same members with fewer missed turns.
+pub spec fn Series.misses_fewest(self, cadences: [Cadence], rules: Rules) -> Bool {
+  @run().misses_fewest(cadences, rules)
 }
 
 // What the series says of its missed turns, its next turn and its end follows from its members.

@@ -24,6 +24,10 @@ pub fn parts_of(
     are_separate_series(parts, timeline, cadences, rules)
   }
 
+  claim if succeeds and result is some(parts) {
+    every part in parts { part.run().misses_fewest(cadences, rules) }
+  }
+
   var best: Split? = none
   for number, cadence in cadences {
     invariant if best is some(split) { are_separate_series(split.parts, timeline, cadences, rules) }
