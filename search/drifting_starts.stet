@@ -4,12 +4,17 @@
 // wait in a queue as fixed chains do. But what follows a member depends only on that member, so one
 // pass from the last event to the first gives the support of every start.
 
+part proofs/drifting_links
+
 import ./cadence { Cadence }
 import ./chain { Chain }
+import ./growth { is_full_drifting, only_one_comes_next }
 import ./rules { Rules }
+import ./run { Run }
 import ./schedule { Hit, Schedule }
 import ./support { Support }
-import ./timeline { Event, Timeline }
+import ./timeline { Event, Timeline, order_follows_time, times_of }
+import ./turns { comes_next, counts, is_dead_end }
 
 // One event under one cadence. `as_first` is how far off it is as a chain's first member, if it can
 // be one, and `next` is the hit that follows it, with turns counted from this event.
@@ -18,13 +23,34 @@ data Link { as_first: Duration?, next: Hit? }
 // Each cadence has a link for each event, by the event's order.
 pub type DriftingStarts { links: List<List<Link>> }
 
+// Every cadence's links hold for the events that are free.
+pub spec fn DriftingStarts.is_current(
+  self,
+  timeline: Timeline,
+  cadences: [Cadence],
+  rules: Rules,
+) -> Bool {
+  @links.size == cadences.size
+    and every number, links in @links { links_hold(links, timeline, cadences[number], rules) }
+}
+
 pub fn DriftingStarts.new(timeline: Timeline, cadences: [Cadence], rules: Rules) -> DriftingStarts {
-  DriftingStarts {
-    links: cadences.map(cadence => timeline.free.map(event => Link {
-      as_first: Hit.first(event, cadence, rules.tolerance)?.distance(),
-      next: hit_after(event, timeline, cadence, rules),
-    })),
-  }
+  proved require timeline.is_new()
+
+  claim if succeeds { result.is_current(timeline, cadences, rules) }
+
+  DriftingStarts { links: cadences.map(cadence => links_of(timeline, cadence, rules)) }
+}
+
+fn links_of(timeline: Timeline, cadence: Cadence, rules: Rules) -> List<Link> {
+  proved require timeline.is_new()
+
+  claim if succeeds { links_hold(result, timeline, cadence, rules) }
+
+  timeline.free.map(event => Link {
+    as_first: Hit.first(event, cadence, rules.tolerance)?.distance(),
+    next: hit_after(event, timeline, cadence, rules),
+  })
 }
 
 // Returns the best supported chain that has enough members. A tie goes to the cadence that's listed
@@ -36,11 +62,28 @@ pub fn DriftingStarts.best(
   rules: Rules,
 ) -> Chain? {
   proved require rules.allows_drift or cadences.is_empty()
+  proved require @is_current(timeline, cadences, rules)
+
+  claim if succeeds { @is_current(timeline, cadences, rules) }
+  claim if succeeds and result is none {
+    every cadence in cadences {
+      has_no_drifting_series(times_of(timeline.free), cadence, rules)
+    }
+  }
 
   claim if succeeds and result is some(chain) { chain.is_series(timeline.free, cadences, rules) }
 
   var best: (Support, Size, Event)? = none
   for number, edit links in @links {
+    invariant @is_current(timeline, cadences, rules)
+    invariant if best is some((_, chosen, start)) {
+      chosen < cadences.size and starts_series(start, timeline, cadences[chosen], rules)
+    } else {
+      every done in 0..number {
+        has_no_drifting_series(times_of(timeline.free), cadences[done], rules)
+      }
+    }
+
     (support, start) = best_start(edit links, timeline, cadences[number], rules) else continue
     if best is some((rival, _, _)) and rival.rank() <= support.rank() { continue }
     best = (support, number, start)
@@ -48,8 +91,7 @@ pub fn DriftingStarts.best(
 
   (_, number, start) = try best
   chain = Chain.drifting(timeline.free, start, cadences[number], rules)
-    else panic("the links only offer starts that are on the cadence")
-  if chain.hits.size < rules.min_members { panic("a chain has as many members as its links") }
+  prove chain is some(grown) and grown.run().fits(rules) and grown.run().marks[0].time == start.time
   chain
 }
 
@@ -59,13 +101,40 @@ fn best_start(
   cadence: Cadence,
   rules: Rules,
 ) -> (Support, Event)? {
-  claim if succeeds and result is some((_, start)) { timeline.free.has(start) }
+  proved require links_hold(links, timeline, cadence, rules)
+
+  claim if succeeds { links_hold(links, timeline, cadence, rules) }
+  claim if succeeds {
+    if result is some((_, start)) {
+      starts_series(start, timeline, cadence, rules)
+    } else {
+      has_no_drifting_series(times_of(timeline.free), cadence, rules)
+    }
+  }
 
   // For each event, the support that the members after it give.
   var tails = List.filled(links.size, Support {})
   var best: (Support, Event)? = none
 
-  for event in reverse timeline.free {
+  for at, event in reverse timeline.free {
+    invariant tails.size == links.size and links_hold(links, timeline, cadence, rules)
+    invariant every done in at..timeline.free.size {
+      is_counted(timeline.free[done], links, tails, timeline)
+    }
+
+    invariant every order, tail in tails {
+      tail.members == 0 or (at < timeline.free.size and order >= timeline.free[at].order)
+    }
+
+    invariant if best is some((_, start)) {
+      (any done in at..timeline.free.size { timeline.free[done] == start })
+        and has_enough(start, links, tails, rules)
+    } else {
+      every done in at..timeline.free.size {
+        not has_enough(timeline.free[done], links, tails, rules)
+      }
+    }
+
     edit link = links[event.order]
     if link.next is some(hit) and timeline.free_at(hit.event.order) is none {
       link.next = hit_after(event, timeline, cadence, rules)
@@ -79,10 +148,16 @@ fn best_start(
     best = (support, event)
   }
 
+  proof counts_decide(links, tails, timeline, cadence, rules)
   best
 }
 
 fn hit_after(event: Event, timeline: Timeline, cadence: Cadence, rules: Rules) -> Hit? {
+  proved require timeline.free.has(event)
+
+  claim if succeeds { is_next(result, event, timeline, cadence, rules) }
+  claim if succeeds and result is some(hit) { timeline.free.has(hit.event) }
+
   from = Hit { event, turn: 0, expected: event.time }
   Schedule { cadence, timing: :drifting }.next_hit(timeline.free, from, :later, rules)
 }

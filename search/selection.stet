@@ -2,7 +2,7 @@
 
 import ./cadence { Cadence }
 import ./chain { Chain, are_apart }
-import ./drifting_starts { DriftingStarts }
+import ./drifting_starts { DriftingStarts, links_stay_current }
 import ./fixed_starts { FixedStarts }
 import ./refit { with_fewest_missed }
 import ./rules { Rules }
@@ -10,6 +10,8 @@ import ./split { parts_of }
 import ./timeline { Event, Timeline }
 
 pub fn select_chains(take timeline: Timeline, cadences: [Cadence], rules: Rules) -> List<Chain> {
+  proved require timeline.is_new()
+
   claim if succeeds {
     every chain in result { chain.is_series(old timeline.free, cadences, rules) }
   }
@@ -25,6 +27,7 @@ pub fn select_chains(take timeline: Timeline, cadences: [Cadence], rules: Rules)
   var drifting = DriftingStarts.new(remaining, drifting_cadences, rules)
 
   loop {
+    invariant drifting.is_current(remaining, drifting_cadences, rules)
     invariant every event in remaining.free { (old timeline.free).has(event) }
     invariant every chain in chains { chain.is_series(old timeline.free, cadences, rules) }
     invariant every chain in chains {
@@ -44,7 +47,9 @@ pub fn select_chains(take timeline: Timeline, cadences: [Cadence], rules: Rules)
     // The parts don't give way in their turn, or a monthly one with a few late members could end
     // up as three quarterly ones.
     taken: List<Chain> = parts_of(whole, remaining, edit fixed, cadences, rules) else [whole]
+    spec before = remaining
     remaining.remove(events_of(taken))
+    proof links_stay_current(drifting, before, remaining, drifting_cadences, rules)
     chains.append(taken)
   }
 }

@@ -28,6 +28,8 @@ pub fn Timeline.new(indexes: [Size], times: [Moment]) -> Timeline {
     }
   }
 
+  claim result.is_new()
+
   sorted = indexes.sorted_by(index => times[index])
   free = List.filled_by(sorted.size, order => Event {
     index: sorted[order],
@@ -38,12 +40,20 @@ pub fn Timeline.new(indexes: [Size], times: [Moment]) -> Timeline {
   Timeline { by_order: free.map(event => some(event)), free }
 }
 
+// No event has been taken yet.
+pub spec fn Timeline.is_new(self) -> Bool {
+  every at, event in @free { event.order == at }
+}
+
 // Counts the events, including those that have been taken.
 pub fn Timeline.size(self) -> Size { @by_order.size }
 
 // Returns the event at `order`, unless it has been taken.
 pub fn Timeline.free_at(self, order: Size) -> Event? {
-  claim if result is some(event) { @free.has(event) }
+  claim if result is some(event) { @free.has(event) and event.order == order }
+  claim every event in @free {
+    if event.order == order { result == event }
+  }
 
   @by_order[order]
 }
@@ -90,3 +100,10 @@ pub spec fn is_by_time(events: [Event]) -> Bool {
 }
 
 pub spec fn times_of(events: [Event]) -> [Moment] { events.map(event => event.time) }
+
+pub proof fn order_follows_time(timeline: Timeline, a: Event, b: Event) {
+  require timeline.free.has(a), timeline.free.has(b)
+
+  claim if a.order == b.order { a == b }
+  claim if a.time < b.time { a.order < b.order }
+}

@@ -1,0 +1,198 @@
+// Why the links count just the members that a drifting chain would have.
+
+part of drifting_starts
+
+// No drifting run among `times` has enough members.
+pub spec fn has_no_drifting_series(times: [Moment], cadence: Cadence, rules: Rules) -> Bool {
+  opaque
+  every run: Run {
+    if run.is_among(times, rules) and identical(run.cadence, cadence) and run.timing is :drifting {
+      run.marks.size < rules.min_members
+    }
+  }
+}
+
+// A drifting chain can begin at `start`, and has enough members once it has grown in full.
+spec fn starts_series(start: Event, timeline: Timeline, cadence: Cadence, rules: Rules) -> Bool {
+  opaque
+  timeline.free.has(start)
+    and counts(start.time, cadence, start.time, 0, rules.tolerance)
+    and every run: Run {
+      if is_full_drifting(run, times_of(timeline.free), rules)
+          and identical(run.cadence, cadence)
+          and run.marks[0].time == start.time {
+        run.marks.size >= rules.min_members
+      }
+    }
+}
+
+// No free event has a better right to follow `event` than `next`, though that may have been taken.
+spec fn is_next(
+  next: Hit?,
+  event: Event,
+  timeline: Timeline,
+  cadence: Cadence,
+  rules: Rules,
+) -> Bool {
+  opaque
+  times = times_of(timeline.free)
+  hit = next else return is_dead_end(event.time, times, cadence, rules)
+  comes_next(event.time, hit.turn, hit.event.time, times, cadence, rules)
+    and hit.event.order > event.order
+    and every other in timeline.free {
+      if other.order == hit.event.order { other == hit.event }
+    }
+}
+
+spec fn links_hold(links: [Link], timeline: Timeline, cadence: Cadence, rules: Rules) -> Bool {
+  opaque
+  every event in timeline.free {
+    event.order < links.size
+      and (links[event.order].as_first is not none)
+        == counts(event.time, cadence, event.time, 0, rules.tolerance)
+      and is_next(links[event.order].next, event, timeline, cadence, rules)
+  }
+}
+
+// The event's link is up to date, and its tail has one more member than the next event's.
+spec fn is_counted(event: Event, links: [Link], tails: [Support], timeline: Timeline) -> Bool {
+  event.order < links.size
+    and event.order < tails.size
+    and if links[event.order].next is some(hit) {
+      timeline.free.has(hit.event)
+        and event.order < hit.event.order < tails.size
+        and tails[event.order].members == tails[hit.event.order].members + 1
+    } else {
+      tails[event.order].members == 0
+    }
+}
+
+spec fn has_enough(start: Event, links: [Link], tails: [Support], rules: Rules) -> Bool {
+  start.order < links.size
+    and start.order < tails.size
+    and links[start.order].as_first is not none
+    and tails[start.order].members + 1 >= rules.min_members
+}
+
+proof fn counts_decide(
+  links: [Link],
+  tails: [Support],
+  timeline: Timeline,
+  cadence: Cadence,
+  rules: Rules,
+) {
+  require links_hold(links, timeline, cadence, rules)
+  require every event in timeline.free { is_counted(event, links, tails, timeline) }
+
+  claim every start in timeline.free {
+    if has_enough(start, links, tails, rules) { starts_series(start, timeline, cadence, rules) }
+  }
+
+  claim timeline.free.any(start => has_enough(start, links, tails, rules))
+    or has_no_drifting_series(times_of(timeline.free), cadence, rules)
+
+  times = times_of(timeline.free)
+  prove every start in timeline.free {
+    every run: Run {
+      if is_full_drifting(run, times, rules)
+          and identical(run.cadence, cadence)
+          and run.marks[0].time == start.time {
+        run.marks.size == tails[start.order].members + 1
+      }
+    }
+  } by {
+    tail_counts_rest(run, 0, start, links, tails, timeline, rules)
+  }
+
+  prove every run: Run {
+    if run.is_among(times, rules)
+        and identical(run.cadence, cadence)
+        and run.timing is :drifting
+        and run.marks.size >= rules.min_members {
+      timeline.free.any(start => has_enough(start, links, tails, rules))
+    }
+  } by {
+    prove run.fits(rules) and times.has(run.marks[0].time)
+    if timeline.free.first_where(event => event.time == run.marks[0].time) is some(start) {
+      tail_counts_rest(run, 0, start, links, tails, timeline, rules)
+      prove has_enough(start, links, tails, rules)
+    }
+  }
+}
+
+// The links from `event` lead to the same times as the run does from its mark `at`.
+proof fn tail_counts_rest(
+  run: Run,
+  at: Int,
+  event: Event,
+  links: [Link],
+  tails: [Support],
+  timeline: Timeline,
+  rules: Rules,
+) {
+  require links_hold(links, timeline, run.cadence, rules)
+  require every free in timeline.free { is_counted(free, links, tails, timeline) }
+  require run.takes_each_next(times_of(timeline.free), rules)
+  require every mark in run.marks { times_of(timeline.free).has(mark.time) }
+  require 0 <= at < run.marks.size, timeline.free.has(event), event.time == run.marks[at].time
+  decreases run.marks.size - at
+
+  claim run.marks.size - at - 1 <= tails[event.order].members
+  claim if is_full_drifting(run, times_of(timeline.free), rules) {
+    run.marks.size - at - 1 == tails[event.order].members
+  }
+
+  times = times_of(timeline.free)
+  prove is_next(links[event.order].next, event, timeline, run.cadence, rules)
+  if at + 1 < run.marks.size {
+    (mark, next) = (run.marks[at], run.marks[at + 1])
+    only_one_comes_next(mark.time, next.turn - mark.turn, next.time, times, run.cadence, rules)
+  }
+
+  if links[event.order].next is some(hit) {
+    only_one_comes_next(event.time, hit.turn, hit.event.time, times, run.cadence, rules)
+    if at + 1 < run.marks.size {
+      tail_counts_rest(run, at + 1, hit.event, links, tails, timeline, rules)
+    }
+  }
+}
+
+// Taking events leaves fewer to compete with each link's.
+pub proof fn links_stay_current(
+  starts: DriftingStarts,
+  before: Timeline,
+  after: Timeline,
+  cadences: [Cadence],
+  rules: Rules,
+) {
+  require starts.is_current(before, cadences, rules),
+    every event in after.free { before.free.has(event) }
+
+  claim starts.is_current(after, cadences, rules)
+
+  prove every number, links in starts.links {
+    links_hold(links, after, cadences[number], rules)
+  } by {
+    prove every event in after.free {
+      is_next(links[event.order].next, event, after, cadences[number], rules)
+    } by {
+      stays_next(links[event.order].next, event, before, after, cadences[number], rules)
+    }
+  }
+}
+
+proof fn stays_next(
+  next: Hit?,
+  event: Event,
+  before: Timeline,
+  after: Timeline,
+  cadence: Cadence,
+  rules: Rules,
+) {
+  require is_next(next, event, before, cadence, rules),
+    every free in after.free { before.free.has(free) }
+
+  claim is_next(next, event, after, cadence, rules)
+
+  prove every time in times_of(after.free) { times_of(before.free).has(time) }
+}
