@@ -4,8 +4,9 @@ pub module
 
 import ./search/cadence
 import ./search/rules
+import ./search/run { has_no_series }
 import ./search/schedule
-import ./search/series { series_among, share_no_item }
+import ./search/series { series_among, share_no_item, times_left, others_leave_same_times }
 import ./search/slot
 import ./search/timeline { has_no_repeats }
 
@@ -52,12 +53,28 @@ pub fn find<Item, K: Key + Copy>(
     every series in result { series.misses_fewest(cadences, rules) }
   }
 
+  // No series is overlooked among the items of any key that are left over.
+  claim if succeeds {
+    every item in items {
+      indexes = indexes_with(key_of(item), items.map(other => key_of(other)))
+      has_no_series(
+        times_left(indexes, items.map(other => time_of(other)), result),
+        cadences,
+        rules,
+      )
+    }
+  }
+
   times = items.map(item => time_of(item))
   groups = indexes_by_key(items, key_of)
 
   var found = List<Series<K>>()
   for key, group in groups {
     invariant share_no_item(found)
+    invariant every done, indexes in groups {
+      _rest.has(done) or has_no_series(times_left(indexes, times, found), cadences, rules)
+    }
+
     invariant every series in found { series.misses_fewest(cadences, rules) }
     invariant every series in found { series.has_true_outlook(as_of, rules) }
     invariant every series in found {
@@ -70,10 +87,25 @@ pub fn find<Item, K: Key + Copy>(
         }
     }
 
-    found.append(series_among(key, group, times, cadences, rules, as_of))
+    added = series_among(key, group, times, cadences, rules, as_of)
+    prove every other, indexes in groups {
+      if other == key {
+        times_left(indexes, times, found + added) == times_left(indexes, times, added)
+      } else {
+        times_left(indexes, times, found + added) == times_left(indexes, times, found)
+      }
+    } by {
+      others_leave_same_times(indexes, times, found, added)
+    }
+
+    found.append(added)
   }
 
   found
+}
+
+spec fn indexes_with<K: Key + Copy>(key: K, keys: [K]) -> [Int] {
+  range_list(0, keys.size).filter(index => keys[index] == key)
 }
 
 fn indexes_by_key<Item, K: Key + Copy>(items: [Item], key_of: fn(Item) -> K) -> Map<K, List<Size>> {
@@ -82,10 +114,19 @@ fn indexes_by_key<Item, K: Key + Copy>(items: [Item], key_of: fn(Item) -> K) -> 
       and every index in group { index < items.size and key_of(items[index]) == key }
   }
 
+  spec keys = items.map(item => key_of(item))
+  claim every item in items { result.has(key_of(item)) }
+  claim every key, group in result { group == indexes_with(key, keys) }
+
   var groups = Map<K, List<Size>>()
   for at, item in items {
     invariant every key, group in groups {
       has_no_repeats(group) and every index in group { index < at and key_of(items[index]) == key }
+    }
+
+    invariant every done in 0..at { groups.has(keys[done]) }
+    invariant every key, group in groups {
+      group == range_list(0, at).filter(index => keys[index] == key)
     }
 
     groups.get_or_insert(key_of(item), []).push(at)

@@ -1,10 +1,14 @@
 // Finds one cadence's best chain on a fixed schedule, again and again as events are taken.
 
+part proofs/fixed_queue
+
 import ./cadence { Cadence }
 import ./chain { Chain }
+import ./growth { stays_among }
 import ./rules { Rules }
+import ./run { Run }
 import ./support { Support }
-import ./timeline { Timeline }
+import ./timeline { Event, Timeline, times_of }
 
 // `support` is what the start's chain had when it was last grown. Taking an event can only make
 // that worse, since the event's turn is then missed or met by one that's no nearer. So a chain
@@ -14,11 +18,37 @@ data Start { support: Support, order: Size }
 // `held` has the times, in order, of the events that were in any start's first chain.
 pub type FixedStarts { queue: Heap<Start>, held: List<Moment> }
 
+// The queue has every free event that a long enough run goes through.
+pub spec fn FixedStarts.is_current(
+  self,
+  timeline: Timeline,
+  cadence: Cadence,
+  rules: Rules,
+) -> Bool {
+  has_each_start(@queue.items(), timeline, cadence, rules)
+}
+
+pub spec fn are_current(
+  fixed: [FixedStarts],
+  timeline: Timeline,
+  cadences: [Cadence],
+  rules: Rules,
+) -> Bool {
+  fixed.size == cadences.size
+    and every number, starts in fixed { starts.is_current(timeline, cadences[number], rules) }
+}
+
 pub fn FixedStarts.new(timeline: Timeline, cadence: Cadence, rules: Rules) -> FixedStarts {
+  claim if succeeds { result.is_current(timeline, cadence, rules) }
+
   var starts = List<Start>(), is_held = List.filled(timeline.size(), false)
-  for event in timeline.free {
-    chain = Chain.fixed(timeline.free, event, cadence, rules) else continue
-    if chain.hits.size < rules.min_members { continue }
+  for at, event in timeline.free {
+    invariant every done in timeline.free[..at] {
+      starts.any(start => start.order == done.order)
+        or is_spent(done.time, times_of(timeline.free), cadence, rules)
+    }
+
+    chain = series_through(event, timeline, cadence, rules) else continue
     starts.push(Start { support: chain.support(), order: event.order })
     for hit in chain.hits { is_held[hit.event.order] = true }
   }
@@ -45,18 +75,51 @@ pub fn FixedStarts.best(edit self, timeline: Timeline, cadence: Cadence, rules: 
     chain.is_series(timeline.free, [cadence], rules) and chain.schedule.timing is :fixed(_)
   }
 
+  spec was_current = (old self).is_current(timeline, cadence, rules)
+  claim if succeeds and was_current { @is_current(timeline, cadence, rules) }
+  claim if succeeds and was_current and result is none {
+    has_no_fixed_series(times_of(timeline.free), cadence, rules)
+  }
+
   while @queue.pop(comes_first) is some(start) {
+    invariant if was_current { @is_current(timeline, cadence, rules) }
+
+    prove if was_current {
+      has_each_start(@queue.items() + [start], timeline, cadence, rules)
+    }
+
+    spec others = @queue.items()
     event = timeline.free_at(start.order) else continue
-    chain = Chain.fixed(timeline.free, event, cadence, rules) else continue
-    if chain.hits.size < rules.min_members { continue }
+    chain = series_through(event, timeline, cadence, rules) else continue
 
     // Even the best goes back, since another chain may be taken in its place.
     support = chain.support()
     @queue.push(Start { ..start, support }, comes_first)
+    prove every other in others + [start] {
+      @queue.items().any(queued => queued.order == other.order)
+    }
+
+    prove if was_current { @is_current(timeline, cadence, rules) }
     if support == start.support { return chain }
   }
 
   none
+}
+
+// Returns the chain through `start`, if it has enough members.
+fn series_through(start: Event, timeline: Timeline, cadence: Cadence, rules: Rules) -> Chain? {
+  proved require timeline.free.has(start)
+
+  claim if succeeds {
+    if result is some(chain) {
+      chain.is_series(timeline.free, [cadence], rules) and chain.schedule.timing is :fixed(_)
+    } else {
+      is_spent(start.time, times_of(timeline.free), cadence, rules)
+    }
+  }
+
+  chain = try Chain.fixed(timeline.free, start, cadence, rules)
+  if chain.hits.size >= rules.min_members { chain } else { none }
 }
 
 // A tie goes to the earliest start.

@@ -2,7 +2,7 @@
 
 import ./cadence { Cadence }
 import ./rules { Rules }
-import ./run { Run }
+import ./run { Run, has_no_series }
 import ./turns { comes_next, is_dead_end, is_met }
 
 // `full` is longer than `run`, or as long and misses as many turns.
@@ -164,4 +164,38 @@ pub proof fn missed_count_is_not_negative(run: Run, rules: Rules) {
 
   prove run.is_in_order()
   prove every at in 0..run.marks.size { run.marks[at].turn >= run.marks[0].turn + at }
+}
+
+// A fixed run is still one among more times. A drifting one may not be, since it can be led astray.
+pub proof fn stays_among(run: Run, fewer: [Moment], more: [Moment], rules: Rules) {
+  require run.is_among(fewer, rules), every time in fewer { more.has(time) }
+  require run.timing is :fixed(_) or every time in more { fewer.has(time) }
+
+  claim run.is_among(more, rules)
+
+  if run.timing is :drifting {
+    prove every at in 1..run.marks.size {
+      (before, mark) = (run.marks[at - 1], run.marks[at])
+      comes_next(before.time, mark.turn - before.turn, mark.time, more, run.cadence, rules)
+    }
+  }
+}
+
+pub proof fn same_times_have_no_series(
+  a: [Moment],
+  b: [Moment],
+  cadences: [Cadence],
+  rules: Rules,
+) {
+  require has_no_series(a, cadences, rules)
+  require every time in a { b.has(time) }
+  require every time in b { a.has(time) }
+
+  claim has_no_series(b, cadences, rules)
+
+  prove every run: Run {
+    if run.is_among(b, rules) { run.is_among(a, rules) }
+  } by {
+    stays_among(run, b, a, rules)
+  }
 }

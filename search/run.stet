@@ -134,3 +134,13 @@ pub spec fn Run.misses_fewest(self, cadences: [Cadence], rules: Rules) -> Bool {
     }
   }
 }
+
+// No run among `times` has one of `cadences` and enough members.
+pub spec fn has_no_series(times: [Moment], cadences: [Cadence], rules: Rules) -> Bool {
+  opaque
+  every run: Run {
+    if run.is_among(times, rules) and run.has_cadence_in(cadences) {
+      run.marks.size < rules.min_members
+    }
+  }
+}

@@ -1,13 +1,17 @@
 // Shares one key's events out among chains, the best supported first.
 
+part proofs/sharing_out
+
 import ./cadence { Cadence }
 import ./chain { Chain, are_apart }
 import ./drifting_starts { DriftingStarts, links_stay_current }
-import ./fixed_starts { FixedStarts }
+import ./fixed_starts { FixedStarts, are_current, has_no_fixed_series, queue_stays_current }
+import ./growth { same_times_have_no_series }
+import ./run { has_no_series }
 import ./refit { with_fewest_missed }
 import ./rules { Rules }
 import ./split { parts_of }
-import ./timeline { Event, Timeline }
+import ./timeline { Event, Timeline, times_of }
 
 pub fn select_chains(take timeline: Timeline, cadences: [Cadence], rules: Rules) -> List<Chain> {
   proved require timeline.is_new()
@@ -21,40 +25,66 @@ pub fn select_chains(take timeline: Timeline, cadences: [Cadence], rules: Rules)
     every chain in result { chain.run().misses_fewest(cadences, rules) }
   }
 
+  claim if succeeds {
+    has_no_series(times_of(left_over(old timeline.free, result)), cadences, rules)
+  }
+
   drifting_cadences: [Cadence] = if rules.allows_drift { cadences } else { [] }
   var remaining = timeline, chains = List<Chain>()
   var fixed = cadences.map(cadence => FixedStarts.new(remaining, cadence, rules))
   var drifting = DriftingStarts.new(remaining, drifting_cadences, rules)
 
   loop {
+    invariant are_current(fixed, remaining, cadences, rules)
     invariant drifting.is_current(remaining, drifting_cadences, rules)
-    invariant every event in remaining.free { (old timeline.free).has(event) }
-    invariant every chain in chains { chain.is_series(old timeline.free, cadences, rules) }
-    invariant every chain in chains {
-      every hit in chain.hits { not remaining.free.has(hit.event) }
-    }
-
-    invariant every chain in chains { chain.run().misses_fewest(cadences, rules) }
-
-    // Each new chain is made of free events, and no earlier chain has any of those.
-    invariant are_apart(chains)
+    invariant are_settled(chains, old timeline.free, cadences, rules)
+    invariant are_left_over(remaining.free, old timeline.free, chains)
 
     best_fixed = best_fixed_chain(edit fixed, remaining, cadences, rules)
     best_drifting = drifting.best(remaining, drifting_cadences, rules)
-    chain = better(best_fixed, best_drifting) else return chains
+    chain = better(best_fixed, best_drifting) else {
+      proof same_times_have_no_series(
+        times_of(remaining.free),
+        times_of(left_over(old timeline.free, chains)),
+        cadences,
+        rules,
+      )
+      return chains
+    }
+
     whole = with_fewest_missed(chain, cadences, rules)
 
     // The parts don't give way in their turn, or a monthly one with a few late members could end
     // up as three quarterly ones.
     taken: List<Chain> = parts_of(whole, remaining, edit fixed, cadences, rules) else [whole]
+    prove are_settled(taken, remaining.free, cadences, rules)
     spec before = remaining
     remaining.remove(events_of(taken))
+    prove are_left_over(remaining.free, before.free, taken)
     proof links_stay_current(drifting, before, remaining, drifting_cadences, rules)
+    prove every number, starts in fixed {
+      starts.is_current(remaining, cadences[number], rules)
+    } by {
+      queue_stays_current(starts, before, remaining, cadences[number], rules)
+    }
+
+    proof stay_settled(chains, taken, old timeline.free, before, remaining, cadences, rules)
     chains.append(taken)
   }
 }
 
+pub spec fn is_held(event: Event, chains: [Chain]) -> Bool {
+  any chain in chains {
+    any hit in chain.hits { hit.event == event }
+  }
+}
+
+pub spec fn left_over(events: [Event], chains: [Chain]) -> [Event] {
+  events.filter(event => not is_held(event, chains))
+}
+
 fn events_of(chains: [Chain]) -> List<Event> {
+  claim every event in result { is_held(event, chains) }
   claim every chain in chains {
     every hit in chain.hits { result.has(hit.event) }
   }
@@ -69,10 +99,26 @@ fn best_fixed_chain(
   cadences: [Cadence],
   rules: Rules,
 ) -> Chain? {
+  proved require are_current(fixed, timeline, cadences, rules)
+
   claim if succeeds and result is some(chain) { chain.is_series(timeline.free, cadences, rules) }
+
+  claim if succeeds { are_current(fixed, timeline, cadences, rules) }
+  claim if succeeds and result is none {
+    every cadence in cadences { has_no_fixed_series(times_of(timeline.free), cadence, rules) }
+  }
 
   var best: Chain? = none
   for number, edit starts in fixed {
+    invariant are_current(fixed, timeline, cadences, rules)
+    invariant if best is some(chain) {
+      chain.is_series(timeline.free, cadences, rules)
+    } else {
+      every done in 0..number {
+        has_no_fixed_series(times_of(timeline.free), cadences[done], rules)
+      }
+    }
+
     best = better(best, starts.best(timeline, cadences[number], rules))
   }
 

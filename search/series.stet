@@ -2,11 +2,12 @@
 
 import ./cadence { Cadence }
 import ./chain { Chain, hits_are_in_order }
+import ./growth { same_times_have_no_series }
 import ./rules { Rules, Tolerance }
-import ./run { Mark, Run }
+import ./run { Mark, Run, has_no_series }
 import ./schedule { Timing }
-import ./selection { select_chains }
-import ./timeline { Timeline, has_no_repeats }
+import ./selection { is_held, left_over, select_chains }
+import ./timeline { Timeline, has_no_repeats, times_of }
 
 pub data Member {
   // The item's position in the list that was passed to `find`.
@@ -56,7 +57,12 @@ pub fn series_among<K: Key + Copy>(
     }
   }
 
+  claim if succeeds and has_no_repeats(indexes) {
+    has_no_series(times_left(indexes, times, result), cadences, rules)
+  }
+
   timeline = Timeline.new(indexes, times)
+  spec events = timeline.free
   chains = select_chains(timeline, cadences, rules)
 
   prove every chain in chains {
@@ -77,6 +83,18 @@ pub fn series_among<K: Key + Copy>(
     }
 
     found.push(series_of(key, chain, rules, as_of))
+  }
+
+  prove if has_no_repeats(indexes) {
+    has_no_series(times_left(indexes, times, found), cadences, rules)
+  } by {
+    prove every event in events { is_held(event, chains) == is_member(event.index, found) }
+    same_times_have_no_series(
+      times_of(left_over(events, chains)),
+      times_left(indexes, times, found),
+      cadences,
+      rules,
+    )
   }
 
   found
@@ -123,6 +141,40 @@ spec fn Series.reports(self, chain: Chain) -> Bool {
         and member.expected == hit.expected
         and member.turn == hit.turn
     }
+}
+
+pub spec fn is_member<K>(index: Int, found: [Series<K>]) -> Bool {
+  any series in found {
+    any member in series.members { member.index == index }
+  }
+}
+
+// The times of the items at `indexes` that are in no series.
+pub spec fn times_left<K>(indexes: [Int], times: [Moment], found: [Series<K>]) -> [Moment] {
+  indexes.filter(index => not is_member(index, found)).filter_map(index => times.get(index))
+}
+
+// Only the series that hold some of `indexes` bear on which are left.
+pub proof fn others_leave_same_times<K: Key + Copy>(
+  indexes: [Int],
+  times: [Moment],
+  first: [Series<K>],
+  second: [Series<K>],
+) {
+  decreases indexes.size
+
+  claim if not indexes.any(index => is_member(index, second)) {
+    times_left(indexes, times, first + second) == times_left(indexes, times, first)
+  }
+
+  claim if not indexes.any(index => is_member(index, first)) {
+    times_left(indexes, times, first + second) == times_left(indexes, times, second)
+  }
+
+  if indexes.last() is some(last) {
+    others_leave_same_times(indexes[..indexes.size - 1], times, first, second)
+    prove is_member(last, first + second) == (is_member(last, first) or is_member(last, second))
+  }
 }
 
 // No item is in two series, or in one series twice.

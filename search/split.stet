@@ -2,7 +2,7 @@
 
 import ./cadence { Cadence }
 import ./chain { Chain, are_apart, hits_are_in_order }
-import ./fixed_starts { FixedStarts }
+import ./fixed_starts { FixedStarts, are_current }
 import ./refit { with_fewest_missed }
 import ./rules { Rules }
 import ./timeline { Timeline }
@@ -28,8 +28,16 @@ pub fn parts_of(
     every part in parts { part.run().misses_fewest(cadences, rules) }
   }
 
+  claim if succeeds and are_current(old fixed, timeline, cadences, rules) {
+    are_current(fixed, timeline, cadences, rules)
+  }
+
   var best: Split? = none
   for number, cadence in cadences {
+    invariant if are_current(old fixed, timeline, cadences, rules) {
+      are_current(fixed, timeline, cadences, rules)
+    }
+
     invariant if best is some(split) { are_separate_series(split.parts, timeline, cadences, rules) }
 
     if cadence == whole.schedule.cadence { continue }
@@ -52,6 +60,10 @@ fn split_under(
 ) -> Split? {
   claim if succeeds and result is some(split) {
     are_separate_series(split.parts, timeline, [cadence], rules)
+  }
+
+  claim if succeeds and (old starts).is_current(timeline, cadence, rules) {
+    starts.is_current(timeline, cadence, rules)
   }
 
   // Running the cadence alone for every chain would be slow, and most are ruled out without it.

@@ -28,6 +28,10 @@ pub fn Timeline.new(indexes: [Size], times: [Moment]) -> Timeline {
     }
   }
 
+  claim every index in indexes {
+    any event in result.free { event.index == index }
+  }
+
   claim result.is_new()
 
   sorted = indexes.sorted_by(index => times[index])
@@ -60,6 +64,10 @@ pub fn Timeline.free_at(self, order: Size) -> Event? {
 
 pub fn Timeline.remove(edit self, events: [Event]) {
   claim every event in @free { (old @free).has(event) and not events.has(event) }
+
+  claim every event in old @free {
+    @free.has(event) or any taken in events { taken.order == event.order }
+  }
 
   for event in events { @by_order[event.order] = none }
   @free.retain(event => @by_order[event.order] is not none)
