@@ -1,16 +1,21 @@
 // Grows a chain of events from one possible start.
 
+part proofs/empty_turns
+
 import ./cadence { Cadence }
+import ./giving_way { Reach, empty_turns, empty_turns_in, is_empty_turn, micros_off }
 import ./growth {
-  full_drifting_covers, rising_subset, covers, full_fixed_covers, has_turn, is_full_drifting,
-  is_full_fixed,
+  full_drifting_covers, rising_subset, covers, full_fixed_covers, is_full_drifting, is_full_fixed,
 }
 import ./rules { Rules, Tolerance }
-import ./run { Mark, Run, due_after, meets_turn }
+import ./run { has_turn, Mark, Run, due_after, meets_turn }
 import ./schedule { Direction, Hit, Schedule }
 import ./support { Support }
 import ./timeline { Event, is_by_time, times_of }
-import ./turns { counts, is_dead_end, comes_next, is_met, reaches, reaches_neighbor }
+import ./turns {
+  advances, due, turns_are_in_order, counts, is_dead_end, comes_next, is_met, reaches,
+  reaches_neighbor,
+}
 
 // The hits are in order of time.
 pub data Chain { schedule: Schedule, hits: List<Hit> }
@@ -30,6 +35,12 @@ pub spec fn Chain.run(self) -> Run {
 pub spec fn Chain.is_apart_from(self, other: Chain) -> Bool {
   every ours in @hits {
     every theirs in other.hits { ours.event != theirs.event }
+  }
+}
+
+pub spec fn is_held(event: Event, chains: [Chain]) -> Bool {
+  any chain in chains {
+    any hit in chain.hits { hit.event == event }
   }
 }
 
@@ -203,9 +214,11 @@ pub fn Chain.drifting(events: [Event], start: Event, cadence: Cadence, rules: Ru
 
 pub fn Chain.support(self) -> Support {
   claim result.missed == @run().missed_count()
+  claim result.distance.micros() == min(@hits.sum(hit => micros_off(hit)), 1 << 60)
 
   var support = Support {}.with_first(@hits[0].distance())
   for at in 1..@hits.size {
+    invariant support.distance.micros() == min(@hits[..at].sum(hit => micros_off(hit)), 1 << 60)
     invariant support.missed == @hits[at - 1].turn - @hits[0].turn + 1 - at
 
     support = support.with_member(@hits[at].turn - @hits[at - 1].turn - 1, @hits[at].distance())
@@ -259,19 +272,75 @@ spec fn Chain.misses_up_to(self, end: Int, times: [Moment]) -> Bool {
 // before this chain begins or after it stops. The two chains have to overlap. A short cadence can
 // have millions of such turns, so the count is only exact if it's below `enough`.
 pub fn Chain.empty_turns_during(self, other: Chain, enough: Size) -> Size {
-  proved require @hits.size > 0 and @run().is_in_order()
+  proved require @hits.size > 0 and @run().is_in_order() and @overlaps(other)
+  proved require @is_edge(@hits[0], :earlier) and @is_edge(@last_hit(), :later)
+
+  claim every reach: Reach {
+    result >= enough or result >= empty_turns(self, other, reach)
+  }
 
   (from, to) = (other.hits[0].event.time, other.last_hit().event.time)
-  var count = @missed_times().count(time => from <= time <= to)
-  for (edge, sign) in [(@hits[0], -1), (@last_hit(), 1)] {
-    for steps in 1..=enough {
-      time = @schedule.time_beyond(edge, sign * steps) else break
-      if time < from or time > to { break }
-      count += 1
+  missed = @missed_times()
+  between = missed.count(time => from <= time <= to)
+  before = @turns_due_beyond(@hits[0], :earlier, from, to, enough)
+  after = @turns_due_beyond(@last_hit(), :later, from, to, enough)
+
+  proof missed_has_empty_turns(@run(), missed, @hits.size - 1, @last_hit().turn + 1, from, to)
+  prove every reach: Reach {
+    before + after >= enough or before + between + after >= empty_turns(self, other, reach)
+  } by {
+    if reach.turns >= 0 {
+      (first, last) = (@hits[0].turn, @last_hit().turn)
+      empty_turns_add_up(@run(), first - reach.turns, first, last + 1, from, to)
+      empty_turns_add_up(@run(), first - reach.turns, last + 1, last + 1 + reach.turns, from, to)
+      few_empty_turns(@run(), first - reach.turns, first, first - before, first, from, to)
+      few_empty_turns(
+        @run(),
+        last + 1,
+        last + 1 + reach.turns,
+        last + 1,
+        last + 1 + after,
+        from,
+        to,
+      )
     }
   }
 
-  count
+  before + between + after
+}
+
+// Counts the turns beyond `edge`, up to the first that isn't due from `from` to `to`.
+fn Chain.turns_due_beyond(
+  self,
+  edge: Hit,
+  direction: Direction,
+  from: Moment,
+  to: Moment,
+  enough: Size,
+) -> Size {
+  proved require @is_edge(edge, direction)
+  proved require if direction == :later { edge.event.time >= from } else { edge.event.time <= to }
+
+  claim result == enough or every turn: Int {
+    if direction.sign * (turn - edge.turn) > result { not is_empty_turn(@run(), turn, from, to) }
+  }
+
+  for passed in 0..enough {
+    time = @schedule.time_beyond(edge, direction.sign * (passed + 1)) else return passed
+    if time < from or time > to {
+      prove every turn: Int {
+        if direction.sign * (turn - edge.turn) > passed {
+          not is_empty_turn(@run(), turn, from, to)
+        }
+      } by {
+        turns_lead_away(self, edge, direction, edge.turn + direction.sign * (passed + 1), turn)
+      }
+
+      return passed
+    }
+  }
+
+  enough
 }
 
 // Returns the time of the turn after the last hit, or none if the cadence has no such turn.

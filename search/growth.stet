@@ -2,7 +2,7 @@
 
 import ./cadence { Cadence }
 import ./rules { Rules }
-import ./run { Run, has_no_series }
+import ./run { Run, has_turn, has_no_series }
 import ./turns { comes_next, is_dead_end, is_met }
 
 // `full` is longer than `run`, or as long and misses as many turns.
@@ -31,10 +31,6 @@ pub spec fn is_full_drifting(run: Run, times: [Moment], rules: Rules) -> Bool {
     and (every mark in run.marks { times.has(mark.time) })
     and run.marks.last() is some(last)
     and is_dead_end(last.time, times, run.cadence, rules)
-}
-
-pub spec fn has_turn(run: Run, turn: Int) -> Bool {
-  any mark in run.marks { mark.turn == turn }
 }
 
 pub proof fn full_fixed_covers(full: Run, run: Run, times: [Moment], rules: Rules) {

@@ -114,6 +114,10 @@ pub spec fn Run.can_continue(self, as_of: Moment, rules: Rules) -> Bool {
   }
 }
 
+pub spec fn has_turn(run: Run, turn: Int) -> Bool {
+  any mark in run.marks { mark.turn == turn }
+}
+
 pub spec fn Run.times(self) -> [Moment] { @marks.map(mark => mark.time) }
 
 // `rival` is a way to explain just the same times.

@@ -3,7 +3,7 @@
 part proofs/sharing_out
 
 import ./cadence { Cadence }
-import ./chain { Chain, are_apart }
+import ./chain { Chain, are_apart, is_held }
 import ./drifting_starts { DriftingStarts, links_stay_current }
 import ./fixed_starts { FixedStarts, are_current, has_no_fixed_series, queue_stays_current }
 import ./growth { same_times_have_no_series }
@@ -70,12 +70,6 @@ pub fn select_chains(take timeline: Timeline, cadences: [Cadence], rules: Rules)
 
     proof stay_settled(chains, taken, old timeline.free, before, remaining, cadences, rules)
     chains.append(taken)
-  }
-}
-
-pub spec fn is_held(event: Event, chains: [Chain]) -> Bool {
-  any chain in chains {
-    any hit in chain.hits { hit.event == event }
   }
 }
 

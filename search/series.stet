@@ -1,12 +1,12 @@
 // The series that one key's items make, as callers see them.
 
 import ./cadence { Cadence }
-import ./chain { Chain, hits_are_in_order }
+import ./chain { Chain, hits_are_in_order, is_held }
 import ./growth { same_times_have_no_series }
 import ./rules { Rules, Tolerance }
 import ./run { Mark, Run, has_no_series }
 import ./schedule { Timing }
-import ./selection { is_held, left_over, select_chains }
+import ./selection { left_over, select_chains }
 import ./timeline { Timeline, has_no_repeats, times_of }
 
 pub data Member {

@@ -1,8 +1,11 @@
 // Settles whether a chain is better explained as several series of another cadence.
 
+part proofs/split_totals
+
 import ./cadence { Cadence }
-import ./chain { Chain, are_apart, hits_are_in_order }
+import ./chain { Chain, are_apart, hits_are_in_order, fixed_chain_has_edges, is_held }
 import ./fixed_starts { FixedStarts, are_current }
+import ./giving_way { Reach, distance_under, empty_turns, may_give_way, micros_off }
 import ./refit { with_fewest_missed }
 import ./rules { Rules }
 import ./timeline { Timeline }
@@ -20,6 +23,16 @@ pub fn parts_of(
   cadences: [Cadence],
   rules: Rules,
 ) -> List<Chain>? {
+  proved require whole.is_among(timeline.free) and whole.is_sound(rules)
+
+  // It only gives way if the rule allows. The parts are refitted after that's decided.
+  claim if succeeds and result is some(parts) {
+    any split: Split {
+      split.can_replace(whole, timeline, cadences, rules)
+        and split.parts.map(part => part.events()) == parts.map(part => part.events())
+    }
+  }
+
   claim if succeeds and result is some(parts) {
     are_separate_series(parts, timeline, cadences, rules)
   }
@@ -38,7 +51,7 @@ pub fn parts_of(
       are_current(fixed, timeline, cadences, rules)
     }
 
-    invariant if best is some(split) { are_separate_series(split.parts, timeline, cadences, rules) }
+    invariant if best is some(split) { split.can_replace(whole, timeline, cadences, rules) }
 
     if cadence == whole.schedule.cadence { continue }
     split = split_under(whole, timeline, edit fixed[number], cadence, rules) else continue
@@ -58,8 +71,11 @@ fn split_under(
   cadence: Cadence,
   rules: Rules,
 ) -> Split? {
+  proved require whole.is_among(timeline.free) and whole.is_sound(rules)
+
   claim if succeeds and result is some(split) {
     are_separate_series(split.parts, timeline, [cadence], rules)
+      and may_give_way(whole, split.parts)
   }
 
   claim if succeeds and (old starts).is_current(timeline, cadence, rules) {
@@ -83,6 +99,8 @@ fn split_under(
     }
 
     invariant are_separate_series(split.parts, timeline, [cadence], rules)
+    invariant split.has_true_totals(whole) and lists_unheld(unheld, whole, split.parts)
+    invariant split.parts.is_empty() or split.meets_conditions(whole)
 
     chain = trial.best(remaining, cadence, rules) else {
       // The bounds above were too hopeful. They weaken as events are taken, so renew them.
@@ -99,11 +117,15 @@ fn split_under(
     }
 
     prove part.is_series(timeline.free, [cadence], rules)
-    proof hits_are_in_order(part, rules)
+    proof can_add(split.parts, part, whole, unheld, timeline, rules)
     split.add(part, whole, edit unheld)
 
     // Further parts can only add to the distance and the empty turns.
     if not split.beats(whole) { return none }
+  }
+
+  prove if split.parts.size >= 2 { may_give_way(whole, split.parts) } by {
+    totals_decide(split, whole, unheld, cadence)
   }
 
   if split.parts.size >= 2 { split } else { none }
@@ -118,13 +140,44 @@ spec fn are_separate_series(
   are_apart(chains) and every chain in chains { chain.is_series(timeline.free, cadences, rules) }
 }
 
+// The parts are free series of one of the other cadences, and the rule lets `whole` give way to
+// them.
+spec fn Split.can_replace(
+  self,
+  whole: Chain,
+  timeline: Timeline,
+  cadences: [Cadence],
+  rules: Rules,
+) -> Bool {
+  are_separate_series(@parts, timeline, cadences, rules)
+    and may_give_way(whole, @parts)
+    and every part in @parts { part.schedule.cadence != whole.schedule.cadence }
+}
+
 // `unheld` has the order of each of `whole`'s events that no part holds yet.
 fn Split.add(edit self, take part: Chain, whole: Chain, edit unheld: Set<Size>) {
-  proved require part.hits.size > 0 and part.run().is_in_order()
+  proved require is_new_part(part, @parts, whole)
+  proved require @has_true_totals(whole) and lists_unheld(unheld, whole, @parts)
 
+  claim @has_true_totals(whole) and lists_unheld(unheld, whole, @parts)
   claim if succeeds { identical(@parts, old @parts + [old part]) }
 
-  for hit in part.hits {
+  for at, hit in part.hits {
+    invariant every order: Size {
+      unheld.has(order)
+        == ((old unheld).has(order) and not part.hits[..at].any(done => done.event.order == order))
+    }
+
+    invariant @distance.micros() == min(
+      (old @distance).micros() + part.hits[..at].sum(done => if is_held(done.event, [whole]) {
+        micros_off(done)
+      } else {
+        0
+      }),
+      1 << 60,
+    )
+
+    prove unheld.has(hit.event.order) == is_held(hit.event, [whole])
     if not unheld.has(hit.event.order) { continue }
     _ = unheld.swap_remove(hit.event.order)
     @distance += hit.distance()
@@ -135,6 +188,8 @@ fn Split.add(edit self, take part: Chain, whole: Chain, edit unheld: Set<Size>) 
 }
 
 fn Split.beats(self, whole: Chain) -> Bool {
+  claim result == @meets_conditions(whole)
+
   own = whole.support()
   if @distance >= own.distance { return false }
   if @empty_turns != own.missed { return @empty_turns < own.missed }

@@ -144,7 +144,7 @@ pub proof fn later_turn_is_later(
   if a + 1 < b { turns_are_in_order(cadence, start, a + 1, b - 1) }
 }
 
-proof fn turns_are_in_order(cadence: Cadence, start: Moment, a: Int, b: Int) {
+pub proof fn turns_are_in_order(cadence: Cadence, start: Moment, a: Int, b: Int) {
   require a <= b, every turn in a..=b { advances(cadence, start, turn) }
   decreases b - a
 
