@@ -9,6 +9,7 @@ import ./search/schedule
 import ./search/series { series_among, share_no_item, times_left, others_leave_same_times }
 import ./search/slot
 import ./search/timeline { has_no_repeats }
+import ./search/turns { any_stalls }
 
 pub type Cadence = cadence.Cadence
 pub type Count = cadence.Count
@@ -34,6 +35,7 @@ pub fn find<Item, K: Key + Copy>(
   rules: Rules,
   as_of: Moment,
 ) -> List<Series<K>> fails StalledCadence {
+  claim if fails { any_stalls(cadences) }
   claim if succeeds { share_no_item(result) }
   claim if succeeds {
     every series in result {

@@ -37,6 +37,9 @@ fn name_of(count: Count, single: Str, units: Str) -> Text {
 // This counts in microseconds because a Moment's own arithmetic clamps at the ends of its range,
 // which would give two turns the same time.
 fn add_gaps(start: Moment, turns: Int, gap: Gap) -> Moment? {
+  spec exact = start.micros() + gap.micros() * turns
+  claim if -(1 << 59) <= exact <= 1 << 59 { result?.micros() == exact } else { result is none }
+
   distance = try gap.micros().checked_mul(turns)
   Moment.checked_from_micros(try start.micros().checked_add(distance))
 }

@@ -13,7 +13,7 @@ import ./schedule { Direction, Hit, Schedule }
 import ./support { Support }
 import ./timeline { Event, is_by_time, times_of }
 import ./turns {
-  advances, due, turns_are_in_order, counts, is_dead_end, comes_next, is_met, reaches,
+  stalls, advances, due, turns_are_in_order, counts, is_dead_end, comes_next, is_met, reaches,
   reaches_neighbor,
 }
 
@@ -128,6 +128,7 @@ spec fn Chain.is_sound_toward(self, direction: Direction, events: [Event], rules
 pub fn Chain.fixed(events: [Event], start: Event, cadence: Cadence, rules: Rules) -> Chain? {
   proved require is_by_time(events) and events.has(start)
 
+  claim if fails { stalls(cadence) }
   claim if succeeds and result is some(chain) {
     chain.is_among(events)
       and chain.is_sound(rules)
@@ -171,6 +172,7 @@ pub fn Chain.fixed(events: [Event], start: Event, cadence: Cadence, rules: Rules
 pub fn Chain.drifting(events: [Event], start: Event, cadence: Cadence, rules: Rules) -> Chain? {
   proved require is_by_time(events) and events.has(start)
 
+  claim if fails { stalls(cadence) }
   claim if succeeds and result is some(chain) {
     chain.is_among(events)
       and chain.is_sound(rules)
@@ -354,6 +356,7 @@ pub fn Chain.next_expected(self) -> Moment? {
 pub fn Chain.has_ended(self, as_of: Moment, rules: Rules) -> Bool {
   proved require @is_sound(rules)
 
+  claim if fails { stalls(@schedule.cadence) }
   claim if succeeds { result == not @run().can_continue(as_of, rules) }
 
   spec last = @last_hit().mark()
@@ -387,6 +390,7 @@ fn Chain.extend(edit self, events: [Event], direction: Direction, rules: Rules) 
   proved require is_by_time(events) and @is_sound_toward(direction, events, rules)
   proved require @schedule.can_go_on(@last_hit(), direction, rules.tolerance)
 
+  claim if fails { stalls(old @schedule.cadence) }
   claim identical(@schedule, old @schedule) and (old @hits).is_prefix_of(@hits)
   claim @is_sound_toward(direction, events, rules)
 

@@ -14,7 +14,7 @@ import ./run { Run }
 import ./schedule { Hit, Schedule }
 import ./support { Support }
 import ./timeline { Event, Timeline, order_follows_time, times_of }
-import ./turns { comes_next, counts, is_dead_end }
+import ./turns { any_stalls, comes_next, counts, is_dead_end }
 
 // One event under one cadence. `as_first` is how far off it is as a chain's first member, if it can
 // be one, and `next` is the hit that follows it, with turns counted from this event.
@@ -37,6 +37,7 @@ pub spec fn DriftingStarts.is_current(
 pub fn DriftingStarts.new(timeline: Timeline, cadences: [Cadence], rules: Rules) -> DriftingStarts {
   proved require timeline.is_new()
 
+  claim if fails { any_stalls(cadences) }
   claim if succeeds { result.is_current(timeline, cadences, rules) }
 
   DriftingStarts { links: cadences.map(cadence => links_of(timeline, cadence, rules)) }
@@ -64,6 +65,7 @@ pub fn DriftingStarts.best(
   proved require rules.allows_drift or cadences.is_empty()
   proved require @is_current(timeline, cadences, rules)
 
+  claim if fails { any_stalls(cadences) }
   claim if succeeds { @is_current(timeline, cadences, rules) }
   claim if succeeds and result is none {
     every cadence in cadences {

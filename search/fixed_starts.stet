@@ -9,6 +9,7 @@ import ./rules { Rules }
 import ./run { Run }
 import ./support { Support }
 import ./timeline { Event, Timeline, times_of }
+import ./turns { stalls }
 
 // `support` is what the start's chain had when it was last grown. Taking an event can only make
 // that worse, since the event's turn is then missed or met by one that's no nearer. So a chain
@@ -39,6 +40,7 @@ pub spec fn are_current(
 }
 
 pub fn FixedStarts.new(timeline: Timeline, cadence: Cadence, rules: Rules) -> FixedStarts {
+  claim if fails { stalls(cadence) }
   claim if succeeds { result.is_current(timeline, cadence, rules) }
 
   var starts = List<Start>(), is_held = List.filled(timeline.size(), false)
@@ -71,6 +73,7 @@ pub fn FixedStarts.least_distance(self, time: Moment, rules: Rules) -> Duration?
 
 // Returns the best supported chain that has enough members.
 pub fn FixedStarts.best(edit self, timeline: Timeline, cadence: Cadence, rules: Rules) -> Chain? {
+  claim if fails { stalls(cadence) }
   claim if succeeds and result is some(chain) {
     chain.is_series(timeline.free, [cadence], rules) and chain.schedule.timing is :fixed(_)
   }

@@ -6,6 +6,7 @@ import ./growth { missed_count_is_not_negative }
 import ./rules { Rules }
 import ./run { Run }
 import ./timeline { times_of }
+import ./turns { any_stalls }
 
 // Returns the chain of the same events that misses the fewest turns. The best supported chain
 // nearly always does, but an uneven cadence can have both more steady gaps and more missed turns,
@@ -13,6 +14,7 @@ import ./timeline { times_of }
 pub fn with_fewest_missed(chain: Chain, cadences: [Cadence], rules: Rules) -> Chain {
   proved require chain.is_series(chain.events(), cadences, rules)
 
+  claim if fails { any_stalls(cadences) }
   claim if succeeds {
     result.is_series(chain.events(), cadences, rules) and result.events() == chain.events()
   }

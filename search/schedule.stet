@@ -5,7 +5,9 @@ import ./rules { Rules, Tolerance }
 import ./run { Mark, due_after, meets_turn }
 import ./slot { Slot }
 import ./timeline { Event, is_by_time, times_of }
-import ./turns { can_follow, comes_next, is_dead_end, is_met, reaches, reaches_neighbor, counts }
+import ./turns {
+  stalls, can_follow, comes_next, is_dead_end, is_met, reaches, reaches_neighbor, counts,
+}
 
 // On a fixed schedule every turn is stepped from one member's time, so lateness doesn't add up. On
 // a drifting one, each turn is stepped from the member before it.
@@ -98,6 +100,8 @@ pub fn Schedule.next_hit(
   rules: Rules,
 ) -> Hit? {
   proved require is_by_time(events) and @can_go_on(last, direction, rules.tolerance)
+
+  claim if fails { stalls(@cadence) }
 
   // No turn is passed over that an event could meet.
   claim if succeeds and @timing is :fixed(start) {

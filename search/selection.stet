@@ -12,10 +12,12 @@ import ./refit { with_fewest_missed }
 import ./rules { Rules }
 import ./split { parts_of }
 import ./timeline { Event, Timeline, times_of }
+import ./turns { any_stalls }
 
 pub fn select_chains(take timeline: Timeline, cadences: [Cadence], rules: Rules) -> List<Chain> {
   proved require timeline.is_new()
 
+  claim if fails { any_stalls(cadences) }
   claim if succeeds {
     every chain in result { chain.is_series(old timeline.free, cadences, rules) }
   }
@@ -95,6 +97,7 @@ fn best_fixed_chain(
 ) -> Chain? {
   proved require are_current(fixed, timeline, cadences, rules)
 
+  claim if fails { any_stalls(cadences) }
   claim if succeeds and result is some(chain) { chain.is_series(timeline.free, cadences, rules) }
 
   claim if succeeds { are_current(fixed, timeline, cadences, rules) }

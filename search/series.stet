@@ -8,6 +8,7 @@ import ./run { Mark, Run, has_no_series }
 import ./schedule { Timing }
 import ./selection { left_over, select_chains }
 import ./timeline { Timeline, has_no_repeats, times_of }
+import ./turns { any_stalls }
 
 pub data Member {
   // The item's position in the list that was passed to `find`.
@@ -42,6 +43,7 @@ pub fn series_among<K: Key + Copy>(
   rules: Rules,
   as_of: Moment,
 ) -> List<Series<K>> {
+  claim if fails { any_stalls(cadences) }
   claim if succeeds and has_no_repeats(indexes) { share_no_item(result) }
   claim if succeeds {
     every series in result {

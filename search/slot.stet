@@ -3,7 +3,7 @@
 import ./cadence { Cadence }
 import ./rules { Tolerance }
 import ./timeline { Event, is_by_time }
-import ./turns { advances, due, is_near, is_no_further }
+import ./turns { stalls, advances, due, is_near, is_no_further }
 
 // Both ends are included.
 pub data Slot { earliest: Moment, expected: Moment, latest: Moment }
@@ -26,6 +26,7 @@ pub fn Slot.at_turn(cadence: Cadence, start: Moment, turn: Int, tolerance: Toler
     cadence.step(start, turn) == slot.expected and slot.is_within(tolerance)
   }
 
+  claim if fails { stalls(cadence) }
   claim if succeeds { (result is none) == (due(cadence, start, turn) is none) }
   claim if succeeds and result is some(slot) {
     advances(cadence, start, turn) and slot.has(slot.expected) and every time: Moment {

@@ -9,6 +9,7 @@ import ./giving_way { Reach, distance_under, empty_turns, may_give_way, micros_o
 import ./refit { with_fewest_missed }
 import ./rules { Rules }
 import ./timeline { Timeline }
+import ./turns { stalls, any_stalls }
 
 // The `parts` hold one chain's members between them. `empty_turns` counts their turns that have no
 // member, from its first member to its last, and `distance` is for its members alone.
@@ -24,6 +25,8 @@ pub fn parts_of(
   rules: Rules,
 ) -> List<Chain>? {
   proved require whole.is_among(timeline.free) and whole.is_sound(rules)
+
+  claim if fails { any_stalls(cadences) }
 
   // It only gives way if the rule allows. The parts are refitted after that's decided.
   claim if succeeds and result is some(parts) {
@@ -73,6 +76,7 @@ fn split_under(
 ) -> Split? {
   proved require whole.is_among(timeline.free) and whole.is_sound(rules)
 
+  claim if fails { stalls(cadence) }
   claim if succeeds and result is some(split) {
     are_separate_series(split.parts, timeline, [cadence], rules)
       and may_give_way(whole, split.parts)

@@ -16,6 +16,20 @@ pub spec fn advances(cadence: Cadence, start: Moment, turn: Int) -> Bool {
     and if due(cadence, start, turn + 1) is some(next) { expected < next }
 }
 
+// The cadence has a turn that's no later than the one before it.
+pub spec fn stalls(cadence: Cadence) -> Bool {
+  opaque
+  any start: Moment {
+    any turn: Int {
+      due(cadence, start, turn - 1) is some(previous)
+        and due(cadence, start, turn) is some(expected)
+        and expected <= previous
+    }
+  }
+}
+
+pub spec fn any_stalls(cadences: [Cadence]) -> Bool { cadences.any(cadence => stalls(cadence)) }
+
 // The cadence neither runs out nor stalls on the way from `start` to this turn.
 pub spec fn reaches(cadence: Cadence, start: Moment, turn: Int) -> Bool {
   opaque
