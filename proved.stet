@@ -1,0 +1,23 @@
+// Widens the proofs to a caller's own cadence.
+//
+// A proof about `Cadence.step` only has to hold for the steps that the program stores. The one here
+// can give any answer for any start and turn, so no proof can lean on how the built-in steps
+// behave.
+
+import ./recurring { Cadence, Rules, Series }
+
+fn look_up(start: Moment, turns: Int, answers: Map<(Moment, Int), Moment>) -> Moment? {
+  answers.get((start, turns))
+}
+
+pub fn find_with_any_steps(
+  items: [Int],
+  key_of: fn(Int) -> Int,
+  time_of: fn(Int) -> Moment,
+  steps: [(Text, Map<(Moment, Int), Moment>)],
+  rules: Rules,
+  as_of: Moment,
+) -> List<Series<Int>> {
+  cadences = steps.map(((name, answers)) => Cadence { name, step: look_up(_, _, answers) })
+  recurring.find(items, key_of, time_of, cadences, rules, as_of)
+}
