@@ -13,7 +13,7 @@ import ./rules { Rules }
 import ./run { Run }
 import ./schedule { Hit, Schedule }
 import ./support { Support }
-import ./timeline { Event, Timeline, order_follows_time, times_of }
+import ./timeline { Event, Timeline, times_of }
 import ./turns { any_stalls, comes_next, counts, is_dead_end }
 
 // One event under one cadence. `as_first` is how far off it is as a chain's first member, if it can
@@ -77,7 +77,6 @@ pub fn DriftingStarts.best(
 
   var best: (Support, Size, Event)? = none
   for number, edit links in @links {
-    invariant @is_current(timeline, cadences, rules)
     invariant if best is some((_, chosen, start)) {
       chosen < cadences.size and starts_series(start, timeline, cadences[chosen], rules)
     } else {
@@ -92,9 +91,7 @@ pub fn DriftingStarts.best(
   }
 
   (_, number, start) = try best
-  chain = Chain.drifting(timeline.free, start, cadences[number], rules)
-  prove chain is some(grown) and grown.run().fits(rules) and grown.run().marks[0].time == start.time
-  chain
+  Chain.drifting(timeline.free, start, cadences[number], rules)
 }
 
 fn best_start(

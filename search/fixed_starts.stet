@@ -4,7 +4,6 @@ part proofs/fixed_queue
 
 import ./cadence { Cadence }
 import ./chain { Chain }
-import ./growth { stays_among }
 import ./rules { Rules }
 import ./run { Run }
 import ./support { Support }
@@ -85,8 +84,6 @@ pub fn FixedStarts.best(edit self, timeline: Timeline, cadence: Cadence, rules: 
   }
 
   while @queue.pop(comes_first) is some(start) {
-    invariant if was_current { @is_current(timeline, cadence, rules) }
-
     prove if was_current {
       has_each_start(@queue.items() + [start], timeline, cadence, rules)
     }
@@ -102,7 +99,6 @@ pub fn FixedStarts.best(edit self, timeline: Timeline, cadence: Cadence, rules: 
       @queue.items().any(queued => queued.order == other.order)
     }
 
-    prove if was_current { @is_current(timeline, cadence, rules) }
     if support == start.support { return chain }
   }
 

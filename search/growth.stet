@@ -39,17 +39,12 @@ pub proof fn full_fixed_covers(full: Run, run: Run, times: [Moment], rules: Rule
 
   claim covers(full, run)
 
-  prove run.fits(rules)
-
   if run.marks.find_where(mark => mark.turn == 0) is some(anchor) {
     prove every at in 0..run.marks.size { has_turn(full, run.marks[at].turn) } by {
       has_each_turn(full, run, anchor, at, times, rules)
     }
 
     (some_turns, all_turns) = (run.marks.map(mark => mark.turn), full.marks.map(mark => mark.turn))
-    prove every at, turn in some_turns { all_turns.has(turn) } by {
-      prove has_turn(full, run.marks[at].turn)
-    }
 
     rising_subset(some_turns, all_turns)
   }
@@ -64,14 +59,9 @@ proof fn has_each_turn(full: Run, run: Run, anchor: Int, at: Int, times: [Moment
 
   claim has_turn(full, run.marks[at].turn)
 
-  prove run.fits(rules) and full.is_in_order() and run.is_in_order()
-
   if at != anchor and run.timing is :fixed(start) {
     inner = if at > anchor { at - 1 } else { at + 1 }
     has_each_turn(full, run, anchor, inner, times, rules)
-    prove full.marks[0].turn <= run.marks[inner].turn <= full.marks[full.marks.size - 1].turn
-    prove (run.marks[at].turn - run.marks[inner].turn).abs() <= rules.max_missed_in_a_row + 1
-    prove is_met(times, run.cadence, start, run.marks[at].turn, rules)
   }
 }
 
@@ -81,8 +71,6 @@ pub proof fn full_drifting_covers(full: Run, run: Run, times: [Moment], rules: R
   require full.marks.first()?.time == run.marks.first()?.time
 
   claim covers(full, run)
-
-  prove run.fits(rules)
 
   drift_together(full, run, run.marks.size - 1, times, rules)
 }
@@ -95,21 +83,10 @@ proof fn drift_together(full: Run, run: Run, at: Int, times: [Moment], rules: Ru
 
   claim at < full.marks.size and full.marks[at] == run.marks[at]
 
-  prove run.fits(rules)
-
   if at > 0 {
     drift_together(full, run, at - 1, times, rules)
     (before, mark) = (run.marks[at - 1], run.marks[at])
     only_one_comes_next(before.time, mark.turn - before.turn, mark.time, times, run.cadence, rules)
-    prove at < full.marks.size
-    prove comes_next(
-      before.time,
-      full.marks[at].turn - before.turn,
-      full.marks[at].time,
-      times,
-      run.cadence,
-      rules,
-    )
   }
 }
 
@@ -147,7 +124,6 @@ pub proof fn rising_subset(part: [Int], whole: [Int]) {
   claim if part.size == whole.size { part == whole }
 
   if part.size > 0 {
-    prove whole.has(part[part.size - 1])
     rest = if part[part.size - 1] == whole[whole.size - 1] { part[..part.size - 1] } else { part }
     rising_subset(rest, whole[..whole.size - 1])
   }
@@ -158,23 +134,7 @@ pub proof fn missed_count_is_not_negative(run: Run, rules: Rules) {
 
   claim run.missed_count() >= 0
 
-  prove run.is_in_order()
   prove every at in 0..run.marks.size { run.marks[at].turn >= run.marks[0].turn + at }
-}
-
-// A fixed run is still one among more times. A drifting one may not be, since it can be led astray.
-pub proof fn stays_among(run: Run, fewer: [Moment], more: [Moment], rules: Rules) {
-  require run.is_among(fewer, rules), every time in fewer { more.has(time) }
-  require run.timing is :fixed(_) or every time in more { fewer.has(time) }
-
-  claim run.is_among(more, rules)
-
-  if run.timing is :drifting {
-    prove every at in 1..run.marks.size {
-      (before, mark) = (run.marks[at - 1], run.marks[at])
-      comes_next(before.time, mark.turn - before.turn, mark.time, more, run.cadence, rules)
-    }
-  }
 }
 
 pub proof fn same_times_have_no_series(
@@ -191,7 +151,5 @@ pub proof fn same_times_have_no_series(
 
   prove every run: Run {
     if run.is_among(b, rules) { run.is_among(a, rules) }
-  } by {
-    stays_among(run, b, a, rules)
   }
 }

@@ -151,6 +151,7 @@ pub fn Schedule.next_hit(
   for distance in 1..=rules.max_missed_in_a_row + 1 {
     spec passed = base + direction.sign * (distance - 1)
 
+    // The cadence has got through the turns so far, and no event could meet any of them.
     invariant passed == 0 or reaches(@cadence, start, passed)
     invariant every event in events {
       if @timing is :drifting {

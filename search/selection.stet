@@ -37,8 +37,11 @@ pub fn select_chains(take timeline: Timeline, cadences: [Cadence], rules: Rules)
   var drifting = DriftingStarts.new(remaining, drifting_cadences, rules)
 
   loop {
+    // Neither cache has lost a start, so once both run dry, no series is left.
     invariant are_current(fixed, remaining, cadences, rules)
-    invariant drifting.is_current(remaining, drifting_cadences, rules)
+      and drifting.is_current(remaining, drifting_cadences, rules)
+
+    // Each new chain is made of free events, and no earlier chain has any of those.
     invariant are_settled(chains, old timeline.free, cadences, rules)
     invariant are_left_over(remaining.free, old timeline.free, chains)
 
@@ -59,7 +62,6 @@ pub fn select_chains(take timeline: Timeline, cadences: [Cadence], rules: Rules)
     // The parts don't give way in their turn, or a monthly one with a few late members could end
     // up as three quarterly ones.
     taken: List<Chain> = parts_of(whole, remaining, edit fixed, cadences, rules) else [whole]
-    prove are_settled(taken, remaining.free, cadences, rules)
     spec before = remaining
     remaining.remove(events_of(taken))
     prove are_left_over(remaining.free, before.free, taken)
@@ -108,13 +110,6 @@ fn best_fixed_chain(
   var best: Chain? = none
   for number, edit starts in fixed {
     invariant are_current(fixed, timeline, cadences, rules)
-    invariant if best is some(chain) {
-      chain.is_series(timeline.free, cadences, rules)
-    } else {
-      every done in 0..number {
-        has_no_fixed_series(times_of(timeline.free), cadences[done], rules)
-      }
-    }
 
     best = better(best, starts.best(timeline, cadences[number], rules))
   }

@@ -91,6 +91,13 @@ pub fn series_among<K: Key + Copy>(
     has_no_series(times_left(indexes, times, found), cadences, rules)
   } by {
     prove every event in events { is_held(event, chains) == is_member(event.index, found) }
+
+    // So each time that's left is that of an event that's left over.
+    prove every index in indexes {
+      is_member(index, found)
+        or left_over(events, chains).any(event => times.get(index) == event.time)
+    }
+
     same_times_have_no_series(
       times_of(left_over(events, chains)),
       times_left(indexes, times, found),
@@ -111,9 +118,6 @@ fn series_of<K: Key + Copy>(key: K, chain: Chain, rules: Rules, as_of: Moment) -
   }
 
   claim if succeeds { result.has_true_outlook(as_of, rules) }
-
-  proof hits_are_in_order(chain, rules)
-  prove chain.run().is_in_order()
 
   Series {
     key,
@@ -175,7 +179,6 @@ pub proof fn others_leave_same_times<K: Key + Copy>(
 
   if indexes.last() is some(last) {
     others_leave_same_times(indexes[..indexes.size - 1], times, first, second)
-    prove is_member(last, first + second) == (is_member(last, first) or is_member(last, second))
   }
 }
 

@@ -50,10 +50,6 @@ pub fn parts_of(
 
   var best: Split? = none
   for number, cadence in cadences {
-    invariant if are_current(old fixed, timeline, cadences, rules) {
-      are_current(fixed, timeline, cadences, rules)
-    }
-
     invariant if best is some(split) { split.can_replace(whole, timeline, cadences, rules) }
 
     if cadence == whole.schedule.cadence { continue }
@@ -62,7 +58,18 @@ pub fn parts_of(
     best = split
   }
 
-  (try best).parts.map(part => with_fewest_missed(part, cadences, rules))
+  parts = (try best).parts
+  refitted = parts.map(part => with_fewest_missed(part, cadences, rules))
+
+  // Refitting keeps each part's events, so the parts stay free and apart.
+  prove every at, part in refitted {
+    part.hits.size == parts[at].hits.size
+      and every i, hit in part.hits { hit.event == parts[at].hits[i].event }
+  } by {
+    prove part.events() == parts[at].events()
+  }
+
+  refitted
 }
 
 // Finds the chains that `cadence` would find alone, until they hold every member of `whole`.
@@ -102,9 +109,9 @@ fn split_under(
       every hit in part.hits { not remaining.free.has(hit.event) }
     }
 
+    // The parts so far are series that share no event.
     invariant are_separate_series(split.parts, timeline, [cadence], rules)
     invariant split.has_true_totals(whole) and lists_unheld(unheld, whole, split.parts)
-    invariant split.parts.is_empty() or split.meets_conditions(whole)
 
     chain = trial.best(remaining, cadence, rules) else {
       // The bounds above were too hopeful. They weaken as events are taken, so renew them.

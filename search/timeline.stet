@@ -108,10 +108,3 @@ pub spec fn is_by_time(events: [Event]) -> Bool {
 }
 
 pub spec fn times_of(events: [Event]) -> [Moment] { events.map(event => event.time) }
-
-pub proof fn order_follows_time(timeline: Timeline, a: Event, b: Event) {
-  require timeline.free.has(a), timeline.free.has(b)
-
-  claim if a.order == b.order { a == b }
-  claim if a.time < b.time { a.order < b.order }
-}

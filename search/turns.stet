@@ -154,7 +154,6 @@ pub proof fn later_turn_is_later(
   about counts(early, cadence, start, a, tolerance), counts(late, cadence, start, b, tolerance)
   claim early < late
 
-  prove every turn in a..=b { advances(cadence, start, turn) }
   if a + 1 < b { turns_are_in_order(cadence, start, a + 1, b - 1) }
 }
 
@@ -165,8 +164,6 @@ pub proof fn turns_are_in_order(cadence: Cadence, start: Moment, a: Int, b: Int)
   claim due(cadence, start, a) is some(first)
     and due(cadence, start, b) is some(last)
     and first <= last
-
-  prove advances(cadence, start, b)
 
   if a < b { turns_are_in_order(cadence, start, a, b - 1) }
 }

@@ -112,10 +112,8 @@ proof fn counts_decide(
       timeline.free.any(start => has_enough(start, links, tails, rules))
     }
   } by {
-    prove run.fits(rules) and times.has(run.marks[0].time)
     if timeline.free.first_where(event => event.time == run.marks[0].time) is some(start) {
       tail_counts_rest(run, 0, start, links, tails, timeline, rules)
-      prove has_enough(start, links, tails, rules)
     }
   }
 }
@@ -143,11 +141,6 @@ proof fn tail_counts_rest(
   }
 
   times = times_of(timeline.free)
-  prove is_next(links[event.order].next, event, timeline, run.cadence, rules)
-  if at + 1 < run.marks.size {
-    (mark, next) = (run.marks[at], run.marks[at + 1])
-    only_one_comes_next(mark.time, next.turn - mark.turn, next.time, times, run.cadence, rules)
-  }
 
   if links[event.order].next is some(hit) {
     only_one_comes_next(event.time, hit.turn, hit.event.time, times, run.cadence, rules)
@@ -193,6 +186,4 @@ proof fn stays_next(
     every free in after.free { before.free.has(free) }
 
   claim is_next(next, event, after, cadence, rules)
-
-  prove every time in times_of(after.free) { times_of(before.free).has(time) }
 }

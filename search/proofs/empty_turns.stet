@@ -86,10 +86,7 @@ proof fn missed_has_empty_turns(
   empty_turns_add_up(run, run.marks[0].turn, end - 1, end, from, to)
   if end - 1 > run.marks[at].turn {
     missed_has_empty_turns(run, missed, at, end - 1, from, to)
-    prove passed <= missed.size
-      and missed[passed - 1] == due_after(run.marks[at], end - 1, run.cadence, run.timing)
   } else {
-    prove not is_empty_turn(run, end - 1, from, to)
     if at > 0 {
       missed_has_empty_turns(run, missed, at - 1, end - 1, from, to)
     }

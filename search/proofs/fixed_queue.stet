@@ -49,11 +49,10 @@ pub proof fn queue_stays_current(
 
   claim starts.is_current(after, cadence, rules)
 
+  // A fixed run is still one among more times. A drifting one might be led astray.
   prove every run: Run {
     if run.timing is :fixed(_) and run.is_among(times_of(after.free), rules) {
       run.is_among(times_of(before.free), rules)
     }
-  } by {
-    stays_among(run, times_of(after.free), times_of(before.free), rules)
   }
 }

@@ -33,14 +33,4 @@ proof fn stay_settled(
 
   claim are_settled(chains + taken, events, cadences, rules)
   claim are_left_over(after.free, events, chains + taken)
-
-  prove every event in events {
-    is_held(event, chains + taken) == (is_held(event, chains) or is_held(event, taken))
-  }
-
-  prove every earlier in chains {
-    every later in taken { earlier.is_apart_from(later) }
-  }
-
-  prove are_apart(chains + taken)
 }

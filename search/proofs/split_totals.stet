@@ -65,11 +65,6 @@ proof fn can_add(
   hits_are_in_order(part, rules)
   hits_are_in_order(whole, rules)
   fixed_chain_has_edges(part, rules)
-  prove every a in timeline.free {
-    every b in timeline.free {
-      if a.order == b.order { a == b }
-    }
-  }
 }
 
 proof fn totals_decide(split: Split, whole: Chain, unheld: Set<Size>, cadence: Cadence) {
@@ -78,8 +73,4 @@ proof fn totals_decide(split: Split, whole: Chain, unheld: Set<Size>, cadence: C
   require every part in split.parts { identical(part.schedule.cadence, cadence) }
 
   claim may_give_way(whole, split.parts)
-
-  prove every hit in whole.hits {
-    not unheld.has(hit.event.order) and is_held(hit.event, split.parts)
-  }
 }
