@@ -6,7 +6,7 @@ import ./search/cadence
 import ./search/rules
 import ./search/run { has_no_series }
 import ./search/schedule
-import ./search/series { series_among, share_no_item, times_left, others_leave_same_times }
+import ./search/series { others_leave_same_times, series_among, share_no_item, times_left }
 import ./search/slot
 import ./search/timeline { has_no_repeats }
 import ./search/turns { any_stalls }
@@ -47,6 +47,7 @@ pub fn find<Item, K: Key + Copy>(
     }
   }
 
+  // `missed`, `next_expected` and `has_ended` are right.
   claim if succeeds {
     every series in result { series.has_true_outlook(as_of, rules) }
   }

@@ -1,20 +1,20 @@
 // Grows a chain of events from one possible start.
 
-part proofs/empty_turns
+part proofs/chain_facts, proofs/empty_turns
 
 import ./cadence { Cadence }
 import ./giving_way { Reach, empty_turns, empty_turns_in, is_empty_turn, micros_off }
 import ./growth {
-  full_drifting_covers, rising_subset, covers, full_fixed_covers, is_full_drifting, is_full_fixed,
+  covers, drifting_covers_all, fixed_covers_all, is_full_drifting, is_full_fixed, rising_subset,
 }
 import ./rules { Rules, Tolerance }
-import ./run { has_turn, Mark, Run, due_after, meets_turn }
+import ./run { Mark, Run, due_after, has_turn, meets_turn }
 import ./schedule { Direction, Hit, Schedule }
 import ./support { Support }
 import ./timeline { Event, is_by_time, times_of }
 import ./turns {
-  stalls, advances, due, turns_are_in_order, counts, is_dead_end, comes_next, is_met, reaches,
-  reaches_neighbor,
+  comes_next, counts, due, is_dead_end, is_met, reaches, reaches_neighbor, stalls,
+  turns_are_in_order,
 }
 
 // The hits are in order of time.
@@ -60,57 +60,10 @@ pub spec fn Chain.is_sound(self, rules: Rules) -> Bool {
   @hits.size > 0 and @run().fits(rules) and @is_on_time(rules.tolerance)
 }
 
-pub proof fn hits_are_in_order(chain: Chain, rules: Rules) {
-  require chain.is_sound(rules)
-
-  claim chain.hits.size > 0 and chain.run().is_in_order()
-  claim every j in 0..chain.hits.size {
-    every i in 0..j {
-      chain.hits[i].event.time < chain.hits[j].event.time
-        and chain.hits[i].turn < chain.hits[j].turn
-    }
-  }
-}
-
-// A chain that's made of another's events is no longer, and if it's as long, it has them all.
-pub proof fn chain_within(chain: Chain, other: Chain, rules: Rules) {
-  require chain.is_sound(rules), other.is_sound(rules), chain.is_among(other.events())
-
-  claim chain.hits.size <= other.hits.size
-  claim if chain.hits.size == other.hits.size {
-    chain.events() == other.events() and chain.run().times() == other.run().times()
-  }
-
-  ours = chain.hits.map(hit => hit.event.time.micros())
-  theirs = other.hits.map(hit => hit.event.time.micros())
-  rising_subset(ours, theirs)
-}
-
 pub spec fn Chain.is_on_time(self, tolerance: Tolerance) -> Bool {
   every at, hit in @hits {
     hit.is_within(tolerance) and @schedule.expects(hit, @hits[max(at - 1, 0)])
   }
-}
-
-// What holds of a chain while it grows, with its hits in the order of `direction`.
-spec fn Chain.is_sound_toward(self, direction: Direction, events: [Event], rules: Rules) -> Bool {
-  @hits.size > 0
-    and @is_on_time(rules.tolerance)
-    and @is_among(events)
-    and (every at, hit in @hits {
-      before = @hits[max(at - 1, 0)]
-      @schedule.is_met_by(hit, before, rules.tolerance)
-        and direction.sign * (hit.turn - before.turn) - 1 <= rules.max_missed_in_a_row
-    })
-    and every j in 0..@hits.size {
-      every i in 0..j {
-        if direction == :later {
-          @hits[i].event.time < @hits[j].event.time and @hits[i].turn < @hits[j].turn
-        } else {
-          @hits[i].event.time > @hits[j].event.time and @hits[i].turn > @hits[j].turn
-        }
-      }
-    }
 }
 
 // Grows the chain that keeps to the schedule through `start`. It grows both ways, since the first
@@ -145,16 +98,7 @@ pub fn Chain.fixed(events: [Event], start: Event, cadence: Cadence, rules: Rules
   prove chain.run().fits(rules)
   prove every hit in chain.hits { has_turn(chain.run(), hit.turn) }
   prove is_full_fixed(chain.run(), times_of(events), rules)
-  prove every run: Run {
-    if run.is_among(times_of(events), rules)
-        and identical(run.cadence, cadence)
-        and run.timing == :fixed(start.time) {
-      covers(chain.run(), run)
-    }
-  } by {
-    full_fixed_covers(chain.run(), run, times_of(events), rules)
-  }
-
+  proof fixed_covers_all(chain.run(), times_of(events), rules)
   chain
 }
 
@@ -189,18 +133,7 @@ pub fn Chain.drifting(events: [Event], start: Event, cadence: Cadence, rules: Ru
   first = try Hit.first(start, cadence, rules.tolerance)
   var chain = Chain { schedule: Schedule { cadence, timing: :drifting }, hits: [first] }
   chain.extend(events, :later, rules)
-  prove chain.run().fits(rules) and is_full_drifting(chain.run(), times_of(events), rules)
-  prove every run: Run {
-    if run.is_among(times_of(events), rules)
-        and identical(run.cadence, cadence)
-        and run.timing is :drifting
-        and run.marks.first()?.time == start.time {
-      covers(chain.run(), run)
-    }
-  } by {
-    full_drifting_covers(chain.run(), run, times_of(events), rules)
-  }
-
+  proof drifting_covers_all(chain.run(), times_of(events), rules)
   chain
 }
 
@@ -246,17 +179,6 @@ pub fn Chain.missed_times(self) -> List<Moment> {
   times
 }
 
-spec fn Chain.misses_up_to(self, end: Int, times: [Moment]) -> Bool {
-  every at in 1..min(end, @hits.size) {
-    every turn in @hits[at - 1].turn + 1..@hits[at].turn {
-      position = turn - @hits[0].turn - at
-      0 <= position < times.size
-        and times[position]
-          == due_after(@hits[at - 1].mark(), turn, @schedule.cadence, @schedule.timing)
-    }
-  }
-}
-
 // Counts the turns with no hit that fall from `other`'s first event to its last, including those
 // before this chain begins or after it stops. The two chains have to overlap. A short cadence can
 // have millions of such turns, so the count is only exact if it's below `enough`.
@@ -274,27 +196,7 @@ pub fn Chain.empty_turns_during(self, other: Chain, enough: Size) -> Size {
   before = @turns_due_beyond(@hits[0], :earlier, from, to, enough)
   after = @turns_due_beyond(@last_hit(), :later, from, to, enough)
 
-  proof missed_has_empty_turns(@run(), missed, @hits.size - 1, @last_hit().turn + 1, from, to)
-  prove every reach: Reach {
-    before + after >= enough or before + between + after >= empty_turns(self, other, reach)
-  } by {
-    if reach.turns >= 0 {
-      (first, last) = (@hits[0].turn, @last_hit().turn)
-      empty_turns_add_up(@run(), first - reach.turns, first, last + 1, from, to)
-      empty_turns_add_up(@run(), first - reach.turns, last + 1, last + 1 + reach.turns, from, to)
-      few_empty_turns(@run(), first - reach.turns, first, first - before, first, from, to)
-      few_empty_turns(
-        @run(),
-        last + 1,
-        last + 1 + reach.turns,
-        last + 1,
-        last + 1 + after,
-        from,
-        to,
-      )
-    }
-  }
-
+  proof counts_cover_empty_turns(self, other, missed, before, after, enough)
   before + between + after
 }
 
@@ -394,42 +296,5 @@ fn Chain.extend(edit self, events: [Event], direction: Direction, rules: Rules) 
     invariant @skips_nothing(from, direction, 0, times_of(events), rules)
 
     @hits.push(hit)
-  }
-}
-
-// Since the hit at `from`, the chain has passed over nothing in `times` that it should have taken.
-// On a fixed schedule, that goes for `ahead` turns beyond its last hit too.
-spec fn Chain.skips_nothing(
-  self,
-  from: Int,
-  direction: Direction,
-  ahead: Int,
-  times: [Moment],
-  rules: Rules,
-) -> Bool {
-  0 <= from < @hits.size and match @schedule.timing {
-    :fixed(start) => every turn: Int {
-      (first, last) = (@hits[from].turn, @hits[@hits.size - 1].turn)
-      is_passed = if direction == :later {
-        first < turn <= last + ahead
-      } else {
-        last - ahead <= turn < first
-      }
-
-      if is_passed and is_met(times, @schedule.cadence, start, turn, rules) {
-        any hit in @hits { hit.turn == turn }
-      }
-    }
-    :drifting => every at in from + 1..@hits.size {
-      (before, hit) = (@hits[at - 1], @hits[at])
-      comes_next(
-        before.event.time,
-        hit.turn - before.turn,
-        hit.event.time,
-        times,
-        @schedule.cadence,
-        rules,
-      )
-    }
   }
 }

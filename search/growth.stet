@@ -2,7 +2,7 @@
 
 import ./cadence { Cadence }
 import ./rules { Rules }
-import ./run { Run, has_turn, has_no_series }
+import ./run { Run, has_no_series, has_turn }
 import ./turns { comes_next, is_dead_end, is_met }
 
 // `full` is longer than `run`, or as long and misses as many turns.
@@ -33,7 +33,21 @@ pub spec fn is_full_drifting(run: Run, times: [Moment], rules: Rules) -> Bool {
     and is_dead_end(last.time, times, run.cadence, rules)
 }
 
-pub proof fn full_fixed_covers(full: Run, run: Run, times: [Moment], rules: Rules) {
+pub proof fn fixed_covers_all(full: Run, times: [Moment], rules: Rules) {
+  require full.fits(rules), is_full_fixed(full, times, rules)
+
+  claim every run: Run {
+    if run.is_among(times, rules)
+        and identical(run.cadence, full.cadence)
+        and run.timing == full.timing {
+      covers(full, run)
+    }
+  } by {
+    full_fixed_covers(full, run, times, rules)
+  }
+}
+
+proof fn full_fixed_covers(full: Run, run: Run, times: [Moment], rules: Rules) {
   require full.fits(rules), is_full_fixed(full, times, rules), run.is_among(times, rules)
   require identical(run.cadence, full.cadence), run.timing == full.timing
 
@@ -65,7 +79,22 @@ proof fn has_each_turn(full: Run, run: Run, anchor: Int, at: Int, times: [Moment
   }
 }
 
-pub proof fn full_drifting_covers(full: Run, run: Run, times: [Moment], rules: Rules) {
+pub proof fn drifting_covers_all(full: Run, times: [Moment], rules: Rules) {
+  require full.fits(rules), is_full_drifting(full, times, rules)
+
+  claim every run: Run {
+    if run.is_among(times, rules)
+        and identical(run.cadence, full.cadence)
+        and run.timing is :drifting
+        and run.marks.first()?.time == full.marks.first()?.time {
+      covers(full, run)
+    }
+  } by {
+    full_drifting_covers(full, run, times, rules)
+  }
+}
+
+proof fn full_drifting_covers(full: Run, run: Run, times: [Moment], rules: Rules) {
   require full.fits(rules), is_full_drifting(full, times, rules), run.is_among(times, rules)
   require identical(run.cadence, full.cadence), run.timing is :drifting
   require full.marks.first()?.time == run.marks.first()?.time

@@ -6,7 +6,7 @@ import ./run { Mark, due_after, meets_turn }
 import ./slot { Slot }
 import ./timeline { Event, is_by_time, times_of }
 import ./turns {
-  stalls, can_follow, comes_next, is_dead_end, is_met, reaches, reaches_neighbor, counts,
+  can_follow, comes_next, counts, is_dead_end, is_met, reaches, reaches_neighbor, stalls,
 }
 
 // On a fixed schedule every turn is stepped from one member's time, so lateness doesn't add up. On

@@ -7,9 +7,9 @@ import ./chain { Chain, are_apart, is_held }
 import ./drifting_starts { DriftingStarts, links_stay_current }
 import ./fixed_starts { FixedStarts, are_current, has_no_fixed_series, queue_stays_current }
 import ./growth { same_times_have_no_series }
-import ./run { has_no_series }
 import ./refit { with_fewest_missed }
 import ./rules { Rules }
+import ./run { has_no_series }
 import ./split { parts_of }
 import ./timeline { Event, Timeline, times_of }
 import ./turns { any_stalls }

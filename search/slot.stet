@@ -3,7 +3,7 @@
 import ./cadence { Cadence }
 import ./rules { Tolerance }
 import ./timeline { Event, is_by_time }
-import ./turns { stalls, advances, due, is_near, is_no_further }
+import ./turns { advances, due, is_near, is_no_further, stalls }
 
 // Both ends are included.
 pub data Slot { earliest: Moment, expected: Moment, latest: Moment }

@@ -64,6 +64,40 @@ proof fn turns_lead_away(chain: Chain, edge: Hit, direction: Direction, near: In
   }
 }
 
+// The empty turns are those that `missed` lists, and at most `before` and `after` on either side.
+proof fn counts_cover_empty_turns(
+  chain: Chain,
+  other: Chain,
+  missed: [Moment],
+  before: Size,
+  after: Size,
+  enough: Size,
+) {
+  require chain.overlaps(other), chain.run().is_in_order(), chain.run().misses(missed)
+
+  spec (from, to) = (other.hits[0].event.time, other.hits[other.hits.size - 1].event.time)
+  spec (first, last) = (chain.hits[0].turn, chain.hits[chain.hits.size - 1].turn)
+
+  require before + after >= enough or every turn: Int {
+    first - before <= turn <= last + after or not is_empty_turn(chain.run(), turn, from, to)
+  }
+
+  claim every reach: Reach {
+    before + after >= enough
+      or before + missed.count(time => from <= time <= to) + after
+        >= empty_turns(chain, other, reach)
+  } by {
+    if reach.turns >= 0 {
+      (run, low, high) = (chain.run(), first - reach.turns, last + 1 + reach.turns)
+      missed_has_empty_turns(run, missed, chain.hits.size - 1, last + 1, from, to)
+      empty_turns_add_up(run, low, first, last + 1, from, to)
+      empty_turns_add_up(run, low, last + 1, high, from, to)
+      few_empty_turns(run, low, first, first - before, first, from, to)
+      few_empty_turns(run, last + 1, high, last + 1, last + 1 + after, from, to)
+    }
+  }
+}
+
 // `end` comes just after the mark `at`, or else before the next.
 proof fn missed_has_empty_turns(
   run: Run,

@@ -1,0 +1,99 @@
+// What holds of a chain as it grows, and once it has grown.
+
+part of chain
+
+// What holds of a chain while it grows, with its hits in the order of `direction`.
+spec fn Chain.is_sound_toward(self, direction: Direction, events: [Event], rules: Rules) -> Bool {
+  @hits.size > 0
+    and @is_on_time(rules.tolerance)
+    and @is_among(events)
+    and (every at, hit in @hits {
+      before = @hits[max(at - 1, 0)]
+      @schedule.is_met_by(hit, before, rules.tolerance)
+        and direction.sign * (hit.turn - before.turn) - 1 <= rules.max_missed_in_a_row
+    })
+    and every j in 0..@hits.size {
+      every i in 0..j {
+        if direction == :later {
+          @hits[i].event.time < @hits[j].event.time and @hits[i].turn < @hits[j].turn
+        } else {
+          @hits[i].event.time > @hits[j].event.time and @hits[i].turn > @hits[j].turn
+        }
+      }
+    }
+}
+
+// Since the hit at `from`, the chain has passed over nothing in `times` that it should have taken.
+// On a fixed schedule, that goes for `ahead` turns beyond its last hit too.
+spec fn Chain.skips_nothing(
+  self,
+  from: Int,
+  direction: Direction,
+  ahead: Int,
+  times: [Moment],
+  rules: Rules,
+) -> Bool {
+  0 <= from < @hits.size and match @schedule.timing {
+    :fixed(start) => every turn: Int {
+      (first, last) = (@hits[from].turn, @hits[@hits.size - 1].turn)
+      is_passed = if direction == :later {
+        first < turn <= last + ahead
+      } else {
+        last - ahead <= turn < first
+      }
+
+      if is_passed and is_met(times, @schedule.cadence, start, turn, rules) {
+        any hit in @hits { hit.turn == turn }
+      }
+    }
+    :drifting => every at in from + 1..@hits.size {
+      (before, hit) = (@hits[at - 1], @hits[at])
+      comes_next(
+        before.event.time,
+        hit.turn - before.turn,
+        hit.event.time,
+        times,
+        @schedule.cadence,
+        rules,
+      )
+    }
+  }
+}
+
+// `times` begins with the turns that were missed before the hit at `end - 1`.
+spec fn Chain.misses_up_to(self, end: Int, times: [Moment]) -> Bool {
+  every at in 1..min(end, @hits.size) {
+    every turn in @hits[at - 1].turn + 1..@hits[at].turn {
+      position = turn - @hits[0].turn - at
+      0 <= position < times.size
+        and times[position]
+          == due_after(@hits[at - 1].mark(), turn, @schedule.cadence, @schedule.timing)
+    }
+  }
+}
+
+pub proof fn hits_are_in_order(chain: Chain, rules: Rules) {
+  require chain.is_sound(rules)
+
+  claim chain.hits.size > 0 and chain.run().is_in_order()
+  claim every j in 0..chain.hits.size {
+    every i in 0..j {
+      chain.hits[i].event.time < chain.hits[j].event.time
+        and chain.hits[i].turn < chain.hits[j].turn
+    }
+  }
+}
+
+// A chain that's made of another's events is no longer, and if it's as long, it has them all.
+pub proof fn chain_within(chain: Chain, other: Chain, rules: Rules) {
+  require chain.is_sound(rules), other.is_sound(rules), chain.is_among(other.events())
+
+  claim chain.hits.size <= other.hits.size
+  claim if chain.hits.size == other.hits.size {
+    chain.events() == other.events() and chain.run().times() == other.run().times()
+  }
+
+  ours = chain.hits.map(hit => hit.event.time.micros())
+  theirs = other.hits.map(hit => hit.event.time.micros())
+  rising_subset(ours, theirs)
+}
