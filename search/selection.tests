@@ -44,3 +44,23 @@ test "of two drifting chains with equal support, the earlier comes first" {
   expect select([0, 8, 16, 24, 100, 108, 116, 124])
     == ["weekly [0, 8, 16, 24]", "weekly [100, 108, 116, 124]"]
 }
+
+test "a nearer item can lead a drifting chain astray, and then no series is found" {
+  rules = Rules { tolerance: 24h, min_members: 4 }
+  expect select([0, 8, 16, 24], rules) == ["weekly [0, 8, 16, 24]"]
+  expect select([0, 7, 8, 16, 24], rules) == []
+}
+
+// From a day that isn't a multiple of 10, the turns are numbered from three weeks before it.
+fn misnumbered(start: Moment, turns: Int) -> Moment? {
+  start + 168h * if day_of(start) % 10 == 0 { turns } else { turns - 3 }
+}
+
+// This once panicked: the search gave up at a turn that came before all the events that were left.
+test "taking an earlier series doesn't cut a drifting chain short" {
+  timeline = timeline_of([-100, -93, -86, -79, 0, 8, 16])
+  cadences = [Cadence { name: "misnumbered", step: misnumbered }]
+  chains = select_chains(timeline, cadences, Rules { tolerance: 24h, max_missed_in_a_row: 3 })
+  expect chains.map(chain => chain.hits.map(hit => day_of(hit.event.time)))
+    == [[-100, -93, -86, -79], [0, 8, 16]]
+}
