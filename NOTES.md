@@ -10,6 +10,9 @@
   its expected times.
 - **When has a series ended?** The package reads no clock, so the caller says up to when the list is
   complete. A series has ended if by then it has missed more turns in a row than a series may.
+- **Should a stray item be able to hide a drifting series?** It can, since a turn takes the nearest
+  item and the search doesn't go back. Within a day, days 0, 8, 16 and 24 are a weekly series of four,
+  but not if there's also an item on day 7.
 - **Can a series that took another's place give way in its turn?** It doesn't: the ticket puts those
   series in the result. Splitting them again mostly turned a right monthly series into quarterly ones.
 - **Should one subscription ever be split?** By the ticket's rule, a monthly one that's a day late in
@@ -24,6 +27,9 @@
 6. No series is overlooked: the items that are left over make no chain that's long enough.
 7. A series isn't said to have ended while an item could still arrive in time to continue it.
 8. Subscriptions that are better explained apart, by the rule in README.md, are reported apart.
+9. A series' members are in order of time, with one to a turn. Its missed turns are just those between
+   them, and its next turn is the one after the last.
+10. A list is only refused if a cadence stalls.
 
 ## Other rules
 - An item only counts for the turn that it's nearest to, so the tolerance is never more than half a

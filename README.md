@@ -95,18 +95,45 @@ mistaken for one. If you can tell them apart some other way, such as by amount, 
 For any call that returns:
 - No item is in two series, or in one series twice.
 - Every member is an item of your list that has its series' key.
-- Every member is within the tolerance of its expected time. That time is what one of your cadences'
-  steps gives, from the series' fixed time or from the member before. That the built-in steps follow
-  the calendar is only tested.
-- A series has at least `min_members` members. For one that drifts, this is checked on every call.
+- Every member is within the tolerance of its expected time, and no nearer to the turn before or
+  after. That time is what one of your cadences' steps gives, from the series' fixed time or from the
+  member before.
+- A series has at least `min_members` members, in order of time, with one to a turn. It never misses
+  more than `max_missed_in_a_row` turns in a row, and only drifts if that's allowed.
+- `missed` has just the turns that fall between its members, and `next_expected` is the turn after the
+  last. `has_ended` is true just when no item at `as_of` or later could meet a further turn before
+  too many are missed.
+- None of your cadences explains a series' members with fewer missed turns.
+- No series is overlooked: among a key's items that are left over, none of your cadences explains
+  `min_members` or more.
 
-The proofs are checked for Int and Text keys, with key and time functions that have no effects.
+In those last two, a cadence explains some items if they keep a fixed schedule that runs through one
+of them, or, where drift is allowed, if each is the one that the next turn would take from the item
+before: the nearest, at the first turn that has any. So a stray item that's nearer can hide a drifting
+series, and a schedule on which no item falls exactly isn't considered. Nor is a turn that lies beyond
+one where the cadence stalls or runs out. search/run.stet and search/turns.stet have the exact terms.
 
-Only tested, by examples and against a slow, plain version on random lists:
-- The series that are there get found, the best supported first.
-- Among cadences that explain the same items, the one with the fewest missed turns wins.
-- A series gives way to several others just when the rule above says so.
-- `missed`, `next_expected` and `has_ended` are right.
+It's also proved that:
+- `find` only fails if one of your cadences really stalls.
+- A series only gives way if the three conditions under "One series or several" hold. That's proved
+  of the step that decides it, `parts_of`, for the new series as they are before each is given the
+  cadence that misses the fewest turns.
+- A fixed gap, which days and weeks are, steps by exactly that gap.
+
+The proofs are checked for Int and Text keys, with key and time functions that have no effects, and
+for a step that may give any answer. They don't show that a call ends, or that it can't panic.
+
+Only tested:
+- The best supported series is taken first, with ties settled as NOTES.md says. On a fixed schedule,
+  each turn takes the nearest item.
+- A series does give way whenever the rule says so, and to the series that the rule picks. That
+  includes the shortcuts that rule a split out early.
+- `Cadence.months` follows the calendar.
+- Keys come in the order in which they first appear.
+
+Those are tested by examples, and against a slow, plain version with a calendar of its own. It's given
+random lists of up to about 80 items, some in whole days, and some with calendar months, month ends,
+leap years and times of day.
 
 ## Speed
 Keys are searched separately, so the time grows with the number of keys, and roughly with the square
