@@ -58,18 +58,24 @@ pub fn parts_of(
     best = split
   }
 
-  parts = (try best).parts
-  refitted = parts.map(part => with_fewest_missed(part, cadences, rules))
+  refit_each((try best).parts, cadences, rules)
+}
 
-  // Refitting keeps each part's events, so the parts stay free and apart.
-  prove every at, part in refitted {
-    part.hits.size == parts[at].hits.size
-      and every i, hit in part.hits { hit.event == parts[at].hits[i].event }
-  } by {
-    prove part.events() == parts[at].events()
+fn refit_each(parts: [Chain], cadences: [Cadence], rules: Rules) -> List<Chain> {
+  proved require every part in parts { part.is_series(part.events(), cadences, rules) }
+
+  claim if fails { any_stalls(cadences) }
+  claim if succeeds {
+    result.size == parts.size and every at, part in result {
+      part.events() == parts[at].events()
+        and part.is_series(parts[at].events(), cadences, rules)
+        and part.run().misses_fewest(cadences, rules)
+        and part.hits.size == parts[at].hits.size
+        and every i, hit in part.hits { hit.event == parts[at].hits[i].event }
+    }
   }
 
-  refitted
+  parts.map(part => with_fewest_missed(part, cadences, rules))
 }
 
 // Finds the chains that `cadence` would find alone, until they hold every member of `whole`.
