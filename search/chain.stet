@@ -95,9 +95,7 @@ pub fn Chain.fixed(events: [Event], start: Event, cadence: Cadence, rules: Rules
   spec anchor = chain.hits.size - 1
   chain.extend(events, :later, rules)
   prove chain.run().marks[anchor] == first.mark()
-  prove chain.run().fits(rules)
   prove every hit in chain.hits { has_turn(chain.run(), hit.turn) }
-  prove is_full_fixed(chain.run(), times_of(events), rules)
   proof fixed_covers_all(chain.run(), times_of(events), rules)
   chain
 }

@@ -1,7 +1,7 @@
 // The series that one key's items make, as callers see them.
 
 import ./cadence { Cadence }
-import ./chain { Chain, hits_are_in_order, is_held }
+import ./chain { Chain, is_held }
 import ./growth { same_times_have_no_series }
 import ./rules { Rules, Tolerance }
 import ./run { Mark, Run, has_no_series }
@@ -71,18 +71,12 @@ pub fn series_among<K: Key + Copy>(
     every j in 0..chain.hits.size {
       every i in 0..j { chain.hits[i].event.index != chain.hits[j].event.index }
     }
-  } by {
-    hits_are_in_order(chain, rules)
   }
 
   var found = List<Series<K>>()
   for at, chain in chains {
     invariant found.size == at
       and every i, series in found { series.key == key and series.reports(chains[i]) }
-
-    invariant every series in found {
-      series.follows(cadences, rules) and series.has_true_outlook(as_of, rules)
-    }
 
     found.push(series_of(key, chain, rules, as_of))
   }

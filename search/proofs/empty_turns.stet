@@ -90,8 +90,6 @@ proof fn counts_cover_empty_turns(
     if reach.turns >= 0 {
       (run, low, high) = (chain.run(), first - reach.turns, last + 1 + reach.turns)
       missed_has_empty_turns(run, missed, chain.hits.size - 1, last + 1, from, to)
-      empty_turns_add_up(run, low, first, last + 1, from, to)
-      empty_turns_add_up(run, low, last + 1, high, from, to)
       few_empty_turns(run, low, first, first - before, first, from, to)
       few_empty_turns(run, last + 1, high, last + 1, last + 1 + after, from, to)
     }
