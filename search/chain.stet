@@ -68,7 +68,7 @@ pub spec fn Chain.is_on_time(self, tolerance: Tolerance) -> Bool {
 
 // Grows the chain that keeps to the schedule through `start`. It grows both ways, since the first
 // item of a series may be off schedule itself, or fall on a 28 February that stands for the 31st.
-pub fn Chain.fixed(events: [Event], start: Event, cadence: Cadence, rules: Rules) -> Chain? {
+internal fn Chain.fixed(events: [Event], start: Event, cadence: Cadence, rules: Rules) -> Chain? {
   proved require is_by_time(events) and events.has(start)
 
   claim if fails { stalls(cadence) }
@@ -101,7 +101,12 @@ pub fn Chain.fixed(events: [Event], start: Event, cadence: Cadence, rules: Rules
 }
 
 // Grows the chain that begins at `start`, and expects each turn a step after the latest member.
-pub fn Chain.drifting(events: [Event], start: Event, cadence: Cadence, rules: Rules) -> Chain? {
+internal fn Chain.drifting(
+  events: [Event],
+  start: Event,
+  cadence: Cadence,
+  rules: Rules,
+) -> Chain? {
   proved require is_by_time(events) and events.has(start)
 
   claim if fails { stalls(cadence) }
@@ -148,7 +153,7 @@ pub fn Chain.support(self) -> Support {
 }
 
 // Returns when each turn was expected that was missed between two hits.
-pub fn Chain.missed_times(self) -> List<Moment> {
+internal fn Chain.missed_times(self) -> List<Moment> {
   proved require @hits.size > 0 and @run().is_in_order()
 
   claim @run().misses(result)
@@ -180,7 +185,7 @@ pub fn Chain.missed_times(self) -> List<Moment> {
 // Counts the turns with no hit that fall from `other`'s first event to its last, including those
 // before this chain begins or after it stops. The two chains have to overlap. A short cadence can
 // have millions of such turns, so the count is only exact if it's below `enough`.
-pub fn Chain.empty_turns_during(self, other: Chain, enough: Size) -> Size {
+internal fn Chain.empty_turns_during(self, other: Chain, enough: Size) -> Size {
   proved require @hits.size > 0 and @run().is_in_order() and @overlaps(other)
   proved require @is_edge(@hits[0], :earlier) and @is_edge(@last_hit(), :later)
 
@@ -240,7 +245,7 @@ pub fn Chain.next_expected(self) -> Moment? {
 }
 
 // Whether it's too late for any item at `as_of` or after it to continue the chain.
-pub fn Chain.has_ended(self, as_of: Moment, rules: Rules) -> Bool {
+internal fn Chain.has_ended(self, as_of: Moment, rules: Rules) -> Bool {
   proved require @is_sound(rules)
 
   claim if fails { stalls(@schedule.cadence) }

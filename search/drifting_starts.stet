@@ -34,7 +34,11 @@ pub spec fn DriftingStarts.is_current(
     and every number, links in @links { links_hold(links, timeline, cadences[number], rules) }
 }
 
-pub fn DriftingStarts.new(timeline: Timeline, cadences: [Cadence], rules: Rules) -> DriftingStarts {
+internal fn DriftingStarts.new(
+  timeline: Timeline,
+  cadences: [Cadence],
+  rules: Rules,
+) -> DriftingStarts {
   proved require timeline.is_new()
 
   claim if fails { any_stalls(cadences) }
@@ -56,7 +60,7 @@ fn links_of(timeline: Timeline, cadence: Cadence, rules: Rules) -> List<Link> {
 
 // Returns the best supported chain that has enough members. A tie goes to the cadence that's listed
 // first, and then to the earliest start.
-pub fn DriftingStarts.best(
+internal fn DriftingStarts.best(
   edit self,
   timeline: Timeline,
   cadences: [Cadence],

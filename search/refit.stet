@@ -11,7 +11,7 @@ import ./turns { any_stalls }
 // Returns the chain of the same events that misses the fewest turns. The best supported chain
 // nearly always does, but an uneven cadence can have both more steady gaps and more missed turns,
 // and a rival's chain may have been led astray by an event that isn't one of these.
-pub fn with_fewest_missed(chain: Chain, cadences: [Cadence], rules: Rules) -> Chain {
+internal fn with_fewest_missed(chain: Chain, cadences: [Cadence], rules: Rules) -> Chain {
   proved require chain.is_series(chain.events(), cadences, rules)
 
   claim if fails { any_stalls(cadences) }

@@ -92,7 +92,7 @@ pub fn Schedule.slot_beyond(self, hit: Hit, steps: Int, tolerance: Tolerance) ->
 }
 
 // Returns the hit at the first turn beyond `last` that has one, unless too many are missed first.
-pub fn Schedule.next_hit(
+internal fn Schedule.next_hit(
   self,
   events: [Event],
   last: Hit,

@@ -14,7 +14,11 @@ import ./split { parts_of }
 import ./timeline { Event, Timeline, times_of }
 import ./turns { any_stalls }
 
-pub fn select_chains(take timeline: Timeline, cadences: [Cadence], rules: Rules) -> List<Chain> {
+internal fn select_chains(
+  take timeline: Timeline,
+  cadences: [Cadence],
+  rules: Rules,
+) -> List<Chain> {
   proved require timeline.is_new()
 
   claim if fails { any_stalls(cadences) }

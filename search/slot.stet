@@ -63,7 +63,7 @@ pub fn Slot.has(self, time: Moment) -> Bool { @earliest <= time <= @latest }
 
 // Returns the event in this slot that's nearest to the expected time, or the first of those that
 // tie.
-pub fn Slot.nearest(self, events: [Event]) -> Event? {
+internal fn Slot.nearest(self, events: [Event]) -> Event? {
   proved require is_by_time(events) and @has(@expected)
 
   claim if result is some(event) { events.has(event) and @has(event.time) }

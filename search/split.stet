@@ -17,7 +17,7 @@ data Split { parts: List<Chain> = [], empty_turns: Size = 0, distance: Duration 
 
 // Returns the chains that `whole` gives way to, best supported first, or none if it stands. Its
 // events have to be free still, and `fixed` has the starts for each cadence.
-pub fn parts_of(
+internal fn parts_of(
   whole: Chain,
   timeline: Timeline,
   edit fixed: [FixedStarts],
