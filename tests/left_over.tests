@@ -1,0 +1,55 @@
+// A series that's given another cadence, or takes another's place, can have an item on one of its
+// turns that it wasn't grown with.
+
+import recurring { Cadence, Rules }
+import time
+
+fn on(month: time.Month, day: time.Day) -> Moment {
+  time.Date { year: 2026, month, day }.start_of_day()
+}
+
+test "a monthly series that was paid on its day in June hasn't ended in July" {
+  times = [(1, 13), (2, 12), (3, 12), (6, 12), (2, 18), (3, 4), (3, 18), (4, 13)].map(
+    ((month, day)) => on(month, day)
+  )
+  cadences = [Cadence.weeks(1), Cadence.weeks(2), Cadence.months(1)]
+  rules = Rules { tolerance: 48h, allows_drift: false }
+  [_, monthly] = recurring.find(times, _ => 0, paid => paid, cadences, rules, as_of: on(7, 1))
+    else panic("two series")
+  expect monthly.members.map(member => member.index) == [0, 1, 2, 3]
+  expect monthly.next_expected == on(7, 12) and not monthly.has_ended
+}
+
+// Describes each series by its cadence and its days.
+fn series_in(days: [Int], gaps: [Int], tolerance_days: Int, min_members: Int) -> List<Text> {
+  recurring
+    .find(
+      days,
+      _ => 0,
+      day => Moment.epoch() + 24h * day,
+      gaps.map(gap => Cadence.days(gap)),
+      Rules { tolerance: 24h * tolerance_days, min_members },
+      as_of: Moment.epoch(),
+    )
+    .map(series => "{series.cadence.name} {series.members.map(member => days[member.index])}")
+}
+
+test "a fixed schedule doesn't miss a turn that an item is left on" {
+  expect series_in([15, 21, 31, 31, 33, 39, 41, 45], [5, 15, 10], 1, min_members: 2)
+    == ["every 10 days [21, 31, 41]", "every 15 days [15, 31, 45]", "every 5 days [33, 39]"]
+}
+
+test "nor does it begin after such an item" {
+  expect series_in([19, 20, 32, 38, 44, 45, 55, 60, 60, 64], [4, 9, 13], 2, min_members: 3)
+    == ["every 9 days [19, 38, 45, 55, 64]", "every 13 days [20, 32, 44, 60]"]
+}
+
+test "nor does it stop before one" {
+  expect series_in([2, 15, 18, 25, 38, 47, 69], [6, 5], 2, min_members: 3)
+    == ["every 6 days [2, 15, 18, 25, 38, 47, 69]"]
+}
+
+test "a drifting series doesn't stop before one either" {
+  expect series_in([3, 9, 19, 20, 31, 36, 50, 53], [5, 4, 14], 1, min_members: 3)
+    == ["every 5 days [3, 9, 20, 31, 36, 50]"]
+}
