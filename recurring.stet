@@ -56,15 +56,14 @@ pub fn find<Item, K: Key + Copy>(
     every series in result { series.misses_fewest(cadences, rules) }
   }
 
-  // No series is overlooked among the items of any key that are left over.
+  // The items of any key that are left over make no series, and belong in none that was found.
   claim if succeeds {
     every item in items {
       indexes = indexes_with(key_of(item), items.map(other => key_of(other)))
-      has_no_series(
-        times_left(indexes, items.map(other => time_of(other)), result),
-        cadences,
-        rules,
-      )
+      left = times_left(indexes, items.map(other => time_of(other)), result)
+      has_no_series(left, cadences, rules) and every series in result {
+        if series.key == key_of(item) { series.has_no_room_for(left, rules) }
+      }
     }
   }
 
@@ -76,6 +75,14 @@ pub fn find<Item, K: Key + Copy>(
     invariant share_no_item(found)
     invariant every done, indexes in groups {
       _rest.has(done) or has_no_series(times_left(indexes, times, found), cadences, rules)
+    }
+
+    invariant every done, indexes in groups {
+      every series in found {
+        if series.key == done {
+          series.has_no_room_for(times_left(indexes, times, found), rules)
+        }
+      }
     }
 
     invariant every series in found { series.misses_fewest(cadences, rules) }

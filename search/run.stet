@@ -3,7 +3,7 @@
 import ./cadence { Cadence }
 import ./rules { Rules, Tolerance }
 import ./schedule { Timing }
-import ./turns { comes_next, counts, due }
+import ./turns { comes_next, counts, due, is_dead_end, is_met }
 
 // A time, and the turn that it's meant to meet.
 pub spec data Mark { time: Moment, turn: Int }
@@ -116,6 +116,21 @@ pub spec fn Run.can_continue(self, as_of: Moment, rules: Rules) -> Bool {
 
 pub spec fn has_turn(run: Run, turn: Int) -> Bool {
   any mark in run.marks { mark.turn == turn }
+}
+
+// None of `times` could continue the run. On a fixed schedule, nor could any meet a turn that it
+// misses, or one that's near enough before its first.
+pub spec fn Run.has_no_room_for(self, times: [Moment], rules: Rules) -> Bool {
+  opaque
+  if @marks.size == 0 { return false }
+  (first, last) = (@marks[0], @marks[@marks.size - 1])
+  reach = rules.max_missed_in_a_row + 1
+  match @timing {
+    :fixed(start) => every turn in first.turn - reach..=last.turn + reach {
+      has_turn(self, turn) or not is_met(times, @cadence, start, turn, rules)
+    }
+    :drifting => is_dead_end(last.time, times, @cadence, rules)
+  }
 }
 
 pub spec fn Run.times(self) -> [Moment] { @marks.map(mark => mark.time) }

@@ -35,6 +35,12 @@ internal fn select_chains(
     has_no_series(times_of(left_over(old timeline.free, result)), cadences, rules)
   }
 
+  claim if succeeds {
+    every chain in result {
+      chain.run().has_no_room_for(times_of(left_over(old timeline.free, result)), rules)
+    }
+  }
+
   drifting_cadences: [Cadence] = if rules.allows_drift { cadences } else { [] }
   var remaining = timeline, chains = List<Chain>()
   var fixed = cadences.map(cadence => FixedStarts.new(remaining, cadence, rules))

@@ -63,6 +63,12 @@ pub fn series_among<K: Key + Copy>(
     has_no_series(times_left(indexes, times, result), cadences, rules)
   }
 
+  claim if succeeds and has_no_repeats(indexes) {
+    every series in result {
+      series.has_no_room_for(times_left(indexes, times, result), rules)
+    }
+  }
+
   timeline = Timeline.new(indexes, times)
   spec events = timeline.free
   chains = select_chains(timeline, cadences, rules)
@@ -208,6 +214,11 @@ pub spec fn Series.follows(self, cadences: [Cadence], rules: Rules) -> Bool {
 // None of `cadences` explains the same members with fewer missed turns.
 pub spec fn Series.misses_fewest(self, cadences: [Cadence], rules: Rules) -> Bool {
   @run().misses_fewest(cadences, rules)
+}
+
+// None of `times` falls on a turn that the series could have had too.
+pub spec fn Series.has_no_room_for(self, times: [Moment], rules: Rules) -> Bool {
+  @run().has_no_room_for(times, rules)
 }
 
 // What the series says of its missed turns, its next turn and its end follows from its members.
