@@ -30,6 +30,8 @@
 9. A series' members are in order of time, with one to a turn. Its missed turns are just those between
    them, and its next turn is the one after the last.
 10. A list is only refused if a cadence stalls.
+11. No item is left over that could continue a series, or fill a turn of a fixed schedule.
+12. A program that imports the package can be released without proving it again.
 
 ## Other rules
 - An item only counts for the turn that it's nearest to, so the tolerance is never more than half a
@@ -46,5 +48,11 @@
   each series that takes its place, afterward, even if it then drifts.
 - For giving way, an item is untaken if no series earlier in the result has it. An empty turn counts
   if it's expected at the time of the first member, at that of the last, or between them.
+- When no more series can be found, items that are left over join those that have a turn for them,
+  one at a time: the first series in the result, its earliest gap, and there the turn nearest to turn
+  0. The series is then given the cadence that misses the fewest turns, and isn't asked to give way
+  again. A drifting one only gains items after its last, since any other would move its later turns.
+- A series never takes an item from another, so one can be said to have missed a turn, or to have
+  ended, although another series has an item on that turn.
 - Items later than `as_of` are searched like any others.
 - A series whose cadence has no more turns has ended. Calendar months run from the year 0 to 9999.

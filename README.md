@@ -67,7 +67,7 @@ its place.
 | `key`, `cadence` | What the series has in common. |
 | `timing` | `:fixed(time)` if every turn is stepped from that one member's time, or `:drifting` if each is stepped from the member before it. |
 | `members` | In order of time, each with its `index` in your list, its `time`, its `expected` time and its `turn`. |
-| `missed` | When each turn was expected that has no item, between the first member and the last. |
+| `missed` | When each turn was expected that has no member, between the first member and the last. |
 | `next_expected` | The turn after the last member, even if that's overdue. It's none if the cadence has run out. |
 | `has_ended` | Whether it's too late, as of `as_of`, for a new item to continue the series. |
 
@@ -106,12 +106,15 @@ For any call that returns:
 - None of your cadences explains a series' members with fewer missed turns.
 - No series is overlooked: among a key's items that are left over, none of your cadences explains
   `min_members` or more.
+- No series stops short: no item that's left over could continue one. On a fixed schedule, nor is
+  any on a turn that it missed, or near enough before its first member to join it.
 
-In those last two, a cadence explains some items if they keep a fixed schedule that runs through one
-of them, or, where drift is allowed, if each is the one that the next turn would take from the item
-before: the nearest, at the first turn that has any. So a stray item that's nearer can hide a drifting
-series, and a schedule on which no item falls exactly isn't considered. Nor is a turn that lies beyond
-one where the cadence stalls or runs out. search/run.stet and search/turns.stet have the exact terms.
+For the fewest missed turns and for overlooked series, a cadence explains some items if they keep a
+fixed schedule that runs through one of them, or, where drift is allowed, if each is the one that
+the next turn would take from the item before: the nearest, at the first turn that has any. So a
+stray item that's nearer can hide a drifting series, and a schedule on which no item falls exactly
+isn't considered. Nor is a turn that lies beyond one where the cadence stalls or runs out.
+search/run.stet and search/turns.stet have the exact terms.
 
 It's also proved that:
 - `find` only fails if one of your cadences really stalls.

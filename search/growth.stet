@@ -182,3 +182,9 @@ pub proof fn same_times_have_no_series(
     if run.is_among(b, rules) { run.is_among(a, rules) }
   }
 }
+
+pub proof fn same_times_leave_no_room(run: Run, a: [Moment], b: [Moment], rules: Rules) {
+  require run.has_no_room_for(a, rules), every time in b { a.has(time) }
+
+  claim run.has_no_room_for(b, rules)
+}

@@ -6,7 +6,8 @@ import ./cadence { Cadence }
 import ./chain { Chain, are_apart, is_held }
 import ./drifting_starts { DriftingStarts, links_stay_current }
 import ./fixed_starts { FixedStarts, are_current, has_no_fixed_series, queue_stays_current }
-import ./growth { same_times_have_no_series }
+import ./growth { same_times_have_no_series, same_times_leave_no_room }
+import ./joining { Join, first_join }
 import ./refit { with_fewest_missed }
 import ./rules { Rules }
 import ./run { has_no_series }
@@ -57,38 +58,47 @@ internal fn select_chains(
 
     best_fixed = best_fixed_chain(edit fixed, remaining, cadences, rules)
     best_drifting = drifting.best(remaining, drifting_cadences, rules)
-    chain = better(best_fixed, best_drifting) else {
-      proof same_times_have_no_series(
-        times_of(remaining.free),
-        times_of(left_over(old timeline.free, chains)),
-        cadences,
-        rules,
-      )
+    spec before = remaining
+    if better(best_fixed, best_drifting) is some(chain) {
+      whole = with_fewest_missed(chain, cadences, rules)
+
+      // The parts don't give way in their turn, or a monthly one with a few late members could end
+      // up as three quarterly ones.
+      taken: List<Chain> = parts_of(whole, remaining, edit fixed, cadences, rules) else [whole]
+      take_chains(edit remaining, taken)
+      proof stay_settled(chains, taken, old timeline.free, before, remaining, cadences, rules)
+      chains.append(taken)
+    } else if first_join(chains, remaining.free, cadences, rules) is some(join) {
+      // This waits until no series wants the event. The search then goes on, since the event may
+      // have been leading a drifting chain astray.
+      remaining.remove([join.event])
+      proof join_is_settled(join, chains, old timeline.free, before, remaining, cadences, rules)
+      chains[join.position] = join.chain
+    } else {
+      proof nothing_is_left(chains, old timeline.free, remaining.free, cadences, rules)
       return chains
     }
 
-    whole = with_fewest_missed(chain, cadences, rules)
-
-    // The parts don't give way in their turn, or a monthly one with a few late members could end
-    // up as three quarterly ones.
-    taken: List<Chain> = parts_of(whole, remaining, edit fixed, cadences, rules) else [whole]
-    spec before = remaining
-    remaining.remove(events_of(taken))
-    prove are_left_over(remaining.free, before.free, taken)
     proof links_stay_current(drifting, before, remaining, drifting_cadences, rules)
     prove every number, starts in fixed {
       starts.is_current(remaining, cadences[number], rules)
     } by {
       queue_stays_current(starts, before, remaining, cadences[number], rules)
     }
-
-    proof stay_settled(chains, taken, old timeline.free, before, remaining, cadences, rules)
-    chains.append(taken)
   }
 }
 
 pub spec fn left_over(events: [Event], chains: [Chain]) -> [Event] {
   events.filter(event => not is_held(event, chains))
+}
+
+fn take_chains(edit timeline: Timeline, chains: [Chain]) {
+  proved require every chain in chains { chain.is_among(timeline.free) }
+
+  claim are_left_over(timeline.free, old timeline.free, chains)
+  claim every event in timeline.free { (old timeline.free).has(event) }
+
+  timeline.remove(events_of(chains))
 }
 
 fn events_of(chains: [Chain]) -> List<Event> {

@@ -2,7 +2,7 @@
 
 import ./cadence { Cadence }
 import ./chain { Chain, is_held }
-import ./growth { same_times_have_no_series }
+import ./growth { same_times_have_no_series, same_times_leave_no_room }
 import ./rules { Rules, Tolerance }
 import ./run { Mark, Run, has_no_series }
 import ./schedule { Timing }
@@ -26,7 +26,7 @@ pub data Series<K> {
   timing: Timing,
   // In order of time.
   members: List<Member>,
-  // When each turn was expected that has no item, between the first member and the last.
+  // When each turn was expected that has no member, between the first member and the last.
   missed: List<Moment>,
   // The turn after the last member, even if that's overdue. It's none if the cadence has run out.
   next_expected: Moment?,
@@ -88,7 +88,9 @@ pub fn series_among<K: Key + Copy>(
   }
 
   prove if has_no_repeats(indexes) {
-    has_no_series(times_left(indexes, times, found), cadences, rules)
+    has_no_series(times_left(indexes, times, found), cadences, rules) and every series in found {
+      series.has_no_room_for(times_left(indexes, times, found), rules)
+    }
   } by {
     prove every event in events { is_held(event, chains) == is_member(event.index, found) }
 
@@ -104,6 +106,17 @@ pub fn series_among<K: Key + Copy>(
       cadences,
       rules,
     )
+
+    prove every at, series in found {
+      series.has_no_room_for(times_left(indexes, times, found), rules)
+    } by {
+      same_times_leave_no_room(
+        chains[at].run(),
+        times_of(left_over(events, chains)),
+        times_left(indexes, times, found),
+        rules,
+      )
+    }
   }
 
   found

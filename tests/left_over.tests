@@ -3,6 +3,7 @@
 
 import recurring { Cadence, Rules }
 import time
+import ./plain { Beat, Jumble, items_of }
 
 fn on(month: time.Month, day: time.Day) -> Moment {
   time.Date { year: 2026, month, day }.start_of_day()
@@ -20,18 +21,19 @@ test "a monthly series that was paid on its day in June hasn't ended in July" {
   expect monthly.next_expected == on(7, 12) and not monthly.has_ended
 }
 
-// Describes each series by its cadence and its days.
+// Describes each series by its cadence and its days. Random lists seldom have such an item, so
+// these are compared with the plain version too.
 fn series_in(days: [Int], gaps: [Int], tolerance_days: Int, min_members: Int) -> List<Text> {
-  recurring
-    .find(
-      days,
-      _ => 0,
-      day => Moment.epoch() + 24h * day,
-      gaps.map(gap => Cadence.days(gap)),
-      Rules { tolerance: 24h * tolerance_days, min_members },
-      as_of: Moment.epoch(),
-    )
-    .map(series => "{series.cadence.name} {series.members.map(member => days[member.index])}")
+  case = Jumble {
+    items: items_of(days.map(day => (0, Moment.epoch() + 24h * day))),
+    beats: gaps.map(gap => Beat.days(gap)),
+    rules: Rules { tolerance: 24h * tolerance_days, min_members },
+    as_of: Moment.epoch(),
+  }
+
+  reports = case.reports()
+  expect reports == case.plain_reports()
+  reports.map(report => "{report.cadence} {report.members.map(member => days[member.0])}")
 }
 
 test "a fixed schedule doesn't miss a turn that an item is left on" {

@@ -63,6 +63,11 @@ fn Jumble.counts(self, on: Moment, turn: Turn) -> Bool {
     and distance <= (on - turn.next).abs()
 }
 
+fn Jumble.nearest(self, items: [Item], turn: Turn) -> Item? {
+  fitting = items.filter(item => @counts(item.time, turn))
+  fitting.min_by(item => ((item.time - turn.due).abs(), item.time, item.index))
+}
+
 // `anchor` is none if the chain drifts. Each member is an item, its turn and its expected time.
 pub data Model {
   beat: Beat,
@@ -86,9 +91,7 @@ fn Jumble.grow(self, items: [Item], first: Item, beat: Beat, drifts: Bool) -> Mo
       (start, base) = model.origin(last)
       steps = sign * (skipped.size + 1)
       turn = beat.turn(start, base + steps)
-      fitting = items.filter(item => @counts(item.time, turn))
-      nearest = fitting.min_by(item => ((item.time - turn.due).abs(), item.time, item.index))
-      if nearest is some(item) {
+      if @nearest(items, turn) is some(item) {
         last = (item, last.1 + steps, turn.due)
         model.members.push(last)
         model.missed.extend(skipped)
@@ -198,6 +201,48 @@ fn Jumble.select(self, items: [Item]) -> List<Model> {
   models
 }
 
+// Returns the model with one of `free` on a turn that it has room for, if there is one.
+fn Jumble.joined(self, model: Model, free: [Item]) -> Model? {
+  (first, last) = (model.members[0], model.members[model.members.size - 1])
+  reach = @rules.max_missed_in_a_row + 1
+  lowest = if model.anchor is none { last.1 } else { first.1 - reach }
+  (start, base) = model.origin(last)
+
+  var joiners = List<(Item, Int, Moment)>()
+  for number in lowest..=last.1 + reach {
+    if model.members.any(member => member.1 == number) { continue }
+    turn = model.beat.turn(start, base + number - last.1)
+    joiners.push((@nearest(free, turn) else continue, number, turn.due))
+  }
+
+  var members = copy model.members, missed = List<Moment>()
+  members.push(try joiners.min_by(new => (model.members.count(own => own.1 < new.1), new.1.abs())))
+  members.sort_by(member => member.1)
+  for at in 1..members.size {
+    (from, turns) = model.origin(members[at - 1])
+    for steps in 1..members[at].1 - members[at - 1].1 {
+      missed.push(model.beat.due(from, turns + steps))
+    }
+  }
+
+  Model { ..model, members, missed }
+}
+
+fn left_by(models: [Model], items: [Item]) -> List<Item> {
+  items.filter(item => not models.any(model => model.items().has(item)))
+}
+
+// Whenever no series is left to find, an item that's left over may join one.
+fn Jumble.select_and_join(self, items: [Item]) -> List<Model> {
+  var models = List<Model>()
+  loop {
+    models += @select(left_by(models, items))
+    free = left_by(models, items)
+    at = models.find_where(model => @joined(model, free) is not none) else return models
+    models[at] = @refit(@joined(models[at], free) else panic("it has room"))
+  }
+}
+
 // A series, with its cadence's name. Each member is an index, a turn and an expected time.
 pub data Report {
   key: Int,
@@ -232,7 +277,7 @@ fn Jumble.report(self, model: Model) -> Report {
 pub fn Jumble.plain_reports(self) -> List<Report> {
   var reports = List<Report>()
   for _, group in @items.group_by(item => item.key) {
-    reports += @select(group).map(model => @report(model))
+    reports += @select_and_join(group).map(model => @report(model))
   }
 
   reports

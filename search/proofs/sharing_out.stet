@@ -34,3 +34,67 @@ proof fn stay_settled(
   claim are_settled(chains + taken, events, cadences, rules)
   claim are_left_over(after.free, events, chains + taken)
 }
+
+// A chain gains an event that no chain held.
+proof fn join_is_settled(
+  join: Join,
+  chains: [Chain],
+  events: [Event],
+  before: Timeline,
+  after: Timeline,
+  cadences: [Cadence],
+  rules: Rules,
+) {
+  require are_settled(chains, events, cadences, rules), are_left_over(before.free, events, chains)
+  require join.is_sound(chains, before.free, cadences, rules)
+  require every event in after.free { before.free.has(event) and event != join.event }
+  require every event in before.free { after.free.has(event) or event == join.event }
+
+  spec joined = chains[..join.position] + [join.chain] + chains[join.position + 1..]
+  claim are_settled(joined, events, cadences, rules)
+  claim are_left_over(after.free, events, joined)
+
+  earlier = chains[join.position]
+  prove every hit in join.chain.hits {
+    hit.event == join.event or any own in earlier.hits { own.event == hit.event }
+  } by {
+    prove join.chain.events().has(hit.event)
+  }
+
+  prove every own in earlier.hits {
+    any hit in join.chain.hits { own.event == hit.event }
+  } by {
+    prove join.chain.events().has(own.event)
+  }
+
+  prove join.chain.events().has(join.event)
+  prove identical(joined[join.position], join.chain)
+  prove is_held(join.event, joined)
+  prove every event: Event {
+    if is_held(event, chains) { is_held(event, joined) }
+  }
+
+  prove every event: Event {
+    if is_held(event, joined) { event == join.event or is_held(event, chains) }
+  }
+}
+
+// What holds of the free events holds of those that are left over, since they're the same.
+proof fn nothing_is_left(
+  chains: [Chain],
+  events: [Event],
+  free: [Event],
+  cadences: [Cadence],
+  rules: Rules,
+) {
+  require are_left_over(free, events, chains), has_no_series(times_of(free), cadences, rules)
+  require every chain in chains { chain.run().has_no_room_for(times_of(free), rules) }
+
+  spec left = times_of(left_over(events, chains))
+  claim has_no_series(left, cadences, rules)
+  claim every chain in chains { chain.run().has_no_room_for(left, rules) } by {
+    same_times_leave_no_room(chain.run(), times_of(free), left, rules)
+  }
+
+  same_times_have_no_series(times_of(free), left, cadences, rules)
+}

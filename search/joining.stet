@@ -1,0 +1,129 @@
+// Lets an event that's left over join a chain that has a turn for it.
+//
+// A chain that has grown in full has no such turn. But one that was given another cadence was grown
+// for its old schedule, and one that took another's place was grown among fewer events.
+
+part proofs/openings
+
+import ./cadence { Cadence }
+import ./chain { Chain, hits_are_in_order }
+import ./refit { with_fewest_missed }
+import ./rules { Rules }
+import ./run { Run, has_turn }
+import ./schedule { Hit }
+import ./timeline { Event, is_by_time, times_of }
+import ./turns { any_stalls, is_dead_end, is_met, later_turn_is_later, stalls }
+
+// `chain` is what the chain that was at `position` becomes, once `event` has joined it.
+pub data Join { position: Size, event: Event, chain: Chain }
+
+// Finds the first of `chains` that has room for one of the `free` events.
+internal fn first_join(chains: [Chain], free: [Event], cadences: [Cadence], rules: Rules) -> Join? {
+  proved require is_by_time(free)
+  proved require every chain in chains { chain.is_series(chain.events(), cadences, rules) }
+
+  claim if fails { any_stalls(cadences) }
+  claim if succeeds {
+    if result is some(join) {
+      join.is_sound(chains, free, cadences, rules)
+    } else {
+      every chain in chains { chain.run().has_no_room_for(times_of(free), rules) }
+    }
+  }
+
+  for position, chain in chains {
+    invariant every done in chains[..position] { done.run().has_no_room_for(times_of(free), rules) }
+
+    (event, longer) = with_one_more(chain, free, rules) else continue
+    return Join { position, event, chain: with_fewest_missed(longer, cadences, rules) }
+  }
+
+  none
+}
+
+// The new chain is a series that misses the fewest turns, and has just one free event more.
+pub spec fn Join.is_sound(
+  self,
+  chains: [Chain],
+  free: [Event],
+  cadences: [Cadence],
+  rules: Rules,
+) -> Bool {
+  @position < chains.size
+    and free.has(@event)
+    and adds(@chain, chains[@position], @event)
+    and @chain.is_series(@chain.events(), cadences, rules)
+    and @chain.run().misses_fewest(cadences, rules)
+}
+
+// `longer` has the events of `chain`, and `event`.
+pub spec fn adds(longer: Chain, chain: Chain, event: Event) -> Bool {
+  every other: Event {
+    longer.events().has(other) == (other == event or chain.events().has(other))
+  }
+}
+
+// Returns an event for the earliest gap that has room for one, and the chain with that event.
+fn with_one_more(chain: Chain, free: [Event], rules: Rules) -> (Event, Chain)? {
+  proved require is_by_time(free) and chain.is_sound(rules)
+
+  claim if fails { stalls(chain.schedule.cadence) }
+  claim if succeeds {
+    if result is some((event, longer)) {
+      free.has(event)
+        and adds(longer, chain, event)
+        and longer.is_sound(rules)
+        and longer.hits.size > chain.hits.size
+        and identical(longer.schedule, chain.schedule)
+    } else {
+      chain.run().has_no_room_for(times_of(free), rules)
+    }
+  }
+
+  for gap in 0..chain.hits.size + 1 {
+    invariant every done in 0..gap { is_closed(chain, done, times_of(free), rules) }
+
+    hit = hit_in_gap(chain, gap, free, rules) else continue
+    var longer = chain
+    longer.hits.insert(gap, hit)
+    proof stays_sound(chain, longer, gap, hit, rules)
+    return (hit.event, longer)
+  }
+
+  proof closed_gaps_leave_no_room(chain, times_of(free), rules)
+  none
+}
+
+// Returns a hit that could go just before the one at `gap`, or after the last.
+fn hit_in_gap(chain: Chain, gap: Size, free: [Event], rules: Rules) -> Hit? {
+  proved require is_by_time(free) and chain.is_sound(rules) and gap <= chain.hits.size
+
+  claim if fails { stalls(chain.schedule.cadence) }
+  claim if succeeds {
+    if result is some(hit) {
+      free.has(hit.event) and fits_gap(hit, chain, gap, rules)
+    } else {
+      is_closed(chain, gap, times_of(free), rules)
+    }
+  }
+
+  (before, after) = (chain.hits.get(gap - 1), chain.hits.get(gap))
+
+  // If the chain drifts, a new hit would move the turns of those after it.
+  if chain.schedule.timing is :drifting and after is not none { return none }
+
+  // Between two hits, only the turns that were missed are searched.
+  var within_gap = rules
+  if before is some(first) and after is some(second) {
+    missed = second.turn - first.turn - 1
+    if missed == 0 { return none }
+    within_gap.max_missed_in_a_row = missed - 1
+  }
+
+  // A schedule is followed outward from turn 0.
+  if after is some(from) and from.turn <= 0 {
+    chain.schedule.next_hit(free, from, :earlier, within_gap)
+  } else {
+    chain.schedule.next_hit(free, chain.hits[gap - 1], :later, within_gap)
+  }
+}

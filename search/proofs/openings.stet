@@ -1,0 +1,68 @@
+// Why a hit can go in a gap, and why looking in each gap finds every turn that has room.
+
+part of joining
+
+// None of `times` could go just before the hit at `gap`, or after the last.
+spec fn is_closed(chain: Chain, gap: Int, times: [Moment], rules: Rules) -> Bool {
+  opaque
+  (size, reach) = (chain.hits.size, rules.max_missed_in_a_row + 1)
+  if size == 0 or gap < 0 or gap > size { return false }
+  low = if gap == 0 { chain.hits[0].turn - reach } else { chain.hits[gap - 1].turn + 1 }
+  high = if gap == size { chain.hits[size - 1].turn + reach } else { chain.hits[gap].turn - 1 }
+  match chain.schedule.timing {
+    :fixed(start) => every turn in low..=high {
+      not is_met(times, chain.schedule.cadence, start, turn, rules)
+    }
+    :drifting => gap < size
+      or is_dead_end(chain.hits[size - 1].event.time, times, chain.schedule.cadence, rules)
+  }
+}
+
+// `late` comes after `early`, without too many missed turns between them.
+spec fn is_soon_after(late: Hit, early: Hit, rules: Rules) -> Bool {
+  early.event.time < late.event.time
+    and 1 <= late.turn - early.turn <= rules.max_missed_in_a_row + 1
+}
+
+spec fn fits_gap(hit: Hit, chain: Chain, gap: Int, rules: Rules) -> Bool {
+  size = chain.hits.size
+  if size == 0 or gap < 0 or gap > size { return false }
+  from = chain.hits[max(gap - 1, 0)]
+  (gap == size or chain.schedule.timing is :fixed(_))
+    and hit.is_within(rules.tolerance)
+    and chain.schedule.expects(hit, from)
+    and chain.schedule.is_met_by(hit, from, rules.tolerance)
+    and (gap == 0 or is_soon_after(hit, chain.hits[gap - 1], rules))
+    and (gap == size or is_soon_after(chain.hits[gap], hit, rules))
+}
+
+proof fn stays_sound(chain: Chain, longer: Chain, gap: Int, hit: Hit, rules: Rules) {
+  require chain.is_sound(rules), fits_gap(hit, chain, gap, rules)
+  require identical(longer.schedule, chain.schedule)
+  require longer.hits == chain.hits[..gap] + [hit] + chain.hits[gap..]
+
+  claim longer.is_sound(rules)
+  claim adds(longer, chain, hit.event)
+
+  hits_are_in_order(chain, rules)
+}
+
+proof fn closed_gaps_leave_no_room(chain: Chain, times: [Moment], rules: Rules) {
+  require chain.is_sound(rules)
+  require every gap in 0..chain.hits.size + 1 { is_closed(chain, gap, times, rules) }
+
+  claim chain.run().has_no_room_for(times, rules)
+
+  hits_are_in_order(chain, rules)
+  prove is_closed(chain, chain.hits.size, times, rules)
+  if chain.schedule.timing is :fixed(start) {
+    reach = rules.max_missed_in_a_row + 1
+    prove every turn in chain.hits[0].turn - reach..=chain.hits[chain.hits.size - 1].turn + reach {
+      has_turn(chain.run(), turn) or not is_met(times, chain.schedule.cadence, start, turn, rules)
+    } by {
+      gap = chain.hits.find_where(hit => hit.turn >= turn) else chain.hits.size
+      prove is_closed(chain, gap, times, rules)
+      prove if gap < chain.hits.size { chain.run().marks[gap].turn == chain.hits[gap].turn }
+    }
+  }
+}
