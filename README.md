@@ -117,11 +117,12 @@ isn't considered. Nor is a turn that lies beyond one where the cadence stalls or
 search/run.stet and search/turns.stet have the exact terms.
 
 It's also proved that:
-- `find` only fails if one of your cadences really stalls.
+- `find` only fails if one of your cadences stalls somewhere, and the built-in ones never do.
 - A series only gives way if the three conditions under "One series or several" hold. That's proved
   of the step that decides it, `parts_of`, for the new series as they are before each is given the
   cadence that misses the fewest turns.
-- A fixed gap, which days and weeks are, steps by exactly that gap.
+- A fixed gap steps by exactly that gap, a day by 24 hours and a week by seven days. Months keep the
+  time of day and the day of the month, or take the last day of a month that's too short.
 
 The proofs are checked for Int and Text keys, with key and time functions that have no effects, and
 for a step that may give any answer. They don't show that a call ends, or that it can't panic.
@@ -131,7 +132,6 @@ Only tested:
   each turn takes the nearest item.
 - A series does give way whenever the rule says so, and to the series that the rule picks. That
   includes the shortcuts that rule a split out early.
-- `Cadence.months` follows the calendar.
 - Keys come in the order in which they first appear.
 
 Those are tested by examples, and against a slow, plain version with a calendar of its own. It's given

@@ -1,6 +1,7 @@
 // The intervals at which a series might recur.
 
 import time
+import ./turns { due, stalls }
 
 pub type Count = Int where it >= 1
 pub type Gap = Duration where it > 0s
@@ -13,21 +14,68 @@ pub type Gap = Duration where it > 0s
 pub data Cadence { name: Text, step: fn(Moment, Int) -> Moment? }
 
 pub fn Cadence.fixed_gap(take name: Text, gap: Gap) -> Cadence {
+  claim result.steps_by(gap) and not stalls(result)
+
   Cadence { name, step: add_gaps(_, _, gap) }
 }
 
 // Days of 24 hours.
 pub fn Cadence.days(count: Count) -> Cadence {
+  claim result.steps_by(24h * count) and not stalls(result)
+
   Cadence.fixed_gap(name_of(count, "daily", "days"), 24h * count)
 }
 
 pub fn Cadence.weeks(count: Count) -> Cadence {
+  claim result.steps_by(24h * 7 * count) and not stalls(result)
+
   Cadence.fixed_gap(name_of(count, "weekly", "weeks"), 168h * count)
 }
 
 // Calendar months in UTC. A day that a month doesn't have becomes the last day of that month.
 pub fn Cadence.months(count: Count) -> Cadence {
+  claim result.steps_by_months(count) and not stalls(result)
+
   Cadence { name: name_of(count, "monthly", "months"), step: add_months(_, _, count) }
+}
+
+// Each turn is exactly that many gaps from the start, for as far as a Moment goes.
+spec fn Cadence.steps_by(self, gap: Duration) -> Bool {
+  every start: Moment {
+    every turns: Int {
+      exact = start.micros() + gap.micros() * turns
+      if -(1 << 59) <= exact <= 1 << 59 {
+        due(self, start, turns)?.micros() == exact
+      } else {
+        due(self, start, turns) is none
+      }
+    }
+  }
+}
+
+spec fn Cadence.steps_by_months(self, count: Int) -> Bool {
+  every start: Moment {
+    every turns: Int {
+      is_months_after(due(self, start, turns), start, turns * count)
+    }
+  }
+}
+
+// `later` is in the month that's `months` after `start`'s, at the same time of day. It's on the
+// same day, or the last if that month is too short. It's none just if either is outside the years 0
+// to 9999.
+spec fn is_months_after(later: Moment?, start: Moment, months: Int) -> Bool {
+  from = time.date(start)
+  month_number = from.year * 12 + from.month + months
+  if not (time.min_millis <= start.ms() <= time.max_millis and 1 <= month_number <= 120_000) {
+    return later is none
+  }
+
+  moment = later else return false
+  to = time.date(moment)
+  to.year * 12 + to.month == month_number
+    and to.day == min(from.day, time.days_in_month(to.year, to.month))
+    and (moment - start) % 24h == 0s
 }
 
 fn name_of(count: Count, single: Str, units: Str) -> Text {
@@ -45,6 +93,8 @@ fn add_gaps(start: Moment, turns: Int, gap: Gap) -> Moment? {
 }
 
 fn add_months(start: Moment, turns: Int, months_per_turn: Count) -> Moment? {
+  claim is_months_after(result, start, turns * months_per_turn)
+
   if not (time.min_millis <= start.ms() <= time.max_millis) { return none }
   date = time.date(start)
   moved = try date.plus_months(try turns.checked_mul(months_per_turn))
