@@ -45,6 +45,14 @@ test "of two drifting chains with equal support, the earlier comes first" {
     == ["weekly [0, 8, 16, 24]", "weekly [100, 108, 116, 124]"]
 }
 
+test "between cadences, that tie goes to the one that's listed first" {
+  (first, second) = each(("a", "b"), ("b", "a"))
+  cadences = [Cadence.fixed_gap(first, 168h), Cadence.fixed_gap(second, 168h)]
+  [chain] =
+    select_chains(timeline_of([0, 8, 16, 24]), cadences, within_a_day) else panic("one chain")
+  expect chain.schedule.timing == :drifting and chain.schedule.cadence.name == first
+}
+
 test "a nearer item can lead a drifting chain astray, and then no series is found" {
   rules = Rules { tolerance: 24h, min_members: 4 }
   expect select([0, 8, 16, 24], rules) == ["weekly [0, 8, 16, 24]"]

@@ -61,6 +61,13 @@ test "a series is judged under the cadence that misses the fewest turns" {
   expect select([14, 18, 21, 23, 29, 39], [4, 7, 11], 2) == ["every 4 days [14, 18, 23, 29, 39]"]
 }
 
+test "so are the series that it might give way to, within their own cadence" {
+  // Alone, every 10 days finds [30, 51, 68, 95, 105, 115]. As best supported, that's near enough to
+  // days 95 to 115 for them to give way, but not on the schedule that misses the fewest turns.
+  expect select([30, 51, 68, 95, 100, 105, 110, 115], [4, 10], 5)
+    == ["every 4 days [95, 100, 105, 110, 115]", "every 10 days [30, 51, 68]"]
+}
+
 test "the empty turns of a very short cadence aren't all counted" {
   cadences = [Cadence.weeks(1), Cadence.fixed_gap("tick", 1us)]
   times = [0h, 168h, 337h].flat_map(at => [0us, 1us].map(tick => Moment.epoch() + at + tick))

@@ -55,3 +55,8 @@ test "a drifting series doesn't stop before one either" {
   expect series_in([3, 9, 19, 20, 31, 36, 50, 53], [5, 4, 14], 1, min_members: 3)
     == ["every 5 days [3, 9, 20, 31, 36, 50]"]
 }
+
+test "an item that two series have room for joins the first" {
+  expect series_in([12, 12, 14, 14, 30, 30, 59], [3, 6, 9], 2, min_members: 2)
+    == ["every 3 days [12, 14]", "every 9 days [12, 30, 59]", "every 9 days [14, 30]"]
+}
