@@ -40,14 +40,14 @@ fn identical_series(count: Size) -> List<Item> {
   List.filled_by(count * 52, at => Item { key: 0, time: new_year + 168h * (at % 52) })
 }
 
-// Monthly series under one key, on random days, with a fifth of the items a day late.
-fn many_subscriptions(count: Size) -> List<Item> {
+// Monthly series under one key, on random days, with some fifths of the items a day late.
+fn many_subscriptions(count: Size, late_fifths: Int) -> List<Item> {
   var rng = random.new(3), items = List<Item>()
   for _ in 0..count {
     start = new_year + 24h * rng.below(28)
     for month in 0..12 {
       due = Cadence.months(1).step(start, month) else panic("2026 is in the calendar")
-      items.push(Item { key: 0, time: due + 24h * Int(rng.below(5) == 0) })
+      items.push(Item { key: 0, time: due + 24h * Int(rng.below(5) < late_fifths) })
     }
   }
 
@@ -58,8 +58,16 @@ fn one_long_series(days: Size) -> List<Item> {
   List.filled_by(days, day => Item { key: 0, time: new_year + 24h * day })
 }
 
-fn measure(title: Str, items: [Item], planted: Int, tolerance: Duration = 24h) {
-  cadences = [Cadence.days(1), Cadence.weeks(1), Cadence.weeks(2), Cadence.months(1)]
+fn measure(
+  title: Str,
+  items: [Item],
+  planted: Int,
+  tolerance: Duration = 24h,
+  tries_daily: Bool = true,
+) {
+  var cadences: List<Cadence> = [Cadence.weeks(1), Cadence.weeks(2), Cadence.months(1)]
+  if tries_daily { cadences.insert(0, Cadence.days(1)) }
+
   began = Clock.monotonic()
   found = recurring.find(
     items,
@@ -80,7 +88,15 @@ fn main() {
   measure("one crowded key", one_crowded_key(20_000), 1)
   measure("identical series", identical_series(200), 200)
   measure("one long series", one_long_series(3650), 1)
-  measure("many subscriptions", many_subscriptions(400), 1)
+  measure(
+    "punctual subscriptions",
+    many_subscriptions(400, late_fifths: 0),
+    400,
+    tries_daily: false,
+  )
+
+  // The rule for giving way leaves most of these items in daily or weekly series, as NOTES.md explains.
+  measure("many subscriptions", many_subscriptions(400, late_fifths: 1), 1)
 
   // These line up by chance in thousands of short series, and each is asked to give way.
   measure("many short series", one_crowded_key(20_000), 1000, tolerance: 150s)
