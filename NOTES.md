@@ -1,6 +1,14 @@
 # Notes
 
 ## Open questions about the spec
+- **Should one stray item stop a series from giving way?** It does, since the rule says that the new
+  series hold all of its members. Charges on the 5th, 12th and 20th of each month of 2026, with one
+  more on 27 January, are one drifting weekly series with ten missed turns. With three strays in a
+  year, three monthly subscriptions were told apart 74% of the time, and six 21%, against 98% or more
+  with none. The alternative is to let the new series leave a few members out.
+- **Should a series give way if its members are no nearer under the others?** It doesn't, by the rule.
+  So where subscriptions under one key fall on nearly every day, they're reported as daily and weekly
+  series: 400 punctual monthly ones as 151 series, unless daily is left out of the candidates.
 - **What is a member's "own expected time" when a series drifts?** Rent is due on the 1st however
   late the last payment was, but a boiler is serviced a month after its last service. The package
   tries both readings, and each series says which one fitted. A caller can turn the second off.
@@ -12,11 +20,19 @@
   complete. A series has ended if by then it has missed more turns in a row than a series may.
 - **Should a stray item be able to hide a drifting series?** It can, since a turn takes the nearest
   item and the search doesn't go back. Within a day, days 0, 8, 16 and 24 are a weekly series of four,
-  but not if there's also an item on day 7.
+  but not if there's also an item on day 7. It can also cut a series in two, or cost it its first
+  items: three strays in a year broke up a drifting monthly series 12% of the time. The alternative is
+  to take whichever item leads to the best chain. In a trial that brought the 12% to none, but it
+  merged fixed subscriptions more often (the 74% above fell to 67%), and was up to 11 times slower.
+- **Should a fixed schedule have to run through a member?** It does, since chains are grown from
+  items. Days 1, 6, 15 and 20 are each within a day of days 0, 7, 14 and 21, but make no weekly series.
+  Of monthly series whose items were spread evenly over the whole tolerance, a quarter weren't found
+  whole. The alternative is to fit the schedule between the members.
 - **Can a series that took another's place give way in its turn?** It doesn't: the ticket puts those
   series in the result. Splitting them again mostly turned a right monthly series into quarterly ones.
 - **Should one subscription ever be split?** By the ticket's rule, a monthly one that's a day late in
   just February, May, August and November is three exact quarterly series, if that's a candidate.
+  And ten monthly ones under one key, each sometimes a day late, can come out as mostly quarterly.
 
 ## Rules that must always hold
 1. No item belongs to two series, or to one series twice.
@@ -50,8 +66,9 @@
   if it's expected at the time of the first member, at that of the last, or between them.
 - When no more series can be found, items that are left over join those that have a turn for them,
   one at a time: the first series in the result, its earliest gap, and there the turn nearest to turn
-  0. The series is then given the cadence that misses the fewest turns, and isn't asked to give way
-  again. A drifting one only gains items after its last, since any other would move its later turns.
+  0. The series is then given the cadence that misses the fewest turns. It keeps its place, and isn't
+  asked to give way again. A drifting one only gains items after its last member, since any other
+  would move its later turns.
 - A series never takes an item from another, so one can be said to have missed a turn, or to have
   ended, although another series has an item on that turn.
 - Items later than `as_of` are searched like any others.

@@ -45,7 +45,7 @@ which series have ended.
 
 | Rule | Default | Meaning |
 |-|-|-|
-| `tolerance` | | How early or late a member may be. |
+| `tolerance` | | How early or late a member may be. A fixed schedule runs through one of its members, so if none may be on time, allow for how far they can be from each other. |
 | `min_members` | 3 | The fewest members that make a series, at least 2. Three items often line up by chance, so raise it for busy keys. |
 | `max_missed_in_a_row` | 2 | A longer silence ends a series. |
 | `allows_drift` | true | Whether to try counting each turn from the latest member, as well as a fixed schedule. |
@@ -89,7 +89,9 @@ fewest series, then the least distance, and then the one that's listed first. It
 place of the one that gave way, best supported first.
 
 The rule tries one cadence at a time, so series of different cadences under one key can still be
-mistaken for one. If you can tell them apart some other way, such as by amount, put that in the key.
+mistaken for one. So can those of one cadence, if a stray item has joined them, or if they're so many
+that they fall on every day or week. If you can tell them apart some other way, such as by amount, put
+that in the key.
 
 ## What's proved
 For any call that returns:
@@ -129,14 +131,15 @@ for a step that may give any answer. They don't show that a call ends, or that i
 
 Only tested:
 - The best supported series is taken first, with ties settled as NOTES.md says. On a fixed schedule,
-  each turn takes the nearest item.
+  each turn takes the nearest item. An item that's left over joins the first series that has room.
 - A series does give way whenever the rule says so, and to the series that the rule picks. That
   includes the shortcuts that rule a split out early.
 - Keys come in the order in which they first appear.
 
 Those are tested by examples, and against a slow, plain version with a calendar of its own. It's given
 random lists of up to about 80 items, some in whole days, and some with calendar months, month ends,
-leap years and times of day.
+leap years and times of day. That a call ends without a panic, and that a `StalledCadence` names a
+turn that did stall, is tested with random steps that misbehave.
 
 ## Speed
 Keys are searched separately, so the time grows with the number of keys, and roughly with the square
@@ -153,3 +156,6 @@ of one key's items. With four cadences, on one core:
 
 The tolerance is a day, except in the last row. That one is slow because its items line up by chance
 in thousands of short series, and each is checked for whether it gives way.
+
+Empty turns are stepped through one at a time, up to `max_missed_in_a_row`. So keep that small if a
+cadence is very short: with no limit and a gap of one second, six items in 300 days take 7 s.
