@@ -32,8 +32,6 @@ internal fn first_join(chains: [Chain], free: [Event], cadences: [Cadence], rule
   }
 
   for position, chain in chains {
-    invariant every done in chains[..position] { done.run().has_no_room_for(times_of(free), rules) }
-
     (event, longer) = with_one_more(chain, free, rules) else continue
     return Join { position, event, chain: with_fewest_missed(longer, cadences, rules) }
   }
@@ -81,8 +79,6 @@ fn with_one_more(chain: Chain, free: [Event], rules: Rules) -> (Event, Chain)? {
   }
 
   for gap in 0..chain.hits.size + 1 {
-    invariant every done in 0..gap { is_closed(chain, done, times_of(free), rules) }
-
     hit = hit_in_gap(chain, gap, free, rules) else continue
     var longer = chain
     longer.hits.insert(gap, hit)

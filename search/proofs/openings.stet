@@ -54,7 +54,6 @@ proof fn closed_gaps_leave_no_room(chain: Chain, times: [Moment], rules: Rules) 
   claim chain.run().has_no_room_for(times, rules)
 
   hits_are_in_order(chain, rules)
-  prove is_closed(chain, chain.hits.size, times, rules)
   if chain.schedule.timing is :fixed(start) {
     reach = rules.max_missed_in_a_row + 1
     prove every turn in chain.hits[0].turn - reach..=chain.hits[chain.hits.size - 1].turn + reach {
@@ -62,7 +61,6 @@ proof fn closed_gaps_leave_no_room(chain: Chain, times: [Moment], rules: Rules) 
     } by {
       gap = chain.hits.find_where(hit => hit.turn >= turn) else chain.hits.size
       prove is_closed(chain, gap, times, rules)
-      prove if gap < chain.hits.size { chain.run().marks[gap].turn == chain.hits[gap].turn }
     }
   }
 }

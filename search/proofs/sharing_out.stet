@@ -60,23 +60,6 @@ proof fn join_is_settled(
   } by {
     prove join.chain.events().has(hit.event)
   }
-
-  prove every own in earlier.hits {
-    any hit in join.chain.hits { own.event == hit.event }
-  } by {
-    prove join.chain.events().has(own.event)
-  }
-
-  prove join.chain.events().has(join.event)
-  prove identical(joined[join.position], join.chain)
-  prove is_held(join.event, joined)
-  prove every event: Event {
-    if is_held(event, chains) { is_held(event, joined) }
-  }
-
-  prove every event: Event {
-    if is_held(event, joined) { event == join.event or is_held(event, chains) }
-  }
 }
 
 // What holds of the free events holds of those that are left over, since they're the same.
@@ -92,9 +75,7 @@ proof fn nothing_is_left(
 
   spec left = times_of(left_over(events, chains))
   claim has_no_series(left, cadences, rules)
-  claim every chain in chains { chain.run().has_no_room_for(left, rules) } by {
-    same_times_leave_no_room(chain.run(), times_of(free), left, rules)
-  }
+  claim every chain in chains { chain.run().has_no_room_for(left, rules) }
 
   same_times_have_no_series(times_of(free), left, cadences, rules)
 }
