@@ -76,6 +76,14 @@ pub spec fn is_met(
   any time in times { counts(time, cadence, start, turn, rules.tolerance) }
 }
 
+// Two amounts are equal, or have the same sign and differ by at most `percent` of the one that's
+// nearer to zero.
+pub spec fn is_close(a: Int, b: Int, percent: Int) -> Bool {
+  opaque
+  have_same_sign = (a > 0 and b > 0) or (a < 0 and b < 0)
+  a == b or (have_same_sign and (a - b).abs() * 100 <= min(a.abs(), b.abs()) * percent)
+}
+
 // With drift, an item at `time` could come `steps` turns after one at `from`. The turn has to lie
 // wholly after `from`, which it may not if the cadence rounds its start down.
 pub spec fn can_follow(

@@ -95,7 +95,7 @@ fn main() {
     tries_daily: false,
   )
 
-  // The rule for giving way leaves most of these items in daily or weekly series, as NOTES.md explains.
+  // The rule for giving way leaves most of these in daily or weekly series, as README.md explains.
   measure("many subscriptions", many_subscriptions(400, late_fifths: 1), 1)
 
   // These line up by chance in thousands of short series, and each is asked to give way.

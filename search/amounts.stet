@@ -1,0 +1,19 @@
+// Which amounts may stand next to each other in a series.
+
+import ./turns { is_close }
+
+pub type Percent = Int where it >= 0
+
+// Whether two amounts are equal, or have the same sign and differ by at most `max_change` percent
+// of the one that's nearer to zero.
+pub fn are_close(a: Int, b: Int, max_change: Percent) -> Bool {
+  claim result == is_close(a, b, max_change)
+
+  if a == b { return true }
+
+  // No product of two Ints is too large for an i128.
+  (low, high) = (i128(min(a, b)), i128(max(a, b)))
+  if low <= 0 <= high { return false }
+  nearer_to_zero = if low > 0 { low } else { -high }
+  (high - low) * 100 <= nearer_to_zero * max_change
+}
