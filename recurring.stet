@@ -2,11 +2,14 @@
 
 pub module
 
+import ./search/amounts
 import ./search/cadence
 import ./search/rules
 import ./search/run { has_no_series }
 import ./search/schedule
-import ./search/series { others_leave_same_times, series_among, share_no_item, times_left }
+import ./search/series {
+  others_leave_same_times, series_among, share_no_item, terms_of, times_left,
+}
 import ./search/slot
 import ./search/timeline { has_no_repeats }
 import ./search/turns { any_stalls }
@@ -14,9 +17,10 @@ import ./search/turns { any_stalls }
 pub type Cadence = cadence.Cadence
 pub type Count = cadence.Count
 pub type Gap = cadence.Gap
-pub type Rules = rules.Rules
+pub type Rules = series.Rules
 pub type Tolerance = rules.Tolerance
 pub type MemberCount = rules.MemberCount
+pub type Percent = amounts.Percent
 pub type Series<K> = series.Series<K>
 pub type Member = series.Member
 pub type Timing = schedule.Timing
@@ -61,20 +65,36 @@ pub fn find<Item, K: Key + Copy>(
     every item in items {
       indexes = indexes_with(key_of(item), items.map(other => key_of(other)))
       left = times_left(indexes, items.map(other => time_of(other)), result)
-      has_no_series(left, cadences, rules) and every series in result {
+      has_no_series(left, cadences, terms_of(rules, 0)) and every series in result {
         if series.key == key_of(item) { series.has_no_room_for(left, rules) }
       }
     }
   }
 
+  // Dates alone decide if all amounts are equal.
+  search(items, key_of, time_of, _ => 0, cadences, rules, 0, as_of)
+}
+
+fn search<Item, K: Key + Copy>(
+  items: [Item],
+  key_of: fn(Item) -> K,
+  time_of: fn(Item) -> Moment,
+  amount_of: fn(Item) -> Int,
+  cadences: [Cadence],
+  rules: Rules,
+  max_change: Percent,
+  as_of: Moment,
+) -> List<Series<K>> fails StalledCadence {
   times = items.map(item => time_of(item))
+  amounts = items.map(item => amount_of(item))
   groups = indexes_by_key(items, key_of)
 
   var found = List<Series<K>>()
   for key, group in groups {
     invariant share_no_item(found)
     invariant every done, indexes in groups {
-      _rest.has(done) or has_no_series(times_left(indexes, times, found), cadences, rules)
+      _rest.has(done)
+        or has_no_series(times_left(indexes, times, found), cadences, terms_of(rules, max_change))
     }
 
     invariant every done, indexes in groups {
@@ -97,7 +117,7 @@ pub fn find<Item, K: Key + Copy>(
         }
     }
 
-    added = series_among(key, group, times, cadences, rules, as_of)
+    added = series_among(key, group, times, amounts, cadences, rules, max_change, as_of)
     prove every other, indexes in groups {
       if other == key {
         times_left(indexes, times, found + added) == times_left(indexes, times, added)

@@ -17,3 +17,17 @@ pub fn are_close(a: Int, b: Int, max_change: Percent) -> Bool {
   nearer_to_zero = if low > 0 { low } else { -high }
   (high - low) * 100 <= nearer_to_zero * max_change
 }
+
+// The amounts that a turn will take. A chain that's growing wants the nearest to its last member's.
+pub type Wanted = nearest_to(Int)
+
+// Returns how far `amount` is from what's wanted, or none if it won't do at all.
+pub fn Wanted.gap_to(self, amount: Int, max_change: Percent) -> Int? {
+  match self {
+    :nearest_to(last) => if are_close(last, amount, max_change) {
+      (amount - last).abs()
+    } else {
+      none
+    }
+  }
+}

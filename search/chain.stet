@@ -146,7 +146,9 @@ pub fn Chain.support(self) -> Support {
 
   var support = Support {}.with_first(@hits[0].distance())
   for at in 1..@hits.size {
-    support = support.with_member(@hits[at].turn - @hits[at - 1].turn - 1, @hits[at].distance())
+    (before, hit) = (@hits[at - 1], @hits[at])
+    is_same_amount = hit.event.amount == before.event.amount
+    support = support.with_member(hit.turn - before.turn - 1, hit.distance(), is_same_amount)
   }
 
   support
@@ -295,7 +297,8 @@ fn Chain.extend(edit self, events: [Event], direction: Direction, rules: Rules) 
     is_dead_end(@last_hit().event.time, times_of(events), @schedule.cadence, rules)
   }
 
-  while @schedule.next_hit(events, @last_hit(), direction, rules) is some(hit) {
+  while @schedule.next_hit(events, @last_hit(), direction, @last_hit().wanted_next(), rules)
+      is some(hit) {
     invariant @skips_nothing(from, direction, 0, times_of(events), rules)
 
     @hits.push(hit)

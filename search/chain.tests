@@ -1,5 +1,5 @@
 import ./helpers { day, day_of }
-import ./timeline { timeline_of }
+import ./timeline { priced_timeline, timeline_of }
 
 const within_a_day = Rules { tolerance: 24h }
 
@@ -26,6 +26,23 @@ test "a chain bridges as many missed turns as the rules allow" {
 test "with no limit on missed turns, a chain stops at the ends of the timeline" {
   expect weekly([0, 700, 703], 700, Rules { tolerance: 0s, max_missed_in_a_row: 1 << 56 })
     == [(0, -100), (700, 0)]
+}
+
+// Grows the weekly chain through the item at `start`, where amounts may change by a quarter.
+fn priced_weekly(items: [(Int, Int)], start: Size) -> Chain {
+  events = priced_timeline(items).free
+  event = events.first_where(event => event.index == start) else panic("no such start")
+  Chain.fixed(events, event, Cadence.weeks(1), Rules { ..within_a_day, max_change: 25 })
+    else panic("weeks start anywhere")
+}
+
+test "each way, a turn goes by the amount of the member that it's growing from" {
+  items = [(0, 64), (0, 100), (7, 80), (14, 100), (21, 200), (28, 125), (35, 100), (35, 140)]
+  expect priced_weekly(items, 3).hits.map(hit => hit.event.amount) == [64, 80, 100, 125, 140]
+}
+
+test "a gap of one step counts three times if its amounts are equal, and otherwise once" {
+  expect priced_weekly([(0, 100), (7, 100), (14, 101), (28, 101)], 0).support().steady_gaps == 4
 }
 
 fn tenth_days(start: Moment, turns: Int) -> Moment? { day(((day_of(start) + 5) / 10 + turns) * 10) }

@@ -144,7 +144,9 @@ fn best_start(
     }
 
     hit = link.next else continue
-    tails[event.order] = tails[hit.event.order].with_member(hit.turn - 1, hit.distance())
+    is_same_amount = hit.event.amount == event.amount
+    tails[event.order] =
+      tails[hit.event.order].with_member(hit.turn - 1, hit.distance(), is_same_amount)
     support = tails[event.order].with_first(link.as_first else continue)
     if support.members < rules.min_members { continue }
     if best is some((rival, _)) and rival.rank() < support.rank() { continue }
@@ -162,5 +164,11 @@ fn hit_after(event: Event, timeline: Timeline, cadence: Cadence, rules: Rules) -
   claim if succeeds and result is some(hit) { timeline.free.has(hit.event) }
 
   from = Hit { event, turn: 0, expected: event.time }
-  Schedule { cadence, timing: :drifting }.next_hit(timeline.free, from, :later, rules)
+  Schedule { cadence, timing: :drifting }.next_hit(
+    timeline.free,
+    from,
+    :later,
+    from.wanted_next(),
+    rules,
+  )
 }

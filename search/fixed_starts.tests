@@ -1,6 +1,6 @@
 import random
 import ./helpers { day }
-import ./timeline { timeline_of }
+import ./timeline { timeline_at, timeline_of }
 
 // Crowds events around the ends of a few months, at one of three times of day.
 fn month_ends(edit rng: random.Rng) -> Timeline {
@@ -8,7 +8,7 @@ fn month_ends(edit rng: random.Rng) -> Timeline {
     day(27 + 30 * rng.below(5) + rng.below(5)) + [0s, 1us, 12h][rng.below(3)]
   })
 
-  Timeline.new(List.filled_by(times.size, index => index), times)
+  timeline_at(times)
 }
 
 // A bound that's too high only changes a result in a rare, close call, so it's tested by itself.

@@ -118,8 +118,14 @@ fn hit_in_gap(chain: Chain, gap: Size, free: [Event], rules: Rules) -> Hit? {
 
   // A schedule is followed outward from turn 0.
   if after is some(from) and from.turn <= 0 {
-    chain.schedule.next_hit(free, from, :earlier, within_gap)
+    chain.schedule.next_hit(free, from, :earlier, from.wanted_next(), within_gap)
   } else {
-    chain.schedule.next_hit(free, chain.hits[gap - 1], :later, within_gap)
+    chain.schedule.next_hit(
+      free,
+      chain.hits[gap - 1],
+      :later,
+      chain.hits[gap - 1].wanted_next(),
+      within_gap,
+    )
   }
 }

@@ -1,5 +1,6 @@
 // Says when a chain's further turns are due, and which events meet them.
 
+import ./amounts { Wanted }
 import ./cadence { Cadence }
 import ./rules { Rules, Tolerance }
 import ./run { Mark, due_after, meets_turn }
@@ -59,6 +60,9 @@ pub spec fn Schedule.can_go_on(
   }
 }
 
+// What a chain wants of the turn beyond this hit, as it grows.
+pub fn Hit.wanted_next(self) -> Wanted { :nearest_to(@event.amount) }
+
 pub fn Hit.distance(self) -> Duration { (@event.time - @expected).abs() }
 
 // Returns none if `start` isn't on the cadence at all, as a Tuesday isn't on "first Mondays".
@@ -97,6 +101,7 @@ internal fn Schedule.next_hit(
   events: [Event],
   last: Hit,
   direction: Direction,
+  wanted: Wanted,
   rules: Rules,
 ) -> Hit? {
   proved require is_by_time(events) and @can_go_on(last, direction, rules.tolerance)
@@ -172,7 +177,7 @@ internal fn Schedule.next_hit(
 
     // A step that rounds its start down can put a drifting member in its own next slot.
     if not direction.leads(last.event.time, slot) { continue }
-    event = slot.nearest(events) else continue
+    event = slot.choose(events, wanted, rules.max_change) else continue
     return Hit { event, turn: last.turn + steps, expected: slot.expected }
   }
 

@@ -1,14 +1,31 @@
 // The series that one key's items make, as callers see them.
 
+import ./amounts { Percent }
 import ./cadence { Cadence }
 import ./chain { Chain, is_held }
 import ./growth { same_times_have_no_series, same_times_leave_no_room }
-import ./rules { Rules, Tolerance }
+import ./rules as search { MemberCount, Tolerance }
 import ./run { Mark, Run, has_no_series }
 import ./schedule { Timing }
 import ./selection { left_over, select_chains }
 import ./timeline { Timeline, has_no_repeats, times_of }
 import ./turns { any_stalls }
+
+pub data Rules {
+  // How early or late a member may be.
+  tolerance: Tolerance,
+  min_members: MemberCount = 3,
+  // A longer silence ends the series.
+  max_missed_in_a_row: Size = 2,
+  // Whether a series may count each turn from its latest member, as well as keep a fixed schedule.
+  allows_drift: Bool = true,
+}
+
+// Adds the largest change, which callers give apart from `Rules` because `find` has no use for it.
+pub fn terms_of(rules: Rules, max_change: Percent) -> search.Rules {
+  Rules { tolerance, min_members, max_missed_in_a_row, allows_drift } = rules
+  search.Rules { tolerance, min_members, max_missed_in_a_row, allows_drift, max_change }
+}
 
 pub data Member {
   // The item's position in the list that was passed to `find`.
@@ -39,10 +56,14 @@ pub fn series_among<K: Key + Copy>(
   key: K,
   indexes: [Size],
   times: [Moment],
+  amounts: [Int],
   cadences: [Cadence],
   rules: Rules,
+  max_change: Percent,
   as_of: Moment,
 ) -> List<Series<K>> {
+  spec terms = terms_of(rules, max_change)
+
   claim if fails { any_stalls(cadences) }
   claim if succeeds and has_no_repeats(indexes) { share_no_item(result) }
   claim if succeeds {
@@ -60,7 +81,7 @@ pub fn series_among<K: Key + Copy>(
   }
 
   claim if succeeds and has_no_repeats(indexes) {
-    has_no_series(times_left(indexes, times, result), cadences, rules)
+    has_no_series(times_left(indexes, times, result), cadences, terms)
   }
 
   claim if succeeds and has_no_repeats(indexes) {
@@ -69,9 +90,9 @@ pub fn series_among<K: Key + Copy>(
     }
   }
 
-  timeline = Timeline.new(indexes, times)
+  timeline = Timeline.new(indexes, times, amounts)
   spec events = timeline.free
-  chains = select_chains(timeline, cadences, rules)
+  chains = select_chains(timeline, cadences, terms_of(rules, max_change))
 
   prove every chain in chains {
     every j in 0..chain.hits.size {
@@ -84,11 +105,11 @@ pub fn series_among<K: Key + Copy>(
     invariant found.size == at
       and every i, series in found { series.key == key and series.reports(chains[i]) }
 
-    found.push(series_of(key, chain, rules, as_of))
+    found.push(series_of(key, chain, rules, max_change, as_of))
   }
 
   prove if has_no_repeats(indexes) {
-    has_no_series(times_left(indexes, times, found), cadences, rules) and every series in found {
+    has_no_series(times_left(indexes, times, found), cadences, terms) and every series in found {
       series.has_no_room_for(times_left(indexes, times, found), rules)
     }
   } by {
@@ -104,7 +125,7 @@ pub fn series_among<K: Key + Copy>(
       times_of(left_over(events, chains)),
       times_left(indexes, times, found),
       cadences,
-      rules,
+      terms,
     )
 
     prove every at, series in found {
@@ -114,7 +135,7 @@ pub fn series_among<K: Key + Copy>(
         chains[at].run(),
         times_of(left_over(events, chains)),
         times_left(indexes, times, found),
-        rules,
+        terms,
       )
     }
   }
@@ -122,12 +143,18 @@ pub fn series_among<K: Key + Copy>(
   found
 }
 
-fn series_of<K: Key + Copy>(key: K, chain: Chain, rules: Rules, as_of: Moment) -> Series<K> {
-  proved require chain.is_sound(rules)
+fn series_of<K: Key + Copy>(
+  key: K,
+  chain: Chain,
+  rules: Rules,
+  max_change: Percent,
+  as_of: Moment,
+) -> Series<K> {
+  proved require chain.is_sound(terms_of(rules, max_change))
 
   claim if succeeds { result.key == key and result.reports(chain) }
   claim if succeeds {
-    result.is_on_time(rules.tolerance) and result.run().fits(rules)
+    result.is_on_time(rules.tolerance) and result.run().fits(terms_of(rules, 0))
   }
 
   claim if succeeds { result.has_true_outlook(as_of, rules) }
@@ -144,7 +171,7 @@ fn series_of<K: Key + Copy>(key: K, chain: Chain, rules: Rules, as_of: Moment) -
     }),
     missed: chain.missed_times(),
     next_expected: chain.next_expected(),
-    has_ended: chain.has_ended(as_of, rules),
+    has_ended: chain.has_ended(as_of, terms_of(rules, max_change)),
   }
 }
 
@@ -220,18 +247,18 @@ pub spec fn Series.follows(self, cadences: [Cadence], rules: Rules) -> Bool {
   cadences.any(cadence => identical(cadence, @cadence))
     and @members.size >= rules.min_members
     and @is_on_time(rules.tolerance)
-    and @run().fits(rules)
+    and @run().fits(terms_of(rules, 0))
     and (rules.allows_drift or @timing is :fixed(_))
 }
 
 // None of `cadences` explains the same members with fewer missed turns.
 pub spec fn Series.misses_fewest(self, cadences: [Cadence], rules: Rules) -> Bool {
-  @run().misses_fewest(cadences, rules)
+  @run().misses_fewest(cadences, terms_of(rules, 0))
 }
 
 // None of `times` falls on a turn that the series could have had too.
 pub spec fn Series.has_no_room_for(self, times: [Moment], rules: Rules) -> Bool {
-  @run().has_no_room_for(times, rules)
+  @run().has_no_room_for(times, terms_of(rules, 0))
 }
 
 // What the series says of its missed turns, its next turn and its end follows from its members.
@@ -239,7 +266,7 @@ pub spec fn Series.has_true_outlook(self, as_of: Moment, rules: Rules) -> Bool {
   opaque
   @run().misses(@missed)
     and @next_expected == @run().next_due()
-    and @has_ended == not @run().can_continue(as_of, rules)
+    and @has_ended == not @run().can_continue(as_of, terms_of(rules, 0))
 }
 
 // Each member is within tolerance of its expected time, and the cadence gives that time.

@@ -1,5 +1,6 @@
 // The stretch of time in which an item counts for one turn of a cadence.
 
+import ./amounts { Percent, Wanted }
 import ./cadence { Cadence }
 import ./rules { Tolerance }
 import ./timeline { Event, is_by_time }
@@ -60,6 +61,26 @@ pub spec fn Slot.is_within(self, tolerance: Tolerance) -> Bool {
 }
 
 pub fn Slot.has(self, time: Moment) -> Bool { @earliest <= time <= @latest }
+
+// Returns the event in this slot whose amount is nearest to what's `wanted`. Of those that tie,
+// it's the nearest to the expected time, and then the first.
+internal fn Slot.choose(self, events: [Event], wanted: Wanted, max_change: Percent) -> Event? {
+  proved require is_by_time(events) and @has(@expected)
+
+  // If all amounts are equal, the rest of the slot is never looked at.
+  nearest = try @nearest(events)
+  if wanted.gap_to(nearest.amount, max_change) == 0 { return nearest }
+
+  var best: ((Int, Duration), Event)? = none
+  for event in events[events.partition_point(event => event.time < @earliest)..] {
+    if event.time > @latest { break }
+    rank = (wanted.gap_to(event.amount, max_change) else continue, (event.time - @expected).abs())
+    if best is some((rival, _)) and rival <= rank { continue }
+    best = (rank, event)
+  }
+
+  (try best).1
+}
 
 // Returns the event in this slot that's nearest to the expected time, or the first of those that
 // tie.

@@ -1,5 +1,5 @@
 import ./helpers { day }
-import ./timeline { timeline_of }
+import ./timeline { priced_timeline, timeline_of }
 
 fn weekly_slot(turn: Int, tolerance: Tolerance) -> Slot {
   Slot.at_turn(Cadence.weeks(1), day(0), turn, tolerance) else panic("weeks don't run out here")
@@ -31,6 +31,25 @@ test "a tie goes to the earlier event, and then to the first in the list" {
   expect nearest_to_day_7([8, 6]) == 1
   expect nearest_to_day_7([1, 6, 6, 6]) == 1
   expect nearest_to_day_7([1, 8, 8, 8]) == 1
+}
+
+// Returns the index of the item that day 7 takes after a member of 1000.
+fn after_1000(items: [(Int, Int)]) -> Size? {
+  weekly_slot(1, 48h).choose(priced_timeline(items).free, :nearest_to(1000), 25)?.index
+}
+
+test "a turn takes the nearest amount that's close and on time" {
+  expect after_1000([(7, 1050), (9, 1010), (10, 1000), (4, 1000)]) == 1
+  expect after_1000([(7, 1251), (7, -1000)]) is none
+
+  // 790 is nearer, but isn't close.
+  expect after_1000([(7, 790), (5, 1240)]) == 1
+}
+
+test "between amounts that are as near, time decides, and then the list" {
+  expect after_1000([(5, 990), (8, 1010), (7, 1011)]) == 1
+  expect after_1000([(8, 990), (6, 1010)]) == 1
+  expect after_1000([(7, 900), (8, 1010), (8, 990)]) == 1
 }
 
 fn stops_at_two(start: Moment, turns: Int) -> Moment? { start + 24h * min(turns, 2) }

@@ -1,6 +1,6 @@
 import ./helpers { day_of }
 import ./selection { select_chains }
-import ./timeline { timeline_of }
+import ./timeline { timeline_at, timeline_of }
 
 // Describes each chain by its cadence and its days. Two members are enough, to keep the cases
 // small.
@@ -71,7 +71,7 @@ test "so are the series that it might give way to, within their own cadence" {
 test "the empty turns of a very short cadence aren't all counted" {
   cadences = [Cadence.weeks(1), Cadence.fixed_gap("tick", 1us)]
   times = [0h, 168h, 337h].flat_map(at => [0us, 1us].map(tick => Moment.epoch() + at + tick))
-  timeline = Timeline.new([0, 1, 2, 3, 4, 5], times)
+  timeline = timeline_at(times)
   chains = select_chains(timeline, cadences, Rules { tolerance: 2h, min_members: 2 })
   expect chains.map(chain => chain.schedule.cadence.name) == ["weekly", "weekly"]
 }

@@ -1,6 +1,7 @@
 // How well the items bear a chain out.
 
-// A steady gap is one of exactly one step. `distance` adds up how early or late each member is.
+// A steady gap is one of exactly one step, and counts three times if its two amounts are equal.
+// `distance` adds up how early or late each member is.
 pub data Support {
   steady_gaps: Size = 0,
   members: Size = 0,
@@ -14,9 +15,15 @@ pub fn Support.with_first(self, distance: Duration) -> Support {
 }
 
 // Counts a member that comes after `missed` missed turns.
-pub fn Support.with_member(self, missed: Size, distance: Duration) -> Support {
+pub fn Support.with_member(
+  self,
+  missed: Size,
+  distance: Duration,
+  is_same_amount: Bool,
+) -> Support {
+  weight = if is_same_amount { 3 } else { 1 }
   Support {
-    steady_gaps: @steady_gaps + Int(missed == 0),
+    steady_gaps: @steady_gaps + weight * Int(missed == 0),
     members: @members + 1,
     missed: @missed + missed,
     distance: @distance + distance,

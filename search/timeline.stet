@@ -1,7 +1,7 @@
 // One key's items, in order of time.
 
 // `index` is the item's position in the caller's list, and `order` is its position in its timeline.
-pub data Event { index: Size, time: Moment, order: Size }
+pub data Event { index: Size, time: Moment, amount: Int, order: Size }
 
 // The events that no series has taken yet are `free`. `by_order` has none for each of the others.
 pub type Timeline { pub readonly free: List<Event>, by_order: List<Event?> }
@@ -15,7 +15,7 @@ pub type Timeline { pub readonly free: List<Event>, by_order: List<Event?> }
   claim is_by_time(@free)
 
 // Makes a timeline of the items at `indexes`. Those with the same time keep their order.
-pub fn Timeline.new(indexes: [Size], times: [Moment]) -> Timeline {
+pub fn Timeline.new(indexes: [Size], times: [Moment], amounts: [Int]) -> Timeline {
   claim every event in result.free {
     indexes.has(event.index) and times.get(event.index) == event.time
   }
@@ -38,6 +38,7 @@ pub fn Timeline.new(indexes: [Size], times: [Moment]) -> Timeline {
   free = List.filled_by(sorted.size, order => Event {
     index: sorted[order],
     time: times[sorted[order]],
+    amount: amounts[sorted[order]],
     order,
   })
 
