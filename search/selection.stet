@@ -5,9 +5,10 @@ part proofs/sharing_out
 import ./cadence { Cadence }
 import ./chain { Chain, are_apart, is_held }
 import ./drifting_starts { DriftingStarts, links_stay_current }
-import ./fixed_starts { FixedStarts, are_current, has_no_fixed_series, queue_stays_current }
+import ./fixed_starts { FixedStarts, are_current }
 import ./growth { same_times_have_no_series, same_times_leave_no_room }
 import ./joining { Join, first_join }
+import ./queued_starts { has_no_fixed_series, queue_stays_current }
 import ./refit { with_fewest_missed }
 import ./rules { Rules }
 import ./run { has_no_series }
@@ -83,7 +84,9 @@ internal fn select_chains(
     prove every number, starts in fixed {
       starts.is_current(remaining, cadences[number], rules)
     } by {
-      queue_stays_current(starts, before, remaining, cadences[number], rules)
+      if starts is :queued(queue) {
+        queue_stays_current(queue, before, remaining, cadences[number], rules)
+      }
     }
   }
 }

@@ -1,5 +1,5 @@
 import ./helpers { day_of }
-import ./timeline { timeline_of }
+import ./timeline { priced_timeline, timeline_of }
 
 const within_a_day = Rules { tolerance: 24h }
 
@@ -71,4 +71,18 @@ test "taking an earlier series doesn't cut a drifting chain short" {
   chains = select_chains(timeline, cadences, Rules { tolerance: 24h, max_missed_in_a_row: 3 })
   expect chains.map(chain => chain.hits.map(hit => day_of(hit.event.time)))
     == [[-100, -93, -86, -79], [0, 8, 16]]
+}
+
+test "a fixed chain that was led astray takes its place once the strays are taken" {
+  // Whichever of these it starts from, a stray is nearer in amount on the way, and is a dead end.
+  rising = [(0, 100), (7, 120), (14, 144), (21, 170)]
+  strays = [(7, 85), (7, 165), (14, 98), (14, 190)]
+  others = strays.flat_map(((day, amount)) => [0, 10, 20, 30].map(gap => (day + gap, amount)))
+  later = [(100, 500), (107, 510), (114, 520), (121, 530)]
+
+  rules = Rules { tolerance: 0s, min_members: each(3, 4), allows_drift: false, max_change: 25 }
+  timeline = priced_timeline(rising + others + later)
+  chains = select_chains(timeline, [Cadence.weeks(1), Cadence.days(10)], rules)
+  expect chains[4..].map(chain => chain.hits.map(hit => hit.event.amount))
+    == [[100, 120, 144, 170], [500, 510, 520, 530]]
 }

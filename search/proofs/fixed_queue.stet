@@ -1,6 +1,6 @@
 // Why a start that has left the queue never needs to come back.
 
-part of fixed_starts
+part of queued_starts
 
 // No run among `times` that keeps a fixed schedule has enough members.
 pub spec fn has_no_fixed_series(times: [Moment], cadence: Cadence, rules: Rules) -> Bool {
@@ -38,7 +38,7 @@ spec fn has_each_start(
 }
 
 pub proof fn queue_stays_current(
-  starts: FixedStarts,
+  starts: QueuedStarts,
   before: Timeline,
   after: Timeline,
   cadence: Cadence,

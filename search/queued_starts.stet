@@ -1,0 +1,117 @@
+// Finds one cadence's best chain on a fixed schedule, among events that all have the same amount.
+
+part proofs/fixed_queue
+
+import ./cadence { Cadence }
+import ./chain { Chain }
+import ./rules { Rules }
+import ./run { Run }
+import ./support { Support }
+import ./timeline { Event, Timeline, times_of }
+import ./turns { stalls }
+
+// `support` is what the start's chain had when it was last grown. Taking an event can only make
+// that worse, since the event's turn is then missed or met by one that's no nearer. So a chain
+// needn't be grown again until it comes to the front of the queue.
+data Start { support: Support, order: Size }
+
+// `held` has the times, in order, of the events that were in any start's first chain.
+pub type QueuedStarts { queue: Heap<Start>, held: List<Moment> }
+
+// The queue has every free event that a long enough run goes through.
+pub spec fn QueuedStarts.is_current(
+  self,
+  timeline: Timeline,
+  cadence: Cadence,
+  rules: Rules,
+) -> Bool {
+  has_each_start(@queue.items(), timeline, cadence, rules)
+}
+
+pub fn QueuedStarts.new(timeline: Timeline, cadence: Cadence, rules: Rules) -> QueuedStarts {
+  claim if fails { stalls(cadence) }
+  claim if succeeds { result.is_current(timeline, cadence, rules) }
+
+  var starts = List<Start>(), is_held = List.filled(timeline.size(), false)
+  for at, event in timeline.free {
+    invariant every done in timeline.free[..at] {
+      starts.any(start => start.order == done.order)
+        or is_spent(done.time, times_of(timeline.free), cadence, rules)
+    }
+
+    chain = series_through(event, timeline, cadence, rules) else continue
+    starts.push(Start { support: chain.support(), order: event.order })
+    for hit in chain.hits { is_held[hit.event.order] = true }
+  }
+
+  QueuedStarts {
+    queue: Heap.of(starts, comes_first),
+    held: timeline.free.filter(event => is_held[event.order]).map(event => event.time),
+  }
+}
+
+// Returns a lower bound on how far off an event at `time` is in any chain that's still to come, or
+// none if no such chain can hold it. The turn that it would meet was met at first by a held event
+// that was no further off, so the two are at most twice that distance apart.
+pub fn QueuedStarts.least_distance(self, time: Moment, rules: Rules) -> Duration? {
+  split = @held.partition_point(held => held < time)
+  neighbors = @held[max(split - 1, 0)..].first_items(2)
+  least = (try neighbors.map(held => (held - time).abs()).min()) / 2
+  if least <= rules.tolerance { least } else { none }
+}
+
+// Returns the best supported chain that has enough members.
+pub fn QueuedStarts.best(edit self, timeline: Timeline, cadence: Cadence, rules: Rules) -> Chain? {
+  claim if fails { stalls(cadence) }
+  claim if succeeds and result is some(chain) {
+    chain.is_series(timeline.free, [cadence], rules) and chain.schedule.timing is :fixed(_)
+  }
+
+  spec was_current = (old self).is_current(timeline, cadence, rules)
+  claim if succeeds and was_current { @is_current(timeline, cadence, rules) }
+  claim if succeeds and was_current and result is none {
+    has_no_fixed_series(times_of(timeline.free), cadence, rules)
+  }
+
+  while @queue.pop(comes_first) is some(start) {
+    prove if was_current {
+      has_each_start(@queue.items() + [start], timeline, cadence, rules)
+    }
+
+    spec others = @queue.items()
+    event = timeline.free_at(start.order) else continue
+    chain = series_through(event, timeline, cadence, rules) else continue
+
+    // Even the best goes back, since another chain may be taken in its place.
+    support = chain.support()
+    @queue.push(Start { ..start, support }, comes_first)
+    prove every other in others + [start] {
+      @queue.items().any(queued => queued.order == other.order)
+    }
+
+    if support == start.support { return chain }
+  }
+
+  none
+}
+
+// Returns the chain through `start`, if it has enough members.
+fn series_through(start: Event, timeline: Timeline, cadence: Cadence, rules: Rules) -> Chain? {
+  proved require timeline.free.has(start)
+
+  claim if succeeds {
+    if result is some(chain) {
+      chain.is_series(timeline.free, [cadence], rules) and chain.schedule.timing is :fixed(_)
+    } else {
+      is_spent(start.time, times_of(timeline.free), cadence, rules)
+    }
+  }
+
+  chain = try Chain.fixed(timeline.free, start, cadence, rules)
+  if chain.hits.size >= rules.min_members { chain } else { none }
+}
+
+// A tie goes to the earliest start.
+fn comes_first(a: Start, b: Start) -> Bool {
+  (a.support.rank(), a.order) < (b.support.rank(), b.order)
+}
