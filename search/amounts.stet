@@ -19,15 +19,14 @@ pub fn are_close(a: Int, b: Int, max_change: Percent) -> Bool {
 }
 
 // The amounts that a turn will take. A chain that's growing wants the nearest to its last member's.
-pub type Wanted = nearest_to(Int)
+// For an item that joins later, any amount will do that's close to both of its neighbors'.
+pub type Wanted = nearest_to(Int) | close_to(Int, Int)
 
 // Returns how far `amount` is from what's wanted, or none if it won't do at all.
 pub fn Wanted.gap_to(self, amount: Int, max_change: Percent) -> Int? {
   match self {
-    :nearest_to(last) => if are_close(last, amount, max_change) {
-      (amount - last).abs()
-    } else {
-      none
-    }
+    :nearest_to(last) if are_close(last, amount, max_change) => (amount - last).abs()
+    :close_to(a, b) if are_close(a, amount, max_change) and are_close(b, amount, max_change) => 0
+    else => none
   }
 }

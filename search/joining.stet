@@ -5,6 +5,7 @@
 
 part proofs/openings
 
+import ./amounts { Wanted }
 import ./cadence { Cadence }
 import ./chain { Chain, hits_are_in_order }
 import ./refit { with_fewest_missed }
@@ -116,16 +117,14 @@ fn hit_in_gap(chain: Chain, gap: Size, free: [Event], rules: Rules) -> Hit? {
     within_gap.max_missed_in_a_row = missed - 1
   }
 
+  // At either end, there's only one neighbor.
+  (left, right) = (chain.hits[max(gap - 1, 0)], chain.hits[min(gap, chain.hits.size - 1)])
+  wanted = Wanted.close_to(left.event.amount, right.event.amount)
+
   // A schedule is followed outward from turn 0.
   if after is some(from) and from.turn <= 0 {
-    chain.schedule.next_hit(free, from, :earlier, from.wanted_next(), within_gap)
+    chain.schedule.next_hit(free, from, :earlier, wanted, within_gap)
   } else {
-    chain.schedule.next_hit(
-      free,
-      chain.hits[gap - 1],
-      :later,
-      chain.hits[gap - 1].wanted_next(),
-      within_gap,
-    )
+    chain.schedule.next_hit(free, chain.hits[gap - 1], :later, wanted, within_gap)
   }
 }
