@@ -4,6 +4,7 @@ pub module
 
 import ./search/amounts
 import ./search/cadence
+import ./search/prices { with_prices }
 import ./search/rules
 import ./search/run { has_no_series }
 import ./search/schedule
@@ -23,6 +24,8 @@ pub type MemberCount = rules.MemberCount
 pub type Percent = amounts.Percent
 pub type Series<K> = series.Series<K>
 pub type Member = series.Member
+pub type PricedSeries<K> = prices.PricedSeries<K>
+pub type PriceChange = prices.PriceChange
 pub type Timing = schedule.Timing
 pub type StalledCadence = slot.StalledCadence
 
@@ -73,6 +76,25 @@ pub fn find<Item, K: Key + Copy>(
 
   // Dates alone decide if all amounts are equal.
   search(items, key_of, time_of, _ => 0, cadences, rules, 0, as_of)
+}
+
+// Does the same as `find`, but also uses each item's amount to tell series apart, and reports price
+// changes. From one member to the next, the amount keeps its sign, and changes by at most
+// `max_change_percent` of the one that's nearer to zero.
+pub fn find_with_amounts<Item, K: Key + Copy>(
+  items: [Item],
+  key_of: fn(Item) -> K,
+  time_of: fn(Item) -> Moment,
+  amount_of: fn(Item) -> Int,
+  cadences: [Cadence],
+  rules: Rules,
+  max_change_percent: Percent,
+  as_of: Moment,
+) -> List<PricedSeries<K>> fails StalledCadence {
+  found = search(items, key_of, time_of, amount_of, cadences, rules, max_change_percent, as_of)
+  found.map(series => {
+    with_prices(series, series.members.map(member => amount_of(items[member.index])))
+  })
 }
 
 fn search<Item, K: Key + Copy>(
