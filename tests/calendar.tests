@@ -55,7 +55,7 @@ fn charges(
 
 // Subscriptions under one key, with some stray charges. Most are monthly and about a week or two
 // apart, so that they can pass for one more frequent series.
-fn billing_history(seed: u64, subscriptions: Int, months: Int) -> Jumble {
+pub fn billing_history(seed: u64, subscriptions: Int, months: Int) -> Jumble {
   var rng = random.new(seed), times = List<Moment>()
   tolerance = pick(tolerances, edit rng)
   (year, month) = (pick(years, edit rng), pick([1, 7, 10, 12], edit rng))

@@ -10,7 +10,7 @@ fn day(number: Int) -> Moment { Moment.epoch() + 24h * number }
 fn day_of(moment: Moment) -> Int { (moment - Moment.epoch()) / 24h }
 
 // A few ragged series and some stray items, shuffled.
-fn jumble(seed: u64) -> Jumble {
+pub fn jumble(seed: u64) -> Jumble {
   var rng = random.new(seed), dated = List<(Int, Int)>()
   for _ in 0..1 + rng.below(3) {
     key = rng.below(2)
@@ -27,7 +27,7 @@ fn jumble(seed: u64) -> Jumble {
 }
 
 // Several series of one beat under one key, mostly on time, so that they can pass for another beat.
-fn interleaved(seed: u64) -> Jumble {
+pub fn interleaved(seed: u64) -> Jumble {
   var rng = random.new(seed), dated = List<(Int, Int)>()
   beat = beats[1 + rng.below(4)]
   for _ in 0..2 + rng.below(3) {

@@ -1,6 +1,6 @@
 // A slow, plain version of the package, which shares none of its code, and takes no shortcuts.
 
-import recurring { Cadence, Rules, Series }
+import recurring { Cadence, PriceChange, PricedSeries, Rules, Series }
 import time
 
 // The uneven cadence alternates gaps of 8 and 4 days, as months differ in length.
@@ -35,8 +35,15 @@ fn Beat.cadence(self) -> Cadence {
   }
 }
 
-pub data Item { index: Int, key: Int, time: Moment }
-pub data Jumble { items: List<Item>, beats: List<Beat>, rules: Rules, as_of: Moment }
+pub data Item { index: Int, key: Int, time: Moment, amount: Int = 0 }
+
+pub data Jumble {
+  items: List<Item>,
+  beats: List<Beat>,
+  rules: Rules,
+  as_of: Moment,
+  max_change: Size = 0,
+}
 
 // Numbers some keys and times.
 pub fn items_of(dated: [(Int, Moment)]) -> List<Item> {
@@ -46,6 +53,24 @@ pub fn items_of(dated: [(Int, Moment)]) -> List<Item> {
 pub fn Jumble.find(self) -> List<Series<Int>> {
   cadences = @beats.map(beat => beat.cadence())
   recurring.find(@items, item => item.key, item => item.time, cadences, @rules, @as_of)
+}
+
+pub fn Jumble.find_with_amounts(self) -> List<PricedSeries<Int>> {
+  recurring.find_with_amounts(
+    @items,
+    item => item.key,
+    item => item.time,
+    item => item.amount,
+    @beats.map(beat => beat.cadence()),
+    @rules,
+    @max_change,
+    @as_of,
+  )
+}
+
+fn Jumble.are_close(self, a: Item, b: Item) -> Bool {
+  a.amount.sign() == b.amount.sign()
+    and (a.amount - b.amount).abs() * 100 <= @max_change * min(a.amount.abs(), b.amount.abs())
 }
 
 // When a turn is due, and when its neighbors are.
@@ -66,6 +91,13 @@ fn Jumble.counts(self, on: Moment, turn: Turn) -> Bool {
 fn Jumble.nearest(self, items: [Item], turn: Turn) -> Item? {
   fitting = items.filter(item => @counts(item.time, turn))
   fitting.min_by(item => ((item.time - turn.due).abs(), item.time, item.index))
+}
+
+// Returns the item that `turn` takes, as a chain grows from the member `from`.
+fn Jumble.follower(self, items: [Item], turn: Turn, from: Item) -> Item? {
+  fitting = items.filter(item => @counts(item.time, turn) and @are_close(item, from))
+  least = try fitting.map(item => (item.amount - from.amount).abs()).min()
+  @nearest(fitting.filter(item => (item.amount - from.amount).abs() == least), turn)
 }
 
 // `anchor` is none if the chain drifts. Each member is an item, its turn and its expected time.
@@ -91,7 +123,7 @@ fn Jumble.grow(self, items: [Item], first: Item, beat: Beat, drifts: Bool) -> Mo
       (start, base) = model.origin(last)
       steps = sign * (skipped.size + 1)
       turn = beat.turn(start, base + steps)
-      if @nearest(items, turn) is some(item) {
+      if @follower(items, turn, last.0) is some(item) {
         last = (item, last.1 + steps, turn.due)
         model.members.push(last)
         model.missed.extend(skipped)
@@ -123,7 +155,11 @@ pub fn Jumble.chains(self, items: [Item]) -> List<Model> {
 }
 
 fn Model.rank(self) -> (Int, Int, Int, Int) {
-  steady = @members.count(member => @members.any(other => other.1 == member.1 + 1))
+  steady = @members.sum(member => {
+    next = @members.first_where(other => other.1 == member.1 + 1) else return 0
+    if next.0.amount == member.0.amount { 3 } else { 1 }
+  })
+
   (-steady, -@members.size, @missed.size, distance(@items(), [self]))
 }
 
@@ -212,7 +248,11 @@ fn Jumble.joined(self, model: Model, free: [Item]) -> Model? {
   for number in lowest..=last.1 + reach {
     if model.members.any(member => member.1 == number) { continue }
     turn = model.beat.turn(start, base + number - last.1)
-    joiners.push((@nearest(free, turn) else continue, number, turn.due))
+    before = model.members.last_where(member => member.1 < number)
+    after = model.members.first_where(member => member.1 > number)
+    neighbors = [before?.0, after?.0].filter_map(neighbor => neighbor)
+    close = free.filter(item => neighbors.all(neighbor => @are_close(item, neighbor)))
+    joiners.push((@nearest(close, turn) else continue, number, turn.due))
   }
 
   var members = copy model.members, missed = List<Moment>()
@@ -284,8 +324,10 @@ pub fn Jumble.plain_reports(self) -> List<Report> {
 }
 
 // Returns what the package finds, in the same form.
-pub fn Jumble.reports(self) -> List<Report> {
-  @find().map(series => Report {
+pub fn Jumble.reports(self) -> List<Report> { @find().map(series => report_of(series)) }
+
+pub fn report_of(series: Series<Int>) -> Report {
+  Report {
     key: series.key,
     cadence: series.cadence.name,
     anchor: if series.timing is :fixed(start) { start } else { none },
@@ -293,5 +335,20 @@ pub fn Jumble.reports(self) -> List<Report> {
     missed: series.missed,
     next: series.next_expected,
     has_ended: series.has_ended,
-  })
+  }
+}
+
+// Adds what the amounts of a series' members say about it.
+pub fn Jumble.plain_prices(self, series: Series<Int>) -> PricedSeries<Int> {
+  items = series.members.map(member => @items[member.index])
+  pairs = List.filled_by(items.size - 1, at => (items[at], items[at + 1]))
+  PricedSeries {
+    series,
+    amounts: items.map(item => item.amount),
+    price_changes: pairs
+      .filter(((a, b)) => a.amount != b.amount)
+      .map(((a, b)) => PriceChange { time: b.time, old_amount: a.amount, new_amount: b.amount }),
+    next_amount: series.next_expected.map(_ => items[items.size - 1].amount),
+    has_set_price: pairs.count(((a, b)) => a.amount == b.amount) > pairs.size / 2,
+  }
 }

@@ -1,0 +1,71 @@
+// Compares the search with amounts with the plain version, and with the search by dates.
+
+import random
+import ./calendar { billing_history }
+import ./model { interleaved, jumble }
+import ./plain { Item, Jumble, report_of }
+
+// Each list has amounts that tie, that are just close enough at 25%, or that never can be.
+const price_lists: List<List<Int>> = [
+  [100, 100, 100, 100, 100, 110],
+  [100, 101],
+  [90, 100, 110, 120],
+  [64, 79, 80, 100, 125, 126, 156],
+  [-125, -100, -100, -80, 0, 0, 100],
+]
+
+// Gives the items random amounts. In some lists, those that are about a week apart share a price.
+fn priced(take case: Jumble, seed: u64) -> Jumble {
+  var rng = random.new(~seed)
+  prices = price_lists[rng.below(price_lists.size)]
+  goes_by_weekday = rng.below(2) == 0
+  for edit item in case.items {
+    weekday = (item.time - Moment.epoch()) / 24h % 7
+    pick = if goes_by_weekday and rng.below(5) > 0 { weekday / 2 } else { rng.below(prices.size) }
+    item.amount = prices[pick.floor_mod(prices.size)]
+  }
+
+  Jumble { ..case, max_change: [0, 10, 25, 25, 25, 1000][rng.below(6)] }
+}
+
+fn agrees_with_plain_version(case: Jumble) {
+  found = case.find_with_amounts()
+  expect found.map(one => report_of(one.series)) == case.plain_reports()
+  expect found == found.map(one => case.plain_prices(one.series))
+}
+
+test "with amounts, it finds just what the plain version finds" (seed: u64) {
+  agrees_with_plain_version(priced(each(jumble(seed), interleaved(seed)), seed))
+}
+
+test "so it does in billing histories" (seed: u64) {
+  set_time_limit(120s)
+  (subscriptions, months) = each((3, 6), (8, 6), (3, 14))
+  agrees_with_plain_version(priced(billing_history(seed, subscriptions, months), seed))
+}
+
+test "if all amounts are equal, it finds just what dates alone do" (
+  seed: u64,
+  amount: Int,
+  max_change: Size,
+) {
+  var case = each(jumble(seed), interleaved(seed), billing_history(seed, 3, 6))
+  for edit item in case.items { item.amount = amount }
+  case.max_change = max_change
+  by_dates = case.find()
+  expect case.find_with_amounts().map(one => one.series) == by_dates
+
+  // An item that's close to none of them changes nothing, though the search then goes another way.
+  for key in Set.of(case.items.map(item => item.key)) {
+    stray = Item {
+      index: case.items.size,
+      key,
+      time: case.as_of,
+      amount: if amount == 0 { 1 } else { 0 },
+    }
+
+    case.items.push(stray)
+  }
+
+  expect case.find_with_amounts().map(one => one.series) == by_dates
+}
