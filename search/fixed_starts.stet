@@ -41,12 +41,17 @@ pub fn FixedStarts.new(timeline: Timeline, cadence: Cadence, rules: Rules) -> Fi
 }
 
 // Returns a lower bound on how far off an event at `time` is in any chain that's still to come, or
-// none if no such chain can hold it.
+// none if no such chain can hold it. Where amounts differ, no bound is kept.
 pub fn FixedStarts.least_distance(self, time: Moment, rules: Rules) -> Duration? {
   match self {
     :queued(starts) => starts.least_distance(time, rules)
     :grown(_) => 0s
   }
+}
+
+// Makes `least_distance` as tight as it can be for the events that are still free.
+pub fn FixedStarts.renew_bounds(edit self, timeline: Timeline, cadence: Cadence, rules: Rules) {
+  if self is :queued(_) { self = FixedStarts.new(timeline, cadence, rules) }
 }
 
 // Returns the best supported chain that has enough members.

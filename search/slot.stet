@@ -71,15 +71,32 @@ internal fn Slot.choose(self, events: [Event], wanted: Wanted, max_change: Perce
   nearest = try @nearest(events)
   if wanted.gap_to(nearest.amount, max_change) == 0 { return nearest }
 
+  from = events.partition_point(event => event.time < @earliest)
+  within = events[from..events.partition_point(event => event.time <= @latest)]
+  (low, high) = contending_amounts(within, wanted)
+
   var best: ((Int, Duration), Event)? = none
-  for event in events[events.partition_point(event => event.time < @earliest)..] {
-    if event.time > @latest { break }
+  for event in within {
+    if event.amount < low or event.amount > high { continue }
     rank = (wanted.gap_to(event.amount, max_change) else continue, (event.time - @expected).abs())
     if best is some((rival, _)) and rival <= rank { continue }
     best = (rank, event)
   }
 
   (try best).1
+}
+
+// Only the nearest amount on each side of the wanted one can win. Finding those two first is
+// several times quicker in a crowded slot than ranking every event.
+fn contending_amounts(events: [Event], wanted: Wanted) -> (Int, Int) {
+  var low = Int.min_value(), high = Int.max_value()
+  :nearest_to(last) = wanted else return (low, high)
+  for event in events {
+    low = max(low, if event.amount <= last { event.amount } else { Int.min_value() })
+    high = min(high, if event.amount >= last { event.amount } else { Int.max_value() })
+  }
+
+  (low, high)
 }
 
 // Returns the event in this slot that's nearest to the expected time, or the first of those that

@@ -121,7 +121,7 @@ fn split_under(
 
     chain = trial.best(remaining, cadence, rules) else {
       // The bounds above were too hopeful. They weaken as events are taken, so renew them.
-      starts = FixedStarts.new(timeline, cadence, rules)
+      starts.renew_bounds(timeline, cadence, rules)
       return none
     }
 

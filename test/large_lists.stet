@@ -1,9 +1,9 @@
-// Times `find` on large lists, and fails if it doesn't find what was planted in them.
+// Times both searches on large lists, and fails if they don't find what was planted in them.
 
 import random
 import recurring { Cadence, Rules }
 
-data Item { key: Int, time: Moment }
+data Item { key: Int, time: Moment, cents: Int = 0 }
 data TooFewSeries { found: Int, planted: Int }
 
 const new_year = Moment.from_seconds(1_767_225_600)
@@ -18,7 +18,7 @@ fn many_keys(keys: Int) -> List<Item> {
     }
 
     for month in 0..12 {
-      time = Cadence.months(1).step(new_year + 96h, month) else panic("2026 is in the calendar")
+      time = monthly(new_year + 96h, month)
       items.push(Item { key, time })
     }
 
@@ -46,7 +46,7 @@ fn many_subscriptions(count: Size, late_fifths: Int) -> List<Item> {
   for _ in 0..count {
     start = new_year + 24h * rng.below(28)
     for month in 0..12 {
-      due = Cadence.months(1).step(start, month) else panic("2026 is in the calendar")
+      due = monthly(start, month)
       items.push(Item { key: 0, time: due + 24h * Int(rng.below(5) < late_fifths) })
     }
   }
@@ -56,6 +56,35 @@ fn many_subscriptions(count: Size, late_fifths: Int) -> List<Item> {
 
 fn one_long_series(days: Size) -> List<Item> {
   List.filled_by(days, day => Item { key: 0, time: new_year + 24h * day })
+}
+
+// Random purchases, and ten monthly subscriptions whose prices rise in July.
+fn among_purchases(size: Size) -> List<Item> {
+  var rng = random.new(4)
+  purchases =
+    one_crowded_key(size - 120).map(item => Item { ..item, cents: 500 + rng.below(10_000) })
+  purchases + List.filled_by(120, at => {
+    (plan, month) = (at / 12, at % 12)
+    Item {
+      key: 0,
+      time: monthly(new_year + 48h * plan, month),
+      cents: 20_000 + 5000 * plan + 99 * (month / 6),
+    }
+  })
+}
+
+// Three days of billing, where each item's nearest amount a month later is the same one.
+fn billing_runs(size: Size) -> List<Item> {
+  var rng = random.new(5)
+  List.filled_by(size, at => Item {
+    key: 0,
+    time: monthly(new_year, at % 3) + 24h * rng.below(2),
+    cents: 100_000 + 4000 * (at % 3) + at / 3,
+  })
+}
+
+fn monthly(start: Moment, month: Int) -> Moment {
+  Cadence.months(1).step(start, month) else panic("2026 is in the calendar")
 }
 
 fn measure(
@@ -83,6 +112,26 @@ fn measure(
   if found.size < planted { fail TooFewSeries { found: found.size, planted } }
 }
 
+// `planted` is how many series should have a set price.
+fn measure_with_amounts(title: Str, items: [Item], planted: Int, tolerance: Duration = 24h) {
+  began = Clock.monotonic()
+  found = recurring.find_with_amounts(
+    items,
+    item => item.key,
+    item => item.time,
+    item => item.cents,
+    [Cadence.days(1), Cadence.weeks(1), Cadence.weeks(2), Cadence.months(1)],
+    Rules { tolerance },
+    max_change_percent: 25,
+    as_of: new_year + 1s * seconds_per_year,
+  )
+
+  elapsed = Clock.monotonic() - began
+  Console.print("{title}: {items.size} items, {found.size} series, {elapsed.ms()} ms")
+  set_prices = found.count(priced => priced.has_set_price)
+  if set_prices < planted { fail TooFewSeries { found: set_prices, planted } }
+}
+
 fn main() {
   measure("many keys", many_keys(1000), 2000)
   measure("one crowded key", one_crowded_key(20_000), 1)
@@ -100,4 +149,8 @@ fn main() {
 
   // These line up by chance in thousands of short series, and each is asked to give way.
   measure("many short series", one_crowded_key(20_000), 1000, tolerance: 150s)
+
+  measure_with_amounts("among purchases", among_purchases(2000), 10)
+  measure_with_amounts("short series among purchases", among_purchases(2000), 10, tolerance: 1h)
+  measure_with_amounts("billing runs", billing_runs(2000), 0)
 }
