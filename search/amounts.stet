@@ -30,3 +30,11 @@ pub fn Wanted.gap_to(self, amount: Int, max_change: Percent) -> Int? {
     else => none
   }
 }
+
+// No other amount could be nearer to what's wanted.
+pub fn Wanted.is_exactly(self, amount: Int) -> Bool {
+  match self {
+    :nearest_to(last) => amount == last
+    :close_to(a, b) => amount == a and amount == b
+  }
+}

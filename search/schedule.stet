@@ -96,7 +96,7 @@ pub fn Schedule.slot_beyond(self, hit: Hit, steps: Int, tolerance: Tolerance) ->
 }
 
 // Returns the hit at the first turn beyond `last` that has one, unless too many are missed first.
-internal fn Schedule.next_hit(
+internal inline fn Schedule.next_hit(
   self,
   events: [Event],
   last: Hit,

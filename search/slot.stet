@@ -1,5 +1,6 @@
 // The stretch of time in which an item counts for one turn of a cadence.
 
+import hint
 import ./amounts { Percent, Wanted }
 import ./cadence { Cadence }
 import ./rules { Tolerance }
@@ -22,7 +23,12 @@ StalledCadence is Shown {
 //
 // A slot ends halfway to its neighbors, however wide the tolerance. Otherwise a tolerance of a few
 // days, chosen with months in mind, would let an hour's burst of items pass for a daily series.
-pub fn Slot.at_turn(cadence: Cadence, start: Moment, turn: Int, tolerance: Tolerance) -> Slot? {
+pub inline fn Slot.at_turn(
+  cadence: Cadence,
+  start: Moment,
+  turn: Int,
+  tolerance: Tolerance,
+) -> Slot? {
   claim if succeeds and result is some(slot) {
     cadence.step(start, turn) == slot.expected and slot.is_within(tolerance)
   }
@@ -69,7 +75,15 @@ internal fn Slot.choose(self, events: [Event], wanted: Wanted, max_change: Perce
 
   // If all amounts are equal, the rest of the slot is never looked at.
   nearest = try @nearest(events)
-  if wanted.gap_to(nearest.amount, max_change) == 0 { return nearest }
+  if wanted.is_exactly(nearest.amount) { return nearest }
+  @choose_by_amount(events, wanted, max_change)
+}
+
+fn Slot.choose_by_amount(self, events: [Event], wanted: Wanted, max_change: Percent) -> Event? {
+  proved require is_by_time(events)
+
+  // Inlined, this would slow down the search by dates alone, which never gets here.
+  hint.no_inline()
 
   from = events.partition_point(event => event.time < @earliest)
   within = events[from..events.partition_point(event => event.time <= @latest)]
@@ -112,20 +126,12 @@ internal fn Slot.nearest(self, events: [Event]) -> Event? {
   }
 
   split = events.partition_point(event => event.time < @expected)
-  var nearest: Event? = none
-  if events.get(split - 1) is some(before) and before.time >= @earliest {
-    var early = before
-    if events.get(split - 2)?.time == before.time {
-      early = events[events[..split - 1].partition_point(event => event.time < before.time)]
-    }
+  late = if events.get(split) is some(after) and after.time <= @latest { after } else { none }
+  before = events.get(split - 1) else return late
+  if before.time < @earliest { return late }
+  if late is some(after) and after.time - @expected < @expected - before.time { return late }
 
-    if @has(early.time) { nearest = early }
-  }
-
-  if events.get(split) is some(late) and @has(late.time) {
-    if nearest is some(early) and @expected - early.time <= late.time - @expected { return early }
-    return late
-  }
-
-  nearest
+  // Only the winner is worth a second search, for the first event at its time.
+  if events.get(split - 2)?.time != before.time { return before }
+  events[events[..split - 1].partition_point(event => event.time < before.time)]
 }

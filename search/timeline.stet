@@ -3,11 +3,14 @@
 // `index` is the item's position in the caller's list, and `order` is its position in its timeline.
 pub data Event { index: Size, time: Moment, amount: Int, order: Size }
 
-// The events that no series has taken yet are `free`. `by_order` has none for each of the others.
-pub type Timeline { pub readonly free: List<Event>, by_order: List<Event?> }
-  claim every event in @free { @by_order.get(event.order) == some(some(event)) }
-  claim every order, entry in @by_order {
-    if entry is some(event) { event.order == order and @free.has(event) }
+// The events that no series has taken yet are `free`. The other two lists go by an event's order.
+pub type Timeline { pub readonly free: List<Event>, all: Frozen<List<Event>>, is_free: List<Bool> }
+  claim @is_free.size == @all.size
+  claim every event in @free {
+    @all.get(event.order) == event and @is_free.get(event.order) == true
+  }
+  claim every order, event in @all {
+    if @is_free.get(order) == true { event.order == order and @free.has(event) }
   }
   claim every j in 0..@free.size {
     every i in 0..j { @free[i].order <= @free[j].order }
@@ -42,7 +45,7 @@ pub fn Timeline.new(indexes: [Size], times: [Moment], amounts: [Int]) -> Timelin
     order,
   })
 
-  Timeline { by_order: free.map(event => some(event)), free }
+  Timeline { all: Frozen.of(free), is_free: List.filled(free.size, true), free }
 }
 
 // No event has been taken yet.
@@ -51,7 +54,7 @@ pub spec fn Timeline.is_new(self) -> Bool {
 }
 
 // Counts the events, including those that have been taken.
-pub fn Timeline.size(self) -> Size { @by_order.size }
+pub fn Timeline.size(self) -> Size { @all.size }
 
 // Returns the event at `order`, unless it has been taken.
 pub fn Timeline.free_at(self, order: Size) -> Event? {
@@ -60,7 +63,7 @@ pub fn Timeline.free_at(self, order: Size) -> Event? {
     if event.order == order { result == event }
   }
 
-  @by_order[order]
+  if @is_free[order] { @all[order] } else { none }
 }
 
 pub fn Timeline.remove(edit self, events: [Event]) {
@@ -70,8 +73,8 @@ pub fn Timeline.remove(edit self, events: [Event]) {
     @free.has(event) or any taken in events { taken.order == event.order }
   }
 
-  for event in events { @by_order[event.order] = none }
-  @free.retain(event => @by_order[event.order] is not none)
+  for event in events { @is_free[event.order] = false }
+  @free.retain(event => @is_free[event.order])
 }
 
 // Removes events without closing the gaps, which would take a pass over `free`. A neighbor fills
@@ -93,7 +96,7 @@ fn Timeline.overwrite(edit self, removed: Event) {
     @free.clear()
   }
 
-  @by_order[removed.order] = none
+  @is_free[removed.order] = false
 }
 
 pub spec fn has_no_repeats(indexes: [Size]) -> Bool {
