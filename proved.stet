@@ -4,7 +4,7 @@
 // can give any answer for any start and turn, so no proof can lean on how the built-in steps
 // behave.
 
-import ./recurring { Cadence, Rules, Series }
+import ./recurring { Cadence, Percent, PricedSeries, Rules, Series }
 
 fn look_up(start: Moment, turns: Int, answers: Map<(Moment, Int), Moment>) -> Moment? {
   answers.get((start, turns))
@@ -20,4 +20,18 @@ pub fn find_with_any_steps(
 ) -> List<Series<Int>> {
   cadences = steps.map(((name, answers)) => Cadence { name, step: look_up(_, _, answers) })
   recurring.find(items, key_of, time_of, cadences, rules, as_of)
+}
+
+pub fn find_with_amounts_and_any_steps(
+  items: [Int],
+  key_of: fn(Int) -> Int,
+  time_of: fn(Int) -> Moment,
+  amount_of: fn(Int) -> Int,
+  steps: [(Text, Map<(Moment, Int), Moment>)],
+  rules: Rules,
+  max_change: Percent,
+  as_of: Moment,
+) -> List<PricedSeries<Int>> {
+  cadences = steps.map(((name, answers)) => Cadence { name, step: look_up(_, _, answers) })
+  recurring.find_with_amounts(items, key_of, time_of, amount_of, cadences, rules, max_change, as_of)
 }

@@ -4,16 +4,17 @@ pub module
 
 import ./search/amounts
 import ./search/cadence
-import ./search/prices { with_prices }
+import ./search/prices { price_each }
 import ./search/rules
 import ./search/run { has_no_series }
 import ./search/schedule
 import ./search/series {
-  others_leave_same_times, series_among, share_no_item, terms_of, times_left,
+  has_close_neighbors, is_right, leaves_nothing, neighbors_are_close, others_leave_same_points,
+  points_left, series_among, share_no_item, terms_of, zeros_leave_dates,
 }
 import ./search/slot
 import ./search/timeline { has_no_repeats }
-import ./search/turns { any_stalls }
+import ./search/turns { any_stalls, is_close }
 
 pub type Cadence = cadence.Cadence
 pub type Count = cadence.Count
@@ -67,15 +68,36 @@ pub fn find<Item, K: Key + Copy>(
   claim if succeeds {
     every item in items {
       indexes = indexes_with(key_of(item), items.map(other => key_of(other)))
-      left = times_left(indexes, items.map(other => time_of(other)), result)
+      left = points_left(indexes, items.map(other => time_of(other)), items.map(_ => 0), result)
       has_no_series(left, cadences, terms_of(rules, 0)) and every series in result {
-        if series.key == key_of(item) { series.has_no_room_for(left, rules) }
+        if series.key == key_of(item) {
+          series.has_no_room_for(left.map(point => point.time), rules)
+        }
       }
     }
   }
 
   // Dates alone decide if all amounts are equal.
-  search(items, key_of, time_of, _ => 0, cadences, rules, 0, as_of)
+  times = items.map(item => time_of(item))
+  zeros = items.map(_ => 0)
+  groups = indexes_by_key(items, key_of)
+  found = search(groups, times, zeros, cadences, rules, 0, as_of)
+  prove every series in found {
+    series.misses_fewest(cadences, rules) and every key, group in groups {
+      left = points_left(group, times, zeros, found)
+      if series.key == key { series.has_no_room_for(left.map(point => point.time), rules) }
+    }
+  } by {
+    zeros_leave_dates(
+      series,
+      zeros,
+      points_left(groups[series.key], times, zeros, found),
+      cadences,
+      rules,
+    )
+  }
+
+  found
 }
 
 // Does the same as `find`, but also uses each item's amount to tell series apart, and reports price
@@ -91,69 +113,156 @@ pub fn find_with_amounts<Item, K: Key + Copy>(
   max_change_percent: Percent,
   as_of: Moment,
 ) -> List<PricedSeries<K>> fails StalledCadence {
-  found = search(items, key_of, time_of, amount_of, cadences, rules, max_change_percent, as_of)
-  found.map(series => {
-    with_prices(series, series.members.map(member => amount_of(items[member.index])))
-  })
+  claim if fails { any_stalls(cadences) }
+  claim if succeeds { share_no_item(result.map(priced => priced.series)) }
+  claim if succeeds {
+    every priced in result {
+      priced.has_true_prices() and every at, member in priced.series.members {
+        member.index < items.size
+          and key_of(items[member.index]) == priced.series.key
+          and time_of(items[member.index]) == member.time
+          and priced.amounts.get(at) == amount_of(items[member.index])
+      }
+    }
+  }
+
+  claim if succeeds {
+    every priced in result {
+      every at in 1..priced.amounts.size {
+        is_close(priced.amounts[at - 1], priced.amounts[at], max_change_percent)
+      }
+    }
+  }
+
+  claim if succeeds {
+    every priced in result {
+      is_right(
+        priced.series,
+        items.map(item => amount_of(item)),
+        cadences,
+        rules,
+        max_change_percent,
+        as_of,
+      )
+    }
+  }
+
+  claim if succeeds {
+    every item in items {
+      all = result.map(priced => priced.series)
+      all_amounts = items.map(other => amount_of(other))
+      indexes = indexes_with(key_of(item), items.map(other => key_of(other)))
+      left = points_left(indexes, items.map(other => time_of(other)), all_amounts, all)
+      leaves_nothing(
+        all,
+        key_of(item),
+        left,
+        all_amounts,
+        cadences,
+        terms_of(rules, max_change_percent),
+      )
+    }
+  }
+
+  times = items.map(item => time_of(item))
+  amounts = items.map(item => amount_of(item))
+  groups = indexes_by_key(items, key_of)
+  found = search(groups, times, amounts, cadences, rules, max_change_percent, as_of)
+  prove every series in found { has_close_neighbors(series, amounts, max_change_percent) } by {
+    neighbors_are_close(series, amounts, cadences, rules, max_change_percent, as_of)
+  }
+
+  price_each(found, amounts)
 }
 
-fn search<Item, K: Key + Copy>(
-  items: [Item],
-  key_of: fn(Item) -> K,
-  time_of: fn(Item) -> Moment,
-  amount_of: fn(Item) -> Int,
+// Returns the series of each key in turn. `groups` has the indexes of each key's items.
+fn search<K: Key + Copy>(
+  groups: Map<K, List<Size>>,
+  times: [Moment],
+  amounts: [Int],
   cadences: [Cadence],
   rules: Rules,
   max_change: Percent,
   as_of: Moment,
 ) -> List<Series<K>> fails StalledCadence {
-  times = items.map(item => time_of(item))
-  amounts = items.map(item => amount_of(item))
-  groups = indexes_by_key(items, key_of)
+  proved require every key, group in groups {
+    has_no_repeats(group) and every other, indexes in groups {
+      other == key or every index in group { not indexes.has(index) }
+    }
+  }
+
+  spec terms = terms_of(rules, max_change)
+
+  claim if fails { any_stalls(cadences) }
+  claim if succeeds { share_no_item(result) }
+  claim if succeeds {
+    every series in result {
+      is_in_group(series, groups, times)
+        and is_right(series, amounts, cadences, rules, max_change, as_of)
+    }
+  }
+
+  claim if succeeds {
+    every key, group in groups {
+      leaves_nothing(
+        result,
+        key,
+        points_left(group, times, amounts, result),
+        amounts,
+        cadences,
+        terms,
+      )
+    }
+  }
 
   var found = List<Series<K>>()
   for key, group in groups {
     invariant share_no_item(found)
     invariant every done, indexes in groups {
       _rest.has(done)
-        or has_no_series(times_left(indexes, times, found), cadences, terms_of(rules, max_change))
+        or leaves_nothing(
+          found,
+          done,
+          points_left(indexes, times, amounts, found),
+          amounts,
+          cadences,
+          terms,
+        )
     }
 
-    invariant every done, indexes in groups {
-      every series in found {
-        if series.key == done {
-          series.has_no_room_for(times_left(indexes, times, found), rules)
-        }
-      }
-    }
-
-    invariant every series in found { series.misses_fewest(cadences, rules) }
-    invariant every series in found { series.has_true_outlook(as_of, rules) }
     invariant every series in found {
       not _rest.has(series.key)
-        and series.follows(cadences, rules)
-        and every member in series.members {
-          member.index < items.size
-            and key_of(items[member.index]) == series.key
-            and time_of(items[member.index]) == member.time
-        }
+        and is_in_group(series, groups, times)
+        and is_right(series, amounts, cadences, rules, max_change, as_of)
     }
 
     added = series_among(key, group, times, amounts, cadences, rules, max_change, as_of)
     prove every other, indexes in groups {
       if other == key {
-        times_left(indexes, times, found + added) == times_left(indexes, times, added)
+        points_left(indexes, times, amounts, found + added)
+          == points_left(indexes, times, amounts, added)
       } else {
-        times_left(indexes, times, found + added) == times_left(indexes, times, found)
+        points_left(indexes, times, amounts, found + added)
+          == points_left(indexes, times, amounts, found)
       }
     } by {
-      others_leave_same_times(indexes, times, found, added)
+      others_leave_same_points(indexes, times, amounts, found, added)
     }
 
     found.append(added)
   }
 
   found
+}
+
+spec fn is_in_group<K: Key + Copy>(
+  series: Series<K>,
+  groups: Map<K, List<Size>>,
+  times: [Moment],
+) -> Bool {
+  groups.get(series.key) is some(group) and every member in series.members {
+    group.has(member.index) and times.get(member.index) == member.time
+  }
 }
 
 spec fn indexes_with<K: Key + Copy>(key: K, keys: [K]) -> [Int] {

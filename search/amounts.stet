@@ -1,6 +1,6 @@
 // Which amounts may stand next to each other in a series.
 
-import ./turns { is_close }
+import ./turns { Point, is_close, is_no_further, is_preferred }
 
 pub type Percent = Int where it >= 0
 
@@ -22,8 +22,27 @@ pub fn are_close(a: Int, b: Int, max_change: Percent) -> Bool {
 // For an item that joins later, any amount will do that's close to both of its neighbors'.
 pub type Wanted = nearest_to(Int) | close_to(Int, Int)
 
+pub spec fn Wanted.allows(self, amount: Int, max_change: Int) -> Bool {
+  match self {
+    :nearest_to(last) => is_close(last, amount, max_change)
+    :close_to(a, b) => is_close(a, amount, max_change) and is_close(b, amount, max_change)
+  }
+}
+
+pub spec fn Wanted.prefers(self, point: Point, other: Point, expected: Moment) -> Bool {
+  match self {
+    :nearest_to(last) => is_preferred(point, other, last, expected)
+    :close_to(_, _) => is_no_further(point, other, expected)
+  }
+}
+
 // Returns how far `amount` is from what's wanted, or none if it won't do at all.
 pub fn Wanted.gap_to(self, amount: Int, max_change: Percent) -> Int? {
+  claim (result is not none) == @allows(amount, max_change)
+  claim if result is some(gap) {
+    gap == if self is :nearest_to(last) { (amount - last).abs() } else { 0 }
+  }
+
   match self {
     :nearest_to(last) if are_close(last, amount, max_change) => (amount - last).abs()
     :close_to(a, b) if are_close(a, amount, max_change) and are_close(b, amount, max_change) => 0
@@ -37,4 +56,12 @@ pub fn Wanted.is_exactly(self, amount: Int) -> Bool {
     :nearest_to(last) => amount == last
     :close_to(a, b) => amount == a and amount == b
   }
+}
+
+// An amount that lies between two close ones is close to the first.
+pub proof fn nearer_is_close(from: Int, nearer: Int, further: Int, max_change: Percent) {
+  require is_close(from, further, max_change)
+  require from <= nearer <= further or further <= nearer <= from
+
+  claim is_close(from, nearer, max_change)
 }

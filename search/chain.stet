@@ -8,13 +8,12 @@ import ./growth {
   covers, drifting_covers_all, fixed_covers_all, is_full_drifting, is_full_fixed, rising_subset,
 }
 import ./rules { Rules, Tolerance }
-import ./run { Mark, Run, due_after, has_turn, meets_turn }
+import ./run { Mark, Run, due_after, meets_turn }
 import ./schedule { Direction, Hit, Schedule }
 import ./support { Support }
-import ./timeline { Event, is_by_time, times_of }
+import ./timeline { Event, is_by_time, points_of }
 import ./turns {
-  comes_next, counts, due, is_dead_end, is_met, reaches, reaches_neighbor, stalls,
-  turns_are_in_order,
+  Point, counts, due, is_close, reaches, reaches_neighbor, stalls, turns_are_in_order,
 }
 
 // The hits are in order of time.
@@ -76,14 +75,19 @@ internal fn Chain.fixed(events: [Event], start: Event, cadence: Cadence, rules: 
     chain.is_among(events)
       and chain.is_sound(rules)
       and identical(chain.schedule.cadence, cadence)
-      and chain.schedule.timing == :fixed(start.time)
+      and chain.run().goes_through(start.point())
+      and is_full_fixed(chain.run(), points_of(events), rules)
+  }
+
+  claim if succeeds {
+    (result is not none) == counts(start.time, cadence, start.time, 0, rules.tolerance)
   }
 
   claim every run: Run {
     if succeeds
-        and run.is_among(times_of(events), rules)
+        and run.is_among(points_of(events), rules)
         and identical(run.cadence, cadence)
-        and run.timing == :fixed(start.time) {
+        and run.goes_through(start.point()) {
       result is some(chain) and covers(chain.run(), run)
     }
   }
@@ -95,8 +99,7 @@ internal fn Chain.fixed(events: [Event], start: Event, cadence: Cadence, rules: 
   spec anchor = chain.hits.size - 1
   chain.extend(events, :later, rules)
   prove chain.run().marks[anchor] == first.mark()
-  prove every hit in chain.hits { has_turn(chain.run(), hit.turn) }
-  proof fixed_covers_all(chain.run(), times_of(events), rules)
+  proof fixed_covers_all(chain.run(), start.point(), points_of(events), rules)
   chain
 }
 
@@ -116,7 +119,7 @@ internal fn Chain.drifting(
       and identical(chain.schedule.cadence, cadence)
       and chain.schedule.timing == :drifting
       and chain.hits[0].event == start
-      and is_full_drifting(chain.run(), times_of(events), rules)
+      and is_full_drifting(chain.run(), points_of(events), rules)
   }
 
   claim if succeeds {
@@ -125,10 +128,10 @@ internal fn Chain.drifting(
 
   claim every run: Run {
     if succeeds
-        and run.is_among(times_of(events), rules)
+        and run.is_among(points_of(events), rules)
         and identical(run.cadence, cadence)
         and run.timing is :drifting
-        and run.marks.first()?.time == start.time {
+        and run.marks.first()?.point() == start.point() {
       result is some(chain) and covers(chain.run(), run)
     }
   }
@@ -136,11 +139,12 @@ internal fn Chain.drifting(
   first = try Hit.first(start, cadence, rules.tolerance)
   var chain = Chain { schedule: Schedule { cadence, timing: :drifting }, hits: [first] }
   chain.extend(events, :later, rules)
-  proof drifting_covers_all(chain.run(), times_of(events), rules)
+  proof drifting_covers_all(chain.run(), points_of(events), rules)
   chain
 }
 
 pub fn Chain.support(self) -> Support {
+  claim result.members == @hits.size
   claim result.missed == @run().missed_count()
   claim result.distance.micros() == min(@hits.sum(hit => micros_off(hit)), 1 << 60)
 
@@ -267,7 +271,7 @@ internal fn Chain.has_ended(self, as_of: Moment, rules: Rules) -> Bool {
 
     slot = @schedule.slot_beyond(@last_hit(), steps, rules.tolerance) else return true
     proof reaches_neighbor(@schedule.cadence, start, base + steps - 1, base + steps)
-    spec latest = Mark { time: slot.latest, turn: last.turn + steps }
+    spec latest = Mark { ..last, time: slot.latest, turn: last.turn + steps }
     prove meets_turn(latest, last, @schedule.cadence, @schedule.timing, rules.tolerance)
     if slot.latest >= as_of { return false }
   }
@@ -290,16 +294,12 @@ fn Chain.extend(edit self, events: [Event], direction: Direction, rules: Rules) 
 
   spec from = old @hits.size - 1
   claim if succeeds {
-    @skips_nothing(from, direction, rules.max_missed_in_a_row + 1, times_of(events), rules)
+    @skips_nothing(from, points_of(events), rules)
+      and @schedule.stops_at(@last_hit(), direction, points_of(events), rules)
   }
 
-  claim if succeeds and @schedule.timing is :drifting {
-    is_dead_end(@last_hit().event.time, times_of(events), @schedule.cadence, rules)
-  }
-
-  while @schedule.next_hit(events, @last_hit(), direction, @last_hit().wanted_next(), rules)
-      is some(hit) {
-    invariant @skips_nothing(from, direction, 0, times_of(events), rules)
+  while @schedule.next_hit(events, @last_hit(), direction, rules) is some(hit) {
+    invariant @skips_nothing(from, points_of(events), rules)
 
     @hits.push(hit)
   }

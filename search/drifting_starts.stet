@@ -13,8 +13,8 @@ import ./rules { Rules }
 import ./run { Run }
 import ./schedule { Hit, Schedule }
 import ./support { Support }
-import ./timeline { Event, Timeline, times_of }
-import ./turns { any_stalls, comes_next, counts, is_dead_end }
+import ./timeline { Event, Timeline, points_of }
+import ./turns { Point, any_stalls, comes_next, counts, is_dead_end }
 
 // One event under one cadence. `as_first` is how far off it is as a chain's first member, if it can
 // be one, and `next` is the hit that follows it, with turns counted from this event.
@@ -73,7 +73,7 @@ internal fn DriftingStarts.best(
   claim if succeeds { @is_current(timeline, cadences, rules) }
   claim if succeeds and result is none {
     every cadence in cadences {
-      has_no_drifting_series(times_of(timeline.free), cadence, rules)
+      has_no_drifting_series(points_of(timeline.free), cadence, rules)
     }
   }
 
@@ -85,7 +85,7 @@ internal fn DriftingStarts.best(
       chosen < cadences.size and starts_series(start, timeline, cadences[chosen], rules)
     } else {
       every done in 0..number {
-        has_no_drifting_series(times_of(timeline.free), cadences[done], rules)
+        has_no_drifting_series(points_of(timeline.free), cadences[done], rules)
       }
     }
 
@@ -111,7 +111,7 @@ fn best_start(
     if result is some((_, start)) {
       starts_series(start, timeline, cadence, rules)
     } else {
-      has_no_drifting_series(times_of(timeline.free), cadence, rules)
+      has_no_drifting_series(points_of(timeline.free), cadence, rules)
     }
   }
 
@@ -164,11 +164,5 @@ fn hit_after(event: Event, timeline: Timeline, cadence: Cadence, rules: Rules) -
   claim if succeeds and result is some(hit) { timeline.free.has(hit.event) }
 
   from = Hit { event, turn: 0, expected: event.time }
-  Schedule { cadence, timing: :drifting }.next_hit(
-    timeline.free,
-    from,
-    :later,
-    from.wanted_next(),
-    rules,
-  )
+  Schedule { cadence, timing: :drifting }.next_hit(timeline.free, from, :later, rules)
 }

@@ -3,21 +3,51 @@
 // Taking an event can make such a chain better, if its amount had led the chain astray, so these
 // can't wait in a queue. But a chain only changes when one of its own events is taken.
 
+part proofs/grown_chains
+
 import ./cadence { Cadence }
 import ./chain { Chain }
+import ./growth {
+  fixed_covers_all, has_no_fixed_series, is_full_fixed, is_grown, is_spent, stays_full,
+}
 import ./rules { Rules }
+import ./run { Run }
 import ./support { Support }
-import ./timeline { Event, Timeline }
+import ./timeline { Event, Timeline, points_of }
+import ./turns { counts, stalls }
 
 // What a start's chain was when it was last grown. `orders` has those of its events.
-data Grown { support: Support = Support {}, orders: List<Size> = [] }
+data Grown {
+  support: Support = Support {},
+  orders: List<Size> = [],
+  chain: ProofOnly<Chain?> = proof_only(none),
+}
 
 // Each event has an entry, by its order.
 pub type GrownStarts { by_order: List<Grown> }
 
+pub spec fn GrownStarts.is_current(
+  self,
+  timeline: Timeline,
+  cadence: Cadence,
+  rules: Rules,
+) -> Bool {
+  opaque
+  every start in timeline.free {
+    start.order < @by_order.size and @by_order[start.order].holds(start, timeline, cadence, rules)
+  }
+}
+
 pub fn GrownStarts.new(timeline: Timeline, cadence: Cadence, rules: Rules) -> GrownStarts {
+  claim if fails { stalls(cadence) }
+  claim if succeeds { result.is_current(timeline, cadence, rules) }
+
   var by_order = List.filled(timeline.size(), Grown {})
-  for start in timeline.free {
+  for at, start in timeline.free {
+    invariant by_order.size == timeline.size() and every done in timeline.free[..at] {
+      by_order[done.order].holds(done, timeline, cadence, rules)
+    }
+
     by_order[start.order] = grow(start, timeline, cadence, rules)
   }
 
@@ -25,14 +55,41 @@ pub fn GrownStarts.new(timeline: Timeline, cadence: Cadence, rules: Rules) -> Gr
 }
 
 // Returns the best supported chain that has enough members. A tie goes to the earliest start.
-pub fn GrownStarts.best(edit self, timeline: Timeline, cadence: Cadence, rules: Rules) -> Chain? {
+internal fn GrownStarts.best(
+  edit self,
+  timeline: Timeline,
+  cadence: Cadence,
+  rules: Rules,
+) -> Chain? {
+  proved require @is_current(timeline, cadence, rules)
+
+  claim if fails { stalls(cadence) }
+  claim if succeeds and result is some(chain) {
+    chain.is_series(timeline.free, [cadence], rules) and chain.schedule.timing is :fixed(_)
+  }
+
+  claim if succeeds { @is_current(timeline, cadence, rules) }
+  claim if succeeds and result is none {
+    has_no_fixed_series(points_of(timeline.free), cadence, rules)
+  }
+
   var best: (Support, Event)? = none
-  for start in timeline.free {
+  for at, start in timeline.free {
+    invariant @is_current(timeline, cadence, rules)
+    invariant if best is some((_, chosen)) {
+      timeline.free.has(chosen) and has_enough(chosen, timeline, cadence, rules)
+    } else {
+      every done in timeline.free[..at] {
+        is_spent(done.point(), points_of(timeline.free), cadence, rules)
+      }
+    }
+
     edit grown = @by_order[start.order]
     if grown.orders.any(order => timeline.free_at(order) is none) {
       grown = grow(start, timeline, cadence, rules)
     }
 
+    proof size_decides(grown, start, timeline, cadence, rules)
     if grown.support.members < rules.min_members { continue }
     if best is some((rival, _)) and rival.rank() <= grown.support.rank() { continue }
     best = (grown.support, start)
@@ -42,6 +99,17 @@ pub fn GrownStarts.best(edit self, timeline: Timeline, cadence: Cadence, rules: 
 }
 
 fn grow(start: Event, timeline: Timeline, cadence: Cadence, rules: Rules) -> Grown {
+  proved require timeline.free.has(start)
+
+  claim if fails { stalls(cadence) }
+  claim if succeeds {
+    result.holds(start, timeline, cadence, rules) and result.is_whole(timeline)
+  }
+
   chain = Chain.fixed(timeline.free, start, cadence, rules) else return Grown {}
-  Grown { support: chain.support(), orders: chain.hits.map(hit => hit.event.order) }
+  Grown {
+    support: chain.support(),
+    orders: chain.hits.map(hit => hit.event.order),
+    chain: proof_only(chain),
+  }
 }

@@ -2,8 +2,8 @@
 
 import ./cadence { Cadence }
 import ./rules { Rules }
-import ./run { Run, has_no_series, has_turn }
-import ./turns { comes_next, is_dead_end, is_met }
+import ./run { Mark, Run, has_no_series, is_grown_from }
+import ./turns { Point, comes_next, counts, has_none_for, have_one_amount, is_close, is_dead_end }
 
 // `full` is longer than `run`, or as long and misses as many turns.
 pub spec fn covers(full: Run, run: Run) -> Bool {
@@ -11,51 +11,95 @@ pub spec fn covers(full: Run, run: Run) -> Bool {
     or (full.marks.size == run.marks.size and full.missed_count() == run.missed_count())
 }
 
-// The run keeps a fixed schedule, and has every turn within its reach that one of `times` could
-// meet.
-pub spec fn is_full_fixed(run: Run, times: [Moment], rules: Rules) -> Bool {
+// The run keeps a fixed schedule, and has grown both ways until none of `points` could go further.
+pub spec fn is_full_fixed(run: Run, points: [Point], rules: Rules) -> Bool {
   opaque
   :fixed(start) = run.timing else return false
+  if run.marks.size == 0 { return false }
+  (first, last) = (run.marks[0], run.marks[run.marks.size - 1])
   reach = rules.max_missed_in_a_row + 1
-  run.marks.size > 0
-    and every turn in run.marks[0].turn - reach..=run.marks[run.marks.size - 1].turn + reach {
-      if is_met(times, run.cadence, start, turn, rules) { has_turn(run, turn) }
-    }
+  run.grows_outward(points, rules)
+    and has_none_for(
+      first.turn - reach,
+      first.turn - 1,
+      first.amount,
+      points,
+      run.cadence,
+      start,
+      rules,
+    )
+    and has_none_for(
+      last.turn + 1,
+      last.turn + reach,
+      last.amount,
+      points,
+      run.cadence,
+      start,
+      rules,
+    )
 }
 
-// The run drifts, always to the one of `times` that comes next, until none does.
-pub spec fn is_full_drifting(run: Run, times: [Moment], rules: Rules) -> Bool {
+// No run among `points` that keeps a fixed schedule has enough members.
+pub spec fn has_no_fixed_series(points: [Point], cadence: Cadence, rules: Rules) -> Bool {
   opaque
-  run.timing is :drifting
-    and run.takes_each_next(times, rules)
-    and (every mark in run.marks { times.has(mark.time) })
-    and run.marks.last() is some(last)
-    and is_dead_end(last.time, times, run.cadence, rules)
-}
-
-pub proof fn fixed_covers_all(full: Run, times: [Moment], rules: Rules) {
-  require full.fits(rules), is_full_fixed(full, times, rules)
-
-  claim every run: Run {
-    if run.is_among(times, rules)
-        and identical(run.cadence, full.cadence)
-        and run.timing == full.timing {
-      covers(full, run)
+  every run: Run {
+    if run.is_among(points, rules) and identical(run.cadence, cadence) and run.timing is :fixed(_) {
+      run.marks.size < rules.min_members
     }
-  } by {
-    full_fixed_covers(full, run, times, rules)
   }
 }
 
-proof fn full_fixed_covers(full: Run, run: Run, times: [Moment], rules: Rules) {
-  require full.fits(rules), is_full_fixed(full, times, rules), run.is_among(times, rules)
-  require identical(run.cadence, full.cadence), run.timing == full.timing
+// The same, for just the runs that go through `start`.
+pub spec fn is_spent(start: Point, points: [Point], cadence: Cadence, rules: Rules) -> Bool {
+  opaque
+  every run: Run {
+    if run.is_among(points, rules) and identical(run.cadence, cadence) and run.goes_through(start) {
+      run.marks.size < rules.min_members
+    }
+  }
+}
+
+// The run drifts, always to the one of `points` that comes next, until none does.
+pub spec fn is_full_drifting(run: Run, points: [Point], rules: Rules) -> Bool {
+  opaque
+  run.timing is :drifting
+    and run.takes_each_next(points, rules)
+    and (every mark in run.marks { points.has(mark.point()) })
+    and run.marks.last() is some(last)
+    and is_dead_end(last.point(), points, run.cadence, rules)
+}
+
+// `full` has grown from `start` as far as it can, and its marks are among `points`.
+pub spec fn is_grown(full: Run, start: Point, points: [Point], rules: Rules) -> Bool {
+  full.fits(rules)
+    and full.goes_through(start)
+    and is_full_fixed(full, points, rules)
+    and every mark in full.marks { points.has(mark.point()) }
+}
+
+pub proof fn fixed_covers_all(full: Run, start: Point, points: [Point], rules: Rules) {
+  require is_grown(full, start, points, rules)
+
+  claim every run: Run {
+    if run.is_among(points, rules)
+        and identical(run.cadence, full.cadence)
+        and run.goes_through(start) {
+      covers(full, run)
+    }
+  } by {
+    full_fixed_covers(full, run, start, points, rules)
+  }
+}
+
+proof fn full_fixed_covers(full: Run, run: Run, start: Point, points: [Point], rules: Rules) {
+  require is_grown(full, start, points, rules), run.is_among(points, rules)
+  require identical(run.cadence, full.cadence), run.goes_through(start)
 
   claim covers(full, run)
 
   if run.marks.find_where(mark => mark.turn == 0) is some(anchor) {
-    prove every at in 0..run.marks.size { has_turn(full, run.marks[at].turn) } by {
-      has_each_turn(full, run, anchor, at, times, rules)
+    prove every at in 0..run.marks.size { has_like(full, run.marks[at]) } by {
+      has_each_turn(full, run, anchor, at, start, points, rules)
     }
 
     (some_turns, all_turns) = (run.marks.map(mark => mark.turn), full.marks.map(mark => mark.turn))
@@ -64,76 +108,175 @@ proof fn full_fixed_covers(full: Run, run: Run, times: [Moment], rules: Rules) {
   }
 }
 
+spec fn has_like(run: Run, like: Mark) -> Bool {
+  any mark in run.marks { mark.turn == like.turn and mark.amount == like.amount }
+}
+
 // Works outward from turn 0, which both runs have.
-proof fn has_each_turn(full: Run, run: Run, anchor: Int, at: Int, times: [Moment], rules: Rules) {
-  require full.fits(rules), is_full_fixed(full, times, rules), run.is_among(times, rules)
-  require identical(run.cadence, full.cadence), run.timing == full.timing
+proof fn has_each_turn(
+  full: Run,
+  run: Run,
+  anchor: Int,
+  at: Int,
+  start: Point,
+  points: [Point],
+  rules: Rules,
+) {
+  require is_grown(full, start, points, rules), run.is_among(points, rules)
+  require identical(run.cadence, full.cadence), run.goes_through(start)
   require 0 <= at < run.marks.size, 0 <= anchor < run.marks.size, run.marks[anchor].turn == 0
   decreases (at - anchor).abs()
 
-  claim has_turn(full, run.marks[at].turn)
+  claim has_like(full, run.marks[at])
 
-  if at != anchor and run.timing is :fixed(start) {
+  if at != anchor {
     inner = if at > anchor { at - 1 } else { at + 1 }
-    has_each_turn(full, run, anchor, inner, times, rules)
+    has_each_turn(full, run, anchor, inner, start, points, rules)
+    (from, next) = (run.marks[inner], run.marks[at])
+    prove is_next_outward(next, from, points, full.cadence, start.time, rules)
+    if full.marks.find_where(mark => mark.turn == from.turn and mark.amount == from.amount)
+        is some(own) {
+      if have_one_amount(points) {
+        passes_no_turn(full, next, start, points, rules)
+      } else {
+        prove is_grown_from(next, from, points, full.cadence, start.time, rules)
+        grows_alike(full, own, from, next, start, points, rules)
+      }
+    }
   }
 }
 
-pub proof fn drifting_covers_all(full: Run, times: [Moment], rules: Rules) {
-  require full.fits(rules), is_full_drifting(full, times, rules)
+// `next` is one of `points` that could follow `from`, on the side that's away from turn 0.
+spec fn is_next_outward(
+  next: Mark,
+  from: Mark,
+  points: [Point],
+  cadence: Cadence,
+  start: Moment,
+  rules: Rules,
+) -> Bool {
+  (next.turn > from.turn >= 0 or next.turn < from.turn <= 0)
+    and (next.turn - from.turn).abs() <= rules.max_missed_in_a_row + 1
+    and points.has(next.point())
+    and counts(next.time, cadence, start, next.turn, rules.tolerance)
+    and is_close(from.amount, next.amount, rules.max_change)
+}
+
+// If all amounts are equal, a full run has every turn within its reach that could be met.
+proof fn passes_no_turn(full: Run, next: Mark, start: Point, points: [Point], rules: Rules) {
+  require is_grown(full, start, points, rules), have_one_amount(points), points.has(next.point())
+  require counts(next.time, full.cadence, start.time, next.turn, rules.tolerance)
+  require any mark in full.marks {
+    (next.turn - mark.turn).abs() <= rules.max_missed_in_a_row + 1
+  }
+
+  claim has_like(full, next)
+
+  prove every mark in full.marks {
+    mark.amount == next.amount and is_close(mark.amount, next.amount, rules.max_change)
+  }
+
+  gap = full.marks.find_where(mark => mark.turn >= next.turn) else full.marks.size
+  if 0 < gap < full.marks.size {
+    (low, high) = (full.marks[gap - 1].turn + 1, full.marks[gap].turn - 1)
+    prove has_none_for(low, high, next.amount, points, full.cadence, start.time, rules)
+  }
+}
+
+// From marks with the same turn and amount, two runs grow to the same point.
+proof fn grows_alike(
+  full: Run,
+  own: Int,
+  from: Mark,
+  next: Mark,
+  start: Point,
+  points: [Point],
+  rules: Rules,
+) {
+  require is_grown(full, start, points, rules), 0 <= own < full.marks.size
+  require full.marks[own].turn == from.turn, full.marks[own].amount == from.amount
+  require is_next_outward(next, from, points, full.cadence, start.time, rules)
+  require is_grown_from(next, from, points, full.cadence, start.time, rules)
+
+  claim has_like(full, next)
+
+  outer = if next.turn > from.turn { own + 1 } else { own - 1 }
+  prove 0 <= outer < full.marks.size
+  prove is_next_outward(full.marks[outer], full.marks[own], points, full.cadence, start.time, rules)
+  prove is_grown_from(full.marks[outer], full.marks[own], points, full.cadence, start.time, rules)
+  prove full.marks[outer].turn == next.turn
+  prove full.marks[outer].amount == next.amount
+}
+
+// Taking other points leaves fewer to compete with a run's own.
+pub proof fn stays_full(run: Run, before: [Point], after: [Point], rules: Rules) {
+  require is_full_fixed(run, before, rules), every point in after { before.has(point) }
+
+  claim is_full_fixed(run, after, rules)
+}
+
+pub proof fn drifting_covers_all(full: Run, points: [Point], rules: Rules) {
+  require full.fits(rules), is_full_drifting(full, points, rules)
 
   claim every run: Run {
-    if run.is_among(times, rules)
+    if run.is_among(points, rules)
         and identical(run.cadence, full.cadence)
         and run.timing is :drifting
-        and run.marks.first()?.time == full.marks.first()?.time {
+        and run.marks.first()?.point() == full.marks.first()?.point() {
       covers(full, run)
     }
   } by {
-    full_drifting_covers(full, run, times, rules)
+    full_drifting_covers(full, run, points, rules)
   }
 }
 
-proof fn full_drifting_covers(full: Run, run: Run, times: [Moment], rules: Rules) {
-  require full.fits(rules), is_full_drifting(full, times, rules), run.is_among(times, rules)
+proof fn full_drifting_covers(full: Run, run: Run, points: [Point], rules: Rules) {
+  require full.fits(rules), is_full_drifting(full, points, rules), run.is_among(points, rules)
   require identical(run.cadence, full.cadence), run.timing is :drifting
-  require full.marks.first()?.time == run.marks.first()?.time
+  require full.marks.first()?.point() == run.marks.first()?.point()
 
   claim covers(full, run)
 
-  drift_together(full, run, run.marks.size - 1, times, rules)
+  drift_together(full, run, run.marks.size - 1, points, rules)
 }
 
-proof fn drift_together(full: Run, run: Run, at: Int, times: [Moment], rules: Rules) {
-  require full.fits(rules), is_full_drifting(full, times, rules), run.is_among(times, rules)
+proof fn drift_together(full: Run, run: Run, at: Int, points: [Point], rules: Rules) {
+  require full.fits(rules), is_full_drifting(full, points, rules), run.is_among(points, rules)
   require identical(run.cadence, full.cadence), run.timing is :drifting
-  require full.marks.first()?.time == run.marks.first()?.time, 0 <= at < run.marks.size
+  require full.marks.first()?.point() == run.marks.first()?.point(), 0 <= at < run.marks.size
   decreases at
 
   claim at < full.marks.size and full.marks[at] == run.marks[at]
 
   if at > 0 {
-    drift_together(full, run, at - 1, times, rules)
+    drift_together(full, run, at - 1, points, rules)
     (before, mark) = (run.marks[at - 1], run.marks[at])
-    only_one_comes_next(before.time, mark.turn - before.turn, mark.time, times, run.cadence, rules)
+    only_one_comes_next(
+      before.point(),
+      mark.turn - before.turn,
+      mark.point(),
+      points,
+      run.cadence,
+      rules,
+    )
   }
 }
 
 pub proof fn only_one_comes_next(
-  from: Moment,
+  from: Point,
   steps: Int,
-  time: Moment,
-  times: [Moment],
+  next: Point,
+  points: [Point],
   cadence: Cadence,
   rules: Rules,
 ) {
-  require times.has(time), comes_next(from, steps, time, times, cadence, rules)
+  require points.has(next), comes_next(from, steps, next, points, cadence, rules)
 
-  claim not is_dead_end(from, times, cadence, rules)
-  claim every other in times {
+  claim not is_dead_end(from, points, cadence, rules)
+  claim every other in points {
     every other_steps: Int {
-      if comes_next(from, other_steps, other, times, cadence, rules) {
-        other == time and other_steps == steps
+      if comes_next(from, other_steps, other, points, cadence, rules) {
+        other == next and other_steps == steps
       }
     }
   }
@@ -166,15 +309,10 @@ pub proof fn missed_count_is_not_negative(run: Run, rules: Rules) {
   prove every at in 0..run.marks.size { run.marks[at].turn >= run.marks[0].turn + at }
 }
 
-pub proof fn same_times_have_no_series(
-  a: [Moment],
-  b: [Moment],
-  cadences: [Cadence],
-  rules: Rules,
-) {
+pub proof fn same_points_have_no_series(a: [Point], b: [Point], cadences: [Cadence], rules: Rules) {
   require has_no_series(a, cadences, rules)
-  require every time in a { b.has(time) }
-  require every time in b { a.has(time) }
+  require every point in a { b.has(point) }
+  require every point in b { a.has(point) }
 
   claim has_no_series(b, cadences, rules)
 
@@ -183,8 +321,8 @@ pub proof fn same_times_have_no_series(
   }
 }
 
-pub proof fn same_times_leave_no_room(run: Run, a: [Moment], b: [Moment], rules: Rules) {
-  require run.has_no_room_for(a, rules), every time in b { a.has(time) }
+pub proof fn same_points_leave_no_room(run: Run, a: [Point], b: [Point], rules: Rules) {
+  require run.has_no_room_for(a, rules), every point in b { a.has(point) }
 
   claim run.has_no_room_for(b, rules)
 }

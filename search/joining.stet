@@ -12,8 +12,8 @@ import ./refit { with_fewest_missed }
 import ./rules { Rules }
 import ./run { Run, has_turn }
 import ./schedule { Hit }
-import ./timeline { Event, is_by_time, times_of }
-import ./turns { any_stalls, is_dead_end, is_met, later_turn_is_later, stalls }
+import ./timeline { Event, is_by_time, points_of }
+import ./turns { Point, any_stalls, counts, is_close, is_dead_end, later_turn_is_later, stalls }
 
 // `chain` is what the chain that was at `position` becomes, once `event` has joined it.
 pub data Join { position: Size, event: Event, chain: Chain }
@@ -28,7 +28,7 @@ internal fn first_join(chains: [Chain], free: [Event], cadences: [Cadence], rule
     if result is some(join) {
       join.is_sound(chains, free, cadences, rules)
     } else {
-      every chain in chains { chain.run().has_no_room_for(times_of(free), rules) }
+      every chain in chains { chain.run().has_no_room_for(points_of(free), rules) }
     }
   }
 
@@ -75,7 +75,7 @@ fn with_one_more(chain: Chain, free: [Event], rules: Rules) -> (Event, Chain)? {
         and longer.hits.size > chain.hits.size
         and identical(longer.schedule, chain.schedule)
     } else {
-      chain.run().has_no_room_for(times_of(free), rules)
+      chain.run().has_no_room_for(points_of(free), rules)
     }
   }
 
@@ -87,7 +87,7 @@ fn with_one_more(chain: Chain, free: [Event], rules: Rules) -> (Event, Chain)? {
     return (hit.event, longer)
   }
 
-  proof closed_gaps_leave_no_room(chain, times_of(free), rules)
+  proof closed_gaps_leave_no_room(chain, points_of(free), rules)
   none
 }
 
@@ -100,7 +100,7 @@ fn hit_in_gap(chain: Chain, gap: Size, free: [Event], rules: Rules) -> Hit? {
     if result is some(hit) {
       free.has(hit.event) and fits_gap(hit, chain, gap, rules)
     } else {
-      is_closed(chain, gap, times_of(free), rules)
+      is_closed(chain, gap, points_of(free), rules)
     }
   }
 
@@ -123,8 +123,8 @@ fn hit_in_gap(chain: Chain, gap: Size, free: [Event], rules: Rules) -> Hit? {
 
   // A schedule is followed outward from turn 0.
   if after is some(from) and from.turn <= 0 {
-    chain.schedule.next_hit(free, from, :earlier, wanted, within_gap)
+    chain.schedule.first_hit(free, from, :earlier, wanted, within_gap)
   } else {
-    chain.schedule.next_hit(free, chain.hits[gap - 1], :later, wanted, within_gap)
+    chain.schedule.first_hit(free, chain.hits[gap - 1], :later, wanted, within_gap)
   }
 }

@@ -1,6 +1,6 @@
 // What a series' amounts add to it, as callers see that.
 
-import ./series { Series }
+import ./series { Member, Series }
 
 // The member at `time` has a different amount from the one before it.
 pub data PriceChange { time: Moment, old_amount: Int, new_amount: Int }
@@ -17,10 +17,52 @@ pub data PricedSeries<K> {
   has_set_price: Bool,
 }
 
-// `amounts` has one for each of the series' members.
-pub fn with_prices<K>(take series: Series<K>, take amounts: List<Int>) -> PricedSeries<K> {
+// All that it says of prices follows from its members' amounts.
+pub spec fn PricedSeries.has_true_prices(self) -> Bool {
+  opaque
+  pairs = range_list(1, @amounts.size)
+  @amounts.size == @series.members.size
+    and @price_changes == changes_up_to(@amounts.size, @series.members, @amounts)
+    and @next_amount == (if @series.next_expected is none { none } else { @amounts.last() })
+    and @has_set_price == (pairs.count(at => @amounts[at - 1] == @amounts[at]) * 2 > pairs.size)
+}
+
+spec fn changes_up_to(end: Int, members: [Member], amounts: [Int]) -> [PriceChange] {
+  range_list(1, end).filter_map(at => {
+    (before, after) = (try amounts.get(at - 1), try amounts.get(at))
+    if before == after { return none }
+    PriceChange { time: (try members.get(at)).time, old_amount: before, new_amount: after }
+  })
+}
+
+// `amounts` goes by the items' indexes.
+pub fn price_each<K: Key + Copy>(found: [Series<K>], amounts: [Int]) -> List<PricedSeries<K>> {
+  claim identical(result.map(priced => priced.series), found)
+  claim every priced in result {
+    priced.has_true_prices()
+      and priced.amounts.size == priced.series.members.size
+      and every at, member in priced.series.members {
+        priced.amounts.get(at) == amounts.get(member.index)
+      }
+  }
+
+  found.map(series => with_prices(series, series.members.map(member => amounts[member.index])))
+}
+
+fn with_prices<K>(take series: Series<K>, take amounts: List<Int>) -> PricedSeries<K> {
+  require amounts.size == series.members.size and amounts.size > 0
+
+  claim identical(result.series, old series)
+    and result.amounts == old amounts
+    and result.has_true_prices()
+
   var price_changes = List<PriceChange>()
   for at in 1..amounts.size {
+    invariant price_changes == changes_up_to(at, series.members, amounts)
+    invariant price_changes.size
+        + range_list(1, at).count(done => amounts[done - 1] == amounts[done])
+      == at - 1
+
     (old_amount, new_amount) = (amounts[at - 1], amounts[at])
     if old_amount == new_amount { continue }
     price_changes.push(PriceChange { time: series.members[at].time, old_amount, new_amount })

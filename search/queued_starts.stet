@@ -4,11 +4,12 @@ part proofs/fixed_queue
 
 import ./cadence { Cadence }
 import ./chain { Chain }
+import ./growth { has_no_fixed_series, is_spent }
 import ./rules { Rules }
 import ./run { Run }
 import ./support { Support }
-import ./timeline { Event, Timeline, times_of }
-import ./turns { stalls }
+import ./timeline { Event, Timeline, points_of }
+import ./turns { have_one_amount, stalls }
 
 // `support` is what the start's chain had when it was last grown. Taking an event can only make
 // that worse, since the event's turn is then missed or met by one that's no nearer. So a chain
@@ -18,25 +19,28 @@ data Start { support: Support, order: Size }
 // `held` has the times, in order, of the events that were in any start's first chain.
 pub type QueuedStarts { queue: Heap<Start>, held: List<Moment> }
 
-// The queue has every free event that a long enough run goes through.
+// All amounts are equal, and the queue has every free event that a long enough run goes through.
 pub spec fn QueuedStarts.is_current(
   self,
   timeline: Timeline,
   cadence: Cadence,
   rules: Rules,
 ) -> Bool {
-  has_each_start(@queue.items(), timeline, cadence, rules)
+  have_one_amount(points_of(timeline.free))
+    and has_each_start(@queue.items(), timeline, cadence, rules)
 }
 
 pub fn QueuedStarts.new(timeline: Timeline, cadence: Cadence, rules: Rules) -> QueuedStarts {
   claim if fails { stalls(cadence) }
-  claim if succeeds { result.is_current(timeline, cadence, rules) }
+  claim if succeeds and have_one_amount(points_of(timeline.free)) {
+    result.is_current(timeline, cadence, rules)
+  }
 
   var starts = List<Start>(), is_held = List.filled(timeline.size(), false)
   for at, event in timeline.free {
     invariant every done in timeline.free[..at] {
       starts.any(start => start.order == done.order)
-        or is_spent(done.time, times_of(timeline.free), cadence, rules)
+        or is_spent(done.point(), points_of(timeline.free), cadence, rules)
     }
 
     chain = series_through(event, timeline, cadence, rules) else continue
@@ -70,7 +74,7 @@ pub fn QueuedStarts.best(edit self, timeline: Timeline, cadence: Cadence, rules:
   spec was_current = (old self).is_current(timeline, cadence, rules)
   claim if succeeds and was_current { @is_current(timeline, cadence, rules) }
   claim if succeeds and was_current and result is none {
-    has_no_fixed_series(times_of(timeline.free), cadence, rules)
+    has_no_fixed_series(points_of(timeline.free), cadence, rules)
   }
 
   while @queue.pop(comes_first) is some(start) {
@@ -103,7 +107,7 @@ fn series_through(start: Event, timeline: Timeline, cadence: Cadence, rules: Rul
     if result is some(chain) {
       chain.is_series(timeline.free, [cadence], rules) and chain.schedule.timing is :fixed(_)
     } else {
-      is_spent(start.time, times_of(timeline.free), cadence, rules)
+      is_spent(start.point(), points_of(timeline.free), cadence, rules)
     }
   }
 

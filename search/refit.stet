@@ -5,7 +5,7 @@ import ./chain { Chain, chain_within, hits_are_in_order }
 import ./growth { missed_count_is_not_negative }
 import ./rules { Rules }
 import ./run { Run }
-import ./timeline { times_of }
+import ./timeline { points_of }
 import ./turns { any_stalls }
 
 // Returns the chain of the same events that misses the fewest turns. The best supported chain
@@ -36,11 +36,11 @@ internal fn with_fewest_missed(chain: Chain, cadences: [Cadence], rules: Rules) 
   if to_beat == 0 { return chain }
 
   events = chain.events()
-  prove times_of(events) == own.times()
+  prove points_of(events) == own.points()
   prove every other: Chain {
     if other.is_sound(rules) and other.is_among(events) {
       other.hits.size < chain.hits.size
-        or (other.events() == events and other.run().times() == own.times())
+        or (other.events() == events and other.run().points() == own.points())
     }
   } by {
     chain_within(other, chain, rules)
@@ -63,7 +63,7 @@ internal fn with_fewest_missed(chain: Chain, cadences: [Cadence], rules: Rules) 
       invariant every rival: Run {
         if own.has_rival(rival, rules)
             and identical(rival.cadence, cadence)
-            and events[..at].any(tried => rival.timing == :fixed(tried.time)) {
+            and events[..at].any(tried => rival.goes_through(tried.point())) {
           best.run().missed_count() <= rival.missed_count()
         }
       }

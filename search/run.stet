@@ -1,14 +1,19 @@
-// Says, for claims, what it takes for some times to recur. It shares no code with the search.
+// Says, for claims, what it takes for some items to recur. It shares no code with the search.
 
 import ./cadence { Cadence }
 import ./rules { Rules, Tolerance }
 import ./schedule { Timing }
-import ./turns { comes_next, counts, due, is_dead_end, is_met }
+import ./turns {
+  Point, comes_next, counts, due, has_none_for, have_one_amount, is_close, is_dead_end,
+  is_preferred,
+}
 
-// A time, and the turn that it's meant to meet.
-pub spec data Mark { time: Moment, turn: Int }
+// An item, and the turn that it's meant to meet.
+pub spec data Mark { time: Moment, amount: Int, index: Int, turn: Int }
 
-// One way of reading some times as turns of a cadence. It may be a series that the search found, or
+pub spec fn Mark.point(self) -> Point { Point { time: @time, amount: @amount, index: @index } }
+
+// One way of reading some items as turns of a cadence. It may be a series that the search found, or
 // one that it might have.
 pub spec data Run { cadence: Cadence, timing: Timing, marks: List<Mark> }
 
@@ -35,8 +40,9 @@ pub spec fn Run.is_in_order(self) -> Bool {
   }
 }
 
-// The marks are in order, each counts for its turn, and not too many turns in a row are missed.
-// Turn 0 is the mark that a fixed schedule runs through, or the first of a run that drifts.
+// The marks are in order, each counts for its turn and is close in amount to the one before, and
+// not too many turns in a row are missed. Turn 0 is the mark that a fixed schedule runs through, or
+// the first of a run that drifts.
 pub spec fn Run.fits(self, rules: Rules) -> Bool {
   opaque
   @marks.size > 0
@@ -44,6 +50,7 @@ pub spec fn Run.fits(self, rules: Rules) -> Bool {
     and (every at, mark in @marks {
       before = @marks[max(at - 1, 0)]
       meets_turn(mark, before, @cadence, @timing, rules.tolerance)
+        and is_close(before.amount, mark.amount, rules.max_change)
         and mark.turn - before.turn - 1 <= rules.max_missed_in_a_row
     })
     and match @timing {
@@ -52,20 +59,65 @@ pub spec fn Run.fits(self, rules: Rules) -> Bool {
     }
 }
 
-// The run is one that `times` offer. If it drifts, that's allowed, and each mark is the one of
-// `times` that comes next.
-pub spec fn Run.is_among(self, times: [Moment], rules: Rules) -> Bool {
+// The run is one that `points` offer. If it drifts, that's allowed, and each mark is the one that
+// comes next. On a fixed schedule each is too, unless all amounts are equal, when any marks will
+// do.
+pub spec fn Run.is_among(self, points: [Point], rules: Rules) -> Bool {
   opaque
   @fits(rules)
-    and (every mark in @marks { times.has(mark.time) })
-    and if @timing is :drifting { rules.allows_drift and @takes_each_next(times, rules) }
+    and (every mark in @marks { points.has(mark.point()) })
+    and if @timing is :drifting {
+      rules.allows_drift and @takes_each_next(points, rules)
+    } else {
+      have_one_amount(points) or @grows_outward(points, rules)
+    }
 }
 
-pub spec fn Run.takes_each_next(self, times: [Moment], rules: Rules) -> Bool {
+pub spec fn Run.takes_each_next(self, points: [Point], rules: Rules) -> Bool {
   every at in 1..@marks.size {
     (before, mark) = (@marks[at - 1], @marks[at])
-    comes_next(before.time, mark.turn - before.turn, mark.time, times, @cadence, rules)
+    comes_next(before.point(), mark.turn - before.turn, mark.point(), points, @cadence, rules)
   }
+}
+
+// The schedule is fixed, and going outward from turn 0, each mark is grown from its neighbor.
+pub spec fn Run.grows_outward(self, points: [Point], rules: Rules) -> Bool {
+  :fixed(start) = @timing else return false
+  every at in 1..@marks.size {
+    (before, mark) = (@marks[at - 1], @marks[at])
+    if mark.turn > 0 {
+      is_grown_from(mark, before, points, @cadence, start, rules)
+    } else {
+      is_grown_from(before, mark, points, @cadence, start, rules)
+    }
+  }
+}
+
+// Of the `points` that are close to `from` in amount, none could meet a turn between the two marks,
+// or is preferred for that of `next`.
+pub spec fn is_grown_from(
+  next: Mark,
+  from: Mark,
+  points: [Point],
+  cadence: Cadence,
+  start: Moment,
+  rules: Rules,
+) -> Bool {
+  opaque
+  expected = due(cadence, start, next.turn) else return false
+  (low, high) = (min(from.turn, next.turn) + 1, max(from.turn, next.turn) - 1)
+  has_none_for(low, high, from.amount, points, cadence, start, rules) and every other in points {
+    if counts(other.time, cadence, start, next.turn, rules.tolerance)
+        and is_close(from.amount, other.amount, rules.max_change) {
+      is_preferred(next.point(), other, from.amount, expected)
+    }
+  }
+}
+
+// The run keeps the fixed schedule through `start`, and has its amount at turn 0.
+pub spec fn Run.goes_through(self, start: Point) -> Bool {
+  @timing == :fixed(start.time)
+    and any mark in @marks { mark.turn == 0 and mark.amount == start.amount }
 }
 
 // Counts the turns between the first mark and the last that have none.
@@ -118,33 +170,47 @@ pub spec fn has_turn(run: Run, turn: Int) -> Bool {
   any mark in run.marks { mark.turn == turn }
 }
 
-// None of `times` could continue the run. On a fixed schedule, nor could any meet a turn that it
-// misses, or one that's near enough before its first.
-pub spec fn Run.has_no_room_for(self, times: [Moment], rules: Rules) -> Bool {
+// None of `points` could continue the run. On a fixed schedule, nor could any meet a turn that it
+// misses, or one that's near enough before its first, and be close to the neighbors that it would
+// have.
+pub spec fn Run.has_no_room_for(self, points: [Point], rules: Rules) -> Bool {
   opaque
   if @marks.size == 0 { return false }
   (first, last) = (@marks[0], @marks[@marks.size - 1])
   reach = rules.max_missed_in_a_row + 1
   match @timing {
     :fixed(start) => every turn in first.turn - reach..=last.turn + reach {
-      has_turn(self, turn) or not is_met(times, @cadence, start, turn, rules)
+      has_turn(self, turn) or every point in points {
+        not (counts(point.time, @cadence, start, turn, rules.tolerance)
+          and @is_close_around(turn, point.amount, rules))
+      }
     }
-    :drifting => is_dead_end(last.time, times, @cadence, rules)
+    :drifting => is_dead_end(last.point(), points, @cadence, rules)
   }
 }
 
-pub spec fn Run.times(self) -> [Moment] { @marks.map(mark => mark.time) }
+// `amount` is close to that of each mark that has no other between it and `turn`.
+pub spec fn Run.is_close_around(self, turn: Int, amount: Int, rules: Rules) -> Bool {
+  every at, mark in @marks {
+    if (at == 0 or @marks[at - 1].turn < turn)
+        and (at + 1 == @marks.size or turn < @marks[at + 1].turn) {
+      is_close(mark.amount, amount, rules.max_change)
+    }
+  }
+}
 
-// `rival` is a way to explain just the same times.
+pub spec fn Run.points(self) -> [Point] { @marks.map(mark => mark.point()) }
+
+// `rival` is a way to explain just the same items.
 pub spec fn Run.has_rival(self, rival: Run, rules: Rules) -> Bool {
-  rival.times() == @times() and rival.is_among(@times(), rules)
+  rival.points() == @points() and rival.is_among(@points(), rules)
 }
 
 pub spec fn Run.has_cadence_in(self, cadences: [Cadence]) -> Bool {
   cadences.any(cadence => identical(cadence, @cadence))
 }
 
-// None of `cadences` explains the same times with fewer missed turns.
+// None of `cadences` explains the same items with fewer missed turns.
 pub spec fn Run.misses_fewest(self, cadences: [Cadence], rules: Rules) -> Bool {
   opaque
   every rival: Run {
@@ -154,11 +220,11 @@ pub spec fn Run.misses_fewest(self, cadences: [Cadence], rules: Rules) -> Bool {
   }
 }
 
-// No run among `times` has one of `cadences` and enough members.
-pub spec fn has_no_series(times: [Moment], cadences: [Cadence], rules: Rules) -> Bool {
+// No run among `points` has one of `cadences` and enough members.
+pub spec fn has_no_series(points: [Point], cadences: [Cadence], rules: Rules) -> Bool {
   opaque
   every run: Run {
-    if run.is_among(times, rules) and run.has_cadence_in(cadences) {
+    if run.is_among(points, rules) and run.has_cadence_in(cadences) {
       run.marks.size < rules.min_members
     }
   }

@@ -3,11 +3,12 @@
 import ./amounts { Wanted }
 import ./cadence { Cadence }
 import ./rules { Rules, Tolerance }
-import ./run { Mark, due_after, meets_turn }
+import ./run { Mark, due_after, is_grown_from, meets_turn }
 import ./slot { Slot }
-import ./timeline { Event, is_by_time, times_of }
+import ./timeline { Event, is_by_time, points_of }
 import ./turns {
-  can_follow, comes_next, counts, is_dead_end, is_met, reaches, reaches_neighbor, stalls,
+  Point, can_follow, comes_next, counts, has_none_for, is_close, is_dead_end, reaches,
+  reaches_neighbor, stalls,
 }
 
 // On a fixed schedule every turn is stepped from one member's time, so lateness doesn't add up. On
@@ -40,7 +41,9 @@ pub spec fn Schedule.expects(self, hit: Hit, from: Hit) -> Bool {
   }
 }
 
-pub spec fn Hit.mark(self) -> Mark { Mark { time: @event.time, turn: @turn } }
+pub spec fn Hit.mark(self) -> Mark {
+  Mark { time: @event.time, amount: @event.amount, index: @event.index, turn: @turn }
+}
 
 // Whether `hit` counts for its turn, given the hit that it was reached from.
 pub spec fn Schedule.is_met_by(self, hit: Hit, from: Hit, tolerance: Tolerance) -> Bool {
@@ -59,9 +62,6 @@ pub spec fn Schedule.can_go_on(
     :drifting => direction == :later
   }
 }
-
-// What a chain wants of the turn beyond this hit, as it grows.
-pub fn Hit.wanted_next(self) -> Wanted { :nearest_to(@event.amount) }
 
 pub fn Hit.distance(self) -> Duration { (@event.time - @expected).abs() }
 
@@ -95,8 +95,90 @@ pub fn Schedule.slot_beyond(self, hit: Hit, steps: Int, tolerance: Tolerance) ->
   Slot.at_turn(@cadence, start, turn + steps, tolerance)
 }
 
-// Returns the hit at the first turn beyond `last` that has one, unless too many are missed first.
+// Returns the hit that a chain takes next, as it grows from `last`.
 internal inline fn Schedule.next_hit(
+  self,
+  events: [Event],
+  last: Hit,
+  direction: Direction,
+  rules: Rules,
+) -> Hit? {
+  proved require is_by_time(events) and @can_go_on(last, direction, rules.tolerance)
+
+  claim if fails { stalls(@cadence) }
+  claim if succeeds and result is some(hit) {
+    events.has(hit.event)
+      and @can_step(last, hit, direction, rules)
+      and is_close(last.event.amount, hit.event.amount, rules.max_change)
+  }
+
+  claim if succeeds {
+    if result is some(hit) {
+      @grows(last, hit, points_of(events), rules)
+    } else {
+      @stops_at(last, direction, points_of(events), rules)
+    }
+  }
+
+  @first_hit(events, last, direction, :nearest_to(last.event.amount), rules)
+}
+
+// `hit` is on time for a turn that's beyond `last`, and within its reach.
+pub spec fn Schedule.can_step(
+  self,
+  last: Hit,
+  hit: Hit,
+  direction: Direction,
+  rules: Rules,
+) -> Bool {
+  @is_met_by(hit, last, rules.tolerance)
+    and 1 <= direction.sign * (hit.turn - last.turn) <= rules.max_missed_in_a_row + 1
+    and hit.is_within(rules.tolerance)
+    and @expects(hit, last)
+    and if direction == :later {
+      hit.event.time > last.event.time
+    } else {
+      hit.event.time < last.event.time
+    }
+}
+
+// Of `points`, `hit` is the one that a chain should take after `last`.
+pub spec fn Schedule.grows(self, last: Hit, hit: Hit, points: [Point], rules: Rules) -> Bool {
+  match @timing {
+    :fixed(start) => is_grown_from(hit.mark(), last.mark(), points, @cadence, start, rules)
+    :drifting => comes_next(
+      last.event.point(),
+      hit.turn - last.turn,
+      hit.event.point(),
+      points,
+      @cadence,
+      rules,
+    )
+  }
+}
+
+// A chain can take none of `points` after `last`.
+pub spec fn Schedule.stops_at(
+  self,
+  last: Hit,
+  direction: Direction,
+  points: [Point],
+  rules: Rules,
+) -> Bool {
+  :fixed(start) = @timing else return is_dead_end(last.event.point(), points, @cadence, rules)
+  reach = rules.max_missed_in_a_row + 1
+  (low, high) = if direction == :later {
+    (last.turn + 1, last.turn + reach)
+  } else {
+    (last.turn - reach, last.turn - 1)
+  }
+
+  has_none_for(low, high, last.event.amount, points, @cadence, start, rules)
+}
+
+// Returns the hit at the first turn beyond `last` that has an amount that's `wanted`, unless too
+// many are missed first.
+internal inline fn Schedule.first_hit(
   self,
   events: [Event],
   last: Hit,
@@ -108,46 +190,47 @@ internal inline fn Schedule.next_hit(
 
   claim if fails { stalls(@cadence) }
 
-  // No turn is passed over that an event could meet.
+  // No turn is passed over that an event could meet, and no event that's preferred.
   claim if succeeds and @timing is :fixed(start) {
-    every turn: Int {
-      distance = direction.sign * (turn - last.turn)
-      if 1 <= distance <= rules.max_missed_in_a_row + 1
-          and is_met(times_of(events), @cadence, start, turn, rules) {
-        result is some(hit) and direction.sign * (hit.turn - last.turn) <= distance
+    every other in events {
+      every turn: Int {
+        distance = direction.sign * (turn - last.turn)
+        if 1 <= distance <= rules.max_missed_in_a_row + 1
+            and counts(other.time, @cadence, start, turn, rules.tolerance)
+            and wanted.allows(other.amount, rules.max_change) {
+          result is some(hit)
+            and direction.sign * (hit.turn - last.turn) <= distance
+            and if hit.turn == turn {
+              wanted.prefers(hit.event.point(), other.point(), hit.expected)
+            }
+        }
       }
     }
   }
 
   claim if succeeds and @timing is :drifting {
-    if result is some(hit) {
-      comes_next(
-        last.event.time,
-        hit.turn - last.turn,
-        hit.event.time,
-        times_of(events),
-        @cadence,
-        rules,
-      )
-    } else {
-      is_dead_end(last.event.time, times_of(events), @cadence, rules)
+    every other in events {
+      every steps: Int {
+        if can_follow(last.event.time, steps, other.time, @cadence, rules)
+            and wanted.allows(other.amount, rules.max_change) {
+          result is some(hit)
+            and hit.turn - last.turn <= steps
+            and if hit.turn - last.turn == steps {
+              wanted.prefers(hit.event.point(), other.point(), hit.expected)
+            }
+        }
+      }
     }
   }
 
-  claim if succeeds and result is some(hit) {
-    @is_met_by(hit, last, rules.tolerance)
-      and 1 <= direction.sign * (hit.turn - last.turn) <= rules.max_missed_in_a_row + 1
+  claim if succeeds and @timing is :drifting and result is some(hit) {
+    can_follow(last.event.time, hit.turn - last.turn, hit.event.time, @cadence, rules)
   }
 
   claim if succeeds and result is some(hit) {
     events.has(hit.event)
-      and hit.is_within(rules.tolerance)
-      and @expects(hit, last)
-      and if direction == :later {
-        hit.event.time > last.event.time
-      } else {
-        hit.event.time < last.event.time
-      }
+      and @can_step(last, hit, direction, rules)
+      and wanted.allows(hit.event.amount, rules.max_change)
   }
 
   farthest = (try if direction == :later { events.last() } else { events.first() }).time
@@ -156,16 +239,17 @@ internal inline fn Schedule.next_hit(
   for distance in 1..=rules.max_missed_in_a_row + 1 {
     spec passed = base + direction.sign * (distance - 1)
 
-    // The cadence has got through the turns so far, and no event could meet any of them.
+    // The cadence has got through the turns so far, and no wanted event could meet any of them.
     invariant passed == 0 or reaches(@cadence, start, passed)
     invariant every event in events {
-      if @timing is :drifting {
-        every steps in 1..distance { not can_follow(start, steps, event.time, @cadence, rules) }
-      } else {
-        every turn in min(base, passed)..=max(base, passed) {
-          turn == base or not counts(event.time, @cadence, start, turn, rules.tolerance)
+      not wanted.allows(event.amount, rules.max_change)
+        or if @timing is :drifting {
+          every steps in 1..distance { not can_follow(start, steps, event.time, @cadence, rules) }
+        } else {
+          every turn in min(base, passed)..=max(base, passed) {
+            turn == base or not counts(event.time, @cadence, start, turn, rules.tolerance)
+          }
         }
-      }
     }
 
     steps = direction.sign * distance

@@ -5,15 +5,14 @@ part proofs/sharing_out
 import ./cadence { Cadence }
 import ./chain { Chain, are_apart, is_held }
 import ./drifting_starts { DriftingStarts, links_stay_current }
-import ./fixed_starts { FixedStarts, are_current }
-import ./growth { same_times_have_no_series, same_times_leave_no_room }
+import ./fixed_starts { FixedStarts, are_current, starts_stay_current }
+import ./growth { has_no_fixed_series, same_points_have_no_series, same_points_leave_no_room }
 import ./joining { Join, first_join }
-import ./queued_starts { has_no_fixed_series, queue_stays_current }
 import ./refit { with_fewest_missed }
 import ./rules { Rules }
 import ./run { has_no_series }
 import ./split { parts_of }
-import ./timeline { Event, Timeline, times_of }
+import ./timeline { Event, Timeline, points_of }
 import ./turns { any_stalls }
 
 internal fn select_chains(
@@ -34,12 +33,12 @@ internal fn select_chains(
   }
 
   claim if succeeds {
-    has_no_series(times_of(left_over(old timeline.free, result)), cadences, rules)
+    has_no_series(points_of(left_over(old timeline.free, result)), cadences, rules)
   }
 
   claim if succeeds {
     every chain in result {
-      chain.run().has_no_room_for(times_of(left_over(old timeline.free, result)), rules)
+      chain.run().has_no_room_for(points_of(left_over(old timeline.free, result)), rules)
     }
   }
 
@@ -84,9 +83,7 @@ internal fn select_chains(
     prove every number, starts in fixed {
       starts.is_current(remaining, cadences[number], rules)
     } by {
-      if starts is :queued(queue) {
-        queue_stays_current(queue, before, remaining, cadences[number], rules)
-      }
+      starts_stay_current(starts, before, remaining, cadences[number], rules)
     }
   }
 }
@@ -127,7 +124,9 @@ fn best_fixed_chain(
 
   claim if succeeds { are_current(fixed, timeline, cadences, rules) }
   claim if succeeds and result is none {
-    every cadence in cadences { has_no_fixed_series(times_of(timeline.free), cadence, rules) }
+    every cadence in cadences {
+      has_no_fixed_series(points_of(timeline.free), cadence, rules)
+    }
   }
 
   var best: Chain? = none

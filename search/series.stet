@@ -3,13 +3,13 @@
 import ./amounts { Percent }
 import ./cadence { Cadence }
 import ./chain { Chain, is_held }
-import ./growth { same_times_have_no_series, same_times_leave_no_room }
+import ./growth { same_points_have_no_series, same_points_leave_no_room }
 import ./rules as search { MemberCount, Tolerance }
 import ./run { Mark, Run, has_no_series }
 import ./schedule { Timing }
 import ./selection { left_over, select_chains }
-import ./timeline { Timeline, has_no_repeats, times_of }
-import ./turns { any_stalls }
+import ./timeline { Timeline, has_no_repeats, points_of }
+import ./turns { Point, any_stalls, is_close }
 
 pub data Rules {
   // How early or late a member may be.
@@ -68,7 +68,7 @@ pub fn series_among<K: Key + Copy>(
   claim if succeeds and has_no_repeats(indexes) { share_no_item(result) }
   claim if succeeds {
     every series in result {
-      series.key == key and series.follows(cadences, rules) and every member in series.members {
+      series.key == key and every member in series.members {
         indexes.has(member.index) and times.get(member.index) == member.time
       }
     }
@@ -76,18 +76,19 @@ pub fn series_among<K: Key + Copy>(
 
   claim if succeeds {
     every series in result {
-      series.has_true_outlook(as_of, rules) and series.misses_fewest(cadences, rules)
+      is_right(series, amounts, cadences, rules, max_change, as_of)
     }
   }
 
   claim if succeeds and has_no_repeats(indexes) {
-    has_no_series(times_left(indexes, times, result), cadences, terms)
-  }
-
-  claim if succeeds and has_no_repeats(indexes) {
-    every series in result {
-      series.has_no_room_for(times_left(indexes, times, result), rules)
-    }
+    leaves_nothing(
+      result,
+      key,
+      points_left(indexes, times, amounts, result),
+      amounts,
+      cadences,
+      terms,
+    )
   }
 
   timeline = Timeline.new(indexes, times, amounts)
@@ -104,37 +105,42 @@ pub fn series_among<K: Key + Copy>(
   for at, chain in chains {
     invariant found.size == at
       and every i, series in found { series.key == key and series.reports(chains[i]) }
+    invariant every series in found {
+      series.follows(cadences, rules) and series.has_true_outlook(as_of, rules)
+    }
 
     found.push(series_of(key, chain, rules, max_change, as_of))
   }
 
+  prove every at, series in found { identical(run_of(series, amounts), chains[at].run()) }
   prove if has_no_repeats(indexes) {
-    has_no_series(times_left(indexes, times, found), cadences, terms) and every series in found {
-      series.has_no_room_for(times_left(indexes, times, found), rules)
-    }
+    has_no_series(points_left(indexes, times, amounts, found), cadences, terms)
+      and every series in found {
+        run_of(series, amounts).has_no_room_for(points_left(indexes, times, amounts, found), terms)
+      }
   } by {
     prove every event in events { is_held(event, chains) == is_member(event.index, found) }
 
-    // So each time that's left is that of an event that's left over.
+    // So each item that's left is that of an event that's left over.
     prove every index in indexes {
       is_member(index, found)
-        or left_over(events, chains).any(event => times.get(index) == event.time)
+        or left_over(events, chains).any(event => point_at(index, times, amounts) == event.point())
     }
 
-    same_times_have_no_series(
-      times_of(left_over(events, chains)),
-      times_left(indexes, times, found),
+    same_points_have_no_series(
+      points_of(left_over(events, chains)),
+      points_left(indexes, times, amounts, found),
       cadences,
       terms,
     )
 
     prove every at, series in found {
-      series.has_no_room_for(times_left(indexes, times, found), rules)
+      run_of(series, amounts).has_no_room_for(points_left(indexes, times, amounts, found), terms)
     } by {
-      same_times_leave_no_room(
+      same_points_leave_no_room(
         chains[at].run(),
-        times_of(left_over(events, chains)),
-        times_left(indexes, times, found),
+        points_of(left_over(events, chains)),
+        points_left(indexes, times, amounts, found),
         terms,
       )
     }
@@ -178,7 +184,6 @@ fn series_of<K: Key + Copy>(
 spec fn Series.reports(self, chain: Chain) -> Bool {
   identical(@cadence, chain.schedule.cadence)
     and @timing == chain.schedule.timing
-    and identical(@run(), chain.run())
     and @members.size == chain.hits.size
     and every at, member in @members {
       hit = chain.hits[at]
@@ -195,30 +200,44 @@ pub spec fn is_member<K>(index: Int, found: [Series<K>]) -> Bool {
   }
 }
 
-// The times of the items at `indexes` that are in no series.
-pub spec fn times_left<K>(indexes: [Int], times: [Moment], found: [Series<K>]) -> [Moment] {
-  indexes.filter(index => not is_member(index, found)).filter_map(index => times.get(index))
+spec fn point_at(index: Int, times: [Moment], amounts: [Int]) -> Point? {
+  Point { time: try times.get(index), amount: try amounts.get(index), index }
+}
+
+// The items at `indexes` that are in no series.
+pub spec fn points_left<K>(
+  indexes: [Int],
+  times: [Moment],
+  amounts: [Int],
+  found: [Series<K>],
+) -> [Point] {
+  indexes
+    .filter(index => not is_member(index, found))
+    .filter_map(index => point_at(index, times, amounts))
 }
 
 // Only the series that hold some of `indexes` bear on which are left.
-pub proof fn others_leave_same_times<K: Key + Copy>(
+pub proof fn others_leave_same_points<K: Key + Copy>(
   indexes: [Int],
   times: [Moment],
+  amounts: [Int],
   first: [Series<K>],
   second: [Series<K>],
 ) {
   decreases indexes.size
 
   claim if not indexes.any(index => is_member(index, second)) {
-    times_left(indexes, times, first + second) == times_left(indexes, times, first)
+    points_left(indexes, times, amounts, first + second)
+      == points_left(indexes, times, amounts, first)
   }
 
   claim if not indexes.any(index => is_member(index, first)) {
-    times_left(indexes, times, first + second) == times_left(indexes, times, second)
+    points_left(indexes, times, amounts, first + second)
+      == points_left(indexes, times, amounts, second)
   }
 
   if indexes.last() is some(last) {
-    others_leave_same_times(indexes[..indexes.size - 1], times, first, second)
+    others_leave_same_points(indexes[..indexes.size - 1], times, amounts, first, second)
   }
 }
 
@@ -235,9 +254,96 @@ pub spec fn share_no_item<K>(found: [Series<K>]) -> Bool {
   }
 }
 
-spec fn Series.run(self) -> Run {
-  marks = @members.map(member => Mark { time: member.time, turn: member.turn })
-  Run { cadence: @cadence, timing: @timing, marks }
+// `amounts` goes by the items' indexes.
+spec fn run_of<K>(series: Series<K>, amounts: [Int]) -> Run {
+  marks = series.members.map(member => Mark {
+    time: member.time,
+    amount: amounts.get(member.index) else 0,
+    index: member.index,
+    turn: member.turn,
+  })
+
+  Run { cadence: series.cadence, timing: series.timing, marks }
+}
+
+// The series follows one of the cadences, its neighbors are close in amount, and no cadence
+// explains it with fewer missed turns. Its `missed`, `next_expected` and `has_ended` are right.
+pub spec fn is_right<K>(
+  series: Series<K>,
+  amounts: [Int],
+  cadences: [Cadence],
+  rules: Rules,
+  max_change: Percent,
+  as_of: Moment,
+) -> Bool {
+  opaque
+  series.follows(cadences, rules)
+    and series.has_true_outlook(as_of, rules)
+    and run_of(series, amounts).fits(terms_of(rules, max_change))
+    and run_of(series, amounts).misses_fewest(cadences, terms_of(rules, max_change))
+}
+
+pub spec fn has_close_neighbors<K>(series: Series<K>, amounts: [Int], max_change: Percent) -> Bool {
+  every at in 1..series.members.size {
+    (before, member) = (series.members[at - 1], series.members[at])
+    is_close(amounts.get(before.index) else 0, amounts.get(member.index) else 0, max_change)
+  }
+}
+
+pub proof fn neighbors_are_close<K: Key + Copy>(
+  series: Series<K>,
+  amounts: [Int],
+  cadences: [Cadence],
+  rules: Rules,
+  max_change: Percent,
+  as_of: Moment,
+) {
+  require is_right(series, amounts, cadences, rules, max_change, as_of)
+
+  claim has_close_neighbors(series, amounts, max_change)
+
+  marks = run_of(series, amounts).marks
+  prove every at in 1..marks.size { is_close(marks[at - 1].amount, marks[at].amount, max_change) }
+}
+
+// The items that are `left` under `key` make no series, and belong in none that was `found`.
+pub spec fn leaves_nothing<K: Key + Copy>(
+  found: [Series<K>],
+  key: K,
+  left: [Point],
+  amounts: [Int],
+  cadences: [Cadence],
+  terms: search.Rules,
+) -> Bool {
+  has_no_series(left, cadences, terms) and every series in found {
+    if series.key == key { run_of(series, amounts).has_no_room_for(left, terms) }
+  }
+}
+
+// The series by its dates alone, as if every amount were 0. The methods below read it that way.
+spec fn Series.run(self) -> Run { run_of(self, []) }
+
+// What holds with amounts that are all 0 holds by dates alone.
+pub proof fn zeros_leave_dates<K: Key + Copy>(
+  series: Series<K>,
+  amounts: [Int],
+  left: [Point],
+  cadences: [Cadence],
+  rules: Rules,
+) {
+  require every amount in amounts { amount == 0 }
+  require every point in left { point.amount == 0 }
+
+  spec terms = terms_of(rules, 0)
+  claim if run_of(series, amounts).misses_fewest(cadences, terms) {
+    series.misses_fewest(cadences, rules)
+  }
+
+  claim if run_of(series, amounts).has_no_room_for(left, terms) {
+    series.has_no_room_for(left.map(point => point.time), rules)
+  }
+
+  prove identical(run_of(series, amounts), series.run())
 }
 
 // The series has one of the cadences and enough members, which fit it and are on time. It only
@@ -258,7 +364,7 @@ pub spec fn Series.misses_fewest(self, cadences: [Cadence], rules: Rules) -> Boo
 
 // None of `times` falls on a turn that the series could have had too.
 pub spec fn Series.has_no_room_for(self, times: [Moment], rules: Rules) -> Bool {
-  @run().has_no_room_for(times, terms_of(rules, 0))
+  @run().has_no_room_for(times.map(time => Point { time, amount: 0, index: 0 }), terms_of(rules, 0))
 }
 
 // What the series says of its missed turns, its next turn and its end follows from its members.

@@ -1,7 +1,7 @@
 // The stretch of time in which an item counts for one turn of a cadence.
 
 import hint
-import ./amounts { Percent, Wanted }
+import ./amounts { Percent, Wanted, nearer_is_close }
 import ./cadence { Cadence }
 import ./rules { Tolerance }
 import ./timeline { Event, is_by_time }
@@ -73,14 +73,35 @@ pub fn Slot.has(self, time: Moment) -> Bool { @earliest <= time <= @latest }
 internal fn Slot.choose(self, events: [Event], wanted: Wanted, max_change: Percent) -> Event? {
   proved require is_by_time(events) and @has(@expected)
 
+  claim @has_chosen(result, events, wanted, max_change)
+
   // If all amounts are equal, the rest of the slot is never looked at.
   nearest = try @nearest(events)
   if wanted.is_exactly(nearest.amount) { return nearest }
   @choose_by_amount(events, wanted, max_change)
 }
 
+pub spec fn Slot.has_chosen(
+  self,
+  chosen: Event?,
+  events: [Event],
+  wanted: Wanted,
+  max_change: Int,
+) -> Bool {
+  (if chosen is some(event) {
+    events.has(event) and @has(event.time) and wanted.allows(event.amount, max_change)
+  })
+    and every other in events {
+      if @has(other.time) and wanted.allows(other.amount, max_change) {
+        chosen is some(event) and wanted.prefers(event.point(), other.point(), @expected)
+      }
+    }
+}
+
 fn Slot.choose_by_amount(self, events: [Event], wanted: Wanted, max_change: Percent) -> Event? {
   proved require is_by_time(events)
+
+  claim @has_chosen(result, events, wanted, max_change)
 
   // Inlined, this would slow down the search by dates alone, which never gets here.
   hint.no_inline()
@@ -90,11 +111,34 @@ fn Slot.choose_by_amount(self, events: [Event], wanted: Wanted, max_change: Perc
   (low, high) = contending_amounts(within, wanted)
 
   var best: ((Int, Duration), Event)? = none
-  for event in within {
+  for at, event in within {
+    invariant if best is some((rank, chosen)) {
+      within[..at].has(chosen)
+        and wanted.gap_to(chosen.amount, max_change) == rank.0
+        and rank.1 == (chosen.time - @expected).abs()
+    }
+
+    invariant every other in within[..at] {
+      if low <= other.amount <= high and wanted.allows(other.amount, max_change) {
+        best is some((_, chosen)) and wanted.prefers(chosen.point(), other.point(), @expected)
+      }
+    }
+
     if event.amount < low or event.amount > high { continue }
     rank = (wanted.gap_to(event.amount, max_change) else continue, (event.time - @expected).abs())
     if best is some((rival, _)) and rival <= rank { continue }
     best = (rank, event)
+  }
+
+  prove every other in within {
+    if wanted is :nearest_to(_) and wanted.allows(other.amount, max_change) {
+      (if other.amount < low { wanted.allows(low, max_change) })
+        and if other.amount > high { wanted.allows(high, max_change) }
+    }
+  } by {
+    if wanted is :nearest_to(last) and wanted.allows(other.amount, max_change) {
+      nearer_is_close(last, other.amount.clamp(low, high), other.amount, max_change)
+    }
   }
 
   (try best).1
@@ -103,6 +147,14 @@ fn Slot.choose_by_amount(self, events: [Event], wanted: Wanted, max_change: Perc
 // Only the nearest amount on each side of the wanted one can win. Finding those two first is
 // several times quicker in a crowded slot than ranking every event.
 fn contending_amounts(events: [Event], wanted: Wanted) -> (Int, Int) {
+  claim result.0 == Int.min_value() or any event in events { event.amount == result.0 }
+  claim result.1 == Int.max_value() or any event in events { event.amount == result.1 }
+  claim if wanted is :nearest_to(last) {
+    result.0 <= last <= result.1
+  } else {
+    result == (Int.min_value(), Int.max_value())
+  }
+
   var low = Int.min_value(), high = Int.max_value()
   :nearest_to(last) = wanted else return (low, high)
   for event in events {
@@ -121,7 +173,7 @@ internal fn Slot.nearest(self, events: [Event]) -> Event? {
   claim if result is some(event) { events.has(event) and @has(event.time) }
   claim every other in events {
     if @has(other.time) {
-      result is some(event) and is_no_further(event.time, other.time, @expected)
+      result is some(event) and is_no_further(event.point(), other.point(), @expected)
     }
   }
 

@@ -4,7 +4,7 @@ part proofs/split_totals
 
 import ./cadence { Cadence }
 import ./chain { Chain, are_apart, fixed_chain_has_edges, hits_are_in_order, is_held }
-import ./fixed_starts { FixedStarts, are_current }
+import ./fixed_starts { FixedStarts, are_current, starts_stay_current }
 import ./giving_way { Reach, distance_under, empty_turns, may_give_way, micros_off }
 import ./refit { with_fewest_missed }
 import ./rules { Rules }
@@ -25,6 +25,7 @@ internal fn parts_of(
   rules: Rules,
 ) -> List<Chain>? {
   proved require whole.is_among(timeline.free) and whole.is_sound(rules)
+  proved require are_current(fixed, timeline, cadences, rules)
 
   claim if fails { any_stalls(cadences) }
 
@@ -44,12 +45,11 @@ internal fn parts_of(
     every part in parts { part.run().misses_fewest(cadences, rules) }
   }
 
-  claim if succeeds and are_current(old fixed, timeline, cadences, rules) {
-    are_current(fixed, timeline, cadences, rules)
-  }
+  claim if succeeds { are_current(fixed, timeline, cadences, rules) }
 
   var best: Split? = none
   for number, cadence in cadences {
+    invariant are_current(fixed, timeline, cadences, rules)
     invariant if best is some(split) { split.can_replace(whole, timeline, cadences, rules) }
 
     if cadence == whole.schedule.cadence { continue }
@@ -88,6 +88,7 @@ fn split_under(
   rules: Rules,
 ) -> Split? {
   proved require whole.is_among(timeline.free) and whole.is_sound(rules)
+  proved require starts.is_current(timeline, cadence, rules)
 
   claim if fails { stalls(cadence) }
   claim if succeeds and result is some(split) {
@@ -95,9 +96,7 @@ fn split_under(
       and may_give_way(whole, split.parts)
   }
 
-  claim if succeeds and (old starts).is_current(timeline, cadence, rules) {
-    starts.is_current(timeline, cadence, rules)
-  }
+  claim if succeeds { starts.is_current(timeline, cadence, rules) }
 
   // Running the cadence alone for every chain would be slow, and most are ruled out without it.
   var at_best = Split {}
@@ -110,6 +109,7 @@ fn split_under(
   var remaining = copy timeline, trial = copy starts, split = Split {}
   var unheld = Set.of(whole.hits.map(hit => hit.event.order))
   while not unheld.is_empty() {
+    invariant trial.is_current(remaining, cadence, rules)
     invariant every event in remaining.free { timeline.free.has(event) }
     invariant every part in split.parts {
       every hit in part.hits { not remaining.free.has(hit.event) }
@@ -125,7 +125,9 @@ fn split_under(
       return none
     }
 
+    spec before = remaining
     remaining.remove_leaving_repeats(chain.events())
+    proof starts_stay_current(trial, before, remaining, cadence, rules)
     if not chain.hits.any(hit => unheld.has(hit.event.order)) { continue }
 
     part = with_fewest_missed(chain, [cadence], Rules { ..rules, allows_drift: false })

@@ -1,7 +1,11 @@
 // One key's items, in order of time.
 
+import ./turns { Point, is_no_later }
+
 // `index` is the item's position in the caller's list, and `order` is its position in its timeline.
 pub data Event { index: Size, time: Moment, amount: Int, order: Size }
+
+pub spec fn Event.point(self) -> Point { Point { time: @time, amount: @amount, index: @index } }
 
 // The events that no series has taken yet are `free`. The other two lists go by an event's order.
 pub type Timeline { pub readonly free: List<Event>, all: Frozen<List<Event>>, is_free: List<Bool> }
@@ -17,10 +21,12 @@ pub type Timeline { pub readonly free: List<Event>, all: Frozen<List<Event>>, is
   }
   claim is_by_time(@free)
 
-// Makes a timeline of the items at `indexes`. Those with the same time keep their order.
+// Makes a timeline of the items at `indexes`. Those with the same time go by their index.
 pub fn Timeline.new(indexes: [Size], times: [Moment], amounts: [Int]) -> Timeline {
   claim every event in result.free {
-    indexes.has(event.index) and times.get(event.index) == event.time
+    indexes.has(event.index)
+      and times.get(event.index) == event.time
+      and amounts.get(event.index) == event.amount
   }
 
   claim if has_no_repeats(indexes) {
@@ -37,7 +43,7 @@ pub fn Timeline.new(indexes: [Size], times: [Moment], amounts: [Int]) -> Timelin
 
   claim result.is_new()
 
-  sorted = indexes.sorted_by(index => times[index])
+  sorted = indexes.sorted_by(index => (times[index], index))
   free = List.filled_by(sorted.size, order => Event {
     index: sorted[order],
     time: times[sorted[order]],
@@ -107,8 +113,8 @@ pub spec fn has_no_repeats(indexes: [Size]) -> Bool {
 
 pub spec fn is_by_time(events: [Event]) -> Bool {
   every j in 0..events.size {
-    every i in 0..j { events[i].time <= events[j].time }
+    every i in 0..j { is_no_later(events[i].point(), events[j].point()) }
   }
 }
 
-pub spec fn times_of(events: [Event]) -> [Moment] { events.map(event => event.time) }
+pub spec fn points_of(events: [Event]) -> [Point] { events.map(event => event.point()) }

@@ -1,7 +1,10 @@
-// Says, for claims, which times count for a turn of a cadence. It shares no code with the search.
+// Says, for claims, which items count for a turn of a cadence. It shares no code with the search.
 
 import ./cadence { Cadence }
 import ./rules { Rules, Tolerance }
+
+// An item, with its position in the caller's list.
+pub spec data Point { time: Moment, amount: Int, index: Int }
 
 // When the turn is due that's `turn` turns from `start`.
 pub spec fn due(cadence: Cadence, start: Moment, turn: Int) -> Moment? {
@@ -64,18 +67,6 @@ pub spec fn counts(
   reaches(cadence, start, turn) and is_near(time, cadence, start, turn, tolerance)
 }
 
-// One of `times` can meet this turn.
-pub spec fn is_met(
-  times: [Moment],
-  cadence: Cadence,
-  start: Moment,
-  turn: Int,
-  rules: Rules,
-) -> Bool {
-  opaque
-  any time in times { counts(time, cadence, start, turn, rules.tolerance) }
-}
-
 // Two amounts are equal, or have the same sign and differ by at most `percent` of the one that's
 // nearer to zero.
 pub spec fn is_close(a: Int, b: Int, percent: Int) -> Bool {
@@ -101,40 +92,83 @@ pub spec fn can_follow(
     and not is_near(from, cadence, from, steps, rules.tolerance)
 }
 
-// With drift, `time` comes next after `from`: none of `times` could follow at an earlier turn, or
-// is nearer to this one. A tie goes to the earlier time.
+// With drift, `next` comes next after `from`: of the `points` that are close to `from` in amount,
+// none could follow at an earlier turn, or is preferred for this one.
 pub spec fn comes_next(
-  from: Moment,
+  from: Point,
   steps: Int,
-  time: Moment,
-  times: [Moment],
+  next: Point,
+  points: [Point],
   cadence: Cadence,
   rules: Rules,
 ) -> Bool {
   opaque
-  expected = due(cadence, from, steps) else return false
-  can_follow(from, steps, time, cadence, rules) and every other in times {
-    every other_steps in 1..=steps {
-      if can_follow(from, other_steps, other, cadence, rules) {
-        other_steps == steps and is_no_further(time, other, expected)
+  expected = due(cadence, from.time, steps) else return false
+  can_follow(from.time, steps, next.time, cadence, rules)
+    and is_close(from.amount, next.amount, rules.max_change)
+    and every other in points {
+      every other_steps in 1..=steps {
+        if can_follow(from.time, other_steps, other.time, cadence, rules)
+            and is_close(from.amount, other.amount, rules.max_change) {
+          other_steps == steps and is_preferred(next, other, from.amount, expected)
+        }
       }
+    }
+}
+
+// `point` is nearer to `amount` than `other` is, or as near and no further from `expected`.
+pub spec fn is_preferred(point: Point, other: Point, amount: Int, expected: Moment) -> Bool {
+  (ours, theirs) = ((point.amount - amount).abs(), (other.amount - amount).abs())
+  ours < theirs or (ours == theirs and is_no_further(point, other, expected))
+}
+
+// `point` is nearer to `expected` than `other` is, or as near and doesn't come after it.
+pub spec fn is_no_further(point: Point, other: Point, expected: Moment) -> Bool {
+  (ours, theirs) = ((point.time - expected).abs(), (other.time - expected).abs())
+  ours < theirs or (ours == theirs and is_no_later(point, other))
+}
+
+// Items at the same time go in the order of the caller's list.
+pub spec fn is_no_later(point: Point, other: Point) -> Bool {
+  point.time < other.time
+    or point == other
+    or (point.time == other.time and point.index < other.index)
+}
+
+// With drift, none of `points` could follow `from`.
+pub spec fn is_dead_end(from: Point, points: [Point], cadence: Cadence, rules: Rules) -> Bool {
+  opaque
+  every point in points {
+    every steps in 1..=rules.max_missed_in_a_row + 1 {
+      not (can_follow(from.time, steps, point.time, cadence, rules)
+        and is_close(from.amount, point.amount, rules.max_change))
     }
   }
 }
 
-// `time` is nearer to `expected` than `other` is, or as near and no later.
-pub spec fn is_no_further(time: Moment, other: Moment, expected: Moment) -> Bool {
-  (ours, theirs) = ((time - expected).abs(), (other - expected).abs())
-  ours < theirs or (ours == theirs and time <= other)
+// On a fixed schedule, none of `points` that's close to `amount` can meet a turn from `low` to
+// `high`.
+pub spec fn has_none_for(
+  low: Int,
+  high: Int,
+  amount: Int,
+  points: [Point],
+  cadence: Cadence,
+  start: Moment,
+  rules: Rules,
+) -> Bool {
+  opaque
+  every point in points {
+    every turn in low..=high {
+      not (counts(point.time, cadence, start, turn, rules.tolerance)
+        and is_close(amount, point.amount, rules.max_change))
+    }
+  }
 }
 
-// With drift, none of `times` could follow `from`.
-pub spec fn is_dead_end(from: Moment, times: [Moment], cadence: Cadence, rules: Rules) -> Bool {
-  opaque
-  every time in times {
-    every steps in 1..=rules.max_missed_in_a_row + 1 {
-      not can_follow(from, steps, time, cadence, rules)
-    }
+pub spec fn have_one_amount(points: [Point]) -> Bool {
+  every a in points {
+    every b in points { a.amount == b.amount }
   }
 }
 

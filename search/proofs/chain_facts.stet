@@ -10,6 +10,7 @@ spec fn Chain.is_sound_toward(self, direction: Direction, events: [Event], rules
     and (every at, hit in @hits {
       before = @hits[max(at - 1, 0)]
       @schedule.is_met_by(hit, before, rules.tolerance)
+        and is_close(before.event.amount, hit.event.amount, rules.max_change)
         and direction.sign * (hit.turn - before.turn) - 1 <= rules.max_missed_in_a_row
     })
     and every j in 0..@hits.size {
@@ -23,40 +24,10 @@ spec fn Chain.is_sound_toward(self, direction: Direction, events: [Event], rules
     }
 }
 
-// Since the hit at `from`, the chain has passed over nothing in `times` that it should have taken.
-// On a fixed schedule, that goes for `ahead` turns beyond its last hit too.
-spec fn Chain.skips_nothing(
-  self,
-  from: Int,
-  direction: Direction,
-  ahead: Int,
-  times: [Moment],
-  rules: Rules,
-) -> Bool {
-  0 <= from < @hits.size and match @schedule.timing {
-    :fixed(start) => every turn: Int {
-      (first, last) = (@hits[from].turn, @hits[@hits.size - 1].turn)
-      is_passed = if direction == :later {
-        first < turn <= last + ahead
-      } else {
-        last - ahead <= turn < first
-      }
-
-      if is_passed and is_met(times, @schedule.cadence, start, turn, rules) {
-        any hit in @hits { hit.turn == turn }
-      }
-    }
-    :drifting => every at in from + 1..@hits.size {
-      (before, hit) = (@hits[at - 1], @hits[at])
-      comes_next(
-        before.event.time,
-        hit.turn - before.turn,
-        hit.event.time,
-        times,
-        @schedule.cadence,
-        rules,
-      )
-    }
+// Since the hit at `from`, the chain has passed over none of `points` that it should have taken.
+spec fn Chain.skips_nothing(self, from: Int, points: [Point], rules: Rules) -> Bool {
+  0 <= from < @hits.size and every at in from + 1..@hits.size {
+    @schedule.grows(@hits[at - 1], @hits[at], points, rules)
   }
 }
 
@@ -90,7 +61,7 @@ pub proof fn chain_within(chain: Chain, other: Chain, rules: Rules) {
 
   claim chain.hits.size <= other.hits.size
   claim if chain.hits.size == other.hits.size {
-    chain.events() == other.events() and chain.run().times() == other.run().times()
+    chain.events() == other.events() and chain.run().points() == other.run().points()
   }
 
   ours = chain.hits.map(hit => hit.event.time.micros())

@@ -2,11 +2,11 @@
 
 part of drifting_starts
 
-// No drifting run among `times` has enough members.
-pub spec fn has_no_drifting_series(times: [Moment], cadence: Cadence, rules: Rules) -> Bool {
+// No drifting run among `points` has enough members.
+pub spec fn has_no_drifting_series(points: [Point], cadence: Cadence, rules: Rules) -> Bool {
   opaque
   every run: Run {
-    if run.is_among(times, rules) and identical(run.cadence, cadence) and run.timing is :drifting {
+    if run.is_among(points, rules) and identical(run.cadence, cadence) and run.timing is :drifting {
       run.marks.size < rules.min_members
     }
   }
@@ -18,9 +18,9 @@ spec fn starts_series(start: Event, timeline: Timeline, cadence: Cadence, rules:
   timeline.free.has(start)
     and counts(start.time, cadence, start.time, 0, rules.tolerance)
     and every run: Run {
-      if is_full_drifting(run, times_of(timeline.free), rules)
+      if is_full_drifting(run, points_of(timeline.free), rules)
           and identical(run.cadence, cadence)
-          and run.marks[0].time == start.time {
+          and run.marks[0].point() == start.point() {
         run.marks.size >= rules.min_members
       }
     }
@@ -35,9 +35,9 @@ spec fn is_next(
   rules: Rules,
 ) -> Bool {
   opaque
-  times = times_of(timeline.free)
-  hit = next else return is_dead_end(event.time, times, cadence, rules)
-  comes_next(event.time, hit.turn, hit.event.time, times, cadence, rules)
+  points = points_of(timeline.free)
+  hit = next else return is_dead_end(event.point(), points, cadence, rules)
+  comes_next(event.point(), hit.turn, hit.event.point(), points, cadence, rules)
     and hit.event.order > event.order
     and every other in timeline.free {
       if other.order == hit.event.order { other == hit.event }
@@ -89,14 +89,14 @@ proof fn counts_decide(
   }
 
   claim timeline.free.any(start => has_enough(start, links, tails, rules))
-    or has_no_drifting_series(times_of(timeline.free), cadence, rules)
+    or has_no_drifting_series(points_of(timeline.free), cadence, rules)
 
-  times = times_of(timeline.free)
+  points = points_of(timeline.free)
   prove every start in timeline.free {
     every run: Run {
-      if is_full_drifting(run, times, rules)
+      if is_full_drifting(run, points, rules)
           and identical(run.cadence, cadence)
-          and run.marks[0].time == start.time {
+          and run.marks[0].point() == start.point() {
         run.marks.size == tails[start.order].members + 1
       }
     }
@@ -105,20 +105,20 @@ proof fn counts_decide(
   }
 
   prove every run: Run {
-    if run.is_among(times, rules)
+    if run.is_among(points, rules)
         and identical(run.cadence, cadence)
         and run.timing is :drifting
         and run.marks.size >= rules.min_members {
       timeline.free.any(start => has_enough(start, links, tails, rules))
     }
   } by {
-    if timeline.free.first_where(event => event.time == run.marks[0].time) is some(start) {
+    if timeline.free.first_where(event => event.point() == run.marks[0].point()) is some(start) {
       tail_counts_rest(run, 0, start, links, tails, timeline, rules)
     }
   }
 }
 
-// The links from `event` lead to the same times as the run does from its mark `at`.
+// The links from `event` lead to the same points as the run does from its mark `at`.
 proof fn tail_counts_rest(
   run: Run,
   at: Int,
@@ -130,20 +130,20 @@ proof fn tail_counts_rest(
 ) {
   require links_hold(links, timeline, run.cadence, rules)
   require every free in timeline.free { is_counted(free, links, tails, timeline) }
-  require run.takes_each_next(times_of(timeline.free), rules)
-  require every mark in run.marks { times_of(timeline.free).has(mark.time) }
-  require 0 <= at < run.marks.size, timeline.free.has(event), event.time == run.marks[at].time
+  require run.takes_each_next(points_of(timeline.free), rules)
+  require every mark in run.marks { points_of(timeline.free).has(mark.point()) }
+  require 0 <= at < run.marks.size, timeline.free.has(event), event.point() == run.marks[at].point()
   decreases run.marks.size - at
 
   claim run.marks.size - at - 1 <= tails[event.order].members
-  claim if is_full_drifting(run, times_of(timeline.free), rules) {
+  claim if is_full_drifting(run, points_of(timeline.free), rules) {
     run.marks.size - at - 1 == tails[event.order].members
   }
 
-  times = times_of(timeline.free)
+  points = points_of(timeline.free)
 
   if links[event.order].next is some(hit) {
-    only_one_comes_next(event.time, hit.turn, hit.event.time, times, run.cadence, rules)
+    only_one_comes_next(event.point(), hit.turn, hit.event.point(), points, run.cadence, rules)
     if at + 1 < run.marks.size {
       tail_counts_rest(run, at + 1, hit.event, links, tails, timeline, rules)
     }

@@ -2,28 +2,6 @@
 
 part of queued_starts
 
-// No run among `times` that keeps a fixed schedule has enough members.
-pub spec fn has_no_fixed_series(times: [Moment], cadence: Cadence, rules: Rules) -> Bool {
-  opaque
-  every run: Run {
-    if run.is_among(times, rules) and identical(run.cadence, cadence) and run.timing is :fixed(_) {
-      run.marks.size < rules.min_members
-    }
-  }
-}
-
-// The same, for just the schedule that runs through `start`.
-spec fn is_spent(start: Moment, times: [Moment], cadence: Cadence, rules: Rules) -> Bool {
-  opaque
-  every run: Run {
-    if run.is_among(times, rules)
-        and identical(run.cadence, cadence)
-        and run.timing == :fixed(start) {
-      run.marks.size < rules.min_members
-    }
-  }
-}
-
 spec fn has_each_start(
   starts: [Start],
   timeline: Timeline,
@@ -33,7 +11,7 @@ spec fn has_each_start(
   opaque
   every event in timeline.free {
     starts.any(start => start.order == event.order)
-      or is_spent(event.time, times_of(timeline.free), cadence, rules)
+      or is_spent(event.point(), points_of(timeline.free), cadence, rules)
   }
 }
 
@@ -49,10 +27,10 @@ pub proof fn queue_stays_current(
 
   claim starts.is_current(after, cadence, rules)
 
-  // A fixed run is still one among more times. A drifting one might be led astray.
+  // While all amounts are equal, a fixed run is still one among more points.
   prove every run: Run {
-    if run.timing is :fixed(_) and run.is_among(times_of(after.free), rules) {
-      run.is_among(times_of(before.free), rules)
+    if run.timing is :fixed(_) and run.is_among(points_of(after.free), rules) {
+      run.is_among(points_of(before.free), rules)
     }
   }
 }

@@ -2,8 +2,8 @@
 
 part of joining
 
-// None of `times` could go just before the hit at `gap`, or after the last.
-spec fn is_closed(chain: Chain, gap: Int, times: [Moment], rules: Rules) -> Bool {
+// None of `points` could go just before the hit at `gap`, or after the last.
+spec fn is_closed(chain: Chain, gap: Int, points: [Point], rules: Rules) -> Bool {
   opaque
   (size, reach) = (chain.hits.size, rules.max_missed_in_a_row + 1)
   if size == 0 or gap < 0 or gap > size { return false }
@@ -11,11 +11,24 @@ spec fn is_closed(chain: Chain, gap: Int, times: [Moment], rules: Rules) -> Bool
   high = if gap == size { chain.hits[size - 1].turn + reach } else { chain.hits[gap].turn - 1 }
   match chain.schedule.timing {
     :fixed(start) => every turn in low..=high {
-      not is_met(times, chain.schedule.cadence, start, turn, rules)
+      every point in points {
+        not (counts(point.time, chain.schedule.cadence, start, turn, rules.tolerance)
+          and suits_gap(point.amount, chain, gap, rules))
+      }
     }
     :drifting => gap < size
-      or is_dead_end(chain.hits[size - 1].event.time, times, chain.schedule.cadence, rules)
+      or is_dead_end(chain.hits[size - 1].event.point(), points, chain.schedule.cadence, rules)
   }
+}
+
+// `amount` is close to those on either side of the gap.
+spec fn suits_gap(amount: Int, chain: Chain, gap: Int, rules: Rules) -> Bool {
+  (if chain.hits.get(gap - 1) is some(before) {
+    is_close(before.event.amount, amount, rules.max_change)
+  })
+    and if chain.hits.get(gap) is some(after) {
+      is_close(after.event.amount, amount, rules.max_change)
+    }
 }
 
 // `late` comes after `early`, without too many missed turns between them.
@@ -29,6 +42,7 @@ spec fn fits_gap(hit: Hit, chain: Chain, gap: Int, rules: Rules) -> Bool {
   if size == 0 or gap < 0 or gap > size { return false }
   from = chain.hits[max(gap - 1, 0)]
   (gap == size or chain.schedule.timing is :fixed(_))
+    and suits_gap(hit.event.amount, chain, gap, rules)
     and hit.is_within(rules.tolerance)
     and chain.schedule.expects(hit, from)
     and chain.schedule.is_met_by(hit, from, rules.tolerance)
@@ -47,20 +61,23 @@ proof fn stays_sound(chain: Chain, longer: Chain, gap: Int, hit: Hit, rules: Rul
   hits_are_in_order(chain, rules)
 }
 
-proof fn closed_gaps_leave_no_room(chain: Chain, times: [Moment], rules: Rules) {
+proof fn closed_gaps_leave_no_room(chain: Chain, points: [Point], rules: Rules) {
   require chain.is_sound(rules)
-  require every gap in 0..chain.hits.size + 1 { is_closed(chain, gap, times, rules) }
+  require every gap in 0..chain.hits.size + 1 { is_closed(chain, gap, points, rules) }
 
-  claim chain.run().has_no_room_for(times, rules)
+  claim chain.run().has_no_room_for(points, rules)
 
   hits_are_in_order(chain, rules)
   if chain.schedule.timing is :fixed(start) {
     reach = rules.max_missed_in_a_row + 1
     prove every turn in chain.hits[0].turn - reach..=chain.hits[chain.hits.size - 1].turn + reach {
-      has_turn(chain.run(), turn) or not is_met(times, chain.schedule.cadence, start, turn, rules)
+      has_turn(chain.run(), turn) or every point in points {
+        not (counts(point.time, chain.schedule.cadence, start, turn, rules.tolerance)
+          and chain.run().is_close_around(turn, point.amount, rules))
+      }
     } by {
       gap = chain.hits.find_where(hit => hit.turn >= turn) else chain.hits.size
-      prove is_closed(chain, gap, times, rules)
+      prove is_closed(chain, gap, points, rules)
     }
   }
 }

@@ -70,12 +70,12 @@ proof fn nothing_is_left(
   cadences: [Cadence],
   rules: Rules,
 ) {
-  require are_left_over(free, events, chains), has_no_series(times_of(free), cadences, rules)
-  require every chain in chains { chain.run().has_no_room_for(times_of(free), rules) }
+  require are_left_over(free, events, chains), has_no_series(points_of(free), cadences, rules)
+  require every chain in chains { chain.run().has_no_room_for(points_of(free), rules) }
 
-  spec left = times_of(left_over(events, chains))
+  spec left = points_of(left_over(events, chains))
   claim has_no_series(left, cadences, rules)
   claim every chain in chains { chain.run().has_no_room_for(left, rules) }
 
-  same_times_have_no_series(times_of(free), left, cadences, rules)
+  same_points_have_no_series(points_of(free), left, cadences, rules)
 }
