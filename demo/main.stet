@@ -1,7 +1,7 @@
-// Lists the regular payments in half a year of a bank statement.
+// Lists the regular payments in half a year of a bank statement, and their price changes.
 
 import csv
-import recurring { Cadence, Rules, Series }
+import recurring { Cadence, PricedSeries, Rules }
 import time
 
 const statement: [u8] = embed "statement.csv"
@@ -11,17 +11,23 @@ type Amount = Decimal(2)
 data Payment { date: time.Date, payee: Text, amount: Amount }
 Payment is csv.Csv
 
-fn print_series(series: Series<Text>, payments: [Payment]) {
+fn print_series(priced: PricedSeries<Text>, payments: [Payment]) {
+  series = priced.series
   first = payments[series.members[0].index]
   drift = if series.timing is :drifting { ", drifting" } else { "" }
-  Console.print("{series.key}: {series.cadence.name}{drift}")
+  price = if priced.has_set_price { "" } else { ", no set price" }
+  Console.print("{series.key}: {series.cadence.name}{drift}{price}")
   Console.print("  {series.members.size} payments, from {first.amount} on {first.date}")
   for missed in series.missed { Console.print("  missed {time.date(missed)}") }
+  for change in priced.price_changes {
+    (before, after) = (Amount.units(change.old_amount), Amount.units(change.new_amount))
+    Console.print("  changed from {before} to {after} on {time.date(change.time)}")
+  }
 
   if series.has_ended {
     Console.print("  seems to have ended")
-  } else if series.next_expected is some(next) {
-    Console.print("  next expected {time.date(next)}")
+  } else if series.next_expected is some(next) and priced.next_amount is some(cents) {
+    Console.print("  next expected {Amount.units(cents)} on {time.date(next)}")
   }
 }
 
@@ -29,16 +35,18 @@ fn main() {
   payments = csv.decode<Payment>(statement.utf8_lossy(), ',')
   today = time.Date { year: 2026, month: 7, day: 1 }
 
-  found = recurring.find(
+  found = recurring.find_with_amounts(
     payments,
     payment => payment.payee,
     payment => payment.date.start_of_day(),
+    payment => payment.amount.units,
     [Cadence.weeks(1), Cadence.weeks(2), Cadence.months(1)],
     Rules { tolerance: 48h, min_members: 4 },
+    max_change_percent: 25,
     as_of: today.start_of_day(),
   )
 
-  for series in found { print_series(series, payments) }
-  in_series = found.sum(series => series.members.size)
+  for priced in found { print_series(priced, payments) }
+  in_series = found.sum(priced => priced.series.members.size)
   Console.print("{payments.size - in_series} of the {payments.size} payments are in no series.")
 }

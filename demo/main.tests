@@ -1,28 +1,35 @@
 import system { FakeLog, FakeStdout }
 
-test "the demo finds the statement's five series" {
+test "the demo finds the statement's six series, and their price changes" {
   var stdout = FakeStdout.new()
   code = with Console = edit stdout, Log = FakeLog.new() { main() }
   expect code == 0
   expect stdout.out.utf8_lossy() == """
     App store: monthly
       6 payments, from 9.99 on 2026-01-04
-      next expected 2026-07-04
+      changed from 9.99 to 10.99 on 2026-05-04
+      next expected 10.99 on 2026-07-04
     App store: monthly
       5 payments, from 2.49 on 2026-01-23
       missed 2026-03-23
-      next expected 2026-07-23
+      next expected 2.49 on 2026-07-23
     Swimming pool: weekly
       7 payments, from 6.50 on 2026-01-06
       missed 2026-02-03
       seems to have ended
     Window cleaner: monthly, drifting
       6 payments, from 25.00 on 2026-01-09
-      next expected 2026-07-18
+      next expected 25.00 on 2026-07-18
+    Electricity: monthly, no set price
+      4 payments, from 95.40 on 2026-01-20
+      changed from 95.40 to 88.15 on 2026-02-20
+      changed from 88.15 to 74.90 on 2026-03-20
+      changed from 74.90 to 63.05 on 2026-04-20
+      next expected 63.05 on 2026-05-20
     Landlord: monthly
       6 payments, from 950.00 on 2026-01-31
-      next expected 2026-07-31
-    5 of the 35 payments are in no series.
+      next expected 950.00 on 2026-07-31
+    6 of the 40 payments are in no series.
 
     """
 }
