@@ -1,7 +1,8 @@
 # recurring
 Finds the items in a mixed, dated list that recur at a steady interval, such as the subscriptions in
 a year of payments. It allows for early and late items, drift, missed turns, and several overlapping
-series under one key.
+series under one key. `find` goes by dates alone. `find_with_amounts` also uses each item's amount to
+tell series apart, and follows price changes.
 
 Add it to a Stet project with `stet add PATH_TO_THIS_FOLDER local/recurring`.
 
@@ -37,8 +38,6 @@ fn main() {
 }
 ```
 
-demo/main.stet does the same for a bank statement in CSV, and shows the rest of the result.
-
 ## What you pass
 The items may be in any order. `as_of` is the time up to which the list is complete, and only decides
 which series have ended.
@@ -71,6 +70,64 @@ its place.
 | `next_expected` | The turn after the last member, even if that's overdue. It's none if the cadence has run out. |
 | `has_ended` | Whether it's too late, as of `as_of`, for a new item to continue the series. |
 
+## With amounts
+`find_with_amounts` takes all that `find` does, and also each item's amount, as a whole number such as
+cents, and the largest change allowed, as a whole percentage.
+
+```stet
+import local/recurring { Cadence, Rules }
+import time
+
+data Payment { payee: Text, paid: Moment, cents: Int }
+
+fn on(month: time.Month, day: time.Day) -> Moment {
+  time.Date { year: 2026, month, day }.start_of_day()
+}
+
+fn main() {
+  payments = [(1, 5, 999), (2, 5, 999), (3, 5, 1050), (3, 6, 999), (4, 5, 1099), (5, 5, 1099)]
+    .map(((month, day, cents)) => Payment { payee: "Shop", paid: on(month, day), cents })
+
+  found = recurring.find_with_amounts(
+    payments,
+    payment => payment.payee,
+    payment => payment.paid,
+    payment => payment.cents,
+    [Cadence.weeks(1), Cadence.months(1)],
+    Rules { tolerance: 48h },
+    max_change_percent: 25,
+    as_of: on(6, 1),
+  )
+
+  for priced in found.filter(one => one.has_set_price) {
+    // Shop: monthly, [999, 999, 999, 1099, 1099], changed on [2026-04-05]
+    changed = priced.price_changes.map(change => time.date(change.time))
+    series = priced.series
+    Console.print("{series.key}: {series.cadence.name}, {priced.amounts}, changed on {changed}")
+  }
+}
+```
+
+demo/main.stet does the same for a bank statement in CSV, and shows the rest of the result.
+
+| Field | Meaning |
+|-|-|
+| `series` | All that `find` reports. |
+| `amounts` | Each member's amount, in the order of `series.members`. |
+| `price_changes` | In order, the `time`, `old_amount` and `new_amount` of each member whose amount differs from the one before. |
+| `next_amount` | The last member's amount, or none if there's no next turn. |
+| `has_set_price` | Whether more than half of its pairs of neighbors have equal amounts. That tells subscriptions from chance, though a bill that varies has no set price either. |
+
+The rules are those of `find`, with these changes. If all amounts are equal, the two find the same.
+- Two amounts are *close* if they're equal, or if they have the same sign and differ by at most that
+  percentage of the one nearer to zero. At 25%, 800 and 1000 are close. Zero is only close to zero.
+- Each member is close to the one before it, even across missed turns. Members further apart needn't
+  be. An item that's on time but not close, such as a refund, doesn't fill a turn.
+- As a chain grows, forward or backward, a turn takes the close item that's nearest in amount to the
+  member that it's growing from. Between those that tie, it takes the nearest in time.
+- For best supported, a gap of exactly one step counts three times if its two amounts are equal.
+- An item that's left over only joins a series if it's close to each neighbor that it would have.
+
 ## One series or several
 Charges on the 5th, 12th and 20th of each month also fit one drifting weekly series. They're reported
 as three monthly ones, because a series gives way to two or more series of one other cadence when all
@@ -86,15 +143,49 @@ of this is true:
 Only the series that this cadence would find alone, without drift, among the untaken items are
 considered. If several cadences qualify, the one with the fewest such empty turns wins, then the
 fewest series, then the least distance, and then the one that's listed first. Its series take the
-place of the one that gave way, best supported first.
+place of the one that gave way, best supported first, and don't give way in their turn. Amounts play
+no part in the three conditions, but do decide which series a cadence finds.
 
-The rule tries one cadence at a time, so series of different cadences under one key can still be
-mistaken for one. So can those of one cadence, if a stray item has joined them, or if they're so many
-that they fall on every day or week. If you can tell them apart some other way, such as by amount, put
-that in the key.
+## Limits
+These apply to both searches, though amounts that differ avoid many of them. The percentages are for
+`find`.
+- **One subscription can be split into quarterly ones.** If quarterly is a candidate, a monthly one
+  that's a day late in just February, May, August and November is three exact quarterly series. Ten
+  monthly ones under one key, each sometimes a day late, can come out as mostly quarterly. So only
+  list the cadences that you expect.
+- **One stray item can stop a series from giving way,** since the new series must hold all of its
+  members. The 5th, 12th and 20th of each month, with 27 January, are one drifting weekly series with
+  ten missed turns. With three strays a year, three subscriptions were told apart 74% of the time, and
+  six 21%.
+- **Many subscriptions can pass for daily or weekly series,** if they fall on nearly every day or week,
+  since their members are no nearer as monthly ones. 400 punctual ones came out as 151 series, and as
+  400 without daily as a candidate.
+- **Series of different cadences can be mistaken for one,** since giving way tries one cadence at a
+  time.
+- **A stray item can hide a drifting series,** cut it in two or cost it its first items, since a turn
+  takes the nearest item and the search doesn't go back. Within a day, days 0, 8, 16 and 24 are a
+  weekly series of four, but not if there's also an item on day 7. Three strays a year broke up a
+  drifting monthly series 12% of the time.
+- **A fixed schedule has to run through a member.** Days 1, 6, 15 and 20 are each within a day of days
+  0, 7, 14 and 21, but make no weekly series. A quarter of monthly series whose items were spread over
+  the whole tolerance weren't found whole.
+- **A series never takes an item from another,** so it can be said to have missed a turn, or to have
+  ended, although another series has an item on that turn.
+- **An ending is only inferred.** A series has ended if, by `as_of`, it has missed more turns in a row
+  than it may. A cancelled subscription isn't reported as ended until then.
+
+Amounts can't settle everything either:
+- **A purchase that's on time and close can pass for a price change,** as on a turn that the
+  subscription missed, or after it stopped.
+- **Such a purchase can hide a series,** or part of one. If it's nearer in amount than the true member,
+  the chain goes on from the purchase. And many close purchases can make a long chain of their own,
+  which is better supported than a subscription and takes its members.
+- **Subscriptions that are near in both day and price can swap members,** as when one's price rises to
+  about what the other's was.
+- **A larger change than you allow** begins a new series, and the old one ends.
 
 ## What's proved
-For any call that returns:
+For any call of either search that returns:
 - No item is in two series, or in one series twice.
 - Every member is an item of your list that has its series' key.
 - Every member is within the tolerance of its expected time, and no nearer to the turn before or
@@ -109,53 +200,78 @@ For any call that returns:
 - No series is overlooked: among a key's items that are left over, none of your cadences explains
   `min_members` or more.
 - No series stops short: no item that's left over could continue one. On a fixed schedule, nor is
-  any on a turn that it missed, or near enough before its first member to join it.
+  any on a turn that it missed, or near enough before its first member to join it. With amounts, that
+  goes for items that are close to each neighbor that they would have.
+- With amounts, neighboring members are close, by exact arithmetic. `amounts` has those of its items,
+  `price_changes` has just the changes between its members, and `next_amount` and `has_set_price` are
+  as the table says.
 
 For the fewest missed turns and for overlooked series, a cadence explains some items if they keep a
 fixed schedule that runs through one of them, or, where drift is allowed, if each is the one that
 the next turn would take from the item before: the nearest, at the first turn that has any. So a
 stray item that's nearer can hide a drifting series, and a schedule on which no item falls exactly
-isn't considered. Nor is a turn that lies beyond one where the cadence stalls or runs out.
-search/run.stet and search/turns.stet have the exact terms.
+isn't considered. Nor is a turn that lies beyond one where the cadence stalls or runs out. Where the
+items' amounts differ, each has to be the one that a growing chain would take, even on a fixed
+schedule. search/run.stet and search/turns.stet have the exact terms.
 
 It's also proved that:
-- `find` only fails if one of your cadences stalls somewhere, and the built-in ones never do.
+- A search only fails if one of your cadences stalls somewhere, and the built-in ones never do.
 - A series only gives way if the three conditions under "One series or several" hold. That's proved
   of the step that decides it, `parts_of`, for the new series as they are before each is given the
   cadence that misses the fewest turns.
 - A fixed gap steps by exactly that gap, a day by 24 hours and a week by seven days. Months keep the
   time of day and the day of the month, or take the last day of a month that's too short.
 
-The proofs are checked for Int and Text keys, with key and time functions that have no effects, and
-for a step that may give any answer. They don't show that a call ends, or that it can't panic.
+The proofs are checked for Int and Text keys, with key, time and amount functions that have no
+effects, and for a step that may give any answer. They don't show that a call ends, or that it can't
+panic.
 
 Only tested:
-- The best supported series is taken first, with ties settled as NOTES.md says. On a fixed schedule,
-  each turn takes the nearest item. An item that's left over joins the first series that has room.
+- The best supported series is taken first, with ties settled as NOTES.md says. The members of a
+  series are the ones that its turns should take. An item that's left over joins the first series that
+  has room.
+- If all amounts are equal, `find_with_amounts` finds just what `find` does.
 - A series does give way whenever the rule says so, and to the series that the rule picks. That
   includes the shortcuts that rule a split out early.
 - Keys come in the order in which they first appear.
 
 Those are tested by examples, and against a slow, plain version with a calendar of its own. It's given
 random lists of up to about 80 items, some in whole days, and some with calendar months, month ends,
-leap years and times of day. That a call ends without a panic, and that a `StalledCadence` names a
-turn that did stall, is tested with random steps that misbehave.
+leap years and times of day, with and without amounts. That a call ends without a panic, and that a
+`StalledCadence` names a turn that did stall, is tested with random steps that misbehave.
 
 ## Speed
-Keys are searched separately, so the time grows with the number of keys, and roughly with the square
-of one key's items. With four cadences, on one core:
+Keys are searched separately, so the time grows with the number of keys. It grows at least with the
+square of one key's items, and can grow with their cube. With four cadences, on one core:
 
-| List | Time |
+| List, for `find` | Time |
 |-|-|
-| 1,000,000 items, 100 under each key | 7 s |
+| 1,000,000 items, 100 under each key | 8 s |
 | One daily series, ten years long | 1 s |
+| 400 monthly subscriptions for a year, under one key | 1 s |
 | 20,000 random items in a year, under one key | 5 s |
 | 100,000 of those | 45 s |
-| 400 monthly subscriptions for a year, under one key | 1 s |
-| 40,000 random items in a year, under one key, within 5 minutes | 30 s |
+| 20,000 of those, within 5 minutes | 5 s |
+| 40,000 of those, within 5 minutes | 40 s |
 
-The tolerance is a day, except in the last row. That one is slow because its items line up by chance
-in thousands of short series, and each is checked for whether it gives way.
+The tolerance is a day, unless the row gives one. In the last two, twice the items take seven or eight
+times as long. They line up by chance in thousands of short series, and checking whether one gives way
+can mean searching much of the key again.
+
+| List, for `find_with_amounts` at 25% | Time |
+|-|-|
+| 1,000,000 random items, 100 under each key | 8 s |
+| One daily bill that varies, 2,000 days long | 0.6 s |
+| 166 monthly subscriptions for a year, under one key | 0.3 s |
+| 2,000 random items in a year, under one key | 0.6 s |
+| 5,000 of those | 6 s |
+| 10,000 of those | 35 s |
+| 2,000 items on three billing dates, with every price rising | 2 s |
+
+Where amounts differ, taking a series means growing again every chain that wanted one of its items. So
+the slowest keys have hundreds of items on each of a few dates, under cadences that the tolerance can't
+tell apart. With 2,000 such items and six cadences, the worst that were found took 12 s within two
+days, and 50 s within 17 days. A key whose amounts are all equal is about as quick as with `find`.
 
 Empty turns are stepped through one at a time, up to `max_missed_in_a_row`. So keep that small if a
 cadence is very short: with no limit and a gap of one second, six items in 300 days take 7 s.
