@@ -1,7 +1,7 @@
-// A caller's step can do anything. That `find` then ends, and doesn't panic, isn't proved.
+// A caller's step can do anything. That a search then ends, and doesn't panic, isn't proved.
 
 import random
-import recurring { Cadence, Rules }
+import recurring { Cadence, Rules, Series }
 
 // `wobble` is how many hours a turn can be off. A step can only stall if that's half its gap.
 data Quirks { seed: Int, gap: Int, wobble: Int, rounds_to: Int, misnumbers: Bool, has_holes: Bool }
@@ -28,6 +28,30 @@ fn any_quirks(edit rng: random.Rng) -> Quirks {
   }
 }
 
+fn search(
+  times: [Moment],
+  cadences: [Cadence],
+  rules: Rules,
+  uses_amounts: Bool,
+) -> List<Series<Int>> {
+  if not uses_amounts {
+    return recurring.find(times, _ => 0, time => time, cadences, rules, hour(100))
+  }
+
+  recurring
+    .find_with_amounts(
+      times,
+      _ => 0,
+      time => time,
+      time => 80 + (time - hour(0)) / 1h * 7 % 40,
+      cadences,
+      rules,
+      25,
+      hour(100),
+    )
+    .map(priced => priced.series)
+}
+
 test "odd steps give sound series, or are refused for a turn that does stall" (seed: u64) {
   var rng = random.new(seed)
   quirks = List.filled_by(1 + rng.below(3), _ => any_quirks(edit rng))
@@ -40,7 +64,7 @@ test "odd steps give sound series, or are refused for a turn that does stall" (s
     allows_drift: rng.below(2) == 0,
   }
 
-  found = recurring.find(times, _ => 0, time => time, cadences, rules, hour(100)) catch stalled {
+  found = search(times, cadences, rules, uses_amounts: each(false, true)) catch stalled {
     own = quirks.first_where(one => "{one}" == stalled.name) else panic("no such cadence")
     expect odd_step(stalled.start, stalled.turn - 1, own) is some(previous)
       and odd_step(stalled.start, stalled.turn, own) is some(next)
