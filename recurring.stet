@@ -217,7 +217,6 @@ fn search<K: Key + Copy>(
 
   var found = List<Series<K>>()
   for key, group in groups {
-    invariant share_no_item(found)
     invariant every done, indexes in groups {
       _rest.has(done)
         or leaves_nothing(

@@ -298,9 +298,5 @@ fn Chain.extend(edit self, events: [Event], direction: Direction, rules: Rules) 
       and @schedule.stops_at(@last_hit(), direction, points_of(events), rules)
   }
 
-  while @schedule.next_hit(events, @last_hit(), direction, rules) is some(hit) {
-    invariant @skips_nothing(from, points_of(events), rules)
-
-    @hits.push(hit)
-  }
+  while @schedule.next_hit(events, @last_hit(), direction, rules) is some(hit) { @hits.push(hit) }
 }

@@ -43,11 +43,7 @@ pub fn GrownStarts.new(timeline: Timeline, cadence: Cadence, rules: Rules) -> Gr
   claim if succeeds { result.is_current(timeline, cadence, rules) }
 
   var by_order = List.filled(timeline.size(), Grown {})
-  for at, start in timeline.free {
-    invariant by_order.size == timeline.size() and every done in timeline.free[..at] {
-      by_order[done.order].holds(done, timeline, cadence, rules)
-    }
-
+  for start in timeline.free {
     by_order[start.order] = grow(start, timeline, cadence, rules)
   }
 
@@ -75,7 +71,6 @@ internal fn GrownStarts.best(
 
   var best: (Support, Event)? = none
   for at, start in timeline.free {
-    invariant @is_current(timeline, cadence, rules)
     invariant if best is some((_, chosen)) {
       timeline.free.has(chosen) and has_enough(chosen, timeline, cadence, rules)
     } else {

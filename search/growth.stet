@@ -201,7 +201,6 @@ proof fn grows_alike(
   claim has_like(full, next)
 
   outer = if next.turn > from.turn { own + 1 } else { own - 1 }
-  prove 0 <= outer < full.marks.size
   prove is_next_outward(full.marks[outer], full.marks[own], points, full.cadence, start.time, rules)
   prove is_grown_from(full.marks[outer], full.marks[own], points, full.cadence, start.time, rules)
   prove full.marks[outer].turn == next.turn

@@ -131,8 +131,6 @@ fn best_fixed_chain(
 
   var best: Chain? = none
   for number, edit starts in fixed {
-    invariant are_current(fixed, timeline, cadences, rules)
-
     best = better(best, starts.best(timeline, cadences[number], rules))
   }
 

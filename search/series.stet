@@ -301,9 +301,6 @@ pub proof fn neighbors_are_close<K: Key + Copy>(
   require is_right(series, amounts, cadences, rules, max_change, as_of)
 
   claim has_close_neighbors(series, amounts, max_change)
-
-  marks = run_of(series, amounts).marks
-  prove every at in 1..marks.size { is_close(marks[at - 1].amount, marks[at].amount, max_change) }
 }
 
 // The items that are `left` under `key` make no series, and belong in none that was `found`.

@@ -130,6 +130,7 @@ fn Slot.choose_by_amount(self, events: [Event], wanted: Wanted, max_change: Perc
     best = (rank, event)
   }
 
+  // An event that was skipped loses to one at `low` or `high`, which is nearer and so is close too.
   prove every other in within {
     if wanted is :nearest_to(_) and wanted.allows(other.amount, max_change) {
       (if other.amount < low { wanted.allows(low, max_change) })

@@ -49,7 +49,6 @@ internal fn parts_of(
 
   var best: Split? = none
   for number, cadence in cadences {
-    invariant are_current(fixed, timeline, cadences, rules)
     invariant if best is some(split) { split.can_replace(whole, timeline, cadences, rules) }
 
     if cadence == whole.schedule.cadence { continue }
@@ -109,7 +108,6 @@ fn split_under(
   var remaining = copy timeline, trial = copy starts, split = Split {}
   var unheld = Set.of(whole.hits.map(hit => hit.event.order))
   while not unheld.is_empty() {
-    invariant trial.is_current(remaining, cadence, rules)
     invariant every event in remaining.free { timeline.free.has(event) }
     invariant every part in split.parts {
       every hit in part.hits { not remaining.free.has(hit.event) }

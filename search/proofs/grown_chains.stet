@@ -61,7 +61,6 @@ proof fn size_decides(
   if grown.chain is some(chain) {
     prove chain.is_among(timeline.free)
     fixed_covers_all(chain.run(), start.point(), points_of(timeline.free), rules)
-    prove chain.run().is_among(points_of(timeline.free), rules)
   }
 }
 

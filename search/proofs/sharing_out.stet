@@ -57,8 +57,6 @@ proof fn join_is_settled(
   earlier = chains[join.position]
   prove every hit in join.chain.hits {
     hit.event == join.event or any own in earlier.hits { own.event == hit.event }
-  } by {
-    prove join.chain.events().has(hit.event)
   }
 }
 
