@@ -23,6 +23,13 @@ pub data Rules {
 
 // Adds the largest change, which callers give apart from `Rules` because `find` has no use for it.
 pub fn terms_of(rules: Rules, max_change: Percent) -> search.Rules {
+  // The other claims rely on this function too, so they wouldn't notice a rule that it dropped.
+  claim result.tolerance == rules.tolerance
+    and result.min_members == rules.min_members
+    and result.max_missed_in_a_row == rules.max_missed_in_a_row
+    and result.allows_drift == rules.allows_drift
+    and result.max_change == max_change
+
   Rules { tolerance, min_members, max_missed_in_a_row, allows_drift } = rules
   search.Rules { tolerance, min_members, max_missed_in_a_row, allows_drift, max_change }
 }
