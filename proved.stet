@@ -35,3 +35,13 @@ pub fn find_with_amounts_and_any_steps(
   cadences = steps.map(((name, answers)) => Cadence { name, step: look_up(_, _, answers) })
   recurring.find_with_amounts(items, key_of, time_of, amount_of, cadences, rules, max_change, as_of)
 }
+
+// The demo has Text keys, but only for the search with amounts.
+pub fn find_with_text_keys(
+  items: [(Text, Moment)],
+  cadences: [Cadence],
+  rules: Rules,
+  as_of: Moment,
+) -> List<Series<Text>> {
+  recurring.find(items, item => item.0, item => item.1, cadences, rules, as_of)
+}
