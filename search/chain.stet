@@ -94,6 +94,7 @@ internal fn Chain.fixed(events: [Event], start: Event, cadence: Cadence, rules: 
 
   first = try Hit.first(start, cadence, rules.tolerance)
   var chain = Chain { schedule: Schedule { cadence, timing: :fixed(start.time) }, hits: [first] }
+  chain.hits.reserve(15)  // Most chains are short, and this spares them from growing the list.
   chain.extend(events, :earlier, rules)
   chain.hits.reverse()
   spec anchor = chain.hits.size - 1

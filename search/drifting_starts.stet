@@ -139,7 +139,7 @@ fn best_start(
     }
 
     edit link = links[event.order]
-    if link.next is some(hit) and timeline.free_at(hit.event.order) is none {
+    if link.next is some(hit) and timeline.is_taken(hit.event.order) {
       link.next = hit_after(event, timeline, cadence, rules)
     }
 

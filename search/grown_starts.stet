@@ -80,7 +80,7 @@ internal fn GrownStarts.best(
     }
 
     edit grown = @by_order[start.order]
-    if grown.orders.any(order => timeline.free_at(order) is none) {
+    if grown.orders.any(order => timeline.is_taken(order)) {
       grown = grow(start, timeline, cadence, rules)
     }
 

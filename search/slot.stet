@@ -1,6 +1,5 @@
 // The stretch of time in which an item counts for one turn of a cadence.
 
-import hint
 import ./amounts { Percent, Wanted, nearer_is_close }
 import ./cadence { Cadence }
 import ./rules { Tolerance }
@@ -102,9 +101,6 @@ fn Slot.choose_by_amount(self, events: [Event], wanted: Wanted, max_change: Perc
   proved require is_by_time(events)
 
   claim @has_chosen(result, events, wanted, max_change)
-
-  // Inlined, this would slow down the search by dates alone, which never gets here.
-  hint.no_inline()
 
   from = events.partition_point(event => event.time < @earliest)
   within = events[from..events.partition_point(event => event.time <= @latest)]

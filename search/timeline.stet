@@ -72,6 +72,14 @@ pub fn Timeline.free_at(self, order: Size) -> Event? {
   if @is_free[order] { @all[order] } else { none }
 }
 
+// The same as `free_at(order) is none`, but it doesn't read the event, which a hot loop would
+// notice.
+pub fn Timeline.is_taken(self, order: Size) -> Bool {
+  claim result == (@free_at(order) is none)
+
+  not @is_free[order]
+}
+
 pub fn Timeline.remove(edit self, events: [Event]) {
   claim every event in @free { (old @free).has(event) and not events.has(event) }
 
