@@ -1,11 +1,15 @@
 # Notes
 
 ## Open questions about the spec
-None.
+- Should a repeated charge that's a member of another series be pointed out? A duplicate belongs to
+  its series, and no item may belong to two, so it isn't listed. A subscription that's charged twice
+  in three months running is therefore two series with no duplicates, as it was before.
+- Which member does an item repeat, if it's on time for several with its amount? It can only be listed
+  once, so it goes to the turn that's expected nearest to it.
 
 ## Rules that must always hold
 These hold for both searches. `find` treats all amounts as equal.
-1. No item belongs to two series, or to one series twice.
+1. No item belongs to two series, or to one series twice, whether as a member or as a duplicate.
 2. Every member lies within the tolerance of its own expected time, which comes from its cadence.
 3. A series has at least the required number of members.
 4. Among cadences that explain the same items, the one with the fewest missed turns wins.
@@ -22,7 +26,11 @@ These hold for both searches. `find` treats all amounts as equal.
 13. Neighboring members have close amounts, even across missed turns. Closeness is exact for every
     amount and percentage.
 14. A series' price changes are just those between its members.
-15. If all amounts are equal, `find_with_amounts` finds just what `find` does.
+15. If all amounts are equal, `find_with_amounts` finds just the series that `find` does.
+16. A duplicate has its series' key and its member's amount, and is on time for that member's turn by
+    the same test as a member. Every such item that's a member of no series is listed.
+17. Duplicates change nothing else in the result. An item that's a member of no series counts as left
+    over, even if it's a duplicate.
 
 ## Other rules
 - A member's expected time is stepped from one fixed member, or from the member before it if the
@@ -63,5 +71,7 @@ These hold for both searches. `find` treats all amounts as equal.
   turn, the nearest to the expected time joins, even if another is nearer in amount.
 - A series never takes an item from another, so one can be said to have missed a turn, or to have
   ended, although another series has an item on that turn.
+- If an item could repeat several members whose turns are expected equally near to it, it goes to the
+  first of their series in the result, and there to the earlier turn.
 - Items later than `as_of` are searched like any others.
 - A series whose cadence has no more turns has ended. Calendar months run from the year 0 to 9999.
