@@ -4,6 +4,7 @@ pub module
 
 import ./search/amounts
 import ./search/cadence
+import ./search/duplicates { duplicates_of }
 import ./search/prices { price_each }
 import ./search/rules
 import ./search/run { has_no_series }
@@ -27,6 +28,7 @@ pub type Series<K> = series.Series<K>
 pub type Member = series.Member
 pub type PricedSeries<K> = prices.PricedSeries<K>
 pub type PriceChange = prices.PriceChange
+pub type Duplicate = duplicates.Duplicate
 pub type Timing = schedule.Timing
 pub type StalledCadence = slot.StalledCadence
 
@@ -101,8 +103,8 @@ pub fn find<Item, K: Key + Copy>(
 }
 
 // Does the same as `find`, but also uses each item's amount to tell series apart, and reports price
-// changes. From one member to the next, the amount keeps its sign, and changes by at most
-// `max_change_percent` of the one that's nearer to zero.
+// changes and duplicates. From one member to the next, the amount keeps its sign, and changes by at
+// most `max_change_percent` of the one that's nearer to zero.
 pub fn find_with_amounts<Item, K: Key + Copy>(
   items: [Item],
   key_of: fn(Item) -> K,
@@ -172,7 +174,7 @@ pub fn find_with_amounts<Item, K: Key + Copy>(
     neighbors_are_close(series, amounts, cadences, rules, max_change_percent, as_of)
   }
 
-  price_each(found, amounts)
+  price_each(found, amounts, duplicates_of(found, groups, times, amounts, rules.tolerance))
 }
 
 // Returns the series of each key in turn. `groups` has the indexes of each key's items.

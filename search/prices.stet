@@ -1,5 +1,6 @@
 // What a series' amounts add to it, as callers see that.
 
+import ./duplicates { Duplicate }
 import ./series { Member, Series }
 
 // The member at `time` has a different amount from the one before it.
@@ -15,6 +16,8 @@ pub data PricedSeries<K> {
   next_amount: Int?,
   // Whether more than half of its pairs of neighbors have equal amounts.
   has_set_price: Bool,
+  // In order of time, and then of index. None of them is a member of any series.
+  duplicates: List<Duplicate>,
 }
 
 // All that it says of prices follows from its members' amounts.
@@ -35,8 +38,12 @@ spec fn changes_up_to(end: Int, members: [Member], amounts: [Int]) -> [PriceChan
   })
 }
 
-// `amounts` goes by the items' indexes.
-pub fn price_each<K: Key + Copy>(found: [Series<K>], amounts: [Int]) -> List<PricedSeries<K>> {
+// `amounts` goes by the items' indexes, and `duplicates` by the series' positions.
+pub fn price_each<K: Key + Copy>(
+  found: [Series<K>],
+  amounts: [Int],
+  duplicates: [List<Duplicate>],
+) -> List<PricedSeries<K>> {
   claim identical(result.map(priced => priced.series), found)
   claim every priced in result {
     priced.has_true_prices()
@@ -46,10 +53,16 @@ pub fn price_each<K: Key + Copy>(found: [Series<K>], amounts: [Int]) -> List<Pri
       }
   }
 
-  found.map(series => with_prices(series, series.members.map(member => amounts[member.index])))
+  List.filled_by(found.size, at => {
+    with_prices(found[at], found[at].members.map(member => amounts[member.index]), duplicates[at])
+  })
 }
 
-fn with_prices<K>(take series: Series<K>, take amounts: List<Int>) -> PricedSeries<K> {
+fn with_prices<K>(
+  take series: Series<K>,
+  take amounts: List<Int>,
+  take duplicates: List<Duplicate>,
+) -> PricedSeries<K> {
   require amounts.size == series.members.size and amounts.size > 0
 
   claim identical(result.series, old series)
@@ -75,5 +88,6 @@ fn with_prices<K>(take series: Series<K>, take amounts: List<Int>) -> PricedSeri
     series,
     amounts,
     price_changes,
+    duplicates,
   }
 }

@@ -67,6 +67,12 @@ pub spec fn Slot.is_within(self, tolerance: Tolerance) -> Bool {
 
 pub fn Slot.has(self, time: Moment) -> Bool { @earliest <= time <= @latest }
 
+// Returns those of `events` that are in this slot. They have to be in order of time.
+pub inline fn Slot.within(self, events: [Event]) -> [Event] {
+  from = events.partition_point(event => event.time < @earliest)
+  events[from..events.partition_point(event => event.time <= @latest)]
+}
+
 // Returns the event in this slot whose amount is nearest to what's `wanted`. Of those that tie,
 // it's the nearest to the expected time, and then the first.
 internal fn Slot.choose(self, events: [Event], wanted: Wanted, max_change: Percent) -> Event? {
@@ -102,8 +108,7 @@ fn Slot.choose_by_amount(self, events: [Event], wanted: Wanted, max_change: Perc
 
   claim @has_chosen(result, events, wanted, max_change)
 
-  from = events.partition_point(event => event.time < @earliest)
-  within = events[from..events.partition_point(event => event.time <= @latest)]
+  within = @within(events)
   (low, high) = contending_amounts(within, wanted)
 
   var best: ((Int, Duration), Event)? = none

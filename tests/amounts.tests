@@ -3,18 +3,18 @@
 import recurring { Cadence, Percent, PriceChange, PricedSeries, Rules }
 import time
 
-data Charge { paid: Moment, cents: Int }
+pub data Charge { paid: Moment, cents: Int }
 
-fn on(month: time.Month, day: time.Day) -> Moment {
+pub fn on(month: time.Month, day: time.Day) -> Moment {
   time.Date { year: 2026, month, day }.start_of_day()
 }
 
-fn charge(month: time.Month, day: time.Day, cents: Int) -> Charge {
+pub fn charge(month: time.Month, day: time.Day, cents: Int) -> Charge {
   Charge { paid: on(month, day), cents }
 }
 
 // One charge a month, from January on.
-fn monthly(day: time.Day, amounts: [Int]) -> List<Charge> {
+pub fn monthly(day: time.Day, amounts: [Int]) -> List<Charge> {
   List.filled_by(amounts.size, at => charge(at + 1, day, amounts[at]))
 }
 
@@ -22,7 +22,7 @@ const rules = Rules { tolerance: 48h }
 
 fn candidates() -> List<Cadence> { [Cadence.weeks(1), Cadence.months(1)] }
 
-fn find_in(charges: [Charge], max_change: Percent = 25) -> List<PricedSeries<Int>> {
+pub fn find_in(charges: [Charge], max_change: Percent = 25) -> List<PricedSeries<Int>> {
   recurring.find_with_amounts(
     charges,
     _ => 0,
@@ -39,7 +39,7 @@ fn by_dates_alone(charges: [Charge]) -> List<recurring.Series<Int>> {
   recurring.find(charges, _ => 0, item => item.paid, candidates(), rules, as_of: on(7, 1))
 }
 
-fn summary(found: [PricedSeries<Int>]) -> List<Text> {
+pub fn summary(found: [PricedSeries<Int>]) -> List<Text> {
   found.map(priced => {
     price = if priced.has_set_price { "set price" } else { "no set price" }
     "{priced.series.cadence.name} {priced.amounts}, {priced.price_changes.size} changed, {price}"

@@ -1,6 +1,6 @@
 // A slow, plain version of the package, which shares none of its code, and takes no shortcuts.
 
-import recurring { Cadence, PriceChange, PricedSeries, Rules, Series }
+import recurring { Cadence, Duplicate, PriceChange, PricedSeries, Rules, Series }
 import time
 
 // The uneven cadence alternates gaps of 8 and 4 days, as months differ in length.
@@ -294,7 +294,7 @@ pub data Report {
   has_ended: Bool,
 }
 
-fn Jumble.report(self, model: Model) -> Report {
+pub fn Jumble.report(self, model: Model) -> Report {
   (start, base) = model.origin(model.members[model.members.size - 1])
   var can_continue = false
   for steps in 1..=@rules.max_missed_in_a_row + 1 {
@@ -314,14 +314,13 @@ fn Jumble.report(self, model: Model) -> Report {
   }
 }
 
-pub fn Jumble.plain_reports(self) -> List<Report> {
-  var reports = List<Report>()
-  for _, group in @items.group_by(item => item.key) {
-    reports += @select_and_join(group).map(model => @report(model))
-  }
-
-  reports
+pub fn Jumble.models(self) -> List<Model> {
+  var models = List<Model>()
+  for _, group in @items.group_by(item => item.key) { models += @select_and_join(group) }
+  models
 }
+
+pub fn Jumble.plain_reports(self) -> List<Report> { @models().map(model => @report(model)) }
 
 // Returns what the package finds, in the same form.
 pub fn Jumble.reports(self) -> List<Report> { @find().map(series => report_of(series)) }
@@ -338,8 +337,47 @@ pub fn report_of(series: Series<Int>) -> Report {
   }
 }
 
-// Adds what the amounts of a series' members say about it.
-pub fn Jumble.plain_prices(self, series: Series<Int>) -> PricedSeries<Int> {
+// Returns the position of the series that `item` is a duplicate in, and the member that it repeats.
+fn Jumble.repeated_by(self, item: Item, models: [Model]) -> (Int, Item)? {
+  if models.any(model => model.items().has(item)) { return none }
+
+  var fitting = List<(Duration, Int, Item)>()
+  for position, model in models {
+    for at, member in model.members {
+      before = model.members[max(at - 1, 0)]
+      (start, base) = model.origin(before)
+      turn = model.beat.turn(start, base + member.1 - before.1)
+      if item.key == member.0.key and item.amount == member.0.amount and @counts(item.time, turn) {
+        fitting.push(((item.time - turn.due).abs(), position, member.0))
+      }
+    }
+  }
+
+  (_, position, member) = try fitting.min_by(fit => (fit.0, fit.1, fit.2.time))
+  (position, member)
+}
+
+// Returns the duplicates of each of the `models`.
+pub fn Jumble.plain_duplicates(self, models: [Model]) -> List<List<Duplicate>> {
+  var lists = models.map(_ => List<Duplicate>())
+  for item in @items.sorted_by(one => (one.time, one.index)) {
+    (position, member) = @repeated_by(item, models) else continue
+    lists[position].push(Duplicate {
+      index: item.index,
+      time: item.time,
+      member_index: member.index,
+    })
+  }
+
+  lists
+}
+
+// Adds what the amounts of a series' members say about it, and its duplicates.
+pub fn Jumble.plain_prices(
+  self,
+  series: Series<Int>,
+  duplicates: [Duplicate],
+) -> PricedSeries<Int> {
   items = series.members.map(member => @items[member.index])
   pairs = List.filled_by(items.size - 1, at => (items[at], items[at + 1]))
   PricedSeries {
@@ -350,5 +388,6 @@ pub fn Jumble.plain_prices(self, series: Series<Int>) -> PricedSeries<Int> {
       .map(((a, b)) => PriceChange { time: b.time, old_amount: a.amount, new_amount: b.amount }),
     next_amount: series.next_expected.map(_ => items[items.size - 1].amount),
     has_set_price: pairs.count(((a, b)) => a.amount == b.amount) > pairs.size / 2,
+    duplicates,
   }
 }

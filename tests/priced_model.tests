@@ -30,8 +30,11 @@ fn priced(take case: Jumble, seed: u64) -> Jumble {
 
 fn agrees_with_plain_version(case: Jumble) {
   found = case.find_with_amounts()
-  expect found.map(one => report_of(one.series)) == case.plain_reports()
-  expect found == found.map(one => case.plain_prices(one.series))
+  models = case.models()
+  expect found.map(one => report_of(one.series)) == models.map(model => case.report(model))
+
+  duplicates = case.plain_duplicates(models)
+  for at, one in found { expect one == case.plain_prices(one.series, duplicates[at]) }
 }
 
 test "with amounts, it finds just what the plain version finds" (seed: u64) {
