@@ -1,6 +1,6 @@
 // Charges that repeat a member of a series.
 
-import recurring { Duplicate, PricedSeries }
+import recurring { Cadence, Duplicate, PricedSeries, Rules }
 import time
 import ./amounts { Charge, charge, find_in, monthly, on, summary }
 
@@ -92,4 +92,30 @@ test "a charge that could repeat two series goes to the nearer, or else to the f
     == [[], [duplicate(12, 3, 7, repeats: 8)]]
   expect find_in(plans + [charge(3, 6, 999)]).map(priced => priced.duplicates)
     == [[duplicate(12, 3, 6, repeats: 2)], []]
+}
+
+// Looks for weekly series within four days. Each item is a key and a day, and all amounts are
+// equal.
+fn weekly_duplicates(items: [(Int, Int)]) -> List<List<(Int, Int)>> {
+  recurring
+    .find_with_amounts(
+      items,
+      item => item.0,
+      item => on(1, 1) + 24h * item.1,
+      _ => 500,
+      [Cadence.weeks(1)],
+      Rules { tolerance: 96h },
+      max_change_percent: 25,
+      as_of: on(7, 1),
+    )
+    .map(priced => priced.duplicates.map(one => (one.index, one.member_index)))
+}
+
+test "a charge under another key is no duplicate" {
+  expect weekly_duplicates([(0, 0), (0, 7), (0, 14), (1, 7)]) == [[]]
+}
+
+test "a charge that's on time for two turns of a drifting series is listed once" {
+  // Day 18 is three days early, so turns are expected on days 21 and 25, and both reach day 24.
+  expect weekly_duplicates([0, 7, 14, 18, 25, 32, 39, 24].map(day => (0, day))) == [[(7, 4)]]
 }

@@ -47,6 +47,26 @@ test "so it does in billing histories" (seed: u64) {
   agrees_with_plain_version(priced(billing_history(seed, subscriptions, months), seed))
 }
 
+// Charges some items again, at the same time or up to a little more than the tolerance away.
+fn with_repeats(take case: Jumble, seed: u64) -> Jumble {
+  if case.items.is_empty() { return case }
+  var rng = random.new(seed ^ 1)
+  reach = case.rules.tolerance
+  for _ in 0..1 + rng.below(5) {
+    item = case.items[rng.below(case.items.size)]
+    delay = [0s, 24h, 48h, reach, reach + 1us][rng.below(5)] * [-1, 1][rng.below(2)]
+    case.items.push(Item { ..item, index: case.items.size, time: item.time + delay })
+  }
+
+  case
+}
+
+test "so it does when some items are charged again" (seed: u64) {
+  set_time_limit(120s)
+  case = priced(each(jumble(seed), interleaved(seed), billing_history(seed, 3, 6)), seed)
+  agrees_with_plain_version(with_repeats(case, seed))
+}
+
 test "if all amounts are equal, it finds just what dates alone do" (
   seed: u64,
   amount: Int,
