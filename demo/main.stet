@@ -1,4 +1,5 @@
-// Lists the regular payments in half a year of a bank statement, and their price changes.
+// Lists the regular payments in half a year of a bank statement, their price changes and any that
+// were charged twice.
 
 import csv
 import recurring { Cadence, PricedSeries, Rules }
@@ -24,6 +25,11 @@ fn print_series(priced: PricedSeries<Text>, payments: [Payment]) {
     Console.print("  changed from {before} to {after} on {time.date(change.time)}")
   }
 
+  for duplicate in priced.duplicates {
+    (again, original) = (payments[duplicate.index], payments[duplicate.member_index])
+    Console.print("  charged {again.amount} on {again.date}, as well as on {original.date}")
+  }
+
   if series.has_ended {
     Console.print("  seems to have ended")
   } else if series.next_expected is some(next) and priced.next_amount is some(cents) {
@@ -47,6 +53,6 @@ fn main() {
   )
 
   for priced in found { print_series(priced, payments) }
-  in_series = found.sum(priced => priced.series.members.size)
+  in_series = found.sum(priced => priced.series.members.size + priced.duplicates.size)
   Console.print("{payments.size - in_series} of the {payments.size} payments are in no series.")
 }

@@ -1,6 +1,6 @@
 import system { FakeLog, FakeStdout }
 
-test "the demo finds the statement's six series, and their price changes" {
+test "the demo finds the statement's six series, their price changes and a duplicate" {
   var stdout = FakeStdout.new()
   code = with Console = edit stdout, Log = FakeLog.new() { main() }
   expect code == 0
@@ -8,6 +8,7 @@ test "the demo finds the statement's six series, and their price changes" {
     App store: monthly
       6 payments, from 9.99 on 2026-01-04
       changed from 9.99 to 10.99 on 2026-05-04
+      charged 9.99 on 2026-04-05, as well as on 2026-04-04
       next expected 10.99 on 2026-07-04
     App store: monthly
       5 payments, from 2.49 on 2026-01-23
@@ -29,7 +30,7 @@ test "the demo finds the statement's six series, and their price changes" {
     Landlord: monthly
       6 payments, from 950.00 on 2026-01-31
       next expected 950.00 on 2026-07-31
-    6 of the 40 payments are in no series.
+    6 of the 41 payments are in no series.
 
     """
 }

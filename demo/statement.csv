@@ -26,6 +26,7 @@ date,payee,amount
 2026-03-20,Electricity,74.90
 2026-03-31,Landlord,950.00
 2026-04-04,App store,9.99
+2026-04-05,App store,9.99
 2026-04-15,Window cleaner,25.00
 2026-04-20,Electricity,63.05
 2026-04-23,App store,2.49
