@@ -83,6 +83,15 @@ fn billing_runs(size: Size) -> List<Item> {
   })
 }
 
+// Monthly subscriptions on one day, and a fault that charged the first of them many times in June.
+fn charged_again(subscriptions: Size, repeats: Size) -> List<Item> {
+  List.filled_by(subscriptions * 12, at => Item {
+    key: 0,
+    time: monthly(new_year, at % 12),
+    cents: 999 + at / 12,
+  }) + List.filled(repeats, Item { key: 0, time: monthly(new_year, 5), cents: 999 })
+}
+
 fn monthly(start: Moment, month: Int) -> Moment {
   Cadence.months(1).step(start, month) else panic("2026 is in the calendar")
 }
@@ -150,7 +159,9 @@ fn main() {
   // These line up by chance in thousands of short series, and each is asked to give way.
   measure("many short series", one_crowded_key(20_000), 1000, tolerance: 150s)
 
+  measure_with_amounts("many keys with amounts", many_keys(1000), 2000)
   measure_with_amounts("among purchases", among_purchases(2000), 10)
   measure_with_amounts("short series among purchases", among_purchases(2000), 10, tolerance: 1h)
   measure_with_amounts("billing runs", billing_runs(2000), 0)
+  measure_with_amounts("charged again", charged_again(100, repeats: 5000), 100)
 }
