@@ -4,18 +4,19 @@ pub module
 
 import ./search/amounts
 import ./search/cadence
-import ./search/duplicates { duplicates_of }
+import ./search/duplicates { are_in_order, are_listed_once, duplicates_of, is_listed, repeats }
 import ./search/prices { price_each }
 import ./search/rules
 import ./search/run { has_no_series }
 import ./search/schedule
 import ./search/series {
-  has_close_neighbors, is_right, leaves_nothing, neighbors_are_close, others_leave_same_points,
-  points_left, series_among, share_no_item, terms_of, zeros_leave_dates,
+  has_close_neighbors, is_member, is_right, leaves_nothing, neighbors_are_close,
+  others_leave_same_points, points_left, series_among, share_no_item, terms_of,
+  turns_are_as_reported, zeros_leave_dates,
 }
 import ./search/slot
 import ./search/timeline { has_no_repeats }
-import ./search/turns { any_stalls, is_close }
+import ./search/turns { any_stalls, is_close, stalls }
 
 pub type Cadence = cadence.Cadence
 pub type Count = cadence.Count
@@ -166,6 +167,45 @@ pub fn find_with_amounts<Item, K: Key + Copy>(
     }
   }
 
+  // Each duplicate has its series' key and its member's amount, and is on time for that member's
+  // turn.
+  claim if succeeds {
+    every priced in result {
+      are_in_order(priced.duplicates) and every duplicate in priced.duplicates {
+        duplicate.index < items.size
+          and key_of(items[duplicate.index]) == priced.series.key
+          and time_of(items[duplicate.index]) == duplicate.time
+          and any at, member in priced.series.members {
+            member.index == duplicate.member_index
+              and priced.amounts.get(at) == amount_of(items[duplicate.index])
+              and priced.series.has_on_time(at, duplicate.time, rules.tolerance)
+              and -rules.tolerance <= duplicate.time - member.expected <= rules.tolerance
+          }
+      }
+    }
+  }
+
+  // A caller who adds up members and duplicates counts no charge twice.
+  claim if succeeds {
+    are_listed_once(result.map(priced => priced.duplicates), result.map(priced => priced.series))
+  }
+
+  // No charge that repeats a member goes unreported.
+  claim if succeeds {
+    every priced in result {
+      every at, amount in priced.amounts {
+        every index, item in items {
+          if key_of(item) == priced.series.key
+              and amount_of(item) == amount
+              and priced.series.has_on_time(at, time_of(item), rules.tolerance) {
+            is_member(index, result.map(other => other.series))
+              or is_listed(index, result.map(other => other.duplicates))
+          }
+        }
+      }
+    }
+  }
+
   times = items.map(item => time_of(item))
   amounts = items.map(item => amount_of(item))
   groups = indexes_by_key(items, key_of)
@@ -174,7 +214,44 @@ pub fn find_with_amounts<Item, K: Key + Copy>(
     neighbors_are_close(series, amounts, cadences, rules, max_change_percent, as_of)
   }
 
-  price_each(found, amounts, duplicates_of(found, groups, times, amounts, rules.tolerance))
+  prove every series in found {
+    series.measures_from_expected(rules.tolerance)
+      and if stalls(series.cadence) { any_stalls(cadences) }
+  } by {
+    turns_are_as_reported(series, amounts, cadences, rules, max_change_percent, as_of)
+  }
+
+  lists = duplicates_of(found, groups, times, amounts, rules.tolerance)
+  prove every index, item in items { groups.get(key_of(item)) is some(group) and group.has(index) }
+  prove every position, list in lists {
+    series = found[position]
+    every duplicate in list {
+      duplicate.index < items.size
+        and key_of(items[duplicate.index]) == series.key
+        and time_of(items[duplicate.index]) == duplicate.time
+        and any at, member in series.members {
+          member.index == duplicate.member_index
+            and amounts.get(member.index) == amount_of(items[duplicate.index])
+            and series.has_on_time(at, duplicate.time, rules.tolerance)
+        }
+    }
+  }
+
+  prove every series in found {
+    every at, member in series.members {
+      every index, item in items {
+        if key_of(item) == series.key
+            and amounts.get(member.index) == amount_of(item)
+            and series.has_on_time(at, time_of(item), rules.tolerance) {
+          is_member(index, found) or is_listed(index, lists)
+        }
+      }
+    }
+  } by {
+    prove repeats(index, series, at, groups, times, amounts, rules.tolerance)
+  }
+
+  price_each(found, amounts, lists)
 }
 
 // Returns the series of each key in turn. `groups` has the indexes of each key's items.

@@ -44,7 +44,14 @@ pub fn price_each<K: Key + Copy>(
   amounts: [Int],
   duplicates: [List<Duplicate>],
 ) -> List<PricedSeries<K>> {
+  require duplicates.size == found.size
+
   claim identical(result.map(priced => priced.series), found)
+  claim result.map(priced => priced.duplicates) == duplicates
+  claim every at, priced in result {
+    identical(priced.series, found[at]) and duplicates.get(at) == priced.duplicates
+  }
+
   claim every priced in result {
     priced.has_true_prices()
       and priced.amounts.size == priced.series.members.size
@@ -67,6 +74,7 @@ fn with_prices<K>(
 
   claim identical(result.series, old series)
     and result.amounts == old amounts
+    and result.duplicates == old duplicates
     and result.has_true_prices()
 
   var price_changes = List<PriceChange>()

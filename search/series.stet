@@ -9,7 +9,7 @@ import ./run { Mark, Run, has_no_series }
 import ./schedule { Timing }
 import ./selection { left_over, select_chains }
 import ./timeline { Timeline, has_no_repeats, points_of }
-import ./turns { Point, any_stalls, is_close }
+import ./turns { Point, any_stalls, is_close, is_near, stalls }
 
 pub data Rules {
   // How early or late a member may be.
@@ -308,6 +308,40 @@ pub proof fn neighbors_are_close<K: Key + Copy>(
   require is_right(series, amounts, cadences, rules, max_change, as_of)
 
   claim has_close_neighbors(series, amounts, max_change)
+}
+
+// An item at `time` is on time for the turn of the member at `at`, by the test that members pass.
+pub spec fn Series.has_on_time(self, at: Int, time: Moment, tolerance: Tolerance) -> Bool {
+  opaque
+  member = @members.get(at) else return false
+  before = @members.get(at - 1) else member
+  match @timing {
+    :fixed(through) => is_near(time, @cadence, through, member.turn, tolerance)
+    :drifting => is_near(time, @cadence, before.time, member.turn - before.turn, tolerance)
+  }
+}
+
+// Whatever is on time for a member's turn is within tolerance of that member's expected time.
+pub spec fn Series.measures_from_expected(self, tolerance: Tolerance) -> Bool {
+  every at, member in @members {
+    every time: Moment {
+      if @has_on_time(at, time, tolerance) { -tolerance <= time - member.expected <= tolerance }
+    }
+  }
+}
+
+pub proof fn turns_are_as_reported<K: Key + Copy>(
+  series: Series<K>,
+  amounts: [Int],
+  cadences: [Cadence],
+  rules: Rules,
+  max_change: Percent,
+  as_of: Moment,
+) {
+  require is_right(series, amounts, cadences, rules, max_change, as_of)
+
+  claim series.measures_from_expected(rules.tolerance)
+  claim if stalls(series.cadence) { any_stalls(cadences) }
 }
 
 // The items that are `left` under `key` make no series, and belong in none that was `found`.
