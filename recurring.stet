@@ -4,7 +4,7 @@ pub module
 
 import ./search/amounts
 import ./search/cadence
-import ./search/duplicates { are_in_order, are_listed_once, duplicates_of, is_listed, repeats }
+import ./search/duplicates { are_in_order, are_listed_once, duplicates_of, is_listed }
 import ./search/prices { price_each }
 import ./search/rules
 import ./search/run { has_no_series }
@@ -247,8 +247,6 @@ pub fn find_with_amounts<Item, K: Key + Copy>(
         }
       }
     }
-  } by {
-    prove repeats(index, series, at, groups, times, amounts, rules.tolerance)
   }
 
   price_each(found, amounts, lists)

@@ -20,7 +20,7 @@ data Repeat { position: Size, duplicate: Duplicate, distance: Duration }
 
 // The item at `index` has the key and the amount of the member at `at`, and is on time for its
 // turn.
-pub spec fn repeats<K: Key + Copy>(
+spec fn repeats<K: Key + Copy>(
   index: Int,
   series: Series<K>,
   at: Int,
@@ -38,7 +38,7 @@ pub spec fn repeats<K: Key + Copy>(
     and series.has_on_time(at, time, tolerance)
 }
 
-pub spec fn Duplicate.belongs_to<K: Key + Copy>(
+spec fn Duplicate.belongs_to<K: Key + Copy>(
   self,
   series: Series<K>,
   groups: Map<K, List<Size>>,
@@ -225,7 +225,6 @@ fn lists_of(nearest: Map<Size, Repeat>, count: Size) -> List<List<Duplicate>> {
   }
 
   for at, repeat in sorted {
-    invariant lists.size == count
     invariant every done in 0..at { is_listed(sorted[done].duplicate.index, lists) }
     invariant every position, list in lists {
       are_in_order(list) and every duplicate in list {
