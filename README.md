@@ -2,7 +2,7 @@
 Finds the items in a mixed, dated list that recur at a steady interval, such as the subscriptions in
 a year of payments. It allows for early and late items, drift, missed turns, and several overlapping
 series under one key. `find` goes by dates alone. `find_with_amounts` also uses each item's amount to
-tell series apart, and follows price changes.
+tell series apart, follows price changes, and shows when a series was charged twice.
 
 Add it to a Stet project with `stet add PATH_TO_THIS_FOLDER local/recurring`.
 
@@ -117,8 +117,10 @@ demo/main.stet does the same for a bank statement in CSV, and shows the rest of 
 | `price_changes` | In order, the `time`, `old_amount` and `new_amount` of each member whose amount differs from the one before. |
 | `next_amount` | The last member's amount, or none if there's no next turn. |
 | `has_set_price` | Whether more than half of its pairs of neighbors have equal amounts. That tells subscriptions from chance, though a bill that varies has no set price either. |
+| `duplicates` | The further charges for turns that have a member, in order of time and then of position. Each has its `index` in your list, its `time`, and the `member_index` in your list of the member that it repeats. |
 
-The rules are those of `find`, with these changes. If all amounts are equal, the two find the same.
+The rules are those of `find`, with these changes. If all amounts are equal, the two find the same
+series.
 - Two amounts are *close* if they're equal, or if they have the same sign and differ by at most that
   percentage of the one nearer to zero. At 25%, 800 and 1000 are close. Zero is only close to zero.
 - Each member is close to the one before it, even across missed turns. Members further apart needn't
@@ -127,6 +129,15 @@ The rules are those of `find`, with these changes. If all amounts are equal, the
   member that it's growing from. Between those that tie, it takes the nearest in time.
 - For best supported, a gap of exactly one step counts three times if its two amounts are equal.
 - An item that's left over only joins a series if it's close to each neighbor that it would have.
+
+A *duplicate* is a further item with the series' key that's on time for a turn that has a member, and
+has exactly that member's amount. Like a member, it's measured from the turn's expected time, so it may
+come before the member or after it. A turn may have several.
+- Add them to `amounts` to get what a series has cost. No item is counted twice: a member of any series
+  is never a duplicate, and an item that could repeat several members goes to the turn that's expected
+  nearest to it.
+- They're found last, and change nothing else. They don't count toward `min_members`, the support, the
+  price changes or the set price. Wherever this page says *left over*, that includes duplicates.
 
 ## One series or several
 Charges on the 5th, 12th and 20th of each month also fit one drifting weekly series. They're reported
@@ -183,10 +194,15 @@ Amounts can't settle everything either:
 - **Subscriptions that are near in both day and price can swap members,** as when one's price rises to
   about what the other's was.
 - **A larger change than you allow** begins a new series, and the old one ends.
+- **A separate purchase at the same price looks just like a duplicate,** if it's on time.
+- **A refund doesn't cancel a duplicate,** so one that's listed may have been paid back already.
+- **Second charges that recur are a series of their own,** and not duplicates. With the default rules,
+  a subscription that's charged twice in three months running is two series. Nor is a second charge
+  listed if any other series has it as a member.
 
 ## What's proved
 For any call of either search that returns:
-- No item is in two series, or in one series twice.
+- No item is in two series, or in one series twice, whether as a member or as a duplicate.
 - Every member is an item of your list that has its series' key.
 - Every member is within the tolerance of its expected time, and no nearer to the turn before or
   after. That time is what one of your cadences' steps gives, from the series' fixed time or from the
@@ -205,6 +221,9 @@ For any call of either search that returns:
 - With amounts, neighboring members are close, by exact arithmetic. `amounts` has those of its items,
   `price_changes` has just the changes between its members, and `next_amount` and `has_set_price` are
   as the table says.
+- Each duplicate is an item of your list with its series' key and its member's amount. It's within the
+  tolerance of that member's expected time, and no nearer to the turn before or after. Every such item
+  is listed, unless it's a member of a series, and each list is in order of time and then of position.
 
 For the fewest missed turns and for overlooked series, a cadence explains some items if they keep a
 fixed schedule that runs through one of them, or, where drift is allowed, if each is the one that
@@ -230,7 +249,8 @@ Only tested:
 - The best supported series is taken first, with ties settled as NOTES.md says. The members of a
   series are the ones that its turns should take. An item that's left over joins the first series that
   has room.
-- If all amounts are equal, `find_with_amounts` finds just what `find` does.
+- If all amounts are equal, `find_with_amounts` finds just the series that `find` does.
+- An item that could repeat several members goes to the nearest turn.
 - A series does give way whenever the rule says so, and to the series that the rule picks. That
   includes the shortcuts that rule a split out early.
 - Keys come in the order in which they first appear.
