@@ -3,7 +3,7 @@
 ## Open questions about the spec
 - Should a repeated charge that's a member of another series be pointed out? A duplicate belongs to
   its series, and no item may belong to two, so it isn't listed. A subscription that's charged twice
-  in three months running is therefore two series with no duplicates, as it was before.
+  on its day, three months running, is therefore two series with no duplicates.
 - Which member does an item repeat, if it's on time for several with its amount? It can only be listed
   once, so it goes to the turn that's expected nearest to it.
 

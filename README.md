@@ -133,11 +133,11 @@ series.
 A *duplicate* is a further item with the series' key that's on time for a turn that has a member, and
 has exactly that member's amount. Like a member, it's measured from the turn's expected time, so it may
 come before the member or after it. A turn may have several.
-- Add them to `amounts` to get what a series has cost. No item is counted twice: a member of any series
-  is never a duplicate, and an item that could repeat several members goes to the turn that's expected
-  nearest to it.
-- They're found last, and change nothing else. They don't count toward `min_members`, the support, the
-  price changes or the set price. Wherever this page says *left over*, that includes duplicates.
+- It belongs to the series, so add it to what the series has cost. No item is counted twice: a member
+  of any series is never a duplicate, and an item that could repeat several members goes to the turn
+  that's expected nearest to it.
+- Duplicates are found last, and change nothing else. They don't count toward `min_members`, the
+  support, the price changes or the set price. Wherever this page says *left over*, that includes them.
 
 ## One series or several
 Charges on the 5th, 12th and 20th of each month also fit one drifting weekly series. They're reported
@@ -197,8 +197,8 @@ Amounts can't settle everything either:
 - **A separate purchase at the same price looks just like a duplicate,** if it's on time.
 - **A refund doesn't cancel a duplicate,** so one that's listed may have been paid back already.
 - **Second charges that recur are a series of their own,** and not duplicates. With the default rules,
-  a subscription that's charged twice in three months running is two series. Nor is a second charge
-  listed if any other series has it as a member.
+  a subscription that's charged twice on its day, three months running, is two series. Nor is a second
+  charge listed if any other series has it as a member.
 
 ## What's proved
 For any call of either search that returns:
