@@ -201,49 +201,57 @@ Amounts can't settle everything either:
   charge listed if any other series has it as a member.
 
 ## What's proved
+An item is *on time* for a turn if it's within the tolerance of the turn's expected time, and no more
+than half a step from it. That time is what one of your cadences gives, from the series' fixed time or
+from the member before.
+
 For any call of either search that returns:
 - No item is in two series, or in one series twice, whether as a member or as a duplicate.
-- Every member is an item of your list that has its series' key.
-- Every member is within the tolerance of its expected time, and no nearer to the turn before or
-  after. That time is what one of your cadences' steps gives, from the series' fixed time or from the
-  member before.
+- Every member is an item of your list that has its series' key, and is on time for its turn.
 - A series has at least `min_members` members, in order of time, with one to a turn. It never misses
   more than `max_missed_in_a_row` turns in a row, and only drifts if that's allowed.
 - `missed` has just the turns that fall between its members, and `next_expected` is the turn after the
   last. `has_ended` is true just when no item at `as_of` or later could meet a further turn before
   too many are missed.
 - None of your cadences explains a series' members with fewer missed turns.
-- No series is overlooked: among a key's items that are left over, none of your cadences explains
-  `min_members` or more.
-- No series stops short: no item that's left over could continue one. On a fixed schedule, nor is
-  any on a turn that it missed, or near enough before its first member to join it. With amounts, that
-  goes for items that are close to each neighbor that they would have.
-- With amounts, neighboring members are close, by exact arithmetic. `amounts` has those of its items,
-  `price_changes` has just the changes between its members, and `next_amount` and `has_set_price` are
-  as the table says.
-- Each duplicate is an item of your list with its series' key and its member's amount. It's within the
-  tolerance of that member's expected time, and no nearer to the turn before or after. Every such item
-  is listed, unless it's a member of a series, and each list is in order of time and then of position.
+- A key's left-over items make no further series: none of your cadences explains `min_members` or more
+  of them.
+- No left-over item could continue a series. If the schedule is fixed, none could fill a missed turn or
+  join before the first member either. With amounts, that goes for items that are close to each
+  neighbor that they would have.
 
-For the fewest missed turns and for overlooked series, a cadence explains some items if they keep a
-fixed schedule that runs through one of them, or, where drift is allowed, if each is the one that
-the next turn would take from the item before: the nearest, at the first turn that has any. So a
-stray item that's nearer can hide a drifting series, and a schedule on which no item falls exactly
-isn't considered. Nor is a turn that lies beyond one where the cadence stalls or runs out. Where the
-items' amounts differ, each has to be the one that a growing chain would take, even on a fixed
-schedule. search/run.stet and search/turns.stet have the exact terms.
+With amounts, also:
+- Neighboring members are close, by exact arithmetic. `amounts`, `price_changes`, `next_amount` and
+  `has_set_price` follow from the members, as the table says.
+- Each duplicate is an item of your list with its series' key and its member's amount, and is on time
+  for that member's turn. Every left-over item of that kind is listed, in order of time and then of
+  position.
+
+These rules don't say that the items were shared out well, and those about left-over items don't cover
+a member of another series. So a subscription can still be missed, split or cut short, and a second
+charge can go unlisted, as "Limits" describes.
+
+A cadence *explains* some items if the search could follow it through them, in one of two ways:
+- **On a fixed schedule** that runs exactly through one of them. If amounts differ, each item also has
+  to be the one that a growing chain would take.
+- **With drift,** if that's allowed. From each item, the next has to be the one that a growing chain
+  would take, at the first turn that has any.
+
+So a stray item that's nearer in time or in amount can hide a series, even among the left-over items.
+Turns beyond one where a cadence stalls or runs out don't count. search/run.stet and search/turns.stet
+have the exact terms.
 
 It's also proved that:
 - A search only fails if one of your cadences stalls somewhere, and the built-in ones never do.
 - A series only gives way if the three conditions under "One series or several" hold. That's proved
-  of the step that decides it, `parts_of`, for the new series as they are before each is given the
-  cadence that misses the fewest turns.
+  of the step that decides it, `parts_of`. The new series may then be given a cadence that misses
+  fewer turns, and the conditions aren't checked again.
 - A fixed gap steps by exactly that gap, a day by 24 hours and a week by seven days. Months keep the
   time of day and the day of the month, or take the last day of a month that's too short.
 
-The proofs are checked for Int and Text keys, with key, time and amount functions that have no
-effects, and for a step that may give any answer. They don't show that a call ends, or that it can't
-panic.
+The proofs cover your own cadences too, whatever their steps return. They're checked for Int and Text
+keys, and for key, time and amount functions that have no effects. They don't show that a call ends, or
+that it can't panic.
 
 Only tested:
 - The best supported series is taken first, with ties settled as NOTES.md says. The members of a
