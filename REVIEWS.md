@@ -60,3 +60,64 @@ days' tolerance and the default rules. "The six" are 999 on the 5th of January t
 
 The other limits that were tried, a split into quarterly series, a stray that stops a series from
 giving way and a refunded duplicate, are as README.md describes them.
+
+## 2027-01-09, at a942fd2
+**One small bug was found,** in the order of the result. The first question for the owner, below,
+would hurt users more.
+
+Unless a case says otherwise, it has one key, amounts of 999, midnight UTC in 2026, weekly and monthly,
+two days' tolerance, the default rules and a largest change of 25%.
+
+### What was tried
+This review looked where the last one didn't, from importers that aren't committed.
+- The order of the result, in 54,000 lists of overlapping series.
+- Histories of three to five years, with yearly as a candidate, and charges that keep local time.
+- 43,200 punctual series, weekly to yearly, from each of 800 starting days, under seven candidates.
+  Each had the right cadence and next turn.
+- The shortcuts for equal amounts against the search for differing ones, on 2,500 lists of up to 662
+  items. They always agreed.
+- Callers' own cadences: the 1st and 15th, the last working day, a finite list of dates, and London's
+  months. Also cadences that share a name or are listed twice, and four calls at once.
+- The project's tests as JavaScript and as Wasm, which pass.
+- Time, for up to ten years of purchases under one key (4,718 items at most, and 7 s at worst), a
+  million keys (1 s), and an item dated in the year 1 with no limit on missed turns (2 s).
+
+### Bugs
+1. **A key's first series isn't always its best supported.**
+   - Input, to either search: every eight days from 1 January to 18 February (seven items), and the
+     7th of January to June (six items).
+   - Right answer: the drifting weekly series and then the monthly one. README.md says that each key
+     has "its best supported series first: the one with the most gaps of exactly one step", and they
+     have six and five. NOTES.md's exceptions don't apply, since neither series gives way, is given
+     another cadence or gains a left-over item.
+   - What it did: it found both series whole, but put the monthly one first. A caller who takes a key's
+     first series as its main one gets the other.
+
+   It's rare: 131 of 34,000 such lists, and 4 of 20,000 lists of three monthly plans with amounts.
+
+### For the owner to decide
+These follow the rules as they're written. The worst comes first.
+
+1. **A monthly subscription that's never late is reported as twelve yearly ones, if it keeps local
+   time.** Take 09:00 in London on the 5th of each month of 2023 to 2025, which is 08:00 UTC from April
+   to October. With monthly and yearly as candidates, both searches give twelve yearly series of three.
+   - If the list is complete to the end of 2027, two years after the last charge, all twelve are still
+     said to be live.
+   - If the price rises to 1099 in July 2024, there are twelve price changes, and no series has a set
+     price. README.md's example would then show nothing at all.
+   - It happened on every billing day from the 1st to the 28th, with three, four and five years of
+     charges, and nearly always when each was up to half an hour late at random. Turning drift off
+     doesn't help, and `min_members: 4` only puts it off for a year. With 35 months it's one series.
+   - Plain dates can do it too: rent on the 1st for three years, paid on the 2nd each January.
+
+   This is the rule for giving way: a year later, the clocks are the same again. README.md warns of a
+   split into quarterly series when charges are late, and says to list only the cadences that you
+   expect. But here nothing is late, and most callers will expect both monthly and yearly. Cadences of
+   the caller's own, in London's time, did give one series. Should a series that misses no turn ever
+   give way?
+2. **One change of the clocks makes a punctual series drift, which can put its next turn on the wrong
+   day.** Take 09:00 in London on the 30th of May 2025 to January 2026, and on 28 February. The series
+   is said to drift, and is next expected on 28 March. With drift off, it's rightly 30 March.
+3. **A cadence that carries a large value slows the search, even if its step does no more work.** With
+   a Set of 10,000 numbers bound into the step, as a table of holidays might be, 100,000 items under
+   1,000 keys took 8 s. With a Set of one they took 0.45 s. README.md doesn't mention it.
