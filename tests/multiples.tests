@@ -1,0 +1,99 @@
+// Series that would fit a multiple of their cadence more closely, as a monthly one fits twelve
+// yearly ones.
+
+import recurring { PriceChange, Rules, Series }
+import time
+import ./plain { Beat, Item, Jumble, items_of }
+
+fn on(year: Int, month: time.Month, day: time.Day) -> Moment {
+  time.Date { year, month, day }.start_of_day()
+}
+
+// 09:00 in London, on a day that's clear of the changes of the clocks.
+fn londons_5th(year: Int, month: time.Month) -> Moment {
+  on(year, month, 5) + if 4 <= month <= 10 { 8h } else { 9h }
+}
+
+fn each_month(years: [Int], charged: fn(Int, time.Month) -> Moment) -> List<Moment> {
+  years.flat_map(year => List.filled_by(12, at => charged(year, at + 1)))
+}
+
+const monthly_or_yearly: List<Beat> = [:months(1), :months(12)]
+const monthly_or_quarterly: List<Beat> = [:months(1), :months(3)]
+
+fn case_of(times: [Moment], beats: [Beat], tolerance: Duration = 48h) -> Jumble {
+  Jumble {
+    items: items_of(times.map(charged => (0, charged))).map(item => Item { ..item, amount: 999 }),
+    beats,
+    rules: Rules { tolerance },
+    as_of: on(2027, 12, 31),
+    max_change: 25,
+  }
+}
+
+// Returns the series, which both searches have to agree on.
+fn series_in(case: Jumble) -> List<Series<Int>> {
+  found = case.find()
+  expect case.find_with_amounts().map(priced => priced.series) == found
+  found
+}
+
+fn summary(found: [Series<Int>]) -> List<Text> {
+  found.map(series => {
+    timing = if series.timing is :drifting { "drifting" } else { "fixed" }
+    missed = series.missed.map(turn => time.date(turn))
+    "{series.members.size} {timing} {series.cadence.name}, missed {missed}"
+  })
+}
+
+test "a monthly subscription that keeps local time isn't twelve yearly ones" {
+  found = series_in(case_of(each_month([2023, 2024, 2025], londons_5th), monthly_or_yearly))
+  expect summary(found) == ["36 drifting monthly, missed []"]
+  expect found[0].next_expected == on(2026, 1, 5) + 9h and found[0].has_ended
+}
+
+test "nor is it after a price rise" {
+  var case = case_of(each_month([2023, 2024, 2025], londons_5th), monthly_or_yearly)
+  for edit item in case.items {
+    if item.time >= on(2024, 7, 1) { item.amount = 1099 }
+  }
+
+  found = case.find_with_amounts()
+  expect summary(found.map(priced => priced.series)) == ["36 drifting monthly, missed []"]
+  expect found[0].series == case.find()[0] and found[0].has_set_price
+  expect found[0].price_changes
+    == [PriceChange { time: londons_5th(2024, 7), old_amount: 999, new_amount: 1099 }]
+}
+
+test "nor if it misses a month" {
+  times = each_month([2022, 2023, 2024, 2025], londons_5th)
+    .filter(charged => charged != londons_5th(2023, 6))
+  expect summary(series_in(case_of(times, monthly_or_yearly)))
+    == ["47 drifting monthly, missed [2023-06-05]"]
+}
+
+test "nor is rent that's a day late each January" {
+  times = each_month([2023, 2024, 2025], (year, month) => on(year, month, 1 + Int(month == 1)))
+  found = series_in(case_of(times, monthly_or_yearly))
+  expect summary(found) == ["36 fixed monthly, missed []"]
+  expect found[0].next_expected == on(2026, 1, 1)
+}
+
+test "a monthly subscription that's late every third month isn't three quarterly ones" {
+  times = each_month([2026], (year, month) => on(year, month, 12 + Int(month % 3 == 2)))
+  found = series_in(case_of(times, monthly_or_quarterly))
+  expect summary(found) == ["12 fixed monthly, missed []"]
+  expect found[0].next_expected == on(2027, 1, 12)
+}
+
+test "a series gives way to a multiple that leaves fewer empty turns" {
+  times = [1, 4, 7, 10].flat_map(month => [on(2026, month, 5), on(2026, month + 1, 6)])
+  expect summary(series_in(case_of(times, monthly_or_quarterly)))
+    == List.filled(2, "4 fixed every 3 months, missed []")
+}
+
+test "a month is no multiple of a fortnight, though it's two from the members in February" {
+  times = [1, 15].flat_map(day => List.filled_by(11, at => on(2026, at + 2, day)))
+  expect summary(series_in(case_of(times, [:days(14), :months(1)], tolerance: 72h)))
+    == List.filled(2, "11 fixed monthly, missed []")
+}
