@@ -1,10 +1,11 @@
 // Says, for claims, when one chain is better explained as several. It shares no code with the
 // search.
 
+import ./cadence { Cadence }
 import ./chain { Chain, is_held }
 import ./run { Run, has_turn }
 import ./schedule { Hit }
-import ./turns { due, reaches }
+import ./turns { due, lands_on, reaches }
 
 // How many turns a schedule is followed for, before its first mark and after its last.
 pub spec data Reach { turns: Int }
@@ -39,19 +40,29 @@ pub spec fn empty_turns(part: Chain, whole: Chain, reach: Reach) -> Int {
   empty_turns_in(part.run(), first - reach.turns, last + 1 + reach.turns, from, to)
 }
 
+// From each event of `whole`, one step of `cadence` lands where some of the chain's own steps do.
+pub spec fn is_multiple(cadence: Cadence, whole: Chain) -> Bool {
+  opaque
+  every hit in whole.hits {
+    due(cadence, hit.event.time, 1) is some(time)
+      and lands_on(whole.schedule.cadence, hit.event.time, time)
+  }
+}
+
 // The conditions that README.md lists under "One series or several".
 pub spec fn may_give_way(whole: Chain, parts: [Chain]) -> Bool {
   opaque
+  if parts.size < 2 { return false }
+  cadence = parts[0].schedule.cadence
   before = whole.hits.sum(hit => micros_off(hit))
   after = parts.sum(part => distance_under(part, whole))
-  equal_will_do = after == 0 or (whole.schedule.timing is :drifting and after * 2 < before)
+  equal_will_do = not is_multiple(cadence, whole)
+    and (after == 0 or (whole.schedule.timing is :drifting and after * 2 < before))
   most_empty = whole.run().missed_count() - if equal_will_do { 0 } else { 1 }
 
-  parts.size >= 2
-    and (every part in parts {
-      part.schedule.timing is :fixed(_)
-        and identical(part.schedule.cadence, parts[0].schedule.cadence)
-    })
+  (every part in parts {
+    part.schedule.timing is :fixed(_) and identical(part.schedule.cadence, cadence)
+  })
     and (every hit in whole.hits { is_held(hit.event, parts) })
     and after < before
     and every reach: Reach {

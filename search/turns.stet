@@ -40,6 +40,23 @@ pub spec fn reaches(cadence: Cadence, start: Moment, turn: Int) -> Bool {
     and every passed in min(turn, 0) + 1..max(turn, 0) { advances(cadence, start, passed) }
 }
 
+// Some whole number of steps from `start` lands exactly on `time`. That only counts if the cadence
+// keeps its promises from there: it never stalls, and has no more turns once it has run out.
+pub spec fn lands_on(cadence: Cadence, start: Moment, time: Moment) -> Bool {
+  keeps_order(cadence, start)
+    and any steps: Int { steps >= 0 and due(cadence, start, steps) == time }
+}
+
+pub spec fn keeps_order(cadence: Cadence, start: Moment) -> Bool {
+  every a: Int {
+    every b: Int {
+      if 0 <= a < b and due(cadence, start, b) is some(later) {
+        due(cadence, start, a) is some(earlier) and earlier < later
+      }
+    }
+  }
+}
+
 // `time` is within tolerance of the turn, and no neighboring turn is nearer. The exact halfway
 // point belongs to the earlier turn.
 pub spec fn is_near(

@@ -1,6 +1,7 @@
 // Series that would fit a multiple of their cadence more closely, as a monthly one fits twelve
 // yearly ones.
 
+import random
 import recurring { PriceChange, Rules, Series }
 import time
 import ./plain { Beat, Item, Jumble, items_of }
@@ -96,4 +97,20 @@ test "a month is no multiple of a fortnight, though it's two from the members in
   times = [1, 15].flat_map(day => List.filled_by(11, at => on(2026, at + 2, day)))
   expect summary(series_in(case_of(times, [:days(14), :months(1)], tolerance: 72h)))
     == List.filled(2, "11 fixed monthly, missed []")
+}
+
+// The lateness repeats with the longer cadence, which therefore fits the charges exactly.
+test "one subscription that misses no turn is never split, however its lateness repeats" (
+  seed: u64,
+) {
+  var rng = random.new(seed)
+  count = 2 + rng.below(11)
+  (own, longer): (Beat, Beat) = each((:days(7), :days(7 * count)), (:months(1), :months(count)))
+  delays = List.filled_by(count, _ => 1h * rng.below(25))
+  start = on(2023, 1 + rng.below(12), 1 + rng.below(27))
+  times = List.filled_by(count * (3 + rng.below(3)), at => own.due(start, at) + delays[at % count])
+
+  var case = case_of(times, [own, longer])
+  case.rules.allows_drift = rng.below(2) == 0
+  expect series_in(case).map(series => series.members.size) == [times.size]
 }

@@ -201,11 +201,21 @@ fn empty_turns(whole: Model, parts: [Model]) -> Int {
   count
 }
 
+// From each member's time, one step of `beat` lands where some number of the model's own steps do.
+fn is_multiple(beat: Beat, of: Model) -> Bool {
+  of.items().all(item => {
+    var steps = 0
+    while of.beat.due(item.time, steps) < beat.due(item.time, 1) { steps += 1 }
+    of.beat.due(item.time, steps) == beat.due(item.time, 1)
+  })
+}
+
 fn gives_way(whole: Model, parts: [Model]) -> Bool {
   items = whole.items()
   (before, after) = (distance(items, [whole]), distance(items, parts))
   empty = empty_turns(whole, parts)
-  equal_will_do = after == 0 or (whole.anchor is none and after * 2 < before)
+  equal_will_do = not parts.any(part => is_multiple(part.beat, of: whole))
+    and (after == 0 or (whole.anchor is none and after * 2 < before))
   parts.size >= 2
     and items.all(item => parts.any(part => part.items().has(item)))
     and after < before
