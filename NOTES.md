@@ -31,6 +31,7 @@ These hold for both searches. `find` treats all amounts as equal.
     the same test as a member. Every such item that's a member of no series is listed.
 17. Duplicates change nothing else in the result. An item that's a member of no series counts as left
     over, even if it's a duplicate.
+18. No series gives way to a multiple of its cadence unless that leaves fewer empty turns.
 
 ## Other rules
 - A member's expected time is stepped from one fixed member, or from the member before it if the
@@ -57,7 +58,8 @@ These hold for both searches. `find` treats all amounts as equal.
 - A series only gives way to series that hold every one of its members, so one stray member can stop
   it. Nor does it give way if its members are no nearer under the others, however many those are.
 - A series that took another's place doesn't give way in its turn.
-- One subscription is split if the rule for giving way says so, as into three quarterly series.
+- A cadence that has no next turn from some member's time, as in the year 9999, is no multiple. One
+  that steps just as the series' own does is a multiple, by one step.
 - The conditions for giving way concern only time. The series that take another's place, or are given
   another cadence, are grown and ranked by amounts like any others.
 - For giving way, an item is untaken if no series earlier in the result has it. An empty turn counts

@@ -147,9 +147,13 @@ of this is true:
   They may also hold other items that no series has taken.
 - Its members lie nearer to their expected times under them than under it, in total.
 - Between its first member and its last, their schedules have fewer turns without a member than it
-  misses. That counts turns before one of them begins or after it stops. Equally many will do if its
-  members are all exactly on time under them, or if it drifts and they bring the total distance to
-  less than half.
+  misses. That counts turns before one of them begins or after it stops. Unless their cadence is a
+  multiple of its own, equally many will do if its members are all exactly on time under them, or if
+  it drifts and they bring the total distance to less than half.
+
+A cadence is a *multiple* of a series' own if, from each member's time, one step of it lands exactly
+where some whole number of the series' own steps does. A year is a multiple of a month, so a monthly
+series that misses no turn never gives way to yearly ones, even if summer time moves it by an hour.
 
 Only the series that this cadence would find alone, without drift, among the untaken items are
 considered. If several cadences qualify, the one with the fewest such empty turns wins, then the
@@ -160,10 +164,11 @@ no part in the three conditions, but do decide which series a cadence finds.
 ## Limits
 These apply to both searches, though amounts that differ avoid many of them. The percentages are for
 `find`.
-- **One subscription can be split into quarterly ones.** If quarterly is a candidate, a monthly one
-  that's a day late in just February, May, August and November is three exact quarterly series. Ten
-  monthly ones under one key, each sometimes a day late, can come out as mostly quarterly. So only
-  list the cadences that you expect.
+- **A subscription that skips the same months every year can be split.** If yearly is a candidate,
+  three years of charges at 09:00 London time, in every month but August, are eleven yearly series,
+  since those leave no turn empty. So only list the cadences that you expect.
+- **Two fortnightly series on alternate weeks can pass for a weekly one,** since a fortnight is a
+  multiple of a week, and the weekly series misses no turn.
 - **One stray item can stop a series from giving way,** since the new series must hold all of its
   members. The 5th, 12th and 20th of each month, with 27 January, are one drifting weekly series with
   ten missed turns. With three strays a year, three subscriptions were told apart 74% of the time, and

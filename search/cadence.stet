@@ -1,7 +1,7 @@
 // The intervals at which a series might recur.
 
 import time
-import ./turns { due, stalls }
+import ./turns { due, keeps_order, lands_on, stalls }
 
 pub type Count = Int where it >= 1
 pub type Gap = Duration where it > 0s
@@ -37,6 +37,33 @@ pub fn Cadence.months(count: Count) -> Cadence {
   claim result.steps_by_months(count) and not stalls(result)
 
   Cadence { name: name_of(count, "monthly", "months"), step: add_months(_, _, count) }
+}
+
+// Whether some whole number of steps from `start` lands exactly on `target`. A short cadence can
+// take billions of steps to get there, so the range is doubled and then halved.
+pub fn Cadence.has_turn_at(self, start: Moment, target: Moment) -> Bool {
+  claim if keeps_order(self, start) { result == lands_on(self, start, target) }
+
+  var low = 0, high = 0
+  while high < Int.max_value() and @falls_short(start, high, target) {
+    invariant 0 <= low <= high and (low == 0 or @falls_short(start, low - 1, target))
+
+    (low, high) = (high + 1, high * 2 + 1)
+  }
+
+  while low < high {
+    invariant 0 <= low <= high and (low == 0 or @falls_short(start, low - 1, target))
+    invariant high == Int.max_value() or not @falls_short(start, high, target)
+
+    middle = low + (high - low) / 2
+    if @falls_short(start, middle, target) { low = middle + 1 } else { high = middle }
+  }
+
+  @step(start, low) == target
+}
+
+fn Cadence.falls_short(self, start: Moment, turns: Int, target: Moment) -> Bool {
+  @step(start, turns) is some(reached) and reached < target
 }
 
 // Each turn is exactly that many gaps from the start, for as far as a Moment goes.

@@ -38,3 +38,16 @@ test "a later turn has a later time" (start: Moment, count: Count, turn: i32) {
 
 expect [Cadence.days(1).name, Cadence.weeks(1).name, Cadence.months(3).name]
   == ["daily", "weekly", "every 3 months"]
+
+test "a turn is found however many steps away it is, and only at its exact time" (turns: u16) {
+  start = at("2026-01-31T09:30:00Z")
+  cadence = each(Cadence.months(1), Cadence.weeks(2), Cadence.fixed_gap("tick", 2us))
+  due = cadence.step(start, turns) else panic("the calendar goes on")
+  expect cadence.has_turn_at(start, due)
+  expect not cadence.has_turn_at(start, due + each(-1us, 1us))
+}
+
+test "the steps of a very short cadence aren't all tried" {
+  (start, later) = (at("2026-01-31T09:30:00Z"), at("9026-01-31T09:30:00Z"))
+  expect Cadence.fixed_gap("tick", 1us).has_turn_at(start, later)
+}

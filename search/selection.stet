@@ -63,7 +63,7 @@ internal fn select_chains(
       whole = with_fewest_missed(chain, cadences, rules)
 
       // The parts don't give way in their turn, or a monthly one with a few late members could end
-      // up as three quarterly ones.
+      // up as three of 13 weeks.
       taken: List<Chain> = parts_of(whole, remaining, edit fixed, cadences, rules) else [whole]
       take_chains(edit remaining, taken)
       proof stay_settled(chains, taken, old timeline.free, before, remaining, cadences, rules)

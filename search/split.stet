@@ -5,7 +5,7 @@ part proofs/split_totals
 import ./cadence { Cadence }
 import ./chain { Chain, are_apart, fixed_chain_has_edges, hits_are_in_order, is_held }
 import ./fixed_starts { FixedStarts, are_current, starts_stay_current }
-import ./giving_way { Reach, distance_under, empty_turns, may_give_way, micros_off }
+import ./giving_way { Reach, distance_under, empty_turns, is_multiple, may_give_way, micros_off }
 import ./refit { with_fewest_missed }
 import ./rules { Rules }
 import ./timeline { Timeline }
@@ -97,13 +97,17 @@ fn split_under(
 
   claim if succeeds { starts.is_current(timeline, cadence, rules) }
 
+  // Lateness that repeats, as with summer time, always fits some multiple better. So nearer members
+  // don't show that there are several series, unless empty turns are explained too.
+  needs_fewer = has_multiple(whole, cadence)
+
   // Running the cadence alone for every chain would be slow, and most are ruled out without it.
   var at_best = Split {}
   for hit in whole.hits {
     at_best.distance += try starts.least_distance(hit.event.time, rules)
   }
 
-  if not at_best.beats(whole) { return none }
+  if not at_best.beats(whole, needs_fewer) { return none }
 
   var remaining = copy timeline, trial = copy starts, split = Split {}
   var unheld = Set.of(whole.hits.map(hit => hit.event.order))
@@ -138,14 +142,24 @@ fn split_under(
     split.add(part, whole, edit unheld)
 
     // Further parts can only add to the distance and the empty turns.
-    if not split.beats(whole) { return none }
+    if not split.beats(whole, needs_fewer) { return none }
   }
 
   prove if split.parts.size >= 2 { may_give_way(whole, split.parts) } by {
-    totals_decide(split, whole, unheld, cadence)
+    totals_decide(split, whole, unheld, cadence, needs_fewer)
   }
 
   if split.parts.size >= 2 { split } else { none }
+}
+
+// Whether `cadence` is a multiple of the one that `whole` has.
+fn has_multiple(whole: Chain, cadence: Cadence) -> Bool {
+  claim if is_multiple(cadence, whole) { result }
+
+  whole.hits.all(hit => {
+    cadence.step(hit.event.time, 1) is some(next)
+      and whole.schedule.cadence.has_turn_at(hit.event.time, next)
+  })
 }
 
 spec fn are_separate_series(
@@ -204,12 +218,13 @@ fn Split.add(edit self, take part: Chain, whole: Chain, edit unheld: Set<Size>) 
   @parts.push(part)
 }
 
-fn Split.beats(self, whole: Chain) -> Bool {
-  claim result == @meets_conditions(whole)
+// If it `needs_fewer` empty turns than `whole` misses, equally many won't do.
+fn Split.beats(self, whole: Chain, needs_fewer: Bool) -> Bool {
+  claim result == @meets_conditions(whole, needs_fewer)
 
   own = whole.support()
   if @distance >= own.distance { return false }
-  if @empty_turns != own.missed { return @empty_turns < own.missed }
+  if needs_fewer or @empty_turns != own.missed { return @empty_turns < own.missed }
   @distance == 0s or (whole.schedule.timing is :drifting and @distance * 2 < own.distance)
 }
 

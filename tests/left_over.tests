@@ -10,7 +10,7 @@ fn on(month: time.Month, day: time.Day) -> Moment {
 }
 
 test "a monthly series that was paid on its day in June hasn't ended in July" {
-  times = [(1, 13), (2, 12), (3, 12), (6, 12), (2, 18), (3, 4), (3, 18), (4, 13)].map(
+  times = [(1, 13), (2, 12), (3, 12), (6, 12), (1, 17), (2, 3), (2, 16)].map(
     ((month, day)) => on(month, day)
   )
   cadences = [Cadence.weeks(1), Cadence.weeks(2), Cadence.months(1)]
@@ -37,8 +37,8 @@ fn series_in(days: [Int], gaps: [Int], tolerance_days: Int, min_members: Int) ->
 }
 
 test "a fixed schedule doesn't miss a turn that an item is left on" {
-  expect series_in([15, 21, 31, 31, 33, 39, 41, 45], [5, 15, 10], 1, min_members: 2)
-    == ["every 10 days [21, 31, 41]", "every 15 days [15, 31, 45]", "every 5 days [33, 39]"]
+  expect series_in([46, 63, 93, 93, 98, 117, 123, 135], [16, 44, 30], 4, min_members: 2)
+    == ["every 30 days [63, 93, 123]", "every 44 days [46, 93, 135]", "every 16 days [98, 117]"]
 }
 
 test "nor does it begin after such an item" {
@@ -57,6 +57,13 @@ test "a drifting series doesn't stop before one either" {
 }
 
 test "an item that two series have room for joins the first" {
+  expect series_in([24, 24, 28, 28, 60, 60, 118], [5, 12, 18], 4, min_members: 2)
+    == ["every 5 days [24, 28]", "every 18 days [24, 60, 118]", "every 18 days [28, 60]"]
+}
+
+test "a series stays whole if a multiple would leave as many turns empty" {
+  expect series_in([15, 21, 31, 31, 33, 39, 41, 45], [5, 15, 10], 1, min_members: 2)
+    == ["every 5 days [15, 21, 31, 41, 45]", "every 5 days [33, 39]"]
   expect series_in([12, 12, 14, 14, 30, 30, 59], [3, 6, 9], 2, min_members: 2)
-    == ["every 3 days [12, 14]", "every 9 days [12, 30, 59]", "every 9 days [14, 30]"]
+    == ["every 3 days [12, 14]", "every 3 days [12, 14]", "every 9 days [30, 59]"]
 }

@@ -99,6 +99,19 @@ test "a month is no multiple of a fortnight, though it's two from the members in
     == List.filled(2, "11 fixed monthly, missed []")
 }
 
+test "two fortnightly series on alternate weeks pass for a weekly one" {
+  times = List.filled_by(12, week => on(2026, 1, 5) + 168h * week + 24h * (week % 2))
+  expect summary(series_in(case_of(times, [:days(7), :days(14)])))
+    == ["12 fixed every 7 days, missed []"]
+}
+
+test "a subscription that skips the same months every year is still split" {
+  times =
+    each_month([2023, 2024, 2025], londons_5th).filter(charged => time.date(charged).month != 8)
+  expect summary(series_in(case_of(times, monthly_or_yearly)))
+    == List.filled(11, "3 fixed every 12 months, missed []")
+}
+
 // The lateness repeats with the longer cadence, which therefore fits the charges exactly.
 test "one subscription that misses no turn is never split, however its lateness repeats" (
   seed: u64,

@@ -112,14 +112,22 @@ test "any three billing days are reported as three monthly series" (seed: u64) {
     == days.sorted().map(day => "12 fixed monthly, missed [], next 2027-01-{day.zero_pad(2)}")
 }
 
-test "a series that takes another's place doesn't give way in its turn" {
-  // Three quarterly series would fit these twelve exactly.
+test "billing days are told apart when one is late every third month" {
   slipping = List.filled_by(12, at => on(at + 1, if at % 3 == 1 { 13 } else { 12 }))
   expect summary(find_in(every_month([5, 20]) + slipping)) == [
     "12 fixed monthly, missed [], next 2027-01-05",
     "12 fixed monthly, missed [], next 2027-01-20",
     "12 fixed monthly, missed [], next 2027-01-12",
   ]
+}
 
-  expect find_in(slipping).map(series => series.cadence.name) == List.filled(3, "every 3 months")
+test "a series that takes another's place doesn't give way in its turn" {
+  // Three series of 13 weeks fit these twelve exactly, and 13 weeks is no multiple of a month.
+  slipping = [1, 2, 3].flat_map(month => every_days(91, on(month, 12), on(12, 31)))
+  cadences = [Cadence.weeks(1), Cadence.months(1), Cadence.weeks(13)]
+  (times, name) = each((every_month([5, 20]) + slipping, "monthly"), (slipping, "every 13 weeks"))
+
+  found =
+    recurring.find(times, _ => 0, paid => paid, cadences, Rules { tolerance: 72h }, on(12, 31))
+  expect found.map(series => series.cadence.name) == List<Text>.filled(3, name)
 }

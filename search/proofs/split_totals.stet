@@ -14,11 +14,12 @@ spec fn Split.has_true_totals(self, whole: Chain) -> Bool {
     }
 }
 
-spec fn Split.meets_conditions(self, whole: Chain) -> Bool {
+spec fn Split.meets_conditions(self, whole: Chain, needs_fewer: Bool) -> Bool {
   opaque
   before = min(whole.hits.sum(hit => micros_off(hit)), 1 << 60)
   after = @distance.micros()
-  equal_will_do = after == 0 or (whole.schedule.timing is :drifting and after * 2 < before)
+  equal_will_do =
+    not needs_fewer and (after == 0 or (whole.schedule.timing is :drifting and after * 2 < before))
   after < before and @empty_turns <= whole.run().missed_count() - if equal_will_do { 0 } else { 1 }
 }
 
@@ -67,8 +68,15 @@ proof fn can_add(
   fixed_chain_has_edges(part, rules)
 }
 
-proof fn totals_decide(split: Split, whole: Chain, unheld: Set<Size>, cadence: Cadence) {
-  require split.has_true_totals(whole), split.meets_conditions(whole), split.parts.size >= 2
+proof fn totals_decide(
+  split: Split,
+  whole: Chain,
+  unheld: Set<Size>,
+  cadence: Cadence,
+  needs_fewer: Bool,
+) {
+  require split.has_true_totals(whole), split.meets_conditions(whole, needs_fewer)
+  require split.parts.size >= 2, needs_fewer or not is_multiple(cadence, whole)
   require lists_unheld(unheld, whole, split.parts), unheld.is_empty()
   require every part in split.parts { identical(part.schedule.cadence, cadence) }
 
