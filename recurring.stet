@@ -10,7 +10,7 @@ import ./search/rules
 import ./search/run { has_no_series }
 import ./search/schedule
 import ./search/series {
-  has_close_neighbors, is_member, is_right, leaves_nothing, neighbors_are_close,
+  are_best_first, has_close_neighbors, is_member, is_right, leaves_nothing, neighbors_are_close,
   others_leave_same_points, points_left, series_among, share_no_item, terms_of,
   turns_are_as_reported, zeros_leave_dates,
 }
@@ -48,6 +48,7 @@ pub fn find<Item, K: Key + Copy>(
 ) -> List<Series<K>> fails StalledCadence {
   claim if fails { any_stalls(cadences) }
   claim if succeeds { share_no_item(result) }
+  claim if succeeds { are_best_first(result, items.map(_ => 0)) }
   claim if succeeds {
     every series in result {
       series.follows(cadences, rules) and every member in series.members {
@@ -118,6 +119,10 @@ pub fn find_with_amounts<Item, K: Key + Copy>(
 ) -> List<PricedSeries<K>> fails StalledCadence {
   claim if fails { any_stalls(cadences) }
   claim if succeeds { share_no_item(result.map(priced => priced.series)) }
+  claim if succeeds {
+    are_best_first(result.map(priced => priced.series), items.map(item => amount_of(item)))
+  }
+
   claim if succeeds {
     every priced in result {
       priced.has_true_prices() and every at, member in priced.series.members {
@@ -271,7 +276,7 @@ fn search<K: Key + Copy>(
   spec terms = terms_of(rules, max_change)
 
   claim if fails { any_stalls(cadences) }
-  claim if succeeds { share_no_item(result) }
+  claim if succeeds { share_no_item(result) and are_best_first(result, amounts) }
   claim if succeeds {
     every series in result {
       is_in_group(series, groups, times)

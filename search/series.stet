@@ -5,7 +5,7 @@ import ./cadence { Cadence }
 import ./chain { Chain, is_held }
 import ./growth { same_points_have_no_series, same_points_leave_no_room }
 import ./rules as search { MemberCount, Tolerance }
-import ./run { Mark, Run, has_no_series }
+import ./run { Mark, Run, has_no_series, steady_gaps }
 import ./schedule { Timing }
 import ./selection { left_over, select_chains }
 import ./timeline { Timeline, has_no_repeats, points_of }
@@ -73,6 +73,7 @@ pub fn series_among<K: Key + Copy>(
 
   claim if fails { any_stalls(cadences) }
   claim if succeeds and has_no_repeats(indexes) { share_no_item(result) }
+  claim if succeeds { are_best_first(result, amounts) }
   claim if succeeds {
     every series in result {
       series.key == key and every member in series.members {
@@ -259,6 +260,24 @@ pub spec fn share_no_item<K>(found: [Series<K>]) -> Bool {
       }
     }
   }
+}
+
+// No series comes after a worse supported one of its key.
+pub spec fn are_best_first<K: Key + Copy>(found: [Series<K>], amounts: [Int]) -> Bool {
+  every j in 0..found.size {
+    every i in 0..j {
+      if found[i].key == found[j].key { rank_of(found[i], amounts) <= rank_of(found[j], amounts) }
+    }
+  }
+}
+
+// Ranks a series by what it reports, with the best supported lowest. A total distance stops at 2^60
+// microseconds, as a Duration does.
+spec fn rank_of<K>(series: Series<K>, amounts: [Int]) -> (Int, Int, Int, Int) {
+  opaque
+  steady = steady_gaps(run_of(series, amounts).marks)
+  distance = series.members.sum(member => (member.time.micros() - member.expected.micros()).abs())
+  (-steady, -series.members.size, series.missed.size, min(distance, 1 << 60))
 }
 
 // `amounts` goes by the items' indexes.

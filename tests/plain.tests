@@ -326,7 +326,10 @@ pub fn Jumble.report(self, model: Model) -> Report {
 
 pub fn Jumble.models(self) -> List<Model> {
   var models = List<Model>()
-  for _, group in @items.group_by(item => item.key) { models += @select_and_join(group) }
+  for _, group in @items.group_by(item => item.key) {
+    models += @select_and_join(group).sorted_by(model => model.rank())
+  }
+
   models
 }
 
