@@ -32,13 +32,15 @@ These hold for both searches. `find` treats all amounts as equal.
 17. Duplicates change nothing else in the result. An item that's a member of no series counts as left
     over, even if it's a duplicate.
 18. No series gives way to a multiple of its cadence unless that leaves fewer empty turns.
+19. No series comes after a worse supported one of its key.
 
 ## Other rules
 - A member's expected time is stepped from one fixed member, or from the member before it if the
   series drifts. Both are tried, unless the caller turns drift off, and each series says which fitted.
-- The best supported chain has the most gaps of exactly one step, where a gap counts three times if
-  its two amounts are equal. Then come the most members, the fewest missed turns, and the least total
-  distance from the expected times.
+- The search takes the best supported chain first, by README.md's ranking. The series that take
+  another's place count as found in its place, in the order in which their cadence found them. The
+  result is only sorted at the end, so the rules below go by the order of finding unless they say
+  otherwise.
 - A series has ended if, by `as_of`, it has missed more turns in a row than a series may.
 - An item only counts for the turn that it's nearest to, so the tolerance is never more than half a
   step. The exact halfway point belongs to the earlier turn.
@@ -52,7 +54,7 @@ These hold for both searches. `find` treats all amounts as equal.
 - Between chains with equal support, a fixed one wins, then the cadence that's listed first, and then
   the earliest start.
 - A series that's given another cadence, because that misses fewer turns, keeps the same members and
-  its place in the result.
+  its place in the order of finding.
 - A series is given the cadence that misses the fewest turns before it's asked to give way. So is
   each series that takes its place, afterward, even if it then drifts.
 - A series only gives way to series that hold every one of its members, so one stray member can stop
@@ -62,13 +64,13 @@ These hold for both searches. `find` treats all amounts as equal.
   that steps just as the series' own does is a multiple, by one step.
 - The conditions for giving way concern only time. The series that take another's place, or are given
   another cadence, are grown and ranked by amounts like any others.
-- For giving way, an item is untaken if no series earlier in the result has it. An empty turn counts
+- For giving way, an item is untaken if no series that was found earlier has it. An empty turn counts
   if it's expected at the time of the first member, at that of the last, or between them.
 - When no more series can be found, items that are left over join those that have a turn for them,
-  one at a time: the first series in the result, its earliest gap, and there the turn nearest to turn
-  0. The series is then given the cadence that misses the fewest turns. It keeps its place, and isn't
-  asked to give way again. A drifting one only gains items after its last member, since any other
-  would move its later turns.
+  one at a time: the first series that was found, its earliest gap, and there the turn nearest to turn
+  0. The series is then given the cadence that misses the fewest turns, and isn't asked to give way
+  again. A drifting one only gains items after its last member, since any other would move its later
+  turns.
 - An item only joins if it's close in amount to each neighbor that it would have. Of several on one
   turn, the nearest to the expected time joins, even if another is nearer in amount.
 - A series never takes an item from another, so one can be said to have missed a turn, or to have

@@ -57,9 +57,10 @@ is `start`, or the turn nearest to it. `find` fails with `StalledCadence` if it 
 no later than the one before.
 
 ## What you get
-Keys come in the order in which they first appear, each with its best supported series first: the one
-with the most gaps of exactly one step. If a series gives way to others, by the rule below, they take
-its place.
+Keys come in the order in which they first appear, and each key's series are listed best supported
+first. That's the one with the most gaps of exactly one step, then the most members, the fewest missed
+turns, and the least total distance from the expected times. Those that tie come in the order in which
+they were found.
 
 | Field | Meaning |
 |-|-|
@@ -158,8 +159,8 @@ series that misses no turn never gives way to yearly ones, even if summer time m
 Only the series that this cadence would find alone, without drift, among the untaken items are
 considered. If several cadences qualify, the one with the fewest such empty turns wins, then the
 fewest series, then the least distance, and then the one that's listed first. Its series take the
-place of the one that gave way, best supported first, and don't give way in their turn. Amounts play
-no part in the three conditions, but do decide which series a cadence finds.
+place of the one that gave way, and don't give way in their turn. Amounts play no part in the three
+conditions, but do decide which series a cadence finds.
 
 ## Limits
 These apply to both searches, though amounts that differ avoid many of them. The percentages are for
@@ -219,6 +220,7 @@ For any call of either search that returns:
   last. `has_ended` is true just when no item at `as_of` or later could meet a further turn before
   too many are missed.
 - None of your cadences explains a series' members with fewer missed turns.
+- No series comes after a worse supported one of its key.
 - A key's left-over items make no further series: none of your cadences explains `min_members` or more
   of them.
 - No left-over item could continue a series. If the schedule is fixed, none could fill a missed turn or

@@ -34,8 +34,8 @@ pub type Timing = schedule.Timing
 pub type StalledCadence = slot.StalledCadence
 
 // Returns the series among `items`, which may be in any order. Keys come in the order in which they
-// first appear, and each key's best supported series comes first. One that's better explained as
-// several series of another cadence gives its place to those.
+// first appear, and each key's series are listed best supported first. One that's better explained
+// as several series of another cadence gives way to those.
 //
 // `as_of` is the time up to which the list is complete. It only decides which series have ended.
 pub fn find<Item, K: Key + Copy>(

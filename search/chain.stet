@@ -8,7 +8,7 @@ import ./growth {
   covers, drifting_covers_all, fixed_covers_all, is_full_drifting, is_full_fixed, rising_subset,
 }
 import ./rules { Rules, Tolerance }
-import ./run { Mark, Run, due_after, meets_turn }
+import ./run { Mark, Run, due_after, meets_turn, steady_gaps }
 import ./schedule { Direction, Hit, Schedule }
 import ./support { Support }
 import ./timeline { Event, is_by_time, points_of }
@@ -29,6 +29,20 @@ pub spec fn Chain.is_series(self, events: [Event], cadences: [Cadence], rules: R
 
 pub spec fn Chain.run(self) -> Run {
   Run { cadence: @schedule.cadence, timing: @schedule.timing, marks: @hits.map(hit => hit.mark()) }
+}
+
+// The best supported chain has the lowest rank.
+pub spec fn Chain.rank(self) -> (Int, Int, Int, Int) {
+  opaque
+  distance = min(@hits.sum(hit => micros_off(hit)), 1 << 60)
+  (-steady_gaps(@run().marks), -@hits.size, @run().missed_count(), distance)
+}
+
+pub spec fn are_by_rank(chains: [Chain]) -> Bool {
+  opaque
+  every j in 0..chains.size {
+    every i in 0..j { chains[i].rank() <= chains[j].rank() }
+  }
 }
 
 pub spec fn Chain.is_apart_from(self, other: Chain) -> Bool {
@@ -145,12 +159,15 @@ internal fn Chain.drifting(
 }
 
 pub fn Chain.support(self) -> Support {
+  claim result.steady_gaps == steady_gaps(@run().marks)
   claim result.members == @hits.size
   claim result.missed == @run().missed_count()
   claim result.distance.micros() == min(@hits.sum(hit => micros_off(hit)), 1 << 60)
 
   var support = Support {}.with_first(@hits[0].distance())
   for at in 1..@hits.size {
+    invariant support.steady_gaps == steady_gaps(@run().marks[..at])
+
     (before, hit) = (@hits[at - 1], @hits[at])
     is_same_amount = hit.event.amount == before.event.amount
     support = support.with_member(hit.turn - before.turn - 1, hit.distance(), is_same_amount)

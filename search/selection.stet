@@ -3,7 +3,7 @@
 part proofs/sharing_out
 
 import ./cadence { Cadence }
-import ./chain { Chain, are_apart, is_held }
+import ./chain { Chain, are_apart, are_by_rank, is_held }
 import ./drifting_starts { DriftingStarts, links_stay_current }
 import ./fixed_starts { FixedStarts, are_current, starts_stay_current }
 import ./growth { has_no_fixed_series, same_points_have_no_series, same_points_leave_no_room }
@@ -27,7 +27,7 @@ internal fn select_chains(
     every chain in result { chain.is_series(old timeline.free, cadences, rules) }
   }
 
-  claim if succeeds { are_apart(result) }
+  claim if succeeds { are_apart(result) and are_by_rank(result) }
   claim if succeeds {
     every chain in result { chain.run().misses_fewest(cadences, rules) }
   }
@@ -75,6 +75,9 @@ internal fn select_chains(
       proof join_is_settled(join, chains, old timeline.free, before, remaining, cadences, rules)
       chains[join.position] = join.chain
     } else {
+      spec as_taken = chains
+      sort_by_support(edit chains)
+      proof order_is_free(as_taken, chains, old timeline.free, remaining.free, cadences, rules)
       proof nothing_is_left(chains, old timeline.free, remaining.free, cadences, rules)
       return chains
     }
@@ -90,6 +93,15 @@ internal fn select_chains(
 
 pub spec fn left_over(events: [Event], chains: [Chain]) -> [Event] {
   events.filter(event => not is_held(event, chains))
+}
+
+// The order in which chains were taken isn't always that of their support. Taking one can clear the
+// way for a better one, and each can then give way, change its cadence or gain events. Those that
+// tie keep their order.
+fn sort_by_support(edit chains: [Chain]) {
+  claim is_permutation(chains, old chains) and are_by_rank(chains)
+
+  chains.sort_by(chain => chain.support().rank())
 }
 
 fn take_chains(edit timeline: Timeline, chains: [Chain]) {

@@ -1,14 +1,16 @@
 // The series that one key's items make, as callers see them.
 
+part proofs/reports
+
 import ./amounts { Percent }
 import ./cadence { Cadence }
-import ./chain { Chain, is_held }
+import ./chain { Chain, are_apart, are_by_rank, hits_are_in_order, is_held }
 import ./growth { same_points_have_no_series, same_points_leave_no_room }
 import ./rules as search { MemberCount, Tolerance }
 import ./run { Mark, Run, has_no_series, steady_gaps }
 import ./schedule { Timing }
 import ./selection { left_over, select_chains }
-import ./timeline { Timeline, has_no_repeats, points_of }
+import ./timeline { Event, Timeline, has_no_repeats, points_of }
 import ./turns { Point, any_stalls, is_close, is_near, stalls }
 
 pub data Rules {
@@ -103,12 +105,6 @@ pub fn series_among<K: Key + Copy>(
   spec events = timeline.free
   chains = select_chains(timeline, cadences, terms_of(rules, max_change))
 
-  prove every chain in chains {
-    every j in 0..chain.hits.size {
-      every i in 0..j { chain.hits[i].event.index != chain.hits[j].event.index }
-    }
-  }
-
   var found = List<Series<K>>()
   for at, chain in chains {
     invariant found.size == at
@@ -121,37 +117,38 @@ pub fn series_among<K: Key + Copy>(
   }
 
   prove every at, series in found { identical(run_of(series, amounts), chains[at].run()) }
-  prove if has_no_repeats(indexes) {
-    has_no_series(points_left(indexes, times, amounts, found), cadences, terms)
-      and every series in found {
-        run_of(series, amounts).has_no_room_for(points_left(indexes, times, amounts, found), terms)
-      }
+  proof ranks_are_as_reported(found, chains, amounts, as_of, rules)
+  prove every at, series in found {
+    is_right(series, amounts, cadences, rules, max_change, as_of)
   } by {
-    prove every event in events { is_held(event, chains) == is_member(event.index, found) }
+    report_is_right(series, chains[at], amounts, cadences, rules, max_change, as_of)
+  }
 
-    // So each item that's left is that of an event that's left over.
-    prove every index in indexes {
-      is_member(index, found)
-        or left_over(events, chains).any(event => point_at(index, times, amounts) == event.point())
-    }
+  prove if has_no_repeats(indexes) { share_no_item(found) } by {
+    reports_share_no_item(found, chains, events, terms)
+  }
 
-    same_points_have_no_series(
-      points_of(left_over(events, chains)),
+  prove if has_no_repeats(indexes) {
+    leaves_nothing(
+      found,
+      key,
       points_left(indexes, times, amounts, found),
+      amounts,
       cadences,
       terms,
     )
-
-    prove every at, series in found {
-      run_of(series, amounts).has_no_room_for(points_left(indexes, times, amounts, found), terms)
-    } by {
-      same_points_leave_no_room(
-        chains[at].run(),
-        points_of(left_over(events, chains)),
-        points_left(indexes, times, amounts, found),
-        terms,
-      )
-    }
+  } by {
+    same_items_are_left(found, chains, events, indexes, times, amounts)
+    reports_leave_nothing(
+      found,
+      chains,
+      key,
+      points_of(left_over(events, chains)),
+      points_left(indexes, times, amounts, found),
+      amounts,
+      cadences,
+      terms,
+    )
   }
 
   found
@@ -264,6 +261,7 @@ pub spec fn share_no_item<K>(found: [Series<K>]) -> Bool {
 
 // No series comes after a worse supported one of its key.
 pub spec fn are_best_first<K: Key + Copy>(found: [Series<K>], amounts: [Int]) -> Bool {
+  opaque
   every j in 0..found.size {
     every i in 0..j {
       if found[i].key == found[j].key { rank_of(found[i], amounts) <= rank_of(found[j], amounts) }

@@ -15,7 +15,7 @@ test "a monthly series that was paid on its day in June hasn't ended in July" {
   )
   cadences = [Cadence.weeks(1), Cadence.weeks(2), Cadence.months(1)]
   rules = Rules { tolerance: 48h, allows_drift: false }
-  [_, monthly] = recurring.find(times, _ => 0, paid => paid, cadences, rules, as_of: on(7, 1))
+  [monthly, _] = recurring.find(times, _ => 0, paid => paid, cadences, rules, as_of: on(7, 1))
     else panic("two series")
   expect monthly.members.map(member => member.index) == [0, 1, 2, 3]
   expect monthly.next_expected == on(7, 12) and not monthly.has_ended

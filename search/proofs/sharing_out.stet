@@ -60,6 +60,23 @@ proof fn join_is_settled(
   }
 }
 
+// Nothing that's settled depends on the chains' order.
+proof fn order_is_free(
+  chains: [Chain],
+  sorted: [Chain],
+  events: [Event],
+  free: [Event],
+  cadences: [Cadence],
+  rules: Rules,
+) {
+  require are_settled(chains, events, cadences, rules), are_left_over(free, events, chains)
+  require is_permutation(sorted, chains)
+
+  claim are_settled(sorted, events, cadences, rules) and are_left_over(free, events, sorted)
+
+  permutation_all_pairs(sorted, chains, (a, b) => a.is_apart_from(b))
+}
+
 // What holds of the free events holds of those that are left over, since they're the same.
 proof fn nothing_is_left(
   chains: [Chain],
