@@ -18,6 +18,9 @@ pub data PricedSeries<K> {
   has_set_price: Bool,
   // In order of time, and then of index. None of them is a member of any series.
   duplicates: List<Duplicate>,
+  // Members of other series that would otherwise be its duplicates, in the same order. They belong
+  // to those series alone. Only a series with a set price has any.
+  possible_duplicates: List<Duplicate> = [],
 }
 
 // All that it says of prices follows from its members' amounts.

@@ -4,9 +4,9 @@ import recurring { Cadence, Duplicate, PricedSeries, Rules }
 import time
 import ./amounts { Charge, charge, find_in, monthly, on, summary }
 
-fn the_six() -> List<Charge> { monthly(5, List.filled(6, 999)) }
+pub fn the_six() -> List<Charge> { monthly(5, List.filled(6, 999)) }
 
-fn duplicate(index: Size, month: time.Month, day: time.Day, repeats: Size) -> Duplicate {
+pub fn duplicate(index: Size, month: time.Month, day: time.Day, repeats: Size) -> Duplicate {
   Duplicate { index, time: on(month, day), member_index: repeats }
 }
 
