@@ -4,7 +4,9 @@ pub module
 
 import ./search/amounts
 import ./search/cadence
-import ./search/duplicates { are_in_order, are_listed_once, duplicates_of, is_listed }
+import ./search/duplicates {
+  are_in_order, are_listed_once, duplicates_of, is_alone_elsewhere, is_listed, list_none_twice,
+}
 import ./search/prices { price_each }
 import ./search/rules
 import ./search/run { has_no_series }
@@ -172,21 +174,23 @@ pub fn find_with_amounts<Item, K: Key + Copy>(
     }
   }
 
-  // Each duplicate has its series' key and its member's amount, and is on time for that member's
-  // turn.
+  // Each duplicate, or possible one, has its series' key and its member's amount, and is on time
+  // for that member's turn.
   claim if succeeds {
     every priced in result {
-      are_in_order(priced.duplicates) and every duplicate in priced.duplicates {
-        duplicate.index < items.size
-          and key_of(items[duplicate.index]) == priced.series.key
-          and time_of(items[duplicate.index]) == duplicate.time
-          and any at, member in priced.series.members {
-            member.index == duplicate.member_index
-              and priced.amounts.get(at) == amount_of(items[duplicate.index])
-              and priced.series.has_on_time(at, duplicate.time, rules.tolerance)
-              and -rules.tolerance <= duplicate.time - member.expected <= rules.tolerance
-          }
-      }
+      are_in_order(priced.duplicates)
+        and are_in_order(priced.possible_duplicates)
+        and every duplicate in priced.duplicates + priced.possible_duplicates {
+          duplicate.index < items.size
+            and key_of(items[duplicate.index]) == priced.series.key
+            and time_of(items[duplicate.index]) == duplicate.time
+            and any at, member in priced.series.members {
+              member.index == duplicate.member_index
+                and priced.amounts.get(at) == amount_of(items[duplicate.index])
+                and priced.series.has_on_time(at, duplicate.time, rules.tolerance)
+                and -rules.tolerance <= duplicate.time - member.expected <= rules.tolerance
+            }
+        }
     }
   }
 
@@ -205,6 +209,41 @@ pub fn find_with_amounts<Item, K: Key + Copy>(
               and priced.series.has_on_time(at, time_of(item), rules.tolerance) {
             is_member(index, result.map(other => other.series))
               or is_listed(index, result.map(other => other.duplicates))
+          }
+        }
+      }
+    }
+  }
+
+  // A possible duplicate is listed once, by a series with a set price. It's a member of another, in
+  // which no neighbor has its amount.
+  claim if succeeds {
+    list_none_twice(result.map(priced => priced.possible_duplicates))
+  }
+
+  claim if succeeds {
+    every position, priced in result {
+      all = result.map(other => other.series)
+      all_amounts = items.map(item => amount_of(item))
+      every duplicate in priced.possible_duplicates {
+        priced.has_set_price and is_alone_elsewhere(duplicate.index, position, all, all_amounts)
+      }
+    }
+  }
+
+  // No charge of that kind goes unreported either.
+  claim if succeeds {
+    every position, priced in result {
+      all = result.map(other => other.series)
+      all_amounts = items.map(item => amount_of(item))
+      every at, amount in priced.amounts {
+        every index, item in items {
+          if priced.has_set_price
+              and key_of(item) == priced.series.key
+              and amount_of(item) == amount
+              and priced.series.has_on_time(at, time_of(item), rules.tolerance)
+              and is_alone_elsewhere(index, position, all, all_amounts) {
+            is_listed(index, result.map(other => other.possible_duplicates))
           }
         }
       }

@@ -53,15 +53,41 @@ spec fn Duplicate.belongs_to<K: Key + Copy>(
 
 // No item is listed twice, or is a member as well.
 pub spec fn are_listed_once<K>(lists: [List<Duplicate>], found: [Series<K>]) -> Bool {
+  list_none_twice(lists) and every list in lists {
+    every duplicate in list { not is_member(duplicate.index, found) }
+  }
+}
+
+pub spec fn list_none_twice(lists: [List<Duplicate>]) -> Bool {
   every i, first in lists {
     every m, a in first {
-      not is_member(a.index, found) and every j, second in lists {
+      every j, second in lists {
         every n, b in second {
           if a.index == b.index { i == j and m == n }
         }
       }
     }
   }
+}
+
+// The item at `index` is a member of the series, in which no neighbor has its amount.
+spec fn stands_alone<K>(index: Int, series: Series<K>, amounts: [Int]) -> Bool {
+  any at, member in series.members {
+    member.index == index and every near, other in series.members {
+      if (near - at).abs() == 1 { amounts.get(other.index) != amounts.get(index) }
+    }
+  }
+}
+
+// The item stands alone in one of the series, which isn't the one at `position`.
+pub spec fn is_alone_elsewhere<K>(
+  index: Int,
+  position: Int,
+  found: [Series<K>],
+  amounts: [Int],
+) -> Bool {
+  opaque
+  any other, series in found { other != position and stands_alone(index, series, amounts) }
 }
 
 pub spec fn is_listed(index: Int, lists: [List<Duplicate>]) -> Bool {

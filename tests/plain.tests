@@ -350,12 +350,27 @@ pub fn report_of(series: Series<Int>) -> Report {
   }
 }
 
-// Returns the position of the series that `item` is a duplicate in, and the member that it repeats.
-fn Jumble.repeated_by(self, item: Item, models: [Model]) -> (Int, Item)? {
-  if models.any(model => model.items().has(item)) { return none }
+// Whether the series at `position` may list `item`, as a duplicate or else as a possible one.
+fn may_list(item: Item, position: Int, models: [Model], as_possible: Bool) -> Bool {
+  holder = models.find_where(model => model.items().has(item)) else return not as_possible
+  members = models[holder].items()
+  at = members.find(item) else panic("it's a member")
+  as_possible
+    and holder != position
+    and has_set_price(models[position].items())
+    and [at - 1, at + 1].all(near => members.get(near)?.amount != item.amount)
+}
 
+fn has_set_price(members: [Item]) -> Bool {
+  pairs = List.filled_by(members.size - 1, at => (members[at], members[at + 1]))
+  pairs.count(((a, b)) => a.amount == b.amount) > pairs.size / 2
+}
+
+// Returns the position of the series that lists `item`, and the member that it repeats.
+fn Jumble.repeated_by(self, item: Item, models: [Model], as_possible: Bool) -> (Int, Item)? {
   var fitting = List<(Duration, Int, Item)>()
   for position, model in models {
+    if not may_list(item, position, models, as_possible) { continue }
     for at, member in model.members {
       before = model.members[max(at - 1, 0)]
       (start, base) = model.origin(before)
@@ -370,11 +385,11 @@ fn Jumble.repeated_by(self, item: Item, models: [Model]) -> (Int, Item)? {
   (position, member)
 }
 
-// Returns the duplicates of each of the `models`.
-pub fn Jumble.plain_duplicates(self, models: [Model]) -> List<List<Duplicate>> {
+// Returns the duplicates, or the possible duplicates, of each of the `models`.
+pub fn Jumble.plain_duplicates(self, models: [Model], as_possible: Bool) -> List<List<Duplicate>> {
   var lists = models.map(_ => List<Duplicate>())
   for item in @items.sorted_by(one => (one.time, one.index)) {
-    (position, member) = @repeated_by(item, models) else continue
+    (position, member) = @repeated_by(item, models, as_possible) else continue
     lists[position].push(Duplicate {
       index: item.index,
       time: item.time,
@@ -390,6 +405,7 @@ pub fn Jumble.plain_prices(
   self,
   series: Series<Int>,
   duplicates: [Duplicate],
+  possible_duplicates: [Duplicate],
 ) -> PricedSeries<Int> {
   items = series.members.map(member => @items[member.index])
   pairs = List.filled_by(items.size - 1, at => (items[at], items[at + 1]))
@@ -400,7 +416,8 @@ pub fn Jumble.plain_prices(
       .filter(((a, b)) => a.amount != b.amount)
       .map(((a, b)) => PriceChange { time: b.time, old_amount: a.amount, new_amount: b.amount }),
     next_amount: series.next_expected.map(_ => items[items.size - 1].amount),
-    has_set_price: pairs.count(((a, b)) => a.amount == b.amount) > pairs.size / 2,
+    has_set_price: has_set_price(items),
     duplicates,
+    possible_duplicates,
   }
 }

@@ -1,6 +1,7 @@
 // Compares the search with amounts with the plain version, and with the search by dates.
 
 import random
+import recurring { Rules }
 import ./calendar { billing_history }
 import ./model { interleaved, jumble }
 import ./plain { Item, Jumble, report_of }
@@ -33,8 +34,11 @@ fn agrees_with_plain_version(case: Jumble) {
   models = case.models()
   expect found.map(one => report_of(one.series)) == models.map(model => case.report(model))
 
-  duplicates = case.plain_duplicates(models)
-  for at, one in found { expect one == case.plain_prices(one.series, duplicates[at]) }
+  duplicates = case.plain_duplicates(models, as_possible: false)
+  possible = case.plain_duplicates(models, as_possible: true)
+  for at, one in found {
+    expect one == case.plain_prices(one.series, duplicates[at], possible[at])
+  }
 }
 
 test "with amounts, it finds just what the plain version finds" (seed: u64) {
@@ -65,6 +69,35 @@ test "so it does when some items are charged again" (seed: u64) {
   set_time_limit(120s)
   case = priced(each(jumble(seed), interleaved(seed), billing_history(seed, 3, 6)), seed)
   agrees_with_plain_version(with_repeats(case, seed))
+}
+
+// Plans with a set price, on days that are near each other, among purchases that line up by chance.
+fn plans_among_purchases(seed: u64) -> Jumble {
+  var rng = random.new(seed), charges = List<(Int, Int)>()
+  for _ in 0..1 + rng.below(3) {
+    (start, price) = (rng.below(3), 100 + 10 * rng.below(2))
+    for week in 0..4 + rng.below(3) {
+      charges.push((start + 7 * week + Int(rng.below(4) == 0), price + Int(rng.below(8) == 0)))
+    }
+  }
+
+  for _ in 0..4 + rng.below(8) { charges.push((rng.below(40), 90 + 5 * rng.below(6))) }
+  rng.shuffle(edit charges)
+
+  Jumble {
+    items: List.filled_by(charges.size, index => {
+      (day, amount) = charges[index]
+      Item { index, key: 0, time: Moment.epoch() + 24h * day, amount }
+    }),
+    beats: [:days(5), :days(7)],
+    rules: Rules { tolerance: 24h * (1 + rng.below(3)), min_members: 2 + rng.below(2) },
+    as_of: Moment.epoch(),
+    max_change: 25,
+  }
+}
+
+test "so it does when purchases make series with second charges" (seed: u64) {
+  agrees_with_plain_version(with_repeats(plans_among_purchases(seed), seed))
 }
 
 test "if all amounts are equal, it finds just what dates alone do" (
