@@ -1,12 +1,5 @@
 # Notes
 
-## Open questions about the spec
-- Should a repeated charge that's a member of another series be pointed out? A duplicate belongs to
-  its series, and no item may belong to two, so it isn't listed. A subscription that's charged twice
-  on its day, three months running, is therefore two series with no duplicates.
-- Which member does an item repeat, if it's on time for several with its amount? It can only be listed
-  once, so it goes to the turn that's expected nearest to it.
-
 ## Rules that must always hold
 These hold for both searches. `find` treats all amounts as equal.
 1. No item belongs to two series, or to one series twice, whether as a member or as a duplicate.
@@ -33,6 +26,8 @@ These hold for both searches. `find` treats all amounts as equal.
     over, even if it's a duplicate.
 18. No series gives way to a multiple of its cadence unless that leaves fewer empty turns.
 19. No series comes after a worse supported one of its key.
+20. Every possible duplicate is listed just once. It belongs to its own series alone, so members and
+    duplicates still count no charge twice.
 
 ## Other rules
 - A member's expected time is stepped from one fixed member, or from the member before it if the
@@ -76,6 +71,8 @@ These hold for both searches. `find` treats all amounts as equal.
 - A series never takes an item from another, so one can be said to have missed a turn, or to have
   ended, although another series has an item on that turn.
 - If an item could repeat several members whose turns are expected equally near to it, it goes to the
-  first of their series in the result, and there to the earlier turn.
+  first of their series in the result, as that's reported, and there to the earlier turn. That goes
+  for duplicates and possible duplicates alike.
+- A member's neighbors are the members just before and after it, even across missed turns.
 - Items later than `as_of` are searched like any others.
 - A series whose cadence has no more turns has ended. Calendar months run from the year 0 to 9999.

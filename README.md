@@ -119,6 +119,7 @@ demo/main.stet does the same for a bank statement in CSV, and shows the rest of 
 | `next_amount` | The last member's amount, or none if there's no next turn. |
 | `has_set_price` | Whether more than half of its pairs of neighbors have equal amounts. That tells subscriptions from chance, though a bill that varies has no set price either. |
 | `duplicates` | The further charges for turns that have a member, in order of time and then of position. Each has its `index` in your list, its `time`, and the `member_index` in your list of the member that it repeats. |
+| `possible_duplicates` | Further charges that are members of another series, with the same fields and order. Only a series with a set price has any. |
 
 The rules are those of `find`, with these changes. If all amounts are equal, the two find the same
 series.
@@ -139,6 +140,12 @@ come before the member or after it. A turn may have several.
   that's expected nearest to it.
 - Duplicates are found last, and change nothing else. They don't count toward `min_members`, the
   support, the price changes or the set price. Wherever this page says *left over*, that includes them.
+
+A second charge can also land in another series, as when it lines up with two purchases by chance. So
+a series with a set price lists its *possible duplicates*: the items that would be its duplicates,
+except that they're members of another series, in which no neighbor has their amount.
+- Each belongs to its own series alone, so don't add it to this one's cost.
+- Each is listed once, at the nearest turn among the series that could list it.
 
 ## One series or several
 Charges on the 5th, 12th and 20th of each month also fit one drifting weekly series. They're reported
@@ -203,8 +210,10 @@ Amounts can't settle everything either:
 - **A separate purchase at the same price looks just like a duplicate,** if it's on time.
 - **A refund doesn't cancel a duplicate,** so one that's listed may have been paid back already.
 - **Second charges that recur are a series of their own,** and not duplicates. With the default rules,
-  a subscription that's charged twice on its day, three months running, is two series. Nor is a second
-  charge listed if any other series has it as a member.
+  a subscription that's charged twice on its day, three months running, is two series. Nor are they
+  possible duplicates, since their neighbors have the same amount.
+- **A bill that varies isn't told of a second charge that another series holds,** since only a series
+  with a set price lists possible duplicates.
 
 ## What's proved
 An item is *on time* for a turn if it's within the tolerance of the turn's expected time, and no more
@@ -233,6 +242,8 @@ With amounts, also:
 - Each duplicate is an item of your list with its series' key and its member's amount, and is on time
   for that member's turn. Every left-over item of that kind is listed, in order of time and then of
   position.
+- The same goes for possible duplicates. Only a series with a set price lists one, and it's a member
+  of another series, in which no neighbor has its amount. Every item of that kind is listed, just once.
 
 These rules don't say that the items were shared out well, and those about left-over items don't cover
 a member of another series. So a subscription can still be missed, split or cut short, and a second
@@ -265,7 +276,8 @@ Only tested:
   series are the ones that its turns should take. An item that's left over joins the first series that
   has room.
 - If all amounts are equal, `find_with_amounts` finds just the series that `find` does.
-- An item that could repeat several members goes to the nearest turn.
+- An item that could repeat several members goes to the nearest turn, as a duplicate or a possible
+  one.
 - A series does give way whenever the rule says so, and to the series that the rule picks. That
   includes the shortcuts that rule a split out early.
 - Keys come in the order in which they first appear.

@@ -6,8 +6,9 @@ import ./search/amounts
 import ./search/cadence
 import ./search/duplicates {
   are_in_order, are_listed_once, duplicates_of, is_alone_elsewhere, is_listed, list_none_twice,
+  possible_duplicates_of,
 }
-import ./search/prices { price_each }
+import ./search/prices { amounts_of, is_set_price, price_each }
 import ./search/rules
 import ./search/run { has_no_series }
 import ./search/schedule
@@ -107,8 +108,8 @@ pub fn find<Item, K: Key + Copy>(
 }
 
 // Does the same as `find`, but also uses each item's amount to tell series apart, and reports price
-// changes and duplicates. From one member to the next, the amount keeps its sign, and changes by at
-// most `max_change_percent` of the one that's nearer to zero.
+// changes, duplicates and possible duplicates. From one member to the next, the amount keeps its
+// sign, and changes by at most `max_change_percent` of the one that's nearer to zero.
 pub fn find_with_amounts<Item, K: Key + Copy>(
   items: [Item],
   key_of: fn(Item) -> K,
@@ -266,10 +267,11 @@ pub fn find_with_amounts<Item, K: Key + Copy>(
   }
 
   lists = duplicates_of(found, groups, times, amounts, rules.tolerance)
+  set_prices = found.map(series => is_set_price(amounts_of(series, amounts)))
+  possible = possible_duplicates_of(found, set_prices, groups, times, amounts, rules.tolerance)
   prove every index, item in items { groups.get(key_of(item)) is some(group) and group.has(index) }
-  prove every position, list in lists {
-    series = found[position]
-    every duplicate in list {
+  prove every position, series in found {
+    every duplicate in lists[position] + possible[position] {
       duplicate.index < items.size
         and key_of(items[duplicate.index]) == series.key
         and time_of(items[duplicate.index]) == duplicate.time
@@ -281,19 +283,22 @@ pub fn find_with_amounts<Item, K: Key + Copy>(
     }
   }
 
-  prove every series in found {
+  prove every position, series in found {
     every at, member in series.members {
       every index, item in items {
         if key_of(item) == series.key
             and amounts.get(member.index) == amount_of(item)
             and series.has_on_time(at, time_of(item), rules.tolerance) {
-          is_member(index, found) or is_listed(index, lists)
+          (is_member(index, found) or is_listed(index, lists))
+            and if set_prices[position] and is_alone_elsewhere(index, position, found, amounts) {
+              is_listed(index, possible)
+            }
         }
       }
     }
   }
 
-  price_each(found, amounts, lists)
+  price_each(found, amounts, lists, possible)
 }
 
 // Returns the series of each key in turn. `groups` has the indexes of each key's items.

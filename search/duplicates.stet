@@ -1,7 +1,7 @@
 // Finds the items that repeat a member, once the series are settled.
 
 import ./rules { Tolerance }
-import ./series { Series, is_member }
+import ./series { Series, is_member, share_no_item }
 import ./slot { Slot }
 import ./timeline { Event, Timeline, is_by_time }
 import ./turns { stalls }
@@ -17,6 +17,14 @@ pub data Duplicate {
 
 // A duplicate for the series at `position`, and how far it is from its turn's expected time.
 data Repeat { position: Size, duplicate: Duplicate, distance: Duration }
+
+// Says which `series` may list repeats, by position, and which `items` may be listed, by index. If
+// one of those is a member, `owners` has the position of its series, which may not list it.
+data Scope { series: List<Bool>, items: List<Bool>, owners: Map<Size, Size> }
+
+spec fn Scope.allows(self, position: Size, index: Size) -> Bool {
+  @series.get(position) == true and @items.get(index) == true and @owners.get(index) != position
+}
 
 // The item at `index` has the key and the amount of the member at `at`, and is on time for its
 // turn.
@@ -73,9 +81,14 @@ pub spec fn list_none_twice(lists: [List<Duplicate>]) -> Bool {
 // The item at `index` is a member of the series, in which no neighbor has its amount.
 spec fn stands_alone<K>(index: Int, series: Series<K>, amounts: [Int]) -> Bool {
   any at, member in series.members {
-    member.index == index and every near, other in series.members {
-      if (near - at).abs() == 1 { amounts.get(other.index) != amounts.get(index) }
-    }
+    member.index == index and is_unlike_neighbors(series, at, amounts)
+  }
+}
+
+spec fn is_unlike_neighbors<K>(series: Series<K>, at: Int, amounts: [Int]) -> Bool {
+  member = series.members.get(at) else return false
+  every near, other in series.members {
+    if (near - at).abs() == 1 { amounts.get(other.index) != amounts.get(member.index) }
   }
 }
 
@@ -141,31 +154,164 @@ pub fn duplicates_of<K: Key + Copy>(
     }
   }
 
-  // Callers add up what each series has cost, so no item may be listed twice. That's why members
-  // are left out, and why each item only keeps one repeat.
-  left = left_by_key(found, groups, times, amounts)
+  // Callers add up what each series has cost, so members are left out.
+  var is_left = List.filled(times.size, true)
+  for series in found {
+    for member in series.members { is_left[member.index] = false }
+  }
+
+  prove every index, left in is_left { left != is_member(index, found) }
+
+  scope = Scope { series: List.filled(found.size, true), items: is_left, owners: Map() }
+  repeats_in(scope, found, groups, times, amounts, tolerance)
+}
+
+// Does the same for possible duplicates. `has_set_price` goes by the series' positions.
+pub fn possible_duplicates_of<K: Key + Copy>(
+  found: [Series<K>],
+  has_set_price: [Bool],
+  groups: Map<K, List<Size>>,
+  times: [Moment],
+  amounts: [Int],
+  tolerance: Tolerance,
+) -> List<List<Duplicate>> {
+  claim if fails {
+    any series in found { stalls(series.cadence) }
+  }
+
+  claim if succeeds { result.size == found.size and list_none_twice(result) }
+  claim if succeeds {
+    every position, list in result {
+      are_in_order(list) and every duplicate in list {
+        duplicate.belongs_to(found[position], groups, times, amounts, tolerance)
+          and has_set_price.get(position) == true
+          and is_alone_elsewhere(duplicate.index, position, found, amounts)
+      }
+    }
+  }
+
+  claim if succeeds and share_no_item(found) {
+    every position, series in found {
+      every at in 0..series.members.size {
+        every index in 0..times.size {
+          if repeats(index, series, at, groups, times, amounts, tolerance)
+              and has_set_price.get(position) == true
+              and is_alone_elsewhere(index, position, found, amounts) {
+            is_listed(index, result)
+          }
+        }
+      }
+    }
+  }
+
+  owners = lone_members(found, amounts)
+  items = List.filled_by(times.size, index => owners.has(index))
+  repeats_in(
+    Scope { series: has_set_price, items, owners },
+    found,
+    groups,
+    times,
+    amounts,
+    tolerance,
+  )
+}
+
+// Returns the index of each member whose amount no neighbor has, with its series' position.
+fn lone_members<K: Key + Copy>(found: [Series<K>], amounts: [Int]) -> Map<Size, Size> {
+  claim every index, position in result {
+    position < found.size and stands_alone(index, found[position], amounts)
+  }
+
+  claim every series in found {
+    every at, member in series.members {
+      if is_unlike_neighbors(series, at, amounts) { result.has(member.index) }
+    }
+  }
+
+  var owners = Map<Size, Size>()
+  for position, series in found {
+    for at, member in series.members {
+      (before, after) = (series.members.get(at - 1), series.members.get(at + 1))
+      if before is some(other) and amounts[other.index] == amounts[member.index] { continue }
+      if after is some(other) and amounts[other.index] == amounts[member.index] { continue }
+      owners[member.index] = position
+    }
+  }
+
+  owners
+}
+
+// Lists each item that repeats a member, at the nearest turn of the series that `scope` allows it.
+fn repeats_in<K: Key + Copy>(
+  scope: Scope,
+  found: [Series<K>],
+  groups: Map<K, List<Size>>,
+  times: [Moment],
+  amounts: [Int],
+  tolerance: Tolerance,
+) -> List<List<Duplicate>> {
+  claim if fails {
+    any series in found { stalls(series.cadence) }
+  }
+
+  claim if succeeds { result.size == found.size and list_none_twice(result) }
+  claim if succeeds {
+    every position, list in result {
+      are_in_order(list) and every duplicate in list {
+        scope.allows(position, duplicate.index)
+          and duplicate.belongs_to(found[position], groups, times, amounts, tolerance)
+      }
+    }
+  }
+
+  claim if succeeds {
+    every position, series in found {
+      every at in 0..series.members.size {
+        every index in 0..times.size {
+          if scope.allows(position, index)
+              and repeats(index, series, at, groups, times, amounts, tolerance) {
+            is_listed(index, result)
+          }
+        }
+      }
+    }
+  }
+
+  // No item may be listed twice, so each only keeps one repeat.
+  offered = events_by_key(scope, found, groups, times, amounts)
   var nearest = Map<Size, Repeat>()
   for position, series in found {
-    invariant are_sound(nearest, found, groups, times, amounts, tolerance)
+    invariant are_sound(nearest, scope, found, groups, times, amounts, tolerance)
     invariant every done in 0..position {
       every at in 0..found[done].members.size {
         every index in 0..times.size {
-          if repeats(index, found[done], at, groups, times, amounts, tolerance) {
-            is_member(index, found) or nearest.has(index)
+          if scope.allows(done, index)
+              and repeats(index, found[done], at, groups, times, amounts, tolerance) {
+            nearest.has(index)
           }
         }
       }
     }
 
-    offer_repeats(edit nearest, position, series, left[series.key], amounts, tolerance)
+    if not scope.series[position] { continue }
+    offer_repeats(
+      edit nearest,
+      position,
+      series,
+      offered[series.key],
+      scope.owners,
+      amounts,
+      tolerance,
+    )
   }
 
   lists_of(nearest, found.size)
 }
 
-// Each repeat is kept under its item's index. That item is no member, and belongs to its series.
+// Each repeat is kept under its item's index. That item belongs to its series, which may list it.
 spec fn are_sound<K: Key + Copy>(
   nearest: Map<Size, Repeat>,
+  scope: Scope,
   found: [Series<K>],
   groups: Map<K, List<Size>>,
   times: [Moment],
@@ -174,19 +320,20 @@ spec fn are_sound<K: Key + Copy>(
 ) -> Bool {
   every index, repeat in nearest {
     repeat.duplicate.index == index
-      and not is_member(index, found)
+      and scope.allows(repeat.position, index)
       and repeat.position < found.size
       and repeat.duplicate.belongs_to(found[repeat.position], groups, times, amounts, tolerance)
   }
 }
 
-// Gives the series at `position` each of the `events` that repeats one of its members, unless that
-// event already has a turn that's as near.
+// Gives the series at `position` each of the `events` that repeats one of its members, unless it
+// owns that event, or the event already has a turn that's as near.
 fn offer_repeats<K: Key + Copy>(
   edit nearest: Map<Size, Repeat>,
   position: Size,
   series: Series<K>,
   events: [Event],
+  owners: Map<Size, Size>,
   amounts: [Int],
   tolerance: Tolerance,
 ) {
@@ -196,20 +343,24 @@ fn offer_repeats<K: Key + Copy>(
   claim every index, _ in old nearest { nearest.has(index) }
   claim every index, repeat in nearest {
     (old nearest).get(index) == repeat
-      or (repeat.position == position and repeat.duplicate.index == index and any event in events {
-        event.index == index
-          and event.time == repeat.duplicate.time
-          and any at, member in series.members {
-            member.index == repeat.duplicate.member_index
-              and amounts.get(member.index) == event.amount
-              and series.has_on_time(at, event.time, tolerance)
-          }
-      })
+      or (repeat.position == position
+        and repeat.duplicate.index == index
+        and owners.get(index) != position
+        and any event in events {
+          event.index == index
+            and event.time == repeat.duplicate.time
+            and any at, member in series.members {
+              member.index == repeat.duplicate.member_index
+                and amounts.get(member.index) == event.amount
+                and series.has_on_time(at, event.time, tolerance)
+            }
+        })
   }
 
   claim every at, member in series.members {
     every event in events {
       if succeeds
+          and owners.get(event.index) != position
           and amounts.get(member.index) == event.amount
           and series.has_on_time(at, event.time, tolerance) {
         nearest.has(event.index)
@@ -220,7 +371,7 @@ fn offer_repeats<K: Key + Copy>(
   for at, member in series.members {
     slot = slot_of(series, at, tolerance)
     for event in slot.within(events) {
-      if event.amount != amounts[member.index] { continue }
+      if event.amount != amounts[member.index] or owners.get(event.index) == position { continue }
       distance = (event.time - slot.expected).abs()
       if nearest.get(event.index) is some(rival) and rival.distance <= distance { continue }
       duplicate = Duplicate { index: event.index, time: event.time, member_index: member.index }
@@ -266,43 +417,37 @@ fn lists_of(nearest: Map<Size, Repeat>, count: Size) -> List<List<Duplicate>> {
   lists
 }
 
-// Returns the items that are members of no series, in order of time, for each key that has a
-// series.
-fn left_by_key<K: Key + Copy>(
+// Returns the items that may be listed, in order of time, for each key whose series may list any.
+fn events_by_key<K: Key + Copy>(
+  scope: Scope,
   found: [Series<K>],
   groups: Map<K, List<Size>>,
   times: [Moment],
   amounts: [Int],
 ) -> Map<K, List<Event>> {
   claim every key, events in result {
-    groups.get(key) is some(group) and are_left(events, group, found, times, amounts)
+    groups.get(key) is some(group) and are_offered(events, group, scope, times, amounts)
   }
 
-  var is_taken = List.filled(times.size, false)
-  for series in found {
-    for member in series.members { is_taken[member.index] = true }
-  }
-
-  prove every index, taken in is_taken { taken == is_member(index, found) }
-
-  var left = Map<K, List<Event>>()
-  for key, group in groups {
-    invariant every done, events in left {
-      groups.get(done) is some(indexes) and are_left(events, indexes, found, times, amounts)
+  var offered = Map<K, List<Event>>()
+  for position, series in found {
+    invariant every key, events in offered {
+      groups.get(key) is some(group) and are_offered(events, group, scope, times, amounts)
     }
 
-    free = group.filter(index => not is_taken[index])
-    if free.size < group.size { left[key] = Timeline.new(free, times, amounts).free }
+    if not scope.series[position] or offered.has(series.key) { continue }
+    indexes = groups[series.key].filter(index => scope.items[index])
+    offered[series.key] = Timeline.new(indexes, times, amounts).free
   }
 
-  left
+  offered
 }
 
-// `events` are just those of the items at `indexes` that are members of no series.
-spec fn are_left<K>(
+// `events` are just those of the items at `indexes` that may be listed.
+spec fn are_offered(
   events: [Event],
   indexes: [Size],
-  found: [Series<K>],
+  scope: Scope,
   times: [Moment],
   amounts: [Int],
 ) -> Bool {
@@ -310,12 +455,12 @@ spec fn are_left<K>(
   is_by_time(events)
     and (every event in events {
       indexes.has(event.index)
-        and not is_member(event.index, found)
+        and scope.items.get(event.index) == true
         and times.get(event.index) == event.time
         and amounts.get(event.index) == event.amount
     })
     and every index in indexes {
-      is_member(index, found) or any event in events { event.index == index }
+      scope.items.get(index) != true or any event in events { event.index == index }
     }
 }
 
