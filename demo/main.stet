@@ -1,5 +1,5 @@
 // Lists the regular payments in half a year of a bank statement, their price changes and any that
-// were charged twice.
+// were charged twice, or may have been.
 
 import csv
 import recurring { Cadence, PricedSeries, Rules }
@@ -30,6 +30,13 @@ fn print_series(priced: PricedSeries<Text>, payments: [Payment]) {
     Console.print("  charged {again.amount} on {again.date}, as well as on {original.date}")
   }
 
+  for duplicate in priced.possible_duplicates {
+    (again, original) = (payments[duplicate.index], payments[duplicate.member_index])
+    Console.print(
+      "  possible duplicate: {again.amount} on {again.date}, as well as on {original.date}"
+    )
+  }
+
   if series.has_ended {
     Console.print("  seems to have ended")
   } else if series.next_expected is some(next) and priced.next_amount is some(cents) {
@@ -53,6 +60,8 @@ fn main() {
   )
 
   for priced in found { print_series(priced, payments) }
+
+  // A possible duplicate is already counted, as a member of its own series.
   in_series = found.sum(priced => priced.series.members.size + priced.duplicates.size)
   Console.print("{payments.size - in_series} of the {payments.size} payments are in no series.")
 }

@@ -1,6 +1,6 @@
 import system { FakeLog, FakeStdout }
 
-test "the demo finds the statement's six series, their price changes and a duplicate" {
+test "the demo finds the statement's eight series, their price changes and second charges" {
   var stdout = FakeStdout.new()
   code = with Console = edit stdout, Log = FakeLog.new() { main() }
   expect code == 0
@@ -21,6 +21,18 @@ test "the demo finds the statement's six series, their price changes and a dupli
     Window cleaner: monthly, drifting
       6 payments, from 25.00 on 2026-01-09
       next expected 25.00 on 2026-07-18
+    Game store: monthly
+      6 payments, from 4.99 on 2026-01-14
+      possible duplicate: 4.99 on 2026-03-15, as well as on 2026-03-14
+      next expected 4.99 on 2026-07-14
+    Game store: weekly, no set price
+      4 payments, from 4.99 on 2026-03-15
+      missed 2026-03-28
+      missed 2026-04-11
+      changed from 4.99 to 4.49 on 2026-03-21
+      changed from 4.49 to 3.99 on 2026-04-04
+      changed from 3.99 to 3.49 on 2026-04-18
+      seems to have ended
     Electricity: monthly, no set price
       4 payments, from 95.40 on 2026-01-20
       changed from 95.40 to 88.15 on 2026-02-20
@@ -30,7 +42,7 @@ test "the demo finds the statement's six series, their price changes and a dupli
     Landlord: monthly
       6 payments, from 950.00 on 2026-01-31
       next expected 950.00 on 2026-07-31
-    6 of the 41 payments are in no series.
+    6 of the 51 payments are in no series.
 
     """
 }
