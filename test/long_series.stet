@@ -1,5 +1,6 @@
 // Fails if the search with amounts takes too much memory for a long series of hourly readings.
 
+import random
 import recurring { Cadence, Rules }
 import unix { Process }
 
@@ -12,6 +13,16 @@ const half_a_year = 4380
 
 fn punctual(hours: Size) -> List<Reading> {
   List.filled_by(hours, hour => Reading { time: new_year + 1h * hour, amount: 1000 + hour % 100 })
+}
+
+// Readings with random amounts, each up to `minutes` early or late. Chains from different starts
+// then differ, in which readings are on time for them and in which meter they follow.
+fn ragged(hours: Size, meters: Size, minutes: Size) -> List<Reading> {
+  var rng = random.new(1)
+  List.filled_by(hours * meters, at => Reading {
+    time: new_year + 1h * (at / meters) + 1s * (rng.below(120 * minutes + 1) - 60 * minutes),
+    amount: 1000 + rng.below(100),
+  })
 }
 
 // Each of the `meters` should come out as an hourly series with no set price. The peak is that of
@@ -46,6 +57,9 @@ fn measure(title: Str, readings: [Reading], meters: Int, max_megabytes: Int) {
 
 fn main() {
   measure("half a year", punctual(half_a_year), meters: 1, max_megabytes: 50)
+  measure("ragged readings", ragged(half_a_year, 1, minutes: 3), meters: 1, max_megabytes: 50)
+  measure("two meters", ragged(half_a_year / 2, 2, minutes: 0), meters: 2, max_megabytes: 50)
+  measure("two ragged meters", ragged(half_a_year / 2, 2, minutes: 3), meters: 2, max_megabytes: 50)
   measure("one year", punctual(2 * half_a_year), meters: 1, max_megabytes: 100)
   measure("two years", punctual(4 * half_a_year), meters: 1, max_megabytes: 200)
 }
