@@ -74,5 +74,7 @@ These hold for both searches. `find` treats all amounts as equal.
   first of their series in the result, as that's reported, and there to the earlier turn. That goes
   for duplicates and possible duplicates alike.
 - A member's neighbors are the members just before and after it, even across missed turns.
+- Memory grows about in step with a series' length. With amounts, it stays under 100 MB for a year of
+  hourly readings, and under 200 MB for two.
 - Items later than `as_of` are searched like any others.
 - A series whose cadence has no more turns has ended. Calendar months run from the year 0 to 9999.

@@ -320,5 +320,8 @@ the slowest keys have hundreds of items on each of a few dates, under cadences t
 tell apart. With 2,000 such items and six cadences, the worst that were found took 12 s within two
 days, and 50 s within 17 days. A key whose amounts are all equal is about as quick as with `find`.
 
+Memory grows about in step with a series' length, though the time grows with its square. With amounts,
+a year of hourly readings that vary takes 5 MB and 7 s, and two years take 10 MB and 30 s.
+
 Empty turns are stepped through one at a time, up to `max_missed_in_a_row`. So keep that small if a
 cadence is very short: with no limit and a gap of one second, six items in 300 days take 7 s.

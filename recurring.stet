@@ -5,8 +5,8 @@ pub module
 import ./search/amounts
 import ./search/cadence
 import ./search/duplicates {
-  are_in_order, are_listed_once, duplicates_of, is_alone_elsewhere, is_listed, list_none_twice,
-  possible_duplicates_of,
+  are_in_order, are_listed_once, duplicates_of, groups_give_keys, is_alone_elsewhere, is_listed,
+  list_none_twice, possible_duplicates_of,
 }
 import ./search/prices { amounts_of, is_set_price, price_each }
 import ./search/rules
@@ -120,6 +120,8 @@ pub fn find_with_amounts<Item, K: Key + Copy>(
   max_change_percent: Percent,
   as_of: Moment,
 ) -> List<PricedSeries<K>> fails StalledCadence {
+  spec keys = items.map(item => key_of(item))
+
   claim if fails { any_stalls(cadences) }
   claim if succeeds { share_no_item(result.map(priced => priced.series)) }
   claim if succeeds {
@@ -272,15 +274,11 @@ pub fn find_with_amounts<Item, K: Key + Copy>(
   prove every index, item in items { groups.get(key_of(item)) is some(group) and group.has(index) }
   prove every position, series in found {
     every duplicate in lists[position] + possible[position] {
-      duplicate.index < items.size
-        and key_of(items[duplicate.index]) == series.key
-        and time_of(items[duplicate.index]) == duplicate.time
-        and any at, member in series.members {
-          member.index == duplicate.member_index
-            and amounts.get(member.index) == amount_of(items[duplicate.index])
-            and series.has_on_time(at, duplicate.time, rules.tolerance)
-        }
+      duplicate.is_true_of(series, keys, times, amounts, rules.tolerance)
     }
+  } by {
+    groups_give_keys(lists[position], series, keys, groups, times, amounts, rules.tolerance)
+    groups_give_keys(possible[position], series, keys, groups, times, amounts, rules.tolerance)
   }
 
   prove every position, series in found {

@@ -59,6 +59,46 @@ spec fn Duplicate.belongs_to<K: Key + Copy>(
   }
 }
 
+// The same, but by each item's key.
+pub spec fn Duplicate.is_true_of<K: Key + Copy>(
+  self,
+  series: Series<K>,
+  keys: [K],
+  times: [Moment],
+  amounts: [Int],
+  tolerance: Tolerance,
+) -> Bool {
+  keys.get(@index) == series.key
+    and times.get(@index) == @time
+    and any at, member in series.members {
+      member.index == @member_index
+        and amounts.get(member.index) == amounts.get(@index)
+        and series.has_on_time(at, @time, tolerance)
+    }
+}
+
+pub proof fn groups_give_keys<K: Key + Copy>(
+  list: [Duplicate],
+  series: Series<K>,
+  keys: [K],
+  groups: Map<K, List<Size>>,
+  times: [Moment],
+  amounts: [Int],
+  tolerance: Tolerance,
+) {
+  require every duplicate in list {
+    duplicate.belongs_to(series, groups, times, amounts, tolerance)
+  }
+
+  require every key, group in groups {
+    every index in group { keys.get(index) == key }
+  }
+
+  claim every duplicate in list {
+    duplicate.is_true_of(series, keys, times, amounts, tolerance)
+  }
+}
+
 // No item is listed twice, or is a member as well.
 pub spec fn are_listed_once<K>(lists: [List<Duplicate>], found: [Series<K>]) -> Bool {
   list_none_twice(lists) and every list in lists {

@@ -10,6 +10,7 @@ import ./chain { Chain }
 import ./growth {
   fixed_covers_all, has_no_fixed_series, is_full_fixed, is_grown, is_spent, stays_full,
 }
+import ./orders { Orders, Pool, are_free }
 import ./rules { Rules }
 import ./run { Run }
 import ./support { Support }
@@ -19,7 +20,7 @@ import ./turns { counts, stalls }
 // What a start's chain was when it was last grown. `orders` has those of its events.
 data Grown {
   support: Support = Support {},
-  orders: List<Size> = [],
+  orders: Frozen<Orders> = Frozen.of(Orders.few([])),
   chain: ProofOnly<Chain?> = proof_only(none),
 }
 
@@ -42,9 +43,9 @@ pub fn GrownStarts.new(timeline: Timeline, cadence: Cadence, rules: Rules) -> Gr
   claim if fails { stalls(cadence) }
   claim if succeeds { result.is_current(timeline, cadence, rules) }
 
-  var by_order = List.filled(timeline.size(), Grown {})
+  var by_order = List.filled(timeline.size(), Grown {}), pool = Pool.new()
   for start in timeline.free {
-    by_order[start.order] = grow(start, timeline, cadence, rules)
+    by_order[start.order] = grow(start, timeline, cadence, rules, edit pool)
   }
 
   GrownStarts { by_order }
@@ -69,7 +70,7 @@ internal fn GrownStarts.best(
     has_no_fixed_series(points_of(timeline.free), cadence, rules)
   }
 
-  var best: (Support, Event)? = none
+  var best: (Support, Event)? = none, pool = Pool.new()
   for at, start in timeline.free {
     invariant if best is some((_, chosen)) {
       timeline.free.has(chosen) and has_enough(chosen, timeline, cadence, rules)
@@ -80,9 +81,7 @@ internal fn GrownStarts.best(
     }
 
     edit grown = @by_order[start.order]
-    if grown.orders.any(order => timeline.is_taken(order)) {
-      grown = grow(start, timeline, cadence, rules)
-    }
+    if grown.orders.has_taken(timeline) { grown = grow(start, timeline, cadence, rules, edit pool) }
 
     proof size_decides(grown, start, timeline, cadence, rules)
     if grown.support.members < rules.min_members { continue }
@@ -93,7 +92,13 @@ internal fn GrownStarts.best(
   Chain.fixed(timeline.free, (try best).1, cadence, rules)
 }
 
-fn grow(start: Event, timeline: Timeline, cadence: Cadence, rules: Rules) -> Grown {
+fn grow(
+  start: Event,
+  timeline: Timeline,
+  cadence: Cadence,
+  rules: Rules,
+  edit pool: Pool,
+) -> Grown {
   proved require timeline.free.has(start)
 
   claim if fails { stalls(cadence) }
@@ -104,7 +109,7 @@ fn grow(start: Event, timeline: Timeline, cadence: Cadence, rules: Rules) -> Gro
   chain = Chain.fixed(timeline.free, start, cadence, rules) else return Grown {}
   Grown {
     support: chain.support(),
-    orders: chain.hits.map(hit => hit.event.order),
+    orders: pool.keep(chain.hits.map(hit => hit.event.order)),
     chain: proof_only(chain),
   }
 }

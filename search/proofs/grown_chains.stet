@@ -21,18 +21,14 @@ spec fn Grown.holds(
     and is_full_fixed(chain.run(), points_of(timeline.free), rules)
     and @support.members == chain.hits.size
     and every hit in chain.hits {
-      @orders.has(hit.event.order) and every other in timeline.free {
+      @orders.all().has(hit.event.order) and every other in timeline.free {
         if other.order == hit.event.order { other == hit.event }
       }
     }
 }
 
 // None of its events has been taken.
-spec fn Grown.is_whole(self, timeline: Timeline) -> Bool {
-  every order in @orders {
-    any event in timeline.free { event.order == order }
-  }
-}
+spec fn Grown.is_whole(self, timeline: Timeline) -> Bool { are_free(@orders.all(), timeline) }
 
 spec fn has_enough(start: Event, timeline: Timeline, cadence: Cadence, rules: Rules) -> Bool {
   any run: Run {
