@@ -4,14 +4,14 @@ import random
 import recurring { Cadence, Rules }
 import unix { Process }
 
-data Reading { time: Moment, amount: Int }
-data WrongSeries { title: Text, found: Int }
-data TooMuchMemory { title: Text, megabytes: Int }
+pub data Reading { time: Moment, amount: Int }
+pub data WrongSeries { title: Text, found: Int }
+pub data TooMuchMemory { title: Text, megabytes: Int }
 
 const new_year = Moment.from_seconds(1_767_225_600)
-const half_a_year = 4380
+pub const half_a_year = 4380
 
-fn punctual(hours: Size) -> List<Reading> {
+pub fn punctual(hours: Size) -> List<Reading> {
   List.filled_by(hours, hour => Reading { time: new_year + 1h * hour, amount: 1000 + hour % 100 })
 }
 
@@ -27,7 +27,7 @@ fn ragged(hours: Size, meters: Size, minutes: Size) -> List<Reading> {
 
 // Each of the `meters` should come out as an hourly series with no set price. The peak is that of
 // the whole process, so the lists have to come in order of their limits.
-fn measure(title: Str, readings: [Reading], meters: Int, max_megabytes: Int) {
+pub fn measure(title: Str, readings: [Reading], meters: Int, max_megabytes: Int) {
   began = Clock.monotonic()
   found = recurring.find_with_amounts(
     readings,
@@ -61,5 +61,4 @@ fn main() {
   measure("two meters", ragged(half_a_year / 2, 2, minutes: 0), meters: 2, max_megabytes: 50)
   measure("two ragged meters", ragged(half_a_year / 2, 2, minutes: 3), meters: 2, max_megabytes: 50)
   measure("one year", punctual(2 * half_a_year), meters: 1, max_megabytes: 100)
-  measure("two years", punctual(4 * half_a_year), meters: 1, max_megabytes: 200)
 }
