@@ -193,6 +193,10 @@ These apply to both searches, though amounts that differ avoid many of them. The
 - **A fixed schedule has to run through a member.** Days 1, 6, 15 and 20 are each within a day of days
   0, 7, 14 and 21, but make no weekly series. A quarter of monthly series whose items were spread over
   the whole tolerance weren't found whole.
+- **A change of the clocks can put the next turn on the wrong day.** Charges at 09:00 London time on
+  the 30th of May to January, and on 28 February, move by an hour in UTC. So the series is said to
+  drift, and is next expected on 28 March, just as if the biller had moved to the 28th. Turning drift
+  off with `allows_drift: false` avoids that, and gives 30 March.
 - **A series never takes an item from another,** so it can be said to have missed a turn, or to have
   ended, although another series has an item on that turn.
 - **An ending is only inferred.** A series has ended if, by `as_of`, it has missed more turns in a row

@@ -186,3 +186,18 @@ test "a caller's own cadence can skip weekends" {
   expect summary(found) == ["lunch weekdays [0, 1, 3, 4, 5, 6]"]
   expect found[0].missed == [on("2026-01-13")] and found[0].next_expected == on("2026-01-19")
 }
+
+test "a change of the clocks makes a series drift, so it keeps to the 28th after February" {
+  summer = ["05", "06", "07", "08", "09"].map(month => on("2025-{month}-30") + 8h)
+  winter = ["2025-10-30", "2025-11-30", "2025-12-30", "2026-01-30", "2026-02-28"].map(
+    date => on(date) + 9h
+  )
+  items = (summer + winter).map(paid => Payment { payee: "a", paid })
+
+  [drifting] = find_in(items) else panic("one series")
+  expect drifting.members.size == 10 and drifting.timing == :drifting
+  expect drifting.next_expected == on("2026-03-28") + 9h
+
+  [fixed] = find_in(items, Rules { tolerance: 48h, allows_drift: false }) else panic("one series")
+  expect fixed.members.size == 10 and fixed.next_expected == on("2026-03-30") + 8h
+}
