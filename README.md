@@ -174,7 +174,8 @@ These apply to both searches, though amounts that differ avoid many of them. The
 `find`.
 - **A subscription that skips the same months every year can be split.** If yearly is a candidate,
   three years of charges at 09:00 London time, in every month but August, are eleven yearly series,
-  since those leave no turn empty. So only list the cadences that you expect.
+  since those leave no turn empty. And if quarterly is one, ten monthly subscriptions under one key,
+  each sometimes a day late, can come out as quarterly ones. So only list the cadences that you expect.
 - **Two fortnightly series on alternate weeks can pass for a weekly one,** since a fortnight is a
   multiple of a week, and the weekly series misses no turn.
 - **One stray item can stop a series from giving way,** since the new series must hold all of its
@@ -267,7 +268,9 @@ It's also proved that:
 - A search only fails if one of your cadences stalls somewhere, and the built-in ones never do.
 - A series only gives way if the three conditions under "One series or several" hold. That's proved
   of the step that decides it, `parts_of`. The new series may then be given a cadence that misses
-  fewer turns, and the conditions aren't checked again.
+  fewer turns, and the conditions aren't checked again. The rule for multiples is proved where the
+  series' own cadence never stalls, and has no more turns once it has run out, as with the built-in
+  ones.
 - A fixed gap steps by exactly that gap, a day by 24 hours and a week by seven days. Months keep the
   time of day and the day of the month, or take the last day of a month that's too short.
 
@@ -284,12 +287,14 @@ Only tested:
   one.
 - A series does give way whenever the rule says so, and to the series that the rule picks. That
   includes the shortcuts that rule a split out early.
-- Keys come in the order in which they first appear.
+- Keys come in the order in which they first appear, and series with equal support in the order in
+  which they were found.
 
 Those are tested by examples, and against a slow, plain version with a calendar of its own. It's given
 random lists of up to about 80 items, some in whole days, and some with calendar months, month ends,
 leap years and times of day, with and without amounts. That a call ends without a panic, and that a
-`StalledCadence` names a turn that did stall, is tested with random steps that misbehave.
+`StalledCadence` names a turn that did stall, is tested with random steps that misbehave. The memory for
+a long series is measured by test/long_series.stet and slow/two_years.stet.
 
 ## Speed
 Keys are searched separately, so the time grows with the number of keys. It grows at least with the

@@ -14,27 +14,27 @@ pub type Gap = Duration where it > 0s
 pub data Cadence { name: Text, step: fn(Moment, Int) -> Moment? }
 
 pub fn Cadence.fixed_gap(take name: Text, gap: Gap) -> Cadence {
-  claim result.steps_by(gap) and not stalls(result)
+  claim result.steps_by(gap) and result.is_regular()
 
   Cadence { name, step: add_gaps(_, _, gap) }
 }
 
 // Days of 24 hours.
 pub fn Cadence.days(count: Count) -> Cadence {
-  claim result.steps_by(24h * count) and not stalls(result)
+  claim result.steps_by(24h * count) and result.is_regular()
 
   Cadence.fixed_gap(name_of(count, "daily", "days"), 24h * count)
 }
 
 pub fn Cadence.weeks(count: Count) -> Cadence {
-  claim result.steps_by(24h * 7 * count) and not stalls(result)
+  claim result.steps_by(24h * 7 * count) and result.is_regular()
 
   Cadence.fixed_gap(name_of(count, "weekly", "weeks"), 168h * count)
 }
 
 // Calendar months in UTC. A day that a month doesn't have becomes the last day of that month.
 pub fn Cadence.months(count: Count) -> Cadence {
-  claim result.steps_by_months(count) and not stalls(result)
+  claim result.steps_by_months(count) and result.is_regular()
 
   Cadence { name: name_of(count, "monthly", "months"), step: add_months(_, _, count) }
 }
@@ -64,6 +64,11 @@ pub fn Cadence.has_turn_at(self, start: Moment, target: Moment) -> Bool {
 
 fn Cadence.falls_short(self, start: Moment, turns: Int, target: Moment) -> Bool {
   @step(start, turns) is some(reached) and reached < target
+}
+
+// It never stalls, and has no more turns once it has run out.
+spec fn Cadence.is_regular(self) -> Bool {
+  not stalls(self) and every start: Moment { keeps_order(self, start) }
 }
 
 // Each turn is exactly that many gaps from the start, for as far as a Moment goes.
