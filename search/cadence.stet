@@ -46,8 +46,6 @@ pub fn Cadence.has_turn_at(self, start: Moment, target: Moment) -> Bool {
 
   var low = 0, high = 0
   while high < Int.max_value() and @falls_short(start, high, target) {
-    invariant 0 <= low <= high and (low == 0 or @falls_short(start, low - 1, target))
-
     (low, high) = (high + 1, high * 2 + 1)
   }
 

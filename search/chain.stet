@@ -166,8 +166,6 @@ pub fn Chain.support(self) -> Support {
 
   var support = Support {}.with_first(@hits[0].distance())
   for at in 1..@hits.size {
-    invariant support.steady_gaps == steady_gaps(@run().marks[..at])
-
     (before, hit) = (@hits[at - 1], @hits[at])
     is_same_amount = hit.event.amount == before.event.amount
     support = support.with_member(hit.turn - before.turn - 1, hit.distance(), is_same_amount)

@@ -86,8 +86,6 @@ pub fn is_set_price(amounts: [Int]) -> Bool {
 
   var equal = 0
   for at in 1..amounts.size {
-    invariant equal == range_list(1, at).count(done => amounts[done - 1] == amounts[done])
-
     if amounts[at - 1] == amounts[at] { equal += 1 }
   }
 

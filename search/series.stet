@@ -4,7 +4,7 @@ part proofs/reports
 
 import ./amounts { Percent }
 import ./cadence { Cadence }
-import ./chain { Chain, are_apart, are_by_rank, hits_are_in_order, is_held }
+import ./chain { Chain, are_apart, are_by_rank, is_held }
 import ./growth { same_points_have_no_series, same_points_leave_no_room }
 import ./rules as search { MemberCount, Tolerance }
 import ./run { Mark, Run, has_no_series, steady_gaps }
@@ -116,7 +116,6 @@ pub fn series_among<K: Key + Copy>(
     found.push(series_of(key, chain, rules, max_change, as_of))
   }
 
-  prove every at, series in found { identical(run_of(series, amounts), chains[at].run()) }
   proof ranks_are_as_reported(found, chains, amounts, as_of, rules)
   prove every at, series in found {
     is_right(series, amounts, cadences, rules, max_change, as_of)

@@ -60,14 +60,6 @@ proof fn reports_share_no_item<K: Key + Copy>(
   require every chain in chains { chain.is_sound(terms) }
 
   claim share_no_item(found)
-
-  prove every chain in chains {
-    every j in 0..chain.hits.size {
-      every i in 0..j { chain.hits[i].event.index != chain.hits[j].event.index }
-    }
-  } by {
-    hits_are_in_order(chain, terms)
-  }
 }
 
 proof fn same_items_are_left<K: Key + Copy>(
@@ -122,6 +114,8 @@ proof fn reports_leave_nothing<K: Key + Copy>(
   claim leaves_nothing(found, key, left, amounts, cadences, terms)
 
   same_points_have_no_series(by_chains, left, cadences, terms)
+
+  // A series has no more room for those points than its chain had.
   prove every at, series in found { run_of(series, amounts).has_no_room_for(left, terms) } by {
     same_points_leave_no_room(chains[at].run(), by_chains, left, terms)
   }

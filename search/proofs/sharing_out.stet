@@ -73,8 +73,6 @@ proof fn order_is_free(
   require is_permutation(sorted, chains)
 
   claim are_settled(sorted, events, cadences, rules) and are_left_over(free, events, sorted)
-
-  permutation_all_pairs(sorted, chains, (a, b) => a.is_apart_from(b))
 }
 
 // What holds of the free events holds of those that are left over, since they're the same.
