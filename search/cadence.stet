@@ -46,6 +46,8 @@ pub fn Cadence.has_turn_at(self, start: Moment, target: Moment) -> Bool {
 
   var low = 0, high = 0
   while high < Int.max_value() and @falls_short(start, high, target) {
+    // One that has stalled would be asked for ever larger turns, until its step overflowed.
+    if low > 0 and @step(start, high) == @step(start, low - 1) { return false }
     (low, high) = (high + 1, high * 2 + 1)
   }
 

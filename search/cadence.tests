@@ -51,3 +51,11 @@ test "the steps of a very short cadence aren't all tried" {
   (start, later) = (at("2026-01-31T09:30:00Z"), at("9026-01-31T09:30:00Z"))
   expect Cadence.fixed_gap("tick", 1us).has_turn_at(start, later)
 }
+
+// Stalls from turn 10 on, and overflows if it's asked for a turn that's far beyond that.
+fn ten_days(start: Moment, turns: Int) -> Moment? { start + 1h * min(24 * turns, 240) }
+
+test "a cadence that stalls on the way isn't followed any further" {
+  cadence = Cadence { name: "ten days", step: ten_days }
+  expect not cadence.has_turn_at(at("2026-01-01T00:00:00Z"), at("2027-01-01T00:00:00Z"))
+}
