@@ -247,8 +247,9 @@ With amounts, also:
 - Each duplicate is an item of your list with its series' key and its member's amount, and is on time
   for that member's turn. Every left-over item of that kind is listed, in order of time and then of
   position.
-- The same goes for possible duplicates. Only a series with a set price lists one, and it's a member
-  of another series, in which no neighbor has its amount. Every item of that kind is listed, just once.
+- A possible duplicate repeats a member in just that way, but is a member of another series, in which
+  no neighbor has its amount. Only a series with a set price lists any. Every item of that kind is
+  listed just once, and they're in the same order as duplicates.
 
 These rules don't say that the items were shared out well, and those about left-over items don't cover
 a member of another series. So a subscription can still be missed, split or cut short, and a second
