@@ -212,6 +212,12 @@ Amounts can't settle everything either:
 - **Subscriptions that are near in both day and price can swap members,** as when one's price rises to
   about what the other's was.
 - **A larger change than you allow** begins a new series, and the old one ends.
+- **A second charge can change the series,** since it's first searched like any stray item. 500 every
+  eight days from 1 January to 10 February, complete to 25 February, is a drifting weekly series of six
+  that hasn't ended. With another 500 on 15 January, it's a fixed series of five that has ended.
+- **A double charge is only listed at a turn that has a member.** Two charges on 9 March, in place of
+  the usual one on 5 March, give a missed turn and no duplicate. Nor is anything reported of a new
+  subscription that's charged twice in each of its first two months.
 - **A separate purchase at the same price looks just like a duplicate,** if it's on time.
 - **A refund doesn't cancel a duplicate,** so one that's listed may have been paid back already.
 - **Second charges that recur are a series of their own,** and not duplicates. With the default rules,
@@ -335,3 +341,7 @@ a year of hourly readings that vary takes 5 MB and 7 s, and two years take 10 MB
 
 Empty turns are stepped through one at a time, up to `max_missed_in_a_row`. So keep that small if a
 cadence is very short: with no limit and a gap of one second, six items in 300 days take 7 s.
+
+A large value that's bound into a cadence's step, such as a table of holidays, costs time and memory,
+since each chain that's tried has its own copy of the cadence. With a Set of 10,000 numbers in the
+step, 100,000 items under 1,000 keys took 8 s, and with a Set of one they took 0.45 s.
