@@ -9,13 +9,13 @@ import ./search/duplicates {
   list_none_twice, possible_duplicates_of,
 }
 import ./search/prices { amounts_of, is_set_price, price_each }
-import ./search/rules
+import ./search/rules { terms_of }
 import ./search/run { has_no_series }
 import ./search/schedule
 import ./search/series {
   are_best_first, has_close_neighbors, is_member, is_right, leaves_nothing, neighbors_are_close,
-  others_leave_same_points, points_left, series_among, share_no_item, terms_of,
-  turns_are_as_reported, zeros_leave_dates,
+  others_leave_same_points, points_left, series_among, share_no_item, turns_are_as_reported,
+  zeros_leave_dates,
 }
 import ./search/slot
 import ./search/timeline { has_no_repeats }
@@ -24,7 +24,7 @@ import ./search/turns { any_stalls, is_close, stalls }
 pub type Cadence = cadence.Cadence
 pub type Count = cadence.Count
 pub type Gap = cadence.Gap
-pub type Rules = series.Rules
+pub type Rules = rules.Rules
 pub type Tolerance = rules.Tolerance
 pub type MemberCount = rules.MemberCount
 pub type Percent = amounts.Percent

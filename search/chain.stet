@@ -7,7 +7,7 @@ import ./giving_way { Reach, empty_turns, empty_turns_in, is_empty_turn, micros_
 import ./growth {
   covers, drifting_covers_all, fixed_covers_all, is_full_drifting, is_full_fixed, rising_subset,
 }
-import ./rules { Rules, Tolerance }
+import ./rules { Terms, Tolerance }
 import ./run { Mark, Run, due_after, meets_turn, steady_gaps }
 import ./schedule { Direction, Hit, Schedule }
 import ./support { Support }
@@ -19,12 +19,12 @@ import ./turns {
 // The hits are in order of time.
 pub data Chain { schedule: Schedule, hits: List<Hit> }
 
-pub spec fn Chain.is_series(self, events: [Event], cadences: [Cadence], rules: Rules) -> Bool {
+pub spec fn Chain.is_series(self, events: [Event], cadences: [Cadence], terms: Terms) -> Bool {
   @is_among(events)
-    and @is_sound(rules)
-    and @hits.size >= rules.min_members
+    and @is_sound(terms)
+    and @hits.size >= terms.min_members
     and cadences.any(cadence => identical(cadence, @schedule.cadence))
-    and (rules.allows_drift or @schedule.timing is :fixed(_))
+    and (terms.allows_drift or @schedule.timing is :fixed(_))
 }
 
 pub spec fn Chain.run(self) -> Run {
@@ -68,9 +68,9 @@ pub spec fn Chain.is_among(self, events: [Event]) -> Bool {
 }
 
 // Whether the hits fit the schedule, and each is within tolerance of the time that it gives.
-pub spec fn Chain.is_sound(self, rules: Rules) -> Bool {
+pub spec fn Chain.is_sound(self, terms: Terms) -> Bool {
   opaque
-  @hits.size > 0 and @run().fits(rules) and @is_on_time(rules.tolerance)
+  @hits.size > 0 and @run().fits(terms) and @is_on_time(terms.tolerance)
 }
 
 pub spec fn Chain.is_on_time(self, tolerance: Tolerance) -> Bool {
@@ -81,40 +81,40 @@ pub spec fn Chain.is_on_time(self, tolerance: Tolerance) -> Bool {
 
 // Grows the chain that keeps to the schedule through `start`. It grows both ways, since the first
 // item of a series may be off schedule itself, or fall on a 28 February that stands for the 31st.
-internal fn Chain.fixed(events: [Event], start: Event, cadence: Cadence, rules: Rules) -> Chain? {
+internal fn Chain.fixed(events: [Event], start: Event, cadence: Cadence, terms: Terms) -> Chain? {
   proved require is_by_time(events) and events.has(start)
 
   claim if fails { stalls(cadence) }
   claim if succeeds and result is some(chain) {
     chain.is_among(events)
-      and chain.is_sound(rules)
+      and chain.is_sound(terms)
       and identical(chain.schedule.cadence, cadence)
       and chain.run().goes_through(start.point())
-      and is_full_fixed(chain.run(), points_of(events), rules)
+      and is_full_fixed(chain.run(), points_of(events), terms)
   }
 
   claim if succeeds {
-    (result is not none) == counts(start.time, cadence, start.time, 0, rules.tolerance)
+    (result is not none) == counts(start.time, cadence, start.time, 0, terms.tolerance)
   }
 
   claim every run: Run {
     if succeeds
-        and run.is_among(points_of(events), rules)
+        and run.is_among(points_of(events), terms)
         and identical(run.cadence, cadence)
         and run.goes_through(start.point()) {
       result is some(chain) and covers(chain.run(), run)
     }
   }
 
-  first = try Hit.first(start, cadence, rules.tolerance)
+  first = try Hit.first(start, cadence, terms.tolerance)
   var chain = Chain { schedule: Schedule { cadence, timing: :fixed(start.time) }, hits: [first] }
   chain.hits.reserve(15)  // Most chains are short, and this spares them from growing the list.
-  chain.extend(events, :earlier, rules)
+  chain.extend(events, :earlier, terms)
   chain.hits.reverse()
   spec anchor = chain.hits.size - 1
-  chain.extend(events, :later, rules)
+  chain.extend(events, :later, terms)
   prove chain.run().marks[anchor] == first.mark()
-  proof fixed_covers_all(chain.run(), start.point(), points_of(events), rules)
+  proof fixed_covers_all(chain.run(), start.point(), points_of(events), terms)
   chain
 }
 
@@ -123,27 +123,27 @@ internal fn Chain.drifting(
   events: [Event],
   start: Event,
   cadence: Cadence,
-  rules: Rules,
+  terms: Terms,
 ) -> Chain? {
   proved require is_by_time(events) and events.has(start)
 
   claim if fails { stalls(cadence) }
   claim if succeeds and result is some(chain) {
     chain.is_among(events)
-      and chain.is_sound(rules)
+      and chain.is_sound(terms)
       and identical(chain.schedule.cadence, cadence)
       and chain.schedule.timing == :drifting
       and chain.hits[0].event == start
-      and is_full_drifting(chain.run(), points_of(events), rules)
+      and is_full_drifting(chain.run(), points_of(events), terms)
   }
 
   claim if succeeds {
-    (result is not none) == counts(start.time, cadence, start.time, 0, rules.tolerance)
+    (result is not none) == counts(start.time, cadence, start.time, 0, terms.tolerance)
   }
 
   claim every run: Run {
     if succeeds
-        and run.is_among(points_of(events), rules)
+        and run.is_among(points_of(events), terms)
         and identical(run.cadence, cadence)
         and run.timing is :drifting
         and run.marks.first()?.point() == start.point() {
@@ -151,10 +151,10 @@ internal fn Chain.drifting(
     }
   }
 
-  first = try Hit.first(start, cadence, rules.tolerance)
+  first = try Hit.first(start, cadence, terms.tolerance)
   var chain = Chain { schedule: Schedule { cadence, timing: :drifting }, hits: [first] }
-  chain.extend(events, :later, rules)
-  proof drifting_covers_all(chain.run(), points_of(events), rules)
+  chain.extend(events, :later, terms)
+  proof drifting_covers_all(chain.run(), points_of(events), terms)
   chain
 }
 
@@ -267,28 +267,28 @@ pub fn Chain.next_expected(self) -> Moment? {
 }
 
 // Whether it's too late for any item at `as_of` or after it to continue the chain.
-internal fn Chain.has_ended(self, as_of: Moment, rules: Rules) -> Bool {
-  proved require @is_sound(rules)
+internal fn Chain.has_ended(self, as_of: Moment, terms: Terms) -> Bool {
+  proved require @is_sound(terms)
 
   claim if fails { stalls(@schedule.cadence) }
-  claim if succeeds { result == not @run().can_continue(as_of, rules) }
+  claim if succeeds { result == not @run().can_continue(as_of, terms) }
 
   spec last = @last_hit().mark()
   spec (start, base) = @schedule.origin(@last_hit())
-  prove @run().fits(rules) and @run().marks.last() == some(last)
+  prove @run().fits(terms) and @run().marks.last() == some(last)
   prove base >= 0 and (base == 0 or reaches(@schedule.cadence, start, base))
-  for steps in 1..=rules.max_missed_in_a_row + 1 {
+  for steps in 1..=terms.max_missed_in_a_row + 1 {
     invariant base + steps == 1 or reaches(@schedule.cadence, start, base + steps - 1)
     invariant every next: Mark {
       if next.time >= as_of and 1 <= next.turn - last.turn < steps {
-        not meets_turn(next, last, @schedule.cadence, @schedule.timing, rules.tolerance)
+        not meets_turn(next, last, @schedule.cadence, @schedule.timing, terms.tolerance)
       }
     }
 
-    slot = @schedule.slot_beyond(@last_hit(), steps, rules.tolerance) else return true
+    slot = @schedule.slot_beyond(@last_hit(), steps, terms.tolerance) else return true
     proof reaches_neighbor(@schedule.cadence, start, base + steps - 1, base + steps)
     spec latest = Mark { ..last, time: slot.latest, turn: last.turn + steps }
-    prove meets_turn(latest, last, @schedule.cadence, @schedule.timing, rules.tolerance)
+    prove meets_turn(latest, last, @schedule.cadence, @schedule.timing, terms.tolerance)
     if slot.latest >= as_of { return false }
   }
 
@@ -300,19 +300,19 @@ pub fn Chain.events(self) -> List<Event> { @hits.map(hit => hit.event) }
 fn Chain.last_hit(self) -> Hit { @hits[@hits.size - 1] }
 
 // Adds hits beyond the last one, for as long as there are any.
-fn Chain.extend(edit self, events: [Event], direction: Direction, rules: Rules) {
-  proved require is_by_time(events) and @is_sound_toward(direction, events, rules)
-  proved require @schedule.can_go_on(@last_hit(), direction, rules.tolerance)
+fn Chain.extend(edit self, events: [Event], direction: Direction, terms: Terms) {
+  proved require is_by_time(events) and @is_sound_toward(direction, events, terms)
+  proved require @schedule.can_go_on(@last_hit(), direction, terms.tolerance)
 
   claim if fails { stalls(old @schedule.cadence) }
   claim identical(@schedule, old @schedule) and (old @hits).is_prefix_of(@hits)
-  claim @is_sound_toward(direction, events, rules)
+  claim @is_sound_toward(direction, events, terms)
 
   spec from = old @hits.size - 1
   claim if succeeds {
-    @skips_nothing(from, points_of(events), rules)
-      and @schedule.stops_at(@last_hit(), direction, points_of(events), rules)
+    @skips_nothing(from, points_of(events), terms)
+      and @schedule.stops_at(@last_hit(), direction, points_of(events), terms)
   }
 
-  while @schedule.next_hit(events, @last_hit(), direction, rules) is some(hit) { @hits.push(hit) }
+  while @schedule.next_hit(events, @last_hit(), direction, terms) is some(hit) { @hits.push(hit) }
 }

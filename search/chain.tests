@@ -1,13 +1,11 @@
-import ./helpers { day, day_of }
+import ./helpers { day, day_of, within_a_day }
 import ./timeline { priced_timeline, timeline_of }
 
-const within_a_day = Rules { tolerance: 24h }
-
 // Returns the day and the turn of each hit in the weekly chain through the day `start`.
-fn weekly(days: [Int], start: Int, rules: Rules = within_a_day) -> List<(Int, Int)> {
+fn weekly(days: [Int], start: Int, terms: Terms = within_a_day) -> List<(Int, Int)> {
   events = timeline_of(days).free
   event = events.first_where(event => event.time == day(start)) else panic("no such start")
-  chain = Chain.fixed(events, event, Cadence.weeks(1), rules) else panic("weeks start anywhere")
+  chain = Chain.fixed(events, event, Cadence.weeks(1), terms) else panic("weeks start anywhere")
   chain.hits.map(hit => (day_of(hit.event.time), hit.turn))
 }
 
@@ -20,19 +18,23 @@ test "lateness doesn't add up" { expect weekly([0, 8, 16, 24], 0) == [(0, 0), (8
 test "a chain bridges as many missed turns as the rules allow" {
   days = [0, 28, 49, 70, 98]
   expect weekly(days, 49) == [(28, -3), (49, 0), (70, 3)]
-  expect weekly(days, 49, Rules { tolerance: 0s, max_missed_in_a_row: 1 }) == [(49, 0)]
+  expect weekly(days, 49, Terms { ..within_a_day, tolerance: 0s, max_missed_in_a_row: 1 })
+    == [(49, 0)]
 }
 
 test "with no limit on missed turns, a chain stops at the ends of the timeline" {
-  expect weekly([0, 700, 703], 700, Rules { tolerance: 0s, max_missed_in_a_row: 1 << 56 })
-    == [(0, -100), (700, 0)]
+  expect weekly([0, 700, 703], 700, Terms {
+    ..within_a_day,
+    tolerance: 0s,
+    max_missed_in_a_row: 1 << 56,
+  }) == [(0, -100), (700, 0)]
 }
 
 // Grows the weekly chain through the item at `start`, where amounts may change by a quarter.
 fn priced_weekly(items: [(Int, Int)], start: Size) -> Chain {
   events = priced_timeline(items).free
   event = events.first_where(event => event.index == start) else panic("no such start")
-  Chain.fixed(events, event, Cadence.weeks(1), Rules { ..within_a_day, max_change: 25 })
+  Chain.fixed(events, event, Cadence.weeks(1), Terms { ..within_a_day, max_change: 25 })
     else panic("weeks start anywhere")
 }
 

@@ -9,7 +9,7 @@ part proofs/drifting_links
 import ./cadence { Cadence }
 import ./chain { Chain }
 import ./growth { is_full_drifting, only_one_comes_next }
-import ./rules { Rules }
+import ./rules { Terms }
 import ./run { Run }
 import ./schedule { Hit, Schedule }
 import ./support { Support }
@@ -28,33 +28,33 @@ pub spec fn DriftingStarts.is_current(
   self,
   timeline: Timeline,
   cadences: [Cadence],
-  rules: Rules,
+  terms: Terms,
 ) -> Bool {
   @links.size == cadences.size
-    and every number, links in @links { links_hold(links, timeline, cadences[number], rules) }
+    and every number, links in @links { links_hold(links, timeline, cadences[number], terms) }
 }
 
 internal fn DriftingStarts.new(
   timeline: Timeline,
   cadences: [Cadence],
-  rules: Rules,
+  terms: Terms,
 ) -> DriftingStarts {
   proved require timeline.is_new()
 
   claim if fails { any_stalls(cadences) }
-  claim if succeeds { result.is_current(timeline, cadences, rules) }
+  claim if succeeds { result.is_current(timeline, cadences, terms) }
 
-  DriftingStarts { links: cadences.map(cadence => links_of(timeline, cadence, rules)) }
+  DriftingStarts { links: cadences.map(cadence => links_of(timeline, cadence, terms)) }
 }
 
-fn links_of(timeline: Timeline, cadence: Cadence, rules: Rules) -> List<Link> {
+fn links_of(timeline: Timeline, cadence: Cadence, terms: Terms) -> List<Link> {
   proved require timeline.is_new()
 
-  claim if succeeds { links_hold(result, timeline, cadence, rules) }
+  claim if succeeds { links_hold(result, timeline, cadence, terms) }
 
   timeline.free.map(event => Link {
-    as_first: Hit.first(event, cadence, rules.tolerance)?.distance(),
-    next: hit_after(event, timeline, cadence, rules),
+    as_first: Hit.first(event, cadence, terms.tolerance)?.distance(),
+    next: hit_after(event, timeline, cadence, terms),
   })
 }
 
@@ -64,54 +64,54 @@ internal fn DriftingStarts.best(
   edit self,
   timeline: Timeline,
   cadences: [Cadence],
-  rules: Rules,
+  terms: Terms,
 ) -> Chain? {
-  proved require rules.allows_drift or cadences.is_empty()
-  proved require @is_current(timeline, cadences, rules)
+  proved require terms.allows_drift or cadences.is_empty()
+  proved require @is_current(timeline, cadences, terms)
 
   claim if fails { any_stalls(cadences) }
-  claim if succeeds { @is_current(timeline, cadences, rules) }
+  claim if succeeds { @is_current(timeline, cadences, terms) }
   claim if succeeds and result is none {
     every cadence in cadences {
-      has_no_drifting_series(points_of(timeline.free), cadence, rules)
+      has_no_drifting_series(points_of(timeline.free), cadence, terms)
     }
   }
 
-  claim if succeeds and result is some(chain) { chain.is_series(timeline.free, cadences, rules) }
+  claim if succeeds and result is some(chain) { chain.is_series(timeline.free, cadences, terms) }
 
   var best: (Support, Size, Event)? = none
   for number, edit links in @links {
     invariant if best is some((_, chosen, start)) {
-      chosen < cadences.size and starts_series(start, timeline, cadences[chosen], rules)
+      chosen < cadences.size and starts_series(start, timeline, cadences[chosen], terms)
     } else {
       every done in 0..number {
-        has_no_drifting_series(points_of(timeline.free), cadences[done], rules)
+        has_no_drifting_series(points_of(timeline.free), cadences[done], terms)
       }
     }
 
-    (support, start) = best_start(edit links, timeline, cadences[number], rules) else continue
+    (support, start) = best_start(edit links, timeline, cadences[number], terms) else continue
     if best is some((rival, _, _)) and rival.rank() <= support.rank() { continue }
     best = (support, number, start)
   }
 
   (_, number, start) = try best
-  Chain.drifting(timeline.free, start, cadences[number], rules)
+  Chain.drifting(timeline.free, start, cadences[number], terms)
 }
 
 fn best_start(
   edit links: [Link],
   timeline: Timeline,
   cadence: Cadence,
-  rules: Rules,
+  terms: Terms,
 ) -> (Support, Event)? {
-  proved require links_hold(links, timeline, cadence, rules)
+  proved require links_hold(links, timeline, cadence, terms)
 
-  claim if succeeds { links_hold(links, timeline, cadence, rules) }
+  claim if succeeds { links_hold(links, timeline, cadence, terms) }
   claim if succeeds {
     if result is some((_, start)) {
-      starts_series(start, timeline, cadence, rules)
+      starts_series(start, timeline, cadence, terms)
     } else {
-      has_no_drifting_series(points_of(timeline.free), cadence, rules)
+      has_no_drifting_series(points_of(timeline.free), cadence, terms)
     }
   }
 
@@ -120,7 +120,7 @@ fn best_start(
   var best: (Support, Event)? = none
 
   for at, event in reverse timeline.free {
-    invariant tails.size == links.size and links_hold(links, timeline, cadence, rules)
+    invariant tails.size == links.size and links_hold(links, timeline, cadence, terms)
     invariant every done in at..timeline.free.size {
       is_counted(timeline.free[done], links, tails, timeline)
     }
@@ -131,16 +131,16 @@ fn best_start(
 
     invariant if best is some((_, start)) {
       (any done in at..timeline.free.size { timeline.free[done] == start })
-        and has_enough(start, links, tails, rules)
+        and has_enough(start, links, tails, terms)
     } else {
       every done in at..timeline.free.size {
-        not has_enough(timeline.free[done], links, tails, rules)
+        not has_enough(timeline.free[done], links, tails, terms)
       }
     }
 
     edit link = links[event.order]
     if link.next is some(hit) and timeline.is_taken(hit.event.order) {
-      link.next = hit_after(event, timeline, cadence, rules)
+      link.next = hit_after(event, timeline, cadence, terms)
     }
 
     hit = link.next else continue
@@ -148,21 +148,21 @@ fn best_start(
     tails[event.order] =
       tails[hit.event.order].with_member(hit.turn - 1, hit.distance(), is_same_amount)
     support = tails[event.order].with_first(link.as_first else continue)
-    if support.members < rules.min_members { continue }
+    if support.members < terms.min_members { continue }
     if best is some((rival, _)) and rival.rank() < support.rank() { continue }
     best = (support, event)
   }
 
-  proof counts_decide(links, tails, timeline, cadence, rules)
+  proof counts_decide(links, tails, timeline, cadence, terms)
   best
 }
 
-fn hit_after(event: Event, timeline: Timeline, cadence: Cadence, rules: Rules) -> Hit? {
+fn hit_after(event: Event, timeline: Timeline, cadence: Cadence, terms: Terms) -> Hit? {
   proved require timeline.free.has(event)
 
-  claim if succeeds { is_next(result, event, timeline, cadence, rules) }
+  claim if succeeds { is_next(result, event, timeline, cadence, terms) }
   claim if succeeds and result is some(hit) { timeline.free.has(hit.event) }
 
   from = Hit { event, turn: 0, expected: event.time }
-  Schedule { cadence, timing: :drifting }.next_hit(timeline.free, from, :later, rules)
+  Schedule { cadence, timing: :drifting }.next_hit(timeline.free, from, :later, terms)
 }

@@ -5,7 +5,7 @@ import ./chain { Chain }
 import ./grown_starts { GrownStarts, chains_stay_current }
 import ./growth { has_no_fixed_series }
 import ./queued_starts { QueuedStarts, queue_stays_current }
-import ./rules { Rules }
+import ./rules { Terms }
 import ./timeline { Timeline, points_of }
 import ./turns { stalls }
 
@@ -16,11 +16,11 @@ pub spec fn FixedStarts.is_current(
   self,
   timeline: Timeline,
   cadence: Cadence,
-  rules: Rules,
+  terms: Terms,
 ) -> Bool {
   match self {
-    :queued(starts) => starts.is_current(timeline, cadence, rules)
-    :grown(starts) => starts.is_current(timeline, cadence, rules)
+    :queued(starts) => starts.is_current(timeline, cadence, terms)
+    :grown(starts) => starts.is_current(timeline, cadence, terms)
   }
 }
 
@@ -28,40 +28,40 @@ pub spec fn are_current(
   fixed: [FixedStarts],
   timeline: Timeline,
   cadences: [Cadence],
-  rules: Rules,
+  terms: Terms,
 ) -> Bool {
   fixed.size == cadences.size
-    and every number, starts in fixed { starts.is_current(timeline, cadences[number], rules) }
+    and every number, starts in fixed { starts.is_current(timeline, cadences[number], terms) }
 }
 
-pub fn FixedStarts.new(timeline: Timeline, cadence: Cadence, rules: Rules) -> FixedStarts {
+pub fn FixedStarts.new(timeline: Timeline, cadence: Cadence, terms: Terms) -> FixedStarts {
   claim if fails { stalls(cadence) }
-  claim if succeeds { result.is_current(timeline, cadence, rules) }
+  claim if succeeds { result.is_current(timeline, cadence, terms) }
 
   if timeline.free.all(event => event.amount == timeline.free[0].amount) {
-    :queued(QueuedStarts.new(timeline, cadence, rules))
+    :queued(QueuedStarts.new(timeline, cadence, terms))
   } else {
-    :grown(GrownStarts.new(timeline, cadence, rules))
+    :grown(GrownStarts.new(timeline, cadence, terms))
   }
 }
 
 // Returns a lower bound on how far off an event at `time` is in any chain that's still to come, or
 // none if no such chain can hold it. Where amounts differ, no bound is kept.
-pub fn FixedStarts.least_distance(self, time: Moment, rules: Rules) -> Duration? {
+pub fn FixedStarts.least_distance(self, time: Moment, terms: Terms) -> Duration? {
   match self {
-    :queued(starts) => starts.least_distance(time, rules)
+    :queued(starts) => starts.least_distance(time, terms)
     :grown(_) => 0s
   }
 }
 
 // Makes `least_distance` as tight as it can be for the events that are still free.
-pub fn FixedStarts.renew_bounds(edit self, timeline: Timeline, cadence: Cadence, rules: Rules) {
+pub fn FixedStarts.renew_bounds(edit self, timeline: Timeline, cadence: Cadence, terms: Terms) {
   claim if fails { stalls(cadence) }
-  claim if succeeds and (old self).is_current(timeline, cadence, rules) {
-    @is_current(timeline, cadence, rules)
+  claim if succeeds and (old self).is_current(timeline, cadence, terms) {
+    @is_current(timeline, cadence, terms)
   }
 
-  if self is :queued(_) { self = FixedStarts.new(timeline, cadence, rules) }
+  if self is :queued(_) { self = FixedStarts.new(timeline, cadence, terms) }
 }
 
 // Returns the best supported chain that has enough members.
@@ -69,23 +69,23 @@ internal fn FixedStarts.best(
   edit self,
   timeline: Timeline,
   cadence: Cadence,
-  rules: Rules,
+  terms: Terms,
 ) -> Chain? {
-  proved require @is_current(timeline, cadence, rules)
+  proved require @is_current(timeline, cadence, terms)
 
   claim if fails { stalls(cadence) }
   claim if succeeds and result is some(chain) {
-    chain.is_series(timeline.free, [cadence], rules) and chain.schedule.timing is :fixed(_)
+    chain.is_series(timeline.free, [cadence], terms) and chain.schedule.timing is :fixed(_)
   }
 
-  claim if succeeds { @is_current(timeline, cadence, rules) }
+  claim if succeeds { @is_current(timeline, cadence, terms) }
   claim if succeeds and result is none {
-    has_no_fixed_series(points_of(timeline.free), cadence, rules)
+    has_no_fixed_series(points_of(timeline.free), cadence, terms)
   }
 
   match edit self {
-    :queued(starts) => starts.best(timeline, cadence, rules)
-    :grown(starts) => starts.best(timeline, cadence, rules)
+    :queued(starts) => starts.best(timeline, cadence, terms)
+    :grown(starts) => starts.best(timeline, cadence, terms)
   }
 }
 
@@ -94,15 +94,15 @@ pub proof fn starts_stay_current(
   before: Timeline,
   after: Timeline,
   cadence: Cadence,
-  rules: Rules,
+  terms: Terms,
 ) {
-  require starts.is_current(before, cadence, rules),
+  require starts.is_current(before, cadence, terms),
     every event in after.free { before.free.has(event) }
 
-  claim starts.is_current(after, cadence, rules)
+  claim starts.is_current(after, cadence, terms)
 
   match starts {
-    :queued(queue) => queue_stays_current(queue, before, after, cadence, rules)
-    :grown(chains) => chains_stay_current(chains, before, after, cadence, rules)
+    :queued(queue) => queue_stays_current(queue, before, after, cadence, terms)
+    :grown(chains) => chains_stay_current(chains, before, after, cadence, terms)
   }
 }

@@ -11,7 +11,7 @@ import ./growth {
   fixed_covers_all, has_no_fixed_series, is_full_fixed, is_grown, is_spent, stays_full,
 }
 import ./orders { Orders, Pool, are_free }
-import ./rules { Rules }
+import ./rules { Terms }
 import ./run { Run }
 import ./support { Support }
 import ./timeline { Event, Timeline, points_of }
@@ -31,21 +31,21 @@ pub spec fn GrownStarts.is_current(
   self,
   timeline: Timeline,
   cadence: Cadence,
-  rules: Rules,
+  terms: Terms,
 ) -> Bool {
   opaque
   every start in timeline.free {
-    start.order < @by_order.size and @by_order[start.order].holds(start, timeline, cadence, rules)
+    start.order < @by_order.size and @by_order[start.order].holds(start, timeline, cadence, terms)
   }
 }
 
-pub fn GrownStarts.new(timeline: Timeline, cadence: Cadence, rules: Rules) -> GrownStarts {
+pub fn GrownStarts.new(timeline: Timeline, cadence: Cadence, terms: Terms) -> GrownStarts {
   claim if fails { stalls(cadence) }
-  claim if succeeds { result.is_current(timeline, cadence, rules) }
+  claim if succeeds { result.is_current(timeline, cadence, terms) }
 
   var by_order = List.filled(timeline.size(), Grown {}), pool = Pool.new()
   for start in timeline.free {
-    by_order[start.order] = grow(start, timeline, cadence, rules, edit pool)
+    by_order[start.order] = grow(start, timeline, cadence, terms, edit pool)
   }
 
   GrownStarts { by_order }
@@ -56,57 +56,57 @@ internal fn GrownStarts.best(
   edit self,
   timeline: Timeline,
   cadence: Cadence,
-  rules: Rules,
+  terms: Terms,
 ) -> Chain? {
-  proved require @is_current(timeline, cadence, rules)
+  proved require @is_current(timeline, cadence, terms)
 
   claim if fails { stalls(cadence) }
   claim if succeeds and result is some(chain) {
-    chain.is_series(timeline.free, [cadence], rules) and chain.schedule.timing is :fixed(_)
+    chain.is_series(timeline.free, [cadence], terms) and chain.schedule.timing is :fixed(_)
   }
 
-  claim if succeeds { @is_current(timeline, cadence, rules) }
+  claim if succeeds { @is_current(timeline, cadence, terms) }
   claim if succeeds and result is none {
-    has_no_fixed_series(points_of(timeline.free), cadence, rules)
+    has_no_fixed_series(points_of(timeline.free), cadence, terms)
   }
 
   var best: (Support, Event)? = none, pool = Pool.new()
   for at, start in timeline.free {
     invariant if best is some((_, chosen)) {
-      timeline.free.has(chosen) and has_enough(chosen, timeline, cadence, rules)
+      timeline.free.has(chosen) and has_enough(chosen, timeline, cadence, terms)
     } else {
       every done in timeline.free[..at] {
-        is_spent(done.point(), points_of(timeline.free), cadence, rules)
+        is_spent(done.point(), points_of(timeline.free), cadence, terms)
       }
     }
 
     edit grown = @by_order[start.order]
-    if grown.orders.has_taken(timeline) { grown = grow(start, timeline, cadence, rules, edit pool) }
+    if grown.orders.has_taken(timeline) { grown = grow(start, timeline, cadence, terms, edit pool) }
 
-    proof size_decides(grown, start, timeline, cadence, rules)
-    if grown.support.members < rules.min_members { continue }
+    proof size_decides(grown, start, timeline, cadence, terms)
+    if grown.support.members < terms.min_members { continue }
     if best is some((rival, _)) and rival.rank() <= grown.support.rank() { continue }
     best = (grown.support, start)
   }
 
-  Chain.fixed(timeline.free, (try best).1, cadence, rules)
+  Chain.fixed(timeline.free, (try best).1, cadence, terms)
 }
 
 fn grow(
   start: Event,
   timeline: Timeline,
   cadence: Cadence,
-  rules: Rules,
+  terms: Terms,
   edit pool: Pool,
 ) -> Grown {
   proved require timeline.free.has(start)
 
   claim if fails { stalls(cadence) }
   claim if succeeds {
-    result.holds(start, timeline, cadence, rules) and result.is_whole(timeline)
+    result.holds(start, timeline, cadence, terms) and result.is_whole(timeline)
   }
 
-  chain = Chain.fixed(timeline.free, start, cadence, rules) else return Grown {}
+  chain = Chain.fixed(timeline.free, start, cadence, terms) else return Grown {}
   Grown {
     support: chain.support(),
     orders: pool.keep(chain.hits.map(hit => hit.event.order)),

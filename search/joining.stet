@@ -9,7 +9,7 @@ import ./amounts { Wanted }
 import ./cadence { Cadence }
 import ./chain { Chain, hits_are_in_order }
 import ./refit { with_fewest_missed }
-import ./rules { Rules }
+import ./rules { Terms }
 import ./run { Run, has_turn }
 import ./schedule { Hit }
 import ./timeline { Event, is_by_time, points_of }
@@ -19,22 +19,22 @@ import ./turns { Point, any_stalls, counts, is_close, is_dead_end, later_turn_is
 pub data Join { position: Size, event: Event, chain: Chain }
 
 // Finds the first of `chains` that has room for one of the `free` events.
-internal fn first_join(chains: [Chain], free: [Event], cadences: [Cadence], rules: Rules) -> Join? {
+internal fn first_join(chains: [Chain], free: [Event], cadences: [Cadence], terms: Terms) -> Join? {
   proved require is_by_time(free)
-  proved require every chain in chains { chain.is_series(chain.events(), cadences, rules) }
+  proved require every chain in chains { chain.is_series(chain.events(), cadences, terms) }
 
   claim if fails { any_stalls(cadences) }
   claim if succeeds {
     if result is some(join) {
-      join.is_sound(chains, free, cadences, rules)
+      join.is_sound(chains, free, cadences, terms)
     } else {
-      every chain in chains { chain.run().has_no_room_for(points_of(free), rules) }
+      every chain in chains { chain.run().has_no_room_for(points_of(free), terms) }
     }
   }
 
   for position, chain in chains {
-    (event, longer) = with_one_more(chain, free, rules) else continue
-    return Join { position, event, chain: with_fewest_missed(longer, cadences, rules) }
+    (event, longer) = with_one_more(chain, free, terms) else continue
+    return Join { position, event, chain: with_fewest_missed(longer, cadences, terms) }
   }
 
   none
@@ -46,13 +46,13 @@ pub spec fn Join.is_sound(
   chains: [Chain],
   free: [Event],
   cadences: [Cadence],
-  rules: Rules,
+  terms: Terms,
 ) -> Bool {
   @position < chains.size
     and free.has(@event)
     and adds(@chain, chains[@position], @event)
-    and @chain.is_series(@chain.events(), cadences, rules)
-    and @chain.run().misses_fewest(cadences, rules)
+    and @chain.is_series(@chain.events(), cadences, terms)
+    and @chain.run().misses_fewest(cadences, terms)
 }
 
 // `longer` has the events of `chain`, and `event`.
@@ -63,44 +63,44 @@ pub spec fn adds(longer: Chain, chain: Chain, event: Event) -> Bool {
 }
 
 // Returns an event for the earliest gap that has room for one, and the chain with that event.
-fn with_one_more(chain: Chain, free: [Event], rules: Rules) -> (Event, Chain)? {
-  proved require is_by_time(free) and chain.is_sound(rules)
+fn with_one_more(chain: Chain, free: [Event], terms: Terms) -> (Event, Chain)? {
+  proved require is_by_time(free) and chain.is_sound(terms)
 
   claim if fails { stalls(chain.schedule.cadence) }
   claim if succeeds {
     if result is some((event, longer)) {
       free.has(event)
         and adds(longer, chain, event)
-        and longer.is_sound(rules)
+        and longer.is_sound(terms)
         and longer.hits.size > chain.hits.size
         and identical(longer.schedule, chain.schedule)
     } else {
-      chain.run().has_no_room_for(points_of(free), rules)
+      chain.run().has_no_room_for(points_of(free), terms)
     }
   }
 
   for gap in 0..chain.hits.size + 1 {
-    hit = hit_in_gap(chain, gap, free, rules) else continue
+    hit = hit_in_gap(chain, gap, free, terms) else continue
     var longer = chain
     longer.hits.insert(gap, hit)
-    proof stays_sound(chain, longer, gap, hit, rules)
+    proof stays_sound(chain, longer, gap, hit, terms)
     return (hit.event, longer)
   }
 
-  proof closed_gaps_leave_no_room(chain, points_of(free), rules)
+  proof closed_gaps_leave_no_room(chain, points_of(free), terms)
   none
 }
 
 // Returns a hit that could go just before the one at `gap`, or after the last.
-fn hit_in_gap(chain: Chain, gap: Size, free: [Event], rules: Rules) -> Hit? {
-  proved require is_by_time(free) and chain.is_sound(rules) and gap <= chain.hits.size
+fn hit_in_gap(chain: Chain, gap: Size, free: [Event], terms: Terms) -> Hit? {
+  proved require is_by_time(free) and chain.is_sound(terms) and gap <= chain.hits.size
 
   claim if fails { stalls(chain.schedule.cadence) }
   claim if succeeds {
     if result is some(hit) {
-      free.has(hit.event) and fits_gap(hit, chain, gap, rules)
+      free.has(hit.event) and fits_gap(hit, chain, gap, terms)
     } else {
-      is_closed(chain, gap, points_of(free), rules)
+      is_closed(chain, gap, points_of(free), terms)
     }
   }
 
@@ -110,7 +110,7 @@ fn hit_in_gap(chain: Chain, gap: Size, free: [Event], rules: Rules) -> Hit? {
   if chain.schedule.timing is :drifting and after is not none { return none }
 
   // Between two hits, only the turns that were missed are searched.
-  var within_gap = rules
+  var within_gap = terms
   if before is some(first) and after is some(second) {
     missed = second.turn - first.turn - 1
     if missed == 0 { return none }

@@ -1,11 +1,12 @@
+import ./helpers { within_a_day }
 import ./timeline { priced_timeline }
 
 // Returns the day and amount that join a weekly chain of 100 on day 0, and 120 on days 21 and 28.
 fn joiner(left_over: [(Int, Int)]) -> (Int, Int)? {
-  rules = Rules { tolerance: 24h, max_change: 25 }
+  terms = Terms { ..within_a_day, max_change: 25 }
   members = priced_timeline([(0, 100), (21, 120), (28, 120)]).free
-  chain = Chain.fixed(members, members[0], Cadence.weeks(1), rules) else panic("no chain")
-  join = try first_join([chain], priced_timeline(left_over).free, [Cadence.weeks(1)], rules)
+  chain = Chain.fixed(members, members[0], Cadence.weeks(1), terms) else panic("no chain")
+  join = try first_join([chain], priced_timeline(left_over).free, [Cadence.weeks(1)], terms)
   left_over[join.event.index]
 }
 

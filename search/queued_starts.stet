@@ -5,7 +5,7 @@ part proofs/fixed_queue
 import ./cadence { Cadence }
 import ./chain { Chain }
 import ./growth { has_no_fixed_series, is_spent }
-import ./rules { Rules }
+import ./rules { Terms }
 import ./run { Run }
 import ./support { Support }
 import ./timeline { Event, Timeline, points_of }
@@ -24,26 +24,26 @@ pub spec fn QueuedStarts.is_current(
   self,
   timeline: Timeline,
   cadence: Cadence,
-  rules: Rules,
+  terms: Terms,
 ) -> Bool {
   have_one_amount(points_of(timeline.free))
-    and has_each_start(@queue.items(), timeline, cadence, rules)
+    and has_each_start(@queue.items(), timeline, cadence, terms)
 }
 
-pub fn QueuedStarts.new(timeline: Timeline, cadence: Cadence, rules: Rules) -> QueuedStarts {
+pub fn QueuedStarts.new(timeline: Timeline, cadence: Cadence, terms: Terms) -> QueuedStarts {
   claim if fails { stalls(cadence) }
   claim if succeeds and have_one_amount(points_of(timeline.free)) {
-    result.is_current(timeline, cadence, rules)
+    result.is_current(timeline, cadence, terms)
   }
 
   var starts = List<Start>(), is_held = List.filled(timeline.size(), false)
   for at, event in timeline.free {
     invariant every done in timeline.free[..at] {
       starts.any(start => start.order == done.order)
-        or is_spent(done.point(), points_of(timeline.free), cadence, rules)
+        or is_spent(done.point(), points_of(timeline.free), cadence, terms)
     }
 
-    chain = series_through(event, timeline, cadence, rules) else continue
+    chain = series_through(event, timeline, cadence, terms) else continue
     starts.push(Start { support: chain.support(), order: event.order })
     for hit in chain.hits { is_held[hit.event.order] = true }
   }
@@ -57,34 +57,34 @@ pub fn QueuedStarts.new(timeline: Timeline, cadence: Cadence, rules: Rules) -> Q
 // Returns a lower bound on how far off an event at `time` is in any chain that's still to come, or
 // none if no such chain can hold it. The turn that it would meet was met at first by a held event
 // that was no further off, so the two are at most twice that distance apart.
-pub fn QueuedStarts.least_distance(self, time: Moment, rules: Rules) -> Duration? {
+pub fn QueuedStarts.least_distance(self, time: Moment, terms: Terms) -> Duration? {
   split = @held.partition_point(held => held < time)
   neighbors = @held[max(split - 1, 0)..].first_items(2)
   least = (try neighbors.map(held => (held - time).abs()).min()) / 2
-  if least <= rules.tolerance { least } else { none }
+  if least <= terms.tolerance { least } else { none }
 }
 
 // Returns the best supported chain that has enough members.
-pub fn QueuedStarts.best(edit self, timeline: Timeline, cadence: Cadence, rules: Rules) -> Chain? {
+pub fn QueuedStarts.best(edit self, timeline: Timeline, cadence: Cadence, terms: Terms) -> Chain? {
   claim if fails { stalls(cadence) }
   claim if succeeds and result is some(chain) {
-    chain.is_series(timeline.free, [cadence], rules) and chain.schedule.timing is :fixed(_)
+    chain.is_series(timeline.free, [cadence], terms) and chain.schedule.timing is :fixed(_)
   }
 
-  spec was_current = (old self).is_current(timeline, cadence, rules)
-  claim if succeeds and was_current { @is_current(timeline, cadence, rules) }
+  spec was_current = (old self).is_current(timeline, cadence, terms)
+  claim if succeeds and was_current { @is_current(timeline, cadence, terms) }
   claim if succeeds and was_current and result is none {
-    has_no_fixed_series(points_of(timeline.free), cadence, rules)
+    has_no_fixed_series(points_of(timeline.free), cadence, terms)
   }
 
   while @queue.pop(comes_first) is some(start) {
     prove if was_current {
-      has_each_start(@queue.items() + [start], timeline, cadence, rules)
+      has_each_start(@queue.items() + [start], timeline, cadence, terms)
     }
 
     spec others = @queue.items()
     event = timeline.free_at(start.order) else continue
-    chain = series_through(event, timeline, cadence, rules) else continue
+    chain = series_through(event, timeline, cadence, terms) else continue
 
     // Even the best goes back, since another chain may be taken in its place.
     support = chain.support()
@@ -100,19 +100,19 @@ pub fn QueuedStarts.best(edit self, timeline: Timeline, cadence: Cadence, rules:
 }
 
 // Returns the chain through `start`, if it has enough members.
-fn series_through(start: Event, timeline: Timeline, cadence: Cadence, rules: Rules) -> Chain? {
+fn series_through(start: Event, timeline: Timeline, cadence: Cadence, terms: Terms) -> Chain? {
   proved require timeline.free.has(start)
 
   claim if succeeds {
     if result is some(chain) {
-      chain.is_series(timeline.free, [cadence], rules) and chain.schedule.timing is :fixed(_)
+      chain.is_series(timeline.free, [cadence], terms) and chain.schedule.timing is :fixed(_)
     } else {
-      is_spent(start.point(), points_of(timeline.free), cadence, rules)
+      is_spent(start.point(), points_of(timeline.free), cadence, terms)
     }
   }
 
-  chain = try Chain.fixed(timeline.free, start, cadence, rules)
-  if chain.hits.size >= rules.min_members { chain } else { none }
+  chain = try Chain.fixed(timeline.free, start, cadence, terms)
+  if chain.hits.size >= terms.min_members { chain } else { none }
 }
 
 // A tie goes to the earliest start.

@@ -1,5 +1,5 @@
 import random
-import ./helpers { day }
+import ./helpers { day, within_a_day }
 import ./timeline { timeline_at, timeline_of }
 
 // Crowds events around the ends of a few months, at one of three times of day.
@@ -15,15 +15,15 @@ fn month_ends(edit rng: random.Rng) -> Timeline {
 test "the bound on an event's distance holds, whichever events are taken" (seed: u64) {
   var rng = random.new(seed), timeline = month_ends(edit rng)
   cadence = each(Cadence.months(1), Cadence.weeks(4), Cadence.days(3))
-  rules = Rules { tolerance: 12h * rng.below(7), min_members: 2 + rng.below(2) }
-  starts = QueuedStarts.new(timeline, cadence, rules)
+  terms = Terms { ..within_a_day, tolerance: 12h * rng.below(7), min_members: 2 + rng.below(2) }
+  starts = QueuedStarts.new(timeline, cadence, terms)
 
   while not timeline.free.is_empty() {
     for start in timeline.free {
-      chain = Chain.fixed(timeline.free, start, cadence, rules) else continue
-      if chain.hits.size < rules.min_members { continue }
+      chain = Chain.fixed(timeline.free, start, cadence, terms) else continue
+      if chain.hits.size < terms.min_members { continue }
       for hit in chain.hits {
-        expect starts.least_distance(hit.event.time, rules) is some(least)
+        expect starts.least_distance(hit.event.time, terms) is some(least)
           and least <= hit.distance()
       }
     }
@@ -33,9 +33,9 @@ test "the bound on an event's distance holds, whichever events are taken" (seed:
 }
 
 test "the bound is half the way to the nearest held event, unless that's out of tolerance" {
-  rules = Rules { tolerance: 24h }
-  starts = QueuedStarts.new(timeline_of([0, 7, 14]), Cadence.weeks(1), rules)
-  expect [6, 7, 8, 9].map(number => starts.least_distance(day(number), rules))
+  terms = within_a_day
+  starts = QueuedStarts.new(timeline_of([0, 7, 14]), Cadence.weeks(1), terms)
+  expect [6, 7, 8, 9].map(number => starts.least_distance(day(number), terms))
     == [some(12h), some(0s), some(12h), some(24h)]
-  expect starts.least_distance(day(9) + 2us, rules) is none
+  expect starts.least_distance(day(9) + 2us, terms) is none
 }

@@ -3,7 +3,7 @@
 import ./cadence { Cadence }
 import ./chain { Chain, chain_within, hits_are_in_order }
 import ./growth { missed_count_is_not_negative }
-import ./rules { Rules }
+import ./rules { Terms }
 import ./run { Run }
 import ./timeline { points_of }
 import ./turns { any_stalls }
@@ -11,25 +11,25 @@ import ./turns { any_stalls }
 // Returns the chain of the same events that misses the fewest turns. The best supported chain
 // nearly always does, but an uneven cadence can have both more steady gaps and more missed turns,
 // and a rival's chain may have been led astray by an event that isn't one of these.
-internal fn with_fewest_missed(chain: Chain, cadences: [Cadence], rules: Rules) -> Chain {
-  proved require chain.is_series(chain.events(), cadences, rules)
+internal fn with_fewest_missed(chain: Chain, cadences: [Cadence], terms: Terms) -> Chain {
+  proved require chain.is_series(chain.events(), cadences, terms)
 
   claim if fails { any_stalls(cadences) }
   claim if succeeds {
-    result.is_series(chain.events(), cadences, rules) and result.events() == chain.events()
+    result.is_series(chain.events(), cadences, terms) and result.events() == chain.events()
   }
 
   claim if succeeds { result.run().missed_count() <= chain.run().missed_count() }
-  claim if succeeds { result.run().misses_fewest(cadences, rules) }
+  claim if succeeds { result.run().misses_fewest(cadences, terms) }
 
-  proof hits_are_in_order(chain, rules)
+  proof hits_are_in_order(chain, terms)
   spec own = chain.run()
   prove every rival: Run {
-    if own.has_rival(rival, rules) {
+    if own.has_rival(rival, terms) {
       rival.missed_count() >= 0 and rival.marks.size == chain.hits.size
     }
   } by {
-    missed_count_is_not_negative(rival, rules)
+    missed_count_is_not_negative(rival, terms)
   }
 
   to_beat = chain.support().missed
@@ -38,19 +38,19 @@ internal fn with_fewest_missed(chain: Chain, cadences: [Cadence], rules: Rules) 
   events = chain.events()
   prove points_of(events) == own.points()
   prove every other: Chain {
-    if other.is_sound(rules) and other.is_among(events) {
+    if other.is_sound(terms) and other.is_among(events) {
       other.hits.size < chain.hits.size
         or (other.events() == events and other.run().points() == own.points())
     }
   } by {
-    chain_within(other, chain, rules)
+    chain_within(other, chain, terms)
   }
 
   var best = chain
   for number, cadence in cadences {
-    invariant is_refit(best, chain, cadences, rules)
+    invariant is_refit(best, chain, cadences, terms)
     invariant every rival: Run {
-      if own.has_rival(rival, rules)
+      if own.has_rival(rival, terms)
           and rival.timing is :fixed(_)
           and rival.has_cadence_in(cadences[..number]) {
         best.run().missed_count() <= rival.missed_count()
@@ -59,39 +59,39 @@ internal fn with_fewest_missed(chain: Chain, cadences: [Cadence], rules: Rules) 
 
     spec so_far = best.run().missed_count()
     for at, start in events {
-      invariant is_refit(best, chain, cadences, rules) and best.run().missed_count() <= so_far
+      invariant is_refit(best, chain, cadences, terms) and best.run().missed_count() <= so_far
       invariant every rival: Run {
-        if own.has_rival(rival, rules)
+        if own.has_rival(rival, terms)
             and identical(rival.cadence, cadence)
             and events[..at].any(tried => rival.goes_through(tried.point())) {
           best.run().missed_count() <= rival.missed_count()
         }
       }
 
-      keep_better(edit best, Chain.fixed(events, start, cadence, rules), to_beat)
+      keep_better(edit best, Chain.fixed(events, start, cadence, terms), to_beat)
     }
   }
 
   spec of_fixed = best.run().missed_count()
-  if not rules.allows_drift { return best }
+  if not terms.allows_drift { return best }
   for number, cadence in cadences {
-    invariant is_refit(best, chain, cadences, rules) and best.run().missed_count() <= of_fixed
+    invariant is_refit(best, chain, cadences, terms) and best.run().missed_count() <= of_fixed
     invariant every rival: Run {
-      if own.has_rival(rival, rules)
+      if own.has_rival(rival, terms)
           and rival.timing is :drifting
           and rival.has_cadence_in(cadences[..number]) {
         best.run().missed_count() <= rival.missed_count()
       }
     }
 
-    keep_better(edit best, Chain.drifting(events, events[0], cadence, rules), to_beat)
+    keep_better(edit best, Chain.drifting(events, events[0], cadence, terms), to_beat)
   }
 
   best
 }
 
-spec fn is_refit(best: Chain, chain: Chain, cadences: [Cadence], rules: Rules) -> Bool {
-  best.is_series(chain.events(), cadences, rules)
+spec fn is_refit(best: Chain, chain: Chain, cadences: [Cadence], terms: Terms) -> Bool {
+  best.is_series(chain.events(), cadences, terms)
     and best.hits.size == chain.hits.size
     and best.run().missed_count() <= chain.run().missed_count()
 }

@@ -1,7 +1,7 @@
 // Says, for claims, what it takes for some items to recur. It shares no code with the search.
 
 import ./cadence { Cadence }
-import ./rules { Rules, Tolerance }
+import ./rules { Terms, Tolerance }
 import ./schedule { Timing }
 import ./turns {
   Point, comes_next, counts, due, has_none_for, have_one_amount, is_close, is_dead_end,
@@ -43,15 +43,15 @@ pub spec fn Run.is_in_order(self) -> Bool {
 // The marks are in order, each counts for its turn and is close in amount to the one before, and
 // not too many turns in a row are missed. Turn 0 is the mark that a fixed schedule runs through, or
 // the first of a run that drifts.
-pub spec fn Run.fits(self, rules: Rules) -> Bool {
+pub spec fn Run.fits(self, terms: Terms) -> Bool {
   opaque
   @marks.size > 0
     and @is_in_order()
     and (every at, mark in @marks {
       before = @marks[max(at - 1, 0)]
-      meets_turn(mark, before, @cadence, @timing, rules.tolerance)
-        and is_close(before.amount, mark.amount, rules.max_change)
-        and mark.turn - before.turn - 1 <= rules.max_missed_in_a_row
+      meets_turn(mark, before, @cadence, @timing, terms.tolerance)
+        and is_close(before.amount, mark.amount, terms.max_change)
+        and mark.turn - before.turn - 1 <= terms.max_missed_in_a_row
     })
     and match @timing {
       :fixed(start) => any mark in @marks { mark.turn == 0 and mark.time == start }
@@ -62,33 +62,33 @@ pub spec fn Run.fits(self, rules: Rules) -> Bool {
 // The run is one that `points` offer. If it drifts, that's allowed, and each mark is the one that
 // comes next. On a fixed schedule each is too, unless all amounts are equal, when any marks will
 // do.
-pub spec fn Run.is_among(self, points: [Point], rules: Rules) -> Bool {
+pub spec fn Run.is_among(self, points: [Point], terms: Terms) -> Bool {
   opaque
-  @fits(rules)
+  @fits(terms)
     and (every mark in @marks { points.has(mark.point()) })
     and if @timing is :drifting {
-      rules.allows_drift and @takes_each_next(points, rules)
+      terms.allows_drift and @takes_each_next(points, terms)
     } else {
-      have_one_amount(points) or @grows_outward(points, rules)
+      have_one_amount(points) or @grows_outward(points, terms)
     }
 }
 
-pub spec fn Run.takes_each_next(self, points: [Point], rules: Rules) -> Bool {
+pub spec fn Run.takes_each_next(self, points: [Point], terms: Terms) -> Bool {
   every at in 1..@marks.size {
     (before, mark) = (@marks[at - 1], @marks[at])
-    comes_next(before.point(), mark.turn - before.turn, mark.point(), points, @cadence, rules)
+    comes_next(before.point(), mark.turn - before.turn, mark.point(), points, @cadence, terms)
   }
 }
 
 // The schedule is fixed, and going outward from turn 0, each mark is grown from its neighbor.
-pub spec fn Run.grows_outward(self, points: [Point], rules: Rules) -> Bool {
+pub spec fn Run.grows_outward(self, points: [Point], terms: Terms) -> Bool {
   :fixed(start) = @timing else return false
   every at in 1..@marks.size {
     (before, mark) = (@marks[at - 1], @marks[at])
     if mark.turn > 0 {
-      is_grown_from(mark, before, points, @cadence, start, rules)
+      is_grown_from(mark, before, points, @cadence, start, terms)
     } else {
-      is_grown_from(before, mark, points, @cadence, start, rules)
+      is_grown_from(before, mark, points, @cadence, start, terms)
     }
   }
 }
@@ -101,14 +101,14 @@ pub spec fn is_grown_from(
   points: [Point],
   cadence: Cadence,
   start: Moment,
-  rules: Rules,
+  terms: Terms,
 ) -> Bool {
   opaque
   expected = due(cadence, start, next.turn) else return false
   (low, high) = (min(from.turn, next.turn) + 1, max(from.turn, next.turn) - 1)
-  has_none_for(low, high, from.amount, points, cadence, start, rules) and every other in points {
-    if counts(other.time, cadence, start, next.turn, rules.tolerance)
-        and is_close(from.amount, other.amount, rules.max_change) {
+  has_none_for(low, high, from.amount, points, cadence, start, terms) and every other in points {
+    if counts(other.time, cadence, start, next.turn, terms.tolerance)
+        and is_close(from.amount, other.amount, terms.max_change) {
       is_preferred(next.point(), other, from.amount, expected)
     }
   }
@@ -164,13 +164,13 @@ pub spec fn Run.next_due(self) -> Moment? {
 }
 
 // Whether an item at `as_of` or later could meet a further turn, before too many are missed.
-pub spec fn Run.can_continue(self, as_of: Moment, rules: Rules) -> Bool {
+pub spec fn Run.can_continue(self, as_of: Moment, terms: Terms) -> Bool {
   opaque
   last = @marks.last() else return false
   any next: Mark {
     next.time >= as_of
-      and 1 <= next.turn - last.turn <= rules.max_missed_in_a_row + 1
-      and meets_turn(next, last, @cadence, @timing, rules.tolerance)
+      and 1 <= next.turn - last.turn <= terms.max_missed_in_a_row + 1
+      and meets_turn(next, last, @cadence, @timing, terms.tolerance)
   }
 }
 
@@ -181,28 +181,28 @@ pub spec fn has_turn(run: Run, turn: Int) -> Bool {
 // None of `points` could continue the run. On a fixed schedule, nor could any meet a turn that it
 // misses, or one that's near enough before its first, and be close to the neighbors that it would
 // have.
-pub spec fn Run.has_no_room_for(self, points: [Point], rules: Rules) -> Bool {
+pub spec fn Run.has_no_room_for(self, points: [Point], terms: Terms) -> Bool {
   opaque
   if @marks.size == 0 { return false }
   (first, last) = (@marks[0], @marks[@marks.size - 1])
-  reach = rules.max_missed_in_a_row + 1
+  reach = terms.max_missed_in_a_row + 1
   match @timing {
     :fixed(start) => every turn in first.turn - reach..=last.turn + reach {
       has_turn(self, turn) or every point in points {
-        not (counts(point.time, @cadence, start, turn, rules.tolerance)
-          and @is_close_around(turn, point.amount, rules))
+        not (counts(point.time, @cadence, start, turn, terms.tolerance)
+          and @is_close_around(turn, point.amount, terms))
       }
     }
-    :drifting => is_dead_end(last.point(), points, @cadence, rules)
+    :drifting => is_dead_end(last.point(), points, @cadence, terms)
   }
 }
 
 // `amount` is close to that of each mark that has no other between it and `turn`.
-pub spec fn Run.is_close_around(self, turn: Int, amount: Int, rules: Rules) -> Bool {
+pub spec fn Run.is_close_around(self, turn: Int, amount: Int, terms: Terms) -> Bool {
   every at, mark in @marks {
     if (at == 0 or @marks[at - 1].turn < turn)
         and (at + 1 == @marks.size or turn < @marks[at + 1].turn) {
-      is_close(mark.amount, amount, rules.max_change)
+      is_close(mark.amount, amount, terms.max_change)
     }
   }
 }
@@ -210,8 +210,8 @@ pub spec fn Run.is_close_around(self, turn: Int, amount: Int, rules: Rules) -> B
 pub spec fn Run.points(self) -> [Point] { @marks.map(mark => mark.point()) }
 
 // `rival` is a way to explain just the same items.
-pub spec fn Run.has_rival(self, rival: Run, rules: Rules) -> Bool {
-  rival.points() == @points() and rival.is_among(@points(), rules)
+pub spec fn Run.has_rival(self, rival: Run, terms: Terms) -> Bool {
+  rival.points() == @points() and rival.is_among(@points(), terms)
 }
 
 pub spec fn Run.has_cadence_in(self, cadences: [Cadence]) -> Bool {
@@ -219,21 +219,21 @@ pub spec fn Run.has_cadence_in(self, cadences: [Cadence]) -> Bool {
 }
 
 // None of `cadences` explains the same items with fewer missed turns.
-pub spec fn Run.misses_fewest(self, cadences: [Cadence], rules: Rules) -> Bool {
+pub spec fn Run.misses_fewest(self, cadences: [Cadence], terms: Terms) -> Bool {
   opaque
   every rival: Run {
-    if @has_rival(rival, rules) and rival.has_cadence_in(cadences) {
+    if @has_rival(rival, terms) and rival.has_cadence_in(cadences) {
       @missed_count() <= rival.missed_count()
     }
   }
 }
 
 // No run among `points` has one of `cadences` and enough members.
-pub spec fn has_no_series(points: [Point], cadences: [Cadence], rules: Rules) -> Bool {
+pub spec fn has_no_series(points: [Point], cadences: [Cadence], terms: Terms) -> Bool {
   opaque
   every run: Run {
-    if run.is_among(points, rules) and run.has_cadence_in(cadences) {
-      run.marks.size < rules.min_members
+    if run.is_among(points, terms) and run.has_cadence_in(cadences) {
+      run.marks.size < terms.min_members
     }
   }
 }

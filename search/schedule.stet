@@ -2,7 +2,7 @@
 
 import ./amounts { Wanted }
 import ./cadence { Cadence }
-import ./rules { Rules, Tolerance }
+import ./rules { Terms, Tolerance }
 import ./run { Mark, due_after, is_grown_from, meets_turn }
 import ./slot { Slot }
 import ./timeline { Event, is_by_time, points_of }
@@ -101,26 +101,26 @@ internal inline fn Schedule.next_hit(
   events: [Event],
   last: Hit,
   direction: Direction,
-  rules: Rules,
+  terms: Terms,
 ) -> Hit? {
-  proved require is_by_time(events) and @can_go_on(last, direction, rules.tolerance)
+  proved require is_by_time(events) and @can_go_on(last, direction, terms.tolerance)
 
   claim if fails { stalls(@cadence) }
   claim if succeeds and result is some(hit) {
     events.has(hit.event)
-      and @can_step(last, hit, direction, rules)
-      and is_close(last.event.amount, hit.event.amount, rules.max_change)
+      and @can_step(last, hit, direction, terms)
+      and is_close(last.event.amount, hit.event.amount, terms.max_change)
   }
 
   claim if succeeds {
     if result is some(hit) {
-      @grows(last, hit, points_of(events), rules)
+      @grows(last, hit, points_of(events), terms)
     } else {
-      @stops_at(last, direction, points_of(events), rules)
+      @stops_at(last, direction, points_of(events), terms)
     }
   }
 
-  @first_hit(events, last, direction, :nearest_to(last.event.amount), rules)
+  @first_hit(events, last, direction, :nearest_to(last.event.amount), terms)
 }
 
 // `hit` is on time for a turn that's beyond `last`, and within its reach.
@@ -129,11 +129,11 @@ pub spec fn Schedule.can_step(
   last: Hit,
   hit: Hit,
   direction: Direction,
-  rules: Rules,
+  terms: Terms,
 ) -> Bool {
-  @is_met_by(hit, last, rules.tolerance)
-    and 1 <= direction.sign * (hit.turn - last.turn) <= rules.max_missed_in_a_row + 1
-    and hit.is_within(rules.tolerance)
+  @is_met_by(hit, last, terms.tolerance)
+    and 1 <= direction.sign * (hit.turn - last.turn) <= terms.max_missed_in_a_row + 1
+    and hit.is_within(terms.tolerance)
     and @expects(hit, last)
     and if direction == :later {
       hit.event.time > last.event.time
@@ -143,16 +143,16 @@ pub spec fn Schedule.can_step(
 }
 
 // Of `points`, `hit` is the one that a chain should take after `last`.
-pub spec fn Schedule.grows(self, last: Hit, hit: Hit, points: [Point], rules: Rules) -> Bool {
+pub spec fn Schedule.grows(self, last: Hit, hit: Hit, points: [Point], terms: Terms) -> Bool {
   match @timing {
-    :fixed(start) => is_grown_from(hit.mark(), last.mark(), points, @cadence, start, rules)
+    :fixed(start) => is_grown_from(hit.mark(), last.mark(), points, @cadence, start, terms)
     :drifting => comes_next(
       last.event.point(),
       hit.turn - last.turn,
       hit.event.point(),
       points,
       @cadence,
-      rules,
+      terms,
     )
   }
 }
@@ -163,17 +163,17 @@ pub spec fn Schedule.stops_at(
   last: Hit,
   direction: Direction,
   points: [Point],
-  rules: Rules,
+  terms: Terms,
 ) -> Bool {
-  :fixed(start) = @timing else return is_dead_end(last.event.point(), points, @cadence, rules)
-  reach = rules.max_missed_in_a_row + 1
+  :fixed(start) = @timing else return is_dead_end(last.event.point(), points, @cadence, terms)
+  reach = terms.max_missed_in_a_row + 1
   (low, high) = if direction == :later {
     (last.turn + 1, last.turn + reach)
   } else {
     (last.turn - reach, last.turn - 1)
   }
 
-  has_none_for(low, high, last.event.amount, points, @cadence, start, rules)
+  has_none_for(low, high, last.event.amount, points, @cadence, start, terms)
 }
 
 // Returns the hit at the first turn beyond `last` that has an amount that's `wanted`, unless too
@@ -184,9 +184,9 @@ internal inline fn Schedule.first_hit(
   last: Hit,
   direction: Direction,
   wanted: Wanted,
-  rules: Rules,
+  terms: Terms,
 ) -> Hit? {
-  proved require is_by_time(events) and @can_go_on(last, direction, rules.tolerance)
+  proved require is_by_time(events) and @can_go_on(last, direction, terms.tolerance)
 
   claim if fails { stalls(@cadence) }
 
@@ -195,9 +195,9 @@ internal inline fn Schedule.first_hit(
     every other in events {
       every turn: Int {
         distance = direction.sign * (turn - last.turn)
-        if 1 <= distance <= rules.max_missed_in_a_row + 1
-            and counts(other.time, @cadence, start, turn, rules.tolerance)
-            and wanted.allows(other.amount, rules.max_change) {
+        if 1 <= distance <= terms.max_missed_in_a_row + 1
+            and counts(other.time, @cadence, start, turn, terms.tolerance)
+            and wanted.allows(other.amount, terms.max_change) {
           result is some(hit)
             and direction.sign * (hit.turn - last.turn) <= distance
             and if hit.turn == turn {
@@ -211,8 +211,8 @@ internal inline fn Schedule.first_hit(
   claim if succeeds and @timing is :drifting {
     every other in events {
       every steps: Int {
-        if can_follow(last.event.time, steps, other.time, @cadence, rules)
-            and wanted.allows(other.amount, rules.max_change) {
+        if can_follow(last.event.time, steps, other.time, @cadence, terms)
+            and wanted.allows(other.amount, terms.max_change) {
           result is some(hit)
             and hit.turn - last.turn <= steps
             and if hit.turn - last.turn == steps {
@@ -224,44 +224,44 @@ internal inline fn Schedule.first_hit(
   }
 
   claim if succeeds and @timing is :drifting and result is some(hit) {
-    can_follow(last.event.time, hit.turn - last.turn, hit.event.time, @cadence, rules)
+    can_follow(last.event.time, hit.turn - last.turn, hit.event.time, @cadence, terms)
   }
 
   claim if succeeds and result is some(hit) {
     events.has(hit.event)
-      and @can_step(last, hit, direction, rules)
-      and wanted.allows(hit.event.amount, rules.max_change)
+      and @can_step(last, hit, direction, terms)
+      and wanted.allows(hit.event.amount, terms.max_change)
   }
 
   farthest = (try if direction == :later { events.last() } else { events.first() }).time
 
   spec (start, base) = @origin(last)
-  for distance in 1..=rules.max_missed_in_a_row + 1 {
+  for distance in 1..=terms.max_missed_in_a_row + 1 {
     spec passed = base + direction.sign * (distance - 1)
 
     // The cadence has got through the turns so far, and no wanted event could meet any of them.
     invariant passed == 0 or reaches(@cadence, start, passed)
     invariant every event in events {
-      not wanted.allows(event.amount, rules.max_change)
+      not wanted.allows(event.amount, terms.max_change)
         or if @timing is :drifting {
-          every steps in 1..distance { not can_follow(start, steps, event.time, @cadence, rules) }
+          every steps in 1..distance { not can_follow(start, steps, event.time, @cadence, terms) }
         } else {
           every turn in min(base, passed)..=max(base, passed) {
-            turn == base or not counts(event.time, @cadence, start, turn, rules.tolerance)
+            turn == base or not counts(event.time, @cadence, start, turn, terms.tolerance)
           }
         }
     }
 
     steps = direction.sign * distance
-    slot = try @slot_beyond(last, steps, rules.tolerance)
+    slot = try @slot_beyond(last, steps, terms.tolerance)
     proof reaches_neighbor(@cadence, start, passed, base + steps)
-    prove counts(slot.earliest, @cadence, start, base + steps, rules.tolerance)
-    prove counts(slot.latest, @cadence, start, base + steps, rules.tolerance)
+    prove counts(slot.earliest, @cadence, start, base + steps, terms.tolerance)
+    prove counts(slot.latest, @cadence, start, base + steps, terms.tolerance)
     if direction.leads(farthest, slot) { return none }
 
     // A step that rounds its start down can put a drifting member in its own next slot.
     if not direction.leads(last.event.time, slot) { continue }
-    event = slot.choose(events, wanted, rules.max_change) else continue
+    event = slot.choose(events, wanted, terms.max_change) else continue
     return Hit { event, turn: last.turn + steps, expected: slot.expected }
   }
 

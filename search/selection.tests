@@ -1,12 +1,10 @@
-import ./helpers { day_of }
+import ./helpers { day_of, within_a_day }
 import ./timeline { priced_timeline, timeline_of }
 
-const within_a_day = Rules { tolerance: 24h }
-
 // Describes each chain by its cadence and its days.
-fn select(days: [Int], rules: Rules = within_a_day) -> List<Text> {
+fn select(days: [Int], terms: Terms = within_a_day) -> List<Text> {
   cadences = [Cadence.weeks(1), Cadence.weeks(2), Cadence.days(10)]
-  select_chains(timeline_of(days), cadences, rules)
+  select_chains(timeline_of(days), cadences, terms)
     .map(chain => "{chain.schedule.cadence.name} {chain.hits.map(hit => day_of(hit.event.time))}")
 }
 
@@ -36,8 +34,9 @@ test "a series is found whole when its first item is off schedule" {
 test "a chain that's too short is no series" {
   expect select([]) == []
   expect select([0, 7]) == []
-  expect select([0, 7], Rules { tolerance: 0s, min_members: 2 }) == ["weekly [0, 7]"]
-  expect select([0, 7, 14], Rules { tolerance: 0s, min_members: 4 }) == []
+  expect select([0, 7], Terms { ..within_a_day, tolerance: 0s, min_members: 2 })
+    == ["weekly [0, 7]"]
+  expect select([0, 7, 14], Terms { ..within_a_day, tolerance: 0s, min_members: 4 }) == []
 }
 
 test "of two drifting chains with equal support, the earlier comes first" {
@@ -54,9 +53,9 @@ test "between cadences, that tie goes to the one that's listed first" {
 }
 
 test "a nearer item can lead a drifting chain astray, and then no series is found" {
-  rules = Rules { tolerance: 24h, min_members: 4 }
-  expect select([0, 8, 16, 24], rules) == ["weekly [0, 8, 16, 24]"]
-  expect select([0, 7, 8, 16, 24], rules) == []
+  terms = Terms { ..within_a_day, min_members: 4 }
+  expect select([0, 8, 16, 24], terms) == ["weekly [0, 8, 16, 24]"]
+  expect select([0, 7, 8, 16, 24], terms) == []
 }
 
 // From a day that isn't a multiple of 10, the turns are numbered from three weeks before it.
@@ -68,7 +67,7 @@ fn misnumbered(start: Moment, turns: Int) -> Moment? {
 test "taking an earlier series doesn't cut a drifting chain short" {
   timeline = timeline_of([-100, -93, -86, -79, 0, 8, 16])
   cadences = [Cadence { name: "misnumbered", step: misnumbered }]
-  chains = select_chains(timeline, cadences, Rules { tolerance: 24h, max_missed_in_a_row: 3 })
+  chains = select_chains(timeline, cadences, Terms { ..within_a_day, max_missed_in_a_row: 3 })
   expect chains.map(chain => chain.hits.map(hit => day_of(hit.event.time)))
     == [[-100, -93, -86, -79], [0, 8, 16]]
 }
@@ -80,9 +79,16 @@ test "a fixed chain that was led astray takes its place once the strays are take
   others = strays.flat_map(((day, amount)) => [0, 10, 20, 30].map(gap => (day + gap, amount)))
   later = [(100, 500), (107, 510), (114, 520), (121, 530)]
 
-  rules = Rules { tolerance: 0s, min_members: each(3, 4), allows_drift: false, max_change: 25 }
+  terms = Terms {
+    ..within_a_day,
+    tolerance: 0s,
+    min_members: each(3, 4),
+    allows_drift: false,
+    max_change: 25,
+  }
+
   timeline = priced_timeline(rising + others + later)
-  chains = select_chains(timeline, [Cadence.weeks(1), Cadence.days(10)], rules)
+  chains = select_chains(timeline, [Cadence.weeks(1), Cadence.days(10)], terms)
   expect chains[4..].map(chain => chain.hits.map(hit => hit.event.amount))
     == [[100, 120, 144, 170], [500, 510, 520, 530]]
 }

@@ -6,35 +6,12 @@ import ./amounts { Percent }
 import ./cadence { Cadence }
 import ./chain { Chain, are_apart, are_by_rank, is_held }
 import ./growth { same_points_have_no_series, same_points_leave_no_room }
-import ./rules as search { MemberCount, Tolerance }
+import ./rules { Rules, Terms, Tolerance, terms_of }
 import ./run { Mark, Run, has_no_series, steady_gaps }
 import ./schedule { Timing }
 import ./selection { left_over, select_chains }
 import ./timeline { Event, Timeline, has_no_repeats, points_of }
 import ./turns { Point, any_stalls, is_close, is_near, stalls }
-
-pub data Rules {
-  // How early or late a member may be.
-  tolerance: Tolerance,
-  min_members: MemberCount = 3,
-  // A longer silence ends the series.
-  max_missed_in_a_row: Size = 2,
-  // Whether a series may count each turn from its latest member, as well as keep a fixed schedule.
-  allows_drift: Bool = true,
-}
-
-// Adds the largest change, which callers give apart from `Rules` because `find` has no use for it.
-pub fn terms_of(rules: Rules, max_change: Percent) -> search.Rules {
-  // The other claims rely on this function too, so they wouldn't notice a rule that it dropped.
-  claim result.tolerance == rules.tolerance
-    and result.min_members == rules.min_members
-    and result.max_missed_in_a_row == rules.max_missed_in_a_row
-    and result.allows_drift == rules.allows_drift
-    and result.max_change == max_change
-
-  Rules { tolerance, min_members, max_missed_in_a_row, allows_drift } = rules
-  search.Rules { tolerance, min_members, max_missed_in_a_row, allows_drift, max_change }
-}
 
 pub data Member {
   // The item's position in the list that was passed to `find`.
@@ -367,7 +344,7 @@ pub spec fn leaves_nothing<K: Key + Copy>(
   left: [Point],
   amounts: [Int],
   cadences: [Cadence],
-  terms: search.Rules,
+  terms: Terms,
 ) -> Bool {
   has_no_series(left, cadences, terms) and every series in found {
     if series.key == key { run_of(series, amounts).has_no_room_for(left, terms) }

@@ -7,7 +7,7 @@ import ./chain { Chain, are_apart, fixed_chain_has_edges, hits_are_in_order, is_
 import ./fixed_starts { FixedStarts, are_current, starts_stay_current }
 import ./giving_way { Reach, distance_under, empty_turns, is_multiple, may_give_way, micros_off }
 import ./refit { with_fewest_missed }
-import ./rules { Rules }
+import ./rules { Terms }
 import ./timeline { Timeline }
 import ./turns { any_stalls, stalls }
 
@@ -22,59 +22,59 @@ internal fn parts_of(
   timeline: Timeline,
   edit fixed: [FixedStarts],
   cadences: [Cadence],
-  rules: Rules,
+  terms: Terms,
 ) -> List<Chain>? {
-  proved require whole.is_among(timeline.free) and whole.is_sound(rules)
-  proved require are_current(fixed, timeline, cadences, rules)
+  proved require whole.is_among(timeline.free) and whole.is_sound(terms)
+  proved require are_current(fixed, timeline, cadences, terms)
 
   claim if fails { any_stalls(cadences) }
 
   // It only gives way if the rule allows. The parts are refitted after that's decided.
   claim if succeeds and result is some(parts) {
     any split: Split {
-      split.can_replace(whole, timeline, cadences, rules)
+      split.can_replace(whole, timeline, cadences, terms)
         and split.parts.map(part => part.events()) == parts.map(part => part.events())
     }
   }
 
   claim if succeeds and result is some(parts) {
-    are_separate_series(parts, timeline, cadences, rules)
+    are_separate_series(parts, timeline, cadences, terms)
   }
 
   claim if succeeds and result is some(parts) {
-    every part in parts { part.run().misses_fewest(cadences, rules) }
+    every part in parts { part.run().misses_fewest(cadences, terms) }
   }
 
-  claim if succeeds { are_current(fixed, timeline, cadences, rules) }
+  claim if succeeds { are_current(fixed, timeline, cadences, terms) }
 
   var best: Split? = none
   for number, cadence in cadences {
-    invariant if best is some(split) { split.can_replace(whole, timeline, cadences, rules) }
+    invariant if best is some(split) { split.can_replace(whole, timeline, cadences, terms) }
 
     if cadence == whole.schedule.cadence { continue }
-    split = split_under(whole, timeline, edit fixed[number], cadence, rules) else continue
+    split = split_under(whole, timeline, edit fixed[number], cadence, terms) else continue
     if best is some(rival) and rival.rank() <= split.rank() { continue }
     best = split
   }
 
-  refit_each((try best).parts, cadences, rules)
+  refit_each((try best).parts, cadences, terms)
 }
 
-fn refit_each(parts: [Chain], cadences: [Cadence], rules: Rules) -> List<Chain> {
-  proved require every part in parts { part.is_series(part.events(), cadences, rules) }
+fn refit_each(parts: [Chain], cadences: [Cadence], terms: Terms) -> List<Chain> {
+  proved require every part in parts { part.is_series(part.events(), cadences, terms) }
 
   claim if fails { any_stalls(cadences) }
   claim if succeeds {
     result.size == parts.size and every at, part in result {
       part.events() == parts[at].events()
-        and part.is_series(parts[at].events(), cadences, rules)
-        and part.run().misses_fewest(cadences, rules)
+        and part.is_series(parts[at].events(), cadences, terms)
+        and part.run().misses_fewest(cadences, terms)
         and part.hits.size == parts[at].hits.size
         and every i, hit in part.hits { hit.event == parts[at].hits[i].event }
     }
   }
 
-  parts.map(part => with_fewest_missed(part, cadences, rules))
+  parts.map(part => with_fewest_missed(part, cadences, terms))
 }
 
 // Finds the chains that `cadence` would find alone, until they hold every member of `whole`.
@@ -84,18 +84,18 @@ fn split_under(
   timeline: Timeline,
   edit starts: FixedStarts,
   cadence: Cadence,
-  rules: Rules,
+  terms: Terms,
 ) -> Split? {
-  proved require whole.is_among(timeline.free) and whole.is_sound(rules)
-  proved require starts.is_current(timeline, cadence, rules)
+  proved require whole.is_among(timeline.free) and whole.is_sound(terms)
+  proved require starts.is_current(timeline, cadence, terms)
 
   claim if fails { stalls(cadence) }
   claim if succeeds and result is some(split) {
-    are_separate_series(split.parts, timeline, [cadence], rules)
+    are_separate_series(split.parts, timeline, [cadence], terms)
       and may_give_way(whole, split.parts)
   }
 
-  claim if succeeds { starts.is_current(timeline, cadence, rules) }
+  claim if succeeds { starts.is_current(timeline, cadence, terms) }
 
   // Lateness that repeats, as with summer time, always fits some multiple better. So nearer members
   // don't show that there are several series, unless empty turns are explained too.
@@ -104,7 +104,7 @@ fn split_under(
   // Running the cadence alone for every chain would be slow, and most are ruled out without it.
   var at_best = Split {}
   for hit in whole.hits {
-    at_best.distance += try starts.least_distance(hit.event.time, rules)
+    at_best.distance += try starts.least_distance(hit.event.time, terms)
   }
 
   if not at_best.beats(whole, needs_fewer) { return none }
@@ -118,27 +118,27 @@ fn split_under(
     }
 
     // The parts so far are series that share no event.
-    invariant are_separate_series(split.parts, timeline, [cadence], rules)
+    invariant are_separate_series(split.parts, timeline, [cadence], terms)
     invariant split.has_true_totals(whole) and lists_unheld(unheld, whole, split.parts)
 
-    chain = trial.best(remaining, cadence, rules) else {
+    chain = trial.best(remaining, cadence, terms) else {
       // The bounds above were too hopeful. They weaken as events are taken, so renew them.
-      starts.renew_bounds(timeline, cadence, rules)
+      starts.renew_bounds(timeline, cadence, terms)
       return none
     }
 
     spec before = remaining
     remaining.remove_leaving_repeats(chain.events())
-    proof starts_stay_current(trial, before, remaining, cadence, rules)
+    proof starts_stay_current(trial, before, remaining, cadence, terms)
     if not chain.hits.any(hit => unheld.has(hit.event.order)) { continue }
 
-    part = with_fewest_missed(chain, [cadence], Rules { ..rules, allows_drift: false })
+    part = with_fewest_missed(chain, [cadence], Terms { ..terms, allows_drift: false })
     prove every hit in part.hits {
       any own in chain.hits { own.event == hit.event }
     }
 
-    prove part.is_series(timeline.free, [cadence], rules)
-    proof can_add(split.parts, part, whole, unheld, timeline, rules)
+    prove part.is_series(timeline.free, [cadence], terms)
+    proof can_add(split.parts, part, whole, unheld, timeline, terms)
     split.add(part, whole, edit unheld)
 
     // Further parts can only add to the distance and the empty turns.
@@ -166,9 +166,9 @@ spec fn are_separate_series(
   chains: [Chain],
   timeline: Timeline,
   cadences: [Cadence],
-  rules: Rules,
+  terms: Terms,
 ) -> Bool {
-  are_apart(chains) and every chain in chains { chain.is_series(timeline.free, cadences, rules) }
+  are_apart(chains) and every chain in chains { chain.is_series(timeline.free, cadences, terms) }
 }
 
 // The parts are free series of one of the other cadences, and the rule lets `whole` give way to
@@ -178,9 +178,9 @@ spec fn Split.can_replace(
   whole: Chain,
   timeline: Timeline,
   cadences: [Cadence],
-  rules: Rules,
+  terms: Terms,
 ) -> Bool {
-  are_separate_series(@parts, timeline, cadences, rules)
+  are_separate_series(@parts, timeline, cadences, terms)
     and may_give_way(whole, @parts)
     and every part in @parts { part.schedule.cadence != whole.schedule.cadence }
 }

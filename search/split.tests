@@ -1,12 +1,12 @@
-import ./helpers { day_of }
+import ./helpers { day_of, within_a_day }
 import ./selection { select_chains }
 import ./timeline { timeline_at, timeline_of }
 
 // Describes each chain by its cadence and its days. Two members are enough, to keep the cases
 // small.
 fn select_with(days: [Int], cadences: [Cadence], tolerance_days: Int) -> List<Text> {
-  rules = Rules { tolerance: 24h * tolerance_days, min_members: 2 }
-  select_chains(timeline_of(days), cadences, rules)
+  terms = Terms { ..within_a_day, tolerance: 24h * tolerance_days, min_members: 2 }
+  select_chains(timeline_of(days), cadences, terms)
     .map(chain => "{chain.schedule.cadence.name} {chain.hits.map(hit => day_of(hit.event.time))}")
 }
 
@@ -72,6 +72,7 @@ test "the empty turns of a very short cadence aren't all counted" {
   cadences = [Cadence.weeks(1), Cadence.fixed_gap("tick", 1us)]
   times = [0h, 168h, 337h].flat_map(at => [0us, 1us].map(tick => Moment.epoch() + at + tick))
   timeline = timeline_at(times)
-  chains = select_chains(timeline, cadences, Rules { tolerance: 2h, min_members: 2 })
+  chains =
+    select_chains(timeline, cadences, Terms { ..within_a_day, tolerance: 2h, min_members: 2 })
   expect chains.map(chain => chain.schedule.cadence.name) == ["weekly", "weekly"]
 }

@@ -1,7 +1,7 @@
 // Says, for claims, which items count for a turn of a cadence. It shares no code with the search.
 
 import ./cadence { Cadence }
-import ./rules { Rules, Tolerance }
+import ./rules { Terms, Tolerance }
 
 // An item, with its position in the caller's list.
 pub spec data Point { time: Moment, amount: Int, index: Int }
@@ -99,14 +99,14 @@ pub spec fn can_follow(
   steps: Int,
   time: Moment,
   cadence: Cadence,
-  rules: Rules,
+  terms: Terms,
 ) -> Bool {
   opaque
-  1 <= steps <= rules.max_missed_in_a_row + 1
-    and counts(time, cadence, from, steps, rules.tolerance)
+  1 <= steps <= terms.max_missed_in_a_row + 1
+    and counts(time, cadence, from, steps, terms.tolerance)
     and due(cadence, from, steps) is some(expected)
     and expected > from
-    and not is_near(from, cadence, from, steps, rules.tolerance)
+    and not is_near(from, cadence, from, steps, terms.tolerance)
 }
 
 // With drift, `next` comes next after `from`: of the `points` that are close to `from` in amount,
@@ -117,16 +117,16 @@ pub spec fn comes_next(
   next: Point,
   points: [Point],
   cadence: Cadence,
-  rules: Rules,
+  terms: Terms,
 ) -> Bool {
   opaque
   expected = due(cadence, from.time, steps) else return false
-  can_follow(from.time, steps, next.time, cadence, rules)
-    and is_close(from.amount, next.amount, rules.max_change)
+  can_follow(from.time, steps, next.time, cadence, terms)
+    and is_close(from.amount, next.amount, terms.max_change)
     and every other in points {
       every other_steps in 1..=steps {
-        if can_follow(from.time, other_steps, other.time, cadence, rules)
-            and is_close(from.amount, other.amount, rules.max_change) {
+        if can_follow(from.time, other_steps, other.time, cadence, terms)
+            and is_close(from.amount, other.amount, terms.max_change) {
           other_steps == steps and is_preferred(next, other, from.amount, expected)
         }
       }
@@ -153,12 +153,12 @@ pub spec fn is_no_later(point: Point, other: Point) -> Bool {
 }
 
 // With drift, none of `points` could follow `from`.
-pub spec fn is_dead_end(from: Point, points: [Point], cadence: Cadence, rules: Rules) -> Bool {
+pub spec fn is_dead_end(from: Point, points: [Point], cadence: Cadence, terms: Terms) -> Bool {
   opaque
   every point in points {
-    every steps in 1..=rules.max_missed_in_a_row + 1 {
-      not (can_follow(from.time, steps, point.time, cadence, rules)
-        and is_close(from.amount, point.amount, rules.max_change))
+    every steps in 1..=terms.max_missed_in_a_row + 1 {
+      not (can_follow(from.time, steps, point.time, cadence, terms)
+        and is_close(from.amount, point.amount, terms.max_change))
     }
   }
 }
@@ -172,13 +172,13 @@ pub spec fn has_none_for(
   points: [Point],
   cadence: Cadence,
   start: Moment,
-  rules: Rules,
+  terms: Terms,
 ) -> Bool {
   opaque
   every point in points {
     every turn in low..=high {
-      not (counts(point.time, cadence, start, turn, rules.tolerance)
-        and is_close(amount, point.amount, rules.max_change))
+      not (counts(point.time, cadence, start, turn, terms.tolerance)
+        and is_close(amount, point.amount, terms.max_change))
     }
   }
 }

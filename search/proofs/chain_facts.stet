@@ -3,15 +3,15 @@
 part of chain
 
 // What holds of a chain while it grows, with its hits in the order of `direction`.
-spec fn Chain.is_sound_toward(self, direction: Direction, events: [Event], rules: Rules) -> Bool {
+spec fn Chain.is_sound_toward(self, direction: Direction, events: [Event], terms: Terms) -> Bool {
   @hits.size > 0
-    and @is_on_time(rules.tolerance)
+    and @is_on_time(terms.tolerance)
     and @is_among(events)
     and (every at, hit in @hits {
       before = @hits[max(at - 1, 0)]
-      @schedule.is_met_by(hit, before, rules.tolerance)
-        and is_close(before.event.amount, hit.event.amount, rules.max_change)
-        and direction.sign * (hit.turn - before.turn) - 1 <= rules.max_missed_in_a_row
+      @schedule.is_met_by(hit, before, terms.tolerance)
+        and is_close(before.event.amount, hit.event.amount, terms.max_change)
+        and direction.sign * (hit.turn - before.turn) - 1 <= terms.max_missed_in_a_row
     })
     and every j in 0..@hits.size {
       every i in 0..j {
@@ -25,9 +25,9 @@ spec fn Chain.is_sound_toward(self, direction: Direction, events: [Event], rules
 }
 
 // Since the hit at `from`, the chain has passed over none of `points` that it should have taken.
-spec fn Chain.skips_nothing(self, from: Int, points: [Point], rules: Rules) -> Bool {
+spec fn Chain.skips_nothing(self, from: Int, points: [Point], terms: Terms) -> Bool {
   0 <= from < @hits.size and every at in from + 1..@hits.size {
-    @schedule.grows(@hits[at - 1], @hits[at], points, rules)
+    @schedule.grows(@hits[at - 1], @hits[at], points, terms)
   }
 }
 
@@ -43,8 +43,8 @@ spec fn Chain.misses_up_to(self, end: Int, times: [Moment]) -> Bool {
   }
 }
 
-pub proof fn hits_are_in_order(chain: Chain, rules: Rules) {
-  require chain.is_sound(rules)
+pub proof fn hits_are_in_order(chain: Chain, terms: Terms) {
+  require chain.is_sound(terms)
 
   claim chain.hits.size > 0 and chain.run().is_in_order()
   claim every j in 0..chain.hits.size {
@@ -56,8 +56,8 @@ pub proof fn hits_are_in_order(chain: Chain, rules: Rules) {
 }
 
 // A chain that's made of another's events is no longer, and if it's as long, it has them all.
-pub proof fn chain_within(chain: Chain, other: Chain, rules: Rules) {
-  require chain.is_sound(rules), other.is_sound(rules), chain.is_among(other.events())
+pub proof fn chain_within(chain: Chain, other: Chain, terms: Terms) {
+  require chain.is_sound(terms), other.is_sound(terms), chain.is_among(other.events())
 
   claim chain.hits.size <= other.hits.size
   claim if chain.hits.size == other.hits.size {

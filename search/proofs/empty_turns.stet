@@ -21,20 +21,20 @@ pub spec fn Chain.is_edge(self, edge: Hit, direction: Direction) -> Bool {
     }
 }
 
-pub proof fn fixed_chain_has_edges(chain: Chain, rules: Rules) {
-  require chain.is_sound(rules), chain.schedule.timing is :fixed(_)
+pub proof fn fixed_chain_has_edges(chain: Chain, terms: Terms) {
+  require chain.is_sound(terms), chain.schedule.timing is :fixed(_)
 
   claim chain.hits.size > 0
     and chain.is_edge(chain.hits[0], :earlier)
     and chain.is_edge(chain.hits[chain.hits.size - 1], :later)
 
-  hits_are_in_order(chain, rules)
-  prove chain.run().fits(rules)
+  hits_are_in_order(chain, terms)
+  prove chain.run().fits(terms)
   last = chain.hits[chain.hits.size - 1]
   prove chain.run().marks[0] == chain.hits[0].mark()
     and chain.run().marks[chain.hits.size - 1] == last.mark()
-  prove chain.schedule.is_met_by(chain.hits[0], last, rules.tolerance)
-    and chain.schedule.is_met_by(last, last, rules.tolerance)
+  prove chain.schedule.is_met_by(chain.hits[0], last, terms.tolerance)
+    and chain.schedule.is_met_by(last, last, terms.tolerance)
 }
 
 // If the cadence gets to the turn `far`, the turns on the way there are due further and further

@@ -6,12 +6,12 @@ spec fn has_each_start(
   starts: [Start],
   timeline: Timeline,
   cadence: Cadence,
-  rules: Rules,
+  terms: Terms,
 ) -> Bool {
   opaque
   every event in timeline.free {
     starts.any(start => start.order == event.order)
-      or is_spent(event.point(), points_of(timeline.free), cadence, rules)
+      or is_spent(event.point(), points_of(timeline.free), cadence, terms)
   }
 }
 
@@ -20,17 +20,17 @@ pub proof fn queue_stays_current(
   before: Timeline,
   after: Timeline,
   cadence: Cadence,
-  rules: Rules,
+  terms: Terms,
 ) {
-  require starts.is_current(before, cadence, rules),
+  require starts.is_current(before, cadence, terms),
     every event in after.free { before.free.has(event) }
 
-  claim starts.is_current(after, cadence, rules)
+  claim starts.is_current(after, cadence, terms)
 
   // While all amounts are equal, a fixed run is still one among more points.
   prove every run: Run {
-    if run.timing is :fixed(_) and run.is_among(points_of(after.free), rules) {
-      run.is_among(points_of(before.free), rules)
+    if run.timing is :fixed(_) and run.is_among(points_of(after.free), terms) {
+      run.is_among(points_of(before.free), terms)
     }
   }
 }

@@ -9,16 +9,16 @@ spec fn Grown.holds(
   start: Event,
   timeline: Timeline,
   cadence: Cadence,
-  rules: Rules,
+  terms: Terms,
 ) -> Bool {
   opaque
   chain = @chain else return @support.members == 0
-    and not counts(start.time, cadence, start.time, 0, rules.tolerance)
+    and not counts(start.time, cadence, start.time, 0, terms.tolerance)
 
   identical(chain.schedule.cadence, cadence)
-    and chain.run().fits(rules)
+    and chain.run().fits(terms)
     and chain.run().goes_through(start.point())
-    and is_full_fixed(chain.run(), points_of(timeline.free), rules)
+    and is_full_fixed(chain.run(), points_of(timeline.free), terms)
     and @support.members == chain.hits.size
     and every hit in chain.hits {
       @orders.all().has(hit.event.order) and every other in timeline.free {
@@ -30,12 +30,12 @@ spec fn Grown.holds(
 // None of its events has been taken.
 spec fn Grown.is_whole(self, timeline: Timeline) -> Bool { are_free(@orders.all(), timeline) }
 
-spec fn has_enough(start: Event, timeline: Timeline, cadence: Cadence, rules: Rules) -> Bool {
+spec fn has_enough(start: Event, timeline: Timeline, cadence: Cadence, terms: Terms) -> Bool {
   any run: Run {
-    run.is_among(points_of(timeline.free), rules)
+    run.is_among(points_of(timeline.free), terms)
       and identical(run.cadence, cadence)
       and run.goes_through(start.point())
-      and run.marks.size >= rules.min_members
+      and run.marks.size >= terms.min_members
   }
 }
 
@@ -44,19 +44,19 @@ proof fn size_decides(
   start: Event,
   timeline: Timeline,
   cadence: Cadence,
-  rules: Rules,
+  terms: Terms,
 ) {
-  require grown.holds(start, timeline, cadence, rules), grown.is_whole(timeline)
+  require grown.holds(start, timeline, cadence, terms), grown.is_whole(timeline)
 
-  claim if grown.support.members >= rules.min_members {
-    has_enough(start, timeline, cadence, rules)
+  claim if grown.support.members >= terms.min_members {
+    has_enough(start, timeline, cadence, terms)
   } else {
-    is_spent(start.point(), points_of(timeline.free), cadence, rules)
+    is_spent(start.point(), points_of(timeline.free), cadence, terms)
   }
 
   if grown.chain is some(chain) {
     prove chain.is_among(timeline.free)
-    fixed_covers_all(chain.run(), start.point(), points_of(timeline.free), rules)
+    fixed_covers_all(chain.run(), start.point(), points_of(timeline.free), terms)
   }
 }
 
@@ -65,18 +65,18 @@ pub proof fn chains_stay_current(
   before: Timeline,
   after: Timeline,
   cadence: Cadence,
-  rules: Rules,
+  terms: Terms,
 ) {
-  require starts.is_current(before, cadence, rules),
+  require starts.is_current(before, cadence, terms),
     every event in after.free { before.free.has(event) }
 
-  claim starts.is_current(after, cadence, rules)
+  claim starts.is_current(after, cadence, terms)
 
   prove every start in after.free {
-    starts.by_order[start.order].holds(start, after, cadence, rules)
+    starts.by_order[start.order].holds(start, after, cadence, terms)
   } by {
     if starts.by_order[start.order].chain is some(chain) {
-      stays_full(chain.run(), points_of(before.free), points_of(after.free), rules)
+      stays_full(chain.run(), points_of(before.free), points_of(after.free), terms)
     }
   }
 }

@@ -54,7 +54,7 @@ proof fn reports_share_no_item<K: Key + Copy>(
   found: [Series<K>],
   chains: [Chain],
   events: [Event],
-  terms: search.Rules,
+  terms: Terms,
 ) {
   require report_each(found, chains, events), are_apart(chains)
   require every chain in chains { chain.is_sound(terms) }
@@ -101,7 +101,7 @@ proof fn reports_leave_nothing<K: Key + Copy>(
   left: [Point],
   amounts: [Int],
   cadences: [Cadence],
-  terms: search.Rules,
+  terms: Terms,
 ) {
   require every point in left { by_chains.has(point) }
   require every point in by_chains { left.has(point) }

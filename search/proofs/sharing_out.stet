@@ -3,10 +3,10 @@
 part of selection
 
 // The chains are series among `events` that share none, and each misses the fewest turns.
-spec fn are_settled(chains: [Chain], events: [Event], cadences: [Cadence], rules: Rules) -> Bool {
+spec fn are_settled(chains: [Chain], events: [Event], cadences: [Cadence], terms: Terms) -> Bool {
   opaque
   are_apart(chains) and every chain in chains {
-    chain.is_series(events, cadences, rules) and chain.run().misses_fewest(cadences, rules)
+    chain.is_series(events, cadences, terms) and chain.run().misses_fewest(cadences, terms)
   }
 }
 
@@ -25,13 +25,13 @@ proof fn stay_settled(
   before: Timeline,
   after: Timeline,
   cadences: [Cadence],
-  rules: Rules,
+  terms: Terms,
 ) {
-  require are_settled(chains, events, cadences, rules), are_left_over(before.free, events, chains)
-  require are_settled(taken, before.free, cadences, rules),
+  require are_settled(chains, events, cadences, terms), are_left_over(before.free, events, chains)
+  require are_settled(taken, before.free, cadences, terms),
     are_left_over(after.free, before.free, taken)
 
-  claim are_settled(chains + taken, events, cadences, rules)
+  claim are_settled(chains + taken, events, cadences, terms)
   claim are_left_over(after.free, events, chains + taken)
 }
 
@@ -43,15 +43,15 @@ proof fn join_is_settled(
   before: Timeline,
   after: Timeline,
   cadences: [Cadence],
-  rules: Rules,
+  terms: Terms,
 ) {
-  require are_settled(chains, events, cadences, rules), are_left_over(before.free, events, chains)
-  require join.is_sound(chains, before.free, cadences, rules)
+  require are_settled(chains, events, cadences, terms), are_left_over(before.free, events, chains)
+  require join.is_sound(chains, before.free, cadences, terms)
   require every event in after.free { before.free.has(event) and event != join.event }
   require every event in before.free { after.free.has(event) or event == join.event }
 
   spec joined = chains[..join.position] + [join.chain] + chains[join.position + 1..]
-  claim are_settled(joined, events, cadences, rules)
+  claim are_settled(joined, events, cadences, terms)
   claim are_left_over(after.free, events, joined)
 
   earlier = chains[join.position]
@@ -67,12 +67,12 @@ proof fn order_is_free(
   events: [Event],
   free: [Event],
   cadences: [Cadence],
-  rules: Rules,
+  terms: Terms,
 ) {
-  require are_settled(chains, events, cadences, rules), are_left_over(free, events, chains)
+  require are_settled(chains, events, cadences, terms), are_left_over(free, events, chains)
   require is_permutation(sorted, chains)
 
-  claim are_settled(sorted, events, cadences, rules) and are_left_over(free, events, sorted)
+  claim are_settled(sorted, events, cadences, terms) and are_left_over(free, events, sorted)
 }
 
 // What holds of the free events holds of those that are left over, since they're the same.
@@ -81,14 +81,14 @@ proof fn nothing_is_left(
   events: [Event],
   free: [Event],
   cadences: [Cadence],
-  rules: Rules,
+  terms: Terms,
 ) {
-  require are_left_over(free, events, chains), has_no_series(points_of(free), cadences, rules)
-  require every chain in chains { chain.run().has_no_room_for(points_of(free), rules) }
+  require are_left_over(free, events, chains), has_no_series(points_of(free), cadences, terms)
+  require every chain in chains { chain.run().has_no_room_for(points_of(free), terms) }
 
   spec left = points_of(left_over(events, chains))
-  claim has_no_series(left, cadences, rules)
-  claim every chain in chains { chain.run().has_no_room_for(left, rules) }
+  claim has_no_series(left, cadences, terms)
+  claim every chain in chains { chain.run().has_no_room_for(left, terms) }
 
-  same_points_have_no_series(points_of(free), left, cadences, rules)
+  same_points_have_no_series(points_of(free), left, cadences, terms)
 }

@@ -54,18 +54,18 @@ proof fn can_add(
   whole: Chain,
   unheld: Set<Size>,
   timeline: Timeline,
-  rules: Rules,
+  terms: Terms,
 ) {
-  require whole.is_among(timeline.free), whole.is_sound(rules), lists_unheld(unheld, whole, parts)
-  require part.is_among(timeline.free), part.is_sound(rules), part.schedule.timing is :fixed(_)
+  require whole.is_among(timeline.free), whole.is_sound(terms), lists_unheld(unheld, whole, parts)
+  require part.is_among(timeline.free), part.is_sound(terms), part.schedule.timing is :fixed(_)
   require every hit in part.hits { not is_held(hit.event, parts) }
   require any hit in part.hits { unheld.has(hit.event.order) }
 
   claim is_new_part(part, parts, whole)
 
-  hits_are_in_order(part, rules)
-  hits_are_in_order(whole, rules)
-  fixed_chain_has_edges(part, rules)
+  hits_are_in_order(part, terms)
+  hits_are_in_order(whole, terms)
+  fixed_chain_has_edges(part, terms)
 }
 
 proof fn totals_decide(
