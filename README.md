@@ -268,7 +268,7 @@ A cadence *explains* some items if the search could follow it through them, in o
   would take, at the first turn that has any.
 
 So a stray item that's nearer in time or in amount can hide a series, even among the left-over items.
-Turns beyond one where a cadence stalls or runs out don't count. search/run.stet and search/turns.stet
+Turns beyond one where a cadence stalls or runs out don't count. The files in search/specs/
 have the exact terms.
 
 It's also proved that:

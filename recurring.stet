@@ -10,7 +10,6 @@ import ./search/duplicates {
 }
 import ./search/prices { amounts_of, is_set_price, price_each }
 import ./search/rules { terms_of }
-import ./search/run { has_no_series }
 import ./search/schedule
 import ./search/series {
   are_best_first, has_close_neighbors, is_member, is_right, leaves_nothing, neighbors_are_close,
@@ -18,8 +17,9 @@ import ./search/series {
   zeros_leave_dates,
 }
 import ./search/slot
+import ./search/specs/run { has_no_series }
+import ./search/specs/turns { any_stalls, is_close, stalls }
 import ./search/timeline { has_no_repeats }
-import ./search/turns { any_stalls, is_close, stalls }
 
 pub type Cadence = cadence.Cadence
 pub type Count = cadence.Count

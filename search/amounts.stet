@@ -1,6 +1,6 @@
 // Which amounts may stand next to each other in a series.
 
-import ./turns { Point, is_close, is_no_further, is_preferred }
+import ./specs/turns { Point, is_close, is_no_further, is_preferred }
 
 pub type Percent = Int where it >= 0
 
@@ -56,12 +56,4 @@ pub fn Wanted.is_exactly(self, amount: Int) -> Bool {
     :nearest_to(last) => amount == last
     :close_to(a, b) => amount == a and amount == b
   }
-}
-
-// An amount that lies between two close ones is close to the first.
-pub proof fn nearer_is_close(from: Int, nearer: Int, further: Int, max_change: Percent) {
-  require is_close(from, further, max_change)
-  require from <= nearer <= further or further <= nearer <= from
-
-  claim is_close(from, nearer, max_change)
 }

@@ -1,7 +1,7 @@
 // The intervals at which a series might recur.
 
 import time
-import ./turns { due, keeps_order, lands_on, stalls }
+import ./specs/turns { due, keeps_order, lands_on, stalls }
 
 pub type Count = Int where it >= 1
 pub type Gap = Duration where it > 0s

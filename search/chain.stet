@@ -3,18 +3,18 @@
 part proofs/chain_facts, proofs/empty_turns
 
 import ./cadence { Cadence }
-import ./giving_way { Reach, empty_turns, empty_turns_in, is_empty_turn, micros_off }
-import ./growth {
+import ./proofs/growth {
   covers, drifting_covers_all, fixed_covers_all, is_full_drifting, is_full_fixed, rising_subset,
 }
 import ./rules { Terms, Tolerance }
-import ./run { Mark, Run, due_after, meets_turn, steady_gaps }
 import ./schedule { Direction, Hit, Schedule }
-import ./support { Support }
-import ./timeline { Event, is_by_time, points_of }
-import ./turns {
+import ./specs/giving_way_rule { Reach, empty_turns, empty_turns_in, is_empty_turn, micros_off }
+import ./specs/run { Mark, Run, due_after, meets_turn, steady_gaps }
+import ./specs/turns {
   Point, counts, due, is_close, reaches, reaches_neighbor, stalls, turns_are_in_order,
 }
+import ./support { Support }
+import ./timeline { Event, is_by_time, points_of }
 
 // The hits are in order of time.
 pub data Chain { schedule: Schedule, hits: List<Hit> }

@@ -8,13 +8,13 @@ part proofs/drifting_links
 
 import ./cadence { Cadence }
 import ./chain { Chain }
-import ./growth { is_full_drifting, only_one_comes_next }
+import ./proofs/growth { is_full_drifting, only_one_comes_next }
 import ./rules { Terms }
-import ./run { Run }
 import ./schedule { Hit, Schedule }
+import ./specs/run { Run }
+import ./specs/turns { Point, any_stalls, comes_next, counts, is_dead_end }
 import ./support { Support }
 import ./timeline { Event, Timeline, points_of }
-import ./turns { Point, any_stalls, comes_next, counts, is_dead_end }
 
 // One event under one cadence. `as_first` is how far off it is as a chain's first member, if it can
 // be one, and `next` is the hit that follows it, with turns counted from this event.

@@ -3,8 +3,8 @@
 import ./rules { Tolerance }
 import ./series { Series, is_member, share_no_item }
 import ./slot { Slot }
+import ./specs/turns { stalls }
 import ./timeline { Event, Timeline, is_by_time }
-import ./turns { stalls }
 
 // A further item that's on time for a member's turn, and has just that member's amount.
 pub data Duplicate {

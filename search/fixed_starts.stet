@@ -1,13 +1,15 @@
 // Finds one cadence's best chain on a fixed schedule, again and again as events are taken.
 
+part proofs/current_starts
+
 import ./cadence { Cadence }
 import ./chain { Chain }
 import ./grown_starts { GrownStarts, chains_stay_current }
-import ./growth { has_no_fixed_series }
+import ./proofs/growth { has_no_fixed_series }
 import ./queued_starts { QueuedStarts, queue_stays_current }
 import ./rules { Terms }
+import ./specs/turns { stalls }
 import ./timeline { Timeline, points_of }
-import ./turns { stalls }
 
 // The queue is quicker, but it only works if all amounts are equal.
 pub type FixedStarts = queued(QueuedStarts) | grown(GrownStarts)
@@ -86,23 +88,5 @@ internal fn FixedStarts.best(
   match edit self {
     :queued(starts) => starts.best(timeline, cadence, terms)
     :grown(starts) => starts.best(timeline, cadence, terms)
-  }
-}
-
-pub proof fn starts_stay_current(
-  starts: FixedStarts,
-  before: Timeline,
-  after: Timeline,
-  cadence: Cadence,
-  terms: Terms,
-) {
-  require starts.is_current(before, cadence, terms),
-    every event in after.free { before.free.has(event) }
-
-  claim starts.is_current(after, cadence, terms)
-
-  match starts {
-    :queued(queue) => queue_stays_current(queue, before, after, cadence, terms)
-    :grown(chains) => chains_stay_current(chains, before, after, cadence, terms)
   }
 }

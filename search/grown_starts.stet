@@ -7,15 +7,15 @@ part proofs/grown_chains
 
 import ./cadence { Cadence }
 import ./chain { Chain }
-import ./growth {
+import ./orders { Orders, Pool, are_free }
+import ./proofs/growth {
   fixed_covers_all, has_no_fixed_series, is_full_fixed, is_grown, is_spent, stays_full,
 }
-import ./orders { Orders, Pool, are_free }
 import ./rules { Terms }
-import ./run { Run }
+import ./specs/run { Run }
+import ./specs/turns { counts, stalls }
 import ./support { Support }
 import ./timeline { Event, Timeline, points_of }
-import ./turns { counts, stalls }
 
 // What a start's chain was when it was last grown. `orders` has those of its events.
 data Grown {

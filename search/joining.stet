@@ -10,10 +10,12 @@ import ./cadence { Cadence }
 import ./chain { Chain, hits_are_in_order }
 import ./refit { with_fewest_missed }
 import ./rules { Terms }
-import ./run { Run, has_turn }
 import ./schedule { Hit }
+import ./specs/run { Run, has_turn }
+import ./specs/turns {
+  Point, any_stalls, counts, is_close, is_dead_end, later_turn_is_later, stalls,
+}
 import ./timeline { Event, is_by_time, points_of }
-import ./turns { Point, any_stalls, counts, is_close, is_dead_end, later_turn_is_later, stalls }
 
 // `chain` is what the chain that was at `position` becomes, once `event` has joined it.
 pub data Join { position: Size, event: Event, chain: Chain }

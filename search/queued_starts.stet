@@ -4,12 +4,12 @@ part proofs/fixed_queue
 
 import ./cadence { Cadence }
 import ./chain { Chain }
-import ./growth { has_no_fixed_series, is_spent }
+import ./proofs/growth { has_no_fixed_series, is_spent }
 import ./rules { Terms }
-import ./run { Run }
+import ./specs/run { Run }
+import ./specs/turns { have_one_amount, stalls }
 import ./support { Support }
 import ./timeline { Event, Timeline, points_of }
-import ./turns { have_one_amount, stalls }
 
 // `support` is what the start's chain had when it was last grown. Taking an event can only make
 // that worse, since the event's turn is then missed or met by one that's no nearer. So a chain

@@ -2,11 +2,11 @@
 
 import ./cadence { Cadence }
 import ./chain { Chain, chain_within, hits_are_in_order }
-import ./growth { missed_count_is_not_negative }
+import ./proofs/growth { missed_count_is_not_negative }
 import ./rules { Terms }
-import ./run { Run }
+import ./specs/run { Run }
+import ./specs/turns { any_stalls }
 import ./timeline { points_of }
-import ./turns { any_stalls }
 
 // Returns the chain of the same events that misses the fewest turns. The best supported chain
 // nearly always does, but an uneven cadence can have both more steady gaps and more missed turns,

@@ -3,13 +3,13 @@
 import ./amounts { Wanted }
 import ./cadence { Cadence }
 import ./rules { Terms, Tolerance }
-import ./run { Mark, due_after, is_grown_from, meets_turn }
 import ./slot { Slot }
-import ./timeline { Event, is_by_time, points_of }
-import ./turns {
+import ./specs/run { Mark, due_after, is_grown_from, meets_turn }
+import ./specs/turns {
   Point, can_follow, comes_next, counts, has_none_for, is_close, is_dead_end, reaches,
   reaches_neighbor, stalls,
 }
+import ./timeline { Event, is_by_time, points_of }
 
 // On a fixed schedule every turn is stepped from one member's time, so lateness doesn't add up. On
 // a drifting one, each turn is stepped from the member before it.

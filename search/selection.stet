@@ -6,14 +6,16 @@ import ./cadence { Cadence }
 import ./chain { Chain, are_apart, are_by_rank, is_held }
 import ./drifting_starts { DriftingStarts, links_stay_current }
 import ./fixed_starts { FixedStarts, are_current, starts_stay_current }
-import ./growth { has_no_fixed_series, same_points_have_no_series, same_points_leave_no_room }
 import ./joining { Join, first_join }
+import ./proofs/growth {
+  has_no_fixed_series, same_points_have_no_series, same_points_leave_no_room,
+}
 import ./refit { with_fewest_missed }
 import ./rules { Terms }
-import ./run { has_no_series }
+import ./specs/run { has_no_series }
+import ./specs/turns { any_stalls }
 import ./split { parts_of }
 import ./timeline { Event, Timeline, points_of }
-import ./turns { any_stalls }
 
 internal fn select_chains(
   take timeline: Timeline,

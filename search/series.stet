@@ -5,13 +5,13 @@ part proofs/reports
 import ./amounts { Percent }
 import ./cadence { Cadence }
 import ./chain { Chain, are_apart, are_by_rank, is_held }
-import ./growth { same_points_have_no_series, same_points_leave_no_room }
+import ./proofs/growth { same_points_have_no_series, same_points_leave_no_room }
 import ./rules { Rules, Terms, Tolerance, terms_of }
-import ./run { Mark, Run, has_no_series, steady_gaps }
 import ./schedule { Timing }
 import ./selection { left_over, select_chains }
+import ./specs/run { Mark, Run, has_no_series, steady_gaps }
+import ./specs/turns { Point, any_stalls, is_close, is_near, stalls }
 import ./timeline { Event, Timeline, has_no_repeats, points_of }
-import ./turns { Point, any_stalls, is_close, is_near, stalls }
 
 pub data Member {
   // The item's position in the list that was passed to `find`.

@@ -1,10 +1,12 @@
 // The stretch of time in which an item counts for one turn of a cadence.
 
-import ./amounts { Percent, Wanted, nearer_is_close }
+part proofs/nearer_amounts
+
+import ./amounts { Percent, Wanted }
 import ./cadence { Cadence }
 import ./rules { Tolerance }
+import ./specs/turns { advances, due, is_close, is_near, is_no_further, stalls }
 import ./timeline { Event, is_by_time }
-import ./turns { advances, due, is_near, is_no_further, stalls }
 
 // Both ends are included.
 pub data Slot { earliest: Moment, expected: Moment, latest: Moment }

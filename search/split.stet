@@ -5,11 +5,13 @@ part proofs/split_totals
 import ./cadence { Cadence }
 import ./chain { Chain, are_apart, fixed_chain_has_edges, hits_are_in_order, is_held }
 import ./fixed_starts { FixedStarts, are_current, starts_stay_current }
-import ./giving_way { Reach, distance_under, empty_turns, is_multiple, may_give_way, micros_off }
 import ./refit { with_fewest_missed }
 import ./rules { Terms }
+import ./specs/giving_way_rule {
+  Reach, distance_under, empty_turns, is_multiple, may_give_way, micros_off,
+}
+import ./specs/turns { any_stalls, stalls }
 import ./timeline { Timeline }
-import ./turns { any_stalls, stalls }
 
 // The `parts` hold one chain's members between them. `empty_turns` counts their turns that have no
 // member, from its first member to its last, and `distance` is for its members alone.

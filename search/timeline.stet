@@ -1,6 +1,6 @@
 // One key's items, in order of time.
 
-import ./turns { Point, is_no_later }
+import ./specs/turns { Point, is_no_later }
 
 // `index` is the item's position in the caller's list, and `order` is its position in its timeline.
 pub data Event { index: Size, time: Moment, amount: Int, order: Size }

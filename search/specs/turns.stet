@@ -1,7 +1,9 @@
 // Says, for claims, which items count for a turn of a cadence. It shares no code with the search.
+//
+// The lemmas at the end aren't in proofs/, because one with an `about` has to be in this module.
 
-import ./cadence { Cadence }
-import ./rules { Terms, Tolerance }
+import ../cadence { Cadence }
+import ../rules { Terms, Tolerance }
 
 // An item, with its position in the caller's list.
 pub spec data Point { time: Moment, amount: Int, index: Int }

@@ -1,10 +1,10 @@
 // Says, for claims, when one chain is better explained as several. It shares no code with the
 // search.
 
-import ./cadence { Cadence }
-import ./chain { Chain, is_held }
+import ../cadence { Cadence }
+import ../chain { Chain, is_held }
+import ../schedule { Hit }
 import ./run { Run, has_turn }
-import ./schedule { Hit }
 import ./turns { due, lands_on, reaches }
 
 // How many turns a schedule is followed for, before its first mark and after its last.

@@ -1,9 +1,11 @@
 // Lemmas which show that a chain that has grown as far as it can leaves out no run from its start.
 
-import ./cadence { Cadence }
-import ./rules { Terms }
-import ./run { Mark, Run, has_no_series, is_grown_from }
-import ./turns { Point, comes_next, counts, has_none_for, have_one_amount, is_close, is_dead_end }
+import ../cadence { Cadence }
+import ../rules { Terms }
+import ../specs/run { Mark, Run, has_no_series, is_grown_from }
+import ../specs/turns {
+  Point, comes_next, counts, has_none_for, have_one_amount, is_close, is_dead_end,
+}
 
 // `full` is longer than `run`, or as long and misses as many turns.
 pub spec fn covers(full: Run, run: Run) -> Bool {

@@ -1,8 +1,8 @@
 // Says, for claims, what it takes for some items to recur. It shares no code with the search.
 
-import ./cadence { Cadence }
-import ./rules { Terms, Tolerance }
-import ./schedule { Timing }
+import ../cadence { Cadence }
+import ../rules { Terms, Tolerance }
+import ../schedule { Timing }
 import ./turns {
   Point, comes_next, counts, due, has_none_for, have_one_amount, is_close, is_dead_end,
   is_preferred,
