@@ -9,7 +9,7 @@ import ./proofs/growth {
 import ./rules { Terms, Tolerance }
 import ./schedule { Direction, Hit, Schedule }
 import ./specs/giving_way_rule { Reach, empty_turns, empty_turns_in, is_empty_turn, micros_off }
-import ./specs/run { Mark, Run, due_after, meets_turn, steady_gaps }
+import ./specs/run { Mark, Run, due_after, meets_turn, steadiness }
 import ./specs/turns {
   Point, counts, due, is_close, reaches, reaches_neighbor, stalls, turns_are_in_order,
 }
@@ -35,7 +35,7 @@ pub spec fn Chain.run(self) -> Run {
 pub spec fn Chain.rank(self) -> (Int, Int, Int, Int) {
   opaque
   distance = min(@hits.sum(hit => micros_off(hit)), 1 << 60)
-  (-steady_gaps(@run().marks), -@hits.size, @run().missed_count(), distance)
+  (-steadiness(@run().marks), -@hits.size, @run().missed_count(), distance)
 }
 
 pub spec fn are_by_rank(chains: [Chain]) -> Bool {
@@ -159,7 +159,7 @@ internal fn Chain.drifting(
 }
 
 pub fn Chain.support(self) -> Support {
-  claim result.steady_gaps == steady_gaps(@run().marks)
+  claim result.steadiness == steadiness(@run().marks)
   claim result.members == @hits.size
   claim result.missed == @run().missed_count()
   claim result.distance.micros() == min(@hits.sum(hit => micros_off(hit)), 1 << 60)

@@ -44,7 +44,7 @@ test "each way, a turn goes by the amount of the member that it's growing from" 
 }
 
 test "a gap of one step counts three times if its amounts are equal, and otherwise once" {
-  expect priced_weekly([(0, 100), (7, 100), (14, 101), (28, 101)], 0).support().steady_gaps == 4
+  expect priced_weekly([(0, 100), (7, 100), (14, 101), (28, 101)], 0).support().steadiness == 4
 }
 
 fn tenth_days(start: Moment, turns: Int) -> Moment? { day(((day_of(start) + 5) / 10 + turns) * 10) }

@@ -4,15 +4,15 @@ part proofs/current_starts
 
 import ./cadence { Cadence }
 import ./chain { Chain }
-import ./grown_starts { GrownStarts, chains_stay_current }
+import ./equal_amount_starts { EqualAmountStarts, queue_stays_current }
+import ./mixed_amount_starts { MixedAmountStarts, chains_stay_current }
 import ./proofs/growth { has_no_fixed_series }
-import ./queued_starts { QueuedStarts, queue_stays_current }
 import ./rules { Terms }
 import ./specs/turns { stalls }
 import ./timeline { Timeline, points_of }
 
-// The queue is quicker, but it only works if all amounts are equal.
-pub type FixedStarts = queued(QueuedStarts) | grown(GrownStarts)
+// The key's amounts decide which is used. The first is quicker, but needs them all to be equal.
+pub type FixedStarts = equal_amounts(EqualAmountStarts) | mixed_amounts(MixedAmountStarts)
 
 pub spec fn FixedStarts.is_current(
   self,
@@ -21,8 +21,8 @@ pub spec fn FixedStarts.is_current(
   terms: Terms,
 ) -> Bool {
   match self {
-    :queued(starts) => starts.is_current(timeline, cadence, terms)
-    :grown(starts) => starts.is_current(timeline, cadence, terms)
+    :equal_amounts(starts) => starts.is_current(timeline, cadence, terms)
+    :mixed_amounts(starts) => starts.is_current(timeline, cadence, terms)
   }
 }
 
@@ -41,9 +41,9 @@ pub fn FixedStarts.new(timeline: Timeline, cadence: Cadence, terms: Terms) -> Fi
   claim if succeeds { result.is_current(timeline, cadence, terms) }
 
   if timeline.free.all(event => event.amount == timeline.free[0].amount) {
-    :queued(QueuedStarts.new(timeline, cadence, terms))
+    :equal_amounts(EqualAmountStarts.new(timeline, cadence, terms))
   } else {
-    :grown(GrownStarts.new(timeline, cadence, terms))
+    :mixed_amounts(MixedAmountStarts.new(timeline, cadence, terms))
   }
 }
 
@@ -51,8 +51,8 @@ pub fn FixedStarts.new(timeline: Timeline, cadence: Cadence, terms: Terms) -> Fi
 // none if no such chain can hold it. Where amounts differ, no bound is kept.
 pub fn FixedStarts.least_distance(self, time: Moment, terms: Terms) -> Duration? {
   match self {
-    :queued(starts) => starts.least_distance(time, terms)
-    :grown(_) => 0s
+    :equal_amounts(starts) => starts.least_distance(time, terms)
+    :mixed_amounts(_) => 0s
   }
 }
 
@@ -63,7 +63,7 @@ pub fn FixedStarts.renew_bounds(edit self, timeline: Timeline, cadence: Cadence,
     @is_current(timeline, cadence, terms)
   }
 
-  if self is :queued(_) { self = FixedStarts.new(timeline, cadence, terms) }
+  if self is :equal_amounts(_) { self = FixedStarts.new(timeline, cadence, terms) }
 }
 
 // Returns the best supported chain that has enough members.
@@ -86,7 +86,7 @@ internal fn FixedStarts.best(
   }
 
   match edit self {
-    :queued(starts) => starts.best(timeline, cadence, terms)
-    :grown(starts) => starts.best(timeline, cadence, terms)
+    :equal_amounts(starts) => starts.best(timeline, cadence, terms)
+    :mixed_amounts(starts) => starts.best(timeline, cadence, terms)
   }
 }

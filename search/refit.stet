@@ -9,7 +9,7 @@ import ./specs/turns { any_stalls }
 import ./timeline { points_of }
 
 // Returns the chain of the same events that misses the fewest turns. The best supported chain
-// nearly always does, but an uneven cadence can have both more steady gaps and more missed turns,
+// nearly always does, but an uneven cadence can both be steadier and miss more turns,
 // and a rival's chain may have been led astray by an event that isn't one of these.
 internal fn with_fewest_missed(chain: Chain, cadences: [Cadence], terms: Terms) -> Chain {
   proved require chain.is_series(chain.events(), cadences, terms)

@@ -6,6 +6,7 @@ import ./cadence { Cadence }
 import ./chain { Chain, are_apart, are_by_rank, is_held }
 import ./drifting_starts { DriftingStarts, links_stay_current }
 import ./fixed_starts { FixedStarts, are_current, starts_stay_current }
+import ./giving_way { parts_of }
 import ./joining { Join, first_join }
 import ./proofs/growth {
   has_no_fixed_series, same_points_have_no_series, same_points_leave_no_room,
@@ -14,7 +15,6 @@ import ./refit { with_fewest_missed }
 import ./rules { Terms }
 import ./specs/run { has_no_series }
 import ./specs/turns { any_stalls }
-import ./split { parts_of }
 import ./timeline { Event, Timeline, points_of }
 
 internal fn select_chains(

@@ -9,7 +9,7 @@ import ./proofs/growth { same_points_have_no_series, same_points_leave_no_room }
 import ./rules { Rules, Terms, Tolerance, terms_of }
 import ./schedule { Timing }
 import ./selection { left_over, select_chains }
-import ./specs/run { Mark, Run, has_no_series, steady_gaps }
+import ./specs/run { Mark, Run, has_no_series, steadiness }
 import ./specs/turns { Point, any_stalls, is_close, is_near, stalls }
 import ./timeline { Event, Timeline, has_no_repeats, points_of }
 
@@ -249,7 +249,7 @@ pub spec fn are_best_first<K: Key + Copy>(found: [Series<K>], amounts: [Int]) ->
 // microseconds, as a Duration does.
 spec fn rank_of<K>(series: Series<K>, amounts: [Int]) -> (Int, Int, Int, Int) {
   opaque
-  steady = steady_gaps(run_of(series, amounts).marks)
+  steady = steadiness(run_of(series, amounts).marks)
   distance = series.members.sum(member => (member.time.micros() - member.expected.micros()).abs())
   (-steady, -series.members.size, series.missed.size, min(distance, 1 << 60))
 }

@@ -1,9 +1,9 @@
 // How well the items bear a chain out.
 
-// A steady gap is one of exactly one step, and counts three times if its two amounts are equal.
-// `distance` adds up how early or late each member is.
+// `steadiness` scores each gap of exactly one step: three points if its two amounts are equal, and
+// otherwise one. `distance` adds up how early or late each member is.
 pub data Support {
-  steady_gaps: Size = 0,
+  steadiness: Size = 0,
   members: Size = 0,
   missed: Size = 0,
   distance: Duration = 0s,
@@ -23,15 +23,15 @@ pub fn Support.with_member(
 ) -> Support {
   weight = if is_same_amount { 3 } else { 1 }
   Support {
-    steady_gaps: @steady_gaps + weight * Int(missed == 0),
+    steadiness: @steadiness + weight * Int(missed == 0),
     members: @members + 1,
     missed: @missed + missed,
     distance: @distance + distance,
   }
 }
 
-// The best support has the lowest rank. Steady gaps come before members, or one stray item would
+// The best support has the lowest rank. Steadiness comes before members, or one stray item would
 // turn a fortnightly series into a weekly one that misses every other turn.
 pub fn Support.rank(self) -> (Int, Int, Int, Duration) {
-  (-@steady_gaps, -@members, @missed, @distance)
+  (-@steadiness, -@members, @missed, @distance)
 }

@@ -15,7 +15,7 @@ pub proof fn starts_stay_current(
   claim starts.is_current(after, cadence, terms)
 
   match starts {
-    :queued(queue) => queue_stays_current(queue, before, after, cadence, terms)
-    :grown(chains) => chains_stay_current(chains, before, after, cadence, terms)
+    :equal_amounts(queue) => queue_stays_current(queue, before, after, cadence, terms)
+    :mixed_amounts(chains) => chains_stay_current(chains, before, after, cadence, terms)
   }
 }

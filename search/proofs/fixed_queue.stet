@@ -1,6 +1,6 @@
 // Why a start that has left the queue never needs to come back.
 
-part of queued_starts
+part of equal_amount_starts
 
 spec fn has_each_start(
   starts: [Start],
@@ -16,7 +16,7 @@ spec fn has_each_start(
 }
 
 pub proof fn queue_stays_current(
-  starts: QueuedStarts,
+  starts: EqualAmountStarts,
   before: Timeline,
   after: Timeline,
   cadence: Cadence,

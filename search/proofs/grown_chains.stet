@@ -1,6 +1,6 @@
 // Why a chain needn't be grown again until one of its own events is taken.
 
-part of grown_starts
+part of mixed_amount_starts
 
 // The entry sums up a chain from `start`, and no free event has a better right to be in it than its
 // own, though those may have been taken. If there's no chain, `start` isn't on the cadence.
@@ -21,14 +21,14 @@ spec fn Grown.holds(
     and is_full_fixed(chain.run(), points_of(timeline.free), terms)
     and @support.members == chain.hits.size
     and every hit in chain.hits {
-      @orders.all().has(hit.event.order) and every other in timeline.free {
+      @events.orders().has(hit.event.order) and every other in timeline.free {
         if other.order == hit.event.order { other == hit.event }
       }
     }
 }
 
 // None of its events has been taken.
-spec fn Grown.is_whole(self, timeline: Timeline) -> Bool { are_free(@orders.all(), timeline) }
+spec fn Grown.is_whole(self, timeline: Timeline) -> Bool { are_free(@events.orders(), timeline) }
 
 spec fn has_enough(start: Event, timeline: Timeline, cadence: Cadence, terms: Terms) -> Bool {
   any run: Run {
@@ -61,7 +61,7 @@ proof fn size_decides(
 }
 
 pub proof fn chains_stay_current(
-  starts: GrownStarts,
+  starts: MixedAmountStarts,
   before: Timeline,
   after: Timeline,
   cadence: Cadence,

@@ -1,6 +1,6 @@
 // Why a split's running totals decide as the rule does.
 
-part of split
+part of giving_way
 
 // A Duration stops at 2^60 microseconds, and empty turns are only counted until there are too many.
 spec fn Split.has_true_totals(self, whole: Chain) -> Bool {

@@ -129,12 +129,12 @@ pub spec fn Run.missed_count(self) -> Int {
   }
 }
 
-// Counts the gaps of exactly one step. One counts three times if its two amounts are equal.
-pub spec fn steady_gaps(marks: [Mark]) -> Int {
+// Scores each gap of exactly one step: three if its two amounts are equal, and otherwise one.
+pub spec fn steadiness(marks: [Mark]) -> Int {
   if marks.size < 2 { return 0 }
   (before, last) = (marks[marks.size - 2], marks[marks.size - 1])
   weight = if last.amount == before.amount { 3 } else { 1 }
-  steady_gaps(marks[..marks.size - 1]) + if last.turn == before.turn + 1 { weight } else { 0 }
+  steadiness(marks[..marks.size - 1]) + if last.turn == before.turn + 1 { weight } else { 0 }
 }
 
 // When `turn` is due, if the latest mark before it is `before`.

@@ -1,4 +1,5 @@
-// Keeps the orders of many chains' events, in far less room than a list for each would take.
+// Remembers which events many chains hold, in far less room than a list for each would take. An
+// event is known here by its `order`, which is its position in its timeline.
 //
 // Every event of a long series is a start, whose chain is mostly the same as the others'. So a long
 // list is kept as a tree, which shares each branch that another list has too.
@@ -6,20 +7,20 @@
 import splitmix
 import ./timeline { Timeline }
 
-pub type Orders = few(List<Size>) | halves(Frozen<Orders>, Frozen<Orders>)
+pub type EventTree = few(List<Size>) | halves(Frozen<EventTree>, Frozen<EventTree>)
 
 // Smaller leaves would be shared more often, but are slower to make and to walk.
 const most_in_leaf = 32
 
-pub spec fn Orders.all(self) -> [Size] {
+pub spec fn EventTree.orders(self) -> [Size] {
   match self {
     :few(orders) => orders
-    :halves(low, high) => low.all() + high.all()
+    :halves(low, high) => low.orders() + high.orders()
   }
 }
 
-pub fn Orders.has_taken(self, timeline: Timeline) -> Bool {
-  claim result == not are_free(@all(), timeline)
+pub fn EventTree.has_taken(self, timeline: Timeline) -> Bool {
+  claim result == not are_free(@orders(), timeline)
 
   match self {
     :few(orders) => orders.any(order => timeline.is_taken(order))
@@ -35,15 +36,15 @@ pub spec fn are_free(orders: [Size], timeline: Timeline) -> Bool {
 
 // The trees that have been made, by their fingerprints. A pool keeps them all alive, so it
 // should only last for one pass over the starts.
-pub type Pool { trees: Map<u64, Frozen<Orders>> }
+pub type Pool { trees: Map<u64, Frozen<EventTree>> }
 
 pub fn Pool.new() -> Pool { Pool { trees: Map() } }
 
 // The orders have to be rising.
-pub fn Pool.keep(edit self, orders: [Size]) -> Frozen<Orders> {
+pub fn Pool.keep(edit self, orders: [Size]) -> Frozen<EventTree> {
   decreases orders.size
 
-  claim result.all() == orders
+  claim result.orders() == orders
 
   var fingerprint: u64 = 0
   for order in orders { fingerprint = fingerprint +% splitmix.mix(u64(order) + 1) }
@@ -52,9 +53,9 @@ pub fn Pool.keep(edit self, orders: [Size]) -> Frozen<Orders> {
   tree = Frozen.of(
     if cut_of(orders) is some(cut) {
       // allow(deep-input): each level settles another bit of an order.
-      Orders.halves(@keep(orders[..cut]), @keep(orders[cut..]))
+      EventTree.halves(@keep(orders[..cut]), @keep(orders[cut..]))
     } else {
-      Orders.few(copy orders)
+      EventTree.few(copy orders)
     }
   )
 
@@ -62,8 +63,8 @@ pub fn Pool.keep(edit self, orders: [Size]) -> Frozen<Orders> {
   tree
 }
 
-fn Orders.lists(self, orders: [Size]) -> Bool {
-  claim if result { @all() == orders }
+fn EventTree.lists(self, orders: [Size]) -> Bool {
+  claim if result { @orders() == orders }
 
   match self {
     :few(own) => own == orders

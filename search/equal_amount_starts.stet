@@ -17,10 +17,10 @@ import ./timeline { Event, Timeline, points_of }
 data Start { support: Support, order: Size }
 
 // `held` has the times, in order, of the events that were in any start's first chain.
-pub type QueuedStarts { queue: Heap<Start>, held: List<Moment> }
+pub type EqualAmountStarts { queue: Heap<Start>, held: List<Moment> }
 
 // All amounts are equal, and the queue has every free event that a long enough run goes through.
-pub spec fn QueuedStarts.is_current(
+pub spec fn EqualAmountStarts.is_current(
   self,
   timeline: Timeline,
   cadence: Cadence,
@@ -30,7 +30,11 @@ pub spec fn QueuedStarts.is_current(
     and has_each_start(@queue.items(), timeline, cadence, terms)
 }
 
-pub fn QueuedStarts.new(timeline: Timeline, cadence: Cadence, terms: Terms) -> QueuedStarts {
+pub fn EqualAmountStarts.new(
+  timeline: Timeline,
+  cadence: Cadence,
+  terms: Terms,
+) -> EqualAmountStarts {
   claim if fails { stalls(cadence) }
   claim if succeeds and have_one_amount(points_of(timeline.free)) {
     result.is_current(timeline, cadence, terms)
@@ -48,7 +52,7 @@ pub fn QueuedStarts.new(timeline: Timeline, cadence: Cadence, terms: Terms) -> Q
     for hit in chain.hits { is_held[hit.event.order] = true }
   }
 
-  QueuedStarts {
+  EqualAmountStarts {
     queue: Heap.of(starts, comes_first),
     held: timeline.free.filter(event => is_held[event.order]).map(event => event.time),
   }
@@ -57,7 +61,7 @@ pub fn QueuedStarts.new(timeline: Timeline, cadence: Cadence, terms: Terms) -> Q
 // Returns a lower bound on how far off an event at `time` is in any chain that's still to come, or
 // none if no such chain can hold it. The turn that it would meet was met at first by a held event
 // that was no further off, so the two are at most twice that distance apart.
-pub fn QueuedStarts.least_distance(self, time: Moment, terms: Terms) -> Duration? {
+pub fn EqualAmountStarts.least_distance(self, time: Moment, terms: Terms) -> Duration? {
   split = @held.partition_point(held => held < time)
   neighbors = @held[max(split - 1, 0)..].first_items(2)
   least = (try neighbors.map(held => (held - time).abs()).min()) / 2
@@ -65,7 +69,12 @@ pub fn QueuedStarts.least_distance(self, time: Moment, terms: Terms) -> Duration
 }
 
 // Returns the best supported chain that has enough members.
-pub fn QueuedStarts.best(edit self, timeline: Timeline, cadence: Cadence, terms: Terms) -> Chain? {
+pub fn EqualAmountStarts.best(
+  edit self,
+  timeline: Timeline,
+  cadence: Cadence,
+  terms: Terms,
+) -> Chain? {
   claim if fails { stalls(cadence) }
   claim if succeeds and result is some(chain) {
     chain.is_series(timeline.free, [cadence], terms) and chain.schedule.timing is :fixed(_)

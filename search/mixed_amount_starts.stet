@@ -7,7 +7,7 @@ part proofs/grown_chains
 
 import ./cadence { Cadence }
 import ./chain { Chain }
-import ./orders { Orders, Pool, are_free }
+import ./event_tree { EventTree, Pool, are_free }
 import ./proofs/growth {
   fixed_covers_all, has_no_fixed_series, is_full_fixed, is_grown, is_spent, stays_full,
 }
@@ -17,17 +17,17 @@ import ./specs/turns { counts, stalls }
 import ./support { Support }
 import ./timeline { Event, Timeline, points_of }
 
-// What a start's chain was when it was last grown. `orders` has those of its events.
+// What a start's chain was when it was last grown.
 data Grown {
   support: Support = Support {},
-  orders: Frozen<Orders> = Frozen.of(Orders.few([])),
+  events: Frozen<EventTree> = Frozen.of(EventTree.few([])),
   chain: ProofOnly<Chain?> = proof_only(none),
 }
 
 // Each event has an entry, by its order.
-pub type GrownStarts { by_order: List<Grown> }
+pub type MixedAmountStarts { by_order: List<Grown> }
 
-pub spec fn GrownStarts.is_current(
+pub spec fn MixedAmountStarts.is_current(
   self,
   timeline: Timeline,
   cadence: Cadence,
@@ -39,7 +39,11 @@ pub spec fn GrownStarts.is_current(
   }
 }
 
-pub fn GrownStarts.new(timeline: Timeline, cadence: Cadence, terms: Terms) -> GrownStarts {
+pub fn MixedAmountStarts.new(
+  timeline: Timeline,
+  cadence: Cadence,
+  terms: Terms,
+) -> MixedAmountStarts {
   claim if fails { stalls(cadence) }
   claim if succeeds { result.is_current(timeline, cadence, terms) }
 
@@ -48,11 +52,11 @@ pub fn GrownStarts.new(timeline: Timeline, cadence: Cadence, terms: Terms) -> Gr
     by_order[start.order] = grow(start, timeline, cadence, terms, edit pool)
   }
 
-  GrownStarts { by_order }
+  MixedAmountStarts { by_order }
 }
 
 // Returns the best supported chain that has enough members. A tie goes to the earliest start.
-internal fn GrownStarts.best(
+internal fn MixedAmountStarts.best(
   edit self,
   timeline: Timeline,
   cadence: Cadence,
@@ -81,7 +85,7 @@ internal fn GrownStarts.best(
     }
 
     edit grown = @by_order[start.order]
-    if grown.orders.has_taken(timeline) { grown = grow(start, timeline, cadence, terms, edit pool) }
+    if grown.events.has_taken(timeline) { grown = grow(start, timeline, cadence, terms, edit pool) }
 
     proof size_decides(grown, start, timeline, cadence, terms)
     if grown.support.members < terms.min_members { continue }
@@ -109,7 +113,7 @@ fn grow(
   chain = Chain.fixed(timeline.free, start, cadence, terms) else return Grown {}
   Grown {
     support: chain.support(),
-    orders: pool.keep(chain.hits.map(hit => hit.event.order)),
+    events: pool.keep(chain.hits.map(hit => hit.event.order)),
     chain: proof_only(chain),
   }
 }

@@ -16,7 +16,7 @@ test "the bound on an event's distance holds, whichever events are taken" (seed:
   var rng = random.new(seed), timeline = month_ends(edit rng)
   cadence = each(Cadence.months(1), Cadence.weeks(4), Cadence.days(3))
   terms = Terms { ..within_a_day, tolerance: 12h * rng.below(7), min_members: 2 + rng.below(2) }
-  starts = QueuedStarts.new(timeline, cadence, terms)
+  starts = EqualAmountStarts.new(timeline, cadence, terms)
 
   while not timeline.free.is_empty() {
     for start in timeline.free {
@@ -34,7 +34,7 @@ test "the bound on an event's distance holds, whichever events are taken" (seed:
 
 test "the bound is half the way to the nearest held event, unless that's out of tolerance" {
   terms = within_a_day
-  starts = QueuedStarts.new(timeline_of([0, 7, 14]), Cadence.weeks(1), terms)
+  starts = EqualAmountStarts.new(timeline_of([0, 7, 14]), Cadence.weeks(1), terms)
   expect [6, 7, 8, 9].map(number => starts.least_distance(day(number), terms))
     == [some(12h), some(0s), some(12h), some(24h)]
   expect starts.least_distance(day(9) + 2us, terms) is none

@@ -1,4 +1,5 @@
-// Settles whether a chain is better explained as several series of another cadence.
+// Settles whether a chain gives way to several series of another cadence, and finds them. The rule
+// that it follows is stated in specs/giving_way_rule.stet.
 
 part proofs/split_totals
 
@@ -101,7 +102,7 @@ fn split_under(
 
   // Lateness that repeats, as with summer time, always fits some multiple better. So nearer members
   // don't show that there are several series, unless empty turns are explained too.
-  needs_fewer = has_multiple(whole, cadence)
+  needs_fewer = is_multiple_of(whole, cadence)
 
   // Running the cadence alone for every chain would be slow, and most are ruled out without it.
   var at_best = Split {}
@@ -155,7 +156,7 @@ fn split_under(
 }
 
 // Whether `cadence` is a multiple of the one that `whole` has.
-fn has_multiple(whole: Chain, cadence: Cadence) -> Bool {
+fn is_multiple_of(whole: Chain, cadence: Cadence) -> Bool {
   claim if is_multiple(cadence, whole) { result }
 
   whole.hits.all(hit => {
