@@ -8,18 +8,15 @@ import ./search/duplicates {
   are_in_order, are_listed_once, duplicates_of, groups_give_keys, is_alone_elsewhere, is_listed,
   list_none_twice, possible_duplicates_of,
 }
+import ./search/finding { find_series }
+import ./search/items { items_of }
 import ./search/prices { amounts_of, is_set_price, price_each }
-import ./search/rules { terms_of }
+import ./search/rules { Query, terms_of }
 import ./search/schedule
-import ./search/series {
-  are_best_first, has_close_neighbors, is_member, is_right, leaves_nothing, neighbors_are_close,
-  others_leave_same_points, points_left, series_among, share_no_item, turns_are_as_reported,
-  zeros_leave_dates,
-}
+import ./search/series
 import ./search/slot
-import ./search/specs/run { has_no_series }
-import ./search/specs/turns { any_stalls, is_close, stalls }
-import ./search/timeline { has_no_repeats }
+import ./search/specs/series_rules { Given, is_member, keep_series_rules }
+import ./search/specs/turns { any_stalls, is_close }
 
 pub type Cadence = cadence.Cadence
 pub type Count = cadence.Count
@@ -49,62 +46,24 @@ pub fn find<Item, K: Key + Copy>(
   rules: Rules,
   as_of: Moment,
 ) -> List<Series<K>> fails StalledCadence {
+  spec given = Given {
+    keys: items.map(item => key_of(item)),
+    times: items.map(item => time_of(item)),
+    amounts: items.map(_ => 0),
+  }
+
+  spec query = Query { cadences, terms: terms_of(rules, 0), as_of }
+
+  // It only fails if a cadence stalls, and its series keep the rules of specs/series_rules.stet.
   claim if fails { any_stalls(cadences) }
-  claim if succeeds { share_no_item(result) }
-  claim if succeeds { are_best_first(result, items.map(_ => 0)) }
-  claim if succeeds {
-    every series in result {
-      series.follows(cadences, rules) and every member in series.members {
-        member.index < items.size
-          and key_of(items[member.index]) == series.key
-          and time_of(items[member.index]) == member.time
-      }
-    }
-  }
-
-  // `missed`, `next_expected` and `has_ended` are right.
-  claim if succeeds {
-    every series in result { series.has_true_outlook(as_of, rules) }
-  }
-
-  claim if succeeds {
-    every series in result { series.misses_fewest(cadences, rules) }
-  }
-
-  // The items of any key that are left over make no series, and belong in none that was found.
-  claim if succeeds {
-    every item in items {
-      indexes = indexes_with(key_of(item), items.map(other => key_of(other)))
-      left = points_left(indexes, items.map(other => time_of(other)), items.map(_ => 0), result)
-      has_no_series(left, cadences, terms_of(rules, 0)) and every series in result {
-        if series.key == key_of(item) {
-          series.has_no_room_for(left.map(point => point.time), rules)
-        }
-      }
-    }
-  }
+  claim if succeeds { keep_series_rules(result, given, query) }
 
   // Dates alone decide if all amounts are equal.
-  times = items.map(item => time_of(item))
-  zeros = items.map(_ => 0)
-  groups = indexes_by_key(items, key_of)
-  found = search(groups, times, zeros, cadences, rules, 0, as_of)
-  prove every series in found {
-    series.misses_fewest(cadences, rules) and every key, group in groups {
-      left = points_left(group, times, zeros, found)
-      if series.key == key { series.has_no_room_for(left.map(point => point.time), rules) }
-    }
-  } by {
-    zeros_leave_dates(
-      series,
-      zeros,
-      points_left(groups[series.key], times, zeros, found),
-      cadences,
-      rules,
-    )
-  }
-
-  found
+  find_series(items_of(items, key_of, time_of, _ => 0), Query {
+    cadences,
+    terms: terms_of(rules, 0),
+    as_of,
+  })
 }
 
 // Does the same as `find`, but also uses each item's amount to tell series apart, and reports price
@@ -120,21 +79,24 @@ pub fn find_with_amounts<Item, K: Key + Copy>(
   max_change_percent: Percent,
   as_of: Moment,
 ) -> List<PricedSeries<K>> fails StalledCadence {
-  spec keys = items.map(item => key_of(item))
+  spec given = Given {
+    keys: items.map(item => key_of(item)),
+    times: items.map(item => time_of(item)),
+    amounts: items.map(item => amount_of(item)),
+  }
 
+  spec query = Query { cadences, terms: terms_of(rules, max_change_percent), as_of }
+
+  // It promises all that `find` does.
   claim if fails { any_stalls(cadences) }
-  claim if succeeds { share_no_item(result.map(priced => priced.series)) }
   claim if succeeds {
-    are_best_first(result.map(priced => priced.series), items.map(item => amount_of(item)))
+    keep_series_rules(result.map(priced => priced.series), given, query)
   }
 
   claim if succeeds {
     every priced in result {
       priced.has_true_prices() and every at, member in priced.series.members {
-        member.index < items.size
-          and key_of(items[member.index]) == priced.series.key
-          and time_of(items[member.index]) == member.time
-          and priced.amounts.get(at) == amount_of(items[member.index])
+        priced.amounts.get(at) == given.amounts.get(member.index)
       }
     }
   }
@@ -144,36 +106,6 @@ pub fn find_with_amounts<Item, K: Key + Copy>(
       every at in 1..priced.amounts.size {
         is_close(priced.amounts[at - 1], priced.amounts[at], max_change_percent)
       }
-    }
-  }
-
-  claim if succeeds {
-    every priced in result {
-      is_right(
-        priced.series,
-        items.map(item => amount_of(item)),
-        cadences,
-        rules,
-        max_change_percent,
-        as_of,
-      )
-    }
-  }
-
-  claim if succeeds {
-    every item in items {
-      all = result.map(priced => priced.series)
-      all_amounts = items.map(other => amount_of(other))
-      indexes = indexes_with(key_of(item), items.map(other => key_of(other)))
-      left = points_left(indexes, items.map(other => time_of(other)), all_amounts, all)
-      leaves_nothing(
-        all,
-        key_of(item),
-        left,
-        all_amounts,
-        cadences,
-        terms_of(rules, max_change_percent),
-      )
     }
   }
 
@@ -253,21 +185,10 @@ pub fn find_with_amounts<Item, K: Key + Copy>(
     }
   }
 
-  times = items.map(item => time_of(item))
-  amounts = items.map(item => amount_of(item))
-  groups = indexes_by_key(items, key_of)
-  found = search(groups, times, amounts, cadences, rules, max_change_percent, as_of)
-  prove every series in found { has_close_neighbors(series, amounts, max_change_percent) } by {
-    neighbors_are_close(series, amounts, cadences, rules, max_change_percent, as_of)
-  }
-
-  prove every series in found {
-    series.measures_from_expected(rules.tolerance)
-      and if stalls(series.cadence) { any_stalls(cadences) }
-  } by {
-    turns_are_as_reported(series, amounts, cadences, rules, max_change_percent, as_of)
-  }
-
+  list = items_of(items, key_of, time_of, amount_of)
+  (groups, times, amounts) = (list.groups, list.times, list.amounts)
+  spec keys = list.given.keys
+  found = find_series(list, Query { cadences, terms: terms_of(rules, max_change_percent), as_of })
   lists = duplicates_of(found, groups, times, amounts, rules.tolerance)
   set_prices = found.map(series => is_set_price(amounts_of(series, amounts)))
   possible = possible_duplicates_of(found, set_prices, groups, times, amounts, rules.tolerance)
@@ -297,124 +218,4 @@ pub fn find_with_amounts<Item, K: Key + Copy>(
   }
 
   price_each(found, amounts, lists, possible)
-}
-
-// Returns the series of each key in turn. `groups` has the indexes of each key's items.
-fn search<K: Key + Copy>(
-  groups: Map<K, List<Size>>,
-  times: [Moment],
-  amounts: [Int],
-  cadences: [Cadence],
-  rules: Rules,
-  max_change: Percent,
-  as_of: Moment,
-) -> List<Series<K>> fails StalledCadence {
-  proved require every key, group in groups {
-    has_no_repeats(group) and every other, indexes in groups {
-      other == key or every index in group { not indexes.has(index) }
-    }
-  }
-
-  spec terms = terms_of(rules, max_change)
-
-  claim if fails { any_stalls(cadences) }
-  claim if succeeds { share_no_item(result) and are_best_first(result, amounts) }
-  claim if succeeds {
-    every series in result {
-      is_in_group(series, groups, times)
-        and is_right(series, amounts, cadences, rules, max_change, as_of)
-    }
-  }
-
-  claim if succeeds {
-    every key, group in groups {
-      leaves_nothing(
-        result,
-        key,
-        points_left(group, times, amounts, result),
-        amounts,
-        cadences,
-        terms,
-      )
-    }
-  }
-
-  var found = List<Series<K>>()
-  for key, group in groups {
-    invariant every done, indexes in groups {
-      _rest.has(done)
-        or leaves_nothing(
-          found,
-          done,
-          points_left(indexes, times, amounts, found),
-          amounts,
-          cadences,
-          terms,
-        )
-    }
-
-    invariant every series in found {
-      not _rest.has(series.key)
-        and is_in_group(series, groups, times)
-        and is_right(series, amounts, cadences, rules, max_change, as_of)
-    }
-
-    added = series_among(key, group, times, amounts, cadences, rules, max_change, as_of)
-    prove every other, indexes in groups {
-      if other == key {
-        points_left(indexes, times, amounts, found + added)
-          == points_left(indexes, times, amounts, added)
-      } else {
-        points_left(indexes, times, amounts, found + added)
-          == points_left(indexes, times, amounts, found)
-      }
-    } by {
-      others_leave_same_points(indexes, times, amounts, found, added)
-    }
-
-    found.append(added)
-  }
-
-  found
-}
-
-spec fn is_in_group<K: Key + Copy>(
-  series: Series<K>,
-  groups: Map<K, List<Size>>,
-  times: [Moment],
-) -> Bool {
-  groups.get(series.key) is some(group) and every member in series.members {
-    group.has(member.index) and times.get(member.index) == member.time
-  }
-}
-
-spec fn indexes_with<K: Key + Copy>(key: K, keys: [K]) -> [Int] {
-  range_list(0, keys.size).filter(index => keys[index] == key)
-}
-
-fn indexes_by_key<Item, K: Key + Copy>(items: [Item], key_of: fn(Item) -> K) -> Map<K, List<Size>> {
-  claim every key, group in result {
-    has_no_repeats(group)
-      and every index in group { index < items.size and key_of(items[index]) == key }
-  }
-
-  spec keys = items.map(item => key_of(item))
-  claim every item in items { result.has(key_of(item)) }
-  claim every key, group in result { group == indexes_with(key, keys) }
-
-  var groups = Map<K, List<Size>>()
-  for at, item in items {
-    invariant every key, group in groups {
-      has_no_repeats(group) and every index in group { index < at and key_of(items[index]) == key }
-    }
-
-    invariant every done in 0..at { groups.has(keys[done]) }
-    invariant every key, group in groups {
-      group == range_list(0, at).filter(index => keys[index] == key)
-    }
-
-    groups.get_or_insert(key_of(item), []).push(at)
-  }
-
-  groups
 }

@@ -1,8 +1,9 @@
 // Finds the items that repeat a member, once the series are settled.
 
 import ./rules { Tolerance }
-import ./series { Series, is_member, share_no_item }
+import ./series { Series }
 import ./slot { Slot }
+import ./specs/series_rules { is_member, share_no_item }
 import ./specs/turns { stalls }
 import ./timeline { Event, Timeline, is_by_time }
 

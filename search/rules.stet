@@ -1,6 +1,7 @@
 // What a chain of items has to meet to count as a series.
 
 import ./amounts { Percent }
+import ./cadence { Cadence }
 
 pub type Tolerance = Duration where it >= 0s
 
@@ -39,3 +40,6 @@ pub fn terms_of(rules: Rules, max_change: Percent) -> Terms {
   Rules { tolerance, min_members, max_missed_in_a_row, allows_drift } = rules
   Terms { tolerance, min_members, max_missed_in_a_row, allows_drift, max_change }
 }
+
+// All that one call asks for, apart from its items. `as_of` only decides which series have ended.
+pub data Query { cadences: [Cadence], terms: Terms, as_of: Moment }
