@@ -1,424 +1,256 @@
-// Finds the items that repeat a member, once the series are settled.
+// Lists the items that repeat a member, once the series are settled. The rules that it follows are
+// stated in specs/duplicate_rules.stet.
 
+part proofs/repeats
+
+import ./items { Items }
 import ./rules { Tolerance }
-import ./series { Series }
+import ./series { Duplicate, PricedSeries, Series }
 import ./slot { Slot }
-import ./specs/series_rules { is_member, share_no_item }
+import ./specs/duplicate_rules {
+  are_in_order, is_before, is_listed, is_on_turn_of, is_true_of, is_unlike_neighbors,
+  keep_duplicate_rules, list_all_repeats, may_list, repeats, stands_alone,
+}
+import ./specs/price_rules { has_true_prices, is_set_price, member_amounts }
+import ./specs/series_rules { Given, is_member, is_on_time, share_no_item }
 import ./specs/turns { stalls }
 import ./timeline { Event, Timeline, is_by_time }
 
-// A further item that's on time for a member's turn, and has just that member's amount.
-pub data Duplicate {
-  // The item's position in the caller's list.
-  index: Size,
-  time: Moment,
-  // The position in that list of the member that it repeats.
-  member_index: Size,
-}
+// The two kinds of repeat that a series lists.
+pub type Kind = duplicate | possible_duplicate
+
+// Where an item ended up. A member is alone if no neighbor has its amount, and then this has the
+// position of its series.
+type Place = left_over | alone_in(Size) | beside_equal
 
 // A duplicate for the series at `position`, and how far it is from its turn's expected time.
 data Repeat { position: Size, duplicate: Duplicate, distance: Duration }
 
-// Says which `series` may list repeats, by position, and which `items` may be listed, by index. If
-// one of those is a member, `owners` has the position of its series, which may not list it.
-data Scope { series: List<Bool>, items: List<Bool>, owners: Map<Size, Size> }
-
-spec fn Scope.allows(self, position: Size, index: Size) -> Bool {
-  @series.get(position) == true and @items.get(index) == true and @owners.get(index) != position
+fn Kind.applies_to<K>(self, priced: PricedSeries<K>) -> Bool {
+  self == :duplicate or priced.has_set_price
 }
 
-// The item at `index` has the key and the amount of the member at `at`, and is on time for its
-// turn.
-spec fn repeats<K: Key + Copy>(
-  index: Int,
-  series: Series<K>,
-  at: Int,
-  groups: Map<K, List<Size>>,
-  times: [Moment],
-  amounts: [Int],
-  tolerance: Tolerance,
-) -> Bool {
-  opaque
-  groups.get(series.key) is some(group)
-    and group.has(index)
-    and series.members.get(at) is some(member)
-    and amounts.get(index) == amounts.get(member.index)
-    and times.get(index) is some(time)
-    and series.has_on_time(at, time, tolerance)
-}
-
-spec fn Duplicate.belongs_to<K: Key + Copy>(
-  self,
-  series: Series<K>,
-  groups: Map<K, List<Size>>,
-  times: [Moment],
-  amounts: [Int],
-  tolerance: Tolerance,
-) -> Bool {
-  times.get(@index) == @time and any at, member in series.members {
-    member.index == @member_index and repeats(@index, series, at, groups, times, amounts, tolerance)
+fn Kind.comes_from(self, place: Place) -> Bool {
+  match self {
+    :duplicate => place is :left_over
+    :possible_duplicate => place is :alone_in(_)
   }
 }
 
-// The same, but by each item's key.
-pub spec fn Duplicate.is_true_of<K: Key + Copy>(
-  self,
-  series: Series<K>,
-  keys: [K],
-  times: [Moment],
-  amounts: [Int],
-  tolerance: Tolerance,
-) -> Bool {
-  keys.get(@index) == series.key
-    and times.get(@index) == @time
-    and any at, member in series.members {
-      member.index == @member_index
-        and amounts.get(member.index) == amounts.get(@index)
-        and series.has_on_time(at, @time, tolerance)
-    }
-}
-
-pub proof fn groups_give_keys<K: Key + Copy>(
-  list: [Duplicate],
-  series: Series<K>,
-  keys: [K],
-  groups: Map<K, List<Size>>,
-  times: [Moment],
-  amounts: [Int],
+// Fills in each series' duplicates and possible duplicates.
+internal fn add_duplicates<K: Key + Copy>(
+  edit found: [PricedSeries<K>],
+  items: Items<K>,
   tolerance: Tolerance,
 ) {
-  require every duplicate in list {
-    duplicate.belongs_to(series, groups, times, amounts, tolerance)
+  proved require share_no_item(series_in(found))
+  proved require every priced in found {
+    has_true_prices(priced, items.amounts) and is_on_time(priced.series, tolerance)
   }
 
-  require every key, group in groups {
-    every index in group { keys.get(index) == key }
+  claim if fails {
+    any priced in old found { stalls(priced.series.cadence) }
   }
 
-  claim every duplicate in list {
-    duplicate.is_true_of(series, keys, times, amounts, tolerance)
+  claim if succeeds { keep_duplicate_rules(found, items.given, tolerance) }
+
+  // Nothing else changes.
+  claim every at, priced in found {
+    identical(priced, PricedSeries {
+      ..(old found)[at],
+      duplicates: priced.duplicates,
+      possible_duplicates: priced.possible_duplicates,
+    })
   }
+
+  places = places_of(found, items.amounts)
+  duplicates = repeats_of(:duplicate, found, places, items, tolerance)
+  possible = repeats_of(:possible_duplicate, found, places, items, tolerance)
+  for at, edit priced in found {
+    priced.duplicates = duplicates[at]
+    priced.possible_duplicates = possible[at]
+  }
+
+  prove identical(series_in(found), series_in(old found))
+  prove found.map(priced => priced.duplicates) == duplicates
+  prove found.map(priced => priced.possible_duplicates) == possible
 }
 
-// No item is listed twice, or is a member as well.
-pub spec fn are_listed_once<K>(lists: [List<Duplicate>], found: [Series<K>]) -> Bool {
-  list_none_twice(lists) and every list in lists {
-    every duplicate in list { not is_member(duplicate.index, found) }
-  }
-}
+// Returns the place of each item, by its index.
+fn places_of<K: Key + Copy>(found: [PricedSeries<K>], amounts: [Int]) -> List<Place> {
+  spec all = series_in(found)
 
-pub spec fn list_none_twice(lists: [List<Duplicate>]) -> Bool {
-  every i, first in lists {
-    every m, a in first {
-      every j, second in lists {
-        every n, b in second {
-          if a.index == b.index { i == j and m == n }
-        }
-      }
+  proved require share_no_item(all)
+
+  claim are_true_places(result, all, amounts)
+
+  var places = List.filled(amounts.size, Place.left_over)
+  for position, priced in found {
+    invariant has_only_members(places, all)
+    invariant every done in 0..position { has_members_of(places, done, all[done], amounts) }
+
+    for at, member in priced.series.members {
+      invariant has_only_members(places, all)
+      invariant every done in 0..position { has_members_of(places, done, all[done], amounts) }
+      invariant every done in 0..at { has_member(places, position, priced.series, done, amounts) }
+
+      is_alone = has_no_equal_neighbor(priced.series, at, amounts)
+      places[member.index] = if is_alone { :alone_in(position) } else { :beside_equal }
     }
   }
+
+  places
 }
 
-// The item at `index` is a member of the series, in which no neighbor has its amount.
-spec fn stands_alone<K>(index: Int, series: Series<K>, amounts: [Int]) -> Bool {
-  any at, member in series.members {
-    member.index == index and is_unlike_neighbors(series, at, amounts)
-  }
+fn has_no_equal_neighbor<K>(series: Series<K>, at: Size, amounts: [Int]) -> Bool {
+  claim result == is_unlike_neighbors(series, at, amounts)
+
+  amount = amounts[series.members[at].index]
+  if series.members.get(at - 1) is some(before) and amounts[before.index] == amount { return false }
+  not (series.members.get(at + 1) is some(after) and amounts[after.index] == amount)
 }
 
-spec fn is_unlike_neighbors<K>(series: Series<K>, at: Int, amounts: [Int]) -> Bool {
-  member = series.members.get(at) else return false
-  every near, other in series.members {
-    if (near - at).abs() == 1 { amounts.get(other.index) != amounts.get(member.index) }
-  }
-}
-
-// The item stands alone in one of the series, which isn't the one at `position`.
-pub spec fn is_alone_elsewhere<K>(
-  index: Int,
-  position: Int,
-  found: [Series<K>],
-  amounts: [Int],
-) -> Bool {
-  opaque
-  any other, series in found { other != position and stands_alone(index, series, amounts) }
-}
-
-pub spec fn is_listed(index: Int, lists: [List<Duplicate>]) -> Bool {
-  opaque
-  any list in lists {
-    any duplicate in list { duplicate.index == index }
-  }
-}
-
-spec fn Duplicate.is_before(self, other: Duplicate) -> Bool {
-  @time < other.time or (@time == other.time and @index < other.index)
-}
-
-pub spec fn are_in_order(list: [Duplicate]) -> Bool {
-  every j in 0..list.size {
-    every i in 0..j { list[i].is_before(list[j]) }
-  }
-}
-
-// Returns the duplicates of each series that was `found`, in order of time and then of index.
-// `groups` has the indexes of each key's items.
-pub fn duplicates_of<K: Key + Copy>(
-  found: [Series<K>],
-  groups: Map<K, List<Size>>,
-  times: [Moment],
-  amounts: [Int],
+// Returns each series' repeats of one kind. An item goes to the nearest turn that may list it.
+fn repeats_of<K: Key + Copy>(
+  kind: Kind,
+  found: [PricedSeries<K>],
+  places: [Place],
+  items: Items<K>,
   tolerance: Tolerance,
 ) -> List<List<Duplicate>> {
+  spec all = series_in(found)
+  spec given = items.given
+
+  proved require are_true_places(places, all, items.amounts)
+  proved require every priced in found {
+    has_true_prices(priced, items.amounts) and is_on_time(priced.series, tolerance)
+  }
+
   claim if fails {
-    any series in found { stalls(series.cadence) }
+    any priced in found { stalls(priced.series.cadence) }
   }
 
-  claim if succeeds { result.size == found.size and are_listed_once(result, found) }
-  claim if succeeds {
-    every position, list in result {
-      are_in_order(list) and every duplicate in list {
-        duplicate.belongs_to(found[position], groups, times, amounts, tolerance)
-      }
-    }
-  }
+  claim if succeeds { list_all_repeats(result, kind, all, given, tolerance) }
 
-  claim if succeeds {
-    every series in found {
-      every at in 0..series.members.size {
-        every index in 0..times.size {
-          if repeats(index, series, at, groups, times, amounts, tolerance) {
-            is_member(index, found) or is_listed(index, result)
-          }
-        }
-      }
-    }
-  }
-
-  // Callers add up what each series has cost, so members are left out.
-  var is_left = List.filled(times.size, true)
-  for series in found {
-    for member in series.members { is_left[member.index] = false }
-  }
-
-  prove every index, left in is_left { left != is_member(index, found) }
-
-  scope = Scope { series: List.filled(found.size, true), items: is_left, owners: Map() }
-  repeats_in(scope, found, groups, times, amounts, tolerance)
-}
-
-// Does the same for possible duplicates. `has_set_price` goes by the series' positions.
-pub fn possible_duplicates_of<K: Key + Copy>(
-  found: [Series<K>],
-  has_set_price: [Bool],
-  groups: Map<K, List<Size>>,
-  times: [Moment],
-  amounts: [Int],
-  tolerance: Tolerance,
-) -> List<List<Duplicate>> {
-  claim if fails {
-    any series in found { stalls(series.cadence) }
-  }
-
-  claim if succeeds { result.size == found.size and list_none_twice(result) }
-  claim if succeeds {
-    every position, list in result {
-      are_in_order(list) and every duplicate in list {
-        duplicate.belongs_to(found[position], groups, times, amounts, tolerance)
-          and has_set_price.get(position) == true
-          and is_alone_elsewhere(duplicate.index, position, found, amounts)
-      }
-    }
-  }
-
-  claim if succeeds and share_no_item(found) {
-    every position, series in found {
-      every at in 0..series.members.size {
-        every index in 0..times.size {
-          if repeats(index, series, at, groups, times, amounts, tolerance)
-              and has_set_price.get(position) == true
-              and is_alone_elsewhere(index, position, found, amounts) {
-            is_listed(index, result)
-          }
-        }
-      }
-    }
-  }
-
-  owners = lone_members(found, amounts)
-  items = List.filled_by(times.size, index => owners.has(index))
-  repeats_in(
-    Scope { series: has_set_price, items, owners },
-    found,
-    groups,
-    times,
-    amounts,
-    tolerance,
-  )
-}
-
-// Returns the index of each member whose amount no neighbor has, with its series' position.
-fn lone_members<K: Key + Copy>(found: [Series<K>], amounts: [Int]) -> Map<Size, Size> {
-  claim every index, position in result {
-    position < found.size and stands_alone(index, found[position], amounts)
-  }
-
-  claim every series in found {
-    every at, member in series.members {
-      if is_unlike_neighbors(series, at, amounts) { result.has(member.index) }
-    }
-  }
-
-  var owners = Map<Size, Size>()
-  for position, series in found {
-    for at, member in series.members {
-      (before, after) = (series.members.get(at - 1), series.members.get(at + 1))
-      if before is some(other) and amounts[other.index] == amounts[member.index] { continue }
-      if after is some(other) and amounts[other.index] == amounts[member.index] { continue }
-      owners[member.index] = position
-    }
-  }
-
-  owners
-}
-
-// Lists each item that repeats a member, at the nearest turn of the series that `scope` allows it.
-fn repeats_in<K: Key + Copy>(
-  scope: Scope,
-  found: [Series<K>],
-  groups: Map<K, List<Size>>,
-  times: [Moment],
-  amounts: [Int],
-  tolerance: Tolerance,
-) -> List<List<Duplicate>> {
-  claim if fails {
-    any series in found { stalls(series.cadence) }
-  }
-
-  claim if succeeds { result.size == found.size and list_none_twice(result) }
-  claim if succeeds {
-    every position, list in result {
-      are_in_order(list) and every duplicate in list {
-        scope.allows(position, duplicate.index)
-          and duplicate.belongs_to(found[position], groups, times, amounts, tolerance)
-      }
-    }
-  }
-
-  claim if succeeds {
-    every position, series in found {
-      every at in 0..series.members.size {
-        every index in 0..times.size {
-          if scope.allows(position, index)
-              and repeats(index, series, at, groups, times, amounts, tolerance) {
-            is_listed(index, result)
-          }
-        }
-      }
-    }
-  }
+  proof places_decide(kind, found, places, items.amounts)
 
   // No item may be listed twice, so each only keeps one repeat.
-  offered = events_by_key(scope, found, groups, times, amounts)
+  offered = events_by_key(kind, found, places, items)
   var nearest = Map<Size, Repeat>()
-  for position, series in found {
-    invariant are_sound(nearest, scope, found, groups, times, amounts, tolerance)
+  for position, priced in found {
+    invariant are_sound(nearest, kind, all, given, tolerance)
     invariant every done in 0..position {
-      every at in 0..found[done].members.size {
-        every index in 0..times.size {
-          if scope.allows(done, index)
-              and repeats(index, found[done], at, groups, times, amounts, tolerance) {
+      every at in 0..all[done].members.size {
+        every index in 0..given.keys.size {
+          if repeats(index, all[done], at, given, tolerance)
+              and may_list(kind, done, index, all, given.amounts) {
             nearest.has(index)
           }
         }
       }
     }
 
-    if not scope.series[position] { continue }
-    offer_repeats(
-      edit nearest,
-      position,
-      series,
-      offered[series.key],
-      scope.owners,
-      amounts,
-      tolerance,
-    )
+    if not kind.applies_to(priced) { continue }
+    offer_repeats(edit nearest, position, priced, offered[priced.series.key], places, tolerance)
   }
 
   lists_of(nearest, found.size)
 }
 
-// Each repeat is kept under its item's index. That item belongs to its series, which may list it.
-spec fn are_sound<K: Key + Copy>(
-  nearest: Map<Size, Repeat>,
-  scope: Scope,
-  found: [Series<K>],
-  groups: Map<K, List<Size>>,
-  times: [Moment],
-  amounts: [Int],
-  tolerance: Tolerance,
-) -> Bool {
-  every index, repeat in nearest {
-    repeat.duplicate.index == index
-      and scope.allows(repeat.position, index)
-      and repeat.position < found.size
-      and repeat.duplicate.belongs_to(found[repeat.position], groups, times, amounts, tolerance)
+// Returns the items that this `kind` can come from, in order of time, for each key that needs them.
+fn events_by_key<K: Key + Copy>(
+  kind: Kind,
+  found: [PricedSeries<K>],
+  places: [Place],
+  items: Items<K>,
+) -> Map<K, List<Event>> {
+  claim every key, events in result {
+    items.groups.get(key) is some(group) and are_offered(events, group, kind, places, items.given)
   }
+
+  var offered = Map<K, List<Event>>()
+  for priced in found {
+    invariant every key, events in offered {
+      items.groups.get(key) is some(group) and are_offered(events, group, kind, places, items.given)
+    }
+
+    if not kind.applies_to(priced) or offered.has(priced.series.key) { continue }
+    indexes = items.groups[priced.series.key].filter(index => kind.comes_from(places[index]))
+    offered[priced.series.key] = Timeline.new(indexes, items.times, items.amounts).free
+  }
+
+  offered
 }
 
-// Gives the series at `position` each of the `events` that repeats one of its members, unless it
-// owns that event, or the event already has a turn that's as near.
+// Gives the series at `position` each of the `events` that repeats one of its members, unless that
+// event is its own, or already has a turn that's as near.
 fn offer_repeats<K: Key + Copy>(
   edit nearest: Map<Size, Repeat>,
   position: Size,
-  series: Series<K>,
+  priced: PricedSeries<K>,
   events: [Event],
-  owners: Map<Size, Size>,
-  amounts: [Int],
+  places: [Place],
   tolerance: Tolerance,
 ) {
-  proved require is_by_time(events)
+  proved require is_by_time(events) and is_on_time(priced.series, tolerance)
 
-  claim if fails { stalls(series.cadence) }
+  claim if fails { stalls(priced.series.cadence) }
   claim every index, _ in old nearest { nearest.has(index) }
   claim every index, repeat in nearest {
     (old nearest).get(index) == repeat
       or (repeat.position == position
         and repeat.duplicate.index == index
-        and owners.get(index) != position
-        and any event in events {
-          event.index == index
-            and event.time == repeat.duplicate.time
-            and any at, member in series.members {
-              member.index == repeat.duplicate.member_index
-                and amounts.get(member.index) == event.amount
-                and series.has_on_time(at, event.time, tolerance)
-            }
-        })
+        and places.get(index) != some(:alone_in(position))
+        and is_offered_repeat(repeat.duplicate, priced, events, tolerance))
   }
 
-  claim every at, member in series.members {
+  claim every at in 0..priced.series.members.size {
     every event in events {
       if succeeds
-          and owners.get(event.index) != position
-          and amounts.get(member.index) == event.amount
-          and series.has_on_time(at, event.time, tolerance) {
+          and places.get(event.index) != some(:alone_in(position))
+          and is_repeat_of(event, priced, at, tolerance) {
         nearest.has(event.index)
       }
     }
   }
 
-  for at, member in series.members {
-    slot = slot_of(series, at, tolerance)
+  for at, member in priced.series.members {
+    slot = slot_of(priced.series, at, tolerance)
     for event in slot.within(events) {
-      if event.amount != amounts[member.index] or owners.get(event.index) == position { continue }
+      if event.amount != priced.amounts[at] or places[event.index] == :alone_in(position) {
+        continue
+      }
+
       distance = (event.time - slot.expected).abs()
       if nearest.get(event.index) is some(rival) and rival.distance <= distance { continue }
       duplicate = Duplicate { index: event.index, time: event.time, member_index: member.index }
       nearest[event.index] = Repeat { position, duplicate, distance }
     }
   }
+}
+
+// Returns the slot that the member at `at` met.
+fn slot_of<K>(series: Series<K>, at: Size, tolerance: Tolerance) -> Slot {
+  proved require is_on_time(series, tolerance)
+
+  claim if fails { stalls(series.cadence) }
+  claim if succeeds {
+    result.expected == series.members[at].expected and result.is_within(tolerance)
+  }
+
+  claim if succeeds {
+    every time: Moment {
+      result.has(time) == is_on_turn_of(time, series, at, tolerance)
+    }
+  }
+
+  (before, member) = (series.members[max(at - 1, 0)], series.members[at])
+  (start, turn) = match series.timing {
+    :fixed(through) => (through, member.turn)
+    :drifting => (before.time, member.turn - before.turn)
+  }
+
+  Slot.at_turn(series.cadence, start, turn, tolerance) else panic("a member met this turn")
 }
 
 // Sorts the repeats into a list for each of `count` series.
@@ -439,7 +271,7 @@ fn lists_of(nearest: Map<Size, Repeat>, count: Size) -> List<List<Duplicate>> {
   sorted = nearest.values().sorted_by(one => (one.duplicate.time, one.duplicate.index))
   prove every repeat in sorted { nearest.get(repeat.duplicate.index) == repeat }
   prove every j in 0..sorted.size {
-    every i in 0..j { sorted[i].duplicate.is_before(sorted[j].duplicate) }
+    every i in 0..j { is_before(sorted[i].duplicate, sorted[j].duplicate) }
   }
 
   for at, repeat in sorted {
@@ -456,67 +288,4 @@ fn lists_of(nearest: Map<Size, Repeat>, count: Size) -> List<List<Duplicate>> {
   }
 
   lists
-}
-
-// Returns the items that may be listed, in order of time, for each key whose series may list any.
-fn events_by_key<K: Key + Copy>(
-  scope: Scope,
-  found: [Series<K>],
-  groups: Map<K, List<Size>>,
-  times: [Moment],
-  amounts: [Int],
-) -> Map<K, List<Event>> {
-  claim every key, events in result {
-    groups.get(key) is some(group) and are_offered(events, group, scope, times, amounts)
-  }
-
-  var offered = Map<K, List<Event>>()
-  for position, series in found {
-    invariant every key, events in offered {
-      groups.get(key) is some(group) and are_offered(events, group, scope, times, amounts)
-    }
-
-    if not scope.series[position] or offered.has(series.key) { continue }
-    indexes = groups[series.key].filter(index => scope.items[index])
-    offered[series.key] = Timeline.new(indexes, times, amounts).free
-  }
-
-  offered
-}
-
-// `events` are just those of the items at `indexes` that may be listed.
-spec fn are_offered(
-  events: [Event],
-  indexes: [Size],
-  scope: Scope,
-  times: [Moment],
-  amounts: [Int],
-) -> Bool {
-  opaque
-  is_by_time(events)
-    and (every event in events {
-      indexes.has(event.index)
-        and scope.items.get(event.index) == true
-        and times.get(event.index) == event.time
-        and amounts.get(event.index) == event.amount
-    })
-    and every index in indexes {
-      scope.items.get(index) != true or any event in events { event.index == index }
-    }
-}
-
-// Returns the slot that the member at `at` met.
-fn slot_of<K>(series: Series<K>, at: Size, tolerance: Tolerance) -> Slot {
-  claim if fails { stalls(series.cadence) }
-  claim if succeeds {
-    every time: Moment { result.has(time) == series.has_on_time(at, time, tolerance) }
-  }
-
-  (before, member) = (series.members[max(at - 1, 0)], series.members[at])
-  (start, turn) = match series.timing {
-    :fixed(through) => (through, member.turn)
-    :drifting => (before.time, member.turn - before.turn)
-  }
-
-  Slot.at_turn(series.cadence, start, turn, tolerance) else panic("a member met this turn")
 }

@@ -1,88 +1,74 @@
-// What a series' amounts add to it, as callers see that.
+// Adds to each series what its amounts say: its prices, and the charges that repeat its members.
 
-import ./duplicates { Duplicate }
-import ./series { Member, Series }
+part proofs/priced_series
 
-// The member at `time` has a different amount from the one before it.
-pub data PriceChange { time: Moment, old_amount: Int, new_amount: Int }
-
-pub data PricedSeries<K> {
-  series: Series<K>,
-  // Each member's amount, in the order of `series.members`.
-  amounts: List<Int>,
-  // In order of time.
-  price_changes: List<PriceChange>,
-  // The last member's amount, or none if the series has no next turn.
-  next_amount: Int?,
-  // Whether more than half of its pairs of neighbors have equal amounts.
-  has_set_price: Bool,
-  // In order of time, and then of index. None of them is a member of any series.
-  duplicates: List<Duplicate>,
-  // Members of other series that would otherwise be its duplicates, in the same order. They belong
-  // to those series alone. Only a series with a set price has any.
-  possible_duplicates: List<Duplicate>,
+import ./duplicates { add_duplicates }
+import ./finding { find_series }
+import ./items { Items }
+import ./rules { Query }
+import ./series { PriceChange, PricedSeries, Series }
+import ./specs/duplicate_rules { keep_duplicate_rules }
+import ./specs/price_rules {
+  changes_up_to, has_close_neighbors, has_true_prices, is_set_price, keep_price_rules,
+  member_amounts,
 }
+import ./specs/series_rules { fits_best, is_on_time, keep_series_rules }
+import ./specs/turns { any_stalls, stalls }
 
-// All that it says of prices follows from its members' amounts.
-pub spec fn PricedSeries.has_true_prices(self) -> Bool {
-  opaque
-  pairs = range_list(1, @amounts.size)
-  @amounts.size == @series.members.size
-    and @price_changes == changes_up_to(@amounts.size, @series.members, @amounts)
-    and @next_amount == (if @series.next_expected is none { none } else { @amounts.last() })
-    and @has_set_price == (pairs.count(at => @amounts[at - 1] == @amounts[at]) * 2 > pairs.size)
-}
-
-spec fn changes_up_to(end: Int, members: [Member], amounts: [Int]) -> [PriceChange] {
-  range_list(1, end).filter_map(at => {
-    (before, after) = (try amounts.get(at - 1), try amounts.get(at))
-    if before == after { return none }
-    PriceChange { time: (try members.get(at)).time, old_amount: before, new_amount: after }
-  })
-}
-
-// `amounts` goes by the items' indexes, and the other lists by the series' positions.
-pub fn price_each<K: Key + Copy>(
-  found: [Series<K>],
-  amounts: [Int],
-  duplicates: [List<Duplicate>],
-  possible: [List<Duplicate>],
-) -> List<PricedSeries<K>> {
-  require duplicates.size == found.size and possible.size == found.size
-
-  claim identical(result.map(priced => priced.series), found)
-  claim result.map(priced => priced.duplicates) == duplicates
-  claim result.map(priced => priced.possible_duplicates) == possible
-  claim every at, priced in result {
-    identical(priced.series, found[at])
-      and duplicates.get(at) == priced.duplicates
-      and possible.get(at) == priced.possible_duplicates
-      and priced.has_set_price == is_set_price(amounts_of(found[at], amounts))
+pub fn find_priced_series<K: Key + Copy>(items: Items<K>, query: Query) -> List<PricedSeries<K>> {
+  claim if fails { any_stalls(query.cadences) }
+  claim if succeeds {
+    keep_series_rules(result.map(priced => priced.series), items.given, query)
   }
 
-  claim every priced in result {
-    priced.has_true_prices()
-      and priced.amounts.size == priced.series.members.size
-      and every at, member in priced.series.members {
-        priced.amounts.get(at) == amounts.get(member.index)
-      }
+  claim if succeeds {
+    keep_price_rules(result, items.amounts, query.terms.max_change)
   }
 
-  List.filled_by(found.size, at => {
-    with_prices(found[at], amounts_of(found[at], amounts), duplicates[at], possible[at])
-  })
+  claim if succeeds {
+    keep_duplicate_rules(result, items.given, query.terms.tolerance)
+  }
+
+  all = find_series(items, query)
+  prove every series in all { can_be_priced(series, items.amounts, query) } by {
+    best_fit_can_be_priced(series, items.amounts, query)
+  }
+
+  var found = all.map(series => with_prices(series, items.amounts))
+  prove identical(found.map(priced => priced.series), all)
+  add_duplicates(edit found, items, query.terms.tolerance)
+  prove identical(found.map(priced => priced.series), all)
+  found
 }
 
-// Returns each member's amount, from those of all the items.
-pub fn amounts_of<K>(series: Series<K>, amounts: [Int]) -> List<Int> {
-  series.members.map(member => amounts[member.index])
+// `amounts` goes by the items' indexes. The lists of duplicates are left empty.
+fn with_prices<K: Key + Copy>(series: Series<K>, amounts: [Int]) -> PricedSeries<K> {
+  claim identical(result.series, series) and has_true_prices(result, amounts)
+
+  own = series.members.map(member => amounts[member.index])
+  var price_changes = List<PriceChange>()
+  for at in 1..own.size {
+    invariant price_changes == changes_up_to(at, series.members, own)
+
+    (old_amount, new_amount) = (own[at - 1], own[at])
+    if old_amount == new_amount { continue }
+    price_changes.push(PriceChange { time: series.members[at].time, old_amount, new_amount })
+  }
+
+  PricedSeries {
+    series,
+    next_amount: if series.next_expected is none { none } else { own.last() },
+    has_set_price: are_mostly_equal(own),
+    amounts: own,
+    price_changes,
+    duplicates: [],
+    possible_duplicates: [],
+  }
 }
 
 // Whether more than half of the pairs of neighbors are equal.
-pub fn is_set_price(amounts: [Int]) -> Bool {
-  claim result
-    == (range_list(1, amounts.size).count(at => amounts[at - 1] == amounts[at]) * 2
-      > range_list(1, amounts.size).size)
+fn are_mostly_equal(amounts: [Int]) -> Bool {
+  claim result == is_set_price(amounts)
 
   var equal = 0
   for at in 1..amounts.size {
@@ -90,39 +76,4 @@ pub fn is_set_price(amounts: [Int]) -> Bool {
   }
 
   equal * 2 > max(amounts.size - 1, 0)
-}
-
-fn with_prices<K>(
-  take series: Series<K>,
-  take amounts: List<Int>,
-  take duplicates: List<Duplicate>,
-  take possible_duplicates: List<Duplicate>,
-) -> PricedSeries<K> {
-  require amounts.size == series.members.size and amounts.size > 0
-
-  claim identical(result.series, old series)
-    and result.amounts == old amounts
-    and result.duplicates == old duplicates
-    and result.possible_duplicates == old possible_duplicates
-    and result.has_set_price == is_set_price(old amounts)
-    and result.has_true_prices()
-
-  var price_changes = List<PriceChange>()
-  for at in 1..amounts.size {
-    invariant price_changes == changes_up_to(at, series.members, amounts)
-
-    (old_amount, new_amount) = (amounts[at - 1], amounts[at])
-    if old_amount == new_amount { continue }
-    price_changes.push(PriceChange { time: series.members[at].time, old_amount, new_amount })
-  }
-
-  PricedSeries {
-    next_amount: if series.next_expected is none { none } else { amounts.last() },
-    has_set_price: is_set_price(amounts),
-    series,
-    amounts,
-    price_changes,
-    duplicates,
-    possible_duplicates,
-  }
 }

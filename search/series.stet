@@ -1,9 +1,7 @@
 // The records that the searches return.
 
 import ./cadence { Cadence }
-import ./rules { Tolerance }
 import ./schedule { Timing }
-import ./specs/turns { is_near }
 
 pub data Member {
   // The item's position in the list that was passed to `find`.
@@ -29,22 +27,31 @@ pub data Series<K> {
   has_ended: Bool,
 }
 
-// An item at `time` is on time for the turn of the member at `at`, by the test that members pass.
-pub spec fn Series.has_on_time(self, at: Int, time: Moment, tolerance: Tolerance) -> Bool {
-  opaque
-  member = @members.get(at) else return false
-  before = @members.get(at - 1) else member
-  match @timing {
-    :fixed(through) => is_near(time, @cadence, through, member.turn, tolerance)
-    :drifting => is_near(time, @cadence, before.time, member.turn - before.turn, tolerance)
-  }
+// The member at `time` has a different amount from the one before it.
+pub data PriceChange { time: Moment, old_amount: Int, new_amount: Int }
+
+pub data PricedSeries<K> {
+  series: Series<K>,
+  // Each member's amount, in the order of `series.members`.
+  amounts: List<Int>,
+  // In order of time.
+  price_changes: List<PriceChange>,
+  // The last member's amount, or none if the series has no next turn.
+  next_amount: Int?,
+  // Whether more than half of its pairs of neighbors have equal amounts.
+  has_set_price: Bool,
+  // In order of time, and then of index. None of them is a member of any series.
+  duplicates: List<Duplicate>,
+  // Members of other series that would otherwise be its duplicates, in the same order. They belong
+  // to those series alone. Only a series with a set price has any.
+  possible_duplicates: List<Duplicate>,
 }
 
-// Whatever is on time for a member's turn is within tolerance of that member's expected time.
-pub spec fn Series.measures_from_expected(self, tolerance: Tolerance) -> Bool {
-  every at, member in @members {
-    every time: Moment {
-      if @has_on_time(at, time, tolerance) { -tolerance <= time - member.expected <= tolerance }
-    }
-  }
+// A further item that's on time for a member's turn, and has just that member's amount.
+pub data Duplicate {
+  // The item's position in the caller's list.
+  index: Size,
+  time: Moment,
+  // The position in that list of the member that it repeats.
+  member_index: Size,
 }
