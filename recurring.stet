@@ -52,16 +52,15 @@ pub fn find<Item, K: Key + Copy>(
 
   spec query = Query { cadences, terms: terms_of(rules, 0), as_of }
 
-  // It only fails if a cadence stalls, and its series keep the rules of specs/series_rules.stet.
+  // Only a cadence that stalls can make it fail.
   claim if fails { any_stalls(cadences) }
+
+  // No item is used twice or overlooked, each series fits its items, and the best come first.
   claim if succeeds { keep_series_rules(result, given, query) }
 
   // Dates alone decide if all amounts are equal.
-  find_series(items_of(items, key_of, time_of, _ => 0), Query {
-    cadences,
-    terms: terms_of(rules, 0),
-    as_of,
-  })
+  list = items_of(items, key_of, time_of, _ => 0)
+  find_series(list, Query { cadences, terms: terms_of(rules, 0), as_of })
 }
 
 // Does the same as `find`, but also uses each item's amount to tell series apart, and reports price
@@ -97,9 +96,6 @@ pub fn find_with_amounts<Item, K: Key + Copy>(
   // Every duplicate and every possible duplicate is listed just once, and nothing else is.
   claim if succeeds { keep_duplicate_rules(result, given, rules.tolerance) }
 
-  find_priced_series(items_of(items, key_of, time_of, amount_of), Query {
-    cadences,
-    terms: terms_of(rules, max_change_percent),
-    as_of,
-  })
+  list = items_of(items, key_of, time_of, amount_of)
+  find_priced_series(list, Query { cadences, terms: terms_of(rules, max_change_percent), as_of })
 }

@@ -15,6 +15,7 @@ import ./specs/price_rules {
 import ./specs/series_rules { fits_best, is_on_time, keep_series_rules }
 import ./specs/turns { any_stalls, stalls }
 
+// Returns the series of each key in turn, with their prices and duplicates.
 pub fn find_priced_series<K: Key + Copy>(items: Items<K>, query: Query) -> List<PricedSeries<K>> {
   claim if fails { any_stalls(query.cadences) }
   claim if succeeds {

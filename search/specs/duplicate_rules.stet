@@ -131,6 +131,7 @@ pub spec fn is_unlike_neighbors<K>(series: Series<K>, at: Int, amounts: [Int]) -
   }
 }
 
+// No item is in two lists, or in one list twice.
 pub spec fn list_none_twice(lists: [List<Duplicate>]) -> Bool {
   every i, first in lists {
     every m, a in first {

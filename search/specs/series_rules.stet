@@ -8,6 +8,7 @@ import ./turns { Point }
 // What the caller's list says of each item, by its index. For `find`, every amount is 0.
 pub data Given<K> { keys: List<K>, times: List<Moment>, amounts: List<Int> }
 
+// All that README.md lists as proved of both searches' results. Each part is defined below.
 pub spec fn keep_series_rules<K: Key + Copy>(
   found: [Series<K>],
   given: Given<K>,
