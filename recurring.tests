@@ -1,17 +1,17 @@
 import time
+import ./tests/helpers/dates { on }
 
 data Payment { payee: Text, paid: Moment }
 
-fn on(date: Str) -> Moment {
-  (time.Date.parse(date) else panic("not a date")).start_of_day()
-}
-
 // `days` are in 2026, as in "01-31 02-28".
 fn payments(payee: Str, days: Str) -> List<Payment> {
-  days.words().map(day => Payment { payee, paid: on("2026-{day}") })
+  days.words().map(day => {
+    date = time.Date.parse("2026-{day}") else panic("not a date")
+    Payment { payee, paid: date.start_of_day() }
+  })
 }
 
-const year_end = on("2026-12-31")
+const year_end = on(12, 31)
 const within_two_days = Rules { tolerance: 48h }
 
 fn find_in(
@@ -31,13 +31,13 @@ test "a series reports its members and its missed turns" {
   [rent] = find_in(payments("rent", "05-01 01-01 02-03 02-17 06-01")) else panic("one series")
   expect rent.key == "rent" and rent.cadence == Cadence.months(1)
   expect rent.members == [
-    Member { index: 1, time: on("2026-01-01"), expected: on("2026-01-01"), turn: 0 },
-    Member { index: 2, time: on("2026-02-03"), expected: on("2026-02-01"), turn: 1 },
-    Member { index: 0, time: on("2026-05-01"), expected: on("2026-05-01"), turn: 4 },
-    Member { index: 4, time: on("2026-06-01"), expected: on("2026-06-01"), turn: 5 },
+    Member { index: 1, time: on(1, 1), expected: on(1, 1), turn: 0 },
+    Member { index: 2, time: on(2, 3), expected: on(2, 1), turn: 1 },
+    Member { index: 0, time: on(5, 1), expected: on(5, 1), turn: 4 },
+    Member { index: 4, time: on(6, 1), expected: on(6, 1), turn: 5 },
   ]
 
-  expect rent.missed == [on("2026-03-01"), on("2026-04-01")]
+  expect rent.missed == [on(3, 1), on(4, 1)]
 }
 
 test "items with different keys never make one series" {
@@ -87,20 +87,20 @@ test "a cadence that doesn't advance is refused" {
 }
 
 test "the next turn follows the schedule, and not a late payment or a short month" {
-  expect find_in(payments("a", "01-01 02-01 03-03"))[0].next_expected == on("2026-04-01")
+  expect find_in(payments("a", "01-01 02-01 03-03"))[0].next_expected == on(4, 1)
   expect find_in(payments("a", "01-31 03-31 04-30"), Rules { tolerance: 0s })[0].next_expected
-    == on("2026-05-31")
+    == on(5, 31)
 }
 
 test "a series ends once the last turn that could continue it is out of tolerance" {
   items = payments("gym", "01-05 01-12 01-19")
-  expect not find_in(items, as_of: on("2025-01-01"))[0].has_ended
-  expect not find_in(items, as_of: on("2026-02-11"))[0].has_ended
-  expect find_in(items, as_of: on("2026-02-11") + 1us)[0].has_ended
+  expect not find_in(items, as_of: on(1, 1, year: 2025))[0].has_ended
+  expect not find_in(items, as_of: on(2, 11))[0].has_ended
+  expect find_in(items, as_of: on(2, 11) + 1us)[0].has_ended
 
   strict = Rules { tolerance: 0s, max_missed_in_a_row: 0 }
-  expect not find_in(items, strict, on("2026-01-26"))[0].has_ended
-  expect find_in(items, strict, on("2026-01-27"))[0].has_ended
+  expect not find_in(items, strict, on(1, 26))[0].has_ended
+  expect find_in(items, strict, on(1, 27))[0].has_ended
 }
 
 test "a series that may miss any number of turns doesn't end" {
@@ -109,22 +109,21 @@ test "a series that may miss any number of turns doesn't end" {
 }
 
 test "a series ends with its calendar" {
-  items =
-    ["9999-10-01", "9999-11-01", "9999-12-01"].map(date => Payment { payee: "a", paid: on(date) })
+  items = [10, 11, 12].map(month => Payment { payee: "a", paid: on(month, 1, year: 9999) })
   [series] = find_in(items) else panic("one series")
   expect series.next_expected is none and series.has_ended
 }
 
 test "a series that slips a little each time is followed" {
   items = payments("boiler", "01-10 02-12 03-14 04-15 06-17 07-19")
-  [series] = find_in(items, as_of: on("2026-10-21")) else panic("one series")
+  [series] = find_in(items, as_of: on(10, 21)) else panic("one series")
   expect series.timing == :drifting and series.members.size == 6
-  expect series.missed == [on("2026-05-15")]
-  expect series.next_expected == on("2026-08-19") and not series.has_ended
+  expect series.missed == [on(5, 15)]
+  expect series.next_expected == on(8, 19) and not series.has_ended
 }
 
 test "one late payment isn't drift" {
-  expect find_in(payments("rent", "01-01 02-03 03-01 04-01"))[0].timing == :fixed(on("2026-01-01"))
+  expect find_in(payments("rent", "01-01 02-03 03-01 04-01"))[0].timing == :fixed(on(1, 1))
 }
 
 test "with drift or without, the 1st and the 15th can't pass for one fortnightly series" {
@@ -143,7 +142,7 @@ fn times_by_series(items: [Payment], rules: Rules) -> List<List<Moment>> {
 }
 
 test "the list's order doesn't change which times make a series" (days: List<u8>, hours: u8) {
-  items = days.map(day => Payment { payee: "a", paid: on("2026-01-01") + 24h * Int(day) })
+  items = days.map(day => Payment { payee: "a", paid: on(1, 1) + 24h * Int(day) })
   rules = Rules { tolerance: 1h * Int(hours) }
   expect times_by_series(items, rules) == times_by_series(items.reversed(), rules)
 }
@@ -167,7 +166,7 @@ test "a series is found at either end of time" {
 }
 
 test "a wide tolerance doesn't make a series of a burst" {
-  items = List.filled_by(9, hour => Payment { payee: "a", paid: on("2026-01-01") + 1h * hour })
+  items = List.filled_by(9, hour => Payment { payee: "a", paid: on(1, 1) + 1h * hour })
   expect find_in(items, Rules { tolerance: 1000h }).is_empty()
 }
 
@@ -184,20 +183,19 @@ test "a caller's own cadence can skip weekends" {
   rules = Rules { tolerance: 0s }
   found = find(items, item => item.payee, item => item.paid, cadences, rules, year_end)
   expect summary(found) == ["lunch weekdays [0, 1, 3, 4, 5, 6]"]
-  expect found[0].missed == [on("2026-01-13")] and found[0].next_expected == on("2026-01-19")
+  expect found[0].missed == [on(1, 13)] and found[0].next_expected == on(1, 19)
 }
 
 test "a change of the clocks makes a series drift, so it keeps to the 28th after February" {
-  summer = ["05", "06", "07", "08", "09"].map(month => on("2025-{month}-30") + 8h)
-  winter = ["2025-10-30", "2025-11-30", "2025-12-30", "2026-01-30", "2026-02-28"].map(
-    date => on(date) + 9h
-  )
+  summer = [5, 6, 7, 8, 9].map(month => on(month, 30, year: 2025) + 8h)
+  autumn = [10, 11, 12].map(month => on(month, 30, year: 2025))
+  winter = (autumn + [on(1, 30), on(2, 28)]).map(date => date + 9h)
   items = (summer + winter).map(paid => Payment { payee: "a", paid })
 
   [drifting] = find_in(items) else panic("one series")
   expect drifting.members.size == 10 and drifting.timing == :drifting
-  expect drifting.next_expected == on("2026-03-28") + 9h
+  expect drifting.next_expected == on(3, 28) + 9h
 
   [fixed] = find_in(items, Rules { tolerance: 48h, allows_drift: false }) else panic("one series")
-  expect fixed.members.size == 10 and fixed.next_expected == on("2026-03-30") + 8h
+  expect fixed.members.size == 10 and fixed.next_expected == on(3, 30) + 8h
 }

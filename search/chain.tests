@@ -1,5 +1,5 @@
-import ./helpers { day, day_of, within_a_day }
-import ./timeline { priced_timeline, timeline_of }
+import ../tests/helpers/dates { day, day_of }
+import ./helpers { priced_timeline, timeline_of, within_a_day }
 
 // Returns the day and the turn of each hit in the weekly chain through the day `start`.
 fn weekly(days: [Int], start: Int, terms: Terms = within_a_day) -> List<(Int, Int)> {

@@ -1,6 +1,6 @@
 import random
-import ./helpers { day, within_a_day }
-import ./timeline { timeline_at, timeline_of }
+import ../tests/helpers/dates { day }
+import ./helpers { timeline_at, timeline_of, within_a_day }
 
 // Crowds events around the ends of a few months, at one of three times of day.
 fn month_ends(edit rng: random.Rng) -> Timeline {

@@ -1,5 +1,5 @@
 import random
-import ./timeline { timeline_of }
+import ./helpers { timeline_of }
 
 // Lists that are mostly alike, and long enough to be cut several times.
 test "lists that share branches each know whether their own events are taken" (seed: u64) {

@@ -1,6 +1,6 @@
-import ./helpers { day_of, within_a_day }
+import ../tests/helpers/dates { day_of }
+import ./helpers { timeline_at, timeline_of, within_a_day }
 import ./selection { select_chains }
-import ./timeline { timeline_at, timeline_of }
 
 // Describes each chain by its cadence and its days. Two members are enough, to keep the cases
 // small.

@@ -1,8 +1,19 @@
-// Most tests count time in whole days from the start of 1970.
+// What the tests of the search's own parts share.
 
+import ../tests/helpers/dates { day }
 import ./rules { Rules, terms_of }
+import ./timeline { Timeline }
 
 pub const within_a_day = terms_of(Rules { tolerance: 24h }, max_change: 0)
 
-pub fn day(number: Int) -> Moment { Moment.epoch() + 24h * number }
-pub fn day_of(moment: Moment) -> Int { (moment - Moment.epoch()) / 24h }
+pub fn timeline_of(days: [Int]) -> Timeline { timeline_at(days.map(number => day(number))) }
+
+pub fn timeline_at(times: [Moment]) -> Timeline {
+  Timeline.new(List.filled_by(times.size, index => index), times, List.filled(times.size, 0))
+}
+
+// Each item is a day and an amount.
+pub fn priced_timeline(items: [(Int, Int)]) -> Timeline {
+  indexes = List.filled_by<Size>(items.size, index => index)
+  Timeline.new(indexes, items.map(item => day(item.0)), items.map(item => item.1))
+}

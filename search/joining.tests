@@ -1,5 +1,4 @@
-import ./helpers { within_a_day }
-import ./timeline { priced_timeline }
+import ./helpers { priced_timeline, within_a_day }
 
 // Returns the day and amount that join a weekly chain of 100 on day 0, and 120 on days 21 and 28.
 fn joiner(left_over: [(Int, Int)]) -> (Int, Int)? {

@@ -1,5 +1,5 @@
-import ./helpers { day_of, within_a_day }
-import ./timeline { priced_timeline, timeline_of }
+import ../tests/helpers/dates { day_of }
+import ./helpers { priced_timeline, timeline_of, within_a_day }
 
 // Describes each chain by its cadence and its days.
 fn select(days: [Int], terms: Terms = within_a_day) -> List<Text> {

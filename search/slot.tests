@@ -1,5 +1,5 @@
-import ./helpers { day }
-import ./timeline { priced_timeline, timeline_of }
+import ../tests/helpers/dates { day }
+import ./helpers { priced_timeline, timeline_of }
 
 fn weekly_slot(turn: Int, tolerance: Tolerance) -> Slot {
   Slot.at_turn(Cadence.weeks(1), day(0), turn, tolerance) else panic("weeks don't run out here")

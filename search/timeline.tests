@@ -1,16 +1,4 @@
-import ./helpers { day }
-
-pub fn timeline_of(days: [Int]) -> Timeline { timeline_at(days.map(number => day(number))) }
-
-pub fn timeline_at(times: [Moment]) -> Timeline {
-  Timeline.new(List.filled_by(times.size, index => index), times, List.filled(times.size, 0))
-}
-
-// Each item is a day and an amount.
-pub fn priced_timeline(items: [(Int, Int)]) -> Timeline {
-  indexes = List.filled_by<Size>(items.size, index => index)
-  Timeline.new(indexes, items.map(item => day(item.0)), items.map(item => item.1))
-}
+import ./helpers { timeline_of }
 
 test "events are in order of time, and then of the caller's list" {
   expect timeline_of([9, 2, 9, 0]).free.map(event => event.index) == [3, 1, 0, 2]

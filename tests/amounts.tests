@@ -2,12 +2,9 @@
 
 import recurring { Cadence, Percent, PriceChange, PricedSeries, Rules }
 import time
+import ./helpers/dates { on }
 
 pub data Charge { paid: Moment, cents: Int }
-
-pub fn on(month: time.Month, day: time.Day) -> Moment {
-  time.Date { year: 2026, month, day }.start_of_day()
-}
 
 pub fn charge(month: time.Month, day: time.Day, cents: Int) -> Charge {
   Charge { paid: on(month, day), cents }
@@ -140,10 +137,7 @@ test "a set price counts for more than a longer chain of purchases" {
 }
 
 test "no amount is expected once the calendar has run out" {
-  charges = [10, 11, 12].map(month => Charge {
-    paid: time.Date { year: 9999, month, day: 1 }.start_of_day(),
-    cents: 999,
-  })
+  charges = [10, 11, 12].map(month => Charge { paid: on(month, 1, year: 9999), cents: 999 })
 
   [priced] = find_in(charges) else panic("one series")
   expect priced.series.next_expected is none and priced.next_amount is none

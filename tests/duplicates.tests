@@ -2,7 +2,8 @@
 
 import recurring { Cadence, Duplicate, PricedSeries, Rules }
 import time
-import ./amounts { Charge, charge, find_in, monthly, on, summary }
+import ./amounts { Charge, charge, find_in, monthly, summary }
+import ./helpers/dates { on }
 
 pub fn the_six() -> List<Charge> { monthly(5, List.filled(6, 999)) }
 

@@ -1,9 +1,9 @@
 // Answers that follow from several rules at once. README.md gives some of them as limits.
 
 import recurring { Cadence, PriceChange, PricedSeries, Rules }
-import time
-import ./amounts { Charge, charge, find_in, monthly, on }
+import ./amounts { Charge, charge, find_in, monthly }
 import ./duplicates { duplicate, the_six }
+import ./helpers/dates { on }
 
 fn find_as_of(charges: [(Text, Charge)], as_of: Moment) -> List<PricedSeries<Text>> {
   recurring.find_with_amounts(
@@ -95,18 +95,16 @@ test "a key comes first if its first item does, even if that's in no series" {
 }
 
 test "a yearly series that began on a leap day is expected on the next one" {
-  times = [(2024, 29), (2025, 28), (2026, 28), (2027, 28)].map(
-    ((year, day)) => time.Date { year, month: 2, day }.start_of_day()
-  )
+  times = [(2024, 29), (2025, 28), (2026, 28), (2027, 28)].map(((year, day)) => on(2, day, year))
   (cadences, rules) = ([Cadence.months(1), Cadence.months(12)], Rules { tolerance: 0s })
-  as_of = time.Date { year: 2027, month: 7, day: 1 }.start_of_day()
+  as_of = on(7, 1, year: 2027)
   found =
     recurring.find_with_amounts(times, _ => 0, paid => paid, _ => 999, cadences, rules, 25, as_of)
   expect outline(found) == ["fixed every 12 months [0, 1, 2, 3]"] and has_no_repeats(found[0])
 
   series = found[0].series
   expect series.timing == :fixed(times[0])
-  expect series.next_expected == time.Date { year: 2028, month: 2, day: 29 }.start_of_day()
+  expect series.next_expected == on(2, 29, year: 2028)
   expect recurring.find(times, _ => 0, paid => paid, cadences, rules, as_of) == [series]
 }
 

@@ -2,12 +2,8 @@
 // turns that it wasn't grown with.
 
 import recurring { Cadence, Rules }
-import time
+import ./helpers/dates { on }
 import ./plain { Beat, Jumble, items_of }
-
-fn on(month: time.Month, day: time.Day) -> Moment {
-  time.Date { year: 2026, month, day }.start_of_day()
-}
 
 test "a monthly series that was paid on its day in June hasn't ended in July" {
   times = [(1, 13), (2, 12), (3, 12), (6, 12), (1, 17), (2, 3), (2, 16)].map(

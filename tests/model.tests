@@ -2,12 +2,10 @@
 
 import random
 import recurring { Rules }
+import ./helpers/dates { day, day_of }
 import ./plain { Beat, Jumble, items_of }
 
 const beats: List<Beat> = [:days(5), :uneven, :days(7), :days(10), :days(14)]
-
-fn day(number: Int) -> Moment { Moment.epoch() + 24h * number }
-fn day_of(moment: Moment) -> Int { (moment - Moment.epoch()) / 24h }
 
 // A few ragged series and some stray items, shuffled.
 pub fn jumble(seed: u64) -> Jumble {

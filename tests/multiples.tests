@@ -4,15 +4,12 @@
 import random
 import recurring { PriceChange, Rules, Series }
 import time
+import ./helpers/dates { on }
 import ./plain { Beat, Item, Jumble, items_of }
-
-fn on(year: Int, month: time.Month, day: time.Day) -> Moment {
-  time.Date { year, month, day }.start_of_day()
-}
 
 // 09:00 in London, on a day that's clear of the changes of the clocks.
 fn londons_5th(year: Int, month: time.Month) -> Moment {
-  on(year, month, 5) + if 4 <= month <= 10 { 8h } else { 9h }
+  on(month, 5, year) + if 4 <= month <= 10 { 8h } else { 9h }
 }
 
 fn each_month(years: [Int], charged: fn(Int, time.Month) -> Moment) -> List<Moment> {
@@ -27,7 +24,7 @@ fn case_of(times: [Moment], beats: [Beat], tolerance: Duration = 48h) -> Jumble 
     items: items_of(times.map(charged => (0, charged))).map(item => Item { ..item, amount: 999 }),
     beats,
     rules: Rules { tolerance },
-    as_of: on(2027, 12, 31),
+    as_of: on(12, 31, year: 2027),
     max_change: 25,
   }
 }
@@ -50,13 +47,13 @@ fn summary(found: [Series<Int>]) -> List<Text> {
 test "a monthly subscription that keeps local time isn't twelve yearly ones" {
   found = series_in(case_of(each_month([2023, 2024, 2025], londons_5th), monthly_or_yearly))
   expect summary(found) == ["36 drifting monthly, missed []"]
-  expect found[0].next_expected == on(2026, 1, 5) + 9h and found[0].has_ended
+  expect found[0].next_expected == on(1, 5) + 9h and found[0].has_ended
 }
 
 test "nor is it after a price rise" {
   var case = case_of(each_month([2023, 2024, 2025], londons_5th), monthly_or_yearly)
   for edit item in case.items {
-    if item.time >= on(2024, 7, 1) { item.amount = 1099 }
+    if item.time >= on(7, 1, year: 2024) { item.amount = 1099 }
   }
 
   found = case.find_with_amounts()
@@ -74,33 +71,33 @@ test "nor if it misses a month" {
 }
 
 test "nor is rent that's a day late each January" {
-  times = each_month([2023, 2024, 2025], (year, month) => on(year, month, 1 + Int(month == 1)))
+  times = each_month([2023, 2024, 2025], (year, month) => on(month, 1 + Int(month == 1), year))
   found = series_in(case_of(times, monthly_or_yearly))
   expect summary(found) == ["36 fixed monthly, missed []"]
-  expect found[0].next_expected == on(2026, 1, 1)
+  expect found[0].next_expected == on(1, 1)
 }
 
 test "a monthly subscription that's late every third month isn't three quarterly ones" {
-  times = each_month([2026], (year, month) => on(year, month, 12 + Int(month % 3 == 2)))
+  times = each_month([2026], (year, month) => on(month, 12 + Int(month % 3 == 2), year))
   found = series_in(case_of(times, monthly_or_quarterly))
   expect summary(found) == ["12 fixed monthly, missed []"]
-  expect found[0].next_expected == on(2027, 1, 12)
+  expect found[0].next_expected == on(1, 12, year: 2027)
 }
 
 test "a series gives way to a multiple that leaves fewer empty turns" {
-  times = [1, 4, 7, 10].flat_map(month => [on(2026, month, 5), on(2026, month + 1, 6)])
+  times = [1, 4, 7, 10].flat_map(month => [on(month, 5), on(month + 1, 6)])
   expect summary(series_in(case_of(times, monthly_or_quarterly)))
     == List.filled(2, "4 fixed every 3 months, missed []")
 }
 
 test "a month is no multiple of a fortnight, though it's two from the members in February" {
-  times = [1, 15].flat_map(day => List.filled_by(11, at => on(2026, at + 2, day)))
+  times = [1, 15].flat_map(day => List.filled_by(11, at => on(at + 2, day)))
   expect summary(series_in(case_of(times, [:days(14), :months(1)], tolerance: 72h)))
     == List.filled(2, "11 fixed monthly, missed []")
 }
 
 test "two fortnightly series on alternate weeks pass for a weekly one" {
-  times = List.filled_by(12, week => on(2026, 1, 5) + 168h * week + 24h * (week % 2))
+  times = List.filled_by(12, week => on(1, 5) + 168h * week + 24h * (week % 2))
   expect summary(series_in(case_of(times, [:days(7), :days(14)])))
     == ["12 fixed every 7 days, missed []"]
 }
@@ -120,7 +117,7 @@ test "one subscription that misses no turn is never split, however its lateness 
   count = 2 + rng.below(11)
   (own, longer): (Beat, Beat) = each((:days(7), :days(7 * count)), (:months(1), :months(count)))
   delays = List.filled_by(count, _ => 1h * rng.below(25))
-  start = on(2023, 1 + rng.below(12), 1 + rng.below(27))
+  start = on(1 + rng.below(12), 1 + rng.below(27), year: 2023)
   times = List.filled_by(count * (3 + rng.below(3)), at => own.due(start, at) + delays[at % count])
 
   var case = case_of(times, [own, longer])

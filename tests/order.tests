@@ -1,7 +1,7 @@
 // The order of a key's series.
 
 import recurring { Rules }
-import ./amounts { on }
+import ./helpers/dates { on }
 import ./plain { Item, Jumble, items_of }
 
 // 7 January can lead a weekly chain astray, until this monthly series has taken it.

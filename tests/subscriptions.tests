@@ -3,10 +3,7 @@
 import random
 import recurring { Cadence, Rules, Series }
 import time
-
-fn on(month: time.Month, day: time.Day) -> Moment {
-  time.Date { year: 2026, month, day }.start_of_day()
-}
+import ./helpers/dates { on }
 
 fn every_month(days: [time.Day]) -> List<Moment> {
   var times = List<Moment>()
