@@ -4,7 +4,9 @@
 import random
 import recurring { Rules }
 import time
-import ./plain { Beat, Jumble, items_of }
+import ./helpers/beat { Beat }
+import ./helpers/comparing { expect_agreement }
+import ./helpers/jumble { Jumble }
 
 const beats: List<Beat> = [:days(7), :days(14), :days(28), :months(1), :months(3)]
 
@@ -79,7 +81,6 @@ pub fn billing_history(seed: u64, subscriptions: Int, months: Int) -> Jumble {
   // Some series have ended by then, often just as a turn goes out of tolerance.
   as_of = Beat.months(1).due(times.max() else first, rng.below(4)) + tolerance + 1us * rng.below(2)
   Jumble {
-    items: items_of(times.map(charged => (0, charged))),
     beats: candidates,
     rules: Rules {
       tolerance,
@@ -88,17 +89,15 @@ pub fn billing_history(seed: u64, subscriptions: Int, months: Int) -> Jumble {
       allows_drift: rng.below(4) > 0,
     },
     as_of,
-  }
+  }.at(times)
 }
 
 test "a few months of billing give just what the plain version finds" (seed: u64) {
-  case = billing_history(seed, subscriptions: each(1, 2, 3), months: 6)
-  expect case.reports() == case.plain_reports()
+  expect_agreement(billing_history(seed, subscriptions: each(1, 2, 3), months: 6))
 }
 
 test "so do many subscriptions, and years of billing" (seed: u64) {
   set_time_limit(120s)
   (subscriptions, months) = each((8, 6), (3, 26))
-  case = billing_history(seed, subscriptions, months)
-  expect case.reports() == case.plain_reports()
+  expect_agreement(billing_history(seed, subscriptions, months))
 }

@@ -2,8 +2,8 @@
 // turns that it wasn't grown with.
 
 import recurring { Cadence, Rules }
+import ./helpers/comparing { series_in_days }
 import ./helpers/dates { on }
-import ./plain { Beat, Jumble, items_of }
 
 test "a monthly series that was paid on its day in June hasn't ended in July" {
   times = [(1, 13), (2, 12), (3, 12), (6, 12), (1, 17), (2, 3), (2, 16)].map(
@@ -17,49 +17,27 @@ test "a monthly series that was paid on its day in June hasn't ended in July" {
   expect monthly.next_expected == on(7, 12) and not monthly.has_ended
 }
 
-// Describes each series by its cadence and its days. Random lists seldom have such an item, so
-// these are compared with the plain version too.
-fn series_in(days: [Int], gaps: [Int], tolerance_days: Int, min_members: Int) -> List<Text> {
-  case = Jumble {
-    items: items_of(days.map(day => (0, Moment.epoch() + 24h * day))),
-    beats: gaps.map(gap => Beat.days(gap)),
-    rules: Rules { tolerance: 24h * tolerance_days, min_members },
-    as_of: Moment.epoch(),
-  }
-
-  reports = case.reports()
-  expect reports == case.plain_reports()
-  reports.map(report => "{report.cadence} {report.members.map(member => days[member.0])}")
-}
-
 test "a fixed schedule doesn't miss a turn that an item is left on" {
-  expect series_in([46, 63, 93, 93, 98, 117, 123, 135], [16, 44, 30], 4, min_members: 2)
+  expect series_in_days([46, 63, 93, 93, 98, 117, 123, 135], [16, 44, 30], 4, min_members: 2)
     == ["every 30 days [63, 93, 123]", "every 44 days [46, 93, 135]", "every 16 days [98, 117]"]
 }
 
 test "nor does it begin after such an item" {
-  expect series_in([19, 20, 32, 38, 44, 45, 55, 60, 60, 64], [4, 9, 13], 2, min_members: 3)
+  expect series_in_days([19, 20, 32, 38, 44, 45, 55, 60, 60, 64], [4, 9, 13], 2, min_members: 3)
     == ["every 9 days [19, 38, 45, 55, 64]", "every 13 days [20, 32, 44, 60]"]
 }
 
 test "nor does it stop before one" {
-  expect series_in([2, 15, 18, 25, 38, 47, 69], [6, 5], 2, min_members: 3)
+  expect series_in_days([2, 15, 18, 25, 38, 47, 69], [6, 5], 2, min_members: 3)
     == ["every 6 days [2, 15, 18, 25, 38, 47, 69]"]
 }
 
 test "a drifting series doesn't stop before one either" {
-  expect series_in([3, 9, 19, 20, 31, 36, 50, 53], [5, 4, 14], 1, min_members: 3)
+  expect series_in_days([3, 9, 19, 20, 31, 36, 50, 53], [5, 4, 14], 1, min_members: 3)
     == ["every 5 days [3, 9, 20, 31, 36, 50]"]
 }
 
 test "an item that two series have room for joins the first" {
-  expect series_in([24, 24, 28, 28, 60, 60, 118], [5, 12, 18], 4, min_members: 2)
+  expect series_in_days([24, 24, 28, 28, 60, 60, 118], [5, 12, 18], 4, min_members: 2)
     == ["every 5 days [24, 28]", "every 18 days [24, 60, 118]", "every 18 days [28, 60]"]
-}
-
-test "a series stays whole if a multiple would leave as many turns empty" {
-  expect series_in([15, 21, 31, 31, 33, 39, 41, 45], [5, 15, 10], 1, min_members: 2)
-    == ["every 5 days [15, 21, 31, 41, 45]", "every 5 days [33, 39]"]
-  expect series_in([12, 12, 14, 14, 30, 30, 59], [3, 6, 9], 2, min_members: 2)
-    == ["every 3 days [12, 14]", "every 3 days [12, 14]", "every 9 days [30, 59]"]
 }

@@ -2,13 +2,16 @@
 
 import random
 import recurring { Rules }
+import ./helpers/beat { Beat }
+import ./helpers/comparing { expect_agreement }
 import ./helpers/dates { day, day_of }
-import ./plain { Beat, Jumble, items_of }
+import ./helpers/jumble { Charge, Jumble, items_of }
+import ./plain { chains_among, explanations }
 
 const beats: List<Beat> = [:days(5), :uneven, :days(7), :days(10), :days(14)]
 
 // A few ragged series and some stray items, shuffled.
-pub fn jumble(seed: u64) -> Jumble {
+pub fn ragged(seed: u64) -> Jumble {
   var rng = random.new(seed), dated = List<(Int, Int)>()
   for _ in 0..1 + rng.below(3) {
     key = rng.below(2)
@@ -47,7 +50,7 @@ fn jumble_of(take dated: List<(Int, Int)>, edit rng: random.Rng) -> Jumble {
 
   tolerance = rng.below(5)
   Jumble {
-    items: items_of(dated.map(((key, number)) => (key, day(number)))),
+    items: items_of(dated.map(((key, number)) => Charge { key, paid: day(number) })),
     beats,
     rules: Rules {
       tolerance: 24h * tolerance,
@@ -60,33 +63,32 @@ fn jumble_of(take dated: List<(Int, Int)>, edit rng: random.Rng) -> Jumble {
 }
 
 test "it finds just what the plain version finds" (seed: u64) {
-  case = each(jumble(seed), interleaved(seed))
-  expect case.reports() == case.plain_reports()
+  expect_agreement(each(ragged(seed), interleaved(seed)))
 }
 
 test "the items that are left over make no series" (seed: u64) {
-  case = each(jumble(seed), interleaved(seed))
+  case = each(ragged(seed), interleaved(seed))
   taken = case.find().flat_map(series => series.members.map(member => member.index))
   for _, group in case.items.filter(item => not taken.has(item.index)).group_by(item => item.key) {
-    expect case.chains(group).is_empty()
+    expect chains_among(case, group).is_empty()
   }
 }
 
 test "no cadence explains a series' items with fewer missed turns" (seed: u64) {
-  case = each(jumble(seed), interleaved(seed))
+  case = each(ragged(seed), interleaved(seed))
   for series in case.find() {
     members = series.members.map(member => case.items[member.index])
-    expect case.explanations(members).map(other => other.missed.size).min() == series.missed.size
+    expect explanations(case, members).map(other => other.missed.size).min() == series.missed.size
   }
 }
 
 // Returns the cadence and the missed days of the first series in `days`.
 fn first_series(days: [Int], tolerance: Int) -> (Text, List<Int>) {
-  items = items_of(days.map(number => (0, day(number))))
-  case = Jumble { items, beats, rules: Rules { tolerance: 24h * tolerance }, as_of: day(0) }
-  reports = case.reports()
-  expect reports == case.plain_reports()
-  (reports[0].cadence, reports[0].missed.map(turn => day_of(turn)))
+  rules = Rules { tolerance: 24h * tolerance }
+  case = Jumble { beats, rules, as_of: day(0) }.at(days.map(number => day(number)))
+  expect_agreement(case)
+  first = case.find()[0]
+  (first.cadence.name, first.missed.map(turn => day_of(turn)))
 }
 
 // Only about one random jumble in 3,000 has such a case.

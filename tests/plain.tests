@@ -1,72 +1,8 @@
 // A slow, plain version of the package, which shares none of its code, and takes no shortcuts.
 
-import recurring { Cadence, Duplicate, PriceChange, PricedSeries, Rules, Series }
-import time
-
-// The uneven cadence alternates gaps of 8 and 4 days, as months differ in length.
-pub type Beat = days(Int) | uneven | months(Int)
-
-pub fn Beat.due(self, start: Moment, turns: Int) -> Moment {
-  match self {
-    :days(count) => start + 24h * (count * turns)
-    :uneven => start + 24h * (6 * turns + 2 * Int(turns % 2 != 0))
-    :months(count) => months_after(start, count * turns)
-  }
-}
-
-fn months_after(start: Moment, months: Int) -> Moment {
-  date = time.date(start)
-  number = date.year * 12 + date.month - 1 + months
-  (year, month) = (number / 12, number % 12 + 1)
-  is_leap = year % 4 == 0 and (year % 100 != 0 or year % 400 == 0)
-  length = [31, 28 + Int(is_leap), 31, 30, 31, 30, 31, 31, 30, 31, 30, 31][month - 1]
-  time.Date { year, month, day: min(date.day, length) }.start_of_day()
-    + (start - date.start_of_day())
-}
-
-fn uneven_step(start: Moment, turns: Int) -> Moment? { Beat.uneven.due(start, turns) }
-
-// The package is given its own cadences, so that their steps are compared too.
-fn Beat.cadence(self) -> Cadence {
-  match self {
-    :days(count) => Cadence.days(count)
-    :uneven => Cadence { name: "uneven", step: uneven_step }
-    :months(count) => Cadence.months(count)
-  }
-}
-
-pub data Item { index: Int, key: Int, time: Moment, amount: Int = 0 }
-
-pub data Jumble {
-  items: List<Item>,
-  beats: List<Beat>,
-  rules: Rules,
-  as_of: Moment,
-  max_change: Size = 0,
-}
-
-// Numbers some keys and times.
-pub fn items_of(dated: [(Int, Moment)]) -> List<Item> {
-  List.filled_by(dated.size, index => Item { index, key: dated[index].0, time: dated[index].1 })
-}
-
-pub fn Jumble.find(self) -> List<Series<Int>> {
-  cadences = @beats.map(beat => beat.cadence())
-  recurring.find(@items, item => item.key, item => item.time, cadences, @rules, @as_of)
-}
-
-pub fn Jumble.find_with_amounts(self) -> List<PricedSeries<Int>> {
-  recurring.find_with_amounts(
-    @items,
-    item => item.key,
-    item => item.time,
-    item => item.amount,
-    @beats.map(beat => beat.cadence()),
-    @rules,
-    @max_change,
-    @as_of,
-  )
-}
+import recurring { Duplicate, PriceChange, PricedSeries, Rules, Series }
+import ./helpers/beat { Beat }
+import ./helpers/jumble { Item, Jumble }
 
 fn Jumble.are_close(self, a: Item, b: Item) -> Bool {
   a.amount.sign() == b.amount.sign()
@@ -140,18 +76,18 @@ fn Jumble.grow(self, items: [Item], first: Item, beat: Beat, drifts: Bool) -> Mo
 }
 
 // Returns every chain that's long enough, in the order that settles ties.
-pub fn Jumble.chains(self, items: [Item]) -> List<Model> {
+pub fn chains_among(case: Jumble, items: [Item]) -> List<Model> {
   var chains = List<Model>()
   for drifts in [false, true] {
-    if drifts and not @rules.allows_drift { continue }
-    for beat in @beats {
+    if drifts and not case.rules.allows_drift { continue }
+    for beat in case.beats {
       for first in items.sorted_by(item => item.time) {
-        chains.push(@grow(items, first, beat, drifts))
+        chains.push(case.grow(items, first, beat, drifts))
       }
     }
   }
 
-  chains.filter(chain => chain.members.size >= @rules.min_members)
+  chains.filter(chain => chain.members.size >= case.rules.min_members)
 }
 
 fn Model.rank(self) -> (Int, Int, Int, Int) {
@@ -164,14 +100,14 @@ fn Model.rank(self) -> (Int, Int, Int, Int) {
 }
 
 // Returns the chains that hold all of `items`.
-pub fn Jumble.explanations(self, items: [Item]) -> List<Model> {
-  @chains(items).filter(chain => chain.members.size == items.size)
+pub fn explanations(case: Jumble, items: [Item]) -> List<Model> {
+  chains_among(case, items).filter(chain => chain.members.size == items.size)
 }
 
 fn Model.items(self) -> List<Item> { @members.map(member => member.0) }
 
 fn Jumble.refit(self, model: Model) -> Model {
-  rivals = @explanations(model.items()).filter(rival => rival.missed.size < model.missed.size)
+  rivals = explanations(self, model.items()).filter(rival => rival.missed.size < model.missed.size)
   rivals.min_by(rival => (rival.missed.size, rival.rank())) else model
 }
 
@@ -237,7 +173,7 @@ fn Jumble.split(self, whole: Model, free: [Item]) -> List<Model>? {
 
 fn Jumble.select(self, items: [Item]) -> List<Model> {
   var free = copy items, models = List<Model>()
-  while @chains(free).min_by(chain => chain.rank()) is some(best) {
+  while chains_among(self, free).min_by(chain => chain.rank()) is some(best) {
     whole = @refit(best)
     taken: List<Model> = @split(whole, free)?.map(part => @refit(part)) else [whole]
     free.retain(item => not taken.any(model => model.items().has(item)))
@@ -304,13 +240,13 @@ pub data Report {
   has_ended: Bool,
 }
 
-pub fn Jumble.report(self, model: Model) -> Report {
+pub fn report(case: Jumble, model: Model) -> Report {
   (start, base) = model.origin(model.members[model.members.size - 1])
   var can_continue = false
-  for steps in 1..=@rules.max_missed_in_a_row + 1 {
+  for steps in 1..=case.rules.max_missed_in_a_row + 1 {
     // Of the times that are still to come, this is the nearest to the turn.
     turn = model.beat.turn(start, base + steps)
-    if @counts(max(@as_of, turn.due), turn) { can_continue = true }
+    if case.counts(max(case.as_of, turn.due), turn) { can_continue = true }
   }
 
   Report {
@@ -324,30 +260,17 @@ pub fn Jumble.report(self, model: Model) -> Report {
   }
 }
 
-pub fn Jumble.models(self) -> List<Model> {
+pub fn models_of(case: Jumble) -> List<Model> {
   var models = List<Model>()
-  for _, group in @items.group_by(item => item.key) {
-    models += @select_and_join(group).sorted_by(model => model.rank())
+  for _, group in case.items.group_by(item => item.key) {
+    models += case.select_and_join(group).sorted_by(model => model.rank())
   }
 
   models
 }
 
-pub fn Jumble.plain_reports(self) -> List<Report> { @models().map(model => @report(model)) }
-
-// Returns what the package finds, in the same form.
-pub fn Jumble.reports(self) -> List<Report> { @find().map(series => report_of(series)) }
-
-pub fn report_of(series: Series<Int>) -> Report {
-  Report {
-    key: series.key,
-    cadence: series.cadence.name,
-    anchor: if series.timing is :fixed(start) { start } else { none },
-    members: series.members.map(member => (member.index, member.turn, member.expected)),
-    missed: series.missed,
-    next: series.next_expected,
-    has_ended: series.has_ended,
-  }
+pub fn plain_reports(case: Jumble) -> List<Report> {
+  models_of(case).map(model => report(case, model))
 }
 
 // Whether the series at `position` may list `item`, as a duplicate or else as a possible one.
@@ -386,10 +309,10 @@ fn Jumble.repeated_by(self, item: Item, models: [Model], as_possible: Bool) -> (
 }
 
 // Returns the duplicates, or the possible duplicates, of each of the `models`.
-pub fn Jumble.plain_duplicates(self, models: [Model], as_possible: Bool) -> List<List<Duplicate>> {
+pub fn plain_duplicates(case: Jumble, models: [Model], as_possible: Bool) -> List<List<Duplicate>> {
   var lists = models.map(_ => List<Duplicate>())
-  for item in @items.sorted_by(one => (one.time, one.index)) {
-    (position, member) = @repeated_by(item, models, as_possible) else continue
+  for item in case.items.sorted_by(one => (one.time, one.index)) {
+    (position, member) = case.repeated_by(item, models, as_possible) else continue
     lists[position].push(Duplicate {
       index: item.index,
       time: item.time,
@@ -401,13 +324,13 @@ pub fn Jumble.plain_duplicates(self, models: [Model], as_possible: Bool) -> List
 }
 
 // Adds what the amounts of a series' members say about it, and its duplicates.
-pub fn Jumble.plain_prices(
-  self,
+pub fn plain_prices(
+  case: Jumble,
   series: Series<Int>,
   duplicates: [Duplicate],
   possible_duplicates: [Duplicate],
 ) -> PricedSeries<Int> {
-  items = series.members.map(member => @items[member.index])
+  items = series.members.map(member => case.items[member.index])
   pairs = List.filled_by(items.size - 1, at => (items[at], items[at + 1]))
   PricedSeries {
     series,

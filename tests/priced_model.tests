@@ -3,8 +3,10 @@
 import random
 import recurring { Rules }
 import ./calendar { billing_history }
-import ./model { interleaved, jumble }
-import ./plain { Item, Jumble, report_of }
+import ./helpers/comparing { expect_agreement_with_amounts }
+import ./helpers/dates { day }
+import ./helpers/jumble { Charge, Item, Jumble, items_of }
+import ./model { interleaved, ragged }
 
 // Each list has amounts that tie, that are just close enough at 25%, or that never can be.
 const price_lists: List<List<Int>> = [
@@ -29,26 +31,14 @@ fn priced(take case: Jumble, seed: u64) -> Jumble {
   Jumble { ..case, max_change: [0, 10, 25, 25, 25, 1000][rng.below(6)] }
 }
 
-fn agrees_with_plain_version(case: Jumble) {
-  found = case.find_with_amounts()
-  models = case.models()
-  expect found.map(one => report_of(one.series)) == models.map(model => case.report(model))
-
-  duplicates = case.plain_duplicates(models, as_possible: false)
-  possible = case.plain_duplicates(models, as_possible: true)
-  for at, one in found {
-    expect one == case.plain_prices(one.series, duplicates[at], possible[at])
-  }
-}
-
 test "with amounts, it finds just what the plain version finds" (seed: u64) {
-  agrees_with_plain_version(priced(each(jumble(seed), interleaved(seed)), seed))
+  expect_agreement_with_amounts(priced(each(ragged(seed), interleaved(seed)), seed))
 }
 
 test "so it does in billing histories" (seed: u64) {
   set_time_limit(120s)
   (subscriptions, months) = each((3, 6), (8, 6), (3, 14))
-  agrees_with_plain_version(priced(billing_history(seed, subscriptions, months), seed))
+  expect_agreement_with_amounts(priced(billing_history(seed, subscriptions, months), seed))
 }
 
 // Charges some items again, at the same time or up to a little more than the tolerance away.
@@ -67,8 +57,8 @@ fn with_repeats(take case: Jumble, seed: u64) -> Jumble {
 
 test "so it does when some items are charged again" (seed: u64) {
   set_time_limit(120s)
-  case = priced(each(jumble(seed), interleaved(seed), billing_history(seed, 3, 6)), seed)
-  agrees_with_plain_version(with_repeats(case, seed))
+  case = priced(each(ragged(seed), interleaved(seed), billing_history(seed, 3, 6)), seed)
+  expect_agreement_with_amounts(with_repeats(case, seed))
 }
 
 // Plans with a set price, on days that are near each other, among purchases that line up by chance.
@@ -85,10 +75,7 @@ fn plans_among_purchases(seed: u64) -> Jumble {
   rng.shuffle(edit charges)
 
   Jumble {
-    items: List.filled_by(charges.size, index => {
-      (day, amount) = charges[index]
-      Item { index, key: 0, time: Moment.epoch() + 24h * day, amount }
-    }),
+    items: items_of(charges.map(((number, cents)) => Charge { paid: day(number), cents })),
     beats: [:days(5), :days(7)],
     rules: Rules { tolerance: 24h * (1 + rng.below(3)), min_members: 2 + rng.below(2) },
     as_of: Moment.epoch(),
@@ -97,7 +84,7 @@ fn plans_among_purchases(seed: u64) -> Jumble {
 }
 
 test "so it does when purchases make series with second charges" (seed: u64) {
-  agrees_with_plain_version(with_repeats(plans_among_purchases(seed), seed))
+  expect_agreement_with_amounts(with_repeats(plans_among_purchases(seed), seed))
 }
 
 test "if all amounts are equal, it finds just what dates alone do" (
@@ -105,7 +92,7 @@ test "if all amounts are equal, it finds just what dates alone do" (
   amount: Int,
   max_change: Size,
 ) {
-  var case = each(jumble(seed), interleaved(seed), billing_history(seed, 3, 6))
+  var case = each(ragged(seed), interleaved(seed), billing_history(seed, 3, 6))
   for edit item in case.items { item.amount = amount }
   case.max_change = max_change
   by_dates = case.find()
