@@ -1,29 +1,29 @@
-// Runs the package and the plain version on one jumble, and fails the test if they differ.
+// Runs the package and the model on one jumble, and fails the test if they differ.
 
 import recurring { Rules, Series }
-import ../plain { Report, models_of, plain_duplicates, plain_prices, plain_reports, report }
+import ../model { Report }
 import ./beat { Beat }
 import ./dates { day }
 import ./jumble { Jumble }
 
 pub fn expect_agreement(case: Jumble) {
-  expect case.find().map(series => report_of(series)) == plain_reports(case)
+  expect case.find().map(series => report_of(series)) == model.reports(case)
 }
 
 pub fn expect_agreement_with_amounts(case: Jumble) {
   found = case.find_with_amounts()
-  models = models_of(case)
-  expect found.map(one => report_of(one.series)) == models.map(model => report(case, model))
+  chains = model.chains_found(case)
+  expect found.map(one => report_of(one.series)) == chains.map(chain => model.report(case, chain))
 
-  duplicates = plain_duplicates(case, models, as_possible: false)
-  possible = plain_duplicates(case, models, as_possible: true)
+  duplicates = model.duplicates_of(case, chains)
+  possible = model.possible_duplicates_of(case, chains)
   for at, one in found {
-    expect one == plain_prices(case, one.series, duplicates[at], possible[at])
+    expect one == model.with_prices(case, one.series, duplicates[at], possible[at])
   }
 }
 
 // Describes each series by its cadence and its days. These examples are of things that random lists
-// seldom have, so they're compared with the plain version too.
+// seldom have, so they're compared with the model too.
 pub fn series_in_days(
   days: [Int],
   gaps: [Int],

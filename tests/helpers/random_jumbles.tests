@@ -1,12 +1,64 @@
-// Compares the search with amounts with the plain version, and with the search by dates.
+// Random jumbles in whole days, and ways to give any jumble amounts and second charges.
 
 import random
 import recurring { Rules }
-import ./calendar { billing_history }
-import ./helpers/comparing { expect_agreement_with_amounts }
-import ./helpers/dates { day }
-import ./helpers/jumble { Charge, Item, Jumble, items_of }
-import ./model { interleaved, ragged }
+import ./beat { Beat }
+import ./dates { day, day_of }
+import ./jumble { Charge, Item, Jumble, items_of }
+
+pub const short_beats: List<Beat> = [:days(5), :uneven, :days(7), :days(10), :days(14)]
+
+// A few ragged series and some stray items, shuffled.
+pub fn ragged(seed: u64) -> Jumble {
+  var rng = random.new(seed), dated = List<(Int, Int)>()
+  for _ in 0..1 + rng.below(3) {
+    key = rng.below(2)
+    gap = 4 + rng.below(12)
+    var due = rng.below(20)
+    for _ in 0..rng.below(8) {
+      if rng.below(4) > 0 { dated.push((key, due + rng.below(3) - 1)) }
+      due += gap
+    }
+  }
+
+  for _ in 0..rng.below(6) { dated.push((rng.below(2), rng.below(70))) }
+  jumble_of(dated, edit rng)
+}
+
+// Several series of one beat under one key, mostly on time, so that they can pass for another beat.
+pub fn interleaved(seed: u64) -> Jumble {
+  var rng = random.new(seed), dated = List<(Int, Int)>()
+  beat = short_beats[1 + rng.below(4)]
+  for _ in 0..2 + rng.below(3) {
+    start = rng.below(20)
+    for turn in 0..3 + rng.below(4) {
+      if rng.below(10) > 0 {
+        dated.push((0, day_of(beat.due(day(start), turn)) + Int(rng.below(6) == 0)))
+      }
+    }
+  }
+
+  for _ in 0..rng.below(3) { dated.push((0, rng.below(70))) }
+  jumble_of(dated, edit rng)
+}
+
+// Shuffles some keys and days, and draws the rules.
+fn jumble_of(take dated: List<(Int, Int)>, edit rng: random.Rng) -> Jumble {
+  rng.shuffle(edit dated)
+
+  tolerance = rng.below(5)
+  Jumble {
+    items: items_of(dated.map(((key, number)) => Charge { key, paid: day(number) })),
+    beats: short_beats,
+    rules: Rules {
+      tolerance: 24h * tolerance,
+      min_members: 2 + rng.below(3),
+      max_missed_in_a_row: rng.below(4),
+      allows_drift: rng.below(4) > 0,
+    },
+    as_of: day(rng.below(150)),
+  }
+}
 
 // Each list has amounts that tie, that are just close enough at 25%, or that never can be.
 const price_lists: List<List<Int>> = [
@@ -18,7 +70,7 @@ const price_lists: List<List<Int>> = [
 ]
 
 // Gives the items random amounts. In some lists, those that are about a week apart share a price.
-fn priced(take case: Jumble, seed: u64) -> Jumble {
+pub fn priced(take case: Jumble, seed: u64) -> Jumble {
   var rng = random.new(~seed)
   prices = price_lists[rng.below(price_lists.size)]
   goes_by_weekday = rng.below(2) == 0
@@ -31,18 +83,8 @@ fn priced(take case: Jumble, seed: u64) -> Jumble {
   Jumble { ..case, max_change: [0, 10, 25, 25, 25, 1000][rng.below(6)] }
 }
 
-test "with amounts, it finds just what the plain version finds" (seed: u64) {
-  expect_agreement_with_amounts(priced(each(ragged(seed), interleaved(seed)), seed))
-}
-
-test "so it does in billing histories" (seed: u64) {
-  set_time_limit(120s)
-  (subscriptions, months) = each((3, 6), (8, 6), (3, 14))
-  expect_agreement_with_amounts(priced(billing_history(seed, subscriptions, months), seed))
-}
-
 // Charges some items again, at the same time or up to a little more than the tolerance away.
-fn with_repeats(take case: Jumble, seed: u64) -> Jumble {
+pub fn with_repeats(take case: Jumble, seed: u64) -> Jumble {
   if case.items.is_empty() { return case }
   var rng = random.new(seed ^ 1)
   reach = case.rules.tolerance
@@ -55,14 +97,8 @@ fn with_repeats(take case: Jumble, seed: u64) -> Jumble {
   case
 }
 
-test "so it does when some items are charged again" (seed: u64) {
-  set_time_limit(120s)
-  case = priced(each(ragged(seed), interleaved(seed), billing_history(seed, 3, 6)), seed)
-  expect_agreement_with_amounts(with_repeats(case, seed))
-}
-
 // Plans with a set price, on days that are near each other, among purchases that line up by chance.
-fn plans_among_purchases(seed: u64) -> Jumble {
+pub fn plans_among_purchases(seed: u64) -> Jumble {
   var rng = random.new(seed), charges = List<(Int, Int)>()
   for _ in 0..1 + rng.below(3) {
     (start, price) = (rng.below(3), 100 + 10 * rng.below(2))
@@ -81,34 +117,4 @@ fn plans_among_purchases(seed: u64) -> Jumble {
     as_of: Moment.epoch(),
     max_change: 25,
   }
-}
-
-test "so it does when purchases make series with second charges" (seed: u64) {
-  expect_agreement_with_amounts(with_repeats(plans_among_purchases(seed), seed))
-}
-
-test "if all amounts are equal, it finds just what dates alone do" (
-  seed: u64,
-  amount: Int,
-  max_change: Size,
-) {
-  var case = each(ragged(seed), interleaved(seed), billing_history(seed, 3, 6))
-  for edit item in case.items { item.amount = amount }
-  case.max_change = max_change
-  by_dates = case.find()
-  expect case.find_with_amounts().map(one => one.series) == by_dates
-
-  // An item that's close to none of them changes nothing, though the search then goes another way.
-  for key in Set.of(case.items.map(item => item.key)) {
-    stray = Item {
-      index: case.items.size,
-      key,
-      time: case.as_of,
-      amount: if amount == 0 { 1 } else { 0 },
-    }
-
-    case.items.push(stray)
-  }
-
-  expect case.find_with_amounts().map(one => one.series) == by_dates
 }

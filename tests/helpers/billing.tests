@@ -1,12 +1,10 @@
-// Compares the package with the plain version on billing histories, which have calendar months,
-// month ends and times of day.
+// Random billing histories, which have calendar months, month ends and times of day.
 
 import random
 import recurring { Rules }
 import time
-import ./helpers/beat { Beat }
-import ./helpers/comparing { expect_agreement }
-import ./helpers/jumble { Jumble }
+import ./beat { Beat }
+import ./jumble { Jumble }
 
 const beats: List<Beat> = [:days(7), :days(14), :days(28), :months(1), :months(3)]
 
@@ -90,14 +88,4 @@ pub fn billing_history(seed: u64, subscriptions: Int, months: Int) -> Jumble {
     },
     as_of,
   }.at(times)
-}
-
-test "a few months of billing give just what the plain version finds" (seed: u64) {
-  expect_agreement(billing_history(seed, subscriptions: each(1, 2, 3), months: 6))
-}
-
-test "so do many subscriptions, and years of billing" (seed: u64) {
-  set_time_limit(120s)
-  (subscriptions, months) = each((8, 6), (3, 26))
-  expect_agreement(billing_history(seed, subscriptions, months))
 }
