@@ -1,47 +1,10 @@
 // Series that are told apart by their amounts, and their price changes.
 
-import recurring { Cadence, Percent, PriceChange, PricedSeries, Rules }
-import time
+import recurring { Percent, PriceChange }
+import ./helpers/charges { charge, monthly, priced_series_in }
 import ./helpers/dates { on }
-
-pub data Charge { paid: Moment, cents: Int }
-
-pub fn charge(month: time.Month, day: time.Day, cents: Int) -> Charge {
-  Charge { paid: on(month, day), cents }
-}
-
-// One charge a month, from January on.
-pub fn monthly(day: time.Day, amounts: [Int]) -> List<Charge> {
-  List.filled_by(amounts.size, at => charge(at + 1, day, amounts[at]))
-}
-
-const rules = Rules { tolerance: 48h }
-
-fn candidates() -> List<Cadence> { [Cadence.weeks(1), Cadence.months(1)] }
-
-pub fn find_in(charges: [Charge], max_change: Percent = 25) -> List<PricedSeries<Int>> {
-  recurring.find_with_amounts(
-    charges,
-    _ => 0,
-    item => item.paid,
-    item => item.cents,
-    candidates(),
-    rules,
-    max_change,
-    as_of: on(7, 1),
-  )
-}
-
-fn by_dates_alone(charges: [Charge]) -> List<recurring.Series<Int>> {
-  recurring.find(charges, _ => 0, item => item.paid, candidates(), rules, as_of: on(7, 1))
-}
-
-pub fn summary(found: [PricedSeries<Int>]) -> List<Text> {
-  found.map(priced => {
-    price = if priced.has_set_price { "set price" } else { "no set price" }
-    "{priced.series.cadence.name} {priced.amounts}, {priced.price_changes.size} changed, {price}"
-  })
-}
+import ./helpers/descriptions { describe_prices }
+import ./helpers/jumble { Charge, Jumble, items_of }
 
 test "a subscription is followed past a purchase, and through a price rise" {
   charges = [
@@ -53,8 +16,9 @@ test "a subscription is followed past a purchase, and through a price rise" {
     (6, 5, 1099),
     (3, 5, 1050),
   ].map(((month, day, cents)) => charge(month, day, cents))
-  found = find_in(charges)
-  expect summary(found) == ["monthly [999, 999, 999, 999, 1099, 1099], 1 changed, set price"]
+  found = priced_series_in(charges)
+  expect describe_prices(found)
+    == ["monthly [999, 999, 999, 999, 1099, 1099], 1 changed, set price"]
 
   priced = found[0]
   expect priced.series.timing is :fixed(_)
@@ -67,10 +31,10 @@ test "a stray item doesn't merge three subscriptions with different prices" {
   plans = [(5, 999), (12, 1099), (20, 1199)]
   charges =
     plans.flat_map(((day, cents)) => monthly(day, List.filled(12, cents))) + [charge(1, 27, 1050)]
-  expect summary(find_in(charges))
+  expect describe_prices(priced_series_in(charges))
     == plans.map(((_, cents)) => "monthly {List.filled(12, cents)}, 0 changed, set price")
 
-  [merged] = by_dates_alone(charges) else panic("one series")
+  [merged] = Jumble { items: items_of(charges) }.find() else panic("one series")
   expect merged.cadence.name == "weekly"
     and merged.timing == :drifting
     and merged.members.size == 37
@@ -79,45 +43,47 @@ test "a stray item doesn't merge three subscriptions with different prices" {
 test "a change of just the largest percentage is allowed, and no more" {
   (usual, raised) =
     each((800, 1000), (-800, -1000), (4_000_000_000_000_000_000, 5_000_000_000_000_000_000))
-  expect summary(find_in(monthly(10, [usual, raised, usual])))
+  expect describe_prices(priced_series_in(monthly(10, [usual, raised, usual])))
     == ["monthly [{usual}, {raised}, {usual}], 2 changed, no set price"]
-  expect find_in(monthly(10, [usual, raised + raised.sign(), usual])).is_empty()
+  expect priced_series_in(monthly(10, [usual, raised + raised.sign(), usual])).is_empty()
 }
 
 test "zero is only close to zero" {
-  expect summary(find_in(monthly(10, [0, 0, 0]))) == ["monthly [0, 0, 0], 0 changed, set price"]
-  expect find_in(monthly(10, [0, 0, 1])).is_empty()
+  expect describe_prices(priced_series_in(monthly(10, [0, 0, 0])))
+    == ["monthly [0, 0, 0], 0 changed, set price"]
+  expect priced_series_in(monthly(10, [0, 0, 1])).is_empty()
 }
 
 test "half of the pairs aren't enough for a set price" {
-  expect summary(find_in(monthly(10, [999, 999, 1099])))
+  expect describe_prices(priced_series_in(monthly(10, [999, 999, 1099])))
     == ["monthly [999, 999, 1099], 1 changed, no set price"]
 }
 
 test "a price that doubles begins a new series, unless that much is allowed" {
   charges = monthly(15, [500, 500, 500, 1000, 1000, 1000])
-  apart = find_in(charges, each(25, 99))
-  expect summary(apart) == [
+  apart = priced_series_in(charges, Jumble { max_change: each(25, 99) })
+  expect describe_prices(apart) == [
     "monthly [500, 500, 500], 0 changed, set price",
     "monthly [1000, 1000, 1000], 0 changed, set price",
   ]
 
   expect apart.map(priced => priced.series.has_ended) == [true, false]
 
-  [whole] = find_in(charges, 100) else panic("one series")
+  [whole] = priced_series_in(charges, Jumble { max_change: 100 }) else panic("one series")
   expect whole.series.members.size == 6
   expect whole.price_changes == [PriceChange { time: on(4, 15), old_amount: 500, new_amount: 1000 }]
 }
 
 test "a refund doesn't fill a turn" {
-  found = find_in(monthly(3, [999, 999, -999, 999, 999]), each(25, 1000))
-  expect summary(found) == ["monthly [999, 999, 999, 999], 0 changed, set price"]
+  found =
+    priced_series_in(monthly(3, [999, 999, -999, 999, 999]), Jumble { max_change: each(25, 1000) })
+  expect describe_prices(found) == ["monthly [999, 999, 999, 999], 0 changed, set price"]
   expect found[0].series.missed == [on(3, 3)]
 }
 
 test "a bill that varies is one series, though its ends are far apart" {
-  found = find_in(monthly(20, [8000, 9500, 11500, 14000, 12000, 10000]))
-  expect summary(found)
+  found = priced_series_in(monthly(20, [8000, 9500, 11500, 14000, 12000, 10000]))
+  expect describe_prices(found)
     == ["monthly [8000, 9500, 11500, 14000, 12000, 10000], 5 changed, no set price"]
   expect found[0].next_amount == 10000 and found[0].series.next_expected == on(7, 20)
 }
@@ -125,12 +91,12 @@ test "a bill that varies is one series, though its ends are far apart" {
 test "a set price counts for more than a longer chain of purchases" {
   charges =
     monthly(1, [999, 999, 999, 999]) + [charge(2, 8, 900), charge(2, 15, 950), charge(2, 22, 1050)]
-  expect summary(find_in(charges)) == [
+  expect describe_prices(priced_series_in(charges)) == [
     "monthly [999, 999, 999, 999], 0 changed, set price",
     "weekly [900, 950, 1050], 2 changed, no set price",
   ]
 
-  [merged] = by_dates_alone(charges) else panic("one series")
+  [merged] = Jumble { items: items_of(charges) }.find() else panic("one series")
   expect merged.cadence.name == "weekly"
   expect merged.members.map(member => member.time)
     == [on(2, 1), on(2, 8), on(2, 15), on(2, 22), on(3, 1)]
@@ -139,14 +105,14 @@ test "a set price counts for more than a longer chain of purchases" {
 test "no amount is expected once the calendar has run out" {
   charges = [10, 11, 12].map(month => Charge { paid: on(month, 1, year: 9999), cents: 999 })
 
-  [priced] = find_in(charges) else panic("one series")
+  [priced] = priced_series_in(charges) else panic("one series")
   expect priced.series.next_expected is none and priced.next_amount is none
 }
 
 test "any amounts and any percentage are accepted" (amounts: List<Int>, max_change: Percent) {
   extremes = [Int.min_value(), -1, Int.min_value(), Int.max_value(), 1, Int.max_value()]
   charges = monthly(10, amounts.first_items(12)) + monthly(11, extremes)
-  for priced in find_in(charges, max_change) {
+  for priced in priced_series_in(charges, Jumble { max_change }) {
     expect priced.amounts.all(cents => cents.sign() == priced.amounts[0].sign())
   }
 }

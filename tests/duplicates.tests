@@ -1,19 +1,14 @@
 // Charges that repeat a member of a series.
 
-import recurring { Cadence, Duplicate, PricedSeries, Rules }
-import time
-import ./amounts { Charge, charge, find_in, monthly, summary }
+import recurring { Duplicate, PricedSeries, Rules }
+import ./helpers/charges { charge, duplicate, monthly, priced_series_in, the_six }
 import ./helpers/dates { on }
-
-pub fn the_six() -> List<Charge> { monthly(5, List.filled(6, 999)) }
-
-pub fn duplicate(index: Size, month: time.Month, day: time.Day, repeats: Size) -> Duplicate {
-  Duplicate { index, time: on(month, day), member_index: repeats }
-}
+import ./helpers/descriptions { describe_prices }
+import ./helpers/jumble { Charge, Jumble }
 
 // Returns the only series, whose members have to be the first six charges.
 fn only_series(charges: [Charge]) -> PricedSeries<Int> {
-  [priced] = find_in(charges) else panic("one series")
+  [priced] = priced_series_in(charges) else panic("one series")
   expect priced.series.members.map(member => member.index) == [0, 1, 2, 3, 4, 5]
   priced
 }
@@ -54,7 +49,8 @@ test "duplicates are in order of time, and then of position" {
 test "after a price rise, the old price is no duplicate" {
   charges = monthly(5, [999, 999, 999, 1099, 1099, 1099]) + [charge(5, 6, 1099), charge(6, 6, 999)]
   priced = only_series(charges)
-  expect summary([priced]) == ["monthly [999, 999, 999, 1099, 1099, 1099], 1 changed, set price"]
+  expect describe_prices([priced])
+    == ["monthly [999, 999, 999, 1099, 1099, 1099], 1 changed, set price"]
   expect priced.duplicates == [duplicate(6, 5, 6, repeats: 4)]
 }
 
@@ -72,43 +68,34 @@ test "in a drifting series, a duplicate is measured from the drifted turn" {
 test "a bill that varies can have a duplicate" {
   priced =
     only_series(monthly(20, [8000, 9500, 11500, 14000, 12000, 10000]) + [charge(2, 21, 9500)])
-  expect summary([priced])
+  expect describe_prices([priced])
     == ["monthly [8000, 9500, 11500, 14000, 12000, 10000], 5 changed, no set price"]
   expect priced.duplicates == [duplicate(6, 2, 21, repeats: 1)]
 }
 
 test "a duplicate doesn't count toward the fewest members" {
-  expect find_in(monthly(5, [999, 999]) + [charge(2, 6, 999)]).is_empty()
+  expect priced_series_in(monthly(5, [999, 999]) + [charge(2, 6, 999)]).is_empty()
 }
 
 test "a member of another series is no duplicate" {
-  found = find_in(the_six() + monthly(5, [999, 999, 999]))
+  found = priced_series_in(the_six() + monthly(5, [999, 999, 999]))
   expect found.map(priced => priced.series.members.size) == [6, 3]
   expect found.all(priced => priced.duplicates.is_empty())
 }
 
 test "a charge that could repeat two series goes to the nearer, or else to the first" {
   plans = the_six() + monthly(7, List.filled(6, 999))
-  expect find_in(plans + [charge(3, 7, 999)]).map(priced => priced.duplicates)
+  expect priced_series_in(plans + [charge(3, 7, 999)]).map(priced => priced.duplicates)
     == [[], [duplicate(12, 3, 7, repeats: 8)]]
-  expect find_in(plans + [charge(3, 6, 999)]).map(priced => priced.duplicates)
+  expect priced_series_in(plans + [charge(3, 6, 999)]).map(priced => priced.duplicates)
     == [[duplicate(12, 3, 6, repeats: 2)], []]
 }
 
 // Looks for weekly series within four days. Each item is a key and a day, and all amounts are
 // equal.
 fn weekly_duplicates(items: [(Int, Int)]) -> List<List<(Int, Int)>> {
-  recurring
-    .find_with_amounts(
-      items,
-      item => item.0,
-      item => on(1, 1) + 24h * item.1,
-      _ => 500,
-      [Cadence.weeks(1)],
-      Rules { tolerance: 96h },
-      max_change_percent: 25,
-      as_of: on(7, 1),
-    )
+  charges = items.map(((key, day)) => Charge { key, paid: on(1, 1) + 24h * day })
+  priced_series_in(charges, Jumble { beats: [:weeks(1)], rules: Rules { tolerance: 96h } })
     .map(priced => priced.duplicates.map(one => (one.index, one.member_index)))
 }
 

@@ -7,6 +7,7 @@ import time
 import ./helpers/beat { Beat }
 import ./helpers/comparing { series_in_days }
 import ./helpers/dates { on }
+import ./helpers/descriptions { describe_schedules }
 import ./helpers/jumble { Jumble }
 
 // 09:00 in London, on a day that's clear of the changes of the clocks.
@@ -28,17 +29,9 @@ fn found_by_both(case: Jumble) -> List<Series<Int>> {
   found
 }
 
-fn summary(found: [Series<Int>]) -> List<Text> {
-  found.map(series => {
-    timing = if series.timing is :drifting { "drifting" } else { "fixed" }
-    missed = series.missed.map(turn => time.date(turn))
-    "{series.members.size} {timing} {series.cadence.name}, missed {missed}"
-  })
-}
-
 test "a monthly subscription that keeps local time isn't twelve yearly ones" {
   found = found_by_both(monthly_or_yearly.at(each_month([2023, 2024, 2025], londons_5th)))
-  expect summary(found) == ["36 drifting monthly, missed []"]
+  expect describe_schedules(found) == ["36 drifting monthly, missed [], ended"]
   expect found[0].next_expected == on(1, 5) + 9h and found[0].has_ended
 }
 
@@ -49,7 +42,8 @@ test "nor is it after a price rise" {
   }
 
   found = case.find_with_amounts()
-  expect summary(found.map(priced => priced.series)) == ["36 drifting monthly, missed []"]
+  expect describe_schedules(found.map(priced => priced.series))
+    == ["36 drifting monthly, missed [], ended"]
   expect found[0].series == case.find()[0] and found[0].has_set_price
   expect found[0].price_changes
     == [PriceChange { time: londons_5th(2024, 7), old_amount: 999, new_amount: 1099 }]
@@ -58,28 +52,28 @@ test "nor is it after a price rise" {
 test "nor if it misses a month" {
   times = each_month([2022, 2023, 2024, 2025], londons_5th)
     .filter(charged => charged != londons_5th(2023, 6))
-  expect summary(found_by_both(monthly_or_yearly.at(times)))
-    == ["47 drifting monthly, missed [2023-06-05]"]
+  expect describe_schedules(found_by_both(monthly_or_yearly.at(times)))
+    == ["47 drifting monthly, missed [2023-06-05], ended"]
 }
 
 test "nor is rent that's a day late each January" {
   times = each_month([2023, 2024, 2025], (year, month) => on(month, 1 + Int(month == 1), year))
   found = found_by_both(monthly_or_yearly.at(times))
-  expect summary(found) == ["36 fixed monthly, missed []"]
+  expect describe_schedules(found) == ["36 fixed monthly, missed [], ended"]
   expect found[0].next_expected == on(1, 1)
 }
 
 test "a monthly subscription that's late every third month isn't three quarterly ones" {
   times = each_month([2026], (year, month) => on(month, 12 + Int(month % 3 == 2), year))
   found = found_by_both(monthly_or_quarterly.at(times))
-  expect summary(found) == ["12 fixed monthly, missed []"]
+  expect describe_schedules(found) == ["12 fixed monthly, missed [], ended"]
   expect found[0].next_expected == on(1, 12, year: 2027)
 }
 
 test "a series gives way to a multiple that leaves fewer empty turns" {
   times = [1, 4, 7, 10].flat_map(month => [on(month, 5), on(month + 1, 6)])
-  expect summary(found_by_both(monthly_or_quarterly.at(times)))
-    == List.filled(2, "4 fixed every 3 months, missed []")
+  expect describe_schedules(found_by_both(monthly_or_quarterly.at(times)))
+    == List.filled(2, "4 fixed every 3 months, missed [], ended")
 }
 
 test "a month is no multiple of a fortnight, though it's two from the members in February" {
@@ -90,20 +84,24 @@ test "a month is no multiple of a fortnight, though it's two from the members in
     rules: Rules { tolerance: 72h },
   }
 
-  expect summary(found_by_both(settings.at(times))) == List.filled(2, "11 fixed monthly, missed []")
+  expect describe_schedules(found_by_both(settings.at(times)))
+    == List.filled(2, "11 fixed monthly, missed [], ended")
 }
 
 test "two fortnightly series on alternate weeks pass for a weekly one" {
   times = List.filled_by(12, week => on(1, 5) + 168h * week + 24h * (week % 2))
   settings = Jumble { ..monthly_or_yearly, beats: [:days(7), :days(14)] }
-  expect summary(found_by_both(settings.at(times))) == ["12 fixed every 7 days, missed []"]
+  expect describe_schedules(found_by_both(settings.at(times)))
+    == ["12 fixed every 7 days, missed [], ended"]
 }
 
 test "a subscription that skips the same months every year is still split" {
   times =
     each_month([2023, 2024, 2025], londons_5th).filter(charged => time.date(charged).month != 8)
-  expect summary(found_by_both(monthly_or_yearly.at(times)))
-    == List.filled(11, "3 fixed every 12 months, missed []")
+  expect describe_schedules(found_by_both(monthly_or_yearly.at(times)))
+    == [1, 2, 3, 4, 5, 6, 7, 9, 10, 11, 12].map(
+      month => "3 fixed every 12 months, missed [], next {time.date(on(month, 5))}"
+    )
 }
 
 // The lateness repeats with the longer cadence, which therefore fits the charges exactly.

@@ -1,6 +1,6 @@
 // One list of items, with all that's needed to search it.
 
-import recurring { PricedSeries, Rules, Series }
+import recurring { Percent, PricedSeries, Rules, Series }
 import ./beat { Beat }
 import ./dates { on }
 
@@ -13,7 +13,7 @@ pub data Jumble {
   beats: List<Beat> = [:weeks(1), :months(1)],
   rules: Rules = Rules { tolerance: 48h },
   as_of: Moment = on(7, 1),
-  max_change: Size = 25,
+  max_change: Percent = 25,
 }
 
 // Numbers the charges.
