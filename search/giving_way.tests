@@ -26,25 +26,25 @@ test "a series doesn't give way to its own cadence" {
     == ["every 6 days [9, 15, 19, 23, 27]", "every 6 days [12, 16]"]
 }
 
-test "of the cadences that qualify, the fewest empty turns come first" {
+test "a series gives way to the cadence that leaves the fewest empty turns" {
   days = [5, 16, 21, 32]
   expect select(days, [5, 11], 3) == ["every 11 days [5, 16]", "every 11 days [21, 32]"]
   expect select(days, [5, 11, 16], 3) == ["every 16 days [5, 21]", "every 16 days [16, 32]"]
 }
 
-test "then come the fewest series" {
+test "with equally many empty turns, a series gives way to the fewest series" {
   days = [3, 10, 12, 17, 19, 26, 26]
   expect select(days, [4, 9], 1).size == 3
   expect select(days, [4, 9, 7], 1) == ["every 7 days [3, 10, 17]", "every 7 days [12, 19, 26]"]
 }
 
-test "then comes the least distance" {
+test "with equally many empty turns and series, a series gives way to the least distance" {
   days = [16, 19, 31, 34]
   expect select(days, [7, 14], 3) == ["every 14 days [16, 31]", "every 14 days [19, 34]"]
   expect select(days, [7, 14, 15], 3) == ["every 15 days [16, 31]", "every 15 days [19, 34]"]
 }
 
-test "then comes the cadence that's listed first" {
+test "between cadences that tie in every way, a series gives way to the first listed" {
   (first, second) = each(("a", "b"), ("b", "a"))
   cadences = [Cadence.days(5), Cadence.fixed_gap(first, 216h), Cadence.fixed_gap(second, 216h)]
   expect select_with([5, 10, 14, 19], cadences, 2) == ["{first} [5, 14]", "{first} [10, 19]"]
@@ -61,7 +61,7 @@ test "a series is judged under the cadence that misses the fewest turns" {
   expect select([14, 18, 21, 23, 29, 39], [4, 7, 11], 2) == ["every 4 days [14, 18, 23, 29, 39]"]
 }
 
-test "so are the series that it might give way to, within their own cadence" {
+test "the series that one might give way to are judged with their fewest missed turns" {
   // Alone, every 10 days finds [30, 51, 68, 95, 105, 115]. As best supported, that's near enough to
   // days 95 to 115 for them to give way, but not on the schedule that misses the fewest turns.
   expect select([30, 51, 68, 95, 100, 105, 110, 115], [4, 10], 5)

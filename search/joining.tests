@@ -16,7 +16,7 @@ test "an item only joins if it's close to each neighbor that it would have" {
   expect joiner([item]) == item
 }
 
-test "of those that could, time picks, and not the amount" {
+test "of the items that could join, the nearest in time does, whatever its amount" {
   expect joiner([(8, 100), (7, 125), (7, 100), (14, 100)]) == (7, 125)
   expect joiner([(7, 90), (8, 100), (6, 110)]) == (6, 110)
   expect joiner([(7, 90), (14, 110)]) == (14, 110)

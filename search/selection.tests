@@ -44,7 +44,7 @@ test "of two drifting chains with equal support, the earlier comes first" {
     == ["weekly [0, 8, 16, 24]", "weekly [100, 108, 116, 124]"]
 }
 
-test "between cadences, that tie goes to the one that's listed first" {
+test "of drifting chains with equal support, the cadence that's listed first wins" {
   (first, second) = each(("a", "b"), ("b", "a"))
   cadences = [Cadence.fixed_gap(first, 168h), Cadence.fixed_gap(second, 168h)]
   [chain] =

@@ -27,7 +27,7 @@ test "the nearest event in the slot is chosen" {
   expect nearest_to_day_7([]) is none
 }
 
-test "a tie goes to the earlier event, and then to the first in the list" {
+test "of events that are equally near, a slot takes the earlier, and then the first listed" {
   expect nearest_to_day_7([8, 6]) == 1
   expect nearest_to_day_7([1, 6, 6, 6]) == 1
   expect nearest_to_day_7([1, 8, 8, 8]) == 1
@@ -46,7 +46,7 @@ test "a turn takes the nearest amount that's close and on time" {
   expect after_1000([(7, 790), (5, 1240)]) == 1
 }
 
-test "between amounts that are as near, time decides, and then the list" {
+test "between amounts that are equally near, a turn goes by time, and then by the list" {
   expect after_1000([(5, 990), (8, 1010), (7, 1011)]) == 1
   expect after_1000([(8, 990), (6, 1010)]) == 1
   expect after_1000([(7, 900), (8, 1010), (8, 990)]) == 1

@@ -8,15 +8,17 @@ import ./helpers/jumble { Jumble }
 import ./helpers/random_jumbles { interleaved, ragged, short_beats }
 import ./model { chains_among, explanations }
 
-test "it finds just what the plain version finds" (seed: u64) {
+test "the search by dates agrees with the model on random jumbles" (seed: u64) {
   expect_agreement(each(ragged(seed), interleaved(seed)))
 }
 
-test "a few months of billing give just what the plain version finds" (seed: u64) {
+test "the search by dates agrees with the model on a few months of billing" (seed: u64) {
   expect_agreement(billing_history(seed, subscriptions: each(1, 2, 3), months: 6))
 }
 
-test "so do many subscriptions, and years of billing" (seed: u64) {
+test "the search by dates agrees with the model on many subscriptions, and years of billing" (
+  seed: u64,
+) {
   set_time_limit(120s)
   (subscriptions, months) = each((8, 6), (3, 26))
   expect_agreement(billing_history(seed, subscriptions, months))

@@ -5,27 +5,29 @@ import ./helpers/comparing { expect_agreement_with_amounts }
 import ./helpers/jumble { Item }
 import ./helpers/random_jumbles { interleaved, plans_among_purchases, priced, ragged, with_repeats }
 
-test "with amounts, it finds just what the plain version finds" (seed: u64) {
+test "the search with amounts agrees with the model on random jumbles" (seed: u64) {
   expect_agreement_with_amounts(priced(each(ragged(seed), interleaved(seed)), seed))
 }
 
-test "so it does in billing histories" (seed: u64) {
+test "the search with amounts agrees with the model on billing histories" (seed: u64) {
   set_time_limit(120s)
   (subscriptions, months) = each((3, 6), (8, 6), (3, 14))
   expect_agreement_with_amounts(priced(billing_history(seed, subscriptions, months), seed))
 }
 
-test "so it does when some items are charged again" (seed: u64) {
+test "the search with amounts agrees with the model when some items are charged again" (seed: u64) {
   set_time_limit(120s)
   case = priced(each(ragged(seed), interleaved(seed), billing_history(seed, 3, 6)), seed)
   expect_agreement_with_amounts(with_repeats(case, seed))
 }
 
-test "so it does when purchases make series with second charges" (seed: u64) {
+test "the search with amounts agrees with the model when a series holds a second charge" (
+  seed: u64,
+) {
   expect_agreement_with_amounts(with_repeats(plans_among_purchases(seed), seed))
 }
 
-test "if all amounts are equal, it finds just what dates alone do" (
+test "if all amounts are equal, the two searches find the same series" (
   seed: u64,
   amount: Int,
   max_change: Size,

@@ -22,17 +22,17 @@ test "a fixed schedule doesn't miss a turn that an item is left on" {
     == ["every 30 days [63, 93, 123]", "every 44 days [46, 93, 135]", "every 16 days [98, 117]"]
 }
 
-test "nor does it begin after such an item" {
+test "a fixed schedule doesn't begin after a turn that an item is left on" {
   expect series_in_days([19, 20, 32, 38, 44, 45, 55, 60, 60, 64], [4, 9, 13], 2, min_members: 3)
     == ["every 9 days [19, 38, 45, 55, 64]", "every 13 days [20, 32, 44, 60]"]
 }
 
-test "nor does it stop before one" {
+test "a fixed schedule doesn't stop before a turn that an item is left on" {
   expect series_in_days([2, 15, 18, 25, 38, 47, 69], [6, 5], 2, min_members: 3)
     == ["every 6 days [2, 15, 18, 25, 38, 47, 69]"]
 }
 
-test "a drifting series doesn't stop before one either" {
+test "a drifting series doesn't stop before a turn that an item is left on" {
   expect series_in_days([3, 9, 19, 20, 31, 36, 50, 53], [5, 4, 14], 1, min_members: 3)
     == ["every 5 days [3, 9, 20, 31, 36, 50]"]
 }

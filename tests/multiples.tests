@@ -35,7 +35,7 @@ test "a monthly subscription that keeps local time isn't twelve yearly ones" {
   expect found[0].next_expected == on(1, 5) + 9h and found[0].has_ended
 }
 
-test "nor is it after a price rise" {
+test "a monthly subscription that keeps local time stays whole through a price rise" {
   var case = monthly_or_yearly.at(each_month([2023, 2024, 2025], londons_5th))
   for edit item in case.items {
     if item.time >= on(7, 1, year: 2024) { item.amount = 1099 }
@@ -49,14 +49,14 @@ test "nor is it after a price rise" {
     == [PriceChange { time: londons_5th(2024, 7), old_amount: 999, new_amount: 1099 }]
 }
 
-test "nor if it misses a month" {
+test "a monthly subscription that keeps local time stays whole if it misses a month" {
   times = each_month([2022, 2023, 2024, 2025], londons_5th)
     .filter(charged => charged != londons_5th(2023, 6))
   expect describe_schedules(found_by_both(monthly_or_yearly.at(times)))
     == ["47 drifting monthly, missed [2023-06-05], ended"]
 }
 
-test "nor is rent that's a day late each January" {
+test "rent that's a day late each January isn't twelve yearly series" {
   times = each_month([2023, 2024, 2025], (year, month) => on(month, 1 + Int(month == 1), year))
   found = found_by_both(monthly_or_yearly.at(times))
   expect describe_schedules(found) == ["36 fixed monthly, missed [], ended"]

@@ -20,7 +20,7 @@ test "a second charge is reported though it makes a series with two purchases" {
   expect possible_in(found) == [[duplicate(6, 3, 5, repeats: 2)], []]
 }
 
-test "so is one that passes for a cancelled plan's price cut" {
+test "a second charge is reported though it passes for a cancelled plan's price cut" {
   found = priced_series_in(the_six() + monthly(5, [1099, 1099, 1099]) + [charge(5, 5, 999)])
   expect found.map(priced => priced.series.cadence.name) == ["monthly", "monthly"]
   expect members_of(found) == [[0, 1, 2, 3, 4, 5], [6, 7, 8, 9]]
@@ -33,7 +33,7 @@ test "second charges that recur are just a series of their own" {
   expect possible_in(priced_series_in(the_six() + extra)) == [[], []]
 }
 
-test "a series without a set price lists none" {
+test "a series without a set price lists no possible duplicates" {
   bill = monthly(5, [980, 990, 999, 1010, 1020, 1030])
   found = priced_series_in(bill + [charge(3, 5, 999), charge(3, 20, 850), charge(4, 9, 700)])
   expect members_of(found) == [[0, 1, 2, 3, 4, 5], [6, 7, 8]]
@@ -45,7 +45,7 @@ test "a member doesn't repeat itself" {
   expect found[0].has_set_price and possible_in(found) == [[]]
 }
 
-test "one that could repeat two series goes to the nearer, or else to the first" {
+test "a possible duplicate of two series goes to the nearer, or else to the first" {
   (day, expected): (Int, List<List<Duplicate>>) = each(
     (7, [[], [duplicate(12, 3, 7, repeats: 8)], []]),
     (6, [[duplicate(12, 3, 6, repeats: 2)], [], []]),
