@@ -3,6 +3,8 @@
 import random
 import recurring { Cadence, Rules }
 
+type Search = by_dates | with_amounts
+
 data Item { key: Int, time: Moment, cents: Int = 0 }
 data TooFewSeries { found: Int, planted: Int }
 
@@ -96,8 +98,11 @@ fn monthly(start: Moment, month: Int) -> Moment {
   Cadence.months(1).step(start, month) else panic("2026 is in the calendar")
 }
 
+// Times one search, and fails if it finds fewer series than were `planted`. With amounts, only
+// those with a set price count.
 fn measure(
   title: Str,
+  search: Search,
   items: [Item],
   planted: Int,
   tolerance: Duration = 24h,
@@ -107,61 +112,59 @@ fn measure(
   if tries_daily { cadences.insert(0, Cadence.days(1)) }
 
   began = Clock.monotonic()
-  found = recurring.find(
-    items,
-    item => item.key,
-    item => item.time,
-    cadences,
-    Rules { tolerance },
-    as_of: new_year + 1s * seconds_per_year,
-  )
-
+  (found, counted) = search.count(items, cadences, Rules { tolerance })
   elapsed = Clock.monotonic() - began
-  Console.print("{title}: {items.size} items, {found.size} series, {elapsed.ms()} ms")
-  if found.size < planted { fail TooFewSeries { found: found.size, planted } }
+  Console.print("{title}: {items.size} items, {found} series, {elapsed.ms()} ms")
+  if counted < planted { fail TooFewSeries { found: counted, planted } }
 }
 
-// `planted` is how many series should have a set price.
-fn measure_with_amounts(title: Str, items: [Item], planted: Int, tolerance: Duration = 24h) {
-  began = Clock.monotonic()
-  found = recurring.find_with_amounts(
-    items,
-    item => item.key,
-    item => item.time,
-    item => item.cents,
-    [Cadence.days(1), Cadence.weeks(1), Cadence.weeks(2), Cadence.months(1)],
-    Rules { tolerance },
-    max_change_percent: 25,
-    as_of: new_year + 1s * seconds_per_year,
-  )
+// Returns how many series it finds, and how many of them count.
+fn Search.count(self, items: [Item], cadences: [Cadence], rules: Rules) -> (Int, Int) {
+  as_of = new_year + 1s * seconds_per_year
+  match self {
+    :by_dates => {
+      found = recurring.find(items, item => item.key, item => item.time, cadences, rules, as_of)
+      (found.size, found.size)
+    }
+    :with_amounts => {
+      found = recurring.find_with_amounts(
+        items,
+        item => item.key,
+        item => item.time,
+        item => item.cents,
+        cadences,
+        rules,
+        max_change_percent: 25,
+        as_of,
+      )
 
-  elapsed = Clock.monotonic() - began
-  Console.print("{title}: {items.size} items, {found.size} series, {elapsed.ms()} ms")
-  set_prices = found.count(priced => priced.has_set_price)
-  if set_prices < planted { fail TooFewSeries { found: set_prices, planted } }
+      (found.size, found.count(priced => priced.has_set_price))
+    }
+  }
 }
 
 fn main() {
-  measure("many keys", many_keys(1000), 2000)
-  measure("one crowded key", one_crowded_key(20_000), 1)
-  measure("identical series", identical_series(200), 200)
-  measure("one long series", one_long_series(3650), 1)
+  measure("many keys", :by_dates, many_keys(1000), 2000)
+  measure("one crowded key", :by_dates, one_crowded_key(20_000), 1)
+  measure("identical series", :by_dates, identical_series(200), 200)
+  measure("one long series", :by_dates, one_long_series(3650), 1)
   measure(
     "punctual subscriptions",
+    :by_dates,
     many_subscriptions(400, late_fifths: 0),
     400,
     tries_daily: false,
   )
 
   // The rule for giving way leaves most of these in daily or weekly series, as README.md explains.
-  measure("many subscriptions", many_subscriptions(400, late_fifths: 1), 1)
+  measure("many subscriptions", :by_dates, many_subscriptions(400, late_fifths: 1), 1)
 
   // These line up by chance in thousands of short series, and each is asked to give way.
-  measure("many short series", one_crowded_key(20_000), 1000, tolerance: 150s)
+  measure("many short series", :by_dates, one_crowded_key(20_000), 1000, tolerance: 150s)
 
-  measure_with_amounts("many keys with amounts", many_keys(1000), 2000)
-  measure_with_amounts("among purchases", among_purchases(2000), 10)
-  measure_with_amounts("short series among purchases", among_purchases(2000), 10, tolerance: 1h)
-  measure_with_amounts("billing runs", billing_runs(2000), 0)
-  measure_with_amounts("charged again", charged_again(100, repeats: 5000), 100)
+  measure("many keys with amounts", :with_amounts, many_keys(1000), 2000)
+  measure("among purchases", :with_amounts, among_purchases(2000), 10)
+  measure("short series among purchases", :with_amounts, among_purchases(2000), 10, tolerance: 1h)
+  measure("billing runs", :with_amounts, billing_runs(2000), 0)
+  measure("charged again", :with_amounts, charged_again(100, repeats: 5000), 100)
 }
