@@ -1,5 +1,5 @@
 #!/bin/sh
-# Adds the package to a new project as README.md says, and releases the README's examples there.
+# Adds the package to a new project as README.md says, and runs and releases its examples there.
 set -eu
 
 package=$PWD
@@ -15,6 +15,7 @@ stet add "$package" local/recurring > /dev/null
 release_example() {
   awk -v wanted="$1" '/^```$/ { inside = 0 } inside { print } /^```stet$/ { inside = ++seen == wanted }' \
     "$package/README.md" > src/main.stet
+  test "$(stet run src/main.stet)" = "$2"
   stet release
   test "$(out/main)" = "$2"
 
@@ -23,5 +24,5 @@ release_example() {
   grep -q 'not proved here, because they all belong to packages' out/main.report
 }
 
-release_example 1 "Landlord: monthly, items [0, 1, 3, 4], missed [2026-04-30]"
-release_example 2 "Shop: monthly, [999, 999, 999, 1099, 1099], changed on [2026-04-05]"
+release_example 1 "Shop: monthly, [999, 999, 999, 1099, 1099], changed on [2026-04-05]"
+release_example 2 "Landlord: monthly, items [0, 1, 3, 4], missed [2026-04-30]"
