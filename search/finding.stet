@@ -2,10 +2,10 @@
 
 part proofs/reports
 
-import ./chain { Chain, are_apart, are_by_rank, is_held }
+import ./chain { Chain, are_apart, are_by_rank, hits_are_in_order, is_held }
 import ./items { Items }
 import ./proofs/growth { same_points_have_no_series, same_points_leave_no_room }
-import ./rules { Query, Terms }
+import ./rules { Query }
 import ./selection { left_over, select_chains }
 import ./series { Member, Series }
 import ./specs/run { has_no_series }

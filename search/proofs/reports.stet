@@ -129,6 +129,15 @@ proof fn reports_share_no_item<K: Key + Copy>(
     are_apart(chains)
 
   claim share_no_item(found)
+
+  // A chain's hits are at different times, so they have different indexes.
+  prove every at, series in found {
+    every n, b in series.members {
+      every m in 0..n { series.members[m].index != b.index }
+    }
+  } by {
+    hits_are_in_order(chains[at], query.terms)
+  }
 }
 
 proof fn reports_leave_nothing<K: Key + Copy>(
