@@ -11,7 +11,7 @@ import ./specs/duplicate_rules {
   are_in_order, is_before, is_listed, is_on_turn_of, is_true_of, is_unlike_neighbors,
   keep_duplicate_rules, list_all_repeats, may_list, repeats, stands_alone,
 }
-import ./specs/price_rules { has_true_prices, is_set_price, member_amounts }
+import ./specs/price_rules { has_true_prices }
 import ./specs/series_rules { Given, is_member, is_on_time, share_no_item }
 import ./specs/turns { stalls }
 import ./timeline { Event, Timeline, is_by_time }
@@ -70,10 +70,6 @@ internal fn add_duplicates<K: Key + Copy>(
     priced.duplicates = duplicates[at]
     priced.possible_duplicates = possible[at]
   }
-
-  prove identical(series_in(found), series_in(old found))
-  prove found.map(priced => priced.duplicates) == duplicates
-  prove found.map(priced => priced.possible_duplicates) == possible
 }
 
 // Returns the place of each item, by its index.
@@ -87,10 +83,8 @@ fn places_of<K: Key + Copy>(found: [PricedSeries<K>], amounts: [Int]) -> List<Pl
   var places = List.filled(amounts.size, Place.left_over)
   for position, priced in found {
     invariant has_only_members(places, all)
-    invariant every done in 0..position { has_members_of(places, done, all[done], amounts) }
 
     for at, member in priced.series.members {
-      invariant has_only_members(places, all)
       invariant every done in 0..position { has_members_of(places, done, all[done], amounts) }
       invariant every done in 0..at { has_member(places, position, priced.series, done, amounts) }
 
@@ -275,7 +269,6 @@ fn lists_of(nearest: Map<Size, Repeat>, count: Size) -> List<List<Duplicate>> {
   }
 
   for at, repeat in sorted {
-    invariant every done in 0..at { is_listed(sorted[done].duplicate.index, lists) }
     invariant every position, list in lists {
       are_in_order(list) and every duplicate in list {
         any done in 0..at {

@@ -11,10 +11,8 @@ import ./chain { Chain, hits_are_in_order }
 import ./refit { with_fewest_missed }
 import ./rules { Terms }
 import ./schedule { Hit }
-import ./specs/run { Run, has_turn }
-import ./specs/turns {
-  Point, any_stalls, counts, is_close, is_dead_end, later_turn_is_later, stalls,
-}
+import ./specs/run { has_turn }
+import ./specs/turns { Point, any_stalls, counts, is_close, is_dead_end, stalls }
 import ./timeline { Event, is_by_time, points_of }
 
 // `chain` is what the chain that was at `position` becomes, once `event` has joined it.

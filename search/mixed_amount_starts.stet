@@ -9,7 +9,7 @@ import ./cadence { Cadence }
 import ./chain { Chain }
 import ./event_tree { EventTree, Pool, are_free }
 import ./proofs/growth {
-  fixed_covers_all, has_no_fixed_series, is_full_fixed, is_grown, is_spent, stays_full,
+  fixed_covers_all, has_no_fixed_series, is_full_fixed, is_spent, stays_full,
 }
 import ./rules { Terms }
 import ./specs/run { Run }

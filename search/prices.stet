@@ -36,9 +36,7 @@ pub fn find_priced_series<K: Key + Copy>(items: Items<K>, query: Query) -> List<
   }
 
   var found = all.map(series => with_prices(series, items.amounts))
-  prove identical(found.map(priced => priced.series), all)
   add_duplicates(edit found, items, query.terms.tolerance)
-  prove identical(found.map(priced => priced.series), all)
   found
 }
 

@@ -8,9 +8,7 @@ import ./drifting_starts { DriftingStarts, links_stay_current }
 import ./fixed_starts { FixedStarts, are_current, starts_stay_current }
 import ./giving_way { parts_of }
 import ./joining { Join, first_join }
-import ./proofs/growth {
-  has_no_fixed_series, same_points_have_no_series, same_points_leave_no_room,
-}
+import ./proofs/growth { has_no_fixed_series, same_points_have_no_series }
 import ./refit { with_fewest_missed }
 import ./rules { Terms }
 import ./specs/run { has_no_series }

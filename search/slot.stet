@@ -141,6 +141,7 @@ fn Slot.choose_by_amount(self, events: [Event], wanted: Wanted, max_change: Perc
     }
   } by {
     if wanted is :nearest_to(last) and wanted.allows(other.amount, max_change) {
+      // The amount at that bound lies between the wanted one and this event's.
       nearer_is_close(last, other.amount.clamp(low, high), other.amount, max_change)
     }
   }

@@ -40,7 +40,7 @@ spec fn has_member<K>(
   }
 }
 
-// The search's three tests agree with the rule on who may list what.
+// The tests that the search makes of a series and of an item's place agree with `may_list`.
 spec fn follow_rule<K>(
   kind: Kind,
   found: [PricedSeries<K>],
@@ -67,17 +67,6 @@ proof fn places_decide<K: Key + Copy>(
   claim follow_rule(kind, found, places, amounts)
 
   all = series_in(found)
-  prove every priced in found {
-    priced.has_set_price == is_set_price(member_amounts(priced.series, amounts))
-  }
-
-  prove every index, place in places { (place is :left_over) != is_member(index, all) }
-  prove every index, place in places {
-    every position, series in all {
-      if stands_alone(index, series, amounts) { place == :alone_in(position) }
-    }
-  }
-
   prove every index, place in places {
     if place is :alone_in(position) {
       position < all.size and stands_alone(index, all[position], amounts)
