@@ -35,14 +35,25 @@ pub fn find_priced_series<K: Key + Copy>(items: Items<K>, query: Query) -> List<
     best_fit_can_be_priced(series, items.amounts, query)
   }
 
-  var found = all.map(series => with_prices(series, items.amounts))
+  var found = price_each(all, items.amounts)
   add_duplicates(edit found, items, query.terms.tolerance)
   found
 }
 
 // `amounts` goes by the items' indexes. The lists of duplicates are left empty.
-fn with_prices<K: Key + Copy>(series: Series<K>, amounts: [Int]) -> PricedSeries<K> {
-  claim identical(result.series, series) and has_true_prices(result, amounts)
+fn price_each<K: Key + Copy>(take all: List<Series<K>>, amounts: [Int]) -> List<PricedSeries<K>> {
+  claim identical(result.map(priced => priced.series), old all)
+  claim every priced in result { has_true_prices(priced, amounts) }
+
+  // A `map` would copy each series, and so hold two of each at once.
+  var found = List<PricedSeries<K>>()
+  found.reserve(all.size)
+  for series in take all { found.push(with_prices(series, amounts)) }
+  found
+}
+
+fn with_prices<K: Key + Copy>(take series: Series<K>, amounts: [Int]) -> PricedSeries<K> {
+  claim identical(result.series, old series) and has_true_prices(result, amounts)
 
   own = series.members.map(member => amounts[member.index])
   var price_changes = List<PriceChange>()
@@ -55,9 +66,9 @@ fn with_prices<K: Key + Copy>(series: Series<K>, amounts: [Int]) -> PricedSeries
   }
 
   PricedSeries {
-    series,
     next_amount: if series.next_expected is none { none } else { own.last() },
     has_set_price: are_mostly_equal(own),
+    series,
     amounts: own,
     price_changes,
     duplicates: [],
