@@ -48,7 +48,6 @@ To run it, make a project outside this folder, and add the package to that:
 stet new app tool empty
 cd app
 stet add PATH_TO_THIS_FOLDER local/recurring
-rm src/main.tests
 # Save the example as src/main.stet, and then:
 stet run src/main.stet
 ```

@@ -8,7 +8,6 @@ trap 'rm -rf "$scratch"' EXIT
 
 stet new "$scratch/app" tool empty > /dev/null
 cd "$scratch/app"
-rm -f src/main.tests
 stet add "$package" local/recurring > /dev/null
 
 # Takes the number of an example, and what it should print.
