@@ -13,7 +13,7 @@ import ./specs/series_rules {
   Given, are_best_first, fits_best, has_true_members, has_true_outlook, is_member,
   keep_series_rules, leaves_nothing, rank_of, run_of, share_no_item,
 }
-import ./specs/turns { any_stalls }
+import ./specs/turns { Point, any_stalls }
 import ./timeline { Event, Timeline, points_of }
 
 // Returns the series of each key in turn.

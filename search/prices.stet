@@ -9,7 +9,7 @@ import ./rules { Query }
 import ./series { PriceChange, PricedSeries, Series }
 import ./specs/duplicate_rules { keep_duplicate_rules }
 import ./specs/price_rules {
-  changes_up_to, has_close_neighbors, has_true_prices, is_set_price, keep_price_rules,
+  changes_up_to, fields_of, has_close_neighbors, has_true_prices, is_set_price, keep_price_rules,
   member_amounts,
 }
 import ./specs/series_rules { fits_best, is_on_time, keep_series_rules }
@@ -58,7 +58,7 @@ fn with_prices<K: Key + Copy>(take series: Series<K>, amounts: [Int]) -> PricedS
   own = series.members.map(member => amounts[member.index])
   var price_changes = List<PriceChange>()
   for at in 1..own.size {
-    invariant price_changes == changes_up_to(at, series.members, own)
+    invariant fields_of(price_changes) == changes_up_to(at, series.members, own)
 
     (old_amount, new_amount) = (own[at - 1], own[at])
     if old_amount == new_amount { continue }

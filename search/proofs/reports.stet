@@ -196,6 +196,23 @@ proof fn same_items_are_left<K: Key + Copy>(
     is_member(index, found)
       or left_over(events, chains).any(event => given.point_at(index) == event.point())
   }
+
+  // And each event that's left over is an item that's left.
+  prove every event in left_over(events, chains) { left.has(event.point()) } by {
+    unheld_item_is_left(event.index, event.point(), indexes, given, found)
+  }
+}
+
+proof fn unheld_item_is_left<K: Key + Copy>(
+  index: Int,
+  point: Point,
+  indexes: [Int],
+  given: Given<K>,
+  found: [Series<K>],
+) {
+  require indexes.has(index), not is_member(index, found), given.point_at(index) == point
+
+  claim given.points_left(indexes, found).has(point)
 }
 
 // The series of a further `key` have no bearing on those that were `found` under the others.

@@ -21,7 +21,7 @@ pub spec fn has_true_prices<K>(priced: PricedSeries<K>, amounts: [Int]) -> Bool 
   (series, own) = (priced.series, priced.amounts)
   (every member in series.members { member.index < amounts.size })
     and own == member_amounts(series, amounts)
-    and priced.price_changes == changes_up_to(own.size, series.members, own)
+    and fields_of(priced.price_changes) == changes_up_to(own.size, series.members, own)
     and priced.next_amount == (if series.next_expected is none { none } else { own.last() })
     and priced.has_set_price == is_set_price(own)
 }
@@ -40,10 +40,16 @@ pub spec fn is_set_price(amounts: [Int]) -> Bool {
   pairs.count(at => amounts[at - 1] == amounts[at]) * 2 > pairs.size
 }
 
-pub spec fn changes_up_to(end: Int, members: [Member], amounts: [Int]) -> [PriceChange] {
+// The time, old amount and new amount of each change before `end`. These aren't PriceChanges, since
+// an importer's proof would then have to show that a spec's numbers fit that type, and it can't.
+pub spec fn changes_up_to(end: Int, members: [Member], amounts: [Int]) -> [(Moment, Int, Int)] {
   range_list(1, end).filter_map(at => {
     (before, after) = (try amounts.get(at - 1), try amounts.get(at))
     if before == after { return none }
-    PriceChange { time: (try members.get(at)).time, old_amount: before, new_amount: after }
+    ((try members.get(at)).time, before, after)
   })
+}
+
+pub spec fn fields_of(changes: [PriceChange]) -> [(Moment, Int, Int)] {
+  changes.map(change => (change.time, change.old_amount, change.new_amount))
 }
