@@ -125,6 +125,9 @@ fn repeats_of<K: Key + Copy>(
   }
 
   claim if succeeds { list_all_repeats(result, kind, all, given, tolerance) }
+  claim if succeeds {
+    every at, list in result { list.is_empty() or kind.applies_to(found[at]) }
+  }
 
   proof places_decide(kind, found, places, items.amounts)
 
@@ -133,6 +136,7 @@ fn repeats_of<K: Key + Copy>(
   var nearest = Map<Size, Repeat>()
   for position, priced in found {
     invariant are_sound(nearest, kind, all, given, tolerance)
+    invariant every _, repeat in nearest { kind.applies_to(found[repeat.position]) }
     invariant every done in 0..position {
       every at in 0..all[done].members.size {
         every index in 0..given.keys.size {

@@ -8,6 +8,7 @@ import ./price_rules { is_set_price, member_amounts }
 import ./series_rules { Given, is_member }
 import ./turns { is_near }
 
+// The last part follows from `may_list`, but too indirectly for an importer's proof to find it.
 pub spec fn keep_duplicate_rules<K: Key + Copy>(
   found: [PricedSeries<K>],
   given: Given<K>,
@@ -18,6 +19,9 @@ pub spec fn keep_duplicate_rules<K: Key + Copy>(
   possible = found.map(priced => priced.possible_duplicates)
   list_all_repeats(duplicates, :duplicate, all, given, tolerance)
     and list_all_repeats(possible, :possible_duplicate, all, given, tolerance)
+    and every priced in found {
+      priced.has_set_price or priced.possible_duplicates.is_empty()
+    }
 }
 
 // The series at `position` may list the item at `index`, if that repeats one of its members. This
