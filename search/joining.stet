@@ -10,7 +10,7 @@ import ./cadence { Cadence }
 import ./chain { Chain, hits_are_in_order }
 import ./refit { with_fewest_missed }
 import ./rules { Terms }
-import ./schedule { Hit }
+import ./schedule { Hit, Schedule }
 import ./specs/run { has_turn }
 import ./specs/turns { Point, any_stalls, counts, is_close, is_dead_end, stalls }
 import ./timeline { Event, is_by_time, points_of }
@@ -123,7 +123,11 @@ fn hit_in_gap(chain: Chain, gap: Size, free: [Event], terms: Terms) -> Hit? {
 
   // A schedule is followed outward from turn 0.
   if after is some(from) and from.turn <= 0 {
-    chain.schedule.first_hit(free, from, :earlier, wanted, within_gap)
+    hit = try chain.schedule.first_hit(free, from, :earlier, wanted, within_gap)
+
+    // An importer whose only cadence is monthly needs this step.
+    proof step_back_fits_gap(hit, chain, gap, within_gap, terms)
+    hit
   } else {
     chain.schedule.first_hit(free, chain.hits[gap - 1], :later, wanted, within_gap)
   }

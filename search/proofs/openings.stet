@@ -50,6 +50,24 @@ spec fn fits_gap(hit: Hit, chain: Chain, gap: Int, terms: Terms) -> Bool {
     and (gap == size or is_soon_after(chain.hits[gap], hit, terms))
 }
 
+// A hit that's reached from the one after the gap also follows the one before it.
+proof fn step_back_fits_gap(hit: Hit, chain: Chain, gap: Int, within_gap: Terms, terms: Terms) {
+  require chain.is_sound(terms), 0 <= gap < chain.hits.size, chain.hits[gap].turn <= 0
+  require chain.schedule.timing is :fixed(_), suits_gap(hit.event.amount, chain, gap, terms)
+  require chain.schedule.can_step(chain.hits[gap], hit, :earlier, within_gap)
+  require within_gap.tolerance == terms.tolerance
+  require within_gap.max_missed_in_a_row <= terms.max_missed_in_a_row
+  require gap == 0 or hit.turn > chain.hits[gap - 1].turn
+
+  claim fits_gap(hit, chain, gap, terms)
+
+  if gap > 0 {
+    prove follows_well(chain.hits[gap], chain.hits[gap - 1], chain.schedule, terms)
+    prove chain.schedule.is_met_by(chain.hits[gap - 1], chain.hits[gap - 1], terms.tolerance)
+    prove chain.hits[gap - 1].event.time < hit.event.time
+  }
+}
+
 proof fn stays_sound(chain: Chain, longer: Chain, gap: Int, hit: Hit, terms: Terms) {
   require chain.is_sound(terms), fits_gap(hit, chain, gap, terms)
   require identical(longer.schedule, chain.schedule)
@@ -59,6 +77,32 @@ proof fn stays_sound(chain: Chain, longer: Chain, gap: Int, hit: Hit, terms: Ter
   claim adds(longer, chain, hit.event)
 
   hits_are_in_order(chain, terms)
+
+  // The parts of `is_sound` are too much for one search.
+  prove every at, own in longer.hits {
+    own == if at < gap { chain.hits[at] } else if at == gap { hit } else { chain.hits[at - 1] }
+  }
+
+  prove longer.run().is_in_order()
+  prove every at, own in chain.hits {
+    follows_well(own, chain.hits[max(at - 1, 0)], chain.schedule, terms)
+  }
+
+  prove every at, own in longer.hits {
+    follows_well(own, longer.hits[max(at - 1, 0)], chain.schedule, terms)
+  } by {
+    cases at < gap
+    cases at > gap + 1
+    cases at == gap
+  }
+
+  prove longer.run().fits(terms)
+}
+
+spec fn follows_well(hit: Hit, before: Hit, schedule: Schedule, terms: Terms) -> Bool {
+  schedule.is_met_by(hit, before, terms.tolerance)
+    and is_close(before.event.amount, hit.event.amount, terms.max_change)
+    and hit.turn - before.turn - 1 <= terms.max_missed_in_a_row
 }
 
 proof fn closed_gaps_leave_no_room(chain: Chain, points: [Point], terms: Terms) {

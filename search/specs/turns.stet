@@ -191,6 +191,12 @@ pub spec fn have_one_amount(points: [Point]) -> Bool {
   }
 }
 
+// Without this, a proof that follows a chain backward has to go through the arithmetic again.
+proof fn closeness_goes_both_ways(a: Int, b: Int, percent: Int) {
+  about is_close(a, b, percent)
+  claim is_close(a, b, percent) == is_close(b, a, percent)
+}
+
 // A cadence that has got to one turn gets to the next, either way, if it advances there.
 pub proof fn reaches_neighbor(cadence: Cadence, start: Moment, from: Int, to: Int) {
   require -1 <= to - from <= 1, from == 0 or reaches(cadence, start, from)
