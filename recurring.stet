@@ -7,6 +7,7 @@ import ./search/cadence
 import ./search/finding { find_series }
 import ./search/items { items_of }
 import ./search/prices { find_priced_series }
+import ./search/proofs/by_dates { zeros_leave_dates }
 import ./search/rules { Query, terms_of }
 import ./search/schedule
 import ./search/series
@@ -57,6 +58,17 @@ pub fn find<Item, K: Key + Copy>(
 
   // No item is used twice or overlooked, each series fits its items, and the best come first.
   claim if succeeds { keep_series_rules(result, given, query) }
+
+  // What that says of each series, in the terms that an importer's claims can name.
+  claim if succeeds {
+    every series in result {
+      series.follows(cadences, rules)
+        and series.misses_fewest(cadences, rules)
+        and series.has_true_outlook(as_of, rules)
+    }
+  } by {
+    zeros_leave_dates(result, given, query, rules)
+  }
 
   // Dates alone decide if all amounts are equal.
   list = items_of(items, key_of, time_of, _ => 0)

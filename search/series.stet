@@ -1,5 +1,7 @@
 // The records that the searches return.
 
+part specs/methods
+
 import ./cadence { Cadence }
 import ./schedule { Timing }
 

@@ -18,10 +18,14 @@ pub spec fn keep_price_rules<K>(
 // Its amounts are its members', and all that it says of prices follows from them.
 pub spec fn has_true_prices<K>(priced: PricedSeries<K>, amounts: [Int]) -> Bool {
   opaque
+  (every member in priced.series.members { member.index < amounts.size })
+    and priced.amounts == member_amounts(priced.series, amounts)
+    and follows_from_amounts(priced)
+}
+
+pub spec fn follows_from_amounts<K>(priced: PricedSeries<K>) -> Bool {
   (series, own) = (priced.series, priced.amounts)
-  (every member in series.members { member.index < amounts.size })
-    and own == member_amounts(series, amounts)
-    and fields_of(priced.price_changes) == changes_up_to(own.size, series.members, own)
+  fields_of(priced.price_changes) == changes_up_to(own.size, series.members, own)
     and priced.next_amount == (if series.next_expected is none { none } else { own.last() })
     and priced.has_set_price == is_set_price(own)
 }
