@@ -24,7 +24,11 @@ These hold for both searches. `find` treats all amounts as equal.
 9. No series comes after a worse supported one of its key.
 10. If all amounts are equal, `find_with_amounts` finds just the series that `find` does.
 11. A list is only refused if a cadence stalls.
-12. A program that imports the package can be released without proving it again.
+12. A program that imports the package can be released with no extra step, apart from the two kinds
+    that README.md gives. If it has no claim, its release proves none of the package's. If it has any,
+    that proves the package's `proved require` lines, and whatever those and its own claims rest on.
+    So those proofs have to pass in an importer's project, without proofs/found/.
+13. README.md's commands run as they're printed.
 
 ## Other rules
 - An item that's exactly halfway between two turns counts for the earlier.

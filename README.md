@@ -195,6 +195,18 @@ So the proofs don't say that the items were shared out well, and those about lef
 cover a member of another series. A subscription can still be missed, split or cut short, and a second
 charge can go unlisted, as the next section describes.
 
+## If your program has claims
+A program with no claim is released without proving any of the package's. If it has one, even about
+something else, `stet release` also proves about 50 of the package's claims, for your keys and cadences.
+That takes about half a minute the first time, and needs nothing from you. Your claims can rely on what
+the searches promise, as those in test/importers/promises.txt do, and can use the spec methods in
+search/specs/methods.stet.
+
+Releasing is only tested, on sample programs. Two kinds of program with a claim may not release, since
+the package's proofs don't pass for them:
+- **Its key function has an effect,** such as writing to a log. Work the keys out first.
+- **It has a step of its own, and never calls a built-in cadence.**
+
 ## Limits
 These apply to both searches, though amounts that differ avoid many of them. The percentages are for
 `find`.
@@ -382,7 +394,7 @@ says how ties are settled.
 | search/proofs/ | These have the lemmas, and the definitions that only proofs need. Skip them unless a proof fails. |
 | proved.stet | This widens the proofs to a caller's own cadences. |
 | tests/ | These test the package as a caller sees it, with helpers in tests/helpers/. Each file in search/ has its own tests, if any, beside it. |
-| test/, slow/ | These scripts measure time and memory, and release this page's examples in a new project. |
+| test/, slow/ | These scripts measure time and memory, run this page's commands, and release its examples and other importers in new projects. |
 
 Within search/, the files are in these layers, from the top down:
 
@@ -395,8 +407,10 @@ Within search/, the files are in these layers, from the top down:
 | The four that end in `_starts`, and event_tree | They find the best chain among the items that are still free. |
 | chain, schedule, slot, amounts, support, timeline | They grow one chain, turn by turn, and score it. |
 
-A change has to pass `stet prove --thorough` and `stet test --thorough --scripts`. The tests have
-examples, and compare both searches with tests/model.tests, a slow, plain version with a calendar of
+A change has to pass `stet prove --thorough` and `stet test --thorough --scripts`. A proof can pass here
+and fail for an importer, so run the scripts after any change to one, even by `stet prove --prune`.
+
+The tests have examples, and compare both searches with tests/model.tests, a slow, plain version with a calendar of
 its own. It's given random lists of up to about 80 items, some in whole days, and some with calendar
 months, month ends, leap years and times of day, with and without amounts. Other tests use random steps
 that misbehave. The longest list takes too long for every change, so it's in slow/two_years.stet.
