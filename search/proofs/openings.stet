@@ -62,9 +62,7 @@ proof fn step_back_fits_gap(hit: Hit, chain: Chain, gap: Int, within_gap: Terms,
   claim fits_gap(hit, chain, gap, terms)
 
   if gap > 0 {
-    prove follows_well(chain.hits[gap], chain.hits[gap - 1], chain.schedule, terms)
     prove chain.schedule.is_met_by(chain.hits[gap - 1], chain.hits[gap - 1], terms.tolerance)
-    prove chain.hits[gap - 1].event.time < hit.event.time
   }
 }
 
@@ -92,8 +90,6 @@ proof fn stays_sound(chain: Chain, longer: Chain, gap: Int, hit: Hit, terms: Ter
     follows_well(own, longer.hits[max(at - 1, 0)], chain.schedule, terms)
   } by {
     cases at < gap
-    cases at > gap + 1
-    cases at == gap
   }
 
   prove longer.run().fits(terms)
