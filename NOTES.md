@@ -24,10 +24,10 @@ These hold for both searches. `find` treats all amounts as equal.
 9. No series comes after a worse supported one of its key.
 10. If all amounts are equal, `find_with_amounts` finds just the series that `find` does.
 11. A list is only refused if a cadence stalls.
-12. A program that imports the package can be released with no extra step, apart from the two kinds
-    that README.md gives. If it has no claim, its release proves none of the package's. If it has any,
-    that proves the package's `proved require` lines, and whatever those and its own claims rest on.
-    So those proofs have to pass in an importer's project, without proofs/found/.
+12. The package doesn't stop a program from being released, or ask an extra step of it, apart from the
+    two cases in README.md. A program with no claim proves none of the package's. One with any claim
+    proves the package's `proved require` lines, and whatever those and its own claims rest on. So
+    those proofs have to pass in an importer's project, without proofs/found/.
 13. README.md's commands run as they're printed.
 
 ## Other rules

@@ -202,10 +202,11 @@ That takes about half a minute the first time, and needs nothing from you. Your 
 the searches promise, as those in test/importers/promises.txt do, and can use the spec methods in
 search/specs/methods.stet.
 
-Releasing is only tested, on sample programs. Two kinds of program with a claim may not release, since
-the package's proofs don't pass for them:
+That's only tested, on sample programs. A program with a claim may not release in these two cases,
+since the package's proofs may not pass for it:
 - **Its key function has an effect,** such as writing to a log. Work the keys out first.
-- **It has a step of its own, and never calls a built-in cadence.**
+- **It has a step of its own.** A simple one works beside a built-in cadence. One that has a loop
+  doesn't, and nor does one that's the program's only step.
 
 ## Limits
 These apply to both searches, though amounts that differ avoid many of them. The percentages are for
@@ -410,7 +411,8 @@ Within search/, the files are in these layers, from the top down:
 A change has to pass `stet prove --thorough` and `stet test --thorough --scripts`. A proof can pass here
 and fail for an importer, so run the scripts after any change to one, even by `stet prove --prune`.
 
-The tests have examples, and compare both searches with tests/model.tests, a slow, plain version with a calendar of
-its own. It's given random lists of up to about 80 items, some in whole days, and some with calendar
-months, month ends, leap years and times of day, with and without amounts. Other tests use random steps
-that misbehave. The longest list takes too long for every change, so it's in slow/two_years.stet.
+The tests have examples, and compare both searches with tests/model.tests, a slow, plain version with
+a calendar of its own. It's given random lists of up to about 80 items, some in whole days, and some
+with calendar months, month ends, leap years and times of day, with and without amounts. Other tests
+use random steps that misbehave. The longest list takes too long for every change, so it's in
+slow/two_years.stet.
